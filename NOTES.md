@@ -1,0 +1,26 @@
+# Notes
+
+## Open questions for the owner
+SPEC.md is a brief, so these are guesses.
+- **What starts a command?** It starts as soon as the one before it in its track has ended. A draft
+  can also hold it until a time of day, or until commands in other tracks have ended. Any delay in
+  dispatching it has to be counted in its duration.
+- **Are durations independent?** They're taken to be, so an example may pair one command's shortest
+  time with another's longest, even if the same cold morning would slow both.
+- **Is a radio pass a command?** Yes, in a track of its own, held until its time. A draft that leaves
+  a pass out isn't checked against it.
+- **Do commands that touch overlap?** No. Drilling may end in the second that a pass starts, and a
+  command that takes no time may fall on either edge of one. A rule's `margin` forbids that.
+- **Can two heaters share the job in an `only during` rule?** Which one does it may depend on the
+  timing, but in each timing a single one has to cover the whole command.
+- **Does anything undo a warm-up?** Only time does, by the rule's `within`. One warm-up can serve many
+  moves, and none carries over from the day before.
+
+## Rules that must always hold
+1. A sequence passes only if every rule holds for all durations within the stated ranges.
+2. Anything that isn't proven is flagged, with its rule and its command.
+3. Every example uses whole seconds within the stated ranges, and is a way the draft could really run.
+4. Every example really breaks the rule that it names.
+5. No run of the draft has a gap outside the range that's reported for it.
+6. A typo never switches a rule off. Rules and drafts that make no sense are refused, with the reason.
+7. Bad input never brings the planning tool down.
