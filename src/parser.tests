@@ -1,0 +1,74 @@
+fn demand_of(body: Str) -> Demand { parse("commands a, b, c\nrule r: {body}").rules[0].demand }
+
+// Says what's wrong with a line that follows the list of commands.
+fn error_in(line: Str) -> Text {
+  _ = parse("commands a, b\n{line}") catch e { return "{e.line}:{e.column} {e.message}" }
+  "accepted"
+}
+
+test "a file has lists of commands, rules and comments, laid out freely" {
+  book = parse("""
+    # The arm
+    commands warm, move,
+      drill
+    rule warm-first: move or drill   # Both use the arm.
+      only after warm wait 1m within 1h30m
+    commands UHF.pass\r
+    rule quiet: never drill during UHF.pass margin 5s
+    """)
+  expect book.kinds.keys() == ["warm", "move", "drill", "UHF.pass"]
+  expect book.rules.map(rule => rule.name) == ["warm-first", "quiet"]
+  expect book.rules[0].subjects == ["move", "drill"]
+  expect book.rules[0].demand == :needs(["warm"], :after(Delay { wait: 60, within: 5400 }))
+  expect book.rules[1].subjects == ["drill"]
+  expect book.rules[1].demand == :avoids(["UHF.pass"], 5)
+}
+
+test "each form of rule is compiled" {
+  expect demand_of("never a during b or c") == :avoids(["b", "c"], 0)
+  expect demand_of("a only after b") == :needs(["b"], :after(Delay {}))
+  expect demand_of("a only after b wait 5s") == :needs(["b"], :after(Delay { wait: 5 }))
+  expect demand_of("a followed by c within 0s") == :needs(["c"], :followed_by(Delay { within: 0 }))
+  expect demand_of("a only during b") == :needs(["b"], :during)
+  expect demand_of("a only between 1h and 2h") == :between(3600, 7200)
+}
+
+test error_in {
+  "rule r: never a during bb"                => "2:24 `bb` isn't in a `commands` list above"
+  "rule r: A only after b"                   => "2:9 `A` isn't in a `commands` list above"
+  "rule r: a only after b withn 5m"          => "2:24 expected `rule` or `commands`"
+  "rule r: a only after b within 1h 5m"      => "2:34 expected `rule` or `commands`"
+  "rule r: a only after b wait 2s within 1s" => "2:39 `within` is shorter than `wait`"
+  "rule r: a only between 2s and 1s"         => "2:31 the second time is before the first"
+  "rule r: a only before b"                  => "2:16 expected `after`, `during` or `between`"
+  "rule r: a after b"                        => "2:11 expected `only` or `followed by`"
+  "rule r: never a only after b"             => "2:17 expected `during`"
+  "rule r: never a during"                   => "2:23 expected a kind of command"
+  "rule r never a during b"                  => "2:8 expected `:`"
+  "rule : never a during b"                  => "2:6 expected the rule's name"
+  "rule r: a only during b rule r:"          => "2:30 there's already a rule named `r`"
+  "commands never"                           => "2:10 `never` can't be a kind of command"
+  "commands c, rule r: never a during b"     => "2:18 expected `rule` or `commands`"
+}
+
+expect error_in("rule r: never a during b margin 5")
+  == "2:33 expected a time such as 90s or 1h30m, up to 4294967295s"
+
+test parse_time {
+  "0s"                   => some(0)
+  "90m"                  => some(5400)
+  "1h2m3s"               => some(3723)
+  "1h3s"                 => some(3603)
+  "4294967295s"          => some(4_294_967_295)
+  "4294967296s"          => none
+  "9223372036854775807h" => none
+  ""                     => none
+  "5"                    => none
+  "m"                    => none
+  "1h5"                  => none
+  "5ms"                  => none
+  "3s1m"                 => none
+  "1m1m"                 => none
+  "-5s"                  => none
+  "1.5s"                 => none
+}
