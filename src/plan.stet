@@ -1,0 +1,109 @@
+// A draft that makes sense, and the timelines in which it can run.
+
+import graph { Graph }
+import ./draft { Command, DraftError }
+import ./timeline { Span }
+
+pub type Plan {
+  pub readonly commands: List<Command>,
+  // For each command, the commands whose ends it waits for.
+  pub readonly prerequisites: List<List<Size>>,
+  // All the commands, each after its prerequisites.
+  pub readonly order: List<Size>,
+  // For each command, its position in `order`.
+  pub readonly ranks: List<Size>,
+}
+  where prerequisites.size == commands.size
+      and order.size == commands.size
+      and ranks.size == commands.size,
+    every rank, at in order { at < commands.size and ranks[at] == rank },
+    every at, rank in ranks { rank < commands.size and order[rank] == at },
+    every at, awaited in prerequisites {
+      every other in awaited { other < commands.size and ranks[other] < ranks[at] }
+    }
+
+pub fn Plan.new(commands: [Command]) -> Plan fails DraftError {
+  claim if succeeds { result.commands == commands }
+  claim if succeeds { draft.are_prerequisites(commands, result.prerequisites) }
+
+  draft.check_ranges(commands)
+  prerequisites = draft.find_prerequisites(commands)
+  order = running_order(commands, prerequisites)
+  var ranks = List.filled(order.size, Size(0))
+  for rank, at in order { ranks[at] = rank }
+  Plan { commands, prerequisites, order, ranks }
+}
+
+fn running_order(commands: [Command], prerequisites: [List<Size>]) -> List<Size> fails DraftError {
+  waits = Graph.of(prerequisites, (edit edges, awaited) => {
+    for other in awaited { edges.add(other) }
+  })
+
+  order = waits.reverse_toposort() catch cycle {
+    circle = (cycle.nodes[1..] + [cycle.nodes[0]]).map(at => "waits for `{commands[at].name}`")
+    fail draft.refusal(commands, cycle.nodes[0], :circular_wait, circle.join(", which "))
+  }
+
+  order.map(at => Size(at))
+}
+
+// Whether the plan can run this way, with durations that are within their ranges.
+pub spec fn Plan.allows(self, spans: [Span]) -> Bool {
+  spans.size == @commands.size and every at in 0..spans.size { @allows_span(spans, at) }
+}
+
+pub spec fn Plan.allows_span(self, spans: [Span], at: Int) -> Bool {
+  0 <= at < spans.size
+    and spans.size == @commands.size
+    and @commands[at].shortest <= spans[at].end - spans[at].start <= @commands[at].longest
+    // It waits for all that it has to,
+    and spans[at].start >= @commands[at].not_before
+    and (every other in @prerequisites[at] { spans[at].start >= spans[other].end })
+    // and no longer.
+    and (spans[at].start == @commands[at].not_before
+      or any other in @prerequisites[at] { spans[at].start == spans[other].end })
+}
+
+// Whether there's a duration for each command, within its range.
+pub fn Plan.fits(self, durations: [Int]) -> Bool {
+  durations.size == @commands.size
+    and every at, command in @commands { command.shortest <= durations[at] <= command.longest }
+}
+
+// Returns the timeline in which each command takes the given time.
+pub fn Plan.run(self, durations: [Int]) -> List<Span> {
+  require durations.size == @commands.size
+  claim result.size == durations.size
+  claim every at, span in result { span.end - span.start == durations[at] }
+  claim if @fits(durations) { @allows(result) }
+
+  var spans = List.filled(durations.size, Span { start: 0, end: 0 })
+  for rank, at in @order {
+    invariant spans.size == durations.size
+    invariant every done in 0..spans.size {
+      if @ranks[done] < rank { spans[done].end - spans[done].start == durations[done] }
+    }
+
+    invariant every done in 0..spans.size {
+      if @ranks[done] < rank and @fits(durations) { @allows_span(spans, done) }
+    }
+
+    start = @ready_time(spans, at)
+    spans[at] = Span { start, end: start + durations[at] }
+  }
+
+  spans
+}
+
+// Returns when a command has nothing left to wait for.
+pub fn Plan.ready_time(self, spans: [Span], at: Size) -> Int {
+  require spans.size == @commands.size, at < spans.size
+  claim result >= @commands[at].not_before
+  claim every other in @prerequisites[at] { result >= spans[other].end }
+  claim result == @commands[at].not_before
+    or any other in @prerequisites[at] { result == spans[other].end }
+
+  var ready = @commands[at].not_before
+  for other in @prerequisites[at] { ready = max(ready, spans[other].end) }
+  ready
+}

@@ -1,0 +1,71 @@
+import ./samples { command }
+
+fn starts(commands: [Command], durations: [Int]) -> List<Int> {
+  Plan(commands).run(durations).map(span => span.start)
+}
+
+test "tracks run side by side, each in the order that it's listed" {
+  commands = [
+    command("x", "a", 1, 9),
+    command("y", "b", 1, 9),
+    command("x", "c", 1, 9),
+    command("y", "d", 0, 0),
+  ]
+  expect starts(commands, [4, 7, 1, 0]) == [0, 0, 4, 7]
+}
+
+test "a command starts when the last thing that it waits for is over" {
+  commands = [
+    command("x", "a", 1, 20),
+    command("x", "b", 1, 1, not_before: 10, waits_for: ["c"]),
+    command("y", "c", 1, 20),
+  ]
+  expect starts(commands, [5, 1, 5])[1] == 10
+  expect starts(commands, [15, 1, 12])[1] == 15
+  expect starts(commands, [15, 1, 18])[1] == 18
+}
+
+expect starts([], []) == []
+
+test "a time that's out of range is refused" {
+  (shortest, longest) =
+    each((-1, 5), (6, 5), (0, 4_294_967_296), (Int.min_value(), Int.max_value()))
+  expect Plan([command("x", "a", 1, 1), command("x", "b", shortest, longest)]) fails DraftError {
+    mistake: :bad_duration,
+    command: 1,
+    ..,
+  }
+
+  expect Plan([command("x", "a", 1, 1, not_before: each(-1, 4_294_967_296))]) fails DraftError {
+    mistake: :bad_start_time,
+    command: 0,
+    ..,
+  }
+}
+
+test "a name has to mean exactly one command" {
+  expect Plan([command("x", "a", 1, 1), command("y", "a", 1, 1)]) fails DraftError {
+    mistake: :duplicate_name,
+    command: 1,
+    ..,
+  }
+
+  expect Plan([command("x", "a", 1, 1, waits_for: ["b"])]) fails DraftError {
+    mistake: :unknown_wait,
+    command: 0,
+    message: "`a` waits for `b`, which isn't in the draft",
+  }
+}
+
+test "commands that could never start are refused" {
+  expect Plan([command("x", "a", 1, 1, waits_for: ["a"])]) fails DraftError {
+    mistake: :circular_wait,
+    command: 0,
+    message: "`a` waits for `a`",
+  }
+
+  expect Plan([
+    command("x", "a", 1, 1, waits_for: ["b"]),
+    command("x", "b", 1, 1),
+  ]) fails DraftError { message: "`a` waits for `b`, which waits for `a`", .. }
+}
