@@ -4,13 +4,16 @@
 pub module
 
 import ./src/draft
+import ./src/gaps { Envelope }
 import ./src/parser
 import ./src/plan { Plan }
 import ./src/rules { Rulebook }
-import ./src/timeline
+import ./src/timeline { time }
 
 pub type Command = draft.Command
 pub type DraftError = draft.DraftError
+pub type Event = timeline.Event
+pub type Gap = gaps.Gap
 pub type Mistake = draft.Mistake
 pub type Span = timeline.Span
 
@@ -30,23 +33,44 @@ export fn Rules.compile(source: Str) -> Rules fails RuleError {
 }
 
 // A day's draft, ready to be checked. Its commands are known by their positions, from 0.
-pub type Sequence { plan: Plan }
+pub type Sequence { envelope: Envelope }
 
 // Reads a draft. The tracks' commands may be listed one track after another, or mixed together.
 export fn Sequence.new(commands: [Command]) -> Sequence fails DraftError {
-  claim if succeeds { result.plan.commands == commands }
-  claim if succeeds { draft.are_prerequisites(commands, result.plan.prerequisites) }
+  claim if succeeds { result.envelope.plan.commands == commands }
+  claim if succeeds {
+    draft.are_prerequisites(commands, result.envelope.plan.prerequisites)
+  }
 
-  Sequence { plan: Plan(commands) }
+  Sequence { envelope: Envelope(Plan(commands)) }
 }
 
 // Returns when each command would start and end, if it took the given number of seconds. Returns
 // none unless there's one duration for each command, within its range.
 export fn Sequence.timeline(self, durations: [Int]) -> List<Span>? {
-  claim (result is not none) == @plan.fits(durations)
+  claim (result is not none) == @envelope.plan.fits(durations)
   claim if result is some(spans) {
-    @plan.allows(spans) and every at, span in spans { span.end - span.start == durations[at] }
+    @envelope.plan.allows(spans)
+      and every at, span in spans { span.end - span.start == durations[at] }
   }
 
-  if @plan.fits(durations) { @plan.run(durations) } else { none }
+  if @envelope.plan.fits(durations) { @envelope.plan.run(durations) } else { none }
+}
+
+// Returns the least and the most seconds that can pass from one event to another, or none if either
+// is of a command that the draft doesn't have.
+export fn Sequence.gap(self, from: Event, to: Event) -> Gap? {
+  spec size = @envelope.plan.commands.size
+
+  claim (result is not none) == (from.is_among(size) and to.is_among(size))
+  claim if result is some(gap) {
+    every spans: List<Span> {
+      if @envelope.plan.allows(spans) {
+        gap.least <= time(spans, to) - time(spans, from) <= gap.most
+      }
+    }
+  }
+
+  count = @envelope.plan.commands.size
+  if from.is_among(count) and to.is_among(count) { @envelope.gap(from, to) } else { none }
 }

@@ -14,3 +14,10 @@ test "a timeline needs a duration for each command, within its range" {
   expect sequence.timeline([each(4, 10), 1]) is none
   expect sequence.timeline([9]) is none
 }
+
+test "there's no gap to a command that isn't in the draft" {
+  sequence = Sequence([command("arm", "warm", 5, 9)])
+  expect sequence.gap(:day_start, :end(0)) == Gap { least: 5, most: 9 }
+  expect sequence.gap(:day_start, :end(1)) is none
+  expect sequence.gap(:start(1), :end(0)) is none
+}

@@ -95,15 +95,16 @@ pub fn Plan.run(self, durations: [Int]) -> List<Span> {
   spans
 }
 
-// Returns when a command has nothing left to wait for.
-pub fn Plan.ready_time(self, spans: [Span], at: Size) -> Int {
+// Returns when a command has nothing left to wait for, on a clock that reads `day_start` as the day
+// starts.
+pub fn Plan.ready_time(self, spans: [Span], at: Size, day_start: Int = 0) -> Int {
   require spans.size == @commands.size, at < spans.size
-  claim result >= @commands[at].not_before
+  claim result >= day_start + @commands[at].not_before
   claim every other in @prerequisites[at] { result >= spans[other].end }
-  claim result == @commands[at].not_before
+  claim result == day_start + @commands[at].not_before
     or any other in @prerequisites[at] { result == spans[other].end }
 
-  var ready = @commands[at].not_before
+  var ready = day_start + @commands[at].not_before
   for other in @prerequisites[at] { ready = max(ready, spans[other].end) }
   ready
 }

@@ -1,4 +1,6 @@
-import ./samples { command }
+import random
+import ./model
+import ./samples { command, small_draft }
 
 fn starts(commands: [Command], durations: [Int]) -> List<Int> {
   Plan(commands).run(durations).map(span => span.start)
@@ -68,4 +70,13 @@ test "commands that could never start are refused" {
     command("x", "a", 1, 1, waits_for: ["b"]),
     command("x", "b", 1, 1),
   ]) fails DraftError { message: "`a` waits for `b`, which waits for `a`", .. }
+}
+
+test "a timeline is what running the day a second at a time gives" (seed: u64) {
+  var rng = random.new(seed)
+  commands = small_draft(edit rng)
+  plan = Plan(commands)
+  for spans in model.all_timelines(commands) {
+    expect plan.run(spans.map(span => span.end - span.start)) == spans
+  }
 }

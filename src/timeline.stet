@@ -3,3 +3,39 @@
 
 // When a command starts and ends, in seconds from the start of the day.
 pub data Span { start: Int, end: Int }
+
+// A moment in a timeline. A command is known by its position in the draft.
+pub type Event = day_start | start(Size) | end(Size)
+
+// Whether the event belongs to a draft that has this many commands.
+pub fn Event.is_among(self, count: Size) -> Bool {
+  match self {
+    :day_start => true
+    :start(at) | :end(at) => at < count
+  }
+}
+
+pub spec fn time(spans: [Span], event: Event) -> Int {
+  match event {
+    :start(at) if at < spans.size => spans[at].start
+    :end(at) if at < spans.size => spans[at].end
+    else => 0
+  }
+}
+
+pub fn Event.time_in(self, spans: [Span]) -> Int {
+  claim result == time(spans, self)
+
+  match self {
+    :day_start => 0
+    :start(at) => spans[at].start
+    :end(at) => spans[at].end
+  }
+}
+
+// Whether nothing happens later in the first list of times than in the second.
+pub spec fn is_no_later(first: [Span], second: [Span]) -> Bool {
+  first.size == second.size and every at in 0..first.size {
+    first[at].start <= second[at].start and first[at].end <= second[at].end
+  }
+}

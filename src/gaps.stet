@@ -1,0 +1,167 @@
+// The gaps that are possible between a plan's events.
+//
+// Subtracting one event's earliest time from another's latest gives too wide a gap, since whatever
+// delays the one may delay the other too. So each bound is measured from one event, the anchor.
+
+import ./plan { Plan }
+import ./timeline { Event, Span, is_no_later, time }
+
+// A plan, and the two timelines that all of its others lie between.
+pub type Envelope {
+  pub readonly plan: Plan,
+  pub readonly earliest: List<Span>,
+  pub readonly latest: List<Span>,
+} where earliest.size == plan.commands.size, latest.size == plan.commands.size
+  claim every spans: List<Span> {
+    if @plan.allows(spans) {
+      is_no_later(@earliest, spans) and is_no_later(spans, @latest)
+    }
+  }
+
+pub fn Envelope.new(take plan: Plan) -> Envelope {
+  claim identical(result.plan, plan)
+
+  earliest = plan.run(plan.commands.map(command => command.shortest))
+  latest = plan.run(plan.commands.map(command => command.longest))
+  prove every spans: List<Span> {
+    if plan.allows(spans) { is_no_later(earliest, spans) and is_no_later(spans, latest) }
+  } by {
+    prove every at in 0..spans.size {
+      plan.allows_span(spans, at) and plan.commands[at].shortest <= plan.commands[at].longest
+    }
+
+    shorter_is_no_later(plan, earliest, spans, spans.size)
+    shorter_is_no_later(plan, spans, latest, spans.size)
+  }
+
+  Envelope { plan, earliest, latest }
+}
+
+// Shortening commands delays none of the first `count` in the plan's order.
+proof fn shorter_is_no_later(plan: Plan, quick: [Span], slow: [Span], count: Int) {
+  require plan.allows(quick), plan.allows(slow), 0 <= count <= quick.size
+  require every at in 0..quick.size {
+    quick[at].end - quick[at].start <= slow[at].end - slow[at].start
+  }
+
+  decreases count
+  claim every at in 0..quick.size {
+    if plan.ranks[at] < count {
+      quick[at].start <= slow[at].start and quick[at].end <= slow[at].end
+    }
+  }
+
+  if count > 0 {
+    shorter_is_no_later(plan, quick, slow, count - 1)
+    last = plan.order[count - 1]
+    prove plan.allows_span(quick, last) and plan.allows_span(slow, last)
+    prove quick[last].start <= slow[last].start
+  }
+}
+
+// The range of the seconds from one event to another. A negative number means that the second event
+// comes first.
+pub data Gap { least: Int, most: Int }
+
+pub fn Envelope.gap(self, from: Event, to: Event) -> Gap {
+  require from.is_among(@latest.size), to.is_among(@latest.size)
+  claim every spans: List<Span> {
+    if @plan.allows(spans) {
+      result.least <= time(spans, to) - time(spans, from) <= result.most
+    }
+  }
+
+  Gap { least: -@lags(to).of(from), most: @lags(from).of(to) }
+}
+
+// For each event, the most seconds by which it can come after an anchor.
+pub data Lags { day_start: Int, spans: List<Span> }
+
+pub fn Lags.of(self, event: Event) -> Int {
+  if event is :day_start { @day_start } else { event.time_in(@spans) }
+}
+
+// Whether no event of this timeline lags further behind the time `anchor` than `lags` says.
+pub spec fn lags_within(spans: [Span], anchor: Int, lags: [Span]) -> Bool {
+  spans.size == lags.size and every at in 0..spans.size {
+    spans[at].start - anchor <= lags[at].start and spans[at].end - anchor <= lags[at].end
+  }
+}
+
+pub spec fn Lags.are_sound(self, plan: Plan, anchor: Event) -> Bool {
+  every spans: List<Span> {
+    if plan.allows(spans) {
+      -time(spans, anchor) <= @day_start and lags_within(spans, time(spans, anchor), @spans)
+    }
+  }
+}
+
+// Takes linear time. It starts from the loose bounds, works back from the anchor through all that
+// the anchor waits for, and then works forward. Since a start is just the maximum of what it waits
+// for, those two passes make each bound exact (McMillan and Dill, 1992).
+pub fn Envelope.lags(self, anchor: Event) -> Lags {
+  claim result.are_sound(@plan, anchor)
+
+  soonest = anchor.time_in(@earliest)
+  var lags = Lags {
+    day_start: -soonest,
+    spans: @latest.map(span => Span { start: span.start - soonest, end: span.end - soonest }),
+  }
+
+  match anchor {
+    :day_start => {}
+    :start(at) => lags.spans[at].start = 0
+    :end(at) => lags.spans[at].end = 0
+  }
+
+  for at in reverse @plan.order {
+    invariant lags.are_sound(@plan, anchor)
+
+    lags.tighten_back(@plan, at, proof_only(anchor))
+  }
+
+  for at in @plan.order {
+    invariant lags.are_sound(@plan, anchor)
+
+    lags.tighten_forward(@plan, at, proof_only(anchor))
+  }
+
+  lags
+}
+
+// A command starts at least its shortest time before its end, and its prerequisites end before
+// that.
+fn Lags.tighten_back(edit self, plan: Plan, at: Size, anchor: ProofOnly<Event>) {
+  proved require @are_sound(plan, anchor)
+  claim @are_sound(plan, anchor)
+
+  start = min(@spans[at].start, @spans[at].end - plan.commands[at].shortest)
+  prove every spans: List<Span> {
+    if plan.allows(spans) {
+      plan.allows_span(spans, at) and spans[at].start - time(spans, anchor) <= start
+    }
+  }
+
+  @spans[at].start = start
+  for other in plan.prerequisites[at] {
+    invariant @are_sound(plan, anchor)
+
+    @spans[other].end = min(@spans[other].end, start)
+  }
+}
+
+// A command starts with the last thing that it waits for, and ends within its longest time.
+fn Lags.tighten_forward(edit self, plan: Plan, at: Size, anchor: ProofOnly<Event>) {
+  proved require @are_sound(plan, anchor)
+  claim @are_sound(plan, anchor)
+
+  ready = plan.ready_time(@spans, at, @day_start)
+  prove every spans: List<Span> {
+    if plan.allows(spans) {
+      plan.allows_span(spans, at) and spans[at].start - time(spans, anchor) <= ready
+    }
+  }
+
+  start = min(@spans[at].start, ready)
+  @spans[at] = Span { start, end: min(@spans[at].end, start + plan.commands[at].longest) }
+}
