@@ -3,7 +3,7 @@
 // Subtracting one event's earliest time from another's latest gives too wide a gap, since whatever
 // delays the one may delay the other too. So each bound is measured from one event, the anchor.
 
-import ./plan { Plan }
+import ./plan { Plan, shorter_is_no_later }
 import ./timeline { Event, Span, is_no_later, time }
 
 // A plan, and the two timelines that all of its others lie between.
@@ -35,28 +35,6 @@ pub fn Envelope.new(take plan: Plan) -> Envelope {
   }
 
   Envelope { plan, earliest, latest }
-}
-
-// Shortening commands delays none of the first `count` in the plan's order.
-proof fn shorter_is_no_later(plan: Plan, quick: [Span], slow: [Span], count: Int) {
-  require plan.allows(quick), plan.allows(slow), 0 <= count <= quick.size
-  require every at in 0..quick.size {
-    quick[at].end - quick[at].start <= slow[at].end - slow[at].start
-  }
-
-  decreases count
-  claim every at in 0..quick.size {
-    if plan.ranks[at] < count {
-      quick[at].start <= slow[at].start and quick[at].end <= slow[at].end
-    }
-  }
-
-  if count > 0 {
-    shorter_is_no_later(plan, quick, slow, count - 1)
-    last = plan.order[count - 1]
-    prove plan.allows_span(quick, last) and plan.allows_span(slow, last)
-    prove quick[last].start <= slow[last].start
-  }
 }
 
 // The range of the seconds from one event to another. A negative number means that the second event

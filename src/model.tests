@@ -2,6 +2,7 @@
 // README's words, and calls none of the library's code.
 
 import ./draft { Command }
+import ./rules { Delay, Relation, Rule }
 import ./timeline { Span }
 
 pub fn all_timelines(commands: [Command]) -> List<List<Span>> {
@@ -44,4 +45,48 @@ fn first_ready(commands: [Command], started: [Span?], now: Int) -> Size? {
   }
 
   none
+}
+
+// Returns each command that breaks the rule in this timeline, with any command that it runs into.
+pub fn offenders(rule: Rule, commands: [Command], spans: [Span]) -> List<(Size, Size?)> {
+  var found = List<(Size, Size?)>()
+  for at, span in spans {
+    if not rule.subjects.has(commands[at].kind) { continue }
+    match rule.demand {
+      :avoids(kinds, margin) => {
+        for other in others(commands, kinds, at) {
+          clearance = max(span.start - spans[other].end, spans[other].start - span.end)
+          if clearance < margin { found.push((at, other)) }
+        }
+      }
+      :needs(kinds, relation) => {
+        is_served = others(commands, kinds, at).any(other => serves(relation, span, spans[other]))
+        if not is_served { found.push((at, none)) }
+      }
+      :between(opens, closes) => {
+        if not opens <= span.start <= span.end <= closes { found.push((at, none)) }
+      }
+    }
+  }
+
+  found
+}
+
+fn others(commands: [Command], kinds: [Text], except: Size) -> List<Size> {
+  List
+    .filled_by(commands.size, at => Size(at))
+    .filter(at => at != except and kinds.has(commands[at].kind))
+}
+
+fn serves(relation: Relation, subject: Span, partner: Span) -> Bool {
+  match relation {
+    :after(delay) => follows(partner, subject, delay)
+    :followed_by(delay) => follows(subject, partner, delay)
+    :during => partner.start <= subject.start <= subject.end <= partner.end
+  }
+}
+
+fn follows(first: Span, second: Span, delay: Delay) -> Bool {
+  if delay.within is some(within) and second.start > first.end + within { return false }
+  second.start >= first.end + delay.wait
 }

@@ -2,7 +2,7 @@
 
 import graph { Graph }
 import ./draft { Command, DraftError }
-import ./timeline { Span }
+import ./timeline { Span, has_durations }
 
 pub type Plan {
   pub readonly commands: List<Command>,
@@ -99,8 +99,7 @@ pub fn Plan.fits(self, durations: [Int]) -> Bool {
 // Returns the timeline in which each command takes the given time.
 pub fn Plan.run(self, durations: [Int]) -> List<Span> {
   require durations.size == @commands.size
-  claim result.size == durations.size
-  claim every at, span in result { span.end - span.start == durations[at] }
+  claim has_durations(result, durations)
   claim if @fits(durations) { @allows(result) }
 
   var spans = List.filled(durations.size, Span { start: 0, end: 0 })
@@ -133,4 +132,46 @@ pub fn Plan.ready_time(self, spans: [Span], at: Size, day_start: Int = 0) -> Int
   var ready = day_start + @commands[at].not_before
   for other in @prerequisites[at] { ready = max(ready, spans[other].end) }
   ready
+}
+
+// Returns the durations in one of the plan's timelines, which no other timeline has.
+pub fn Plan.durations_in(self, spans: List<Span>) -> List<Int> {
+  proved require @allows(spans)
+  claim @fits(result)
+  claim every rerun: List<Span> {
+    if @allows(rerun) and has_durations(rerun, result) { rerun == spans }
+  }
+
+  durations = spans.map(span => span.end - span.start)
+  prove every at in 0..spans.size { @allows_span(spans, at) }
+  prove every rerun: List<Span> {
+    if @allows(rerun) and has_durations(rerun, durations) { rerun == spans }
+  } by {
+    shorter_is_no_later(self, rerun, spans, spans.size)
+    shorter_is_no_later(self, spans, rerun, spans.size)
+  }
+
+  durations
+}
+
+// Shortening commands delays none of the first `count` in the plan's order.
+pub proof fn shorter_is_no_later(plan: Plan, quick: [Span], slow: [Span], count: Int) {
+  require plan.allows(quick), plan.allows(slow), 0 <= count <= quick.size
+  require every at in 0..quick.size {
+    quick[at].end - quick[at].start <= slow[at].end - slow[at].start
+  }
+
+  decreases count
+  claim every at in 0..quick.size {
+    if plan.ranks[at] < count {
+      quick[at].start <= slow[at].start and quick[at].end <= slow[at].end
+    }
+  }
+
+  if count > 0 {
+    shorter_is_no_later(plan, quick, slow, count - 1)
+    last = plan.order[count - 1]
+    prove plan.allows_span(quick, last) and plan.allows_span(slow, last)
+    prove quick[last].start <= slow[last].start
+  }
 }

@@ -37,3 +37,30 @@ pub fn small_draft(edit rng: Rng) -> List<Command> {
 }
 
 fn any_kind(edit rng: Rng) -> Text { ["a", "b", "c"][rng.below(3)] }
+
+fn any_kinds(edit rng: Rng) -> Text {
+  first = any_kind(edit rng)
+  if rng.chance(0.5) { first } else { "{first} or {any_kind(edit rng)}" }
+}
+
+fn any_delay(edit rng: Rng, scale: Int) -> Text {
+  wait = rng.below(2 * scale)
+  if rng.chance(0.3) {
+    "wait {wait}s"
+  } else {
+    "wait {wait}s within {wait + rng.below(8 * scale)}s"
+  }
+}
+
+// A rule of each form, about the kinds a, b and c. `scale` stretches their times.
+pub fn any_rules(edit rng: Rng, scale: Int = 1) -> Text {
+  opens = rng.below(4 * scale)
+  """
+    commands a, b, c
+    rule apart: never {any_kinds(edit rng)} during {any_kinds(edit rng)} margin {rng.below(2 * scale)}s
+    rule after: {any_kind(edit rng)} only after {any_kinds(edit rng)} {any_delay(edit rng, scale)}
+    rule then: {any_kind(edit rng)} followed by {any_kinds(edit rng)} {any_delay(edit rng, scale)}
+    rule inside: {any_kind(edit rng)} only during {any_kinds(edit rng)}
+    rule hours: {any_kind(edit rng)} only between {opens}s and {opens + rng.below(20 * scale)}s
+    """
+}

@@ -39,3 +39,8 @@ pub spec fn is_no_later(first: [Span], second: [Span]) -> Bool {
     first[at].start <= second[at].start and first[at].end <= second[at].end
   }
 }
+
+pub spec fn has_durations(spans: [Span], durations: [Int]) -> Bool {
+  spans.size == durations.size
+    and every at, span in spans { span.end - span.start == durations[at] }
+}

@@ -1,6 +1,9 @@
 // The form that every rule takes once it's applied to a command: a list of windows, at least one of
 // which the command has to be in.
 
+import ./meaning { relates }
+import ./rules { Delay, Relation }
+import ./seconds { Seconds }
 import ./timeline { Event, Span, time }
 
 // `later` comes at least `gap` seconds after `earlier`. The gap may be negative.
@@ -30,4 +33,37 @@ pub spec fn Window.holds(self, spans: [Span]) -> Bool {
 
 pub spec fn misses_all(windows: [Window], spans: [Span]) -> Bool {
   every window in windows { not window.holds(spans) }
+}
+
+// The window in which one command has a relation to another.
+pub fn related(relation: Relation, subject: Size, partner: Size) -> Window {
+  claim every spans: List<Span> {
+    if subject < spans.size and partner < spans.size {
+      result.holds(spans) == relates(relation, spans[subject], spans[partner])
+    }
+  }
+
+  match relation {
+    :after(delay) => in_order(partner, subject, delay)
+    :followed_by(delay) => in_order(subject, partner, delay)
+    :during => Window {
+      opens: Limit { earlier: :start(partner), later: :start(subject) },
+      closes: Limit { earlier: :end(subject), later: :end(partner) },
+    }
+  }
+}
+
+// The window in which the second command starts after the first has ended.
+pub fn in_order(first: Size, second: Size, delay: Delay) -> Window {
+  opens = Limit { earlier: :end(first), later: :start(second), gap: delay.wait }
+  within = delay.within else return Window { opens }
+  Window { opens, closes: Limit { earlier: :start(second), later: :end(first), gap: -within } }
+}
+
+// The window in which a command runs entirely between two times of day.
+pub fn between(subject: Size, opens: Seconds, closes: Seconds) -> Window {
+  Window {
+    opens: Limit { earlier: :day_start, later: :start(subject), gap: opens },
+    closes: Limit { earlier: :end(subject), later: :day_start, gap: -closes },
+  }
 }

@@ -1,0 +1,145 @@
+// Applies each rule to each command that it's about.
+
+import ./duties { Duty }
+import ./gaps { Envelope }
+import ./meaning { breaks }
+import ./plan { Plan }
+import ./rules { Rule }
+import ./search
+import ./timeline { Span }
+
+// A rule that a command isn't proven to keep. Commands are known by their positions in the draft.
+pub data Finding {
+  // The rule's name.
+  rule: Text,
+  command: Size,
+  // For a `never` rule, the command that it may run into.
+  other: Size?,
+  // A duration for each command of the draft, with which the rule is broken. If it's none, the rule
+  // is unproven: the search gave up before it had either an example or a proof.
+  example: List<Int>?,
+}
+
+// Whether a finding's example, if it has one, is within the ranges and breaks the rule that it
+// names.
+pub spec fn Finding.is_true_of(self, rule: Rule, plan: Plan) -> Bool {
+  @rule == rule.name
+    and if @example is some(durations) {
+      plan.fits(durations) and every spans: List<Span> {
+        if plan.allows(spans) and timeline.has_durations(spans, durations) {
+          breaks(rule, plan.commands, spans, @command, @other)
+        }
+      }
+    }
+}
+
+pub spec fn can_break(rule: Rule, plan: Plan, at: Size, other: Size?) -> Bool {
+  any spans: List<Span> {
+    plan.allows(spans) and breaks(rule, plan.commands, spans, at, other)
+  }
+}
+
+pub spec fn flags(findings: [Finding], rule: Rule, at: Size, other: Size?) -> Bool {
+  any finding in findings {
+    finding.rule == rule.name and finding.command == at and finding.other == other
+  }
+}
+
+// Whether there's a finding for each way that the rule can be broken.
+pub spec fn flags_all(findings: [Finding], rule: Rule, plan: Plan) -> Bool {
+  every at: Size { flags_command(findings, rule, plan, at) }
+}
+
+spec fn flags_command(findings: [Finding], rule: Rule, plan: Plan, at: Size) -> Bool {
+  every other: Size? {
+    if can_break(rule, plan, at, other) { flags(findings, rule, at, other) }
+  }
+}
+
+pub fn check_rules(all_rules: [Rule], envelope: Envelope, effort: Size) -> List<Finding> {
+  claim every rule in all_rules { flags_all(result, rule, envelope.plan) }
+  claim every finding in result {
+    any rule in all_rules { finding.is_true_of(rule, envelope.plan) }
+  }
+
+  var findings = List<Finding>()
+  for count, rule in all_rules {
+    invariant every done in 0..count { flags_all(findings, all_rules[done], envelope.plan) }
+    invariant every finding in findings {
+      any named in all_rules { finding.is_true_of(named, envelope.plan) }
+    }
+
+    findings.append(check_rule(rule, envelope, effort))
+  }
+
+  findings
+}
+
+fn check_rule(rule: Rule, envelope: Envelope, effort: Size) -> List<Finding> {
+  claim flags_all(result, rule, envelope.plan)
+  claim every finding in result { finding.is_true_of(rule, envelope.plan) }
+
+  others = duties.others_named_by(rule, envelope.plan.commands)
+  var findings = List<Finding>()
+  for at, command in envelope.plan.commands {
+    invariant every done: Size {
+      if done < at { flags_command(findings, rule, envelope.plan, done) }
+    }
+
+    invariant every finding in findings { finding.is_true_of(rule, envelope.plan) }
+
+    if rule.subjects.has(command.kind) {
+      findings.append(check_command(rule, envelope, at, others, effort))
+    }
+  }
+
+  findings
+}
+
+fn check_command(
+  rule: Rule,
+  envelope: Envelope,
+  at: Size,
+  others: [Size],
+  effort: Size,
+) -> List<Finding> {
+  proved require duties.are_named_by(rule, envelope.plan.commands, others)
+  proved require at < envelope.plan.commands.size
+    and rule.subjects.has(envelope.plan.commands[at].kind)
+  claim flags_command(result, rule, envelope.plan, at)
+  claim every finding in result { finding.is_true_of(rule, envelope.plan) }
+
+  owed = duties.of(rule, proof_only(envelope.plan.commands), at, others)
+  var findings = List<Finding>()
+  for count, duty in owed {
+    invariant every done in 0..count {
+      if can_break(rule, envelope.plan, at, owed[done].other) {
+        flags(findings, rule, at, owed[done].other)
+      }
+    }
+
+    invariant every finding in findings { finding.is_true_of(rule, envelope.plan) }
+
+    if check_duty(rule, envelope, at, duty, effort) is some(finding) { findings.push(finding) }
+  }
+
+  findings
+}
+
+fn check_duty(rule: Rule, envelope: Envelope, at: Size, duty: Duty, effort: Size) -> Finding? {
+  proved require duty.stands_for(rule, envelope.plan.commands, at)
+  claim if result is none { not can_break(rule, envelope.plan, at, duty.other) }
+  claim if result is some(finding) {
+    finding.command == at
+      and finding.other == duty.other
+      and finding.is_true_of(rule, envelope.plan)
+  }
+
+  example: List<Int>? = match search.find_example(envelope, duty.windows, effort) {
+    :impossible => return none
+    :found(spans) => envelope.plan.durations_in(spans)
+    :gave_up => none
+  }
+
+  Finding { rule: rule.name, command: at, other: duty.other, example }
+}

@@ -1,0 +1,63 @@
+import random
+import ./draft { Command }
+import ./model
+import ./parser
+import ./samples { any_rules, command, small_draft }
+
+fn findings_for(rule: Str, commands: [Command], effort: Size = 1000) -> List<Finding> {
+  book = parser.parse("commands drive, drill, pass, warm, move, stow rule r: {rule}")
+  check_rules(book.rules, Envelope(Plan(commands)), effort)
+}
+
+test "a clash that only a middling duration causes is found" {
+  commands = [
+    command("main", "drive", 100, 900),
+    command("main", "drill", 1, 1),
+    command("radio", "pass", 1, 1, not_before: 437),
+  ]
+  expect findings_for("never drill during pass", commands)
+    == [Finding { rule: "r", command: 1, other: 2, example: [437, 1, 1] }]
+  expect findings_for("never drill during pass", commands, effort: 1)
+    == [Finding { rule: "r", command: 1, other: 2, example: none }]
+}
+
+test "commands may touch, unless the rule has a margin" {
+  commands = [command("main", "drill", 5, 10), command("radio", "pass", 5, 5, not_before: 10)]
+  expect findings_for("never drill during pass", commands) == []
+  expect findings_for("never drill during pass margin 1s", commands)[0].example == [10, 5]
+}
+
+test "a command neither clashes with itself nor meets its own need" {
+  commands = [command("main", "drill", 5, 10)]
+  expect findings_for("never drill during drill", commands) == []
+  expect findings_for("drill only during drill", commands)[0].example == [5]
+}
+
+test "two warm-ups can cover a move together, though neither does alone" {
+  commands = [
+    command("main", "drive", 10, 50),
+    command("main", "move", 1, 1),
+    command("heat", "warm.1", 10, 10),
+    command("heat", "warm.2", 21, 21),
+  ]
+  expect findings_for("move only after warm within 20s", commands) == []
+  expect findings_for("move only after warm within 19s", commands)[0].example == [30, 1, 10, 21]
+}
+
+test "the findings are exactly what trying every timeline finds" (seed: u64) {
+  var rng = random.new(seed)
+  commands = small_draft(edit rng)
+  timelines = model.all_timelines(commands)
+  for rule in parser.parse(any_rules(edit rng)).rules {
+    expected = Set.of(timelines.flat_map(spans => model.offenders(rule, commands, spans)))
+    findings = check_rules([rule], Envelope(Plan(commands)), 1000)
+    expect findings.size == expected.size
+    expect Set.of(findings.map(finding => (finding.command, finding.other))) == expected
+
+    for finding in findings {
+      spans = model.play(commands, finding.example else panic("a small draft was left unproven"))
+      expect timelines.has(spans)
+      expect model.offenders(rule, commands, spans).has((finding.command, finding.other))
+    }
+  }
+}

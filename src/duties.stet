@@ -1,0 +1,76 @@
+// Turns what a rule asks of one command into windows.
+
+import ./draft { Command }
+import ./meaning { breaks }
+import ./rules { Delay, Relation, Rule }
+import ./seconds { Seconds }
+import ./timeline { Span }
+import ./windows { Window, misses_all }
+
+// Something that a rule asks of a command, which is met if the command is in any of the windows. A
+// `never` rule gives a duty for each other command to avoid, and the rest give just one.
+pub data Duty { other: Size? = none, windows: List<Window> }
+
+// Whether missing these windows is exactly what it takes for the command to break the rule.
+pub spec fn Duty.stands_for(self, rule: Rule, commands: [Command], at: Size) -> Bool {
+  every spans: List<Span> {
+    if spans.size == commands.size {
+      misses_all(@windows, spans) == breaks(rule, commands, spans, at, @other)
+    }
+  }
+}
+
+pub spec fn are_named_by(rule: Rule, commands: [Command], others: [Size]) -> Bool {
+  match rule.demand {
+    :avoids(kinds, _) | :needs(kinds, _) => every at: Size {
+      others.has(at) == (at < commands.size and kinds.has(commands[at].kind))
+    }
+    :between(_, _) => true
+  }
+}
+
+// Returns the commands that a rule's subjects have to avoid, or can rely on.
+pub fn others_named_by(rule: Rule, commands: [Command]) -> List<Size> {
+  claim are_named_by(rule, commands, result)
+
+  var others = List<Size>()
+  if rule.demand is :avoids(kinds, _) | :needs(kinds, _) {
+    for at, command in commands {
+      invariant every done: Size {
+        others.has(done) == (done < at and kinds.has(commands[done].kind))
+      }
+
+      if kinds.has(command.kind) { others.push(at) }
+    }
+  }
+
+  others
+}
+
+// Returns the duties of one of the rule's subjects.
+pub fn of(rule: Rule, commands: ProofOnly<List<Command>>, at: Size, named: [Size]) -> List<Duty> {
+  proved require are_named_by(rule, commands, named)
+  proved require at < commands.size and rule.subjects.has(commands[at].kind)
+  claim every duty in result { duty.stands_for(rule, commands, at) }
+  claim every spans: List<Span> {
+    every other: Size? {
+      if breaks(rule, commands, spans, at, other) {
+        any duty in result { duty.other == other }
+      }
+    }
+  }
+
+  others = named.filter(other => other != at)
+  match rule.demand {
+    :avoids(_, margin) => others.map(other => avoid(at, other, margin))
+    :needs(_, relation) => [
+      Duty { windows: others.map(other => windows.related(relation, at, other)) },
+    ]
+    :between(opens, closes) => [Duty { windows: [windows.between(at, opens, closes)] }]
+  }
+}
+
+fn avoid(at: Size, other: Size, margin: Seconds) -> Duty {
+  apart = Delay { wait: margin }
+  Duty { other, windows: [windows.in_order(at, other, apart), windows.in_order(other, at, apart)] }
+}

@@ -1,0 +1,43 @@
+// What it means to break a rule. The claims about findings are stated in these terms, and the
+// checker shares none of this code.
+
+import ./draft { Command }
+import ./rules { Delay, Kinds, Relation, Rule }
+import ./timeline { Span }
+
+// Whether the command at `at` breaks the rule in this timeline. `other` is the command that it
+// fails to avoid, and is none for the other forms of rule.
+pub spec fn breaks(rule: Rule, commands: [Command], spans: [Span], at: Size, other: Size?) -> Bool {
+  at < commands.size
+    and spans.size == commands.size
+    and rule.subjects.has(commands[at].kind)
+    and match rule.demand {
+      :avoids(kinds, margin) => other is some(met)
+        and is_other(commands, kinds, at, met)
+        and spans[at].start < spans[met].end + margin
+        and spans[met].start < spans[at].end + margin
+      :needs(kinds, relation) => other is none and every partner in 0..commands.size {
+        not (is_other(commands, kinds, at, partner)
+          and relates(relation, spans[at], spans[partner]))
+      }
+      :between(opens, closes) =>
+        other is none and (spans[at].start < opens or spans[at].end > closes)
+    }
+}
+
+// A command never clashes with itself, and never meets its own need.
+pub spec fn is_other(commands: [Command], kinds: Kinds, at: Int, other: Int) -> Bool {
+  0 <= other < commands.size and other != at and kinds.has(commands[other].kind)
+}
+
+pub spec fn relates(relation: Relation, subject: Span, partner: Span) -> Bool {
+  match relation {
+    :after(delay) => accepts(delay, subject.start - partner.end)
+    :followed_by(delay) => accepts(delay, partner.start - subject.end)
+    :during => partner.start <= subject.start and subject.end <= partner.end
+  }
+}
+
+spec fn accepts(delay: Delay, seconds: Int) -> Bool {
+  seconds >= delay.wait and if delay.within is some(most) { seconds <= most }
+}
