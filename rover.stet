@@ -1,21 +1,14 @@
 // Checks a rover's command sequences against its operating rules, for every duration that the
 // commands might take.
 
-pub module
-
-import ./src/draft
-import ./src/gaps { Envelope }
+import ./src/check { Finding }
+import ./src/draft { Command, DraftError }
+import ./src/gaps { Envelope, Gap }
+import ./src/meaning { breaks }
 import ./src/parser
 import ./src/plan { Plan }
 import ./src/rules { Rulebook }
-import ./src/timeline { time }
-
-pub type Command = draft.Command
-pub type DraftError = draft.DraftError
-pub type Event = timeline.Event
-pub type Gap = gaps.Gap
-pub type Mistake = draft.Mistake
-pub type Span = timeline.Span
+import ./src/timeline { Event, Span, time }
 
 // A rover's compiled rules. They never change, so one set can check any number of drafts.
 pub type Rules { book: Rulebook }
@@ -73,4 +66,45 @@ export fn Sequence.gap(self, from: Event, to: Event) -> Gap? {
 
   count = @envelope.plan.commands.size
   if from.is_among(count) and to.is_among(count) { @envelope.gap(from, to) } else { none }
+}
+
+// The number of cases that the search for one example may look at, unless the caller chooses
+// another.
+export const default_effort: u32 = 10_000
+
+// Returns a finding for each rule and command that isn't proven safe for all durations. The
+// sequence passes if there are none. More effort may settle a finding that's unproven.
+export fn Rules.check(self, sequence: Sequence, effort: u32 = default_effort) -> List<Finding>
+    fails DraftError {
+  spec day = sequence.envelope.plan
+
+  claim succeeds == every command in day.commands { @book.kinds.has(command.kind) }
+
+  // **Safe to send.** However a sequence that passes runs, it breaks no rule.
+  claim if succeeds and result.is_empty() {
+    every rule in @book.rules {
+      every spans: List<Span> {
+        every at: Size {
+          every other: Size? {
+            not (day.allows(spans) and breaks(rule, day.commands, spans, at, other))
+          }
+        }
+      }
+    }
+  }
+
+  // **Nothing hidden.** One finding never masks another.
+  claim if succeeds {
+    every rule in @book.rules { check.flags_all(result, rule, day) }
+  }
+
+  // **Real examples.**
+  claim if succeeds {
+    every finding in result {
+      any rule in @book.rules { finding.is_true_of(rule, day) }
+    }
+  }
+
+  draft.check_kinds(sequence.envelope.plan.commands, @book.kinds)
+  check.check_rules(@book.rules, sequence.envelope, effort)
 }

@@ -21,3 +21,50 @@ test "there's no gap to a command that isn't in the draft" {
   expect sequence.gap(:day_start, :end(1)) is none
   expect sequence.gap(:start(1), :end(0)) is none
 }
+
+const flight_rules = """
+  commands drive, warm, move, drill, pass
+  rule warm_first: move or drill only after warm within 30m
+  rule quiet: never drill during pass
+  """
+
+test "a draft is flagged until it's mended" {
+  rulebook = Rules.compile(flight_rules)
+  var commands = [
+    command("main", "drive", 300, 900),
+    command("main", "drill", 200, 400),
+    command("heat", "warm", 250, 350),
+    command("radio", "pass", 500, 600, not_before: 1200),
+  ]
+  expect rulebook.check(Sequence(commands)) == [
+    Finding { rule: "warm_first", command: 1, other: none, example: [300, 200, 301, 500] },
+    Finding { rule: "quiet", command: 1, other: 3, example: [801, 400, 250, 500] },
+  ]
+
+  commands[1].waits_for = ["warm"]
+  commands[3].not_before = 1300
+  expect rulebook.check(Sequence(commands)) == []
+}
+
+expect Rules.compile(flight_rules).check(Sequence([])) == []
+
+test "a command of a misspelled kind is refused" {
+  sequence = Sequence([command("main", "drive", 1, 1), command("main", "dril.1", 1, 1)])
+  expect Rules.compile(flight_rules).check(sequence) fails DraftError {
+    mistake: :unknown_kind,
+    command: 1,
+    message: "`dril.1` is a `dril`, which the rules don't list",
+  }
+}
+
+test "the largest times work to the second" {
+  most = 4_294_967_295
+  rulebook = Rules.compile("commands a, b, c rule r: c only after a wait {most}s within {most}s")
+  sequence = Sequence([
+    command("main", "a", most, most, not_before: most),
+    command("main", "b.1", most, most),
+    command("main", "b.2", 0, most),
+    command("main", "c", most, most),
+  ])
+  expect rulebook.check(sequence)[0].example == [most, most, 1, most]
+}

@@ -19,13 +19,29 @@ pub data Command {
   waits_for: List<Text> = [],
 }
 
-pub type Mistake = duplicate_name | bad_duration | bad_start_time | unknown_wait | circular_wait
+pub type Mistake =
+  | unknown_kind
+  | duplicate_name
+  | bad_duration
+  | bad_start_time
+  | unknown_wait
+  | circular_wait
 
 // Why a draft was refused. `command` is a position in the draft.
 pub data DraftError { mistake: Mistake, command: Size, message: Text }
 
 pub fn refusal(commands: [Command], at: Size, mistake: Mistake, reason: Str) -> DraftError {
   DraftError { mistake, command: at, message: "`{commands[at].name}` {reason}" }
+}
+
+// A misspelled kind would escape every rule, so it's refused.
+pub fn check_kinds(commands: [Command], kinds: Set<Text>) fails DraftError {
+  claim succeeds == every command in commands { kinds.has(command.kind) }
+
+  if commands.find_where(command => not kinds.has(command.kind)) is some(at) {
+    reason = "is a `{commands[at].kind}`, which the rules don't list"
+    fail refusal(commands, at, :unknown_kind, reason)
+  }
 }
 
 pub fn check_ranges(commands: [Command]) fails DraftError {
