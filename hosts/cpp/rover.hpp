@@ -1,0 +1,226 @@
+// A C++17 interface to the rule checker. It only converts values, frees them, and turns errors into
+// exceptions. All times are whole seconds, and a command is known by its position in the draft.
+#pragma once
+
+#include <cstddef>
+#include <cstdint>
+#include <memory>
+#include <optional>
+#include <stdexcept>
+#include <string>
+#include <string_view>
+#include <vector>
+
+// Otherwise the C types have hidden visibility, and GCC warns about each class that holds one.
+#ifndef STET_HIDES_NOTHING
+#define STET_HIDES_NOTHING
+#endif
+#include "rover.h"
+
+namespace rover {
+
+using Seconds = std::int64_t;
+
+// It starts once `not_before` has come, the command listed before it in its track has ended, and so
+// has each one that `waits_for` names.
+struct Command {
+  std::string name, kind, track;
+  Seconds shortest = 0, longest = 0;
+  Seconds not_before = 0;
+  std::vector<std::string> waits_for = {};
+};
+
+// A rule that a command isn't proven to keep.
+struct Finding {
+  std::string rule;
+  std::size_t command;
+  // For a `never` rule, the command that it may run into.
+  std::optional<std::size_t> other;
+  // A duration for each command, with which the rule is broken. Without one, the rule is unproven.
+  std::optional<std::vector<Seconds>> example;
+};
+
+using Span = rover_Span;  // start, end
+using Gap = rover_Gap;    // least, most
+using Event = rover_Event;
+
+inline Event day_start() {
+  Event event{};
+  event.kind = rover_Event_day_start;
+  return event;
+}
+
+inline Event start_of(std::size_t command) {
+  Event event{};
+  event.kind = rover_Event_start;
+  event.start = static_cast<std::int64_t>(command);
+  return event;
+}
+
+inline Event end_of(std::size_t command) {
+  Event event{};
+  event.kind = rover_Event_end;
+  event.end = static_cast<std::int64_t>(command);
+  return event;
+}
+
+// Thrown as it is when a call can't go on, as for text that isn't UTF-8 or a lack of memory.
+struct Error : std::runtime_error {
+  using std::runtime_error::runtime_error;
+};
+
+struct RuleError : Error {
+  std::int64_t line, column;
+
+  explicit RuleError(const rover_RuleError &error)
+      : Error(std::string(error.message.data, error.message.size)),
+        line(error.line),
+        column(error.column) {}
+};
+
+struct DraftError : Error {
+  rover_Mistake mistake;
+  std::size_t command;
+
+  explicit DraftError(const rover_DraftError &error)
+      : Error(std::string(error.message.data, error.message.size)),
+        mistake(error.mistake),
+        command(static_cast<std::size_t>(error.command)) {}
+};
+
+namespace detail {
+
+inline void expect_return(rover_TryStatus status) {
+  if (status != rover_RETURNED) throw Error(rover_stopped());
+}
+
+// Frees what the library put in `value`, at the end of the caller's scope.
+template <class T>
+std::unique_ptr<T, void (*)(T *)> drop_later(T &value, void (*drop)(T *)) {
+  return {&value, drop};
+}
+
+// Handles never change, so copies of a C++ object can share one.
+template <class T>
+std::shared_ptr<const T> share(T &handle, void (*drop)(T *)) {
+  auto until_moved = drop_later(handle, drop);
+  T *moved = new T(handle);
+  until_moved.release();
+  return {moved, [drop](T *value) {
+            drop(value);
+            delete value;
+          }};
+}
+
+// A capacity of 0 tells the library that the memory is still the caller's.
+inline rover_Text lend(const std::string &text) { return {text.data(), text.size(), 0}; }
+
+inline Finding copy_of(const rover_Finding &found) {
+  Finding finding{{found.rule.data, found.rule.size}, static_cast<std::size_t>(found.command), {}, {}};
+  if (found.other.is_some) finding.other = static_cast<std::size_t>(found.other.value);
+  if (found.example.is_some) {
+    const rover_IntList &durations = found.example.value;
+    finding.example.emplace(durations.data, durations.data + durations.size);
+  }
+  return finding;
+}
+
+}  // namespace detail
+
+// A day's draft, ready to be checked. It keeps its own copy of the commands.
+class Sequence {
+ public:
+  // Throws DraftError if the draft makes no sense.
+  explicit Sequence(const std::vector<Command> &commands) {
+    std::vector<std::vector<rover_Text>> waits(commands.size());
+    std::vector<rover_Command> lent;
+    for (const Command &command : commands) {
+      std::vector<rover_Text> &names = waits[lent.size()];
+      for (const std::string &name : command.waits_for) names.push_back(detail::lend(name));
+      lent.push_back({.name = detail::lend(command.name),
+                      .kind = detail::lend(command.kind),
+                      .track = detail::lend(command.track),
+                      .shortest = command.shortest,
+                      .longest = command.longest,
+                      .not_before = command.not_before,
+                      .waits_for = {names.data(), names.size(), 0}});
+    }
+
+    rover_SequenceOrDraftError result;
+    detail::expect_return(rover_try_Sequence_new(nullptr, {lent.data(), lent.size()}, &result));
+    if (result.kind == rover_SequenceOrDraftError_failed) {
+      auto cleanup = detail::drop_later(result.failed, rover_drop_DraftError);
+      throw DraftError(result.failed);
+    }
+    handle_ = detail::share(result.ok, rover_drop_Sequence);
+  }
+
+  // Copies are cheap, and moving also copies, so that no object is ever left empty.
+  Sequence(const Sequence &) = default;
+  Sequence &operator=(const Sequence &) = default;
+
+  // When each command starts and ends. Empty unless each has a duration, within its range.
+  std::optional<std::vector<Span>> timeline(const std::vector<Seconds> &durations) const {
+    rover_SpanListOrNone result;
+    detail::expect_return(rover_try_Sequence_timeline(
+        nullptr, handle_.get(), {durations.data(), durations.size()}, &result));
+    auto cleanup = detail::drop_later(result, rover_drop_SpanListOrNone);
+    if (!result.is_some) return std::nullopt;
+    return std::vector<Span>(result.value.data, result.value.data + result.value.size);
+  }
+
+  // The range of the seconds from one event to another. Empty if either isn't in the draft.
+  std::optional<Gap> gap(Event from, Event to) const {
+    rover_GapOrNone result;
+    detail::expect_return(rover_try_Sequence_gap(nullptr, handle_.get(), &from, &to, &result));
+    if (!result.is_some) return std::nullopt;
+    return result.value;
+  }
+
+ private:
+  friend class Rules;
+  std::shared_ptr<const rover_Sequence> handle_;
+};
+
+// A rover's compiled rules. Any number of threads may check drafts with them at once.
+class Rules {
+ public:
+  // Throws RuleError at the first mistake.
+  explicit Rules(std::string_view source) {
+    rover_RulesOrRuleError result;
+    detail::expect_return(rover_try_Rules_compile(nullptr, {source.data(), source.size()}, &result));
+    if (result.kind == rover_RulesOrRuleError_failed) {
+      auto cleanup = detail::drop_later(result.failed, rover_drop_RuleError);
+      throw RuleError(result.failed);
+    }
+    handle_ = detail::share(result.ok, rover_drop_Rules);
+  }
+
+  Rules(const Rules &) = default;
+  Rules &operator=(const Rules &) = default;
+
+  // The sequence passes if there are no findings. More effort may settle one that's unproven. Throws
+  // DraftError for a kind of command that the rules don't list.
+  [[nodiscard]] std::vector<Finding> check(const Sequence &sequence,
+                                           std::uint32_t effort = rover_default_effort) const {
+    rover_FindingListOrDraftError result;
+    detail::expect_return(
+        rover_try_Rules_check(nullptr, handle_.get(), sequence.handle_.get(), effort, &result));
+    if (result.kind == rover_FindingListOrDraftError_failed) {
+      auto cleanup = detail::drop_later(result.failed, rover_drop_DraftError);
+      throw DraftError(result.failed);
+    }
+
+    auto cleanup = detail::drop_later(result.ok, rover_drop_FindingList);
+    std::vector<Finding> findings;
+    for (std::size_t at = 0; at < result.ok.size; ++at) {
+      findings.push_back(detail::copy_of(result.ok.data[at]));
+    }
+    return findings;
+  }
+
+ private:
+  std::shared_ptr<const rover_Rules> handle_;
+};
+
+}  // namespace rover

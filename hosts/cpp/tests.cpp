@@ -1,0 +1,124 @@
+// Tests what crosses between C++ and the library. The checker's logic is tested beside its code.
+
+#include <thread>
+
+#include "expect.hpp"
+#include "rover.hpp"
+
+namespace {
+
+using namespace rover;
+using Draft = std::vector<Command>;
+
+const char *const flight_rules = R"(
+  commands drive, warm, drill, pass
+  rule warm_first: drill only after warm within 30m
+  rule quiet: never drill during pass
+)";
+
+Draft risky_draft() {
+  return {{"approach", "drive", "main", 300, 900},
+          {"core", "drill", "main", 200, 400},
+          {"preheat", "warm", "heat", 250, 350},
+          {"relay", "pass", "radio", 500, 600, 1200}};
+}
+
+template <class Expected, class Action>
+Expected thrown_by(Action action) {
+  try {
+    (void)action();
+  } catch (const Expected &error) {
+    return error;
+  }
+  EXPECT(!"it throws");
+}
+
+void findings_have_examples_that_replay() {
+  Sequence sequence(risky_draft());
+  auto findings = Rules(flight_rules).check(sequence);
+  EXPECT(findings.size() == 2);
+
+  EXPECT(findings[0].rule == "warm_first" && findings[0].command == 1 && !findings[0].other);
+  auto cold = sequence.timeline(findings[0].example.value()).value();
+  EXPECT(cold[1].start < cold[2].end);
+
+  EXPECT(findings[1].rule == "quiet" && findings[1].command == 1 && findings[1].other == 3u);
+  auto noisy = sequence.timeline(findings[1].example.value()).value();
+  EXPECT(noisy[1].start < noisy[3].end && noisy[3].start < noisy[1].end);
+}
+
+void safe_drafts_pass() {
+  Draft draft = risky_draft();
+  draft[1].waits_for = {"preheat", "approach"};
+  draft[3].not_before = 1300;
+  EXPECT(Rules(flight_rules).check(Sequence(draft)).empty());
+  EXPECT(Rules(std::string_view()).check(Sequence(Draft())).empty());
+}
+
+void a_search_that_gives_up_still_flags() {
+  auto findings = Rules(flight_rules).check(Sequence(risky_draft()), 0);
+  EXPECT(findings.size() == 2 && !findings[0].example && !findings[1].example);
+}
+
+void gaps_and_timelines_can_be_read() {
+  Sequence sequence(risky_draft());
+  Gap gap = sequence.gap(end_of(1), start_of(3)).value();
+  EXPECT(gap.least == -100 && gap.most == 700);
+  EXPECT(sequence.gap(day_start(), end_of(3)).value().most == 1800);
+  EXPECT(!sequence.gap(day_start(), end_of(4)));
+  EXPECT(!sequence.timeline({299, 200, 250, 500}) && !sequence.timeline({}));
+}
+
+void mistakes_become_exceptions() {
+  auto typo = thrown_by<RuleError>([] { return Rules("commands a\nrule r: never a during b"); });
+  EXPECT(typo.line == 2 && typo.column == 24);
+  EXPECT(typo.what() == std::string("`b` isn't in a `commands` list above"));
+
+  Draft draft = risky_draft();
+  draft[1].kind = "dril";
+  auto unknown = thrown_by<DraftError>([&] { return Rules(flight_rules).check(Sequence(draft)); });
+  EXPECT(unknown.mistake == rover_Mistake_unknown_kind && unknown.command == 1);
+
+  draft[2].longest = INT64_MAX;
+  auto huge = thrown_by<DraftError>([&] { return Sequence(draft); });
+  EXPECT(huge.mistake == rover_Mistake_bad_duration && huge.command == 2);
+}
+
+void the_host_survives_malformed_values() {
+  Rules rules(flight_rules);
+  Draft draft = risky_draft();
+  Sequence sequence(draft);
+  draft[0].name = "\xff";
+  thrown_by<Error>([] { return Rules("# -40 \xb0"); });
+  thrown_by<Error>([&] { return Sequence(draft); });
+  thrown_by<Error>([&] { return sequence.gap(day_start(), end_of(SIZE_MAX)); });
+  EXPECT(rules.check(sequence).size() == 2);
+}
+
+void threads_can_share_rules_and_sequences() {
+  const Rules rules(flight_rules);
+  const Sequence shared(risky_draft());
+  const auto expected = rules.check(shared).at(1).example;
+  std::vector<std::thread> threads;
+  for (int thread = 0; thread < 4; ++thread) {
+    threads.emplace_back([&, own = rules] {
+      for (int round = 0; round < 200; ++round) {
+        EXPECT(rules.check(shared).at(1).example == expected);
+        EXPECT(own.check(Sequence(risky_draft())).at(1).example == expected);
+      }
+    });
+  }
+  for (std::thread &thread : threads) thread.join();
+}
+
+}  // namespace
+
+int main() {
+  findings_have_examples_that_replay();
+  safe_drafts_pass();
+  a_search_that_gives_up_still_flags();
+  gaps_and_timelines_can_be_read();
+  mistakes_become_exceptions();
+  the_host_survives_malformed_values();
+  threads_can_share_rules_and_sequences();
+}
