@@ -14,3 +14,6 @@ compile() {
 
 compile tests
 dist/tests
+
+compile large_day -O2
+dist/large_day

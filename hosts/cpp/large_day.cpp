@@ -1,0 +1,74 @@
+// Checks and times large made-up days, which break their rules far more than a real draft would.
+// Usage: large_day [COMMANDS [SEED]]
+
+#include <chrono>
+#include <random>
+
+#include "expect.hpp"
+#include "rover.hpp"
+
+namespace {
+
+using namespace rover;
+
+const char *const flight_rules = R"(
+  commands drive, warm, move, stow, drill, pass, photo, heat
+  rule warm_first: move only after warm wait 10s within 10m
+  rule stow_after: drill followed by stow within 10m
+  rule quiet:      never drill during pass margin 5s
+  rule steady:     never drive during move or photo
+  rule heated:     photo only during heat
+  rule daylight:   drive only between 10m and 3h
+)";
+
+struct Shape {
+  const char *name;
+  unsigned tracks, percent_waiting, percent_timed;
+};
+
+const Shape shapes[] = {
+    {"one track", 1, 0, 0},    {"free tracks", 8, 0, 0}, {"timed tracks", 8, 0, 10},
+    {"a few waits", 8, 10, 5}, {"many waits", 8, 60, 0}, {"many tracks", 40, 30, 5},
+};
+
+std::vector<Command> make_day(const Shape &shape, unsigned size, unsigned seed) {
+  const char *const kinds[] = {"drive", "warm", "move", "stow", "drill", "pass", "photo", "heat"};
+  std::mt19937 random(seed);
+  std::vector<Command> day;
+  for (unsigned at = 0; at < size; ++at) {
+    Command command{std::to_string(at), kinds[random() % 8], std::to_string(at % shape.tracks)};
+    command.shortest = 10 + random() % 100;
+    command.longest = command.shortest + random() % 30;
+    if (random() % 100 < shape.percent_timed) command.not_before = 75 * (at / shape.tracks);
+    if (at >= 16 && random() % 100 < shape.percent_waiting) {
+      command.waits_for = {std::to_string(at - 1 - random() % 16)};
+    }
+    day.push_back(command);
+  }
+  return day;
+}
+
+}  // namespace
+
+int main(int argc, char **argv) {
+  const unsigned size = argc > 1 ? std::stoul(argv[1]) : 1000;
+  const unsigned seed = argc > 2 ? std::stoul(argv[2]) : 1;
+  const Rules rules(flight_rules);
+  for (const Shape &shape : shapes) {
+    const auto began = std::chrono::steady_clock::now();
+    const Sequence sequence(make_day(shape, size, seed));
+    const auto findings = rules.check(sequence);
+    const std::chrono::duration<double> took = std::chrono::steady_clock::now() - began;
+
+    std::size_t unproven = 0;
+    for (const Finding &finding : findings) {
+      if (finding.example) {
+        EXPECT(sequence.timeline(*finding.example));
+      } else {
+        ++unproven;
+      }
+    }
+    std::printf("%-12s %6zu findings, %4zu unproven, in %.2f s\n", shape.name, findings.size(),
+                unproven, took.count());
+  }
+}
