@@ -61,3 +61,22 @@ test "the findings are exactly what trying every timeline finds" (seed: u64) {
     }
   }
 }
+
+// Between the warm-up and the move, two tracks wait for each other 40 times, so there are 2^40
+// paths. Only one of them can take 400 seconds.
+fn lockstep_draft() -> List<Command> {
+  var commands: List<Command> = [command("x", "drive", 0, 10_000), command("x", "warm", 5, 5)]
+  var stage: List<Text> = ["warm"]
+  for number in 0..40 {
+    commands.push(command("x", "drill.{number}", 1, 9 + number % 2, waits_for: stage))
+    commands.push(command("y", "stow.{number}", 1, 10 - number % 2, waits_for: stage))
+    stage = ["drill.{number}", "stow.{number}"]
+  }
+
+  commands + [command("x", "move", 1, 1, waits_for: stage)]
+}
+
+test "a rule that's tight across many waits is settled to the second" {
+  expect findings_for("move only after warm within 400s", lockstep_draft()) == []
+  expect findings_for("move only after warm within 399s", lockstep_draft())[0].example is not none
+}

@@ -52,36 +52,53 @@ pub fn Envelope.gap(self, from: Event, to: Event) -> Gap {
   Gap { least: -@lags(to).of(from), most: @lags(from).of(to) }
 }
 
-// For each event, the most seconds by which it can come after an anchor.
-pub data Lags { day_start: Int, spans: List<Span> }
+// For each event, the most seconds by which it can come after the anchor.
+pub data Lags { anchor: Event, day_start: Int, spans: List<Span> }
 
 pub fn Lags.of(self, event: Event) -> Int {
   if event is :day_start { @day_start } else { event.time_in(@spans) }
 }
 
-// Whether no event of this timeline lags further behind the time `anchor` than `lags` says.
-pub spec fn lags_within(spans: [Span], anchor: Int, lags: [Span]) -> Bool {
-  spans.size == lags.size and every at in 0..spans.size {
-    spans[at].start - anchor <= lags[at].start and spans[at].end - anchor <= lags[at].end
+pub spec fn Lags.hold_in(self, spans: [Span]) -> Bool {
+  zero = time(spans, @anchor)
+  spans.size == @spans.size and -zero <= @day_start and every at in 0..spans.size {
+    spans[at].start - zero <= @spans[at].start and spans[at].end - zero <= @spans[at].end
   }
 }
 
-pub spec fn Lags.are_sound(self, plan: Plan, anchor: Event) -> Bool {
+pub spec fn Lags.are_sound(self, plan: Plan) -> Bool {
   every spans: List<Span> {
-    if plan.allows(spans) {
-      -time(spans, anchor) <= @day_start and lags_within(spans, time(spans, anchor), @spans)
-    }
+    if plan.allows(spans) { @hold_in(spans) }
   }
+}
+
+// Returns how soon the anchor can be, if no event is sooner than it is in `times`.
+pub fn Lags.soonest_anchor(self, times: [Span]) -> Int {
+  claim every spans: List<Span> {
+    if @hold_in(spans) and is_no_later(times, spans) { result <= time(spans, @anchor) }
+  }
+
+  var soonest = -@day_start
+  for at, span in times {
+    invariant every spans: List<Span> {
+      if @hold_in(spans) and is_no_later(times, spans) { soonest <= time(spans, @anchor) }
+    }
+
+    soonest = max(soonest, max(span.start - @spans[at].start, span.end - @spans[at].end))
+  }
+
+  soonest
 }
 
 // Takes linear time. It starts from the loose bounds, works back from the anchor through all that
 // the anchor waits for, and then works forward. Since a start is just the maximum of what it waits
 // for, those two passes make each bound exact (McMillan and Dill, 1992).
 pub fn Envelope.lags(self, anchor: Event) -> Lags {
-  claim result.are_sound(@plan, anchor)
+  claim result.anchor == anchor and result.are_sound(@plan)
 
   soonest = anchor.time_in(@earliest)
   var lags = Lags {
+    anchor,
     day_start: -soonest,
     spans: @latest.map(span => Span { start: span.start - soonest, end: span.end - soonest }),
   }
@@ -93,15 +110,15 @@ pub fn Envelope.lags(self, anchor: Event) -> Lags {
   }
 
   for at in reverse @plan.order {
-    invariant lags.are_sound(@plan, anchor)
+    invariant lags.are_sound(@plan)
 
-    lags.tighten_back(@plan, at, proof_only(anchor))
+    lags.tighten_back(@plan, at)
   }
 
   for at in @plan.order {
-    invariant lags.are_sound(@plan, anchor)
+    invariant lags.are_sound(@plan)
 
-    lags.tighten_forward(@plan, at, proof_only(anchor))
+    lags.tighten_forward(@plan, at)
   }
 
   lags
@@ -109,34 +126,34 @@ pub fn Envelope.lags(self, anchor: Event) -> Lags {
 
 // A command starts at least its shortest time before its end, and its prerequisites end before
 // that.
-fn Lags.tighten_back(edit self, plan: Plan, at: Size, anchor: ProofOnly<Event>) {
-  proved require @are_sound(plan, anchor)
-  claim @are_sound(plan, anchor)
+fn Lags.tighten_back(edit self, plan: Plan, at: Size) {
+  proved require @are_sound(plan)
+  claim @are_sound(plan)
 
   start = min(@spans[at].start, @spans[at].end - plan.commands[at].shortest)
   prove every spans: List<Span> {
     if plan.allows(spans) {
-      plan.allows_span(spans, at) and spans[at].start - time(spans, anchor) <= start
+      plan.allows_span(spans, at) and spans[at].start - time(spans, @anchor) <= start
     }
   }
 
   @spans[at].start = start
   for other in plan.prerequisites[at] {
-    invariant @are_sound(plan, anchor)
+    invariant @are_sound(plan)
 
     @spans[other].end = min(@spans[other].end, start)
   }
 }
 
 // A command starts with the last thing that it waits for, and ends within its longest time.
-fn Lags.tighten_forward(edit self, plan: Plan, at: Size, anchor: ProofOnly<Event>) {
-  proved require @are_sound(plan, anchor)
-  claim @are_sound(plan, anchor)
+fn Lags.tighten_forward(edit self, plan: Plan, at: Size) {
+  proved require @are_sound(plan)
+  claim @are_sound(plan)
 
   ready = plan.ready_time(@spans, at, @day_start)
   prove every spans: List<Span> {
     if plan.allows(spans) {
-      plan.allows_span(spans, at) and spans[at].start - time(spans, anchor) <= ready
+      plan.allows_span(spans, at) and spans[at].start - time(spans, @anchor) <= ready
     }
   }
 

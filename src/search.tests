@@ -23,7 +23,7 @@ test "a search that runs out of cases says so, whatever the answer would have be
   expect find_example(envelope, [first_ends(0, 4), first_ends(each(5, 6), 9)], 1) == :gave_up
 }
 
-fn any_event(edit rng: Rng, count: Size) -> Event {
+fn any_event(edit rng: Rng, count: Size) -> timeline.Event {
   if count == 0 or rng.chance(0.1) { return :day_start }
   if rng.chance(0.5) { :start(rng.below(count)) } else { :end(rng.below(count)) }
 }
@@ -57,4 +57,20 @@ test "an example is found exactly when trying every timeline finds one" (seed: u
       expect outcome is :found(spans) and examples.has(spans)
     }
   }
+}
+
+// The move can't be late, but that only shows in the gaps, since it waits for two commands. A
+// search that missed the contradiction would delay the drive by one second at a time.
+test "a contradiction with the gaps is seen at once, however much slack there is" {
+  most = 4_294_967_295
+  envelope = Envelope(Plan([
+    command("x", "drive", 0, most),
+    command("x", "warm", 1, 10),
+    command("y", "photo", 1, 10, waits_for: ["drive"]),
+    command("x", "move", 1, 1, waits_for: ["photo"]),
+    command("z", "pass", 50, 50),
+  ]))
+  soon_after_drive = Window { closes: Limit { earlier: :start(3), later: :end(0), gap: -10 } }
+  before_pass_ends = Window { closes: Limit { earlier: :start(3), later: :end(4) } }
+  expect find_example(envelope, [soon_after_drive, before_pass_ends], 10) == :impossible
 }

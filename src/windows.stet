@@ -31,6 +31,12 @@ pub spec fn Window.holds(self, spans: [Span]) -> Bool {
   @opens.holds(spans) and @closes.holds(spans)
 }
 
+pub fn Window.is_met(self, spans: [Span]) -> Bool {
+  claim result == @holds(spans)
+
+  @opens.is_met(spans) and @closes.is_met(spans)
+}
+
 pub spec fn misses_all(windows: [Window], spans: [Span]) -> Bool {
   every window in windows { not window.holds(spans) }
 }

@@ -70,5 +70,6 @@ int main(int argc, char **argv) {
     }
     std::printf("%-12s %6zu findings, %4zu unproven, in %.2f s\n", shape.name, findings.size(),
                 unproven, took.count());
+    EXPECT(unproven == 0);
   }
 }
