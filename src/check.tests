@@ -2,7 +2,7 @@ import random
 import ./draft { Command }
 import ./model
 import ./parser
-import ./samples { any_rules, command, small_draft }
+import ./samples { any_rules, command, small_draft, vast_draft }
 
 fn findings_for(rule: Str, commands: [Command], effort: Size = 1000) -> List<Finding> {
   book = parser.parse("commands drive, drill, pass, warm, move, stow rule r: {rule}")
@@ -79,4 +79,33 @@ fn lockstep_draft() -> List<Command> {
 test "a rule that's tight across many waits is settled to the second" {
   expect findings_for("move only after warm within 400s", lockstep_draft()) == []
   expect findings_for("move only after warm within 399s", lockstep_draft())[0].example is not none
+}
+
+test "with too many timelines to try, each example is real and no sample breaks more" (seed: u64) {
+  var rng = random.new(seed)
+  commands = vast_draft(edit rng)
+  day = Plan(commands)
+  var tried = List<List<Span>>()
+  for _ in 0..20 {
+    tried.push(day.run(commands.map(item => if rng.chance(0.5) {
+      item.shortest
+    } else {
+      item.longest
+    })))
+  }
+
+  for rule in parser.parse(any_rules(edit rng, scale: 8)).rules {
+    findings = check_rules([rule], Envelope(day), 10_000)
+    for finding in findings {
+      durations = finding.example else panic("a draft of this size was left unproven")
+      expect day.fits(durations)
+      expect model.offenders(rule, commands, day.run(durations))
+        .has((finding.command, finding.other))
+    }
+
+    flagged = Set.of(findings.map(finding => (finding.command, finding.other)))
+    for spans in tried {
+      expect flagged.has_all(Set.of(model.offenders(rule, commands, spans)))
+    }
+  }
 }

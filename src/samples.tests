@@ -36,6 +36,25 @@ pub fn small_draft(edit rng: Rng) -> List<Command> {
   commands.sorted_by(item => item.track[..])
 }
 
+// A draft of the kinds a, b and c that mixes tight ranges with vast ones.
+pub fn vast_draft(edit rng: Rng) -> List<Command> {
+  var commands = List<Command>()
+  for number in 0..rng.below(40) {
+    shortest = rng.below(20)
+    spread = if rng.chance(0.1) { 4_000_000_000 } else { rng.below(10) }
+    var next =
+      command("{rng.below(5)}", "{any_kind(edit rng)}.{number}", shortest, shortest + spread)
+    if rng.chance(0.1) { next.not_before = rng.below(200) }
+    for earlier in commands.last_items(5) {
+      if rng.chance(0.25) { next.waits_for.push(earlier.name) }
+    }
+
+    commands.push(next)
+  }
+
+  commands
+}
+
 fn any_kind(edit rng: Rng) -> Text { ["a", "b", "c"][rng.below(3)] }
 
 fn any_kinds(edit rng: Rng) -> Text {
