@@ -15,5 +15,9 @@ compile() {
 compile tests
 dist/tests
 
+compile planner
+dist/planner hosts/cpp/flight.rules > dist/planner.out
+diff hosts/cpp/planner.expected dist/planner.out
+
 compile large_day -O2
 dist/large_day

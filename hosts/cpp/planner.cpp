@@ -1,0 +1,95 @@
+// A stand-in for the planning tool. It checks a draft, shows what could go wrong, mends the draft,
+// and checks it again.
+// Usage: planner RULES_FILE
+
+#include <cstdio>
+#include <fstream>
+#include <iostream>
+#include <iterator>
+
+#include "rover.hpp"
+
+namespace {
+
+using Draft = std::vector<rover::Command>;
+
+constexpr rover::Seconds minute = 60, hour = 3600;
+
+std::string time_of_day(long long seconds) {
+  char text[32];
+  std::snprintf(text, sizeof text, "%02lld:%02lld:%02lld", seconds / hour, seconds % hour / minute,
+                seconds % minute);
+  return text;
+}
+
+void show(const rover::Finding &finding, const Draft &draft, const rover::Sequence &sequence) {
+  std::printf("%s %s: %s", finding.example ? "VIOLATION" : "UNPROVEN", finding.rule.c_str(),
+              draft[finding.command].name.c_str());
+  if (finding.other) std::printf(" and %s", draft[*finding.other].name.c_str());
+  std::printf("\n");
+  if (!finding.example) return;
+
+  const auto spans = sequence.timeline(*finding.example).value();
+  for (std::size_t at = 0; at < draft.size(); ++at) {
+    const bool is_involved = at == finding.command || at == finding.other;
+    std::printf("  %c %-9s %5lld s  %s to %s\n", is_involved ? '*' : ' ', draft[at].name.c_str(),
+                static_cast<long long>((*finding.example)[at]),
+                time_of_day(spans[at].start).c_str(), time_of_day(spans[at].end).c_str());
+  }
+}
+
+// Returns whether the draft passes.
+bool review(const rover::Rules &rules, const Draft &draft) {
+  const rover::Sequence sequence(draft);
+  const auto findings = rules.check(sequence);
+  for (const auto &finding : findings) show(finding, draft, sequence);
+  if (findings.empty()) std::puts("PASS: every rule holds for all durations");
+  return findings.empty();
+}
+
+bool plan_day(const rover::Rules &rules) {
+  enum { approach, reach, core, park, preheat, relay };
+  Draft draft = {
+      {"approach", "drive", "main", 20 * minute, 35 * minute, 9 * hour},
+      {"reach", "move_arm", "main", 3 * minute, 5 * minute},
+      {"core", "drill", "main", 10 * minute, 25 * minute},
+      {"park", "stow_arm", "main", 3 * minute, 4 * minute},
+      {"preheat", "warm_arm", "thermal", 15 * minute, 22 * minute, 9 * hour},
+      {"relay", "radio_pass", "radio", 8 * minute, 12 * minute, 10 * hour},
+  };
+  std::puts("The first draft:");
+  review(rules, draft);
+
+  const rover::Gap gap =
+      rover::Sequence(draft).gap(rover::end_of(core), rover::start_of(relay)).value();
+  std::cout << "\nThe relay starts " << gap.least << " to " << gap.most
+            << " s after the core ends.\n";
+
+  const rover::Seconds shortfall = 2 * minute - gap.least;
+  draft[approach].not_before -= shortfall;
+  draft[preheat].not_before -= shortfall + 3 * minute;
+  std::cout << "With the approach " << shortfall
+            << " s sooner, and the preheat 180 s before that:\n";
+  return review(rules, draft);
+}
+
+}  // namespace
+
+int main(int argc, char **argv) {
+  if (argc != 2) {
+    std::cerr << "usage: planner RULES_FILE\n";
+    return 2;
+  }
+
+  try {
+    std::ifstream file(argv[1]);
+    if (!file) throw std::runtime_error(std::string("can't open ") + argv[1]);
+    const std::string source(std::istreambuf_iterator<char>(file), {});
+    return plan_day(rover::Rules(source)) ? 0 : 1;
+  } catch (const rover::RuleError &error) {
+    std::cerr << argv[1] << ':' << error.line << ':' << error.column << ": " << error.what() << '\n';
+  } catch (const std::exception &error) {
+    std::cerr << error.what() << '\n';
+  }
+  return 2;
+}
