@@ -17,8 +17,8 @@ pub type Rules { book: Rulebook }
 pub data RuleError { line: Int, column: Int, message: Text }
 
 // Compiles the text of a rover's rules.
-export fn Rules.compile(source: Str) -> Rules fails RuleError {
-  book = parser.parse(source) catch e {
+export fn Rules.compile(source: [u8]) -> Rules fails RuleError {
+  book = parser.parse(parser.decode(source)) catch e {
     fail RuleError { line: e.line, column: e.column, message: e.message }
   }
 

@@ -25,6 +25,13 @@ table Unit | seconds: Int {
 
 type Parser { scanner: Scanner, book: Rulebook = Rulebook {} }
 
+// Accepts a file as editors save it. Everything outside a comment has to be ASCII, so replacing
+// bytes that aren't UTF-8 can't change a rule. A lone CR ends a line too, or a comment would
+// swallow the rules after it.
+pub fn decode(file: [u8]) -> Text {
+  file.utf8_lossy().trim_prefix("\u{feff}").replace("\r\n", "\n").replace("\r", "\n")
+}
+
 pub fn parse(source: Str) -> Rulebook fails ParseError {
   var parser = Parser { scanner: scan.new(source, scan.Comments { line: "#" }) }
   while parser.scanner.skip_to_token() is not none {

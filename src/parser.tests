@@ -72,3 +72,11 @@ test parse_time {
   "-5s"                  => none
   "1.5s"                 => none
 }
+
+test "no rule is lost, however the file was saved" {
+  mark = each("", "\u{feff}")
+  line_end = each("\n", "\r\n", "\r")
+  latin_1_degree = [u8(0xb0)]
+  file = concat([mark, "commands a # -40", latin_1_degree, line_end, "rule r: never a during a"])
+  expect parse(decode(file)).rules.size == 1
+}

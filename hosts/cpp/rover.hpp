@@ -64,7 +64,7 @@ inline Event end_of(std::size_t command) {
   return event;
 }
 
-// Thrown as it is when a call can't go on, as for text that isn't UTF-8 or a lack of memory.
+// Thrown as it is when a call can't go on, as for a name that isn't UTF-8 or a lack of memory.
 struct Error : std::runtime_error {
   using std::runtime_error::runtime_error;
 };
@@ -188,7 +188,8 @@ class Rules {
   // Throws RuleError at the first mistake.
   explicit Rules(std::string_view source) {
     rover_RulesOrRuleError result;
-    detail::expect_return(rover_try_Rules_compile(nullptr, {source.data(), source.size()}, &result));
+    const auto *bytes = reinterpret_cast<const std::uint8_t *>(source.data());
+    detail::expect_return(rover_try_Rules_compile(nullptr, {bytes, source.size()}, &result));
     if (result.kind == rover_RulesOrRuleError_failed) {
       auto cleanup = detail::drop_later(result.failed, rover_drop_RuleError);
       throw RuleError(result.failed);
