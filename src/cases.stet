@@ -64,6 +64,7 @@ fn Case.settle(edit self, envelope: Envelope, cause: Event) -> Bool {
   var moves = Heap<Move>()
   push_all(edit moves, @moves_after(envelope, cause))
   while moves.pop(is_longer) is some(move) {
+    // However much later a timeline has the cause, it has each moved event that much later too.
     invariant time(@times, cause) == cause_time
     invariant every spans: List<Span> {
       if envelope.plan.allows(spans) and (old self).covers(spans) {
@@ -93,11 +94,7 @@ fn is_longer(a: Move, b: Move) -> Bool { a.delay > b.delay }
 fn push_all(edit heap: Heap<Move>, moves: [Move]) {
   claim every move in heap.items() { (old heap).items().has(move) or moves.has(move) }
 
-  for move in moves {
-    invariant every each in heap.items() { (old heap).items().has(each) or moves.has(each) }
-
-    heap.push(move, is_longer)
-  }
+  for move in moves { heap.push(move, is_longer) }
 }
 
 // Whether a timeline has the event at least `slack` seconds later than the move puts it.

@@ -63,14 +63,7 @@ pub fn check_rules(all_rules: [Rule], envelope: Envelope, effort: Size) -> List<
   }
 
   var findings = List<Finding>()
-  for count, rule in all_rules {
-    invariant every done in 0..count { flags_all(findings, all_rules[done], envelope.plan) }
-    invariant every finding in findings {
-      any named in all_rules { finding.is_true_of(named, envelope.plan) }
-    }
-
-    findings.append(check_rule(rule, envelope, effort))
-  }
+  for rule in all_rules { findings.append(check_rule(rule, envelope, effort)) }
 
   findings
 }
@@ -85,8 +78,6 @@ fn check_rule(rule: Rule, envelope: Envelope, effort: Size) -> List<Finding> {
     invariant every done: Size {
       if done < at { flags_command(findings, rule, envelope.plan, done) }
     }
-
-    invariant every finding in findings { finding.is_true_of(rule, envelope.plan) }
 
     if rule.subjects.has(command.kind) {
       findings.append(check_command(rule, envelope, at, others, effort))
@@ -117,8 +108,6 @@ fn check_command(
         flags(findings, rule, at, owed[done].other)
       }
     }
-
-    invariant every finding in findings { finding.is_true_of(rule, envelope.plan) }
 
     if check_duty(rule, envelope, at, duty, effort) is some(finding) { findings.push(finding) }
   }

@@ -116,8 +116,6 @@ fn positions_by_name(commands: [Command]) -> Map<Text, Size> {
 
   var positions = Map<Text, Size>()
   for at, command in commands {
-    invariant is_name_index(commands[..at], positions)
-
     if positions.has(command.name) {
       fail refusal(commands, at, :duplicate_name, "is the name of two commands")
     }
@@ -139,12 +137,7 @@ fn find_named_waits(commands: [Command], positions: Map<Text, Size>, at: Size) -
   }
 
   var found = List<Size>()
-  for done, name in commands[at].waits_for {
-    invariant every other: Size {
-      found.has(other)
-        == (other < commands.size and commands[at].waits_for[..done].has(commands[other].name))
-    }
-
+  for name in commands[at].waits_for {
     awaited = positions.get(name)
       else fail refusal(commands, at, :unknown_wait, "waits for `{name}`, which isn't in the draft")
 

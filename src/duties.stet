@@ -36,10 +36,6 @@ pub fn others_named_by(rule: Rule, commands: [Command]) -> List<Size> {
   var others = List<Size>()
   if rule.demand is :avoids(kinds, _) | :needs(kinds, _) {
     for at, command in commands {
-      invariant every done: Size {
-        others.has(done) == (done < at and kinds.has(commands[done].kind))
-      }
-
       if kinds.has(command.kind) { others.push(at) }
     }
   }

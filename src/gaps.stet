@@ -26,10 +26,6 @@ pub fn Envelope.new(take plan: Plan) -> Envelope {
   prove every spans: List<Span> {
     if plan.allows(spans) { is_no_later(earliest, spans) and is_no_later(spans, latest) }
   } by {
-    prove every at in 0..spans.size {
-      plan.allows_span(spans, at) and plan.commands[at].shortest <= plan.commands[at].longest
-    }
-
     shorter_is_no_later(plan, earliest, spans, spans.size)
     shorter_is_no_later(plan, spans, latest, spans.size)
   }
@@ -80,10 +76,6 @@ pub fn Lags.soonest_anchor(self, times: [Span]) -> Int {
 
   var soonest = -@day_start
   for at, span in times {
-    invariant every spans: List<Span> {
-      if @hold_in(spans) and is_no_later(times, spans) { soonest <= time(spans, @anchor) }
-    }
-
     soonest = max(soonest, max(span.start - @spans[at].start, span.end - @spans[at].end))
   }
 
@@ -109,17 +101,8 @@ pub fn Envelope.lags(self, anchor: Event) -> Lags {
     :end(at) => lags.spans[at].end = 0
   }
 
-  for at in reverse @plan.order {
-    invariant lags.are_sound(@plan)
-
-    lags.tighten_back(@plan, at)
-  }
-
-  for at in @plan.order {
-    invariant lags.are_sound(@plan)
-
-    lags.tighten_forward(@plan, at)
-  }
+  for at in reverse @plan.order { lags.tighten_back(@plan, at) }
+  for at in @plan.order { lags.tighten_forward(@plan, at) }
 
   lags
 }
@@ -131,18 +114,8 @@ fn Lags.tighten_back(edit self, plan: Plan, at: Size) {
   claim @are_sound(plan)
 
   start = min(@spans[at].start, @spans[at].end - plan.commands[at].shortest)
-  prove every spans: List<Span> {
-    if plan.allows(spans) {
-      plan.allows_span(spans, at) and spans[at].start - time(spans, @anchor) <= start
-    }
-  }
-
   @spans[at].start = start
-  for other in plan.prerequisites[at] {
-    invariant @are_sound(plan)
-
-    @spans[other].end = min(@spans[other].end, start)
-  }
+  for other in plan.prerequisites[at] { @spans[other].end = min(@spans[other].end, start) }
 }
 
 // A command starts with the last thing that it waits for, and ends within its longest time.
@@ -151,12 +124,6 @@ fn Lags.tighten_forward(edit self, plan: Plan, at: Size) {
   claim @are_sound(plan)
 
   ready = plan.ready_time(@spans, at, @day_start)
-  prove every spans: List<Span> {
-    if plan.allows(spans) {
-      plan.allows_span(spans, at) and spans[at].start - time(spans, @anchor) <= ready
-    }
-  }
-
   start = min(@spans[at].start, ready)
   @spans[at] = Span { start, end: min(@spans[at].end, start + plan.commands[at].longest) }
 }

@@ -48,13 +48,7 @@ fn reverse_links(forward: [List<Size>]) -> List<List<Size>> {
 
   var backward = List.filled(forward.size, List<Size>())
   for from, targets in forward {
-    invariant is_reverse(backward, forward)
-
-    for to in targets {
-      invariant is_reverse(backward, forward)
-
-      backward[to].push(from)
-    }
+    for to in targets { backward[to].push(from) }
   }
 
   backward
@@ -104,11 +98,6 @@ pub fn Plan.run(self, durations: [Int]) -> List<Span> {
 
   var spans = List.filled(durations.size, Span { start: 0, end: 0 })
   for rank, at in @order {
-    invariant spans.size == durations.size
-    invariant every done in 0..spans.size {
-      if @ranks[done] < rank { spans[done].end - spans[done].start == durations[done] }
-    }
-
     invariant every done in 0..spans.size {
       if @ranks[done] < rank and @fits(durations) { @allows_span(spans, done) }
     }
@@ -143,7 +132,6 @@ pub fn Plan.durations_in(self, spans: List<Span>) -> List<Int> {
   }
 
   durations = spans.map(span => span.end - span.start)
-  prove every at in 0..spans.size { @allows_span(spans, at) }
   prove every rerun: List<Span> {
     if @allows(rerun) and has_durations(rerun, durations) { rerun == spans }
   } by {
@@ -168,10 +156,5 @@ pub proof fn shorter_is_no_later(plan: Plan, quick: [Span], slow: [Span], count:
     }
   }
 
-  if count > 0 {
-    shorter_is_no_later(plan, quick, slow, count - 1)
-    last = plan.order[count - 1]
-    prove plan.allows_span(quick, last) and plan.allows_span(slow, last)
-    prove quick[last].start <= slow[last].start
-  }
+  if count > 0 { shorter_is_no_later(plan, quick, slow, count - 1) }
 }

@@ -89,10 +89,6 @@ fn last_idle_command(plan: Plan, times: [Span]) -> Size? {
 
   var last: Size? = none
   for at, span in times {
-    invariant if last is none {
-      every done in 0..at { plan.allows_span(times, done) }
-    }
-
     command = plan.commands[at]
     ready = plan.ready_time(times, at)
     if span.start < ready or not command.shortest <= span.end - span.start <= command.longest {
@@ -131,15 +127,7 @@ fn split(parent: Case, envelope: Envelope, options: [Limit]) -> List<Case> {
   }
 
   var children = List<Case>()
-  for at, option in options {
-    invariant every spans: List<Span> {
-      if envelope.plan.allows(spans)
-          and parent.covers(spans)
-          and (any done in 0..at { options[done].holds(spans) }) {
-        any case in children { case.covers(spans) }
-      }
-    }
-
+  for option in options {
     var next = parent
     if next.assume(envelope, option) { children.push(next) }
   }
