@@ -27,6 +27,13 @@ pub fn find_example(envelope: Envelope, windows: [Window], max_cases: Size) -> O
     }
   }
 
+  // Most pairs of commands are far apart, and this settles them without copying a timeline.
+  for window in windows {
+    if is_certain(envelope, window.opens) and is_certain(envelope, window.closes) {
+      return :impossible
+    }
+  }
+
   var pending: List<Case> = [Case(envelope)], cases_left = max_cases
   loop {
     invariant every spans: List<Span> {
@@ -47,6 +54,16 @@ pub fn find_example(envelope: Envelope, windows: [Window], max_cases: Size) -> O
       return :found(current.times)
     }
   }
+}
+
+// Whether a limit is met even with its earlier event at its latest, and its later one at its
+// earliest.
+fn is_certain(envelope: Envelope, limit: Limit) -> Bool {
+  claim every spans: List<Span> {
+    if result and envelope.plan.allows(spans) { limit.holds(spans) }
+  }
+
+  limit.later.time_in(envelope.earliest) - limit.earlier.time_in(envelope.latest) >= limit.gap
 }
 
 // Returns a case for being too early for the window and one for being too late, unless they lead to
