@@ -22,5 +22,20 @@ SPEC.md is a brief, so these are guesses.
 3. Every example uses whole seconds within the stated ranges, and is a way the draft could really run.
 4. Every example really breaks the rule that it names.
 5. No run of the draft has a gap outside the range that's reported for it.
-6. A typo never switches a rule off. Rules and drafts that make no sense are refused, with the reason.
+6. A misspelled kind or keyword never switches a rule off. Rules and drafts that make no sense are
+   refused, with the reason.
 7. Bad input never brings the planning tool down.
+
+## Other rules
+- Findings come in the order of the rules, and then of the draft's commands.
+- A command never clashes with itself, and never meets its own need for a B.
+- In a rule such as `never drill during drill`, each of two clashing commands gets a finding.
+- An example is built up from the shortest durations, so it often breaks its rule by just a second.
+  `gap` gives the worst case.
+- Times count from the start of the day, and don't wrap at 24 hours.
+- A draft is refused if two commands share a name, a time is out of range, a wait names no command, or
+  commands wait for each other in a circle. An empty draft passes.
+- Track names aren't declared, so a new spelling is a new track, and is checked as one.
+- Names of rules and kinds have ASCII letters, digits, `_`, `-` and `.`, and case matters. No two rules
+  share a name, a kind is listed before it's used, and no kind is named `never`.
+- A rule whose `within` is less than its `wait`, or whose times of day are reversed, is refused.
