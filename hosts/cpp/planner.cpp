@@ -87,7 +87,8 @@ int main(int argc, char **argv) {
     const std::string source(std::istreambuf_iterator<char>(file), {});
     return plan_day(rover::Rules(source)) ? 0 : 1;
   } catch (const rover::RuleError &error) {
-    std::cerr << argv[1] << ':' << error.line << ':' << error.column << ": " << error.what() << '\n';
+    std::cerr << argv[1] << ':' << error.line << ':' << error.column << ": " << error.what()
+              << '\n';
   } catch (const std::exception &error) {
     std::cerr << error.what() << '\n';
   }

@@ -116,7 +116,9 @@ std::shared_ptr<const T> share(T &handle, void (*drop)(T *)) {
 inline rover_Text lend(const std::string &text) { return {text.data(), text.size(), 0}; }
 
 inline Finding copy_of(const rover_Finding &found) {
-  Finding finding{{found.rule.data, found.rule.size}, static_cast<std::size_t>(found.command), {}, {}};
+  Finding finding;
+  finding.rule.assign(found.rule.data, found.rule.size);
+  finding.command = static_cast<std::size_t>(found.command);
   if (found.other.is_some) finding.other = static_cast<std::size_t>(found.other.value);
   if (found.example.is_some) {
     const rover_IntList &durations = found.example.value;
@@ -200,8 +202,8 @@ class Rules {
   Rules(const Rules &) = default;
   Rules &operator=(const Rules &) = default;
 
-  // The sequence passes if there are no findings. More effort may settle one that's unproven. Throws
-  // DraftError for a kind of command that the rules don't list.
+  // The sequence passes if there are no findings. More effort may settle one that's unproven.
+  // Throws DraftError for a kind of command that the rules don't list.
   [[nodiscard]] std::vector<Finding> check(const Sequence &sequence,
                                            std::uint32_t effort = rover_default_effort) const {
     rover_FindingListOrDraftError result;
