@@ -30,6 +30,23 @@ pub type Sequence { envelope: Envelope }
 
 // Reads a draft. The tracks' commands may be listed one track after another, or mixed together.
 export fn Sequence.new(commands: [Command]) -> Sequence fails DraftError {
+  // **It can run.** So a claim about every run of a sequence is never an empty one.
+  claim if succeeds {
+    any spans: List<Span> { spans.size == commands.size and result.envelope.plan.allows(spans) }
+  }
+
+  // **Nonsense is refused,** and nothing else is, except as a circle of waits. That such a circle
+  // is really there is only tested.
+  claim if draft.is_well_formed(commands) {
+    succeeds or fails DraftError { mistake: :circular_wait, .. }
+  } else {
+    fails
+  }
+
+  claim if succeeds {
+    any ranks: List<Size> { draft.has_no_circle(commands, ranks) }
+  }
+
   claim if succeeds { result.envelope.plan.commands == commands }
   claim if succeeds {
     draft.are_prerequisites(commands, result.envelope.plan.prerequisites)

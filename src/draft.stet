@@ -19,6 +19,29 @@ pub data Command {
   waits_for: List<Text> = [],
 }
 
+pub spec fn Command.is_in_range(self) -> Bool {
+  0 <= @shortest <= @longest <= max_seconds and 0 <= @not_before <= max_seconds
+}
+
+// Whether a draft makes sense, apart from any circle of waits.
+pub spec fn is_well_formed(commands: [Command]) -> Bool {
+  (every command in commands { command.is_in_range() })
+    and has_unique_names(commands)
+    and every command in commands { has_names(commands, command.waits_for) }
+}
+
+spec fn has_unique_names(commands: [Command]) -> Bool {
+  every at, command in commands {
+    every earlier in 0..at { commands[earlier].name != command.name }
+  }
+}
+
+spec fn has_names(commands: [Command], names: [Text]) -> Bool {
+  every name in names {
+    any command in commands { command.name == name }
+  }
+}
+
 pub type Mistake =
   | unknown_kind
   | duplicate_name
@@ -45,10 +68,7 @@ pub fn check_kinds(commands: [Command], kinds: Set<Text>) fails DraftError {
 }
 
 pub fn check_ranges(commands: [Command]) fails DraftError {
-  claim succeeds == every command in commands {
-    0 <= command.shortest <= command.longest <= max_seconds
-      and 0 <= command.not_before <= max_seconds
-  }
+  claim succeeds == every command in commands { command.is_in_range() }
 
   for at, command in commands {
     if not 0 <= command.shortest <= command.longest <= max_seconds {
@@ -77,6 +97,15 @@ spec fn is_last_of_track(commands: [Command], track: Str, end: Int, last: Int) -
     and every at in last + 1..end { commands[at].track != track }
 }
 
+// Whether each command ranks above all that it waits for, which no circle of waits allows.
+pub spec fn has_no_circle(commands: [Command], ranks: [Size]) -> Bool {
+  ranks.size == commands.size and every at in 0..ranks.size {
+    every other in 0..ranks.size {
+      if waits_on(commands, at, other) { ranks[other] < ranks[at] }
+    }
+  }
+}
+
 pub spec fn are_prerequisites(commands: [Command], lists: [List<Size>]) -> Bool {
   every at, list in lists {
     every other: Size { list.has(other) == waits_on(commands, at, other) }
@@ -85,6 +114,9 @@ pub spec fn are_prerequisites(commands: [Command], lists: [List<Size>]) -> Bool 
 
 // For each command, returns the positions of the commands whose ends it waits for.
 pub fn find_prerequisites(commands: [Command]) -> List<List<Size>> fails DraftError {
+  claim succeeds
+    == (has_unique_names(commands)
+      and every command in commands { has_names(commands, command.waits_for) })
   claim if succeeds {
     result.size == commands.size and are_prerequisites(commands, result)
   }
@@ -112,6 +144,7 @@ spec fn is_name_index(commands: [Command], positions: Map<Text, Size>) -> Bool {
 }
 
 fn positions_by_name(commands: [Command]) -> Map<Text, Size> {
+  claim succeeds == has_unique_names(commands)
   claim if succeeds { is_name_index(commands, result) }
 
   var positions = Map<Text, Size>()
@@ -129,6 +162,7 @@ fn positions_by_name(commands: [Command]) -> Map<Text, Size> {
 fn find_named_waits(commands: [Command], positions: Map<Text, Size>, at: Size) -> List<Size> {
   require at < commands.size
   proved require is_name_index(commands, positions)
+  claim succeeds == has_names(commands, commands[at].waits_for)
   claim if succeeds {
     every other: Size {
       result.has(other)

@@ -12,6 +12,7 @@ pub type Envelope {
   pub readonly earliest: List<Span>,
   pub readonly latest: List<Span>,
 } where earliest.size == plan.commands.size, latest.size == plan.commands.size
+  claim @plan.allows(@earliest) and @plan.allows(@latest)
   claim every spans: List<Span> {
     if @plan.allows(spans) {
       is_no_later(@earliest, spans) and is_no_later(spans, @latest)

@@ -1,7 +1,7 @@
 // A slow and obvious checker, which tries every combination of durations. It's written from the
 // README's words, and calls none of the library's code.
 
-import ./draft { Command }
+import ./draft { Command, Mistake }
 import ./rules { Delay, Relation, Rule }
 import ./timeline { Span }
 
@@ -33,18 +33,53 @@ pub fn play(commands: [Command], durations: [Int]) -> List<Span> {
   started.filter_map(span => span)
 }
 
+fn waits(commands: [Command], at: Size, other: Size) -> Bool {
+  other < at and commands[other].track == commands[at].track
+    or commands[at].waits_for.has(commands[other].name)
+}
+
 fn first_ready(commands: [Command], started: [Span?], now: Int) -> Size? {
   for at, command in commands {
     if started[at] is not none or now < command.not_before { continue }
-    is_blocked = any position, other in commands {
-      (position < at and other.track == command.track or command.waits_for.has(other.name))
-        and not (started[position] is some(span) and span.end <= now)
+    is_blocked = any other in 0..commands.size {
+      waits(commands, at, other) and not (started[other] is some(span) and span.end <= now)
     }
 
     if not is_blocked { return at }
   }
 
   none
+}
+
+// Returns all that's wrong with a draft, each with the position of the command at fault.
+pub fn mistakes(commands: [Command]) -> List<(Mistake, Size)> {
+  var found = List<(Mistake, Size)>()
+  for at, command in commands {
+    if not 0 <= command.shortest <= command.longest < 1 << 32 { found.push((:bad_duration, at)) }
+    if not 0 <= command.not_before < 1 << 32 { found.push((:bad_start_time, at)) }
+    if commands[..at].any(other => other.name == command.name) { found.push((:duplicate_name, at)) }
+    if command.waits_for.any(name => commands.all(other => other.name != name)) {
+      found.push((:unknown_wait, at))
+    }
+
+    if waits_for_itself(commands, at) { found.push((:circular_wait, at)) }
+  }
+
+  found
+}
+
+fn waits_for_itself(commands: [Command], first: Size) -> Bool {
+  var awaited = List<Size>(), pending: List<Size> = [first]
+  while pending.pop() is some(at) {
+    for other in 0..commands.size {
+      if waits(commands, at, other) and not awaited.has(other) {
+        awaited.push(other)
+        pending.push(other)
+      }
+    }
+  }
+
+  awaited.has(first)
 }
 
 // Returns each command that breaks the rule in this timeline, with any command that it runs into.

@@ -23,9 +23,16 @@ pub type Plan {
     every at, awaited in prerequisites {
       every other in awaited { other < commands.size and ranks[other] < ranks[at] }
     }
+  claim every command in @commands { command.is_in_range() }
   claim is_reverse(@dependents, @prerequisites)
 
 pub fn Plan.new(commands: [Command]) -> Plan fails DraftError {
+  claim if draft.is_well_formed(commands) {
+    succeeds or fails DraftError { mistake: :circular_wait, .. }
+  } else {
+    fails
+  }
+
   claim if succeeds { result.commands == commands }
   claim if succeeds { draft.are_prerequisites(commands, result.prerequisites) }
 

@@ -1,6 +1,6 @@
 import random
 import ./model
-import ./samples { command, small_draft }
+import ./samples { careless_draft, command, small_draft }
 
 fn starts(commands: [Command], durations: [Int]) -> List<Int> {
   Plan(commands).run(durations).map(span => span.start)
@@ -70,6 +70,20 @@ test "commands that could never start are refused" {
     command("x", "a", 1, 1, waits_for: ["b"]),
     command("x", "b", 1, 1),
   ]) fails DraftError { message: "`a` waits for `b`, which waits for `a`", .. }
+}
+
+test "a draft is refused exactly when it has a mistake, and for one that it has" (seed: u64) {
+  var rng = random.new(seed)
+  for _ in 0..20 {
+    commands = careless_draft(edit rng)
+    mistakes = model.mistakes(commands)
+    _ = Plan(commands) catch e {
+      expect mistakes.has((e.mistake, e.command))
+      continue
+    }
+
+    expect mistakes == []
+  }
 }
 
 test "a timeline is what running the day a second at a time gives" (seed: u64) {

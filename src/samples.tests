@@ -36,6 +36,26 @@ pub fn small_draft(edit rng: Rng) -> List<Command> {
   commands.sorted_by(item => item.track[..])
 }
 
+// A small draft with a few careless edits, which may or may not leave it making sense.
+pub fn careless_draft(edit rng: Rng) -> List<Command> {
+  edges = [Int.min_value(), -1, 0, 2, 4_294_967_295, 4_294_967_296, Int.max_value()]
+  var commands = small_draft(edit rng)
+  names = commands.map(item => item.name)
+  for edit item in commands {
+    match rng.below(30) {
+      0 => item.shortest = edges[rng.below(edges.size)]
+      1 => item.longest = edges[rng.below(edges.size)]
+      2 => item.not_before = edges[rng.below(edges.size)]
+      3 => item.name = names[rng.below(names.size)]
+      4 => item.name = ""
+      5..=9 => item.waits_for.push(names[rng.below(names.size)])
+      else => {}
+    }
+  }
+
+  commands
+}
+
 // A draft of the kinds a, b and c that mixes tight ranges with vast ones.
 pub fn vast_draft(edit rng: Rng) -> List<Command> {
   var commands = List<Command>()
