@@ -3,7 +3,7 @@
 
 import ./src/check { Finding }
 import ./src/draft { Command, DraftError }
-import ./src/gaps { Envelope, Gap }
+import ./src/gaps { Envelope, Gap, can_be_apart }
 import ./src/meaning { breaks }
 import ./src/parser
 import ./src/plan { Plan }
@@ -32,7 +32,9 @@ pub type Sequence { envelope: Envelope }
 export fn Sequence.new(commands: [Command]) -> Sequence fails DraftError {
   // **It can run.** So a claim about every run of a sequence is never an empty one.
   claim if succeeds {
-    any spans: List<Span> { spans.size == commands.size and result.envelope.plan.allows(spans) }
+    any spans: List<Span> {
+      spans.size == commands.size and result.envelope.plan.allows(spans)
+    }
   }
 
   // **Nonsense is refused,** and nothing else is, except as a circle of waits. That such a circle
@@ -73,12 +75,20 @@ export fn Sequence.gap(self, from: Event, to: Event) -> Gap? {
   spec size = @envelope.plan.commands.size
 
   claim (result is not none) == (from.is_among(size) and to.is_among(size))
+
+  // **No run falls outside it.**
   claim if result is some(gap) {
     every spans: List<Span> {
       if @envelope.plan.allows(spans) {
         gap.least <= time(spans, to) - time(spans, from) <= gap.most
       }
     }
+  }
+
+  // **It's no wider than it has to be.** Some run reaches each of its ends.
+  claim if result is some(gap) {
+    can_be_apart(@envelope.plan, from, to, gap.least)
+      and can_be_apart(@envelope.plan, from, to, gap.most)
   }
 
   count = @envelope.plan.commands.size

@@ -38,6 +38,13 @@ pub fn Envelope.new(take plan: Plan) -> Envelope {
 // comes first.
 pub data Gap { least: Int, most: Int }
 
+// Whether the plan can run with exactly this many seconds from one event to the other.
+pub spec fn can_be_apart(plan: Plan, from: Event, to: Event, seconds: Int) -> Bool {
+  any spans: List<Span> {
+    plan.allows(spans) and time(spans, to) - time(spans, from) == seconds
+  }
+}
+
 pub fn Envelope.gap(self, from: Event, to: Event) -> Gap {
   require from.is_among(@latest.size), to.is_among(@latest.size)
   claim every spans: List<Span> {
@@ -45,6 +52,8 @@ pub fn Envelope.gap(self, from: Event, to: Event) -> Gap {
       result.least <= time(spans, to) - time(spans, from) <= result.most
     }
   }
+
+  claim can_be_apart(@plan, from, to, result.least) and can_be_apart(@plan, from, to, result.most)
 
   Gap { least: -@lags(to).of(from), most: @lags(from).of(to) }
 }
@@ -69,6 +78,14 @@ pub spec fn Lags.are_sound(self, plan: Plan) -> Bool {
   }
 }
 
+// Whether a timeline has every event at its full lag.
+pub spec fn Lags.are_reached_in(self, spans: [Span]) -> Bool {
+  zero = time(spans, @anchor)
+  spans.size == @spans.size and -zero == @day_start and every at in 0..spans.size {
+    spans[at].start - zero == @spans[at].start and spans[at].end - zero == @spans[at].end
+  }
+}
+
 // Returns how soon the anchor can be, if no event is sooner than it is in `times`.
 pub fn Lags.soonest_anchor(self, times: [Span]) -> Int {
   claim every spans: List<Span> {
@@ -88,6 +105,7 @@ pub fn Lags.soonest_anchor(self, times: [Span]) -> Int {
 // for, those two passes make each bound exact (McMillan and Dill, 1992).
 pub fn Envelope.lags(self, anchor: Event) -> Lags {
   claim result.anchor == anchor and result.are_sound(@plan)
+  claim any spans: List<Span> { @plan.allows(spans) and result.are_reached_in(spans) }
 
   soonest = anchor.time_in(@earliest)
   var lags = Lags {
@@ -102,17 +120,86 @@ pub fn Envelope.lags(self, anchor: Event) -> Lags {
     :end(at) => lags.spans[at].end = 0
   }
 
-  for at in reverse @plan.order { lags.tighten_back(@plan, at) }
-  for at in @plan.order { lags.tighten_forward(@plan, at) }
+  spec loose = lags
 
+  for rank, at in reverse @plan.order {
+    invariant lags.are_sound(@plan) and lags.are_within(loose)
+    invariant every each in 0..@latest.size {
+      if @plan.ranks[each] >= rank { lags.leave_room(@plan, each) }
+    }
+
+    lags.tighten_back(@plan, at)
+  }
+
+  for rank, at in @plan.order {
+    invariant lags.are_sound(@plan) and lags.are_within(loose)
+    invariant every each in 0..@latest.size { lags.leave_room(@plan, each) }
+    invariant every each in 0..@latest.size {
+      if @plan.ranks[each] < rank { lags.leave_no_slack(@plan, each) }
+    }
+
+    lags.tighten_forward(@plan, at)
+  }
+
+  proof tight_lags_are_reached(self, lags)
   lags
+}
+
+spec fn Lags.are_within(self, loose: Lags) -> Bool {
+  @anchor == loose.anchor and @day_start == loose.day_start and is_no_later(@spans, loose.spans)
+}
+
+// Taken as times, the lags put a command after its prerequisites, and give it its shortest time.
+spec fn Lags.leave_room(self, plan: Plan, at: Int) -> Bool {
+  0 <= at < @spans.size
+    and @spans.size == plan.commands.size
+    and @spans[at].end - @spans[at].start >= plan.commands[at].shortest
+    and every other in plan.prerequisites[at] { @spans[at].start >= @spans[other].end }
+}
+
+// Taken as times, the lags don't let a command idle, or run past its longest time.
+spec fn Lags.leave_no_slack(self, plan: Plan, at: Int) -> Bool {
+  0 <= at < @spans.size
+    and @spans.size == plan.commands.size
+    and @spans[at].end - @spans[at].start <= plan.commands[at].longest
+    and (@spans[at].start <= @day_start + plan.commands[at].not_before
+      or any other in plan.prerequisites[at] { @spans[at].start <= @spans[other].end })
+}
+
+// After both passes, the lags are themselves a timeline, in which the anchor is at its earliest.
+proof fn tight_lags_are_reached(envelope: Envelope, lags: Lags) {
+  require lags.are_sound(envelope.plan), lags.spans.size == envelope.latest.size
+  require lags.anchor.is_among(lags.spans.size), time(lags.spans, lags.anchor) <= 0
+  require lags.day_start == -time(envelope.earliest, lags.anchor)
+  require every at, span in lags.spans {
+    lags.leave_room(envelope.plan, at)
+      and lags.leave_no_slack(envelope.plan, at)
+      and span.end - lags.day_start <= envelope.latest[at].end
+  }
+
+  claim any spans: List<Span> { envelope.plan.allows(spans) and lags.are_reached_in(spans) }
+
+  prove lags.hold_in(envelope.earliest)
+
+  run = lags.spans.map(span => Span {
+    start: span.start - lags.day_start,
+    end: span.end - lags.day_start,
+  })
+
+  prove every at in 0..run.size { envelope.plan.allows_span(run, at) }
+  prove envelope.plan.allows(run) and lags.are_reached_in(run)
 }
 
 // A command starts at least its shortest time before its end, and its prerequisites end before
 // that.
 fn Lags.tighten_back(edit self, plan: Plan, at: Size) {
-  proved require @are_sound(plan)
-  claim @are_sound(plan)
+  proved require @are_sound(plan) and @spans.size == plan.commands.size
+  claim @are_sound(plan) and @are_within(old self)
+  claim every each in 0..@spans.size {
+    if each == at or (plan.ranks[each] > plan.ranks[at] and (old self).leave_room(plan, each)) {
+      @leave_room(plan, each)
+    }
+  }
 
   start = min(@spans[at].start, @spans[at].end - plan.commands[at].shortest)
   @spans[at].start = start
@@ -121,8 +208,17 @@ fn Lags.tighten_back(edit self, plan: Plan, at: Size) {
 
 // A command starts with the last thing that it waits for, and ends within its longest time.
 fn Lags.tighten_forward(edit self, plan: Plan, at: Size) {
-  proved require @are_sound(plan)
-  claim @are_sound(plan)
+  proved require @are_sound(plan) and @spans.size == plan.commands.size
+  claim @are_sound(plan) and @are_within(old self)
+  claim every each in 0..@spans.size {
+    if (old self).leave_room(plan, each) { @leave_room(plan, each) }
+  }
+
+  claim every each in 0..@spans.size {
+    if each == at or (plan.ranks[each] < plan.ranks[at] and (old self).leave_no_slack(plan, each)) {
+      @leave_no_slack(plan, each)
+    }
+  }
 
   ready = plan.ready_time(@spans, at, @day_start)
   start = min(@spans[at].start, ready)
