@@ -1,3 +1,6 @@
+import random
+import ./rule_files { any_file, lay_out }
+
 fn demand_of(body: Str) -> Demand { parse("commands a, b, c\nrule r: {body}").rules[0].demand }
 
 // Says what's wrong with a line that follows the list of commands.
@@ -79,4 +82,24 @@ test "no rule is lost, however the file was saved" {
   latin_1_degree = [u8(0xb0)]
   file = concat([mark, "commands a # -40", latin_1_degree, line_end, "rule r: never a during a"])
   expect parse(decode(file)).rules.size == 1
+}
+
+test "any file of rules compiles to just what was written, however it's laid out" (seed: u64) {
+  var rng = random.new(seed)
+  for _ in 0..10 {
+    file = any_file(edit rng)
+    expect parse(decode(lay_out(edit rng, file.words))) == file.book
+  }
+}
+
+test "a typo in any one word is refused, or else changes nothing that a rule asks" (seed: u64) {
+  var rng = random.new(seed)
+  file = any_file(edit rng)
+  for at, word in file.words {
+    var words = copy file.words
+    words[at] = ["{word}x", "x{word}", "{word};", "{word}é", "\0{word}"][rng.below(5)]
+    book = parse(decode(lay_out(edit rng, words))) catch _ { continue }
+    expect book.rules.map(rule => (rule.subjects, rule.demand))
+      == file.book.rules.map(rule => (rule.subjects, rule.demand))
+  }
 }
