@@ -18,7 +18,10 @@ pub data RuleError { line: Int, column: Int, message: Text }
 
 // Compiles the text of a rover's rules.
 export fn Rules.compile(source: [u8]) -> Rules fails RuleError {
-  book = parser.parse(parser.decode(source)) catch e {
+  claim terminates
+  claim never panics
+
+  book = parser.parse(source) catch e {
     fail RuleError { line: e.line, column: e.column, message: e.message }
   }
 

@@ -81,14 +81,21 @@ test "no rule is lost, however the file was saved" {
   line_end = each("\n", "\r\n", "\r")
   latin_1_degree = [u8(0xb0)]
   file = concat([mark, "commands a # -40", latin_1_degree, line_end, "rule r: never a during a"])
-  expect parse(decode(file)).rules.size == 1
+  expect parse(file).rules.size == 1
+}
+
+test "a mistake's place is the one that an editor shows, however the file was saved" {
+  expect parse("\u{feff}commands é") fails ParseError { line: 1, column: 10, .. }
+
+  line_end = each("\n", "\r\n", "\r")
+  expect parse("# °{line_end}{line_end}commands # °") fails ParseError { line: 3, column: 13, .. }
 }
 
 test "any file of rules compiles to just what was written, however it's laid out" (seed: u64) {
   var rng = random.new(seed)
   for _ in 0..10 {
     file = any_file(edit rng)
-    expect parse(decode(lay_out(edit rng, file.words))) == file.book
+    expect parse(lay_out(edit rng, file.words)) == file.book
   }
 }
 
@@ -98,7 +105,7 @@ test "a typo in any one word is refused, or else changes nothing that a rule ask
   for at, word in file.words {
     var words = copy file.words
     words[at] = ["{word}x", "x{word}", "{word};", "{word}é", "\0{word}"][rng.below(5)]
-    book = parse(decode(lay_out(edit rng, words))) catch _ { continue }
+    book = parse(lay_out(edit rng, words)) catch _ { continue }
     expect book.rules.map(rule => (rule.subjects, rule.demand))
       == file.book.rules.map(rule => (rule.subjects, rule.demand))
   }
