@@ -9,15 +9,20 @@ import ./src/parser
 import ./src/plan { Plan }
 import ./src/rules { Rulebook }
 import ./src/timeline { Event, Span, time }
+import ./src/wording
 
 // A rover's compiled rules. They never change, so one set can check any number of drafts.
 pub type Rules { book: Rulebook }
+  claim @book.makes_sense()
 
 // The first mistake in the text of the rules. Lines and columns count from 1.
 pub data RuleError { line: Int, column: Int, message: Text }
 
 // Compiles the text of a rover's rules.
 export fn Rules.compile(source: [u8]) -> Rules fails RuleError {
+  // **Nothing lost or changed.** The compiled rules account for every word of the text.
+  claim if succeeds { wording.says(source, result.book) }
+
   claim terminates
   claim never panics
 

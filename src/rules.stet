@@ -9,11 +9,31 @@ pub data Rulebook {
   rules: List<Rule> = [],
 }
 
+// Whether each rule has a name of its own, is about kinds that are listed, and has its times in
+// order.
+pub spec fn Rulebook.makes_sense(self) -> Bool {
+  have_unique_names(@rules) and every rule in @rules { rule.makes_sense(@kinds) }
+}
+
+pub spec fn have_unique_names(rules: [Rule]) -> Bool {
+  every at, rule in rules {
+    every earlier in 0..at { rules[earlier].name != rule.name }
+  }
+}
+
 // The names of some kinds of command.
 pub type Kinds = List<Text>
 
+pub spec fn are_listed(kinds: Kinds, listed: Set<Text>) -> Bool {
+  every kind in kinds { listed.has(kind) }
+}
+
 // Each command whose kind is one of `subjects` has to meet the demand.
 pub data Rule { name: Text, subjects: Kinds, demand: Demand }
+
+pub spec fn Rule.makes_sense(self, listed: Set<Text>) -> Bool {
+  are_listed(@subjects, listed) and @demand.makes_sense(listed)
+}
 
 pub type Demand =
   // It stays at least this many seconds clear of every other command of these kinds.
@@ -22,6 +42,15 @@ pub type Demand =
   | needs(Kinds, Relation)
   // It runs entirely between these two times of day.
   | between(Seconds, Seconds)
+
+pub spec fn Demand.makes_sense(self, listed: Set<Text>) -> Bool {
+  match self {
+    :avoids(kinds, _) | :needs(kinds, :during) => are_listed(kinds, listed)
+    :needs(kinds, :after(delay) | :followed_by(delay)) =>
+      are_listed(kinds, listed) and delay.wait <= (delay.within else delay.wait)
+    :between(opens, closes) => opens <= closes
+  }
+}
 
 pub type Relation = after(Delay) | followed_by(Delay) | during
 

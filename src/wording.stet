@@ -1,6 +1,111 @@
 // What a file of rules says. The claims about compiling are stated in these terms, and the parser
 // shares none of this code.
 
+import ./rules { Delay, Demand, Kinds, Rule, Rulebook }
+
+// ## Files
+
+pub spec type Statement = commands(Kinds) | rule(Rule)
+pub spec data Outline { statements: List<Statement> }
+
+// Whether writing out the book's kinds and rules gives every word of the file, and no others.
+pub spec fn says(file: [u8], book: Rulebook) -> Bool {
+  any outline: Outline {
+    outline.has_just(book)
+      and first_place(file).past_statements(outline.statements)?.at == file.size
+  }
+}
+
+pub spec fn Outline.has_just(self, book: Rulebook) -> Bool {
+  book.rules == @statements.flat_map(rules_in) and every kind: Text {
+    book.kinds.has(kind) == @statements.flat_map(kinds_in).has(kind)
+  }
+}
+
+spec fn rules_in(statement: Statement) -> [Rule] {
+  if statement is :rule(rule) { [rule] } else { [] }
+}
+
+spec fn kinds_in(statement: Statement) -> [Text] {
+  if statement is :commands(kinds) { kinds } else { [] }
+}
+
+// ## Phrases
+// Each of these returns the place after a phrase, or none unless that's what the file has next.
+
+pub spec fn Place.past_statements(self, statements: [Statement]) -> Place? {
+  last = statements.last() else return self
+  before = try @past_statements(statements[..statements.size - 1])
+  match last {
+    :commands(kinds) => before.past("commands")?.past_list(kinds, ",")
+    :rule(rule) => before.past("rule")?.past_rule(rule)
+  }
+}
+
+pub spec fn Place.past_rule(self, rule: Rule) -> Place? {
+  body = try @past(rule.name)?.past(":")
+  if (body.word() == "never") != (rule.demand is :avoids(_, _)) { return none }
+  (body.past("never") else body).past_list(rule.subjects, "or")?.past_demand(rule.demand)
+}
+
+pub spec fn Place.past_demand(self, demand: Demand) -> Place? {
+  match demand {
+    :avoids(kinds, margin) => @past("during")?.past_list(kinds, "or")?.past_option("margin", margin)
+    :needs(kinds, :after(delay)) =>
+      @past("only")?.past("after")?.past_list(kinds, "or")?.past_delay(delay)
+    :needs(kinds, :followed_by(delay)) =>
+      @past("followed")?.past("by")?.past_list(kinds, "or")?.past_delay(delay)
+    :needs(kinds, :during) => @past("only")?.past("during")?.past_list(kinds, "or")
+    :between(opens, closes) =>
+      @past("only")?.past("between")?.past_time(opens)?.past("and")?.past_time(closes)
+  }
+}
+
+pub spec fn Place.past_delay(self, delay: Delay) -> Place? {
+  rest = @past_option("wait", delay.wait)
+  if delay.within is some(most) { rest?.past("within")?.past_time(most) } else { rest }
+}
+
+// A time that's left out is 0.
+pub spec fn Place.past_option(self, keyword: [u8], seconds: Int) -> Place? {
+  if @past(keyword) is some(rest) { return rest.past_time(seconds) }
+  if seconds == 0 { self } else { none }
+}
+
+pub spec fn Place.past_list(self, names: [Text], separator: [u8]) -> Place? {
+  last = try names.last()
+  if names.size == 1 { return @past(last) }
+  @past_list(names[..names.size - 1], separator)?.past(separator)?.past(last)
+}
+
+pub spec fn Place.past_time(self, seconds: Int) -> Place? {
+  if seconds_in(@word(), 0) == seconds { @past(@word()) } else { none }
+}
+
+pub spec fn Place.past(self, word: [u8]) -> Place? {
+  if word.size > 0 and @word() == word { @next() } else { none }
+}
+
+const digits = ascii_set("0123456789")
+
+// Adds up the parts of a time such as 1h30m, from a position on.
+pub spec fn seconds_in(word: [u8], from: Int) -> Int? {
+  decreases max(word.size - from, 0)
+
+  if not 0 <= from < word.size { return 0 }
+  end = word.skip(from, digits)
+  count = value_of_digits(word[from..end], 10)
+  rest = try seconds_in(word, end + 1)
+  match try word.get(end) {
+    'h' => count * 60 * 60 + rest
+    'm' => count * 60 + rest
+    's' => count + rest
+    else => none
+  }
+}
+
+// ## Words
+
 // The start of a word in a file, or the file's end.
 pub spec data Place { file: List<u8>, at: Int }
 
