@@ -133,12 +133,15 @@ export fn Rules.check(self, sequence: Sequence, effort: u32 = default_effort) ->
     every rule in @book.rules { check.flags_all(result, rule, day) }
   }
 
-  // **Real examples.**
+  // **Real commands, and real examples.**
   claim if succeeds {
     every finding in result {
       any rule in @book.rules { finding.is_true_of(rule, day) }
     }
   }
+
+  // **In order, and none twice.**
+  claim if succeeds { check.are_in_order(result, @book.rules) }
 
   draft.check_kinds(sequence.envelope.plan.commands, @book.kinds)
   check.check_rules(@book.rules, sequence.envelope, effort)

@@ -2,7 +2,7 @@
 
 import ./duties { Duty }
 import ./gaps { Envelope }
-import ./meaning { breaks }
+import ./meaning { breaks, concerns }
 import ./plan { Plan }
 import ./rules { Rule }
 import ./search
@@ -20,10 +20,11 @@ pub data Finding {
   example: List<Int>?,
 }
 
-// Whether a finding's example, if it has one, is within the ranges and breaks the rule that it
-// names.
+// Whether a finding is about commands that the rule concerns, and its example, if it has one, is
+// within the ranges and breaks that rule.
 pub spec fn Finding.is_true_of(self, rule: Rule, plan: Plan) -> Bool {
   @rule == rule.name
+    and concerns(rule, plan.commands, @command, @other)
     and if @example is some(durations) {
       plan.fits(durations) and every spans: List<Span> {
         if plan.allows(spans) and timeline.has_durations(spans, durations) {
@@ -56,25 +57,62 @@ spec fn flags_command(findings: [Finding], rule: Rule, plan: Plan, at: Size) -> 
   }
 }
 
+// Whether findings go by rule, then by command, and then by the other command, with none twice.
+pub spec fn are_in_order(findings: [Finding], all_rules: [Rule]) -> Bool {
+  every at, finding in findings {
+    every earlier in 0..at { findings[earlier].precedes(finding, all_rules) }
+  }
+}
+
+spec fn Finding.precedes(self, later: Finding, all_rules: [Rule]) -> Bool {
+  if @rule == later.rule {
+    @has_earlier_commands(later)
+  } else {
+    position_of(@rule, all_rules) < position_of(later.rule, all_rules)
+  }
+}
+
+spec fn Finding.has_earlier_commands(self, later: Finding) -> Bool {
+  @command < later.command or @command == later.command and (@other else -1) < (later.other else -1)
+}
+
+spec fn position_of(name: Str, all_rules: [Rule]) -> Int {
+  all_rules.find_where(rule => rule.name == name) else all_rules.size
+}
+
+spec fn go_by_command(findings: [Finding]) -> Bool {
+  every at, finding in findings {
+    every earlier in 0..at { findings[earlier].has_earlier_commands(finding) }
+  }
+}
+
 pub fn check_rules(all_rules: [Rule], envelope: Envelope, effort: Size) -> List<Finding> {
+  claim if rules.have_unique_names(all_rules) { are_in_order(result, all_rules) }
   claim every rule in all_rules { flags_all(result, rule, envelope.plan) }
   claim every finding in result {
     any rule in all_rules { finding.is_true_of(rule, envelope.plan) }
   }
 
   var findings = List<Finding>()
-  for rule in all_rules { findings.append(check_rule(rule, envelope, effort)) }
+  for count, rule in all_rules {
+    invariant every finding in findings { position_of(finding.rule, all_rules) < count }
+    invariant if rules.have_unique_names(all_rules) { are_in_order(findings, all_rules) }
+
+    prove if rules.have_unique_names(all_rules) { position_of(rule.name, all_rules) == count }
+    findings.append(check_rule(rule, envelope, effort))
+  }
 
   findings
 }
 
 fn check_rule(rule: Rule, envelope: Envelope, effort: Size) -> List<Finding> {
-  claim flags_all(result, rule, envelope.plan)
+  claim flags_all(result, rule, envelope.plan) and go_by_command(result)
   claim every finding in result { finding.is_true_of(rule, envelope.plan) }
 
   others = duties.others_named_by(rule, envelope.plan.commands)
   var findings = List<Finding>()
   for at, command in envelope.plan.commands {
+    invariant go_by_command(findings) and every finding in findings { finding.command < at }
     invariant every done: Size {
       if done < at { flags_command(findings, rule, envelope.plan, done) }
     }
@@ -98,11 +136,17 @@ fn check_command(
   proved require at < envelope.plan.commands.size
     and rule.subjects.has(envelope.plan.commands[at].kind)
   claim flags_command(result, rule, envelope.plan, at)
+  claim go_by_command(result) and every finding in result { finding.command == at }
   claim every finding in result { finding.is_true_of(rule, envelope.plan) }
 
   owed = duties.of(rule, proof_only(envelope.plan.commands), at, others)
   var findings = List<Finding>()
   for count, duty in owed {
+    invariant go_by_command(findings)
+    invariant every finding in findings {
+      finding.command == at and any done in 0..count { finding.other == owed[done].other }
+    }
+
     invariant every done in 0..count {
       if can_break(rule, envelope.plan, at, owed[done].other) {
         flags(findings, rule, at, owed[done].other)
@@ -117,6 +161,7 @@ fn check_command(
 
 fn check_duty(rule: Rule, envelope: Envelope, at: Size, duty: Duty, effort: Size) -> Finding? {
   proved require duty.stands_for(rule, envelope.plan.commands, at)
+  proved require concerns(rule, envelope.plan.commands, at, duty.other)
   claim if result is none { not can_break(rule, envelope.plan, at, duty.other) }
   claim if result is some(finding) {
     finding.command == at

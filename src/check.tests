@@ -62,6 +62,28 @@ test "the findings are exactly what trying every timeline finds" (seed: u64) {
   }
 }
 
+test "with any effort, findings come once and in order, and more effort only settles them" (
+  seed: u64,
+) {
+  var rng = random.new(seed)
+  envelope = Envelope(Plan(small_draft(edit rng)))
+  all_rules = parser.parse(any_rules(edit rng)).rules
+  names = all_rules.map(rule => rule.name)
+  var before = check_rules(all_rules, envelope, 0)
+  for effort in [0, 1, 2, 3, 5, 8, 1000] {
+    findings = check_rules(all_rules, envelope, effort)
+    keys = findings.map(
+      finding => (names.find(finding.rule) else -1, finding.command, finding.other else -1)
+    )
+    expect keys.is_sorted() and Set.of(keys).size == keys.size
+    expect findings.all(
+      finding => before.has(finding) or before.has(Finding { ..finding, example: none })
+    )
+    expect before.all(finding => finding.example is none or findings.has(finding))
+    before = findings
+  }
+}
+
 // Between the warm-up and the move, two tracks wait for each other 40 times, so there are 2^40
 // paths. Only one of them can take 400 seconds.
 fn lockstep_draft() -> List<Command> {

@@ -1,7 +1,7 @@
 // Turns what a rule asks of one command into windows.
 
 import ./draft { Command }
-import ./meaning { breaks }
+import ./meaning { breaks, concerns }
 import ./rules { Delay, Relation, Rule }
 import ./seconds { Seconds }
 import ./timeline { Span }
@@ -21,11 +21,17 @@ pub spec fn Duty.stands_for(self, rule: Rule, commands: [Command], at: Size) -> 
 }
 
 pub spec fn are_named_by(rule: Rule, commands: [Command], others: [Size]) -> Bool {
-  match rule.demand {
+  is_rising(others) and match rule.demand {
     :avoids(kinds, _) | :needs(kinds, _) => every at: Size {
       others.has(at) == (at < commands.size and kinds.has(commands[at].kind))
     }
     :between(_, _) => true
+  }
+}
+
+spec fn is_rising(positions: [Size]) -> Bool {
+  every at, position in positions {
+    every earlier in 0..at { positions[earlier] < position }
   }
 }
 
@@ -48,6 +54,11 @@ pub fn of(rule: Rule, commands: ProofOnly<List<Command>>, at: Size, named: [Size
   proved require are_named_by(rule, commands, named)
   proved require at < commands.size and rule.subjects.has(commands[at].kind)
   claim every duty in result { duty.stands_for(rule, commands, at) }
+  claim every duty in result { concerns(rule, commands, at, duty.other) }
+  claim every count, duty in result {
+    every earlier in 0..count { (result[earlier].other else -1) < (duty.other else -1) }
+  }
+
   claim every spans: List<Span> {
     every other: Size? {
       if breaks(rule, commands, spans, at, other) {

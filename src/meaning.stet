@@ -25,6 +25,14 @@ pub spec fn breaks(rule: Rule, commands: [Command], spans: [Span], at: Size, oth
     }
 }
 
+// Whether the rule has anything to say about this command, or for a `never` rule, this pair.
+pub spec fn concerns(rule: Rule, commands: [Command], at: Size, other: Size?) -> Bool {
+  at < commands.size and rule.subjects.has(commands[at].kind) and match rule.demand {
+    :avoids(kinds, _) => other is some(met) and is_other(commands, kinds, at, met)
+    else => other is none
+  }
+}
+
 // A command never clashes with itself, and never meets its own need.
 pub spec fn is_other(commands: [Command], kinds: Kinds, at: Int, other: Int) -> Bool {
   0 <= other < commands.size and other != at and kinds.has(commands[other].kind)
