@@ -62,6 +62,8 @@ export fn Sequence.new(commands: [Command]) -> Sequence fails DraftError {
     draft.are_prerequisites(commands, result.envelope.plan.prerequisites)
   }
 
+  claim terminates
+
   Sequence { envelope: Envelope(Plan(commands)) }
 }
 
@@ -73,6 +75,8 @@ export fn Sequence.timeline(self, durations: [Int]) -> List<Span>? {
     @envelope.plan.allows(spans)
       and every at, span in spans { span.end - span.start == durations[at] }
   }
+
+  claim terminates
 
   if @envelope.plan.fits(durations) { @envelope.plan.run(durations) } else { none }
 }
@@ -98,6 +102,8 @@ export fn Sequence.gap(self, from: Event, to: Event) -> Gap? {
     can_be_apart(@envelope.plan, from, to, gap.least)
       and can_be_apart(@envelope.plan, from, to, gap.most)
   }
+
+  claim terminates
 
   count = @envelope.plan.commands.size
   if from.is_among(count) and to.is_among(count) { @envelope.gap(from, to) } else { none }
@@ -142,6 +148,8 @@ export fn Rules.check(self, sequence: Sequence, effort: u32 = default_effort) ->
 
   // **In order, and none twice.**
   claim if succeeds { check.are_in_order(result, @book.rules) }
+
+  claim terminates
 
   draft.check_kinds(sequence.envelope.plan.commands, @book.kinds)
   check.check_rules(@book.rules, sequence.envelope, effort)

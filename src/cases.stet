@@ -64,6 +64,9 @@ fn Case.settle(edit self, envelope: Envelope, cause: Event) -> Bool {
   var moves = Heap<Move>()
   push_all(edit moves, @moves_after(envelope, cause))
   while moves.pop(is_longer) is some(move) {
+    // No event moves past its latest time, and a pass that moves nothing adds no moves.
+    decreases (room_left(@times, envelope.latest), moves.size)
+
     // However much later a timeline has the cause, it has each moved event that much later too.
     invariant time(@times, cause) == cause_time
     invariant every spans: List<Span> {
@@ -83,6 +86,19 @@ fn Case.settle(edit self, envelope: Envelope, cause: Event) -> Bool {
   }
 
   true
+}
+
+// The seconds by which all the events could still be delayed, in total.
+spec fn room_left(times: [Span], latest: [Span]) -> Int {
+  claim result >= 0
+
+  range_list(0, times.size).sum(at => room_of(times, latest, at))
+}
+
+spec fn room_of(times: [Span], latest: [Span], at: Int) -> Int {
+  now = times.get(at) else return 0
+  last = latest.get(at) else return 0
+  max(last.start - now.start, 0) + max(last.end - now.end, 0)
 }
 
 // An event has to be no sooner than `to`, which is `delay` seconds later than it was.
@@ -124,6 +140,10 @@ fn Case.move_to_meet(self, limit: Limit) -> Move? {
 // Returns false if the event can't be that late.
 fn Case.postpone(edit self, envelope: Envelope, event: Event, to: Int) -> Bool {
   require to > event.time_in(@times)
+  claim if result {
+    room_left(@times, envelope.latest) < room_left(old @times, envelope.latest)
+  }
+
   claim if result {
     every each: Event {
       time(@times, each) == if each == event { to } else { time(old @times, each) }
