@@ -8,6 +8,7 @@ import ./src/meaning { breaks }
 import ./src/parser
 import ./src/plan { Plan }
 import ./src/rules { Rulebook }
+import ./src/search
 import ./src/timeline { Event, Span, time }
 import ./src/wording
 
@@ -144,6 +145,18 @@ export fn Rules.check(self, sequence: Sequence, effort: u32 = default_effort) ->
     every finding in result {
       any rule in @book.rules { finding.is_true_of(rule, day) }
     }
+  }
+
+  // **No idle flags.** Whatever the effort, a command that plainly keeps a rule isn't flagged.
+  claim if succeeds {
+    every finding in result {
+      any rule in @book.rules { finding.is_fair(rule, sequence.envelope) }
+    }
+  }
+
+  // **No giving up early.** The search looks at `effort` cases for each finding that's unproven.
+  claim if succeeds {
+    search.look_at.calls.size >= check.effort_owed(result, effort)
   }
 
   // **In order, and none twice.**

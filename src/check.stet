@@ -2,7 +2,7 @@
 
 import ./duties { Duty }
 import ./gaps { Envelope }
-import ./meaning { breaks, concerns }
+import ./meaning { breaks, concerns, plainly_keeps }
 import ./plan { Plan }
 import ./rules { Rule }
 import ./search
@@ -32,6 +32,18 @@ pub spec fn Finding.is_true_of(self, rule: Rule, plan: Plan) -> Bool {
         }
       }
     }
+}
+
+// Whether a finding is true of the rule, and isn't about a command that plainly keeps it.
+pub spec fn Finding.is_fair(self, rule: Rule, envelope: Envelope) -> Bool {
+  commands = envelope.plan.commands
+  @is_true_of(rule, envelope.plan)
+    and not plainly_keeps(rule, commands, envelope.earliest, envelope.latest, @command, @other)
+}
+
+// The cases that the search has to have looked at, to leave these findings unproven.
+pub spec fn effort_owed(findings: [Finding], effort: Int) -> Int {
+  findings.sum(finding => if finding.example is none { effort } else { 0 })
 }
 
 pub spec fn can_break(rule: Rule, plan: Plan, at: Size, other: Size?) -> Bool {
@@ -88,13 +100,15 @@ spec fn go_by_command(findings: [Finding]) -> Bool {
 
 pub fn check_rules(all_rules: [Rule], envelope: Envelope, effort: Size) -> List<Finding> {
   claim if rules.have_unique_names(all_rules) { are_in_order(result, all_rules) }
+  claim search.look_at.calls.size >= effort_owed(result, effort)
   claim every rule in all_rules { flags_all(result, rule, envelope.plan) }
   claim every finding in result {
-    any rule in all_rules { finding.is_true_of(rule, envelope.plan) }
+    any rule in all_rules { finding.is_fair(rule, envelope) }
   }
 
   var findings = List<Finding>()
   for count, rule in all_rules {
+    invariant search.look_at.calls.size >= effort_owed(findings, effort)
     invariant every finding in findings { position_of(finding.rule, all_rules) < count }
     invariant if rules.have_unique_names(all_rules) { are_in_order(findings, all_rules) }
 
@@ -107,11 +121,13 @@ pub fn check_rules(all_rules: [Rule], envelope: Envelope, effort: Size) -> List<
 
 fn check_rule(rule: Rule, envelope: Envelope, effort: Size) -> List<Finding> {
   claim flags_all(result, rule, envelope.plan) and go_by_command(result)
-  claim every finding in result { finding.is_true_of(rule, envelope.plan) }
+  claim search.look_at.calls.size >= effort_owed(result, effort)
+  claim every finding in result { finding.is_fair(rule, envelope) }
 
   others = duties.others_named_by(rule, envelope.plan.commands)
   var findings = List<Finding>()
   for at, command in envelope.plan.commands {
+    invariant search.look_at.calls.size >= effort_owed(findings, effort)
     invariant go_by_command(findings) and every finding in findings { finding.command < at }
     invariant every done: Size {
       if done < at { flags_command(findings, rule, envelope.plan, done) }
@@ -137,11 +153,13 @@ fn check_command(
     and rule.subjects.has(envelope.plan.commands[at].kind)
   claim flags_command(result, rule, envelope.plan, at)
   claim go_by_command(result) and every finding in result { finding.command == at }
-  claim every finding in result { finding.is_true_of(rule, envelope.plan) }
+  claim search.look_at.calls.size >= effort_owed(result, effort)
+  claim every finding in result { finding.is_fair(rule, envelope) }
 
   owed = duties.of(rule, proof_only(envelope.plan.commands), at, others)
   var findings = List<Finding>()
   for count, duty in owed {
+    invariant search.look_at.calls.size >= effort_owed(findings, effort)
     invariant go_by_command(findings)
     invariant every finding in findings {
       finding.command == at and any done in 0..count { finding.other == owed[done].other }
@@ -162,11 +180,14 @@ fn check_command(
 fn check_duty(rule: Rule, envelope: Envelope, at: Size, duty: Duty, effort: Size) -> Finding? {
   proved require duty.stands_for(rule, envelope.plan.commands, at)
   proved require concerns(rule, envelope.plan.commands, at, duty.other)
+  proved require duty.shows_plain_cases(rule, envelope.plan.commands, at)
+  claim if result is some(finding) and finding.example is none {
+    search.look_at.calls.size == effort
+  }
+
   claim if result is none { not can_break(rule, envelope.plan, at, duty.other) }
   claim if result is some(finding) {
-    finding.command == at
-      and finding.other == duty.other
-      and finding.is_true_of(rule, envelope.plan)
+    finding.command == at and finding.other == duty.other and finding.is_fair(rule, envelope)
   }
 
   example: List<Int>? = match search.find_example(envelope, duty.windows, effort) {

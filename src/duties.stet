@@ -1,7 +1,7 @@
 // Turns what a rule asks of one command into windows.
 
 import ./draft { Command }
-import ./meaning { breaks, concerns }
+import ./meaning { breaks, concerns, plainly_keeps }
 import ./rules { Delay, Relation, Rule }
 import ./seconds { Seconds }
 import ./timeline { Span }
@@ -16,6 +16,17 @@ pub spec fn Duty.stands_for(self, rule: Rule, commands: [Command], at: Size) -> 
   every spans: List<Span> {
     if spans.size == commands.size {
       misses_all(@windows, spans) == breaks(rule, commands, spans, at, @other)
+    }
+  }
+}
+
+// Whether a command that plainly keeps the rule is plainly in one of these windows.
+pub spec fn Duty.shows_plain_cases(self, rule: Rule, commands: [Command], at: Size) -> Bool {
+  every earliest: List<Span> {
+    every latest: List<Span> {
+      if plainly_keeps(rule, commands, earliest, latest, at, @other) {
+        windows.is_plainly_in_any(@windows, earliest, latest)
+      }
     }
   }
 }
@@ -54,6 +65,7 @@ pub fn of(rule: Rule, commands: ProofOnly<List<Command>>, at: Size, named: [Size
   proved require are_named_by(rule, commands, named)
   proved require at < commands.size and rule.subjects.has(commands[at].kind)
   claim every duty in result { duty.stands_for(rule, commands, at) }
+  claim every duty in result { duty.shows_plain_cases(rule, commands, at) }
   claim every duty in result { concerns(rule, commands, at, duty.other) }
   claim every count, duty in result {
     every earlier in 0..count { (result[earlier].other else -1) < (duty.other else -1) }

@@ -33,6 +33,33 @@ pub spec fn concerns(rule: Rule, commands: [Command], at: Size, other: Size?) ->
   }
 }
 
+// Whether a command keeps the rule wherever it falls between its earliest and latest times, and
+// wherever the other command does, even if the two had nothing to do with each other.
+pub spec fn plainly_keeps(
+  rule: Rule,
+  commands: [Command],
+  earliest: [Span],
+  latest: [Span],
+  at: Size,
+  other: Size?,
+) -> Bool {
+  at < commands.size
+    and earliest.size == commands.size
+    and latest.size == commands.size
+    and match rule.demand {
+      :avoids(_, margin) => other is some(met)
+        and met < commands.size
+        and (latest[at].end + margin <= earliest[met].start
+          or latest[met].end + margin <= earliest[at].start)
+      :needs(kinds, relation) => any partner in 0..commands.size {
+        is_other(commands, kinds, at, partner)
+          and relates(relation, earliest[at], latest[partner])
+          and relates(relation, latest[at], earliest[partner])
+      }
+      :between(opens, closes) => opens <= earliest[at].start and latest[at].end <= closes
+    }
+}
+
 // A command never clashes with itself, and never meets its own need.
 pub spec fn is_other(commands: [Command], kinds: Kinds, at: Int, other: Int) -> Bool {
   0 <= other < commands.size and other != at and kinds.has(commands[other].kind)

@@ -10,7 +10,7 @@ import ./cases { Case }
 import ./gaps { Envelope }
 import ./plan { Plan }
 import ./timeline { Span }
-import ./windows { Limit, Window, misses_all }
+import ./windows { Limit, Window, is_plainly_in_any, misses_all }
 
 pub type Outcome = found(List<Span>) | impossible | gave_up
 
@@ -27,6 +27,9 @@ pub fn find_example(envelope: Envelope, windows: [Window], max_cases: Size) -> O
     }
   }
 
+  claim if is_plainly_in_any(windows, envelope.earliest, envelope.latest) { result is :impossible }
+  claim if result is :gave_up { look_at.calls.size == max_cases }
+
   // Most pairs of commands are far apart, and this settles them without copying a timeline.
   for window in windows {
     if is_certain(envelope, window.opens) and is_certain(envelope, window.closes) {
@@ -36,6 +39,7 @@ pub fn find_example(envelope: Envelope, windows: [Window], max_cases: Size) -> O
 
   var pending: List<Case> = [Case(envelope)], cases_left = max_cases
   loop {
+    invariant look_at.calls.size + cases_left == max_cases
     invariant every spans: List<Span> {
       if is_example(envelope.plan, windows, spans) {
         any case in pending { case.covers(spans) }
@@ -46,14 +50,28 @@ pub fn find_example(envelope: Envelope, windows: [Window], max_cases: Size) -> O
     if cases_left == 0 { return :gave_up }
     cases_left -= 1
 
-    if windows.first_where(window => window.is_met(current.times)) is some(window) {
-      pending.append(leave(current, envelope, window))
-    } else if last_idle_command(envelope.plan, current.times) is some(idle) {
-      pending.append(split(current, envelope, reasons_to_wait(envelope.plan, idle)))
-    } else {
-      return :found(current.times)
+    children = look_at(current, envelope, windows) else return :found(current.times)
+    pending.append(children)
+  }
+}
+
+// Returns none if a case's times are an example, and otherwise the cases to try in its place.
+fn look_at(current: Case, envelope: Envelope, windows: [Window]) -> List<Case>? {
+  claim if result is none { is_example(envelope.plan, windows, current.times) }
+  claim if result is some(children) {
+    every spans: List<Span> {
+      if is_example(envelope.plan, windows, spans) and current.covers(spans) {
+        any case in children { case.covers(spans) }
+      }
     }
   }
+
+  if windows.first_where(window => window.is_met(current.times)) is some(window) {
+    return leave(current, envelope, window)
+  }
+
+  idle = try last_idle_command(envelope.plan, current.times)
+  split(current, envelope, reasons_to_wait(envelope.plan, idle))
 }
 
 // Whether a limit is met even with its earlier event at its latest, and its later one at its

@@ -15,6 +15,11 @@ pub spec fn Limit.holds(self, spans: [Span]) -> Bool {
   time(spans, @later) - time(spans, @earlier) >= @gap
 }
 
+// Whether it holds even with its earlier event at its latest, and its later one at its earliest.
+pub spec fn Limit.plainly_holds(self, earliest: [Span], latest: [Span]) -> Bool {
+  time(earliest, @later) - time(latest, @earlier) >= @gap
+}
+
 pub fn Limit.is_met(self, spans: [Span]) -> Bool {
   claim result == @holds(spans)
 
@@ -41,11 +46,28 @@ pub spec fn misses_all(windows: [Window], spans: [Span]) -> Bool {
   every window in windows { not window.holds(spans) }
 }
 
+pub spec fn is_plainly_in_any(windows: [Window], earliest: [Span], latest: [Span]) -> Bool {
+  any window in windows {
+    window.opens.plainly_holds(earliest, latest) and window.closes.plainly_holds(earliest, latest)
+  }
+}
+
 // The window in which one command has a relation to another.
 pub fn related(relation: Relation, subject: Size, partner: Size) -> Window {
   claim every spans: List<Span> {
     if subject < spans.size and partner < spans.size {
       result.holds(spans) == relates(relation, spans[subject], spans[partner])
+    }
+  }
+
+  claim every earliest: List<Span> {
+    every latest: List<Span> {
+      if max(subject, partner) < min(earliest.size, latest.size)
+          and relates(relation, earliest[subject], latest[partner])
+          and relates(relation, latest[subject], earliest[partner]) {
+        result.opens.plainly_holds(earliest, latest)
+          and result.closes.plainly_holds(earliest, latest)
+      }
     }
   }
 
