@@ -15,6 +15,9 @@ compile() {
 compile tests
 dist/tests
 
+compile out_of_memory
+dist/out_of_memory
+
 compile planner
 dist/planner hosts/cpp/flight.rules > dist/planner.out
 diff hosts/cpp/planner.expected dist/planner.out

@@ -64,9 +64,14 @@ inline Event end_of(std::size_t command) {
   return event;
 }
 
-// Thrown as it is when a call can't go on, as for a name that isn't UTF-8 or a lack of memory.
+// Thrown as it is when a call can't go on, as for a name that isn't UTF-8.
 struct Error : std::runtime_error {
   using std::runtime_error::runtime_error;
+};
+
+// The library ran out of memory, and has given back all that the call took.
+struct OutOfMemory : Error {
+  using Error::Error;
 };
 
 struct RuleError : Error {
@@ -90,27 +95,27 @@ struct DraftError : Error {
 
 namespace detail {
 
-inline void expect_return(rover_TryStatus status) {
-  if (status != rover_RETURNED) throw Error(rover_stopped());
-}
+// A call of the library, which owns its result and all the memory that it takes. Each has a heap of
+// its own, so one that stops partway leaks nothing, and harms no other call's result.
+template <class Result>
+class Call {
+ public:
+  template <class Function, class... Arguments>
+  explicit Call(Function function, Arguments... arguments) {
+    const rover_TryStatus status = function(&heap_, arguments..., &result);
+    if (status == rover_OUT_OF_MEMORY) throw OutOfMemory("out of memory");
+    if (status != rover_RETURNED) throw Error(rover_stopped());
+  }
 
-// Frees what the library put in `value`, at the end of the caller's scope.
-template <class T>
-std::unique_ptr<T, void (*)(T *)> drop_later(T &value, void (*drop)(T *)) {
-  return {&value, drop};
-}
+  Call(const Call &) = delete;
+  Call &operator=(const Call &) = delete;
+  ~Call() { rover_free_heap(&heap_); }
 
-// Handles never change, so copies of a C++ object can share one.
-template <class T>
-std::shared_ptr<const T> share(T &handle, void (*drop)(T *)) {
-  auto until_moved = drop_later(handle, drop);
-  T *moved = new T(handle);
-  until_moved.release();
-  return {moved, [drop](T *value) {
-            drop(value);
-            delete value;
-          }};
-}
+  Result result;
+
+ private:
+  rover_Heap heap_{};
+};
 
 // A capacity of 0 tells the library that the memory is still the caller's.
 inline rover_Text lend(const std::string &text) { return {text.data(), text.size(), 0}; }
@@ -148,13 +153,11 @@ class Sequence {
                       .waits_for = {names.data(), names.size(), 0}});
     }
 
-    rover_SequenceOrDraftError result;
-    detail::expect_return(rover_try_Sequence_new(nullptr, {lent.data(), lent.size()}, &result));
-    if (result.kind == rover_SequenceOrDraftError_failed) {
-      auto cleanup = detail::drop_later(result.failed, rover_drop_DraftError);
-      throw DraftError(result.failed);
-    }
-    handle_ = detail::share(result.ok, rover_drop_Sequence);
+    const auto call = std::make_shared<detail::Call<rover_SequenceOrDraftError>>(
+        rover_try_Sequence_new, rover_CommandSlice{lent.data(), lent.size()});
+    const auto &result = call->result;
+    if (result.kind == rover_SequenceOrDraftError_failed) throw DraftError(result.failed);
+    handle_ = {call, &result.ok};
   }
 
   // Copies are cheap, and moving also copies, so that no object is ever left empty.
@@ -163,24 +166,24 @@ class Sequence {
 
   // When each command starts and ends. Empty unless each has a duration, within its range.
   std::optional<std::vector<Span>> timeline(const std::vector<Seconds> &durations) const {
-    rover_SpanListOrNone result;
-    detail::expect_return(rover_try_Sequence_timeline(
-        nullptr, handle_.get(), {durations.data(), durations.size()}, &result));
-    auto cleanup = detail::drop_later(result, rover_drop_SpanListOrNone);
+    const detail::Call<rover_SpanListOrNone> call(
+        rover_try_Sequence_timeline, handle_.get(),
+        rover_IntSlice{durations.data(), durations.size()});
+    const auto &result = call.result;
     if (!result.is_some) return std::nullopt;
     return std::vector<Span>(result.value.data, result.value.data + result.value.size);
   }
 
   // The range of the seconds from one event to another. Empty if either isn't in the draft.
   std::optional<Gap> gap(Event from, Event to) const {
-    rover_GapOrNone result;
-    detail::expect_return(rover_try_Sequence_gap(nullptr, handle_.get(), &from, &to, &result));
-    if (!result.is_some) return std::nullopt;
-    return result.value;
+    const detail::Call<rover_GapOrNone> call(rover_try_Sequence_gap, handle_.get(), &from, &to);
+    if (!call.result.is_some) return std::nullopt;
+    return call.result.value;
   }
 
  private:
   friend class Rules;
+  // Handles never change, so copies of a C++ object can share one.
   std::shared_ptr<const rover_Sequence> handle_;
 };
 
@@ -189,14 +192,12 @@ class Rules {
  public:
   // Throws RuleError at the first mistake.
   explicit Rules(std::string_view source) {
-    rover_RulesOrRuleError result;
     const auto *bytes = reinterpret_cast<const std::uint8_t *>(source.data());
-    detail::expect_return(rover_try_Rules_compile(nullptr, {bytes, source.size()}, &result));
-    if (result.kind == rover_RulesOrRuleError_failed) {
-      auto cleanup = detail::drop_later(result.failed, rover_drop_RuleError);
-      throw RuleError(result.failed);
-    }
-    handle_ = detail::share(result.ok, rover_drop_Rules);
+    const auto call = std::make_shared<detail::Call<rover_RulesOrRuleError>>(
+        rover_try_Rules_compile, rover_Bytes{bytes, source.size()});
+    const auto &result = call->result;
+    if (result.kind == rover_RulesOrRuleError_failed) throw RuleError(result.failed);
+    handle_ = {call, &result.ok};
   }
 
   Rules(const Rules &) = default;
@@ -206,15 +207,11 @@ class Rules {
   // Throws DraftError for a kind of command that the rules don't list.
   [[nodiscard]] std::vector<Finding> check(const Sequence &sequence,
                                            std::uint32_t effort = rover_default_effort) const {
-    rover_FindingListOrDraftError result;
-    detail::expect_return(
-        rover_try_Rules_check(nullptr, handle_.get(), sequence.handle_.get(), effort, &result));
-    if (result.kind == rover_FindingListOrDraftError_failed) {
-      auto cleanup = detail::drop_later(result.failed, rover_drop_DraftError);
-      throw DraftError(result.failed);
-    }
+    const detail::Call<rover_FindingListOrDraftError> call(
+        rover_try_Rules_check, handle_.get(), sequence.handle_.get(), effort);
+    const auto &result = call.result;
+    if (result.kind == rover_FindingListOrDraftError_failed) throw DraftError(result.failed);
 
-    auto cleanup = detail::drop_later(result.ok, rover_drop_FindingList);
     std::vector<Finding> findings;
     for (std::size_t at = 0; at < result.ok.size; ++at) {
       findings.push_back(detail::copy_of(result.ok.data[at]));
