@@ -2,6 +2,7 @@
 // exceptions. All times are whole seconds, and a command is known by its position in the draft.
 #pragma once
 
+#include <algorithm>
 #include <cstddef>
 #include <cstdint>
 #include <memory>
@@ -10,6 +11,10 @@
 #include <string>
 #include <string_view>
 #include <vector>
+
+#if __has_include(<unistd.h>)
+#include <unistd.h>
+#endif
 
 // Otherwise the C types have hidden visibility, and GCC warns about each class that holds one.
 #ifndef STET_HIDES_NOTHING
@@ -93,6 +98,19 @@ struct DraftError : Error {
         command(static_cast<std::size_t>(error.command)) {}
 };
 
+// The findings of a draft that's full of clashes can outgrow any machine, and most systems would
+// kill the process sooner than refuse it memory. A quarter of the machine's leaves room for C++'s
+// copy of the findings, and for the rest of the planning tool.
+inline std::size_t default_memory_limit() {
+#ifdef _SC_PHYS_PAGES
+  static const long pages = sysconf(_SC_PHYS_PAGES), page_size = sysconf(_SC_PAGESIZE);
+  if (pages > 0) return std::min<std::uint64_t>(std::uint64_t(pages) * page_size / 4, SIZE_MAX);
+#endif
+  return std::size_t{1} << 30;
+}
+
+inline constexpr std::size_t no_memory_limit = 0;
+
 namespace detail {
 
 // A call of the library, which owns its result and all the memory that it takes. Each has a heap of
@@ -101,11 +119,20 @@ template <class Result>
 class Call {
  public:
   template <class Function, class... Arguments>
-  explicit Call(Function function, Arguments... arguments) {
+  Call(std::size_t memory_limit, Function function, Arguments... arguments) {
+    heap_.limit = memory_limit;
     const rover_TryStatus status = function(&heap_, arguments..., &result);
-    if (status == rover_OUT_OF_MEMORY) throw OutOfMemory("out of memory");
+    if (status == rover_OUT_OF_MEMORY) {
+      if (memory_limit == no_memory_limit) throw OutOfMemory("out of memory");
+      throw OutOfMemory("out of memory, with a memory_limit of " + std::to_string(memory_limit));
+    }
     if (status != rover_RETURNED) throw Error(rover_stopped());
   }
+
+  // For a call whose memory is in proportion to its input.
+  template <class... Parameters, class... Arguments>
+  explicit Call(rover_TryStatus (*function)(Parameters...), Arguments... arguments)
+      : Call(no_memory_limit, function, arguments...) {}
 
   Call(const Call &) = delete;
   Call &operator=(const Call &) = delete;
@@ -204,11 +231,13 @@ class Rules {
   Rules &operator=(const Rules &) = default;
 
   // The sequence passes if there are no findings. More effort may settle one that's unproven.
-  // Throws DraftError for a kind of command that the rules don't list.
-  [[nodiscard]] std::vector<Finding> check(const Sequence &sequence,
-                                           std::uint32_t effort = rover_default_effort) const {
+  // Throws DraftError for a kind of command that the rules don't list, and OutOfMemory if the
+  // library needs more than `memory_limit` bytes.
+  [[nodiscard]] std::vector<Finding> check(
+      const Sequence &sequence, std::uint32_t effort = rover_default_effort,
+      std::size_t memory_limit = default_memory_limit()) const {
     const detail::Call<rover_FindingListOrDraftError> call(
-        rover_try_Rules_check, handle_.get(), sequence.handle_.get(), effort);
+        memory_limit, rover_try_Rules_check, handle_.get(), sequence.handle_.get(), effort);
     const auto &result = call.result;
     if (result.kind == rover_FindingListOrDraftError_failed) throw DraftError(result.failed);
 

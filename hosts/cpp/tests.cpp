@@ -1,5 +1,7 @@
 // Tests what crosses between C++ and the library. The checker's logic is tested beside its code.
 
+#include <unistd.h>
+
 #include <thread>
 
 #include "expect.hpp"
@@ -95,6 +97,55 @@ void the_host_survives_malformed_values() {
   EXPECT(rules.check(sequence).size() == 2);
 }
 
+void a_check_stops_at_its_memory_limit() {
+  // Every pair clashes, so the findings would take 216 GB.
+  Draft draft;
+  while (draft.size() < 3000) {
+    const std::string name = std::to_string(draft.size());
+    draft.push_back({name, "drill", name, 1, 2});
+  }
+
+  const Rules rules("commands drill rule alone: never drill during drill");
+  const auto check = [&] { return rules.check(Sequence(draft), 100, 20'000'000); };
+  EXPECT(thrown_by<OutOfMemory>(check).what() ==
+         std::string("out of memory, with a memory_limit of 20000000"));
+
+  draft.resize(30);
+  EXPECT(check().size() == 30 * 29);
+
+  const std::size_t machine = sysconf(_SC_PHYS_PAGES) * sysconf(_SC_PAGESIZE);
+  EXPECT(default_memory_limit() != no_memory_limit && 2 * default_memory_limit() < machine);
+}
+
+void the_host_survives_huge_input() {
+  const std::size_t size = 300'000;
+  Draft chain;
+  while (chain.size() < size) chain.push_back({std::to_string(chain.size()), "a", "main", 1, 2});
+  chain.back().kind = "b";
+
+  const Sequence sequence(chain);
+  EXPECT(sequence.gap(start_of(0), end_of(size - 1)).value().most == 2 * size);
+  const Rules rules("commands a, b rule r: b only between 0s and 599999s");
+  EXPECT(rules.check(sequence).at(0).example == std::vector<Seconds>(size, 2));
+
+  chain[0].waits_for = {chain.back().name};
+  auto circle = thrown_by<DraftError>([&] { return Sequence(chain); });
+  EXPECT(circle.mistake == rover_Mistake_circular_wait);
+
+  for (char byte : {'\0', '9', ',', '#', '\r', '\xff'}) {
+    const std::string text = "commands a rule r: a only between " + std::string(10'000'000, byte);
+    thrown_by<RuleError>([&] { return Rules(text); });
+  }
+}
+
+void objects_can_outlive_the_thread_that_made_them() {
+  std::optional<Rules> rules;
+  std::optional<Sequence> sequence;
+  std::thread([&] { rules.emplace(flight_rules); }).join();
+  std::thread([&] { sequence.emplace(risky_draft()); }).join();
+  EXPECT(rules->check(*sequence).size() == 2);
+}
+
 void threads_can_share_rules_and_sequences() {
   const Rules rules(flight_rules);
   const Sequence shared(risky_draft());
@@ -120,5 +171,8 @@ int main() {
   gaps_and_timelines_can_be_read();
   mistakes_become_exceptions();
   the_host_survives_malformed_values();
+  a_check_stops_at_its_memory_limit();
+  the_host_survives_huge_input();
+  objects_can_outlive_the_thread_that_made_them();
   threads_can_share_rules_and_sequences();
 }
