@@ -46,6 +46,9 @@ export fn Sequence.new(commands: [Command]) -> Sequence fails DraftError {
     }
   }
 
+  // **It can run with any durations in range,** so such a claim leaves none of them out.
+  claim if succeeds { result.envelope.plan.always_runs() }
+
   // **Nonsense is refused,** and nothing else is, except as a circle of waits. That such a circle
   // is really there is only tested.
   claim if draft.is_well_formed(commands) {

@@ -3,7 +3,7 @@
 // Subtracting one event's earliest time from another's latest gives too wide a gap, since whatever
 // delays the one may delay the other too. So each bound is measured from one event, the anchor.
 
-import ./plan { Plan, shorter_is_no_later }
+import ./plan { Plan, runs_if_slowest_does, shorter_is_no_later }
 import ./timeline { Event, Span, is_no_later, time }
 
 // A plan, and the two timelines that all of its others lie between.
@@ -20,7 +20,7 @@ pub type Envelope {
   }
 
 pub fn Envelope.new(take plan: Plan) -> Envelope {
-  claim identical(result.plan, plan)
+  claim identical(result.plan, plan) and plan.always_runs()
 
   earliest = plan.run(plan.commands.map(command => command.shortest))
   latest = plan.run(plan.commands.map(command => command.longest))
@@ -31,6 +31,7 @@ pub fn Envelope.new(take plan: Plan) -> Envelope {
     shorter_is_no_later(plan, spans, latest, spans.size)
   }
 
+  proof runs_if_slowest_does(plan, latest)
   Envelope { plan, earliest, latest }
 }
 

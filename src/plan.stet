@@ -91,6 +91,17 @@ pub spec fn Plan.allows_span(self, spans: [Span], at: Int) -> Bool {
       or any other in @prerequisites[at] { spans[at].start == spans[other].end })
 }
 
+// Whether every choice of durations that are within their ranges has a timeline.
+pub spec fn Plan.always_runs(self) -> Bool {
+  every durations: List<Int> {
+    if @fits(durations) { @can_take(durations) }
+  }
+}
+
+pub spec fn Plan.can_take(self, durations: [Int]) -> Bool {
+  any spans: List<Span> { @allows(spans) and has_durations(spans, durations) }
+}
+
 // Whether there's a duration for each command, within its range.
 pub fn Plan.fits(self, durations: [Int]) -> Bool {
   durations.size == @commands.size
@@ -164,4 +175,51 @@ pub proof fn shorter_is_no_later(plan: Plan, quick: [Span], slow: [Span], count:
   }
 
   if count > 0 { shorter_is_no_later(plan, quick, slow, count - 1) }
+}
+
+// If a plan can run with its longest durations, it can run with any that fit.
+pub proof fn runs_if_slowest_does(plan: Plan, slowest: [Span]) {
+  require plan.allows(slowest)
+  require every at, span in slowest { span.end - span.start == plan.commands[at].longest }
+  claim plan.always_runs()
+
+  prove every durations: List<Int> {
+    if plan.fits(durations) { plan.can_take(durations) }
+  } by {
+    spans = plan.partial_run(slowest, durations, slowest.size)
+    prove plan.allows(spans) and has_durations(spans, durations)
+  }
+}
+
+// A timeline that has these durations, as far as the first `count` commands in the plan's order.
+spec fn Plan.partial_run(self, slowest: [Span], durations: [Int], count: Int) -> List<Span> {
+  require @allows(slowest), durations.size == slowest.size, 0 <= count <= slowest.size
+  require every at, span in slowest {
+    @commands[at].shortest <= durations[at] <= span.end - span.start
+  }
+
+  decreases count
+  claim result.size == slowest.size and every at, span in result {
+    if @ranks[at] < count {
+      @allows_span(result, at)
+        and span.end - span.start == durations[at]
+        and span.end <= slowest[at].end
+    }
+  }
+
+  if count == 0 { return slowest }
+  spans = @partial_run(slowest, durations, count - 1)
+  next = @order[count - 1]
+  start = last_end(spans, @prerequisites[next], @commands[next].not_before)
+  prove 0 <= start <= slowest[next].start
+  spans.with_item_at(next, Span { start, end: start + durations[next] })
+}
+
+spec fn last_end(spans: [Span], positions: [Size], least: Int) -> Int {
+  require every at in positions { at < spans.size }
+  claim result >= least and every at in positions { result >= spans[at].end }
+  claim result == least or any at in positions { result == spans[at].end }
+
+  last = positions.last() else return least
+  max(spans[last].end, last_end(spans, positions[..positions.size - 1], least))
 }
