@@ -1,4 +1,5 @@
-import ./src/samples { command }
+import random
+import ./src/samples { any_rules, careless_draft, command }
 
 test "a mistake in the rules is reported with its place" {
   expect Rules.compile("commands drill\nrule quiet: never drill during pass") fails RuleError {
@@ -67,4 +68,24 @@ test "the largest times work to the second" {
     command("main", "c", most, most),
   ])
   expect rulebook.check(sequence)[0].example == [most, most, 1, most]
+}
+
+test "no careless draft, stray event or wild duration makes a call panic" (
+  seed: u64,
+  from: Event,
+  to: Event,
+  wild: Int,
+) {
+  var rng = random.new(seed)
+  for scale in [1, 8, 1_000_000, 170_000_000] {
+    commands = careless_draft(edit rng)
+    sequence = Sequence(commands) catch _ { continue }
+    expect (sequence.gap(from, to) is none) == (sequence.gap(to, from) is none)
+    expect (sequence.timeline(commands.map(_ => wild)) is not none)
+      == commands.all(item => item.shortest <= wild <= item.longest)
+
+    for finding in Rules.compile(any_rules(edit rng, scale)).check(sequence) {
+      expect finding.example is some(durations) and sequence.timeline(durations) is not none
+    }
+  }
 }
