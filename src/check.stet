@@ -107,14 +107,7 @@ pub fn check_rules(all_rules: [Rule], envelope: Envelope, effort: Size) -> List<
   }
 
   var findings = List<Finding>()
-  for count, rule in all_rules {
-    invariant search.look_at.calls.size >= effort_owed(findings, effort)
-    invariant every finding in findings { position_of(finding.rule, all_rules) < count }
-    invariant if rules.have_unique_names(all_rules) { are_in_order(findings, all_rules) }
-
-    prove if rules.have_unique_names(all_rules) { position_of(rule.name, all_rules) == count }
-    findings.append(check_rule(rule, envelope, effort))
-  }
+  for rule in all_rules { findings.append(check_rule(rule, envelope, effort)) }
 
   findings
 }

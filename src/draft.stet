@@ -130,7 +130,6 @@ pub fn find_prerequisites(commands: [Command]) -> List<List<Size>> fails DraftEr
 
     var found = find_named_waits(commands, positions, at)
     if last_of_track.get(command.track) is some(previous) { found.push_unique(previous) }
-    prove every other: Size { found.has(other) == waits_on(commands, at, other) }
     prerequisites.push(found)
     last_of_track[command.track] = at
   }

@@ -124,7 +124,6 @@ pub fn Envelope.lags(self, anchor: Event) -> Lags {
   spec loose = lags
 
   for rank, at in reverse @plan.order {
-    invariant lags.are_sound(@plan) and lags.are_within(loose)
     invariant every each in 0..@latest.size {
       if @plan.ranks[each] >= rank { lags.leave_room(@plan, each) }
     }

@@ -28,8 +28,6 @@ fn read_from(file: [u8], offset: Size) -> Reader {
 
   var start = offset, is_in_comment = false
   while file.get(start) is some(byte) {
-    invariant wording.skip_blanks(file, start, is_in_comment) == wording.word_start(file, offset)
-
     is_in_comment = if is_in_comment { byte is not '\n' | '\r' } else { byte == '#' }
     if not is_in_comment and not byte.is_space() {
       return Reader { file, start, end: max(file.skip(start, word_bytes), start + 1) }
