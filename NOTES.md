@@ -15,19 +15,24 @@ SPEC.md is a brief, so these are guesses.
   timing, but in each timing a single one has to cover the whole command.
 - **Does anything undo a warm-up?** Only time does, by the rule's `within`. One warm-up can serve many
   moves, and none carries over from the day before.
+- **How much memory may a check take?** A quarter of the machine's, and as much again for C++'s copy,
+  unless the caller passes a limit. Past that it throws, and returns none of its findings.
 
 ## Rules that must always hold
 1. A sequence passes only if every rule holds for all durations within the stated ranges.
 2. Anything that isn't proven is flagged, with its rule and its command.
 3. Every example uses whole seconds within the stated ranges, and is a way the draft could really run.
 4. Every example really breaks the rule that it names.
-5. No run of the draft has a gap outside the range that's reported for it.
-6. A misspelled kind or keyword never switches a rule off. Rules and drafts that make no sense are
-   refused, with the reason.
-7. Bad input never brings the planning tool down.
+5. No run of the draft has a gap outside the range that's reported for it, and some run reaches each
+   end of that range.
+6. Compiling loses and changes nothing, and a misspelled kind or keyword never switches a rule off.
+   Rules and drafts that make no sense are refused, with the reason.
+7. Bad input never brings the planning tool down. Every call ends, and one that runs out of memory
+   throws and gives back what it took.
 
 ## Other rules
-- Findings come in the order of the rules, and then of the draft's commands.
+- Findings come in the order of the rules, then of the draft's commands, and then of the commands that
+  they run into. None comes twice.
 - A command never clashes with itself, and never meets its own need for a B.
 - In a rule such as `never drill during drill`, each of two clashing commands gets a finding.
 - An example is built up from the shortest durations, so it often breaks its rule by just a second.

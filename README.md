@@ -81,24 +81,61 @@ commands, and up to 35 seconds at 4,000. Each example has a duration for every c
 about 16 bytes × commands × findings: 150 MB for 8,700 findings at 1,000 commands, and 8 GB for 129,000
 at 4,000.
 
+## Running out of memory
+`check` throws `rover::OutOfMemory` if the library needs more than its third argument, `memory_limit`.
+C++'s copy of the findings takes about as much again. The default is a quarter of the machine's memory,
+so pass a smaller limit in a container, or if several threads check large drafts at once.
+
+Any call throws `OutOfMemory` or `std::bad_alloc` if the system refuses it memory. Either way it gives
+back all that it took, and the rules and the draft can still be used.
+
 ## What's proved
-These are claims in [rover.stet](rover.stet), about the calls that return.
-[src/meaning.stet](src/meaning.stet) defines breaking a rule, and `Plan.allows` in
-[src/plan.stet](src/plan.stet) defines how a draft can run.
-- A draft that passes breaks none of the compiled rules, for any durations within the ranges.
+These are claims in [rover.stet](rover.stet). They rest on three definitions, which a reviewer should
+read: [src/wording.stet](src/wording.stet) for what a file of rules says,
+[src/meaning.stet](src/meaning.stet) for breaking a rule, and `Plan.allows` in
+[src/plan.stet](src/plan.stet) for how a draft can run. A claim about an answer doesn't cover a call
+that panics or runs out of memory, which throws in C++.
+
+**Compiling**
+- The compiled rules account for every word of the file outside its comments. No rule, kind, `margin`,
+  `wait`, `within` or time of day is lost, added or changed.
+- Each compiled rule has a name of its own, uses only listed kinds, and has its times in order.
+- No file makes compiling panic.
+
+**Drafts**
+- An accepted draft can run, and has a run for every choice of durations within the ranges. `timeline`
+  returns the run that has the given durations.
+- No draft is accepted that has a time out of range, `shortest` above `longest`, a name used twice, a
+  wait for no command, or a circle of waits. Any other draft could only be refused as a circle.
+- No run of the draft has a gap outside what `gap` returns, and some run reaches each of its ends.
+
+**Checking**
+- A draft that passes breaks none of the rules, for any durations within the ranges.
 - Each rule that a command can break has a finding, as does each pair that can break a `never` rule.
 - Each example has a whole number of seconds for every command, within its range, and with those the
   named command breaks the named rule.
-- No run of the draft has a gap outside what `gap` returns, and `timeline` returns the run that has the
-  given durations.
+- Every finding, even an unproven one, names one of the rules, and commands of the draft that the rule
+  is about. Findings go by rule, then by command, then by the other command, and none comes twice.
+- Whatever the effort, a command isn't flagged if the earliest and latest times alone show that it's
+  within its hours, clear of the other command, or served by one particular B.
+- The search looks at `effort` cases for each finding that it leaves unproven.
 - `check` refuses a sequence exactly when it has a kind of command that the rules don't list.
 
-**Checked on every call:** the order in which the commands are worked through, and that an example is
-a real run of the draft. The proofs rely on those checks, and one that failed would throw
+**Every call ends:** compiling, reading a draft, `timeline`, `gap` and `check`. How soon isn't proved.
+
+**Checked on every call:** the order in which the commands are worked through, which is what rules out
+a circle of waits, and that an example is a real run of the draft. The proofs rely on those checks.
+Outside compiling, some indexes and sums are checked as they run too. A check that failed would throw
 `rover::Error`.
 
 **Only tested:**
-- Compiling the text of the rules, and which drafts `Sequence` refuses.
-- That the search ends, and settles findings instead of leaving them unproven, and that gaps are no
-  wider than they need be. Small drafts are compared with trying every combination of durations.
-- The C++ interface, including that bad input throws and doesn't end the process.
+- That a valid file of rules compiles, that odd names and times such as `3s1m` are refused, and where a
+  mistake is reported. Files are generated along with the rules that they should give, and with typos.
+- That a draft which is refused as a circle has one, and that a refusal names the right mistake and
+  command. Careless drafts are compared with a slow model.
+- That the default effort is enough to settle findings. Small drafts are compared with trying every
+  combination of durations.
+- That no draft makes one of the checks above fail.
+- The C++ interface, including that malformed or huge input doesn't end the process, and that `check`
+  stops at its memory limit. [out_of_memory.cpp](hosts/cpp/out_of_memory.cpp) fails each allocation of
+  each kind of call in turn.

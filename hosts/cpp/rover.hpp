@@ -1,5 +1,6 @@
-// A C++17 interface to the rule checker. It only converts values, frees them, and turns errors into
-// exceptions. All times are whole seconds, and a command is known by its position in the draft.
+// A C++17 interface to the rule checker. It only converts values, looks after their memory, and
+// turns errors into exceptions. All times are whole seconds, and a command is known by its position
+// in the draft.
 #pragma once
 
 #include <algorithm>
