@@ -103,6 +103,31 @@ test "a rule that's tight across many waits is settled to the second" {
   expect findings_for("move only after warm within 399s", lockstep_draft())[0].example is not none
 }
 
+// A stow serves the drill if its own move is slow. If both moves are quick the last stow does, at
+// most 19 + 1 + 150 seconds after the drill, by any of 2^15 paths.
+fn three_stows_draft() -> List<Command> {
+  var commands: List<Command> = [command("x", "drill", 5, 5)]
+  for track in ["x", "y"] {
+    commands.push(command(track, "move.{track}", 0, 30, waits_for: ["drill"]))
+    commands.push(command(track, "stow.{track}", 1, 1))
+  }
+
+  var stage: List<Text> = ["stow.x", "stow.y"]
+  for number in 0..15 {
+    commands.push(command("x", "drive.{number}", 2, 10, waits_for: stage))
+    commands.push(command("y", "warm.{number}", 2, 10, waits_for: stage))
+    stage = ["drive.{number}", "warm.{number}"]
+  }
+
+  commands + [command("x", "stow.last", 1, 1, waits_for: stage)]
+}
+
+test "a rule that takes several partners to keep is settled across many waits" {
+  rule = "drill followed by stow wait 20s within"
+  expect findings_for("{rule} 170s", three_stows_draft(), effort: 10_000) == []
+  expect findings_for("{rule} 169s", three_stows_draft(), effort: 10_000)[0].example is not none
+}
+
 test "with too many timelines to try, each example is real and no sample breaks more" (seed: u64) {
   var rng = random.new(seed)
   commands = vast_draft(edit rng)

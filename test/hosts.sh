@@ -24,3 +24,6 @@ diff hosts/cpp/planner.expected dist/planner.out
 
 compile large_day -O2
 dist/large_day
+
+compile costs -O2
+dist/costs
