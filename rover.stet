@@ -162,6 +162,11 @@ export fn Rules.check(self, sequence: Sequence, effort: u32 = default_effort) ->
     search.look_at.calls.size >= check.effort_owed(result, effort)
   }
 
+  // **Nothing left open.** The effort that it takes to settle a finding only grows with the draft.
+  claim if succeeds and effort > day.commands.size {
+    every finding in result { finding.example is not none }
+  }
+
   // **In order, and none twice.**
   claim if succeeds { check.are_in_order(result, @book.rules) }
 

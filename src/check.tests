@@ -2,7 +2,7 @@ import random
 import ./draft { Command }
 import ./model
 import ./parser
-import ./samples { any_rules, command, small_draft, vast_draft }
+import ./samples { any_rules, command, small_draft, tangled_draft, vast_draft }
 
 fn findings_for(rule: Str, commands: [Command], effort: Size = 1000) -> List<Finding> {
   book = parser.parse("commands drive, drill, pass, warm, move, stow rule r: {rule}")
@@ -50,7 +50,7 @@ test "the findings are exactly what trying every timeline finds" (seed: u64) {
   timelines = model.all_timelines(commands)
   for rule in parser.parse(any_rules(edit rng)).rules {
     expected = Set.of(timelines.flat_map(spans => model.offenders(rule, commands, spans)))
-    findings = check_rules([rule], Envelope(Plan(commands)), 1000)
+    findings = check_rules([rule], Envelope(Plan(commands)), commands.size + 1)
     expect findings.size == expected.size
     expect Set.of(findings.map(finding => (finding.command, finding.other))) == expected
 
@@ -128,6 +128,14 @@ test "a rule that takes several partners to keep is settled across many waits" {
   expect findings_for("{rule} 169s", three_stows_draft(), effort: 10_000)[0].example is not none
 }
 
+test "however tangled a draft is, a case for each command and one more settle it" (seed: u64) {
+  var rng = random.new(seed)
+  commands = tangled_draft(edit rng)
+  all_rules = parser.parse(any_rules(edit rng, scale: 20)).rules
+  findings = check_rules(all_rules, Envelope(Plan(commands)), commands.size + 1)
+  expect findings.count(finding => finding.example is none) == 0
+}
+
 test "with too many timelines to try, each example is real and no sample breaks more" (seed: u64) {
   var rng = random.new(seed)
   commands = vast_draft(edit rng)
@@ -142,7 +150,7 @@ test "with too many timelines to try, each example is real and no sample breaks 
   }
 
   for rule in parser.parse(any_rules(edit rng, scale: 8)).rules {
-    findings = check_rules([rule], Envelope(day), 10_000)
+    findings = check_rules([rule], Envelope(day), commands.size + 1)
     for finding in findings {
       durations = finding.example else panic("a draft of this size was left unproven")
       expect day.fits(durations)

@@ -75,6 +75,21 @@ pub fn vast_draft(edit rng: Rng) -> List<Command> {
   commands
 }
 
+// A draft of the kinds a, b and c whose tracks keep waiting for each other.
+pub fn tangled_draft(edit rng: Rng) -> List<Command> {
+  var commands = List<Command>()
+  for number in 0..80 {
+    var next = command("{number % 3}", "{any_kind(edit rng)}.{number}", 1, 1 + rng.below(30))
+    for earlier in commands.last_items(6) {
+      if rng.chance(0.3) { next.waits_for.push(earlier.name) }
+    }
+
+    commands.push(next)
+  }
+
+  commands
+}
+
 fn any_kind(edit rng: Rng) -> Text { ["a", "b", "c"][rng.below(3)] }
 
 fn any_kinds(edit rng: Rng) -> Text {

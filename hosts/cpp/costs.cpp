@@ -35,21 +35,25 @@ void tracks_that_drift_apart_are_checked_promptly() {
   EXPECT(count_findings_promptly("a followed by b within 1m", alternating(1000, 2)) == 334);
 }
 
-void one_finding_takes_little_memory() {
-  // The two tracks wait for each other at every step.
-  Draft draft = alternating(4000, 2);
-  for (unsigned at = 2; at < draft.size(); ++at) {
-    draft[at].waits_for = {draft[(at - 2) ^ 1].name};
+// All the tracks wait for each other at every step, and the last command is only late if each step
+// takes its longest.
+void one_finding_takes_little_memory(unsigned tracks) {
+  Draft draft = alternating(4000, tracks);
+  draft.push_back({"last", "c", "0", 0, 0});
+  for (unsigned at = tracks; at < draft.size(); ++at) {
+    for (unsigned track = 0; track < tracks; ++track) {
+      draft[at].waits_for.push_back(draft[(at / tracks - 1) * tracks + track].name);
+    }
   }
-  draft.push_back({"last", "c", "0", 1, 1});
 
-  const Rules rules("commands a, b, c rule r: c only between 0s and 59000s");
+  const std::string closes = std::to_string(4000 / tracks * 30 - 1);
+  const Rules rules("commands a, b, c rule r: c only between 0s and " + closes + "s");
   EXPECT(rules.check(Sequence(draft), rover_default_effort, 4'000'000).at(0).example);
 }
 
 }  // namespace
 
 int main() {
-  one_finding_takes_little_memory();
+  for (unsigned tracks : {1, 2, 8, 100, 4000}) one_finding_takes_little_memory(tracks);
   tracks_that_drift_apart_are_checked_promptly();
 }
