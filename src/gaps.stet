@@ -101,11 +101,9 @@ pub fn Lags.soonest_anchor(self, times: [Span]) -> Int {
   soonest
 }
 
-// Takes linear time. It starts from the loose bounds, works back from the anchor through all that
-// the anchor waits for, and then works forward. Since a start is just the maximum of what it waits
-// for, those two passes make each bound exact (McMillan and Dill, 1992).
+// Takes linear time.
 pub fn Envelope.lags(self, anchor: Event) -> Lags {
-  claim result.anchor == anchor and result.are_sound(@plan)
+  claim result.anchor == anchor and result.are_sound(@plan) and result.are_tight(@plan)
   claim any spans: List<Span> { @plan.allows(spans) and result.are_reached_in(spans) }
 
   soonest = anchor.time_in(@earliest)
@@ -115,45 +113,72 @@ pub fn Envelope.lags(self, anchor: Event) -> Lags {
     spans: @latest.map(span => Span { start: span.start - soonest, end: span.end - soonest }),
   }
 
-  match anchor {
-    :day_start => {}
-    :start(at) => lags.spans[at].start = 0
-    :end(at) => lags.spans[at].end = 0
-  }
-
-  spec loose = lags
-
-  for rank, at in reverse @plan.order {
-    invariant every each in 0..@latest.size {
-      if @plan.ranks[each] >= rank { lags.leave_room(@plan, each) }
-    }
-
-    lags.tighten_back(@plan, at)
-  }
-
-  for rank, at in @plan.order {
-    invariant lags.are_sound(@plan) and lags.are_within(loose)
-    invariant every each in 0..@latest.size { lags.leave_room(@plan, each) }
-    invariant every each in 0..@latest.size {
-      if @plan.ranks[each] < rank { lags.leave_no_slack(@plan, each) }
-    }
-
-    lags.tighten_forward(@plan, at)
-  }
-
+  lags.cap(anchor, 0)
+  lags.tighten(@plan)
   proof tight_lags_are_reached(self, lags)
   lags
 }
 
-spec fn Lags.are_within(self, loose: Lags) -> Bool {
-  @anchor == loose.anchor and @day_start == loose.day_start and is_no_later(@spans, loose.spans)
+// Lowers one event's lag, unless it's that low already.
+pub fn Lags.cap(edit self, event: Event, most: Int) {
+  match event {
+    :day_start => @day_start = min(@day_start, most)
+    :start(at) => @spans[at].start = min(@spans[at].start, most)
+    :end(at) => @spans[at].end = min(@spans[at].end, most)
+  }
 }
 
-// Taken as times, the lags put a command after its prerequisites, and give it its shortest time.
+// Lowers each lag as far as the others force it down. It works back through all that each command
+// waits for, and then works forward. Since a start is just the maximum of what it waits for, those
+// two passes make each bound exact (McMillan and Dill, 1992).
+pub fn Lags.tighten(edit self, plan: Plan) {
+  proved require @spans.size == plan.commands.size
+  claim @follow_from(old self, plan) and @are_tight(plan)
+
+  for rank, at in reverse plan.order {
+    invariant @follow_from(old self, plan)
+    invariant every each in 0..@spans.size {
+      if plan.ranks[each] >= rank { @leave_room(plan, each) }
+    }
+
+    @tighten_back(plan, at)
+  }
+
+  for rank, at in plan.order {
+    invariant @follow_from(old self, plan)
+    invariant every each in 0..@spans.size { @leave_room(plan, each) }
+    invariant every each in 0..@spans.size {
+      if plan.ranks[each] < rank { @leave_no_slack(plan, each) }
+    }
+
+    @tighten_forward(plan, at)
+  }
+}
+
+// Whether no lag has risen, and none has fallen far enough to rule out a timeline.
+pub spec fn Lags.follow_from(self, loose: Lags, plan: Plan) -> Bool {
+  @are_within(loose) and every spans: List<Span> {
+    if plan.allows(spans) and loose.hold_in(spans) { @hold_in(spans) }
+  }
+}
+
+pub spec fn Lags.are_within(self, loose: Lags) -> Bool {
+  @anchor == loose.anchor and @day_start <= loose.day_start and is_no_later(@spans, loose.spans)
+}
+
+// Whether the lags are themselves a timeline, on a clock that reads `day_start` as the day starts.
+pub spec fn Lags.are_tight(self, plan: Plan) -> Bool {
+  @spans.size == plan.commands.size
+    and every at in 0..@spans.size { @leave_room(plan, at) and @leave_no_slack(plan, at) }
+}
+
+// Taken as times, the lags put a command after all that it waits for, and give it its shortest
+// time.
 spec fn Lags.leave_room(self, plan: Plan, at: Int) -> Bool {
   0 <= at < @spans.size
     and @spans.size == plan.commands.size
     and @spans[at].end - @spans[at].start >= plan.commands[at].shortest
+    and @spans[at].start >= @day_start + plan.commands[at].not_before
     and every other in plan.prerequisites[at] { @spans[at].start >= @spans[other].end }
 }
 
@@ -170,12 +195,8 @@ spec fn Lags.leave_no_slack(self, plan: Plan, at: Int) -> Bool {
 proof fn tight_lags_are_reached(envelope: Envelope, lags: Lags) {
   require lags.are_sound(envelope.plan), lags.spans.size == envelope.latest.size
   require lags.anchor.is_among(lags.spans.size), time(lags.spans, lags.anchor) <= 0
-  require lags.day_start == -time(envelope.earliest, lags.anchor)
-  require every at, span in lags.spans {
-    lags.leave_room(envelope.plan, at)
-      and lags.leave_no_slack(envelope.plan, at)
-      and span.end - lags.day_start <= envelope.latest[at].end
-  }
+  require lags.are_tight(envelope.plan), lags.day_start == -time(envelope.earliest, lags.anchor)
+  require every at, span in lags.spans { span.end - lags.day_start <= envelope.latest[at].end }
 
   claim any spans: List<Span> { envelope.plan.allows(spans) and lags.are_reached_in(spans) }
 
@@ -190,11 +211,11 @@ proof fn tight_lags_are_reached(envelope: Envelope, lags: Lags) {
   prove envelope.plan.allows(run) and lags.are_reached_in(run)
 }
 
-// A command starts at least its shortest time before its end, and its prerequisites end before
-// that.
+// A command starts at least its shortest time before its end, and all that it waits for is over by
+// then.
 fn Lags.tighten_back(edit self, plan: Plan, at: Size) {
-  proved require @are_sound(plan) and @spans.size == plan.commands.size
-  claim @are_sound(plan) and @are_within(old self)
+  proved require @spans.size == plan.commands.size
+  claim @follow_from(old self, plan)
   claim every each in 0..@spans.size {
     if each == at or (plan.ranks[each] > plan.ranks[at] and (old self).leave_room(plan, each)) {
       @leave_room(plan, each)
@@ -203,13 +224,14 @@ fn Lags.tighten_back(edit self, plan: Plan, at: Size) {
 
   start = min(@spans[at].start, @spans[at].end - plan.commands[at].shortest)
   @spans[at].start = start
+  @day_start = min(@day_start, start - plan.commands[at].not_before)
   for other in plan.prerequisites[at] { @spans[other].end = min(@spans[other].end, start) }
 }
 
 // A command starts with the last thing that it waits for, and ends within its longest time.
 fn Lags.tighten_forward(edit self, plan: Plan, at: Size) {
-  proved require @are_sound(plan) and @spans.size == plan.commands.size
-  claim @are_sound(plan) and @are_within(old self)
+  proved require @spans.size == plan.commands.size
+  claim @follow_from(old self, plan)
   claim every each in 0..@spans.size {
     if (old self).leave_room(plan, each) { @leave_room(plan, each) }
   }

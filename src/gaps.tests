@@ -13,6 +13,31 @@ test "a delay that two tracks share doesn't widen the gap between them" {
   expect envelope.gap(:day_start, :end(2)) == Gap { least: 115, most: 940 }
 }
 
+test "after some lags are capped, tightening gives the most over the timelines that are left" (
+  seed: u64,
+) {
+  var rng = random.new(seed)
+  commands = small_draft(edit rng)
+  var events: List<Event> = [:day_start]
+  for at in 0..commands.size { events += [:start(at), :end(at)] }
+  anchor = events[rng.below(events.size)]
+
+  envelope = Envelope(Plan(commands))
+  var lags = envelope.lags(anchor), left = model.all_timelines(commands)
+  while not left.is_empty() {
+    for event in events {
+      expect left.map(spans => event.time_in(spans) - anchor.time_in(spans)).max() == lags.of(event)
+    }
+
+    capped = events[rng.below(events.size)]
+    most = lags.of(capped) - 1 - rng.below(2)
+    lags.cap(capped, most)
+    lags.tighten(envelope.plan)
+    left.retain(spans => capped.time_in(spans) - anchor.time_in(spans) <= most)
+    expect left.is_empty() == (lags.of(anchor) < 0)
+  }
+}
+
 test "a gap is exactly the least and the most over all timelines" (seed: u64) {
   var rng = random.new(seed)
   commands = small_draft(edit rng)
