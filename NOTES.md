@@ -35,8 +35,8 @@ SPEC.md is a brief, so these are guesses.
   they run into. None comes twice.
 - A command never clashes with itself, and never meets its own need for a B.
 - In a rule such as `never drill during drill`, each of two clashing commands gets a finding.
-- An example is built up from the shortest durations, so it often breaks its rule by just a second.
-  `gap` gives the worst case.
+- An example may break its rule by just a second, and `gap` gives the worst case. Commands that have
+  no bearing on it take their longest time.
 - Times count from the start of the day, and don't wrap at 24 hours.
 - A draft is refused if two commands share a name, a time is out of range, a wait names no command, or
   commands wait for each other in a circle. An empty draft passes.

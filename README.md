@@ -28,7 +28,7 @@ int main() {
     if (finding.example) {
       for (rover::Seconds duration : *finding.example) std::cout << ' ' << duration;
     }
-    std::cout << '\n';  // quiet_radio is broken by 801 400 500
+    std::cout << '\n';  // quiet_radio is broken by 801 400 600
   }
 }
 ```

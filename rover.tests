@@ -38,8 +38,8 @@ test "a draft is flagged until it's mended" {
     command("radio", "pass", 500, 600, not_before: 1200),
   ]
   expect rulebook.check(Sequence(commands)) == [
-    Finding { rule: "warm_first", command: 1, other: none, example: [300, 200, 301, 500] },
-    Finding { rule: "quiet", command: 1, other: 3, example: [801, 400, 250, 500] },
+    Finding { rule: "warm_first", command: 1, other: none, example: [300, 400, 350, 600] },
+    Finding { rule: "quiet", command: 1, other: 3, example: [801, 400, 350, 600] },
   ]
 
   commands[1].waits_for = ["warm"]

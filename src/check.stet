@@ -183,7 +183,7 @@ fn check_duty(rule: Rule, envelope: Envelope, at: Size, duty: Duty, effort: Size
     finding.command == at and finding.other == duty.other and finding.is_fair(rule, envelope)
   }
 
-  example: List<Int>? = match search.find_example(envelope, duty.windows, effort) {
+  example: List<Int>? = match search.find_example(envelope, duty.part, duty.windows, effort) {
     :impossible => return none
     :found(spans) => envelope.plan.durations_in(spans)
     :gave_up => none

@@ -30,7 +30,7 @@ test "commands may touch, unless the rule has a margin" {
 test "a command neither clashes with itself nor meets its own need" {
   commands = [command("main", "drill", 5, 10)]
   expect findings_for("never drill during drill", commands) == []
-  expect findings_for("drill only during drill", commands)[0].example == [5]
+  expect findings_for("drill only during drill", commands)[0].example == [10]
 }
 
 test "two warm-ups can cover a move together, though neither does alone" {

@@ -2,20 +2,20 @@
 
 import ./draft { Command }
 import ./meaning { breaks, concerns, plainly_keeps }
-import ./rules { Delay, Relation, Rule }
+import ./rules { Rule }
 import ./seconds { Seconds }
 import ./timeline { Span }
-import ./windows { Window, misses_all }
+import ./windows { Mark, Part, Window, misses_all }
 
-// Something that a rule asks of a command, which is met if the command is in any of the windows. A
+// Something that a rule asks of a command, which is met if the part is in any of the windows. A
 // `never` rule gives a duty for each other command to avoid, and the rest give just one.
-pub data Duty { other: Size? = none, windows: List<Window> }
+pub data Duty { other: Size? = none, part: Part, windows: List<Window> }
 
 // Whether missing these windows is exactly what it takes for the command to break the rule.
 pub spec fn Duty.stands_for(self, rule: Rule, commands: [Command], at: Size) -> Bool {
   every spans: List<Span> {
     if spans.size == commands.size {
-      misses_all(@windows, spans) == breaks(rule, commands, spans, at, @other)
+      misses_all(@part, @windows, spans) == breaks(rule, commands, spans, at, @other)
     }
   }
 }
@@ -25,7 +25,7 @@ pub spec fn Duty.shows_plain_cases(self, rule: Rule, commands: [Command], at: Si
   every earliest: List<Span> {
     every latest: List<Span> {
       if plainly_keeps(rule, commands, earliest, latest, at, @other) {
-        windows.is_plainly_in_any(@windows, earliest, latest)
+        windows.is_plainly_in_any(@part, @windows, earliest, latest)
       }
     }
   }
@@ -83,13 +83,26 @@ pub fn of(rule: Rule, commands: ProofOnly<List<Command>>, at: Size, named: [Size
   match rule.demand {
     :avoids(_, margin) => others.map(other => avoid(at, other, margin))
     :needs(_, relation) => [
-      Duty { windows: others.map(other => windows.related(relation, at, other)) },
+      Duty {
+        part: windows.related_part(relation, at),
+        windows: others.map(other => windows.related(relation, other)),
+      },
     ]
-    :between(opens, closes) => [Duty { windows: [windows.between(at, opens, closes)] }]
+    :between(opens, closes) => [keep_hours(at, opens, closes)]
   }
 }
 
 fn avoid(at: Size, other: Size, margin: Seconds) -> Duty {
-  apart = Delay { wait: margin }
-  Duty { other, windows: [windows.in_order(at, other, apart), windows.in_order(other, at, apart)] }
+  before = Window { closes: Mark { event: :start(other), offset: -margin } }
+  after = Window { opens: Mark { event: :end(other), offset: margin } }
+  Duty { other, part: :whole(at), windows: [before, after] }
+}
+
+fn keep_hours(at: Size, opens: Seconds, closes: Seconds) -> Duty {
+  hours = Window {
+    opens: Mark { event: :day_start, offset: opens },
+    closes: Mark { event: :day_start, offset: closes },
+  }
+
+  Duty { part: :whole(at), windows: [hours] }
 }

@@ -87,18 +87,9 @@ pub spec fn Lags.are_reached_in(self, spans: [Span]) -> Bool {
   }
 }
 
-// Returns how soon the anchor can be, if no event is sooner than it is in `times`.
-pub fn Lags.soonest_anchor(self, times: [Span]) -> Int {
-  claim every spans: List<Span> {
-    if @hold_in(spans) and is_no_later(times, spans) { result <= time(spans, @anchor) }
-  }
-
-  var soonest = -@day_start
-  for at, span in times {
-    soonest = max(soonest, max(span.start - @spans[at].start, span.end - @spans[at].end))
-  }
-
-  soonest
+// Returns the timeline in which each event is at its full lag.
+pub fn Lags.timeline(self) -> List<Span> {
+  @spans.map(span => Span { start: span.start - @day_start, end: span.end - @day_start })
 }
 
 // Takes linear time.

@@ -8,8 +8,6 @@ pub type Plan {
   pub readonly commands: List<Command>,
   // For each command, the commands whose ends it waits for.
   pub readonly prerequisites: List<List<Size>>,
-  // For each command, the commands that wait for its end.
-  pub readonly dependents: List<List<Size>>,
   // All the commands, each after its prerequisites.
   pub readonly order: List<Size>,
   // For each command, its position in `order`.
@@ -24,7 +22,6 @@ pub type Plan {
       every other in awaited { other < commands.size and ranks[other] < ranks[at] }
     }
   claim every command in @commands { command.is_in_range() }
-  claim is_reverse(@dependents, @prerequisites)
 
 pub fn Plan.new(commands: [Command]) -> Plan fails DraftError {
   claim if draft.is_well_formed(commands) {
@@ -41,24 +38,7 @@ pub fn Plan.new(commands: [Command]) -> Plan fails DraftError {
   order = running_order(commands, prerequisites)
   var ranks = List.filled(order.size, Size(0))
   for rank, at in order { ranks[at] = rank }
-  Plan { commands, dependents: reverse_links(prerequisites), prerequisites, order, ranks }
-}
-
-spec fn is_reverse(backward: [List<Size>], forward: [List<Size>]) -> Bool {
-  backward.size == forward.size and every to, sources in backward {
-    every from in sources { from < forward.size and forward[from].has(to) }
-  }
-}
-
-fn reverse_links(forward: [List<Size>]) -> List<List<Size>> {
-  claim is_reverse(result, forward)
-
-  var backward = List.filled(forward.size, List<Size>())
-  for from, targets in forward {
-    for to in targets { backward[to].push(from) }
-  }
-
-  backward
+  Plan { commands, prerequisites, order, ranks }
 }
 
 fn running_order(commands: [Command], prerequisites: [List<Size>]) -> List<Size> fails DraftError {

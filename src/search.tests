@@ -1,56 +1,68 @@
 import random { Rng }
 import ./model
 import ./samples { command, small_draft }
+import ./windows { Mark }
 
-// The first command ends at or after `from`, and at or before `to`.
-fn first_ends(from: Int, to: Int) -> Window {
+fn hours(from: Int, to: Int) -> Window {
   Window {
-    opens: Limit { earlier: :day_start, later: :end(0), gap: from },
-    closes: Limit { earlier: :end(0), later: :day_start, gap: -to },
+    opens: Mark { event: :day_start, offset: from },
+    closes: Mark { event: :day_start, offset: to },
   }
 }
 
 test "one bad second among a billion is found in a few cases" {
   envelope = Envelope(Plan([command("wheels", "drive", 0, 1_000_000_000)]))
-  early = first_ends(0, 123_456_788)
-  expect find_example(envelope, [early, first_ends(123_456_790, 1_000_000_000)], 5)
+  early = hours(0, 123_456_788)
+  expect find_example(envelope, :end(0), [early, hours(123_456_790, 1_000_000_000)], 5)
     == :found([Span { start: 0, end: 123_456_789 }])
-  expect find_example(envelope, [early, first_ends(123_456_789, 1_000_000_000)], 5) == :impossible
+  expect find_example(envelope, :end(0), [early, hours(123_456_789, 1_000_000_000)], 5)
+    == :impossible
 }
 
 test "a search that runs out of cases says so, whatever the answer would have been" {
   envelope = Envelope(Plan([command("wheels", "drive", 0, 9)]))
-  expect find_example(envelope, [first_ends(0, 4), first_ends(each(5, 6), 9)], 1) == :gave_up
+  expect find_example(envelope, :end(0), [hours(0, 4), hours(each(5, 6), 9)], 1) == :gave_up
 }
 
 fn any_event(edit rng: Rng, count: Size) -> timeline.Event {
-  if count == 0 or rng.chance(0.1) { return :day_start }
+  if rng.chance(0.1) { return :day_start }
   if rng.chance(0.5) { :start(rng.below(count)) } else { :end(rng.below(count)) }
 }
 
-// A limit that's only just met, or only just broken, by one of the timelines.
-fn close_limit(edit rng: Rng, timelines: [List<Span>]) -> Limit {
+// A mark that's within a second of an event, in one of the timelines.
+fn close_mark(edit rng: Rng, timelines: [List<Span>], near: timeline.Event) -> Mark? {
+  if rng.chance(0.1) { return none }
   spans = timelines[rng.below(timelines.size)]
-  earlier = any_event(edit rng, spans.size)
-  later = any_event(edit rng, spans.size)
-  Limit { earlier, later, gap: later.time_in(spans) - earlier.time_in(spans) + rng.between(-1, 1) }
+  event = any_event(edit rng, spans.size)
+  Mark { event, offset: near.time_in(spans) - event.time_in(spans) + rng.between(-1, 1) }
+}
+
+fn misses(part: Part, window: Window, spans: [Span]) -> Bool {
+  is_early = window.opens is some(mark)
+    and part.first().time_in(spans) < mark.event.time_in(spans) + mark.offset
+  is_late = window.closes is some(mark)
+    and part.last().time_in(spans) > mark.event.time_in(spans) + mark.offset
+  is_early or is_late
 }
 
 test "an example is found exactly when trying every timeline finds one" (seed: u64) {
   var rng = random.new(seed)
   commands = small_draft(edit rng)
+  if commands.is_empty() { return }
+  at = rng.below(commands.size)
+  part = [Part.start(at), :end(at), :whole(at)][rng.below(3)]
   envelope = Envelope(Plan(commands))
   var examples = model.all_timelines(commands), chosen = List<Window>()
   while not examples.is_empty() {
     window = Window {
-      opens: close_limit(edit rng, examples),
-      closes: close_limit(edit rng, examples),
+      opens: close_mark(edit rng, examples, part.first()),
+      closes: close_mark(edit rng, examples, part.last()),
     }
 
     chosen.push(window)
-    examples.retain(spans => not (window.opens.is_met(spans) and window.closes.is_met(spans)))
+    examples.retain(spans => misses(part, window, spans))
 
-    outcome = find_example(envelope, chosen, 10_000)
+    outcome = find_example(envelope, part, chosen, chosen.size + 1)
     if examples.is_empty() {
       expect outcome == :impossible
     } else {
@@ -70,7 +82,7 @@ test "a contradiction with the gaps is seen at once, however much slack there is
     command("x", "move", 1, 1, waits_for: ["photo"]),
     command("z", "pass", 50, 50),
   ]))
-  soon_after_drive = Window { closes: Limit { earlier: :start(3), later: :end(0), gap: -10 } }
-  before_pass_ends = Window { closes: Limit { earlier: :start(3), later: :end(4) } }
-  expect find_example(envelope, [soon_after_drive, before_pass_ends], 10) == :impossible
+  soon_after_drive = Window { closes: Mark { event: :end(0), offset: 10 } }
+  before_pass_ends = Window { closes: Mark { event: :end(4) } }
+  expect find_example(envelope, :start(3), [soon_after_drive, before_pass_ends], 10) == :impossible
 }

@@ -1,97 +1,80 @@
 // The form that every rule takes once it's applied to a command: a list of windows, at least one of
-// which the command has to be in.
+// which a part of the command has to be in.
 
-import ./meaning { relates }
-import ./rules { Delay, Relation }
-import ./seconds { Seconds }
+import ./rules { Relation }
 import ./timeline { Event, Span, time }
 
-// `later` comes at least `gap` seconds after `earlier`. The gap may be negative.
-pub data Limit { earlier: Event, later: Event, gap: Int = 0 }
+// The part of a command that a rule is about.
+pub type Part = start(Size) | end(Size) | whole(Size)
 
-pub const no_limit = Limit { earlier: :day_start, later: :day_start }
-
-pub spec fn Limit.holds(self, spans: [Span]) -> Bool {
-  time(spans, @later) - time(spans, @earlier) >= @gap
-}
-
-// Whether it holds even with its earlier event at its latest, and its later one at its earliest.
-pub spec fn Limit.plainly_holds(self, earliest: [Span], latest: [Span]) -> Bool {
-  time(earliest, @later) - time(latest, @earlier) >= @gap
-}
-
-pub fn Limit.is_met(self, spans: [Span]) -> Bool {
-  claim result == @holds(spans)
-
-  @later.time_in(spans) - @earlier.time_in(spans) >= @gap
-}
-
-// Times are whole seconds, so breaking a limit is meeting another.
-pub fn Limit.opposite(self) -> Limit { Limit { earlier: @later, later: @earlier, gap: 1 - @gap } }
-
-// A command is in a window if it's neither too early nor too late.
-pub data Window { opens: Limit = no_limit, closes: Limit = no_limit }
-
-pub spec fn Window.holds(self, spans: [Span]) -> Bool {
-  @opens.holds(spans) and @closes.holds(spans)
-}
-
-pub fn Window.is_met(self, spans: [Span]) -> Bool {
-  claim result == @holds(spans)
-
-  @opens.is_met(spans) and @closes.is_met(spans)
-}
-
-pub spec fn misses_all(windows: [Window], spans: [Span]) -> Bool {
-  every window in windows { not window.holds(spans) }
-}
-
-pub spec fn is_plainly_in_any(windows: [Window], earliest: [Span], latest: [Span]) -> Bool {
-  any window in windows {
-    window.opens.plainly_holds(earliest, latest) and window.closes.plainly_holds(earliest, latest)
+pub fn Part.first(self) -> Event {
+  match self {
+    :start(at) | :whole(at) => :start(at)
+    :end(at) => :end(at)
   }
 }
 
-// The window in which one command has a relation to another.
-pub fn related(relation: Relation, subject: Size, partner: Size) -> Window {
-  claim every spans: List<Span> {
-    if subject < spans.size and partner < spans.size {
-      result.holds(spans) == relates(relation, spans[subject], spans[partner])
-    }
+pub fn Part.last(self) -> Event {
+  match self {
+    :start(at) => :start(at)
+    :end(at) | :whole(at) => :end(at)
   }
+}
 
-  claim every earliest: List<Span> {
-    every latest: List<Span> {
-      if max(subject, partner) < min(earliest.size, latest.size)
-          and relates(relation, earliest[subject], latest[partner])
-          and relates(relation, latest[subject], earliest[partner]) {
-        result.opens.plainly_holds(earliest, latest)
-          and result.closes.plainly_holds(earliest, latest)
-      }
-    }
-  }
+// The moment `offset` seconds after an event. The offset may be negative.
+pub data Mark { event: Event, offset: Int = 0 }
 
+spec fn Mark.time_in(self, spans: [Span]) -> Int { time(spans, @event) + @offset }
+
+// A part is in a window if it's neither too early nor too late. A side that's none has no limit.
+pub data Window { opens: Mark? = none, closes: Mark? = none }
+
+pub spec fn Window.holds(self, part: Part, spans: [Span]) -> Bool {
+  @plainly_holds(part, spans, spans)
+}
+
+// Whether it holds even if each event is as early or as late as suits it least.
+pub spec fn Window.plainly_holds(self, part: Part, earliest: [Span], latest: [Span]) -> Bool {
+  (if @opens is some(mark) { mark.time_in(latest) <= time(earliest, part.first()) })
+    and if @closes is some(mark) { time(latest, part.last()) <= mark.time_in(earliest) }
+}
+
+pub spec fn misses_all(part: Part, windows: [Window], spans: [Span]) -> Bool {
+  every window in windows { not window.holds(part, spans) }
+}
+
+pub spec fn is_plainly_in_any(
+  part: Part,
+  windows: [Window],
+  earliest: [Span],
+  latest: [Span],
+) -> Bool {
+  any window in windows { window.plainly_holds(part, earliest, latest) }
+}
+
+// The part of a command that has to have a relation to another command.
+pub fn related_part(relation: Relation, subject: Size) -> Part {
   match relation {
-    :after(delay) => in_order(partner, subject, delay)
-    :followed_by(delay) => in_order(subject, partner, delay)
-    :during => Window {
-      opens: Limit { earlier: :start(partner), later: :start(subject) },
-      closes: Limit { earlier: :end(subject), later: :end(partner) },
-    }
+    :after(_) => :start(subject)
+    :followed_by(_) => :end(subject)
+    :during => :whole(subject)
   }
 }
 
-// The window in which the second command starts after the first has ended.
-pub fn in_order(first: Size, second: Size, delay: Delay) -> Window {
-  opens = Limit { earlier: :end(first), later: :start(second), gap: delay.wait }
-  within = delay.within else return Window { opens }
-  Window { opens, closes: Limit { earlier: :start(second), later: :end(first), gap: -within } }
-}
-
-// The window in which a command runs entirely between two times of day.
-pub fn between(subject: Size, opens: Seconds, closes: Seconds) -> Window {
-  Window {
-    opens: Limit { earlier: :day_start, later: :start(subject), gap: opens },
-    closes: Limit { earlier: :end(subject), later: :day_start, gap: -closes },
+// The window in which that part has the relation to a partner.
+pub fn related(relation: Relation, partner: Size) -> Window {
+  match relation {
+    :after(delay) => Window {
+      opens: Mark { event: :end(partner), offset: delay.wait },
+      closes: delay.within.map(most => Mark { event: :end(partner), offset: most }),
+    }
+    :followed_by(delay) => Window {
+      opens: delay.within.map(most => Mark { event: :start(partner), offset: -most }),
+      closes: Mark { event: :start(partner), offset: -delay.wait },
+    }
+    :during => Window {
+      opens: Mark { event: :start(partner) },
+      closes: Mark { event: :end(partner) },
+    }
   }
 }
