@@ -46,6 +46,10 @@ pub spec fn effort_owed(findings: [Finding], effort: Int) -> Int {
   findings.sum(finding => if finding.example is none { effort } else { 0 })
 }
 
+pub spec fn are_settled(findings: [Finding]) -> Bool {
+  every finding in findings { finding.example is not none }
+}
+
 pub spec fn can_break(rule: Rule, plan: Plan, at: Size, other: Size?) -> Bool {
   any spans: List<Span> {
     plan.allows(spans) and breaks(rule, plan.commands, spans, at, other)
@@ -101,6 +105,7 @@ spec fn go_by_command(findings: [Finding]) -> Bool {
 pub fn check_rules(all_rules: [Rule], envelope: Envelope, effort: Size) -> List<Finding> {
   claim if rules.have_unique_names(all_rules) { are_in_order(result, all_rules) }
   claim search.look_at.calls.size >= effort_owed(result, effort)
+  claim if effort > envelope.plan.commands.size { are_settled(result) }
   claim every rule in all_rules { flags_all(result, rule, envelope.plan) }
   claim every finding in result {
     any rule in all_rules { finding.is_fair(rule, envelope) }
@@ -115,6 +120,7 @@ pub fn check_rules(all_rules: [Rule], envelope: Envelope, effort: Size) -> List<
 fn check_rule(rule: Rule, envelope: Envelope, effort: Size) -> List<Finding> {
   claim flags_all(result, rule, envelope.plan) and go_by_command(result)
   claim search.look_at.calls.size >= effort_owed(result, effort)
+  claim if effort > envelope.plan.commands.size { are_settled(result) }
   claim every finding in result { finding.is_fair(rule, envelope) }
 
   others = duties.others_named_by(rule, envelope.plan.commands)
@@ -142,11 +148,13 @@ fn check_command(
   effort: Size,
 ) -> List<Finding> {
   proved require duties.are_named_by(rule, envelope.plan.commands, others)
+  proved require others.size <= envelope.plan.commands.size
   proved require at < envelope.plan.commands.size
     and rule.subjects.has(envelope.plan.commands[at].kind)
   claim flags_command(result, rule, envelope.plan, at)
   claim go_by_command(result) and every finding in result { finding.command == at }
   claim search.look_at.calls.size >= effort_owed(result, effort)
+  claim if effort > envelope.plan.commands.size { are_settled(result) }
   claim every finding in result { finding.is_fair(rule, envelope) }
 
   owed = duties.of(rule, proof_only(envelope.plan.commands), at, others)
@@ -175,7 +183,7 @@ fn check_duty(rule: Rule, envelope: Envelope, at: Size, duty: Duty, effort: Size
   proved require concerns(rule, envelope.plan.commands, at, duty.other)
   proved require duty.shows_plain_cases(rule, envelope.plan.commands, at)
   claim if result is some(finding) and finding.example is none {
-    search.look_at.calls.size == effort
+    search.look_at.calls.size == effort and effort <= duty.windows.size
   }
 
   claim if result is none { not can_break(rule, envelope.plan, at, duty.other) }

@@ -1,8 +1,8 @@
 // Turns what a rule asks of one command into windows.
 
 import ./draft { Command }
-import ./meaning { breaks, concerns, plainly_keeps }
-import ./rules { Rule }
+import ./meaning { breaks, concerns, plainly_keeps, relates }
+import ./rules { Relation, Rule }
 import ./seconds { Seconds }
 import ./timeline { Span }
 import ./windows { Mark, Part, Window, misses_all }
@@ -48,7 +48,7 @@ spec fn is_rising(positions: [Size]) -> Bool {
 
 // Returns the commands that a rule's subjects have to avoid, or can rely on.
 pub fn others_named_by(rule: Rule, commands: [Command]) -> List<Size> {
-  claim are_named_by(rule, commands, result)
+  claim are_named_by(rule, commands, result) and result.size <= commands.size
 
   var others = List<Size>()
   if rule.demand is :avoids(kinds, _) | :needs(kinds, _) {
@@ -62,11 +62,15 @@ pub fn others_named_by(rule: Rule, commands: [Command]) -> List<Size> {
 
 // Returns the duties of one of the rule's subjects.
 pub fn of(rule: Rule, commands: ProofOnly<List<Command>>, at: Size, named: [Size]) -> List<Duty> {
-  proved require are_named_by(rule, commands, named)
+  proved require are_named_by(rule, commands, named) and named.size <= commands.size
   proved require at < commands.size and rule.subjects.has(commands[at].kind)
   claim every duty in result { duty.stands_for(rule, commands, at) }
   claim every duty in result { duty.shows_plain_cases(rule, commands, at) }
   claim every duty in result { concerns(rule, commands, at, duty.other) }
+  claim every duty in result {
+    duty.part.command() == at and duty.windows.size <= commands.size
+  }
+
   claim every count, duty in result {
     every earlier in 0..count { (result[earlier].other else -1) < (duty.other else -1) }
   }
@@ -82,12 +86,7 @@ pub fn of(rule: Rule, commands: ProofOnly<List<Command>>, at: Size, named: [Size
   others = named.filter(other => other != at)
   match rule.demand {
     :avoids(_, margin) => others.map(other => avoid(at, other, margin))
-    :needs(_, relation) => [
-      Duty {
-        part: windows.related_part(relation, at),
-        windows: others.map(other => windows.related(relation, other)),
-      },
-    ]
+    :needs(_, relation) => [rely_on(at, others, relation)]
     :between(opens, closes) => [keep_hours(at, opens, closes)]
   }
 }
@@ -96,6 +95,25 @@ fn avoid(at: Size, other: Size, margin: Seconds) -> Duty {
   before = Window { closes: Mark { event: :start(other), offset: -margin } }
   after = Window { opens: Mark { event: :end(other), offset: margin } }
   Duty { other, part: :whole(at), windows: [before, after] }
+}
+
+fn rely_on(at: Size, partners: [Size], relation: Relation) -> Duty {
+  claim every earliest: List<Span> {
+    every latest: List<Span> {
+      every partner in partners {
+        if max(at, partner) < min(earliest.size, latest.size)
+            and relates(relation, earliest[at], latest[partner])
+            and relates(relation, latest[at], earliest[partner]) {
+          windows.is_plainly_in_any(result.part, result.windows, earliest, latest)
+        }
+      }
+    }
+  }
+
+  Duty {
+    part: windows.related_part(relation, at),
+    windows: partners.map(partner => windows.related(relation, partner)),
+  }
 }
 
 fn keep_hours(at: Size, opens: Seconds, closes: Seconds) -> Duty {

@@ -13,6 +13,7 @@ pub type Envelope {
   pub readonly latest: List<Span>,
 } where earliest.size == plan.commands.size, latest.size == plan.commands.size
   claim @plan.allows(@earliest) and @plan.allows(@latest)
+  claim every at, span in @latest { span.end - span.start == @plan.commands[at].longest }
   claim every spans: List<Span> {
     if @plan.allows(spans) {
       is_no_later(@earliest, spans) and is_no_later(spans, @latest)
@@ -62,7 +63,13 @@ pub fn Envelope.gap(self, from: Event, to: Event) -> Gap {
 // For each event, the most seconds by which it can come after the anchor.
 pub data Lags { anchor: Event, day_start: Int, spans: List<Span> }
 
+pub spec fn Lags.lag(self, event: Event) -> Int {
+  if event is :day_start { @day_start } else { time(@spans, event) }
+}
+
 pub fn Lags.of(self, event: Event) -> Int {
+  claim result == @lag(event) and event.is_among(@spans.size)
+
   if event is :day_start { @day_start } else { event.time_in(@spans) }
 }
 

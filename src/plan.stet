@@ -157,6 +157,48 @@ pub proof fn shorter_is_no_later(plan: Plan, quick: [Span], slow: [Span], count:
   if count > 0 { shorter_is_no_later(plan, quick, slow, count - 1) }
 }
 
+// The same timeline, except that one command takes its longest time.
+pub spec fn Plan.lengthened(self, slowest: [Span], spans: [Span], at: Size) -> List<Span> {
+  require @allows(slowest), @allows(spans), at < spans.size
+  require every each, span in slowest { span.end - span.start == @commands[each].longest }
+  claim @allows(result) and timeline.is_no_later(spans, result)
+  claim result[at].start == spans[at].start
+    and result[at].end == spans[at].start + @commands[at].longest
+  claim every each, span in result {
+    span.start - spans[each].start <= result[at].end - spans[at].end
+      and span.end - spans[each].end <= result[at].end - spans[at].end
+  }
+
+  durations = spans.map(span => span.end - span.start).with_item_at(at, @commands[at].longest)
+  longer = @partial_run(slowest, durations, spans.size)
+  proof shorter_is_no_later(self, spans, longer, spans.size)
+  proof delay_never_grows(self, spans, longer, at, spans.size)
+  longer
+}
+
+// Lengthening one command delays none of the first `count` by more than that, and no start before
+// it.
+proof fn delay_never_grows(plan: Plan, quick: [Span], slow: [Span], longer: Size, count: Int) {
+  require plan.allows(quick), plan.allows(slow), longer < quick.size, 0 <= count <= quick.size
+  require quick[longer].end - quick[longer].start <= slow[longer].end - slow[longer].start
+  require every at in 0..quick.size {
+    at == longer or quick[at].end - quick[at].start == slow[at].end - slow[at].start
+  }
+
+  decreases count
+
+  spec extra = slow[longer].end - slow[longer].start - (quick[longer].end - quick[longer].start)
+  claim every at in 0..quick.size {
+    if plan.ranks[at] < count {
+      slow[at].end <= quick[at].end + extra
+        and slow[at].start
+          <= quick[at].start + if plan.ranks[at] > plan.ranks[longer] { extra } else { 0 }
+    }
+  }
+
+  if count > 0 { delay_never_grows(plan, quick, slow, longer, count - 1) }
+}
+
 // If a plan can run with its longest durations, it can run with any that fit.
 pub proof fn runs_if_slowest_does(plan: Plan, slowest: [Span]) {
   require plan.allows(slowest)

@@ -17,11 +17,29 @@ pub type Outcome = found(List<Span>) | impossible | gave_up
 
 // Gives up after looking at `max_cases` timelines.
 pub fn find_example(envelope: Envelope, part: Part, windows: [Window], max_cases: Size) -> Outcome {
+  require part.command() < envelope.plan.commands.size
+  claim if result is :found(spans) { is_example(envelope.plan, part, windows, spans) }
+  claim if result is :impossible {
+    every spans: List<Span> { not is_example(envelope.plan, part, windows, spans) }
+  }
+
+  claim if is_plainly_in_any(part, windows, envelope.earliest, envelope.latest) {
+    result is :impossible
+  }
+
+  claim if result is :gave_up {
+    look_at.calls.size == max_cases and max_cases <= windows.size
+  }
+
   // Most pairs of commands are far apart, and this settles them without working out a timeline.
   if windows.any(window => is_certain(envelope, part, window)) { return :impossible }
 
+  proof full_examples_suffice(envelope, part, windows)
   var lags = envelope.lags(part.first())
-  for _ in 0..max_cases {
+  for count in 0..max_cases {
+    invariant look_at.calls.size == count and is_case(lags, envelope.plan, part, windows)
+    invariant count <= count_closed(windows, lags, longest(envelope.plan, part))
+
     if look_at(edit lags, envelope.plan, part, windows) is some(outcome) { return outcome }
   }
 
@@ -30,21 +48,35 @@ pub fn find_example(envelope: Envelope, part: Part, windows: [Window], max_cases
 
 // Returns the outcome if this case settles it, and otherwise lowers the lags to the next case.
 fn look_at(edit lags: Lags, plan: Plan, part: Part, windows: [Window]) -> Outcome? {
-  length = longest(plan, part)
+  proved require part.command() < plan.commands.size and is_case(lags, plan, part, windows)
+  claim match result {
+    some(:found(spans)) => is_example(plan, part, windows, spans)
+    some(:impossible) => every spans: List<Span> { not is_full_example(plan, part, windows, spans) }
+    some(:gave_up) => false
+    none => is_case(lags, plan, part, windows)
+      and count_closed(windows, lags, longest(plan, part))
+        > count_closed(windows, old lags, longest(plan, part))
+  }
+
+  length = if part is :whole(at) { plan.commands[at].longest } else { 0 }
   met = windows.filter(window => has_opened(window, lags) and not has_closed(window, lags, length))
   if met.is_empty() { return :found(lags.timeline()) }
 
-  for window in met {
+  for count, window in met {
+    invariant lags.are_within(old lags)
+    invariant every done in 0..count { is_closed(met[done], lags, length) }
+    invariant every spans: List<Span> {
+      if is_full_example(plan, part, windows, spans) { lags.hold_in(spans) }
+    }
+
     closes = window.closes else return :impossible
     lags.cap(closes.event, length - closes.offset - 1)
   }
 
   lags.tighten(plan)
+  prove windows.has(met[0]) and is_closed(met[0], lags, length)
+  proof more_are_closed(windows, old lags, lags, length, met[0])
   if lags.of(part.first()) < 0 or lags.of(part.last()) < length { :impossible } else { none }
-}
-
-fn longest(plan: Plan, part: Part) -> Int {
-  if part is :whole(at) { plan.commands[at].longest } else { 0 }
 }
 
 fn has_opened(window: Window, lags: Lags) -> Bool {
@@ -66,4 +98,78 @@ fn is_certain(envelope: Envelope, part: Part, window: Window) -> Bool {
   may_be_late = window.closes is some(mark)
     and part.last().time_in(envelope.latest) > mark.event.time_in(envelope.earliest) + mark.offset
   not may_be_early and not may_be_late
+}
+
+// ## Why it works
+
+spec fn is_example(plan: Plan, part: Part, windows: [Window], spans: [Span]) -> Bool {
+  plan.allows(spans) and misses_all(part, windows, spans)
+}
+
+// The search only considers examples in which the part is as long as it can be.
+spec fn is_full_example(plan: Plan, part: Part, windows: [Window], spans: [Span]) -> Bool {
+  is_example(plan, part, windows, spans)
+    and time(spans, part.last()) - time(spans, part.first()) == longest(plan, part)
+}
+
+spec fn longest(plan: Plan, part: Part) -> Int {
+  if part is :whole(at) and at < plan.commands.size { plan.commands[at].longest } else { 0 }
+}
+
+// Lengthening a command leaves its start alone, and delays nothing by more than its own end. So it
+// still misses each window that it missed.
+proof fn full_examples_suffice(envelope: Envelope, part: Part, windows: [Window]) {
+  require part.command() < envelope.plan.commands.size
+  claim every spans: List<Span> {
+    if is_example(envelope.plan, part, windows, spans) {
+      any full: List<Span> { is_full_example(envelope.plan, part, windows, full) }
+    }
+  }
+
+  prove every spans: List<Span> {
+    if is_example(envelope.plan, part, windows, spans) {
+      any full: List<Span> { is_full_example(envelope.plan, part, windows, full) }
+    }
+  } by {
+    if part is :whole(at) {
+      full = envelope.plan.lengthened(envelope.latest, spans, at)
+      prove is_full_example(envelope.plan, part, windows, full)
+    } else {
+      prove is_full_example(envelope.plan, part, windows, spans)
+    }
+  }
+}
+
+// Whether the lags are a timeline that has the part at its longest, and no example is any later.
+spec fn is_case(lags: Lags, plan: Plan, part: Part, windows: [Window]) -> Bool {
+  lags.are_tight(plan)
+    and lags.anchor == part.first()
+    and lags.lag(part.first()) == 0
+    and lags.lag(part.last()) == longest(plan, part)
+    and every spans: List<Span> {
+      if is_full_example(plan, part, windows, spans) { lags.hold_in(spans) }
+    }
+}
+
+spec fn is_closed(window: Window, lags: Lags, length: Int) -> Bool {
+  window.closes is some(mark) and lags.lag(mark.event) + mark.offset < length
+}
+
+spec fn count_closed(windows: [Window], lags: Lags, length: Int) -> Int {
+  windows.count(window => is_closed(window, lags, length))
+}
+
+proof fn more_are_closed(windows: [Window], before: Lags, after: Lags, length: Int, shut: Window) {
+  require after.are_within(before)
+  decreases windows.size
+  claim count_closed(windows, after, length) >= count_closed(windows, before, length)
+  claim if windows.has(shut)
+      and is_closed(shut, after, length)
+      and not is_closed(shut, before, length) {
+    count_closed(windows, after, length) > count_closed(windows, before, length)
+  }
+
+  if windows.size > 0 {
+    more_are_closed(windows[..windows.size - 1], before, after, length, shut)
+  }
 }

@@ -1,11 +1,18 @@
 // The form that every rule takes once it's applied to a command: a list of windows, at least one of
 // which a part of the command has to be in.
 
+import ./meaning { relates }
 import ./rules { Relation }
 import ./timeline { Event, Span, time }
 
 // The part of a command that a rule is about.
 pub type Part = start(Size) | end(Size) | whole(Size)
+
+pub fn Part.command(self) -> Size {
+  match self {
+    :start(at) | :end(at) | :whole(at) => at
+  }
+}
 
 pub fn Part.first(self) -> Event {
   match self {
@@ -63,6 +70,27 @@ pub fn related_part(relation: Relation, subject: Size) -> Part {
 
 // The window in which that part has the relation to a partner.
 pub fn related(relation: Relation, partner: Size) -> Window {
+  claim every subject: Size {
+    every spans: List<Span> {
+      if subject < spans.size and partner < spans.size {
+        result.holds(related_part(relation, subject), spans)
+          == relates(relation, spans[subject], spans[partner])
+      }
+    }
+  }
+
+  claim every subject: Size {
+    every earliest: List<Span> {
+      every latest: List<Span> {
+        if max(subject, partner) < min(earliest.size, latest.size)
+            and relates(relation, earliest[subject], latest[partner])
+            and relates(relation, latest[subject], earliest[partner]) {
+          result.plainly_holds(related_part(relation, subject), earliest, latest)
+        }
+      }
+    }
+  }
+
   match relation {
     :after(delay) => Window {
       opens: Mark { event: :end(partner), offset: delay.wait },
