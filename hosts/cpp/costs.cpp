@@ -35,6 +35,10 @@ void tracks_that_drift_apart_are_checked_promptly() {
   EXPECT(count_findings_promptly("a followed by b within 1m", alternating(1000, 2)) == 334);
 }
 
+void a_long_safe_track_passes_promptly() {
+  EXPECT(count_findings_promptly("never a during b", alternating(4000, 1)) == 0);
+}
+
 // All the tracks wait for each other at every step, and the last command is only late if each step
 // takes its longest.
 void one_finding_takes_little_memory(unsigned tracks) {
@@ -56,4 +60,5 @@ void one_finding_takes_little_memory(unsigned tracks) {
 int main() {
   for (unsigned tracks : {1, 2, 8, 100, 4000}) one_finding_takes_little_memory(tracks);
   tracks_that_drift_apart_are_checked_promptly();
+  a_long_safe_track_passes_promptly();
 }
