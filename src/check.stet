@@ -2,7 +2,7 @@
 
 import ./duties { Duty }
 import ./gaps { Envelope }
-import ./meaning { breaks, concerns, plainly_keeps }
+import ./meaning { breaks, concerns, keeps_by_order, plainly_keeps }
 import ./plan { Plan }
 import ./rules { Rule }
 import ./search
@@ -39,6 +39,7 @@ pub spec fn Finding.is_fair(self, rule: Rule, envelope: Envelope) -> Bool {
   commands = envelope.plan.commands
   @is_true_of(rule, envelope.plan)
     and not plainly_keeps(rule, commands, envelope.earliest, envelope.latest, @command, @other)
+    and not keeps_by_order(rule, envelope.plan, @command, @other)
 }
 
 // The cases that the search has to have looked at, to leave these findings unproven.

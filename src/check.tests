@@ -84,6 +84,20 @@ test "with any effort, findings come once and in order, and more effort only set
   }
 }
 
+test "it takes no search to clear a pair whose order never changes" (seed: u64) {
+  var rng = random.new(seed)
+  commands = small_draft(edit rng)
+  timelines = model.all_timelines(commands)
+  margin = rng.below(3)
+  book = parser.parse("commands a, b, c rule r: never a or b during b or c margin {margin}s")
+  for finding in check_rules(book.rules, Envelope(Plan(commands)), 0) {
+    other = finding.other else panic("a `never` rule's finding has two commands")
+    for (first, second) in [(finding.command, other), (other, finding.command)] {
+      expect timelines.any(spans => spans[first].end + margin > spans[second].start)
+    }
+  }
+}
+
 // Between the warm-up and the move, two tracks wait for each other 40 times, so there are 2^40
 // paths. Only one of them can take 400 seconds.
 fn lockstep_draft() -> List<Command> {

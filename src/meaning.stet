@@ -2,8 +2,9 @@
 // checker shares none of this code.
 
 import ./draft { Command }
+import ./plan { Plan }
 import ./rules { Delay, Kinds, Relation, Rule }
-import ./timeline { Span }
+import ./timeline { Span, time }
 
 // Whether the command at `at` breaks the rule in this timeline. `other` is the command that it
 // fails to avoid, and is none for the other forms of rule.
@@ -58,6 +59,21 @@ pub spec fn plainly_keeps(
       }
       :between(opens, closes) => opens <= earliest[at].start and latest[at].end <= closes
     }
+}
+
+// Whether a pair keeps a `never` rule because the same one of them comes first in every run.
+pub spec fn keeps_by_order(rule: Rule, plan: Plan, at: Size, other: Size?) -> Bool {
+  rule.demand is :avoids(_, margin)
+    and other is some(met)
+    and (always_precedes(plan, at, met, margin) or always_precedes(plan, met, at, margin))
+}
+
+pub spec fn always_precedes(plan: Plan, first: Size, second: Size, margin: Int) -> Bool {
+  every spans: List<Span> {
+    if plan.allows(spans) {
+      time(spans, :end(first)) + margin <= time(spans, :start(second))
+    }
+  }
 }
 
 // A command never clashes with itself, and never meets its own need.
