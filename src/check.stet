@@ -3,6 +3,7 @@
 import ./duties { Duty }
 import ./gaps { Envelope }
 import ./meaning { breaks, concerns, keeps_by_order, plainly_keeps }
+import ./orders { Pairs }
 import ./plan { Plan }
 import ./rules { Rule }
 import ./search
@@ -125,6 +126,7 @@ fn check_rule(rule: Rule, envelope: Envelope, effort: Size) -> List<Finding> {
   claim every finding in result { finding.is_fair(rule, envelope) }
 
   others = duties.others_named_by(rule, envelope.plan.commands)
+  close = close_pairs(rule, envelope, others)
   var findings = List<Finding>()
   for at, command in envelope.plan.commands {
     invariant search.look_at.calls.size >= effort_owed(findings, effort)
@@ -134,11 +136,31 @@ fn check_rule(rule: Rule, envelope: Envelope, effort: Size) -> List<Finding> {
     }
 
     if rule.subjects.has(command.kind) {
-      findings.append(check_command(rule, envelope, at, others, effort))
+      findings.append(check_command(rule, envelope, at, others, close, effort))
     }
   }
 
   findings
+}
+
+// For a `never` rule, returns the pairs that need a search.
+fn close_pairs(rule: Rule, envelope: Envelope, others: [Size]) -> Pairs {
+  proved require duties.are_named_by(rule, envelope.plan.commands, others)
+  claim are_close_pairs(rule, envelope.plan, result)
+
+  :avoids(_, margin) = rule.demand else return Pairs()
+  subjects = duties.positions_of(rule.subjects, envelope.plan.commands)
+  orders.close_pairs(envelope, subjects, others, margin)
+}
+
+spec fn are_close_pairs(rule: Rule, plan: Plan, pairs: Pairs) -> Bool {
+  every at: Size {
+    every other: Size {
+      if concerns(rule, plan.commands, at, other) {
+        pairs.has((at, other)) == not keeps_by_order(rule, plan, at, other)
+      }
+    }
+  }
 }
 
 fn check_command(
@@ -146,10 +168,12 @@ fn check_command(
   envelope: Envelope,
   at: Size,
   others: [Size],
+  close: Pairs,
   effort: Size,
 ) -> List<Finding> {
   proved require duties.are_named_by(rule, envelope.plan.commands, others)
   proved require others.size <= envelope.plan.commands.size
+  proved require are_close_pairs(rule, envelope.plan, close)
   proved require at < envelope.plan.commands.size
     and rule.subjects.has(envelope.plan.commands[at].kind)
   claim flags_command(result, rule, envelope.plan, at)
@@ -173,6 +197,7 @@ fn check_command(
       }
     }
 
+    if duty.other is some(other) and not close.has((at, other)) { continue }
     if check_duty(rule, envelope, at, duty, effort) is some(finding) { findings.push(finding) }
   }
 
@@ -182,6 +207,7 @@ fn check_command(
 fn check_duty(rule: Rule, envelope: Envelope, at: Size, duty: Duty, effort: Size) -> Finding? {
   proved require duty.stands_for(rule, envelope.plan.commands, at)
   proved require concerns(rule, envelope.plan.commands, at, duty.other)
+  proved require not keeps_by_order(rule, envelope.plan, at, duty.other)
   proved require duty.shows_plain_cases(rule, envelope.plan.commands, at)
   claim if result is some(finding) and finding.example is none {
     search.look_at.calls.size == effort and effort <= duty.windows.size

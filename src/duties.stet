@@ -2,7 +2,7 @@
 
 import ./draft { Command }
 import ./meaning { breaks, concerns, plainly_keeps, relates }
-import ./rules { Relation, Rule }
+import ./rules { Kinds, Relation, Rule }
 import ./seconds { Seconds }
 import ./timeline { Span }
 import ./windows { Mark, Part, Window, misses_all }
@@ -50,14 +50,26 @@ spec fn is_rising(positions: [Size]) -> Bool {
 pub fn others_named_by(rule: Rule, commands: [Command]) -> List<Size> {
   claim are_named_by(rule, commands, result) and result.size <= commands.size
 
-  var others = List<Size>()
   if rule.demand is :avoids(kinds, _) | :needs(kinds, _) {
-    for at, command in commands {
-      if kinds.has(command.kind) { others.push(at) }
-    }
+    positions_of(kinds, commands)
+  } else {
+    []
+  }
+}
+
+// Returns the commands that have one of these kinds.
+pub fn positions_of(kinds: Kinds, commands: [Command]) -> List<Size> {
+  claim is_rising(result) and result.size <= commands.size
+  claim every at: Size {
+    result.has(at) == (at < commands.size and kinds.has(commands[at].kind))
   }
 
-  others
+  var positions = List<Size>()
+  for at, command in commands {
+    if kinds.has(command.kind) { positions.push(at) }
+  }
+
+  positions
 }
 
 // Returns the duties of one of the rule's subjects.

@@ -31,7 +31,7 @@ pub fn find_example(envelope: Envelope, part: Part, windows: [Window], max_cases
     look_at.calls.size == max_cases and max_cases <= windows.size
   }
 
-  // Most pairs of commands are far apart, and this settles them without working out a timeline.
+  // This settles a command that's well inside a window, without working out a timeline.
   if windows.any(window => is_certain(envelope, part, window)) { return :impossible }
 
   proof full_examples_suffice(envelope, part, windows)

@@ -1,0 +1,80 @@
+// Works out which pairs of commands can come close to each other, for a `never` rule.
+//
+// Most pairs run in the same order whatever the durations. Showing that takes a pass over the whole
+// draft, but one pass settles all that come before a command, so it isn't left to the search.
+
+import ./gaps { Envelope }
+import ./meaning { always_precedes }
+import ./seconds { Seconds }
+import ./timeline { Span, time }
+
+pub type Pairs = Set<(Size, Size)>
+
+// Returns each pair of a subject and another command, unless the same one of them always ends at
+// least `margin` seconds before the other starts.
+pub fn close_pairs(envelope: Envelope, subjects: [Size], others: [Size], margin: Seconds) -> Pairs {
+  claim every at in subjects {
+    every other in others {
+      result.has((at, other))
+        == not (always_precedes(envelope.plan, at, other, margin)
+          or always_precedes(envelope.plan, other, at, margin))
+    }
+  }
+
+  earliest = envelope.earliest
+  late_subjects = overruns(envelope, subjects, others, margin)
+  late_others = overruns(envelope, others, subjects, margin)
+  var close = Pairs()
+  for at in subjects {
+    for other in others {
+      is_before =
+        earliest[at].end + margin <= earliest[other].start and not late_subjects.has((at, other))
+      is_after =
+        earliest[other].end + margin <= earliest[at].start and not late_others.has((other, at))
+      if not is_before and not is_after { close.add((at, other)) }
+    }
+  }
+
+  close
+}
+
+// Whether two commands are in order in the earliest timeline, but not in all the others.
+spec fn can_overrun(envelope: Envelope, first: Size, second: Size, margin: Int) -> Bool {
+  time(envelope.earliest, :end(first)) + margin <= time(envelope.earliest, :start(second))
+    and not always_precedes(envelope.plan, first, second, margin)
+}
+
+fn overruns(envelope: Envelope, firsts: [Size], seconds: [Size], margin: Seconds) -> Pairs {
+  claim every first in firsts {
+    every second in seconds {
+      result.has((first, second)) == can_overrun(envelope, first, second, margin)
+    }
+  }
+
+  var found = Pairs()
+  for count, second in seconds {
+    invariant every (first, done) in found { can_overrun(envelope, first, done, margin) }
+    invariant every first in firsts {
+      every done in seconds[..count] {
+        if can_overrun(envelope, first, done, margin) { found.has((first, done)) }
+      }
+    }
+
+    found.extend(overruns_into(envelope, firsts, second, margin).map(first => (first, second)))
+  }
+
+  found
+}
+
+fn overruns_into(envelope: Envelope, firsts: [Size], second: Size, margin: Seconds) -> List<Size> {
+  claim every first: Size {
+    result.has(first) == (firsts.has(first) and can_overrun(envelope, first, second, margin))
+  }
+
+  deadline = envelope.earliest[second].start - margin
+  unsure = firsts.filter(at => envelope.earliest[at].end <= deadline < envelope.latest[at].end)
+  if unsure.is_empty() { return [] }
+
+  lags = envelope.lags(:start(second))
+  unsure.filter(at => lags.of(:end(at)) > -margin)
+}
