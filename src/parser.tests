@@ -84,6 +84,12 @@ test "no rule is lost, however the file was saved" {
   expect parse(file).rules.size == 1
 }
 
+test "a comment doesn't swallow a rule that an editor may show on the next line" {
+  line_break = each("\u{b}", "\u{c}", "\u{85}", "\u{2028}", "\u{2029}")
+  expect error_in("# Keep quiet.{line_break}rule r: never a during b")
+    == "2:14 only LF or CR can end a line"
+}
+
 test "a mistake's place is the one that an editor shows, however the file was saved" {
   expect parse("\u{feff}commands é") fails ParseError { line: 1, column: 10, .. }
 
