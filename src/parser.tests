@@ -90,6 +90,16 @@ test "a comment doesn't swallow a rule that an editor may show on the next line"
     == "2:14 only LF or CR can end a line"
 }
 
+test "a comment can have any character that isn't a line break" {
+  var refused = List<Int>()
+  for code in 0..0x3000 {
+    char = Char.of(u32(code)) else panic("there are no surrogates this low")
+    if error_in("# {char}.") != "accepted" { refused.push(code) }
+  }
+
+  expect refused == [0xa, 0xb, 0xc, 0xd, 0x85, 0x2028, 0x2029]
+}
+
 test "a mistake's place is the one that an editor shows, however the file was saved" {
   expect parse("\u{feff}commands é") fails ParseError { line: 1, column: 10, .. }
 

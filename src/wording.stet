@@ -136,10 +136,16 @@ pub spec fn skip_blanks(file: [u8], at: Int, is_in_comment: Bool) -> Int {
   decreases max(file.size - at, 0)
 
   if not 0 <= at < file.size { return at }
+  if is_in_comment and may_look_like_line_end(file[at..]) { return at }
   match file[at] {
     '\n' | '\r' => skip_blanks(file, at + 1, false)
     '#' => skip_blanks(file, at + 1, true)
     ' ' | '\t' | 0x0c => skip_blanks(file, at + 1, is_in_comment)
     else => if is_in_comment { skip_blanks(file, at + 1, true) } else { at }
   }
+}
+
+// Unicode's other line breaks. Editors disagree about them, so they can't be part of a comment.
+spec fn may_look_like_line_end(rest: [u8]) -> Bool {
+  rest is [0x0b, ..] | [0x0c, ..] | [0xc2, 0x85, ..] | [0xe2, 0x80, 0xa8 | 0xa9, ..]
 }
