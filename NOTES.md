@@ -43,4 +43,6 @@ SPEC.md is a brief, so these are guesses.
 - Track names aren't declared, so a new spelling is a new track, and is checked as one.
 - Names of rules and kinds have ASCII letters, digits, `_`, `-` and `.`, and case matters. No two rules
   share a name, a kind is listed before it's used, and no kind is named `never`.
+- A line ends at LF, CR or both. A comment that has any other of Unicode's line breaks, such as a form
+  feed or U+2028, is refused, since it could hide what looks like the next line.
 - A rule whose `within` is less than its `wait`, or whose times of day are reversed, is refused.

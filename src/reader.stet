@@ -1,6 +1,7 @@
 // Reads a file of rules a word at a time, as editors save it. The file may start with a byte order
 // mark, and its comments needn't be UTF-8. A lone CR ends a line too, or a comment would swallow
-// the rules after it.
+// the rules after it. Only some editors show Unicode's other line breaks as such, so a comment that
+// has one is refused.
 
 import scan { ParseError }
 import ./wording { Place }
@@ -28,6 +29,10 @@ fn read_from(file: [u8], offset: Size) -> Reader {
 
   var start = offset, is_in_comment = false
   while file.get(start) is some(byte) {
+    if is_in_comment and starts_with_odd_break(file[start..]) {
+      return Reader { file, start, end: start + 1 }
+    }
+
     is_in_comment = if is_in_comment { byte is not '\n' | '\r' } else { byte == '#' }
     if not is_in_comment and not byte.is_space() {
       return Reader { file, start, end: max(file.skip(start, word_bytes), start + 1) }
@@ -37,6 +42,10 @@ fn read_from(file: [u8], offset: Size) -> Reader {
   }
 
   Reader { file, start, end: start }
+}
+
+fn starts_with_odd_break(rest: [u8]) -> Bool {
+  ["\u{b}", "\u{c}", "\u{85}", "\u{2028}", "\u{2029}"].any(odd => rest.starts_with(odd))
 }
 
 pub fn Reader.remaining(self) -> Size { @file.size - @start }
@@ -70,7 +79,9 @@ pub fn Reader.eat(edit self, word: Str) -> Bool {
 }
 
 // Returns an error at the next word.
-pub fn Reader.error(self, message: Str) -> ParseError {
+pub fn Reader.error(self, complaint: Str) -> ParseError {
+  is_unseen = starts_with_odd_break(@file[@start..])
+  message = if is_unseen { "only LF or CR can end a line" } else { complaint }
   before = @file[..@start].utf8_lossy()
     .trim_prefix(byte_order_mark)
     .replace("\r\n", "\n")
