@@ -93,7 +93,7 @@ void the_host_survives_malformed_values() {
   draft[0].name = "\xff";
   EXPECT(thrown_by<RuleError>([] { return Rules("# -40 \xb0\ncommands \xb0"); }).line == 2);
   thrown_by<Error>([&] { return Sequence(draft); });
-  thrown_by<Error>([&] { return sequence.gap(day_start(), end_of(SIZE_MAX)); });
+  EXPECT(!sequence.gap(day_start(), end_of(SIZE_MAX)));
   EXPECT(rules.check(sequence).size() == 2);
 }
 
