@@ -71,6 +71,16 @@ void gaps_and_timelines_can_be_read() {
   EXPECT(!sequence.timeline({299, 200, 250, 500}) && !sequence.timeline({}));
 }
 
+void only_the_drafts_own_positions_have_gaps() {
+  const Sequence sequence(risky_draft());
+  for (std::size_t power = 1; power != 0; power *= 2) {
+    for (std::size_t at : {power - 1, power, power + 1, 0 - power}) {
+      EXPECT(sequence.gap(start_of(at), day_start()).has_value() == (at < 4));
+      EXPECT(sequence.gap(day_start(), end_of(at)).has_value() == (at < 4));
+    }
+  }
+}
+
 void mistakes_become_exceptions() {
   auto typo = thrown_by<RuleError>([] { return Rules("commands a\nrule r: never a during b"); });
   EXPECT(typo.line == 2 && typo.column == 24);
@@ -169,6 +179,7 @@ int main() {
   safe_drafts_pass();
   a_search_that_gives_up_still_flags();
   gaps_and_timelines_can_be_read();
+  only_the_drafts_own_positions_have_gaps();
   mistakes_become_exceptions();
   the_host_survives_malformed_values();
   a_check_stops_at_its_memory_limit();
