@@ -50,6 +50,15 @@ using Span = rover_Span;  // start, end
 using Gap = rover_Gap;    // least, most
 using Event = rover_Event;
 
+namespace detail {
+
+// The library refuses a position above 2^56, and no draft has a command at that one either.
+inline std::int64_t position(std::uint64_t command) {
+  return static_cast<std::int64_t>(std::min(command, std::uint64_t{1} << 56));
+}
+
+}  // namespace detail
+
 inline Event day_start() {
   Event event{};
   event.kind = rover_Event_day_start;
@@ -59,14 +68,14 @@ inline Event day_start() {
 inline Event start_of(std::size_t command) {
   Event event{};
   event.kind = rover_Event_start;
-  event.start = static_cast<std::int64_t>(command);
+  event.start = detail::position(command);
   return event;
 }
 
 inline Event end_of(std::size_t command) {
   Event event{};
   event.kind = rover_Event_end;
-  event.end = static_cast<std::int64_t>(command);
+  event.end = detail::position(command);
   return event;
 }
 
