@@ -19,8 +19,9 @@ pub data Command {
   waits_for: List<Text> = [],
 }
 
+// The limit is the README's, and not the code's, so that the claims hold the code to it.
 pub spec fn Command.is_in_range(self) -> Bool {
-  0 <= @shortest <= @longest <= max_seconds and 0 <= @not_before <= max_seconds
+  0 <= @shortest <= @longest <= 4_294_967_295 and 0 <= @not_before <= 4_294_967_295
 }
 
 // Whether a draft makes sense, apart from any circle of waits.
