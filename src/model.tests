@@ -33,7 +33,7 @@ pub fn play(commands: [Command], durations: [Int]) -> List<Span> {
   started.filter_map(span => span)
 }
 
-fn waits(commands: [Command], at: Size, other: Size) -> Bool {
+pub fn waits(commands: [Command], at: Size, other: Size) -> Bool {
   other < at and commands[other].track == commands[at].track
     or commands[at].waits_for.has(commands[other].name)
 }

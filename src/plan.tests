@@ -86,6 +86,23 @@ test "a draft is refused exactly when it has a mistake, and for one that it has"
   }
 }
 
+test "the circle in a refusal is really there, in the order that it's given" (seed: u64) {
+  var rng = random.new(seed)
+  for _ in 0..20 {
+    commands = careless_draft(edit rng)
+    _ = Plan(commands) catch e {
+      if e.mistake != :circular_wait { continue }
+      parts = e.message.split('`').list()
+      circle = List
+        .filled_by(parts.size / 2, at => parts[2 * at + 1])
+        .map(name => commands.find_where(item => item.name == name) else panic("no such command"))
+      expect circle.size >= 2 and circle.first() == e.command and circle.last() == e.command
+      expect every at in 1..circle.size { model.waits(commands, circle[at - 1], circle[at]) }
+      continue
+    }
+  }
+}
+
 test "a timeline is what running the day a second at a time gives" (seed: u64) {
   var rng = random.new(seed)
   commands = small_draft(edit rng)
