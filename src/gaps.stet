@@ -134,7 +134,6 @@ pub fn Lags.tighten(edit self, plan: Plan) {
   claim @follow_from(old self, plan) and @are_tight(plan)
 
   for rank, at in reverse plan.order {
-    invariant @follow_from(old self, plan)
     invariant every each in 0..@spans.size {
       if plan.ranks[each] >= rank { @leave_room(plan, each) }
     }
@@ -143,7 +142,6 @@ pub fn Lags.tighten(edit self, plan: Plan) {
   }
 
   for rank, at in plan.order {
-    invariant @follow_from(old self, plan)
     invariant every each in 0..@spans.size { @leave_room(plan, each) }
     invariant every each in 0..@spans.size {
       if plan.ranks[each] < rank { @leave_no_slack(plan, each) }
