@@ -2,6 +2,10 @@
 
 ## Open questions for the owner
 SPEC.md is a brief, so these are guesses.
+- **Does the order of two commands that take no time matter?** Rules only compare whole seconds, so it
+  doesn't. If `fire` and then `arm` are both listed as 0 to 0 seconds, `fire only after arm` passes,
+  though the rover would fire first. `wait 1s`, or a duration of at least 1 s, catches that. The
+  alternative is that no command can count as coming before one that it waits for.
 - **What starts a command?** It starts as soon as the one before it in its track has ended. A draft
   can also hold it until a time of day, or until commands in other tracks have ended. Any delay in
   dispatching it has to be counted in its duration.
@@ -16,11 +20,17 @@ SPEC.md is a brief, so these are guesses.
 - **Does anything undo a warm-up?** Only time does, by the rule's `within`. One warm-up can serve many
   moves, and none carries over from the day before.
 - **How much memory may a check take?** A quarter of the machine's, and as much again for C++'s copy,
-  unless the caller passes a limit. Past that it throws, and returns none of its findings.
+  unless the caller passes a limit. Past that it throws, and returns none of its findings. The default
+  is for each call, and doesn't see a container's limit. So in a container, or with several huge checks
+  at once, the system could end the planning tool first, against rule 7. The alternatives are a small
+  fixed default, or a cap on the number of findings.
+- **Must a draft's text be UTF-8?** Yes. Otherwise it's refused with a plain `Error`, which names no
+  command. The alternative is to take names as raw bytes.
 
 ## Rules that must always hold
 1. A sequence passes only if every rule holds for all durations within the stated ranges.
-2. Anything that isn't proven is flagged, with its rule and its command.
+2. Anything that isn't proven is flagged, with its rule and its command. An effort above the number of
+   commands leaves nothing unproven.
 3. Every example uses whole seconds within the stated ranges, and is a way the draft could really run.
 4. Every example really breaks the rule that it names.
 5. No run of the draft has a gap outside the range that's reported for it, and some run reaches each

@@ -42,7 +42,7 @@ out/example
 [rover.hpp](hosts/cpp/rover.hpp) is the whole interface. It also has `draft.timeline(durations)`, which
 turns an example into starts and ends, and `draft.gap(rover::end_of(1), rover::start_of(2))`, which
 gives the least and most seconds between two events. Mistakes in the rules or the draft are thrown as
-`RuleError` and `DraftError`.
+`RuleError` and `DraftError`, except that a draft whose text isn't UTF-8 is thrown as a plain `Error`.
 
 [planner.cpp](hosts/cpp/planner.cpp) is a small caller that checks a draft, mends it and checks it again:
 ```sh
@@ -74,27 +74,34 @@ misspelled kind can't slip past a rule. Each rule is `rule NAME:` and then one o
 ## Unproven findings
 The search for an example looks at no more than 10,000 cases, or the `effort` that's passed to `check`.
 If it has neither an example nor a proof by then, the finding has no example, and the draft doesn't
-pass. No generated draft has needed more than the default so far.
+pass. An effort above the number of commands is always enough, so by default that can't happen to a
+draft of under 10,000.
 
-The made-up days in [large_day.cpp](hosts/cpp/large_day.cpp) take under half a second each at 1,000
-commands, and up to 35 seconds at 4,000. Each example has a duration for every command, so a check needs
-about 16 bytes × commands × findings: 150 MB for 8,700 findings at 1,000 commands, and 8 GB for 129,000
-at 4,000.
+## Time and memory
+The made-up days in [large_day.cpp](hosts/cpp/large_day.cpp) take under 0.2 seconds each at 1,000
+commands, and up to 12 seconds at 4,000. For each rule, the time can grow as the cube of the number of
+commands, as it does for two long tracks that drift apart, under a rule with `within`
+([costs.cpp](hosts/cpp/costs.cpp)). Those take half a second at 1,000 commands, and 30 seconds at 4,000.
+
+Each example has a duration for every command, so a check needs about 16 bytes × commands × findings:
+150 MB for 8,700 findings at 1,000 commands, and 8 GB for 129,000 at 4,000.
 
 ## Running out of memory
 `check` throws `rover::OutOfMemory` if the library needs more than its third argument, `memory_limit`.
 C++'s copy of the findings takes about as much again. The default is a quarter of the machine's memory,
-so pass a smaller limit in a container, or if several threads check large drafts at once.
+so pass a smaller limit in a container, or if several threads check large drafts at once. A limit of 0
+means none.
 
 Any call throws `OutOfMemory` or `std::bad_alloc` if the system refuses it memory. Either way it gives
 back all that it took, and the rules and the draft can still be used.
 
 ## What's proved
-These are claims in [rover.stet](rover.stet). They rest on three definitions, which a reviewer should
-read: [src/wording.stet](src/wording.stet) for what a file of rules says,
+These are claims in [rover.stet](rover.stet). They rest on definitions that a reviewer should read,
+above all [src/wording.stet](src/wording.stet) for what a file of rules says,
 [src/meaning.stet](src/meaning.stet) for breaking a rule, and `Plan.allows` in
-[src/plan.stet](src/plan.stet) for how a draft can run. A claim about an answer doesn't cover a call
-that panics or runs out of memory, which throws in C++.
+[src/plan.stet](src/plan.stet) with `waits_on` in [src/draft.stet](src/draft.stet) for how a draft can
+run. A claim about an answer doesn't cover a call that panics or runs out of memory, which throws in
+C++.
 
 **Compiling**
 - The compiled rules account for every word of the file outside its comments. No rule, kind, `margin`,
@@ -118,23 +125,27 @@ that panics or runs out of memory, which throws in C++.
   is about. Findings go by rule, then by command, then by the other command, and none comes twice.
 - Whatever the effort, a command isn't flagged if the earliest and latest times alone show that it's
   within its hours, clear of the other command, or served by one particular B.
-- The search looks at `effort` cases for each finding that it leaves unproven.
+- Nor is a pair flagged under a `never` rule, if the same one of them comes first in every run, by at
+  least the margin.
+- If the effort is above the number of commands, every finding has an example. So a draft that can't
+  break a rule passes.
+- With any effort, the cases that a check looks at come to at least `effort` for each unproven finding.
 - `check` refuses a sequence exactly when it has a kind of command that the rules don't list.
 
 **Every call ends:** compiling, reading a draft, `timeline`, `gap` and `check`. How soon isn't proved.
 
 **Checked on every call:** the order in which the commands are worked through, which is what rules out
-a circle of waits, and that an example is a real run of the draft. The proofs rely on those checks.
-Outside compiling, some indexes and sums are checked as they run too. A check that failed would throw
-`rover::Error`.
+a circle of waits. The proofs rely on that check. Outside compiling, some indexes and sums are checked
+as they run too. A check that failed would throw `rover::Error`.
 
 **Only tested:**
 - That a valid file of rules compiles, that odd names and times such as `3s1m` are refused, and where a
   mistake is reported. Files are generated along with the rules that they should give, and with typos.
 - That a draft which is refused as a circle has one, and that a refusal names the right mistake and
   command. Careless drafts are compared with a slow model.
-- That the default effort is enough to settle findings. Small drafts are compared with trying every
-  combination of durations.
+- That the definitions above mean what this page says. Small drafts are compared with trying every
+  combination of durations, by a model that's written separately.
+- How long a check takes, and how much memory.
 - That no draft makes one of the checks above fail.
 - The C++ interface, including that malformed or huge input doesn't end the process, and that `check`
   stops at its memory limit. [out_of_memory.cpp](hosts/cpp/out_of_memory.cpp) fails each allocation of

@@ -150,7 +150,8 @@ export fn Rules.check(self, sequence: Sequence, effort: u32 = default_effort) ->
     }
   }
 
-  // **No idle flags.** Whatever the effort, a command that plainly keeps a rule isn't flagged.
+  // **No idle flags.** Whatever the effort, a command that plainly keeps a rule isn't flagged, and
+  // nor is a pair that a fixed order keeps apart.
   claim if succeeds {
     every finding in result {
       any rule in @book.rules { finding.is_fair(rule, sequence.envelope) }

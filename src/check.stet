@@ -35,7 +35,7 @@ pub spec fn Finding.is_true_of(self, rule: Rule, plan: Plan) -> Bool {
     }
 }
 
-// Whether a finding is true of the rule, and isn't about a command that plainly keeps it.
+// Whether a finding is true of the rule, and isn't about commands that keep it plainly or by order.
 pub spec fn Finding.is_fair(self, rule: Rule, envelope: Envelope) -> Bool {
   commands = envelope.plan.commands
   @is_true_of(rule, envelope.plan)
