@@ -70,6 +70,72 @@ test "the largest times work to the second" {
   expect rulebook.check(sequence)[0].example == [most, most, 1, most]
 }
 
+fn findings_for(rule: Str, commands: [Command]) -> List<Finding> {
+  rulebook = Rules.compile("commands fire, arm, safe, log, photo, heat rule r: {rule}")
+  rulebook.check(Sequence(commands))
+}
+
+fn broken_by(at: Size, take example: List<Int>) -> Finding {
+  Finding { rule: "r", command: at, other: none, example }
+}
+
+test "firing before arming is flagged, though neither takes any time" {
+  fire = command("main", "fire", 0, 0)
+  arm = command("main", "arm", 0, 0)
+  expect findings_for("fire only after arm", [fire, arm]) == [broken_by(0, [0, 0])]
+  expect findings_for("fire only after arm", [arm, fire]) == []
+}
+
+test "order carries through other commands, and across tracks" {
+  commands = [
+    command("pyro", "arm", 0, 0, waits_for: ["log"]),
+    command("main", "fire", 0, 0),
+    command("main", "log", 0, 0),
+  ]
+  expect findings_for("fire only after arm", commands) == [broken_by(1, [0, 0, 0])]
+}
+
+test "where neither command waits on the other, the seconds alone decide" {
+  fire = command("main", "fire", 0, 0, not_before: 100)
+  arm = command("pyro", "arm", 0, 0, not_before: 100)
+  expect findings_for("fire only after arm", each([fire, arm], [arm, fire])) == []
+}
+
+test "arming afterward doesn't make up for arming too early" {
+  var commands = [
+    command("main", "arm.1", 0, 0),
+    command("main", "log", 5, 11),
+    command("main", "fire", 0, 0),
+    command("main", "arm.2", 0, 0),
+  ]
+  expect findings_for("fire only after arm within 10s", commands) == [broken_by(2, [0, 11, 0, 0])]
+
+  commands[1].longest = 10
+  expect findings_for("fire only after arm within 10s", commands) == []
+}
+
+test "a command that's ruled out for one firing still serves another" {
+  commands = [
+    command("main", "fire.1", 0, 0),
+    command("main", "safe", 0, 0),
+    command("main", "fire.2", 0, 0),
+  ]
+  expect findings_for("fire followed by safe within 10s", commands) == [broken_by(2, [0, 0, 0])]
+}
+
+test "a photo just before or just after the heating in its track isn't during it" {
+  var commands = [
+    command("main", "photo.1", 0, 0),
+    command("main", "heat", 600, 600),
+    command("main", "photo.2", 0, 0),
+  ]
+  expect findings_for("photo only during heat", commands)
+    == [broken_by(0, [0, 600, 0]), broken_by(2, [0, 600, 0])]
+
+  commands[1].track = "thermal"
+  expect findings_for("photo only during heat", commands) == []
+}
+
 test "no careless draft, stray event or wild duration makes a call panic" (
   seed: u64,
   from: Event,

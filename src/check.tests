@@ -33,10 +33,9 @@ test "a command neither clashes with itself nor meets its own need" {
   expect findings_for("drill only during drill", commands)[0].example == [10]
 }
 
-// This is the first of the open questions in NOTES.md.
-test "commands that take no time are in the same second, whichever is listed first" {
+test "a command that may take no time still can't serve one that it comes after" {
   instants = [command("main", "move", 0, 0), command("main", "warm", 0, 0)]
-  expect findings_for("move only after warm", instants) == []
+  expect findings_for("move only after warm", instants).size == 1
   expect findings_for("move only after warm wait 1s", instants).size == 1
 
   brief = [command("main", "move", 0, 0), command("main", "warm", 0, 1)]
