@@ -99,7 +99,7 @@ back all that it took, and the rules and the draft can still be used.
 These are claims in [rover.stet](rover.stet). They rest on definitions that a reviewer should read,
 above all [src/wording.stet](src/wording.stet) for what a file of rules says,
 [src/meaning.stet](src/meaning.stet) for breaking a rule, and `Plan.allows` in
-[src/plan.stet](src/plan.stet) with `waits_on` in [src/draft.stet](src/draft.stet) for how a draft can
+[src/plan.stet](src/plan.stet) with `waits_directly_on` in [src/draft.stet](src/draft.stet) for how a draft can
 run. A claim about an answer doesn't cover a call that panics or runs out of memory, which throws in
 C++.
 

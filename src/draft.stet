@@ -84,7 +84,7 @@ pub fn check_ranges(commands: [Command]) fails DraftError {
 
 // Whether one command waits for another's end: it names the other, or is next after it in its
 // track.
-pub spec fn waits_on(commands: [Command], at: Int, other: Int) -> Bool {
+pub spec fn waits_directly_on(commands: [Command], at: Int, other: Int) -> Bool {
   0 <= at < commands.size
     and 0 <= other < commands.size
     and (commands[at].waits_for.has(commands[other].name)
@@ -102,14 +102,14 @@ spec fn is_last_of_track(commands: [Command], track: Str, end: Int, last: Int) -
 pub spec fn has_no_circle(commands: [Command], ranks: [Size]) -> Bool {
   ranks.size == commands.size and every at in 0..ranks.size {
     every other in 0..ranks.size {
-      if waits_on(commands, at, other) { ranks[other] < ranks[at] }
+      if waits_directly_on(commands, at, other) { ranks[other] < ranks[at] }
     }
   }
 }
 
 pub spec fn are_prerequisites(commands: [Command], lists: [List<Size>]) -> Bool {
   every at, list in lists {
-    every other: Size { list.has(other) == waits_on(commands, at, other) }
+    every other: Size { list.has(other) == waits_directly_on(commands, at, other) }
   }
 }
 
