@@ -131,7 +131,7 @@ export fn Rules.check(self, sequence: Sequence, effort: u32 = default_effort) ->
       every spans: List<Span> {
         every at: Size {
           every other: Size? {
-            not (day.allows(spans) and breaks(rule, day.commands, spans, at, other))
+            not (day.allows(spans) and breaks(rule, day, spans, at, other))
           }
         }
       }

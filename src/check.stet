@@ -29,7 +29,7 @@ pub spec fn Finding.is_true_of(self, rule: Rule, plan: Plan) -> Bool {
     and if @example is some(durations) {
       plan.fits(durations) and every spans: List<Span> {
         if plan.allows(spans) and timeline.has_durations(spans, durations) {
-          breaks(rule, plan.commands, spans, @command, @other)
+          breaks(rule, plan, spans, @command, @other)
         }
       }
     }
@@ -37,9 +37,8 @@ pub spec fn Finding.is_true_of(self, rule: Rule, plan: Plan) -> Bool {
 
 // Whether a finding is true of the rule, and isn't about commands that keep it plainly or by order.
 pub spec fn Finding.is_fair(self, rule: Rule, envelope: Envelope) -> Bool {
-  commands = envelope.plan.commands
   @is_true_of(rule, envelope.plan)
-    and not plainly_keeps(rule, commands, envelope.earliest, envelope.latest, @command, @other)
+    and not plainly_keeps(rule, envelope.plan, envelope.earliest, envelope.latest, @command, @other)
     and not keeps_by_order(rule, envelope.plan, @command, @other)
 }
 
@@ -53,9 +52,7 @@ pub spec fn are_settled(findings: [Finding]) -> Bool {
 }
 
 pub spec fn can_break(rule: Rule, plan: Plan, at: Size, other: Size?) -> Bool {
-  any spans: List<Span> {
-    plan.allows(spans) and breaks(rule, plan.commands, spans, at, other)
-  }
+  any spans: List<Span> { plan.allows(spans) and breaks(rule, plan, spans, at, other) }
 }
 
 pub spec fn flags(findings: [Finding], rule: Rule, at: Size, other: Size?) -> Bool {
@@ -182,7 +179,7 @@ fn check_command(
   claim if effort > envelope.plan.commands.size { are_settled(result) }
   claim every finding in result { finding.is_fair(rule, envelope) }
 
-  owed = duties.of(rule, proof_only(envelope.plan.commands), at, others)
+  owed = duties.of(rule, proof_only(envelope.plan), at, others)
   var findings = List<Finding>()
   for count, duty in owed {
     invariant search.look_at.calls.size >= effort_owed(findings, effort)
@@ -205,10 +202,10 @@ fn check_command(
 }
 
 fn check_duty(rule: Rule, envelope: Envelope, at: Size, duty: Duty, effort: Size) -> Finding? {
-  proved require duty.stands_for(rule, envelope.plan.commands, at)
+  proved require duty.stands_for(rule, envelope.plan, at)
   proved require concerns(rule, envelope.plan.commands, at, duty.other)
   proved require not keeps_by_order(rule, envelope.plan, at, duty.other)
-  proved require duty.shows_plain_cases(rule, envelope.plan.commands, at)
+  proved require duty.shows_plain_cases(rule, envelope.plan, at)
   claim if result is some(finding) and finding.example is none {
     search.look_at.calls.size == effort and effort <= duty.windows.size
   }

@@ -1,8 +1,8 @@
-import random
+import random { Rng }
 import ./draft { Command }
 import ./model
 import ./parser
-import ./samples { any_rules, command, small_draft, tangled_draft, vast_draft }
+import ./samples { any_rules, command, instant_draft, small_draft, tangled_draft, vast_draft }
 
 fn findings_for(rule: Str, commands: [Command], effort: Size = 1000) -> List<Finding> {
   book = parser.parse("commands drive, drill, pass, warm, move, stow rule r: {rule}")
@@ -53,9 +53,7 @@ test "two warm-ups can cover a move together, though neither does alone" {
   expect findings_for("move only after warm within 19s", commands)[0].example == [30, 1, 10, 21]
 }
 
-test "the findings are exactly what trying every timeline finds" (seed: u64) {
-  var rng = random.new(seed)
-  commands = small_draft(edit rng)
+fn compare_with_every_timeline(commands: [Command], edit rng: Rng) {
   timelines = model.all_timelines(commands)
   for rule in parser.parse(any_rules(edit rng)).rules {
     expected = Set.of(timelines.flat_map(spans => model.offenders(rule, commands, spans)))
@@ -68,6 +66,18 @@ test "the findings are exactly what trying every timeline finds" (seed: u64) {
       expect timelines.has(spans)
       expect model.offenders(rule, commands, spans).has((finding.command, finding.other))
     }
+  }
+}
+
+test "the findings are exactly what trying every timeline finds" (seed: u64) {
+  var rng = random.new(seed)
+  compare_with_every_timeline(small_draft(edit rng), edit rng)
+}
+
+test "where commands share a second, the findings are still exactly those" (seed: u64) {
+  var rng = random.new(seed)
+  for _ in 0..10 {
+    compare_with_every_timeline(instant_draft(edit rng), edit rng)
   }
 }
 

@@ -2,6 +2,7 @@
 
 import ./draft { Command }
 import ./meaning { breaks, concerns, plainly_keeps, relates }
+import ./plan { Plan }
 import ./rules { Kinds, Relation, Rule }
 import ./seconds { Seconds }
 import ./timeline { Span }
@@ -12,19 +13,19 @@ import ./windows { Mark, Part, Window, misses_all }
 pub data Duty { other: Size? = none, part: Part, windows: List<Window> }
 
 // Whether missing these windows is exactly what it takes for the command to break the rule.
-pub spec fn Duty.stands_for(self, rule: Rule, commands: [Command], at: Size) -> Bool {
+pub spec fn Duty.stands_for(self, rule: Rule, plan: Plan, at: Size) -> Bool {
   every spans: List<Span> {
-    if spans.size == commands.size {
-      misses_all(@part, @windows, spans) == breaks(rule, commands, spans, at, @other)
+    if spans.size == plan.commands.size {
+      misses_all(@part, @windows, spans) == breaks(rule, plan, spans, at, @other)
     }
   }
 }
 
 // Whether a command that plainly keeps the rule is plainly in one of these windows.
-pub spec fn Duty.shows_plain_cases(self, rule: Rule, commands: [Command], at: Size) -> Bool {
+pub spec fn Duty.shows_plain_cases(self, rule: Rule, plan: Plan, at: Size) -> Bool {
   every earliest: List<Span> {
     every latest: List<Span> {
-      if plainly_keeps(rule, commands, earliest, latest, at, @other) {
+      if plainly_keeps(rule, plan, earliest, latest, at, @other) {
         windows.is_plainly_in_any(@part, @windows, earliest, latest)
       }
     }
@@ -73,14 +74,14 @@ pub fn positions_of(kinds: Kinds, commands: [Command]) -> List<Size> {
 }
 
 // Returns the duties of one of the rule's subjects.
-pub fn of(rule: Rule, commands: ProofOnly<List<Command>>, at: Size, named: [Size]) -> List<Duty> {
-  proved require are_named_by(rule, commands, named) and named.size <= commands.size
-  proved require at < commands.size and rule.subjects.has(commands[at].kind)
-  claim every duty in result { duty.stands_for(rule, commands, at) }
-  claim every duty in result { duty.shows_plain_cases(rule, commands, at) }
-  claim every duty in result { concerns(rule, commands, at, duty.other) }
+pub fn of(rule: Rule, plan: ProofOnly<Plan>, at: Size, named: [Size]) -> List<Duty> {
+  proved require are_named_by(rule, plan.commands, named) and named.size <= plan.commands.size
+  proved require at < plan.commands.size and rule.subjects.has(plan.commands[at].kind)
+  claim every duty in result { duty.stands_for(rule, plan, at) }
+  claim every duty in result { duty.shows_plain_cases(rule, plan, at) }
+  claim every duty in result { concerns(rule, plan.commands, at, duty.other) }
   claim every duty in result {
-    duty.part.command() == at and duty.windows.size <= commands.size
+    duty.part.command() == at and duty.windows.size <= plan.commands.size
   }
 
   claim every count, duty in result {
@@ -89,7 +90,7 @@ pub fn of(rule: Rule, commands: ProofOnly<List<Command>>, at: Size, named: [Size
 
   claim every spans: List<Span> {
     every other: Size? {
-      if breaks(rule, commands, spans, at, other) {
+      if breaks(rule, plan, spans, at, other) {
         any duty in result { duty.other == other }
       }
     }

@@ -8,7 +8,8 @@ import ./timeline { Span, time }
 
 // Whether the command at `at` breaks the rule in this timeline. `other` is the command that it
 // fails to avoid, and is none for the other forms of rule.
-pub spec fn breaks(rule: Rule, commands: [Command], spans: [Span], at: Size, other: Size?) -> Bool {
+pub spec fn breaks(rule: Rule, plan: Plan, spans: [Span], at: Size, other: Size?) -> Bool {
+  commands = plan.commands
   at < commands.size
     and spans.size == commands.size
     and rule.subjects.has(commands[at].kind)
@@ -19,6 +20,7 @@ pub spec fn breaks(rule: Rule, commands: [Command], spans: [Span], at: Size, oth
         and spans[met].start < spans[at].end + margin
       :needs(kinds, relation) => other is none and every partner in 0..commands.size {
         not (is_other(commands, kinds, at, partner)
+          and not is_on_wrong_side(plan, relation, at, partner)
           and relates(relation, spans[at], spans[partner]))
       }
       :between(opens, closes) =>
@@ -38,12 +40,13 @@ pub spec fn concerns(rule: Rule, commands: [Command], at: Size, other: Size?) ->
 // wherever the other command does, even if the two had nothing to do with each other.
 pub spec fn plainly_keeps(
   rule: Rule,
-  commands: [Command],
+  plan: Plan,
   earliest: [Span],
   latest: [Span],
   at: Size,
   other: Size?,
 ) -> Bool {
+  commands = plan.commands
   at < commands.size
     and earliest.size == commands.size
     and latest.size == commands.size
@@ -54,6 +57,7 @@ pub spec fn plainly_keeps(
           or latest[met].end + margin <= earliest[at].start)
       :needs(kinds, relation) => any partner in 0..commands.size {
         is_other(commands, kinds, at, partner)
+          and not is_on_wrong_side(plan, relation, at, partner)
           and relates(relation, earliest[at], latest[partner])
           and relates(relation, latest[at], earliest[partner])
       }
@@ -79,6 +83,15 @@ pub spec fn always_precedes(plan: Plan, first: Size, second: Size, margin: Int) 
 // A command never clashes with itself, and never meets its own need.
 pub spec fn is_other(commands: [Command], kinds: Kinds, at: Int, other: Int) -> Bool {
   0 <= other < commands.size and other != at and kinds.has(commands[other].kind)
+}
+
+// Whether the draft's own order keeps a partner from serving a command, whatever the seconds are.
+pub spec fn is_on_wrong_side(plan: Plan, relation: Relation, at: Int, partner: Int) -> Bool {
+  match relation {
+    :after(_) => plan.waits_on(partner, at)
+    :followed_by(_) => plan.waits_on(at, partner)
+    :during => plan.waits_on(partner, at) or plan.waits_on(at, partner)
+  }
 }
 
 pub spec fn relates(relation: Relation, subject: Span, partner: Span) -> Bool {

@@ -62,13 +62,14 @@ pub fn mistakes(commands: [Command]) -> List<(Mistake, Size)> {
       found.push((:unknown_wait, at))
     }
 
-    if waits_for_itself(commands, at) { found.push((:circular_wait, at)) }
+    if waits_on(commands, at, at) { found.push((:circular_wait, at)) }
   }
 
   found
 }
 
-fn waits_for_itself(commands: [Command], first: Size) -> Bool {
+// Follows every wait from the first command, and every wait from there in turn.
+pub fn waits_on(commands: [Command], first: Size, sought: Size) -> Bool {
   var awaited = List<Size>(), pending: List<Size> = [first]
   while pending.pop() is some(at) {
     for other in 0..commands.size {
@@ -79,7 +80,7 @@ fn waits_for_itself(commands: [Command], first: Size) -> Bool {
     }
   }
 
-  awaited.has(first)
+  awaited.has(sought)
 }
 
 // Returns each command that breaks the rule in this timeline, with any command that it runs into.
@@ -95,7 +96,10 @@ pub fn offenders(rule: Rule, commands: [Command], spans: [Span]) -> List<(Size, 
         }
       }
       :needs(kinds, relation) => {
-        is_served = others(commands, kinds, at).any(other => serves(relation, span, spans[other]))
+        is_served = others(commands, kinds, at).any(other => {
+          serves(relation, span, spans[other]) and not is_ruled_out(commands, relation, at, other)
+        })
+
         if not is_served { found.push((at, none)) }
       }
       :between(opens, closes) => {
@@ -111,6 +115,14 @@ fn others(commands: [Command], kinds: [Text], except: Size) -> List<Size> {
   List
     .filled_by(commands.size, at => Size(at))
     .filter(at => at != except and kinds.has(commands[at].kind))
+}
+
+fn is_ruled_out(commands: [Command], relation: Relation, a: Size, b: Size) -> Bool {
+  match relation {
+    :after(_) => waits_on(commands, b, a)
+    :followed_by(_) => waits_on(commands, a, b)
+    :during => waits_on(commands, a, b) or waits_on(commands, b, a)
+  }
 }
 
 fn serves(relation: Relation, subject: Span, partner: Span) -> Bool {

@@ -54,6 +54,14 @@ fn running_order(commands: [Command], prerequisites: [List<Size>]) -> List<Size>
   order.map(at => Size(at))
 }
 
+// Whether one command waits on another, directly or through any number of others.
+pub spec fn Plan.waits_on(self, at: Int, other: Int) -> Bool {
+  decreases @ranks.get(at) else 0
+
+  0 <= at < @commands.size
+    and any awaited in @prerequisites[at] { awaited == other or @waits_on(awaited, other) }
+}
+
 // Whether the plan can run this way, with durations that are within their ranges.
 pub spec fn Plan.allows(self, spans: [Span]) -> Bool {
   spans.size == @commands.size and every at in 0..spans.size { @allows_span(spans, at) }

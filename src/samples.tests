@@ -36,6 +36,20 @@ pub fn small_draft(edit rng: Rng) -> List<Command> {
   commands.sorted_by(item => item.track[..])
 }
 
+// A small draft in which most commands can take no time, so that many fall in the same second.
+pub fn instant_draft(edit rng: Rng) -> List<Command> {
+  var commands = small_draft(edit rng)
+  for edit item in commands {
+    if rng.chance(0.8) { item.not_before = 0 }
+    if rng.chance(0.8) {
+      item.longest = if rng.chance(0.7) { 0 } else { item.longest - item.shortest }
+      item.shortest = 0
+    }
+  }
+
+  commands
+}
+
 // A small draft with a few careless edits, which may or may not leave it making sense.
 pub fn careless_draft(edit rng: Rng) -> List<Command> {
   edges = [Int.min_value(), -1, 0, 2, 4_294_967_295, 4_294_967_296, Int.max_value()]
