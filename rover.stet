@@ -36,6 +36,7 @@ export fn Rules.compile(source: [u8]) -> Rules fails RuleError {
 
 // A day's draft, ready to be checked. Its commands are known by their positions, from 0.
 pub type Sequence { envelope: Envelope }
+  claim draft.are_prerequisites(@envelope.plan.commands, @envelope.plan.prerequisites)
 
 // Reads a draft. The tracks' commands may be listed one track after another, or mixed together.
 export fn Sequence.new(commands: [Command]) -> Sequence fails DraftError {
@@ -62,9 +63,6 @@ export fn Sequence.new(commands: [Command]) -> Sequence fails DraftError {
   }
 
   claim if succeeds { result.envelope.plan.commands == commands }
-  claim if succeeds {
-    draft.are_prerequisites(commands, result.envelope.plan.prerequisites)
-  }
 
   claim terminates
 
@@ -138,6 +136,16 @@ export fn Rules.check(self, sequence: Sequence, effort: u32 = default_effort) ->
     }
   }
 
+  // **Never served from the wrong side.** What a command relies on can come in the order that it
+  // needs, even within one second.
+  claim if succeeds and result.is_empty() {
+    every rule in @book.rules {
+      every spans: List<Span> {
+        if day.allows(spans) { meaning.is_served_in_order(rule, day.commands, spans) }
+      }
+    }
+  }
+
   // **Nothing hidden.** One finding never masks another.
   claim if succeeds {
     every rule in @book.rules { check.flags_all(result, rule, day) }
@@ -173,6 +181,7 @@ export fn Rules.check(self, sequence: Sequence, effort: u32 = default_effort) ->
 
   claim terminates
 
+  proof meaning.keeping_a_rule_keeps_order(day)
   draft.check_kinds(sequence.envelope.plan.commands, @book.kinds)
   check.check_rules(@book.rules, sequence.envelope, effort)
 }

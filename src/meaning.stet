@@ -105,3 +105,65 @@ pub spec fn relates(relation: Relation, subject: Span, partner: Span) -> Bool {
 spec fn accepts(delay: Delay, seconds: Int) -> Bool {
   seconds >= delay.wait and if delay.within is some(most) { seconds <= most }
 }
+
+// ## The harm of a wrong order
+// These don't use `Plan.waits_on` or `is_on_wrong_side`, so that they'd show a slip in either.
+
+// Whether each command that needs a partner has one whose times fit, and that the draft lets come
+// on the side where it's needed.
+pub spec fn is_served_in_order(rule: Rule, commands: [Command], spans: [Span]) -> Bool {
+  spans.size == commands.size and every at, command in commands {
+    if rule.demand is :needs(kinds, relation) and rule.subjects.has(command.kind) {
+      any partner in 0..commands.size {
+        is_other(commands, kinds, at, partner)
+          and relates(relation, spans[at], spans[partner])
+          and (relation is :followed_by(_) or can_go_first(commands, partner, at))
+          and (relation is :after(_) or can_go_first(commands, at, partner))
+      }
+    }
+  }
+}
+
+// Whether the commands could run one at a time, each after all that it waits for, with `first`
+// somewhere ahead of `second`.
+spec fn can_go_first(commands: [Command], first: Int, second: Int) -> Bool {
+  0 <= first < commands.size and 0 <= second < commands.size and any ranks: List<Size> {
+    draft.has_no_circle(commands, ranks) and ranks[first] < ranks[second]
+  }
+}
+
+pub proof fn keeping_a_rule_keeps_order(plan: Plan) {
+  require draft.are_prerequisites(plan.commands, plan.prerequisites)
+  claim every rule: Rule {
+    every spans: List<Span> {
+      if plan.allows(spans) and (every at: Size { not breaks(rule, plan, spans, at, none) }) {
+        is_served_in_order(rule, plan.commands, spans)
+      }
+    }
+  }
+
+  prove every first in 0..plan.commands.size {
+    every second in 0..plan.commands.size {
+      if first != second and not plan.waits_on(first, second) {
+        can_go_first(plan.commands, first, second)
+      }
+    }
+  } by {
+    goes_first_unless_it_waits(plan, first, second)
+  }
+}
+
+// The second command, and all that waits on it, can be put off until the rest have run.
+proof fn goes_first_unless_it_waits(plan: Plan, first: Size, second: Size) {
+  require draft.are_prerequisites(plan.commands, plan.prerequisites)
+  require first < plan.commands.size, second < plan.commands.size
+  require first != second, not plan.waits_on(first, second)
+  claim can_go_first(plan.commands, first, second)
+
+  size = plan.commands.size
+  ranks = range_list(0, size).map(at => {
+    plan.ranks[at] + if at == second or plan.waits_on(at, second) { size } else { 0 }
+  })
+
+  prove draft.has_no_circle(plan.commands, ranks) and ranks[first] < ranks[second]
+}
