@@ -179,7 +179,7 @@ fn check_command(
   claim if effort > envelope.plan.commands.size { are_settled(result) }
   claim every finding in result { finding.is_fair(rule, envelope) }
 
-  owed = duties.of(rule, proof_only(envelope.plan), at, others)
+  owed = duties.of(rule, envelope.plan, at, others)
   var findings = List<Finding>()
   for count, duty in owed {
     invariant search.look_at.calls.size >= effort_owed(findings, effort)

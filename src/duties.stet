@@ -2,6 +2,7 @@
 
 import ./draft { Command }
 import ./meaning { breaks, concerns, plainly_keeps, relates }
+import ./partners
 import ./plan { Plan }
 import ./rules { Kinds, Relation, Rule }
 import ./seconds { Seconds }
@@ -74,7 +75,7 @@ pub fn positions_of(kinds: Kinds, commands: [Command]) -> List<Size> {
 }
 
 // Returns the duties of one of the rule's subjects.
-pub fn of(rule: Rule, plan: ProofOnly<Plan>, at: Size, named: [Size]) -> List<Duty> {
+pub fn of(rule: Rule, plan: Plan, at: Size, named: [Size]) -> List<Duty> {
   proved require are_named_by(rule, plan.commands, named) and named.size <= plan.commands.size
   proved require at < plan.commands.size and rule.subjects.has(plan.commands[at].kind)
   claim every duty in result { duty.stands_for(rule, plan, at) }
@@ -99,7 +100,7 @@ pub fn of(rule: Rule, plan: ProofOnly<Plan>, at: Size, named: [Size]) -> List<Du
   others = named.filter(other => other != at)
   match rule.demand {
     :avoids(_, margin) => others.map(other => avoid(at, other, margin))
-    :needs(_, relation) => [rely_on(at, others, relation)]
+    :needs(_, relation) => [rely_on(at, partners.in_order(plan, relation, at, others), relation)]
     :between(opens, closes) => [keep_hours(at, opens, closes)]
   }
 }
@@ -110,10 +111,10 @@ fn avoid(at: Size, other: Size, margin: Seconds) -> Duty {
   Duty { other, part: :whole(at), windows: [before, after] }
 }
 
-fn rely_on(at: Size, partners: [Size], relation: Relation) -> Duty {
+fn rely_on(at: Size, allowed: [Size], relation: Relation) -> Duty {
   claim every earliest: List<Span> {
     every latest: List<Span> {
-      every partner in partners {
+      every partner in allowed {
         if max(at, partner) < min(earliest.size, latest.size)
             and relates(relation, earliest[at], latest[partner])
             and relates(relation, latest[at], earliest[partner]) {
@@ -125,7 +126,7 @@ fn rely_on(at: Size, partners: [Size], relation: Relation) -> Duty {
 
   Duty {
     part: windows.related_part(relation, at),
-    windows: partners.map(partner => windows.related(relation, partner)),
+    windows: allowed.map(partner => windows.related(relation, partner)),
   }
 }
 
