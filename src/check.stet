@@ -4,6 +4,7 @@ import ./duties { Duty }
 import ./gaps { Envelope }
 import ./meaning { breaks, concerns, keeps_by_order, plainly_keeps }
 import ./orders { Pairs }
+import ./partners
 import ./plan { Plan }
 import ./rules { Rule }
 import ./search
@@ -178,6 +179,14 @@ fn check_command(
   claim search.look_at.calls.size >= effort_owed(result, effort)
   claim if effort > envelope.plan.commands.size { are_settled(result) }
   claim every finding in result { finding.is_fair(rule, envelope) }
+
+  // This spares most commands the pass through the draft that finding their partners takes.
+  if rule.demand is :needs(_, relation)
+      and others.any(
+        other => other != at and partners.plainly_serves(envelope, relation, at, other)
+      ) {
+    return []
+  }
 
   owed = duties.of(rule, envelope.plan, at, others)
   var findings = List<Finding>()

@@ -3,9 +3,13 @@
 // Times can't always tell, since commands that take no time share a second with those that they
 // wait on, and with those that wait on them.
 
-import ./meaning { is_on_wrong_side }
+import ./gaps { Envelope }
+import ./meaning { is_on_wrong_side, relates }
 import ./plan { Plan }
 import ./rules { Relation }
+import ./search
+import ./timeline { Span }
+import ./windows
 
 // Returns the candidates that aren't on the wrong side of the command. Takes linear time.
 pub fn in_order(plan: Plan, relation: Relation, at: Size, candidates: [Size]) -> List<Size> {
@@ -54,4 +58,27 @@ fn mark_earlier(plan: Plan, last: Size) -> List<Bool> {
   }
 
   is_earlier
+}
+
+// Whether it takes no pass through the draft to see that a partner serves a command in every run.
+pub fn plainly_serves(envelope: Envelope, relation: Relation, at: Size, partner: Size) -> Bool {
+  require at < envelope.plan.commands.size, partner < envelope.plan.commands.size
+  claim if result { not is_on_wrong_side(envelope.plan, relation, at, partner) }
+  claim every spans: List<Span> {
+    if result and envelope.plan.allows(spans) { relates(relation, spans[at], spans[partner]) }
+  }
+
+  part = windows.related_part(relation, at)
+  search.is_certain(envelope, part, windows.related(relation, partner)) and not match relation {
+    :after(_) => may_wait_on(envelope, partner, at)
+    :followed_by(_) => may_wait_on(envelope, at, partner)
+    :during => may_wait_on(envelope, partner, at) or may_wait_on(envelope, at, partner)
+  }
+}
+
+fn may_wait_on(envelope: Envelope, at: Size, other: Size) -> Bool {
+  claim if envelope.plan.waits_on(at, other) { result }
+
+  envelope.plan.ranks[other] < envelope.plan.ranks[at]
+    and envelope.latest[other].end <= envelope.latest[at].start
 }

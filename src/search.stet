@@ -90,7 +90,8 @@ fn has_closed(window: Window, lags: Lags, length: Int) -> Bool {
   lags.of(mark.event) + mark.offset < length
 }
 
-fn is_certain(envelope: Envelope, part: Part, window: Window) -> Bool {
+// Whether the earliest and latest times alone show that the part is in the window.
+pub fn is_certain(envelope: Envelope, part: Part, window: Window) -> Bool {
   claim result == window.plainly_holds(part, envelope.earliest, envelope.latest)
 
   may_be_early = window.opens is some(mark)

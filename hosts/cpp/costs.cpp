@@ -15,7 +15,7 @@ std::size_t count_findings_promptly(const std::string &rule, const Draft &draft)
   const std::clock_t began = std::clock();
   const auto findings = Rules("commands a, b rule r: " + rule).check(Sequence(draft));
   const double seconds = double(std::clock() - began) / CLOCKS_PER_SEC;
-  std::printf("%-28s %5zu commands in %.2f s\n", rule.c_str(), draft.size(), seconds);
+  std::printf("%-28s %6zu commands in %.2f s\n", rule.c_str(), draft.size(), seconds);
   EXPECT(seconds < 20);
   for (const Finding &finding : findings) EXPECT(finding.example);
   return findings.size();
@@ -30,6 +30,15 @@ Draft alternating(unsigned size, unsigned tracks) {
   return draft;
 }
 
+// Makes each command wait for every track's command of the step before.
+void put_in_lockstep(Draft &draft, unsigned tracks) {
+  for (unsigned at = tracks; at < draft.size(); ++at) {
+    for (unsigned track = 0; track < tracks; ++track) {
+      draft[at].waits_for.push_back(draft[(at / tracks - 1) * tracks + track].name);
+    }
+  }
+}
+
 void tracks_that_drift_apart_are_checked_promptly() {
   EXPECT(count_findings_promptly("a only after b within 1m", alternating(1000, 2)) == 334);
   EXPECT(count_findings_promptly("a followed by b within 1m", alternating(1000, 2)) == 334);
@@ -39,16 +48,39 @@ void a_long_safe_track_passes_promptly() {
   EXPECT(count_findings_promptly("never a during b", alternating(4000, 1)) == 0);
 }
 
+// The partners are the first command and the last, and all the rest are in the same second.
+void a_long_track_of_instants_passes_promptly() {
+  Draft draft;
+  while (draft.size() < 300'000) draft.push_back({std::to_string(draft.size()), "a", "main", 0, 0});
+  draft.front().kind = draft.back().kind = "b";
+  EXPECT(count_findings_promptly("a only after b", draft) == 0);
+  EXPECT(count_findings_promptly("a followed by b", draft) == 0);
+
+  draft.back() = {"cover", "b", "side", 2, 2};
+  draft.front().not_before = 1;
+  EXPECT(count_findings_promptly("a only during b", draft) == 0);
+}
+
+// All the commands are in the same second, and countless paths lead from one step to another.
+void instants_in_lockstep_are_checked_promptly() {
+  Draft draft = alternating(1000, 5);
+  put_in_lockstep(draft, 5);
+  for (Command &command : draft) command.shortest = command.longest = 0;
+  EXPECT(count_findings_promptly("a only during b", draft) == 0);
+
+  // Now a step's commands are all of one kind, so none has a partner beside it.
+  for (unsigned at = 0; at < draft.size(); ++at) draft[at].kind = at / 5 % 2 ? "b" : "a";
+  EXPECT(count_findings_promptly("a only during b", draft) == 500);
+  EXPECT(count_findings_promptly("a only after b", draft) == 5);
+  EXPECT(count_findings_promptly("b followed by a", draft) == 5);
+}
+
 // All the tracks wait for each other at every step, and the last command is only late if each step
 // takes its longest.
 void one_finding_takes_little_memory(unsigned tracks) {
   Draft draft = alternating(4000, tracks);
   draft.push_back({"last", "c", "0", 0, 0});
-  for (unsigned at = tracks; at < draft.size(); ++at) {
-    for (unsigned track = 0; track < tracks; ++track) {
-      draft[at].waits_for.push_back(draft[(at / tracks - 1) * tracks + track].name);
-    }
-  }
+  put_in_lockstep(draft, tracks);
 
   const std::string closes = std::to_string(4000 / tracks * 30 - 1);
   const Rules rules("commands a, b, c rule r: c only between 0s and " + closes + "s");
@@ -61,4 +93,6 @@ int main() {
   for (unsigned tracks : {1, 2, 8, 100, 4000}) one_finding_takes_little_memory(tracks);
   tracks_that_drift_apart_are_checked_promptly();
   a_long_safe_track_passes_promptly();
+  a_long_track_of_instants_passes_promptly();
+  instants_in_lockstep_are_checked_promptly();
 }
