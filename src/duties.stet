@@ -112,6 +112,13 @@ fn avoid(at: Size, other: Size, margin: Seconds) -> Duty {
 }
 
 fn rely_on(at: Size, allowed: [Size], relation: Relation) -> Duty {
+  claim every spans: List<Span> {
+    if at < spans.size and (every partner in allowed { partner < spans.size }) {
+      misses_all(result.part, result.windows, spans)
+        == every partner in allowed { not relates(relation, spans[at], spans[partner]) }
+    }
+  }
+
   claim every earliest: List<Span> {
     every latest: List<Span> {
       every partner in allowed {

@@ -57,6 +57,9 @@ fn running_order(commands: [Command], prerequisites: [List<Size>]) -> List<Size>
 // Whether one command waits on another, directly or through any number of others.
 pub spec fn Plan.waits_on(self, at: Int, other: Int) -> Bool {
   decreases @ranks.get(at) else 0
+  claim if result {
+    0 <= at < @commands.size and 0 <= other < @commands.size and @ranks[other] < @ranks[at]
+  }
 
   0 <= at < @commands.size
     and any awaited in @prerequisites[at] { awaited == other or @waits_on(awaited, other) }
