@@ -96,13 +96,24 @@ void mistakes_become_exceptions() {
   EXPECT(huge.mistake == rover_Mistake_bad_duration && huge.command == 2);
 }
 
+void the_first_text_that_isnt_utf8_is_reported() {
+  const Draft draft = {{"first", "drive", "main", 5, 4},
+                       {"second", "drive", "\xff", 0, 0},
+                       {"\xff", "drive", "main", 0, 0}};
+  auto error = thrown_by<DraftError>([&] { return Sequence(draft); });
+  EXPECT(error.command == 1);
+  EXPECT(error.what() == std::string("command 1 has a track that isn't UTF-8"));
+
+  EXPECT(Rules(flight_rules).check(Sequence(Draft{{"forêt", "drive", "main"}})).empty());
+}
+
 void the_host_survives_malformed_values() {
   Rules rules(flight_rules);
   Draft draft = risky_draft();
   Sequence sequence(draft);
   draft[0].name = "\xff";
   EXPECT(thrown_by<RuleError>([] { return Rules("# -40 \xb0\ncommands \xb0"); }).line == 2);
-  thrown_by<Error>([&] { return Sequence(draft); });
+  thrown_by<DraftError>([&] { return Sequence(draft); });
   EXPECT(!sequence.gap(day_start(), end_of(SIZE_MAX)));
   EXPECT(rules.check(sequence).size() == 2);
 }
@@ -181,6 +192,7 @@ int main() {
   gaps_and_timelines_can_be_read();
   only_the_drafts_own_positions_have_gaps();
   mistakes_become_exceptions();
+  the_first_text_that_isnt_utf8_is_reported();
   the_host_survives_malformed_values();
   a_check_stops_at_its_memory_limit();
   the_host_survives_huge_input();
