@@ -2,6 +2,7 @@
 
 #include <unistd.h>
 
+#include <random>
 #include <thread>
 
 #include "expect.hpp"
@@ -107,6 +108,42 @@ void the_first_text_that_isnt_utf8_is_reported() {
   EXPECT(Rules(flight_rules).check(Sequence(Draft{{"forêt", "drive", "main"}})).empty());
 }
 
+// Whatever is in a draft, a refusal is a DraftError. Bad text comes ahead of every other mistake.
+void any_bytes_in_any_text_are_accepted_or_traced_to_their_command() {
+  const std::string good[] = {"", "a", {'\0'}, "ê", "\u20ac", "\ufffd", "\U0010ffff"};
+  // Stray, cut off, overlong, a surrogate, and past the last character.
+  const std::string bad[] = {"\xff",     "\x80",         "\xe2\x82",
+                             "\xc0\xaf", "\xed\xa0\x80", "\xf4\x90\x80\x80"};
+  std::mt19937 random(1);
+  const auto any_of = [&](const auto &texts) { return texts[random() % std::size(texts)]; };
+  for (int round = 0; round < 5000; ++round) {
+    Draft draft(random() % 5);
+    std::optional<std::size_t> culprit;
+    std::string message;
+    for (std::size_t at = 0; at < draft.size(); ++at) {
+      const auto any_text = [&](const std::string &field) {
+        if (random() % 12) return any_of(good) + any_of(good);
+        if (!culprit) {
+          culprit = at;
+          message = "command " + std::to_string(at) + " has a " + field + " that isn't UTF-8";
+        }
+        return any_of(good) + any_of(bad) + any_of(good);
+      };
+
+      draft[at] = {any_text("name"), any_text("kind"), any_text("track"), random() % 8 == 0, 0};
+      while (random() % 3 == 0) draft[at].waits_for.push_back(any_text("wait"));
+    }
+
+    try {
+      Sequence{draft};
+      EXPECT(!culprit);
+    } catch (const DraftError &error) {
+      EXPECT((error.mistake > rover_Mistake_circular_wait) == culprit.has_value());
+      if (culprit) EXPECT(error.command == culprit && error.what() == message);
+    }
+  }
+}
+
 void the_host_survives_malformed_values() {
   Rules rules(flight_rules);
   Draft draft = risky_draft();
@@ -192,6 +229,7 @@ int main() {
   gaps_and_timelines_can_be_read();
   only_the_drafts_own_positions_have_gaps();
   mistakes_become_exceptions();
+  any_bytes_in_any_text_are_accepted_or_traced_to_their_command();
   the_first_text_that_isnt_utf8_is_reported();
   the_host_survives_malformed_values();
   a_check_stops_at_its_memory_limit();
