@@ -7,6 +7,7 @@ import ./src/gaps { Envelope, Gap, can_be_apart }
 import ./src/meaning { breaks }
 import ./src/parser
 import ./src/plan { Plan }
+import ./src/raw { RawCommand }
 import ./src/rules { Rulebook }
 import ./src/search
 import ./src/timeline { Event, Span, time }
@@ -32,6 +33,29 @@ export fn Rules.compile(source: [u8]) -> Rules fails RuleError {
   }
 
   Rules { book }
+}
+
+// Turns a host's bytes into commands for `Sequence.new`. Passing them straight to that would stop
+// the call, with no word of where, if any text weren't UTF-8.
+export fn decode_commands(commands: [RawCommand]) -> List<Command> fails DraftError {
+  claim succeeds == every command in commands { command.is_text() }
+
+  // **Nothing lost or changed.**
+  claim if succeeds {
+    result.size == commands.size and every at, command in commands { command.matches(result[at]) }
+  }
+
+  // **The first command with bad text is the one reported.**
+  claim if fails {
+    fails DraftError { mistake: :not_utf8, command: at, .. }
+      and commands.find_where(command => not command.is_text()) == at
+  }
+
+  claim terminates
+
+  var decoded = List<Command>()
+  for at, command in commands { decoded.push(command.decode(at)) }
+  decoded
 }
 
 // A day's draft, ready to be checked. Its commands are known by their positions, from 0.

@@ -50,6 +50,7 @@ pub type Mistake =
   | bad_start_time
   | unknown_wait
   | circular_wait
+  | not_utf8
 
 // Why a draft was refused. `command` is a position in the draft.
 pub data DraftError { mistake: Mistake, command: Size, message: Text }

@@ -100,6 +100,8 @@ int main() {
   while (draft.size() < 600) draft.push_back({std::to_string(draft.size()), "photo", "mast", 1, 2});
   std::vector<Command> circular = draft;
   circular[0].waits_for = {"core"};
+  std::vector<Command> garbled = draft;
+  garbled.back().track = "\xff";
 
   const Rules rules(text), other_rules("commands drive");
   const Sequence sequence(draft);
@@ -111,5 +113,6 @@ int main() {
   starve([&] { return sequence.gap(end_of(1), start_of(2)).value().least == -100; });
   starve([&] { return throws<RuleError>([] { return Rules("commands a rule r: never b"); }); });
   starve([&] { return throws<DraftError>([&] { return Sequence(circular); }); });
+  starve([&] { return throws<DraftError>([&] { return Sequence(garbled); }); });
   starve([&] { return throws<DraftError>([&] { return other_rules.check(sequence); }); });
 }

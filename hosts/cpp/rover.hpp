@@ -79,7 +79,7 @@ inline Event end_of(std::size_t command) {
   return event;
 }
 
-// Thrown as it is when a call can't go on, as for a name that isn't UTF-8.
+// Thrown as it is when a call can't go on, as when one of the library's own checks fails.
 struct Error : std::runtime_error {
   using std::runtime_error::runtime_error;
 };
@@ -154,8 +154,9 @@ class Call {
   rover_Heap heap_{};
 };
 
-// A capacity of 0 tells the library that the memory is still the caller's.
-inline rover_Text lend(const std::string &text) { return {text.data(), text.size(), 0}; }
+inline rover_Bytes lend(std::string_view text) {
+  return {reinterpret_cast<const std::uint8_t *>(text.data()), text.size()};
+}
 
 inline Finding copy_of(const rover_Finding &found) {
   Finding finding;
@@ -174,12 +175,12 @@ inline Finding copy_of(const rover_Finding &found) {
 // A day's draft, ready to be checked. It keeps its own copy of the commands.
 class Sequence {
  public:
-  // Throws DraftError if the draft makes no sense.
+  // Throws DraftError if the draft makes no sense, or has text that isn't UTF-8.
   explicit Sequence(const std::vector<Command> &commands) {
-    std::vector<std::vector<rover_Text>> waits(commands.size());
-    std::vector<rover_Command> lent;
+    std::vector<std::vector<rover_Bytes>> waits(commands.size());
+    std::vector<rover_RawCommand> lent;
     for (const Command &command : commands) {
-      std::vector<rover_Text> &names = waits[lent.size()];
+      std::vector<rover_Bytes> &names = waits[lent.size()];
       for (const std::string &name : command.waits_for) names.push_back(detail::lend(name));
       lent.push_back({.name = detail::lend(command.name),
                       .kind = detail::lend(command.kind),
@@ -187,11 +188,16 @@ class Sequence {
                       .shortest = command.shortest,
                       .longest = command.longest,
                       .not_before = command.not_before,
-                      .waits_for = {names.data(), names.size(), 0}});
+                      .waits_for = {names.data(), names.size()}});
     }
 
+    const detail::Call<rover_CommandListOrDraftError> decoding(
+        rover_try_decode_commands, rover_RawCommandSlice{lent.data(), lent.size()});
+    const auto &decoded = decoding.result;
+    if (decoded.kind == rover_CommandListOrDraftError_failed) throw DraftError(decoded.failed);
+
     const auto call = std::make_shared<detail::Call<rover_SequenceOrDraftError>>(
-        rover_try_Sequence_new, rover_CommandSlice{lent.data(), lent.size()});
+        rover_try_Sequence_new, rover_CommandSlice{decoded.ok.data, decoded.ok.size});
     const auto &result = call->result;
     if (result.kind == rover_SequenceOrDraftError_failed) throw DraftError(result.failed);
     handle_ = {call, &result.ok};
@@ -229,9 +235,8 @@ class Rules {
  public:
   // Throws RuleError at the first mistake.
   explicit Rules(std::string_view source) {
-    const auto *bytes = reinterpret_cast<const std::uint8_t *>(source.data());
     const auto call = std::make_shared<detail::Call<rover_RulesOrRuleError>>(
-        rover_try_Rules_compile, rover_Bytes{bytes, source.size()});
+        rover_try_Rules_compile, detail::lend(source));
     const auto &result = call->result;
     if (result.kind == rover_RulesOrRuleError_failed) throw RuleError(result.failed);
     handle_ = {call, &result.ok};

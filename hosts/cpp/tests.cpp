@@ -102,7 +102,7 @@ void the_first_text_that_isnt_utf8_is_reported() {
                        {"second", "drive", "\xff", 0, 0},
                        {"\xff", "drive", "main", 0, 0}};
   auto error = thrown_by<DraftError>([&] { return Sequence(draft); });
-  EXPECT(error.command == 1);
+  EXPECT(error.mistake == rover_Mistake_not_utf8 && error.command == 1);
   EXPECT(error.what() == std::string("command 1 has a track that isn't UTF-8"));
 
   EXPECT(Rules(flight_rules).check(Sequence(Draft{{"forêt", "drive", "main"}})).empty());
@@ -138,7 +138,7 @@ void any_bytes_in_any_text_are_accepted_or_traced_to_their_command() {
       Sequence{draft};
       EXPECT(!culprit);
     } catch (const DraftError &error) {
-      EXPECT((error.mistake > rover_Mistake_circular_wait) == culprit.has_value());
+      EXPECT((error.mistake == rover_Mistake_not_utf8) == culprit.has_value());
       if (culprit) EXPECT(error.command == culprit && error.what() == message);
     }
   }
