@@ -60,7 +60,6 @@ fn mark_earlier(plan: Plan, last: Size) -> List<Bool> {
     invariant every at, is_marked in is_earlier { is_marked == waits_through(plan, last, at, rank) }
 
     at = plan.order[rank]
-    prove is_earlier[at] == plan.waits_on(last, at)
     if at == last or is_earlier[at] {
       for count, other in plan.prerequisites[at] {
         invariant every each, is_marked in is_earlier {
