@@ -42,7 +42,7 @@ out/example
 [rover.hpp](hosts/cpp/rover.hpp) is the whole interface. It also has `draft.timeline(durations)`, which
 turns an example into starts and ends, and `draft.gap(rover::end_of(1), rover::start_of(2))`, which
 gives the least and most seconds between two events. Mistakes in the rules or the draft are thrown as
-`RuleError` and `DraftError`, except that a draft whose text isn't UTF-8 is thrown as a plain `Error`.
+`RuleError` and `DraftError`.
 
 [planner.cpp](hosts/cpp/planner.cpp) is a small caller that checks a draft, mends it and checks it again:
 ```sh
@@ -55,6 +55,10 @@ Tracks run side by side from second 0. A command starts as soon as its `not_befo
 command listed before it in its track has ended, and so has each command that its `waits_for` names. It
 then takes any whole number of seconds from `shortest` to `longest`. Each of those numbers can be from
 0 to 4,294,967,295.
+
+Names, kinds, tracks and waits have to be UTF-8. The first command with one that isn't is refused ahead
+of any other mistake, by a `DraftError` whose mistake is `rover_Mistake_not_utf8`, and whose message
+says which of the four it is.
 
 ## Rules
 `commands a, b, c` lists kinds of command. A rule or a draft that uses any other kind is refused, so a
@@ -71,6 +75,17 @@ misspelled kind can't slip past a rule. Each rule is `rule NAME:` and then one o
 `margin`, `wait` and `within` can each be left out. A and B can be several kinds, as in
 `drill or move_arm`. A time looks like `90s` or `1h30m`, and `#` starts a comment.
 
+Order counts as well as time, even for commands that take 0 seconds. A command *waits on* each command
+listed before it in its track, on each that its `waits_for` names, and on all that those wait on in
+turn. Whatever the seconds are:
+- Under `A only after B`, a B that waits on the A doesn't serve it.
+- Under `A followed by B`, a B that the A waits on doesn't serve it.
+- Under `A only during B`, a B doesn't serve the A if either waits on the other.
+
+Any other B can still serve that A, and a B that's ruled out for one A can still serve another. Where
+neither of two commands waits on the other, the seconds alone decide, as they always do under `never`
+and `only between`.
+
 ## Unproven findings
 The search for an example looks at no more than 10,000 cases, or the `effort` that's passed to `check`.
 If it has neither an example nor a proof by then, the finding has no example, and the draft doesn't
@@ -82,6 +97,8 @@ The made-up days in [large_day.cpp](hosts/cpp/large_day.cpp) take under 0.2 seco
 commands, and up to 12 seconds at 4,000. For each rule, the time can grow as the cube of the number of
 commands, as it does for two long tracks that drift apart, under a rule with `within`
 ([costs.cpp](hosts/cpp/costs.cpp)). Those take half a second at 1,000 commands, and 30 seconds at 4,000.
+Telling the order of an A and a B that always meet in the same second can take a pass through the draft.
+A track of nothing but such As takes 0.02 seconds at 4,000 commands, and 6 seconds at 50,000.
 
 Each example has a duration for every command, so a check needs about 16 bytes × commands × findings:
 150 MB for 8,700 findings at 1,000 commands, and 8 GB for 129,000 at 4,000.
@@ -98,10 +115,10 @@ back all that it took, and the rules and the draft can still be used.
 ## What's proved
 These are claims in [rover.stet](rover.stet). They rest on definitions that a reviewer should read,
 above all [src/wording.stet](src/wording.stet) for what a file of rules says,
-[src/meaning.stet](src/meaning.stet) for breaking a rule, and `Plan.allows` in
-[src/plan.stet](src/plan.stet) with `waits_directly_on` in [src/draft.stet](src/draft.stet) for how a draft can
-run. A claim about an answer doesn't cover a call that panics or runs out of memory, which throws in
-C++.
+[src/meaning.stet](src/meaning.stet) for breaking a rule, and `Plan.allows` and `Plan.waits_on` in
+[src/plan.stet](src/plan.stet) with `waits_directly_on` in [src/draft.stet](src/draft.stet) for how a
+draft can run. A claim about an answer doesn't cover a call that panics or runs out of memory, which
+throws in C++.
 
 **Compiling**
 - The compiled rules account for every word of the file outside its comments. No rule, kind, `margin`,
@@ -110,6 +127,8 @@ C++.
 - No file makes compiling panic.
 
 **Drafts**
+- Decoding a draft's text changes nothing in it. It fails exactly when some text isn't UTF-8, and then
+  gives the first such command.
 - An accepted draft can run, and has a run for every choice of durations within the ranges. `timeline`
   returns the run that has the given durations.
 - No draft is accepted that has a time out of range, `shortest` above `longest`, a name used twice, a
@@ -118,13 +137,16 @@ C++.
 
 **Checking**
 - A draft that passes breaks none of the rules, for any durations within the ranges.
+- A draft never passes on the strength of a B that's on the wrong side. In every run, each A has a B
+  whose times fit, and that the draft's tracks and waits allow to come on the side where it's needed.
 - Each rule that a command can break has a finding, as does each pair that can break a `never` rule.
 - Each example has a whole number of seconds for every command, within its range, and with those the
   named command breaks the named rule.
 - Every finding, even an unproven one, names one of the rules, and commands of the draft that the rule
   is about. Findings go by rule, then by command, then by the other command, and none comes twice.
 - Whatever the effort, a command isn't flagged if the earliest and latest times alone show that it's
-  within its hours, clear of the other command, or served by one particular B.
+  within its hours, clear of the other command, or served by one particular B that order doesn't rule
+  out.
 - Nor is a pair flagged under a `never` rule, if the same one of them comes first in every run, by at
   least the margin.
 - If the effort is above the number of commands, every finding has an example. So a draft that can't
@@ -147,6 +169,7 @@ as they run too. A check that failed would throw `rover::Error`.
   combination of durations, by a model that's written separately.
 - How long a check takes, and how much memory.
 - That no draft makes one of the checks above fail.
+- That bad text is reported ahead of any other mistake, and that the message names the right field.
 - The C++ interface, including that malformed or huge input doesn't end the process, and that `check`
   stops at its memory limit. [out_of_memory.cpp](hosts/cpp/out_of_memory.cpp) fails each allocation of
   each kind of call in turn.

@@ -107,7 +107,7 @@ spec fn accepts(delay: Delay, seconds: Int) -> Bool {
 }
 
 // ## The harm of a wrong order
-// These don't use `Plan.waits_on` or `is_on_wrong_side`, so that they'd show a slip in either.
+// These two definitions avoid `Plan.waits_on` and `is_on_wrong_side`, to show a slip in either.
 
 // Whether each command that needs a partner has one whose times fit, and that the draft lets come
 // on the side where it's needed.
