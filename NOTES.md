@@ -1,20 +1,27 @@
 # Notes
 
+## Open questions
+- If an `only while` rule's `for` reaches back before second 0, and a starting value is wrong too, is
+  that value a cause? It's taken to be one, so the finding gives it, with no setter.
+
 ## Rules that must always hold
-1. A sequence passes only if every rule holds for all durations within the stated ranges.
+1. A sequence passes only if every rule holds for all durations within the stated ranges, all starting
+   values, and all orders of the changes within a second.
 2. Anything that isn't proven is flagged, with its rule and its command. An effort above the number of
    commands leaves nothing unproven.
 3. Every example uses whole seconds within the stated ranges, and is a way the draft could really run.
-4. Every example really breaks the rule that it names.
+4. Every example really breaks the rule that it names, with the value and the setter that it names.
 5. No run of the draft has a gap outside the range that's reported for it, and some run reaches each
    end of that range.
-6. Compiling loses and changes nothing, and a misspelled kind or keyword never switches a rule off.
-   Rules and drafts that make no sense are refused, with the reason.
+6. Compiling loses and changes nothing, and a misspelled kind, state, value or keyword never switches a
+   rule off. Rules, drafts and starting values that make no sense are refused, with the reason.
 7. Bad input never brings the planning tool down. Every call ends, and one that runs out of memory
    throws and gives back what it took. In a container, or with several huge checks at once, that takes
    a smaller memory limit than the default (see below).
 8. A draft never passes on the strength of a command that the draft itself puts on the wrong side of
    the one that needs it. README.md says which side is wrong for each rule.
+9. No run ends with a value that the ending values leave out, and some run ends with each that they
+   give. They can always be passed in as the next day's starting values.
 
 ## Other rules
 - A command starts as soon as the one before it in its track has ended. A draft can also hold it until
@@ -28,8 +35,14 @@
   that takes no time may fall on either edge of one. A rule's `margin` forbids that.
 - Under `only during`, which heater serves a command may depend on the timing, but in each timing a
   single one has to cover the whole command.
-- Only time undoes a warm-up, by the rule's `within`. One warm-up can serve many moves, and none
-  carries over from the day before.
+- Under `only after`, only time undoes a warm-up, by the rule's `within`. One warm-up can serve many
+  moves, and none carries over from the day before.
+- A state's values carry over from day to day, but not how long it has had them. So under `for 10m`, an
+  A in the day's first ten minutes is always flagged.
+- An `only while` finding's example has no value only if no run at all breaks the rule with one. If
+  several values or setters could break it, the finding gives one of them.
+- A command of an unknown kind is refused ahead of any mistake in the starting values. Of those, the
+  first wrong entry is reported. A name in one that isn't UTF-8 is an unknown state or value.
 - A check may take a quarter of the machine's memory, and as much again for C++'s copy, unless the
   caller passes a limit. Past that it throws, and returns none of its findings. The default is for each
   call, and doesn't see a container's limit. So the caller has to pass a smaller one in a container, or
@@ -48,6 +61,8 @@
 - Track names aren't declared, so a new spelling is a new track, and is checked as one.
 - Names of rules and kinds have ASCII letters, digits, `_`, `-` and `.`, and case matters. No two rules
   share a name, a kind is listed before it's used, and no kind is named `never`.
+- A state or a value may have any such name, even `never` or that of a kind.
+- A kind sets a state twice even if both times give the same value, or one `set` names the kind twice.
 - A line ends at LF, CR or both. A comment that has any other of Unicode's line breaks, such as a form
   feed or U+2028, is refused, since it could hide what looks like the next line.
 - A rule whose `within` is less than its `wait`, or whose times of day are reversed, is refused.
