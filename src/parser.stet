@@ -1,17 +1,19 @@
 // Compiles the text of a rover's rules.
 //
-//   file   = { "commands" name { "," name } | "rule" name ":" body }
+//   file   = { "commands" names | "state" name ":" names | "set" change | "rule" name ":" body }
+//   change = name "to" name "when" kinds ( "starts" | "ends" )
 //   body   = "never" kinds "during" kinds [ "margin" time ]
 //          | kinds "only" "after" kinds delay
 //          | kinds "followed" "by" kinds delay
 //          | kinds "only" "during" kinds
 //          | kinds "only" "between" time "and" time
+//   names  = name { "," name }
 //   kinds  = name { "or" name }
 //   delay  = [ "wait" time ] [ "within" time ]
 
 import scan { ParseError }
 import ./reader { Reader }
-import ./rules { Delay, Demand, Kinds, Rule, Rulebook }
+import ./rules { Delay, Demand, Edge, Kinds, Rule, Rulebook, Setting, State }
 import ./seconds { Seconds, max_seconds }
 import ./wording { Outline, Place, Statement }
 
@@ -47,12 +49,20 @@ pub fn parse(file: [u8]) -> Rulebook fails ParseError {
       kinds = parser.new_kinds()
       parser.book.kinds.extend(kinds)
       spec statements += [:commands(kinds)]
+    } else if parser.eat("state") {
+      state = parser.new_state()
+      spec statements += [:state(state)]
+      parser.book.states.push(state)
+    } else if parser.eat("set") {
+      setting = parser.setting()
+      spec statements += [:set(setting)]
+      parser.book.settings.push(setting)
     } else if parser.eat("rule") {
       rule = parser.rule()
       spec statements += [:rule(rule)]
       parser.book.rules.push(rule)
     } else {
-      fail parser.reader.error("expected `rule` or `commands`")
+      fail parser.reader.error("expected `rule`, `commands`, `state` or `set`")
     }
   }
 
@@ -82,6 +92,88 @@ spec fn is_in_list(start: Place, names: [Text], separator: [u8], now: Place) -> 
   } else {
     start.past_list(names, separator)?.past(separator) == now
   }
+}
+
+fn Parser.new_state(edit self) -> State {
+  claim if succeeds { (old self).place().past_state(result) == @place() }
+
+  at = @reader
+  name = @name("the state's name")
+  if @book.states.any(state => state.name == name) {
+    fail at.error("there's already a state named `{name}`")
+  }
+
+  @keyword(":")
+  values = @new_values(name)
+  State { name, values }
+}
+
+fn Parser.new_values(edit self, state: Str) -> List<Text> {
+  claim if succeeds { (old self).place().past_list(result, ",") == @place() }
+
+  var values = List<Text>()
+  loop {
+    invariant is_in_list((old self).place(), values, ",", @place())
+
+    at = @reader
+    value = @name("a value")
+    if values.has(value) { fail at.error("`{value}` is already a value of `{state}`") }
+
+    values.push(value)
+    if not @eat(",") { return values }
+  }
+}
+
+fn Parser.setting(edit self) -> Setting {
+  claim if succeeds { (old self).place().past_setting(result) == @place() }
+
+  state = @state()
+  @keyword("to")
+  value = @value(state)
+  @keyword("when")
+  first_kind = @reader
+  kinds = @kinds()
+  setting = Setting { state: state.name, value, kinds, edge: @edge() }
+  check_set_once(setting, @book.settings, first_kind)
+  setting
+}
+
+fn Parser.edge(edit self) -> Edge {
+  if @eat("starts") { return :starts }
+  if @eat("ends") { return :ends }
+  fail @reader.error("expected `starts` or `ends`")
+}
+
+// A clash only shows once the edge has been read, so this goes back over the kinds to place it.
+fn check_set_once(setting: Setting, earlier: [Setting], first_kind: Reader) {
+  var at = first_kind
+  for count, kind in setting.kinds {
+    is_set_above = earlier.any(other => {
+      other.state == setting.state and other.edge == setting.edge and other.kinds.has(kind)
+    })
+
+    if is_set_above or setting.kinds[..count].has(kind) {
+      fail at.error("`{kind}` already sets `{setting.state}` when it {setting.edge.name}")
+    }
+
+    at.advance()
+    _ = at.eat("or")
+  }
+}
+
+fn Parser.state(edit self) -> State {
+  at = @reader
+  name = @name("a state")
+  @book.states.first_where(state => state.name == name)
+    else fail at.error("`{name}` isn't declared as a `state` above")
+}
+
+fn Parser.value(edit self, state: State) -> Text {
+  at = @reader
+  value = @name("a value")
+  if not state.values.has(value) { fail at.error("`{value}` isn't a value of `{state.name}`") }
+
+  value
 }
 
 fn Parser.rule(edit self) -> Rule {

@@ -39,8 +39,8 @@ test "each form of rule is compiled" {
 test error_in {
   "rule r: never a during bb"                => "2:24 `bb` isn't in a `commands` list above"
   "rule r: A only after b"                   => "2:9 `A` isn't in a `commands` list above"
-  "rule r: a only after b withn 5m"          => "2:24 expected `rule` or `commands`"
-  "rule r: a only after b within 1h 5m"      => "2:34 expected `rule` or `commands`"
+  "rule r: a only after b withn 5m"          => "2:24 expected `rule`, `commands`, `state` or `set`"
+  "rule r: a only after b within 1h 5m"      => "2:34 expected `rule`, `commands`, `state` or `set`"
   "rule r: a only after b wait 2s within 1s" => "2:39 `within` is shorter than `wait`"
   "rule r: a only between 2s and 1s"         => "2:31 the second time is before the first"
   "rule r: a only before b"                  => "2:16 expected `after`, `during` or `between`"
@@ -51,11 +51,47 @@ test error_in {
   "rule : never a during b"                  => "2:6 expected the rule's name"
   "rule r: a only during b rule r:"          => "2:30 there's already a rule named `r`"
   "commands never"                           => "2:10 `never` can't be a kind of command"
-  "commands c, rule r: never a during b"     => "2:18 expected `rule` or `commands`"
+  "commands c, rule r: never a during b"     => "2:18 expected `rule`, `commands`, `state` or `set`"
 }
 
 expect error_in("rule r: never a during b margin 5")
   == "2:33 expected a time such as 90s or 1h30m, up to 4294967295s"
+
+test "states may share values, and a kind may set several, at either edge" {
+  book = parse("""
+    commands a, b
+    state arm: off, never
+    state a: off
+    set arm to never when a or b starts
+    set arm to off when a ends
+    set a to off when a ends
+    """)
+  expect book.states
+    == [State { name: "arm", values: ["off", "never"] }, State { name: "a", values: ["off"] }]
+  expect book.settings == [
+    Setting { state: "arm", value: "never", kinds: ["a", "b"], edge: :starts },
+    Setting { state: "arm", value: "off", kinds: ["a"], edge: :ends },
+    Setting { state: "a", value: "off", kinds: ["a"], edge: :ends },
+  ]
+}
+
+fn state_error_in(line: Str) -> Text {
+  error_in("state s: x, y state t: z set s to x when a ends\n{line}")
+}
+
+test state_error_in {
+  "state s: z"                    => "3:7 there's already a state named `s`"
+  "state u: x, y, x"              => "3:16 `x` is already a value of `u`"
+  "state u:"                      => "3:9 expected a value"
+  "state u x"                     => "3:9 expected `:`"
+  "set u to x when a ends"        => "3:5 `u` isn't declared as a `state` above"
+  "set s to z when b ends"        => "3:10 `z` isn't a value of `s`"
+  "set s to x when c ends"        => "3:17 `c` isn't in a `commands` list above"
+  "set s to x when b"             => "3:18 expected `starts` or `ends`"
+  "set s to x when a ends"        => "3:17 `a` already sets `s` when it ends"
+  "set s to y when b or a ends"   => "3:22 `a` already sets `s` when it ends"
+  "set s to y when b or b starts" => "3:22 `b` already sets `s` when it starts"
+}
 
 test parse_time {
   "0s"                   => some(0)
@@ -124,5 +160,6 @@ test "a typo in any one word is refused, or else changes nothing that a rule ask
     book = parse(lay_out(edit rng, words)) catch _ { continue }
     expect book.rules.map(rule => (rule.subjects, rule.demand))
       == file.book.rules.map(rule => (rule.subjects, rule.demand))
+    expect book.settings == file.book.settings
   }
 }

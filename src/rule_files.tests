@@ -1,7 +1,7 @@
 // Makes up files of rules, along with what each should compile to. It calls none of the parser.
 
 import random { Rng }
-import ./rules { Delay, Demand, Kinds, Rule, Rulebook }
+import ./rules { Delay, Demand, Edge, Kinds, Rule, Rulebook, Setting, State }
 import ./seconds { Seconds, max_seconds }
 
 pub data RuleFile { words: List<Text> = [], book: Rulebook = Rulebook {} }
@@ -9,7 +9,7 @@ pub data RuleFile { words: List<Text> = [], book: Rulebook = Rulebook {} }
 // Most of these are easy to take for a keyword, a time or each other.
 const names: List<Text> = """
   a A ab a.b a-b _ 5s or order only after during between and by followed margin wait within
-  rule commands nevermore
+  rule commands nevermore state set to when starts ends while is for
   """.words()
   .map(word => copy word)
 
@@ -27,10 +27,14 @@ const separators: List<Text> = [
 
 pub fn any_file(edit rng: Rng) -> RuleFile {
   var file = RuleFile {}
-  for _ in 0..rng.below(10) {
+  for _ in 0..rng.below(16) {
     name = pick(edit rng, names)
     if file.book.kinds.is_empty() or rng.chance(0.2) {
       file.add_commands(edit rng)
+    } else if rng.chance(0.2) and file.book.states.all(state => state.name != name) {
+      file.add_state(edit rng, name)
+    } else if rng.chance(0.3) and not file.book.states.is_empty() {
+      file.add_setting(edit rng)
     } else if file.book.rules.all(rule => rule.name != name) {
       file.add_rule(edit rng, name)
     }
@@ -53,6 +57,10 @@ pub fn lay_out(edit rng: Rng, words: [Text]) -> Text {
 
 fn pick(edit rng: Rng, choices: [Text]) -> Text { choices[rng.below(choices.size)] }
 
+fn pick_distinct(edit rng: Rng, choices: [Text]) -> List<Text> {
+  Set.of(List.filled_by(1 + rng.below(4), _ => pick(edit rng, choices))).keys()
+}
+
 fn RuleFile.say(edit self, phrase: Str) {
   for word in phrase.words() { @words.push(word) }
 }
@@ -61,6 +69,25 @@ fn RuleFile.add_commands(edit self, edit rng: Rng) {
   @say("commands")
   kinds = @add_list(edit rng, names, ",")
   @book.kinds.extend(kinds)
+}
+
+fn RuleFile.add_state(edit self, edit rng: Rng, name: Str) {
+  values = pick_distinct(edit rng, names)
+  @say("state {name} : {values.join(" , ")}")
+  @book.states.push(State { name, values })
+}
+
+fn RuleFile.add_setting(edit self, edit rng: Rng) {
+  state = @book.states[rng.below(@book.states.size)]
+  edge = Edge.all[rng.below(2)]
+  taken = @book.settings.filter(other => other.state == state.name and other.edge == edge)
+  free = @book.kinds.keys().filter(kind => not taken.any(other => other.kinds.has(kind)))
+  if free.is_empty() { return }
+
+  value = pick(edit rng, state.values)
+  kinds = pick_distinct(edit rng, free)
+  @say("set {state.name} to {value} when {kinds.join(" or ")} {edge.name}")
+  @book.settings.push(Setting { state: state.name, value, kinds, edge })
 }
 
 fn RuleFile.add_rule(edit self, edit rng: Rng, name: Str) {

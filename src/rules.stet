@@ -6,6 +6,8 @@ pub data Rulebook {
   // Every kind of command that the rover has. Listing them keeps a misspelled kind, in a rule or in
   // a draft, from silently matching nothing.
   kinds: Set<Text> = Set(),
+  states: List<State> = [],
+  settings: List<Setting> = [],
   rules: List<Rule> = [],
 }
 
@@ -27,6 +29,14 @@ pub type Kinds = List<Text>
 pub spec fn are_listed(kinds: Kinds, listed: Set<Text>) -> Bool {
   every kind in kinds { listed.has(kind) }
 }
+
+// One of the rover's states, and the values that it could have: at all, or as a day starts or ends.
+pub data State { name: Text, values: List<Text> }
+
+pub type Edge = starts | ends
+
+// Each command of these kinds gives the state this value, as it starts or as it ends.
+pub data Setting { state: Text, value: Text, kinds: Kinds, edge: Edge }
 
 // Each command whose kind is one of `subjects` has to meet the demand.
 pub data Rule { name: Text, subjects: Kinds, demand: Demand }

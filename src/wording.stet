@@ -1,14 +1,14 @@
 // What a file of rules says. The claims about compiling are stated in these terms, and the parser
 // shares none of this code.
 
-import ./rules { Delay, Demand, Kinds, Rule, Rulebook }
+import ./rules { Delay, Demand, Kinds, Rule, Rulebook, Setting, State }
 
 // ## Files
 
-pub spec type Statement = commands(Kinds) | rule(Rule)
+pub spec type Statement = commands(Kinds) | state(State) | set(Setting) | rule(Rule)
 pub spec data Outline { statements: List<Statement> }
 
-// Whether writing out the book's kinds and rules gives every word of the file, and no others.
+// Whether writing out all that's in the book gives every word of the file, and no others.
 pub spec fn says(file: [u8], book: Rulebook) -> Bool {
   any outline: Outline {
     outline.has_just(book)
@@ -17,13 +17,24 @@ pub spec fn says(file: [u8], book: Rulebook) -> Bool {
 }
 
 pub spec fn Outline.has_just(self, book: Rulebook) -> Bool {
-  book.rules == @statements.flat_map(rules_in) and every kind: Text {
-    book.kinds.has(kind) == @statements.flat_map(kinds_in).has(kind)
-  }
+  book.rules == @statements.flat_map(rules_in)
+    and book.states == @statements.flat_map(states_in)
+    and book.settings == @statements.flat_map(settings_in)
+    and every kind: Text {
+      book.kinds.has(kind) == @statements.flat_map(kinds_in).has(kind)
+    }
 }
 
 spec fn rules_in(statement: Statement) -> [Rule] {
   if statement is :rule(rule) { [rule] } else { [] }
+}
+
+spec fn states_in(statement: Statement) -> [State] {
+  if statement is :state(state) { [state] } else { [] }
+}
+
+spec fn settings_in(statement: Statement) -> [Setting] {
+  if statement is :set(setting) { [setting] } else { [] }
 }
 
 spec fn kinds_in(statement: Statement) -> [Text] {
@@ -38,7 +49,22 @@ pub spec fn Place.past_statements(self, statements: [Statement]) -> Place? {
   before = try @past_statements(statements[..statements.size - 1])
   match last {
     :commands(kinds) => before.past("commands")?.past_list(kinds, ",")
+    :state(state) => before.past("state")?.past_state(state)
+    :set(setting) => before.past("set")?.past_setting(setting)
     :rule(rule) => before.past("rule")?.past_rule(rule)
+  }
+}
+
+pub spec fn Place.past_state(self, state: State) -> Place? {
+  @past(state.name)?.past(":")?.past_list(state.values, ",")
+}
+
+pub spec fn Place.past_setting(self, setting: Setting) -> Place? {
+  kinds = try @past(setting.state)?.past("to")?.past(setting.value)?.past("when")
+  edge = try kinds.past_list(setting.kinds, "or")
+  match setting.edge {
+    :starts => edge.past("starts")
+    :ends => edge.past("ends")
   }
 }
 
