@@ -1,0 +1,41 @@
+// What decides the rover's states through a day: the values that they could start with, and the
+// commands that set them.
+
+import ./rules { Setting, State }
+
+// A State as the planning tool hands it over. Its text may be any bytes.
+pub data RawState { name: [u8], values: [[u8]] }
+
+// A state that has no entry in `start` could start with any of its values.
+pub data Setup { states: [State], settings: [Setting], start: [RawState] }
+
+pub type StartMistake = unknown_state | unknown_value | duplicate_state | no_values
+
+// Why a day's starting values were refused. `entry` is a position in their list.
+pub data StartError { mistake: StartMistake, entry: Size, message: Text }
+
+pub fn Setup.check_start(self) fails StartError {
+  for at, entry in @start {
+    state = @states.first_where(state => state.name.bytes == entry.name)
+      else fail refusal(entry, at, :unknown_state, "isn't a state that the rules declare")
+
+    if @start[..at].any(earlier => earlier.name == entry.name) {
+      fail refusal(entry, at, :duplicate_state, "is given twice")
+    }
+
+    if entry.values.is_empty() {
+      fail refusal(entry, at, :no_values, "needs at least one value")
+    }
+
+    for given in entry.values {
+      if not state.values.any(value => value.bytes == given) {
+        fail refusal(entry, at, :unknown_value, "has no value `{given.utf8_lossy()}`")
+      }
+    }
+  }
+}
+
+fn refusal(entry: RawState, at: Size, mistake: StartMistake, reason: Str) -> StartError {
+  message = "entry {at} of the starting values: `{entry.name.utf8_lossy()}` {reason}"
+  StartError { mistake, entry: at, message }
+}
