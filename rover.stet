@@ -3,13 +3,15 @@
 
 import ./src/check { Finding }
 import ./src/draft { Command, DraftError }
+import ./src/endings
 import ./src/gaps { Envelope, Gap, can_be_apart }
 import ./src/meaning { breaks }
 import ./src/parser
 import ./src/plan { Plan }
 import ./src/raw { RawCommand }
-import ./src/rules { Rulebook }
+import ./src/rules { Rulebook, State }
 import ./src/search
+import ./src/setup { RawState, Setup, StartError }
 import ./src/timeline { Event, Span, time }
 import ./src/wording
 
@@ -208,4 +210,20 @@ export fn Rules.check(self, sequence: Sequence, effort: u32 = default_effort) ->
   proof meaning.keeping_a_rule_keeps_order(day)
   draft.check_kinds(sequence.envelope.plan.commands, @book.kinds)
   check.check_rules(@book.rules, sequence.envelope, effort)
+}
+
+// Returns the values that each state could have once every command has ended, whether or not the
+// sequence passes. A state that `start` leaves out could start with any of its values.
+export fn Rules.ending_values(self, sequence: Sequence, start: [RawState]) -> List<State>
+    fails DraftError | StartError {
+  claim terminates
+
+  draft.check_kinds(sequence.envelope.plan.commands, @book.kinds)
+  setup = @setup(start)
+  setup.check_start()
+  @book.states.map(state => endings.of(state, setup, sequence.envelope))
+}
+
+fn Rules.setup(self, start: [RawState]) -> Setup {
+  Setup { states: @book.states, settings: @book.settings, start }
 }

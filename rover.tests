@@ -155,3 +155,88 @@ test "no careless draft, stray event or wild duration makes a call panic" (
     }
   }
 }
+
+const state_rules = """
+  commands drive, stow, unstow, photo, heat_on, heat_off, log
+  state arm: stowed, moving, out
+  set arm to moving when stow or unstow starts
+  set arm to stowed when stow ends
+  set arm to out when unstow ends
+  state heater: off, on
+  set heater to on when heat_on ends
+  set heater to off when heat_off ends
+  """
+
+const usual_start: [RawState] = [
+  RawState { name: "arm", values: ["stowed"] },
+  RawState { name: "heater", values: ["off"] },
+]
+
+// Such as "arm: out, heater: off or on".
+fn ending_of(commands: [Command], start: [RawState] = usual_start) -> Text {
+  states = Rules.compile(state_rules).ending_values(Sequence(commands), start)
+  states.map(state => "{state.name}: {state.values.join(" or ")}").join(", ")
+}
+
+fn track_of(kinds: [Str], seconds: Int) -> List<Command> {
+  kinds.map(kind => command("main", kind, seconds, seconds))
+}
+
+test "a state ends as its last change leaves it" {
+  seconds = each(60, 0)
+  expect ending_of(track_of(["stow", "unstow", "drive"], seconds)) == "arm: out, heater: off"
+  expect ending_of(track_of(["unstow", "stow", "drive"], seconds)) == "arm: stowed, heater: off"
+}
+
+test "a state that nothing sets ends as it could start, in declared order" {
+  drive = track_of(["drive"], 60)
+  expect ending_of(drive, [usual_start[1], RawState { name: "arm", values: ["out", "stowed"] }])
+    == "arm: stowed or out, heater: off"
+  expect ending_of(drive, []) == "arm: stowed or moving or out, heater: off or on"
+}
+
+fn heater_tie() -> List<Command> {
+  [
+    command("a", "heat_on", 0, 0, not_before: 100),
+    command("b", "heat_off", 0, 0, not_before: 100),
+    command("c", "photo", 30, 30, not_before: 700),
+  ]
+}
+
+test "either of two changes in one second may be the last, unless one waits" {
+  var commands = heater_tie()
+  expect ending_of(commands) == "arm: stowed, heater: off or on"
+
+  commands[0].waits_for = ["heat_off"]
+  expect ending_of(commands) == "arm: stowed, heater: on"
+}
+
+// The `heat_off` takes at most 5 seconds.
+fn heater_race(longest_log: Int, shortest_on: Int) -> List<Command> {
+  [
+    command("a", "log", 0, longest_log),
+    command("b", "heat_off", 1, 5, waits_for: ["log"]),
+    command("c", "heat_on", shortest_on, 10, waits_for: ["log"]),
+    command("d", "photo", 30, 30, not_before: longest_log + 1000),
+  ]
+}
+
+test "a delay that two changes share can't make the quicker one the last" {
+  longest_log = each(1000, 4_000_000_000)
+  expect ending_of(heater_race(longest_log, 6)) == "arm: stowed, heater: on"
+  expect ending_of(heater_race(longest_log, 5)) == "arm: stowed, heater: off or on"
+}
+
+test "there are no ending values for a misspelled kind or starting value" {
+  expect ending_of(track_of(["drive", "stw"], 1)) fails DraftError {
+    mistake: :unknown_kind,
+    command: 1,
+    ..,
+  }
+
+  expect ending_of([], [RawState { name: "arm", values: ["stowd"] }]) fails StartError {
+    mistake: :unknown_value,
+    entry: 0,
+    ..,
+  }
+}

@@ -31,7 +31,7 @@ fn without(candidates: [Size], is_marked: [Bool]) -> List<Size> {
 }
 
 // For each command, returns whether it waits on this one.
-fn mark_later(plan: Plan, first: Size) -> List<Bool> {
+pub fn mark_later(plan: Plan, first: Size) -> List<Bool> {
   claim result.size == plan.commands.size
   claim every at, is_marked in result { is_marked == plan.waits_on(at, first) }
 
@@ -49,7 +49,7 @@ fn mark_later(plan: Plan, first: Size) -> List<Bool> {
 }
 
 // For each command, returns whether this one waits on it.
-fn mark_earlier(plan: Plan, last: Size) -> List<Bool> {
+pub fn mark_earlier(plan: Plan, last: Size) -> List<Bool> {
   require last < plan.commands.size
   claim result.size == plan.commands.size
   claim every at, is_marked in result { is_marked == plan.waits_on(last, at) }

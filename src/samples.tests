@@ -2,6 +2,7 @@
 
 import random { Rng }
 import ./draft { Command }
+import ./setup { RawState }
 
 // A name such as "drill.2" also gives the command's kind.
 pub fn command(
@@ -132,3 +133,30 @@ pub fn any_rules(edit rng: Rng, scale: Int = 1) -> Text {
     rule hours: {any_kind(edit rng)} only between {opens}s and {opens + rng.below(20 * scale)}s
     """
 }
+
+fn any_value(edit rng: Rng) -> Text { ["x", "y", "z"][rng.below(3)] }
+
+// Two states, s and t, which the kinds a, b and c set to x, y or z.
+pub fn any_states(edit rng: Rng) -> Text {
+  var text = "commands a, b, c"
+  for state in ["s", "t"] {
+    text += "\nstate {state}: x, y, z"
+    for moment in ["a starts", "a ends", "b starts", "b ends", "c starts", "c ends"] {
+      if rng.chance(0.5) {
+        text += "\nset {state} to {any_value(edit rng)} when {moment}"
+      }
+    }
+  }
+
+  text
+}
+
+const starts: [[RawState]] = [
+  [],
+  [RawState { name: "t", values: ["z", "x"] }],
+  [RawState { name: "s", values: ["x"] }, RawState { name: "t", values: ["x"] }],
+  [RawState { name: "t", values: ["x"] }, RawState { name: "s", values: ["y"] }],
+]
+
+// Starting values for those states.
+pub fn any_start(edit rng: Rng) -> [RawState] { starts[rng.below(starts.size)] }

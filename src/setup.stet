@@ -1,13 +1,31 @@
 // What decides the rover's states through a day: the values that they could start with, and the
 // commands that set them.
 
-import ./rules { Setting, State }
+import ./rules { Edge, Setting, State }
 
 // A State as the planning tool hands it over. Its text may be any bytes.
 pub data RawState { name: [u8], values: [[u8]] }
 
 // A state that has no entry in `start` could start with any of its values.
 pub data Setup { states: [State], settings: [Setting], start: [RawState] }
+
+pub fn Setup.starting_values(self, state: Str) -> List<Text> {
+  declared = @states.first_where(other => other.name == state) else return []
+  entry = @start.first_where(other => other.name == state.bytes) else return declared.values
+  declared.values.filter(value => entry.values.any(given => given == value.bytes))
+}
+
+// Returns what a kind of command sets the state to, as it starts or as it ends.
+pub fn Setup.values_set(self, state: Str, kind: Str, edge: Edge) -> List<Text> {
+  var values = List<Text>()
+  for setting in @settings {
+    if setting.edge == edge and setting.state == state and setting.kinds.has(kind) {
+      values.push(setting.value)
+    }
+  }
+
+  values
+}
 
 pub type StartMistake = unknown_state | unknown_value | duplicate_state | no_values
 

@@ -15,6 +15,13 @@ pub fn Event.is_among(self, count: Size) -> Bool {
   }
 }
 
+pub fn Event.command(self) -> Size? {
+  match self {
+    :day_start => none
+    :start(at) | :end(at) => at
+  }
+}
+
 pub spec fn time(spans: [Span], event: Event) -> Int {
   match event {
     :start(at) if at < spans.size => spans[at].start
