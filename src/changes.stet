@@ -37,7 +37,7 @@ pub fn leads_to_any(plan: Plan, first: Event, others: [Event]) -> Bool {
 
 // Whether some run within these lags has none of the others in a later second than the anchor.
 pub fn can_outlast(take lags: Lags, plan: Plan, others: [Event]) -> Bool {
-  for other in others { lags.cap(other, 0) }
+  lags.cap_all(others, 0)
   lags.tighten(plan)
   lags.of(lags.anchor) >= 0
 }

@@ -126,6 +126,22 @@ pub fn Lags.cap(edit self, event: Event, most: Int) {
   }
 }
 
+pub fn Lags.cap_all(edit self, events: [Event], most: Int) {
+  for event in events { @cap(event, most) }
+}
+
+// Returns lags from another event, for the runs in which it's at least `lag` after the anchor.
+pub fn Lags.seen_from(self, anchor: Event, lag: Int) -> Lags {
+  var lags = Lags {
+    anchor,
+    day_start: @day_start - lag,
+    spans: @spans.map(span => Span { start: span.start - lag, end: span.end - lag }),
+  }
+
+  lags.cap(anchor, 0)
+  lags
+}
+
 // Lowers each lag as far as the others force it down. It works back through all that each command
 // waits for, and then works forward. Since a start is just the maximum of what it waits for, those
 // two passes make each bound exact (McMillan and Dill, 1992).

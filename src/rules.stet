@@ -62,6 +62,10 @@ pub spec fn Demand.makes_sense(self, listed: Set<Text>) -> Bool {
   }
 }
 
+// The state has one of the allowed values, from `lead` seconds before a command starts until it
+// ends.
+pub data Condition { state: Text, allowed: List<Text>, lead: Seconds }
+
 pub type Relation = after(Delay) | followed_by(Delay) | during
 
 // The time from one command's end to another's start is at least `wait` and at most `within`.

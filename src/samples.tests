@@ -51,6 +51,26 @@ pub fn instant_draft(edit rng: Rng) -> List<Command> {
   commands
 }
 
+// A small draft whose first command delays most of the others, and whose last may come after them
+// all.
+pub fn racing_draft(edit rng: Rng) -> List<Command> {
+  var commands: List<Command> = [command("0", "{any_kind(edit rng)}.0", 0, rng.below(10))]
+  for number in 1..5 {
+    shortest = rng.below(4)
+    var next =
+      command("{number}", "{any_kind(edit rng)}.{number}", shortest, shortest + rng.below(2))
+    if rng.chance(0.8) {
+      next.waits_for.push(commands[rng.below(2) * rng.below(number)].name)
+    }
+
+    if rng.chance(0.4) { next.not_before = rng.below(8) }
+    commands.push(next)
+  }
+
+  commands[4].not_before = rng.below(20)
+  commands
+}
+
 // A small draft with a few careless edits, which may or may not leave it making sense.
 pub fn careless_draft(edit rng: Rng) -> List<Command> {
   edges = [Int.min_value(), -1, 0, 2, 4_294_967_295, 4_294_967_296, Int.max_value()]

@@ -3,7 +3,7 @@
 
 import ./draft { Command }
 import ./model
-import ./rules { Edge }
+import ./rules { Condition, Edge }
 import ./setup { Setup }
 import ./timeline { Span }
 
@@ -15,6 +15,36 @@ type Step { command: Size, edge: Edge, second: Int, value: Text }
 // Returns all that the state could be once every command has ended.
 pub fn endings(setup: Setup, state: Str, commands: [Command], spans: [Span]) -> List<Reading> {
   play(setup, state, commands, steps_of(setup, state, commands, spans))
+}
+
+// Returns each wrong value that breaks the condition for one command in this timeline, and a none
+// if the condition reaches back before second 0.
+pub fn causes(
+  condition: Condition,
+  setup: Setup,
+  commands: [Command],
+  spans: [Span],
+  at: Size,
+) -> List<Reading?> {
+  Span { start, end } = spans[at]
+  from = start - condition.lead
+  steps = steps_of(setup, condition.state, commands, spans)
+    .filter(step => step.command != at and not model.waits_on(commands, step.command, at))
+
+  var readings = play(setup, condition.state, commands, steps.filter(step => step.second <= from))
+  for step in steps {
+    if step.second > from and (step.second < end or step.second == start) {
+      readings.push(Reading { value: step.value, setter: step.command })
+    }
+  }
+
+  var found = List<Reading?>()
+  if from < 0 { found.push(none) }
+  for reading in readings {
+    if not condition.allowed.has(reading.value) { found.push(reading) }
+  }
+
+  found
 }
 
 fn steps_of(setup: Setup, state: Str, commands: [Command], spans: [Span]) -> List<Step> {
