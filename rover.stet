@@ -143,11 +143,17 @@ export const default_effort: u32 = 10_000
 
 // Returns a finding for each rule and command that isn't proven safe for all durations. The
 // sequence passes if there are none. More effort may settle a finding that's unproven.
-export fn Rules.check(self, sequence: Sequence, effort: u32 = default_effort) -> List<Finding>
-    fails DraftError {
+// A state that `start` leaves out could start with any of its values.
+export fn Rules.check_from(
+  self,
+  sequence: Sequence,
+  start: [RawState],
+  effort: u32 = default_effort,
+) -> List<Finding> fails DraftError | StartError {
   spec day = sequence.envelope.plan
+  spec rover = @setup(start)
 
-  claim succeeds == every command in day.commands { @book.kinds.has(command.kind) }
+  claim succeeds == (@lists_kinds_of(day) and rover.has_sensible_start())
 
   // **Safe to send.** However a sequence that passes runs, it breaks no rule.
   claim if succeeds and result.is_empty() {
@@ -155,7 +161,7 @@ export fn Rules.check(self, sequence: Sequence, effort: u32 = default_effort) ->
       every spans: List<Span> {
         every at: Size {
           every other: Size? {
-            not (day.allows(spans) and breaks(rule, day, spans, at, other))
+            not (day.allows(spans) and breaks(rule, rover, day, spans, at, other))
           }
         }
       }
@@ -174,13 +180,13 @@ export fn Rules.check(self, sequence: Sequence, effort: u32 = default_effort) ->
 
   // **Nothing hidden.** One finding never masks another.
   claim if succeeds {
-    every rule in @book.rules { check.flags_all(result, rule, day) }
+    every rule in @book.rules { check.flags_all(result, rule, rover, day) }
   }
 
   // **Real commands, and real examples.**
   claim if succeeds {
     every finding in result {
-      any rule in @book.rules { finding.is_true_of(rule, day) }
+      any rule in @book.rules { finding.is_true_of(rule, rover, day) }
     }
   }
 
@@ -188,7 +194,7 @@ export fn Rules.check(self, sequence: Sequence, effort: u32 = default_effort) ->
   // nor is a pair that a fixed order keeps apart.
   claim if succeeds {
     every finding in result {
-      any rule in @book.rules { finding.is_fair(rule, sequence.envelope) }
+      any rule in @book.rules { finding.is_fair(rule, rover, sequence.envelope) }
     }
   }
 
@@ -207,9 +213,23 @@ export fn Rules.check(self, sequence: Sequence, effort: u32 = default_effort) ->
 
   claim terminates
 
-  proof meaning.keeping_a_rule_keeps_order(day)
+  proof meaning.keeping_a_rule_keeps_order(rover, day)
   draft.check_kinds(sequence.envelope.plan.commands, @book.kinds)
-  check.check_rules(@book.rules, sequence.envelope, effort)
+  @setup(start).check_start()
+  check.check_rules(@book.rules, @setup(start), sequence.envelope, effort)
+}
+
+// The same, for a day on which each state could start with any of its values.
+export fn Rules.check(self, sequence: Sequence, effort: u32 = default_effort) -> List<Finding>
+    fails DraftError {
+  claim succeeds == @lists_kinds_of(sequence.envelope.plan)
+
+  // **All that's claimed of `check_from` holds here too.**
+  claim if succeeds { result == @check_from(sequence, [], effort) }
+
+  claim terminates
+
+  @check_from(sequence, [], effort) catch StartError(_) { panic("there's no entry to refuse") }
 }
 
 // Returns the values that each state could have once every command has ended, whether or not the
@@ -219,11 +239,14 @@ export fn Rules.ending_values(self, sequence: Sequence, start: [RawState]) -> Li
   claim terminates
 
   draft.check_kinds(sequence.envelope.plan.commands, @book.kinds)
-  setup = @setup(start)
-  setup.check_start()
-  @book.states.map(state => endings.of(state, setup, sequence.envelope))
+  @setup(start).check_start()
+  @book.states.map(state => endings.of(state, @setup(start), sequence.envelope))
 }
 
 fn Rules.setup(self, start: [RawState]) -> Setup {
   Setup { states: @book.states, settings: @book.settings, start }
+}
+
+spec fn Rules.lists_kinds_of(self, day: Plan) -> Bool {
+  every command in day.commands { @book.kinds.has(command.kind) }
 }

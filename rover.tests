@@ -165,6 +165,8 @@ const state_rules = """
   state heater: off, on
   set heater to on when heat_on ends
   set heater to off when heat_off ends
+  rule tucked: drive or unstow only while arm is stowed
+  rule warm: photo only while heater is on for 10m
   """
 
 const usual_start: [RawState] = [
@@ -239,4 +241,22 @@ test "there are no ending values for a misspelled kind or starting value" {
     entry: 0,
     ..,
   }
+}
+
+fn findings_from(commands: [Command], start: [RawState] = usual_start) -> List<Finding> {
+  Rules.compile(state_rules).check_from(Sequence(commands), start)
+}
+
+fn blame(rule: Str, at: Size, value: Str?, setter: Size?, take example: List<Int>) -> Finding {
+  Finding { rule, command: at, other: none, example, value, setter }
+}
+
+test "an unstow undoes a stow, and the next day starts with the arm out" {
+  expect findings_from(track_of(["stow", "unstow", "drive"], 60))
+    == [blame("tucked", 2, "out", 1, [60, 60, 60])]
+
+  second_day = track_of(["unstow", "stow", "drive"], 60)
+  expect findings_from(second_day) == []
+  expect findings_from(second_day, [RawState { name: "arm", values: ["out"] }, usual_start[1]])
+    == [blame("tucked", 0, "out", none, [60, 60, 60])]
 }

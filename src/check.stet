@@ -1,13 +1,15 @@
 // Applies each rule to each command that it's about.
 
+import ./conditions { Watch }
 import ./duties { Duty }
 import ./gaps { Envelope }
 import ./meaning { breaks, concerns, keeps_by_order, plainly_keeps }
 import ./orders { Pairs }
 import ./partners
 import ./plan { Plan }
-import ./rules { Rule }
+import ./rules { Condition, Rule }
 import ./search
+import ./setup { Setup }
 import ./timeline { Span }
 
 // A rule that a command isn't proven to keep. Commands are known by their positions in the draft.
@@ -20,25 +22,30 @@ pub data Finding {
   // A duration for each command of the draft, with which the rule is broken. If it's none, the rule
   // is unproven: the search gave up before it had either an example or a proof.
   example: List<Int>?,
+  // For an `only while` rule, a wrong value that breaks it in the example. It's none if the command
+  // only starts too early in the day for the rule's `for`.
+  value: Text? = none,
+  // The command that set that value, or none for a starting value.
+  setter: Size? = none,
 }
 
 // Whether a finding is about commands that the rule concerns, and its example, if it has one, is
 // within the ranges and breaks that rule.
-pub spec fn Finding.is_true_of(self, rule: Rule, plan: Plan) -> Bool {
+pub spec fn Finding.is_true_of(self, rule: Rule, setup: Setup, plan: Plan) -> Bool {
   @rule == rule.name
     and concerns(rule, plan.commands, @command, @other)
     and if @example is some(durations) {
       plan.fits(durations) and every spans: List<Span> {
         if plan.allows(spans) and timeline.has_durations(spans, durations) {
-          breaks(rule, plan, spans, @command, @other)
+          breaks(rule, setup, plan, spans, @command, @other)
         }
       }
     }
 }
 
 // Whether a finding is true of the rule, and isn't about commands that keep it plainly or by order.
-pub spec fn Finding.is_fair(self, rule: Rule, envelope: Envelope) -> Bool {
-  @is_true_of(rule, envelope.plan)
+pub spec fn Finding.is_fair(self, rule: Rule, setup: Setup, envelope: Envelope) -> Bool {
+  @is_true_of(rule, setup, envelope.plan)
     and not plainly_keeps(rule, envelope.plan, envelope.earliest, envelope.latest, @command, @other)
     and not keeps_by_order(rule, envelope.plan, @command, @other)
 }
@@ -52,8 +59,10 @@ pub spec fn are_settled(findings: [Finding]) -> Bool {
   every finding in findings { finding.example is not none }
 }
 
-pub spec fn can_break(rule: Rule, plan: Plan, at: Size, other: Size?) -> Bool {
-  any spans: List<Span> { plan.allows(spans) and breaks(rule, plan, spans, at, other) }
+pub spec fn can_break(rule: Rule, setup: Setup, plan: Plan, at: Size, other: Size?) -> Bool {
+  any spans: List<Span> {
+    plan.allows(spans) and breaks(rule, setup, plan, spans, at, other)
+  }
 }
 
 pub spec fn flags(findings: [Finding], rule: Rule, at: Size, other: Size?) -> Bool {
@@ -63,13 +72,13 @@ pub spec fn flags(findings: [Finding], rule: Rule, at: Size, other: Size?) -> Bo
 }
 
 // Whether there's a finding for each way that the rule can be broken.
-pub spec fn flags_all(findings: [Finding], rule: Rule, plan: Plan) -> Bool {
-  every at: Size { flags_command(findings, rule, plan, at) }
+pub spec fn flags_all(findings: [Finding], rule: Rule, setup: Setup, plan: Plan) -> Bool {
+  every at: Size { flags_command(findings, rule, setup, plan, at) }
 }
 
-spec fn flags_command(findings: [Finding], rule: Rule, plan: Plan, at: Size) -> Bool {
+spec fn flags_command(findings: [Finding], rule: Rule, setup: Setup, plan: Plan, at: Size) -> Bool {
   every other: Size? {
-    if can_break(rule, plan, at, other) { flags(findings, rule, at, other) }
+    if can_break(rule, setup, plan, at, other) { flags(findings, rule, at, other) }
   }
 }
 
@@ -102,26 +111,35 @@ spec fn go_by_command(findings: [Finding]) -> Bool {
   }
 }
 
-pub fn check_rules(all_rules: [Rule], envelope: Envelope, effort: Size) -> List<Finding> {
+pub fn check_rules(
+  all_rules: [Rule],
+  setup: Setup,
+  envelope: Envelope,
+  effort: Size,
+) -> List<Finding> {
   claim if rules.have_unique_names(all_rules) { are_in_order(result, all_rules) }
   claim search.look_at.calls.size >= effort_owed(result, effort)
   claim if effort > envelope.plan.commands.size { are_settled(result) }
-  claim every rule in all_rules { flags_all(result, rule, envelope.plan) }
+  claim every rule in all_rules { flags_all(result, rule, setup, envelope.plan) }
   claim every finding in result {
-    any rule in all_rules { finding.is_fair(rule, envelope) }
+    any rule in all_rules { finding.is_fair(rule, setup, envelope) }
   }
 
   var findings = List<Finding>()
-  for rule in all_rules { findings.append(check_rule(rule, envelope, effort)) }
+  for rule in all_rules { findings.append(check_rule(rule, setup, envelope, effort)) }
 
   findings
 }
 
-fn check_rule(rule: Rule, envelope: Envelope, effort: Size) -> List<Finding> {
-  claim flags_all(result, rule, envelope.plan) and go_by_command(result)
+fn check_rule(rule: Rule, setup: Setup, envelope: Envelope, effort: Size) -> List<Finding> {
+  claim flags_all(result, rule, setup, envelope.plan) and go_by_command(result)
   claim search.look_at.calls.size >= effort_owed(result, effort)
   claim if effort > envelope.plan.commands.size { are_settled(result) }
-  claim every finding in result { finding.is_fair(rule, envelope) }
+  claim every finding in result { finding.is_fair(rule, setup, envelope) }
+
+  if rule.demand is :only_while(condition) {
+    return check_condition(rule, condition, setup, envelope, effort)
+  }
 
   others = duties.others_named_by(rule, envelope.plan.commands)
   close = close_pairs(rule, envelope, others)
@@ -130,11 +148,11 @@ fn check_rule(rule: Rule, envelope: Envelope, effort: Size) -> List<Finding> {
     invariant search.look_at.calls.size >= effort_owed(findings, effort)
     invariant go_by_command(findings) and every finding in findings { finding.command < at }
     invariant every done: Size {
-      if done < at { flags_command(findings, rule, envelope.plan, done) }
+      if done < at { flags_command(findings, rule, setup, envelope.plan, done) }
     }
 
     if rule.subjects.has(command.kind) {
-      findings.append(check_command(rule, envelope, at, others, close, effort))
+      findings.append(check_command(rule, setup, envelope, at, others, close, effort))
     }
   }
 
@@ -163,6 +181,7 @@ spec fn are_close_pairs(rule: Rule, plan: Plan, pairs: Pairs) -> Bool {
 
 fn check_command(
   rule: Rule,
+  setup: Setup,
   envelope: Envelope,
   at: Size,
   others: [Size],
@@ -170,15 +189,16 @@ fn check_command(
   effort: Size,
 ) -> List<Finding> {
   proved require duties.are_named_by(rule, envelope.plan.commands, others)
+  proved require rule.demand is not :only_while(_)
   proved require others.size <= envelope.plan.commands.size
   proved require are_close_pairs(rule, envelope.plan, close)
   proved require at < envelope.plan.commands.size
     and rule.subjects.has(envelope.plan.commands[at].kind)
-  claim flags_command(result, rule, envelope.plan, at)
+  claim flags_command(result, rule, setup, envelope.plan, at)
   claim go_by_command(result) and every finding in result { finding.command == at }
   claim search.look_at.calls.size >= effort_owed(result, effort)
   claim if effort > envelope.plan.commands.size { are_settled(result) }
-  claim every finding in result { finding.is_fair(rule, envelope) }
+  claim every finding in result { finding.is_fair(rule, setup, envelope) }
 
   // This spares most commands the pass through the draft that finding their partners takes.
   if rule.demand is :needs(_, relation)
@@ -198,19 +218,29 @@ fn check_command(
     }
 
     invariant every done in 0..count {
-      if can_break(rule, envelope.plan, at, owed[done].other) {
+      if can_break(rule, setup, envelope.plan, at, owed[done].other) {
         flags(findings, rule, at, owed[done].other)
       }
     }
 
     if duty.other is some(other) and not close.has((at, other)) { continue }
-    if check_duty(rule, envelope, at, duty, effort) is some(finding) { findings.push(finding) }
+    if check_duty(rule, setup, envelope, at, duty, effort) is some(finding) {
+      findings.push(finding)
+    }
   }
 
   findings
 }
 
-fn check_duty(rule: Rule, envelope: Envelope, at: Size, duty: Duty, effort: Size) -> Finding? {
+fn check_duty(
+  rule: Rule,
+  setup: Setup,
+  envelope: Envelope,
+  at: Size,
+  duty: Duty,
+  effort: Size,
+) -> Finding? {
+  proved require rule.demand is not :only_while(_)
   proved require duty.stands_for(rule, envelope.plan, at)
   proved require concerns(rule, envelope.plan.commands, at, duty.other)
   proved require not keeps_by_order(rule, envelope.plan, at, duty.other)
@@ -219,9 +249,9 @@ fn check_duty(rule: Rule, envelope: Envelope, at: Size, duty: Duty, effort: Size
     search.look_at.calls.size == effort and effort <= duty.windows.size
   }
 
-  claim if result is none { not can_break(rule, envelope.plan, at, duty.other) }
+  claim if result is none { not can_break(rule, setup, envelope.plan, at, duty.other) }
   claim if result is some(finding) {
-    finding.command == at and finding.other == duty.other and finding.is_fair(rule, envelope)
+    finding.command == at and finding.other == duty.other and finding.is_fair(rule, setup, envelope)
   }
 
   example: List<Int>? = match search.find_example(envelope, duty.part, duty.windows, effort) {
@@ -231,4 +261,37 @@ fn check_duty(rule: Rule, envelope: Envelope, at: Size, duty: Duty, effort: Size
   }
 
   Finding { rule: rule.name, command: at, other: duty.other, example }
+}
+
+fn check_condition(
+  rule: Rule,
+  condition: Condition,
+  setup: Setup,
+  envelope: Envelope,
+  effort: Size,
+) -> List<Finding> {
+  watch = Watch(condition, setup, envelope.plan)
+  var findings = List<Finding>()
+  for at, command in envelope.plan.commands {
+    if rule.subjects.has(command.kind)
+        and check_state(rule, watch, envelope, at, effort) is some(finding) {
+      findings.push(finding)
+    }
+  }
+
+  findings
+}
+
+fn check_state(rule: Rule, watch: Watch, envelope: Envelope, at: Size, effort: Size) -> Finding? {
+  unproven = Finding { rule: rule.name, command: at, other: none, example: none }
+  match conditions.find_example(envelope, watch, at, effort) {
+    :impossible => none
+    :gave_up => unproven
+    :found(spans, blamed) => Finding {
+      ..unproven,
+      example: envelope.plan.durations_in(spans),
+      value: blamed?.value,
+      setter: blamed?.event.command(),
+    }
+  }
 }

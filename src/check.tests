@@ -4,9 +4,11 @@ import ./model
 import ./parser
 import ./samples { any_rules, command, instant_draft, small_draft, tangled_draft, vast_draft }
 
+const no_states = Setup { states: [], settings: [], start: [] }
+
 fn findings_for(rule: Str, commands: [Command], effort: Size = 1000) -> List<Finding> {
   book = parser.parse("commands drive, drill, pass, warm, move, stow rule r: {rule}")
-  check_rules(book.rules, Envelope(Plan(commands)), effort)
+  check_rules(book.rules, no_states, Envelope(Plan(commands)), effort)
 }
 
 test "a clash that only a middling duration causes is found" {
@@ -57,7 +59,7 @@ fn compare_with_every_timeline(commands: [Command], edit rng: Rng) {
   timelines = model.all_timelines(commands)
   for rule in parser.parse(any_rules(edit rng)).rules {
     expected = Set.of(timelines.flat_map(spans => model.offenders(rule, commands, spans)))
-    findings = check_rules([rule], Envelope(Plan(commands)), commands.size + 1)
+    findings = check_rules([rule], no_states, Envelope(Plan(commands)), commands.size + 1)
     expect findings.size == expected.size
     expect Set.of(findings.map(finding => (finding.command, finding.other))) == expected
 
@@ -88,9 +90,9 @@ test "with any effort, findings come once and in order, and more effort only set
   envelope = Envelope(Plan(small_draft(edit rng)))
   all_rules = parser.parse(any_rules(edit rng)).rules
   names = all_rules.map(rule => rule.name)
-  var before = check_rules(all_rules, envelope, 0)
+  var before = check_rules(all_rules, no_states, envelope, 0)
   for effort in [0, 1, 2, 3, 5, 8, 1000] {
-    findings = check_rules(all_rules, envelope, effort)
+    findings = check_rules(all_rules, no_states, envelope, effort)
     keys = findings.map(
       finding => (names.find(finding.rule) else -1, finding.command, finding.other else -1)
     )
@@ -109,7 +111,7 @@ test "it takes no search to clear a pair whose order never changes" (seed: u64) 
   timelines = model.all_timelines(commands)
   margin = rng.below(3)
   book = parser.parse("commands a, b, c rule r: never a or b during b or c margin {margin}s")
-  for finding in check_rules(book.rules, Envelope(Plan(commands)), 0) {
+  for finding in check_rules(book.rules, no_states, Envelope(Plan(commands)), 0) {
     other = finding.other else panic("a `never` rule's finding has two commands")
     for (first, second) in [(finding.command, other), (other, finding.command)] {
       expect timelines.any(spans => spans[first].end + margin > spans[second].start)
@@ -165,7 +167,7 @@ test "however tangled a draft is, a case for each command and one more settle it
   var rng = random.new(seed)
   commands = tangled_draft(edit rng)
   all_rules = parser.parse(any_rules(edit rng, scale: 20)).rules
-  findings = check_rules(all_rules, Envelope(Plan(commands)), commands.size + 1)
+  findings = check_rules(all_rules, no_states, Envelope(Plan(commands)), commands.size + 1)
   expect findings.count(finding => finding.example is none) == 0
 }
 
@@ -183,7 +185,7 @@ test "with too many timelines to try, each example is real and no sample breaks 
   }
 
   for rule in parser.parse(any_rules(edit rng, scale: 8)).rules {
-    findings = check_rules([rule], Envelope(day), commands.size + 1)
+    findings = check_rules([rule], no_states, Envelope(day), commands.size + 1)
     for finding in findings {
       durations = finding.example else panic("a draft of this size was left unproven")
       expect day.fits(durations)

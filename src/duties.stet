@@ -1,7 +1,7 @@
 // Turns what a rule asks of one command into windows.
 
 import ./draft { Command }
-import ./meaning { breaks, concerns, plainly_keeps, relates }
+import ./meaning { breaks_timing, concerns, plainly_keeps, relates }
 import ./partners
 import ./plan { Plan }
 import ./rules { Kinds, Relation, Rule }
@@ -17,7 +17,7 @@ pub data Duty { other: Size? = none, part: Part, windows: List<Window> }
 pub spec fn Duty.stands_for(self, rule: Rule, plan: Plan, at: Size) -> Bool {
   every spans: List<Span> {
     if spans.size == plan.commands.size {
-      misses_all(@part, @windows, spans) == breaks(rule, plan, spans, at, @other)
+      misses_all(@part, @windows, spans) == breaks_timing(rule, plan, spans, at, @other)
     }
   }
 }
@@ -38,7 +38,7 @@ pub spec fn are_named_by(rule: Rule, commands: [Command], others: [Size]) -> Boo
     :avoids(kinds, _) | :needs(kinds, _) => every at: Size {
       others.has(at) == (at < commands.size and kinds.has(commands[at].kind))
     }
-    :between(_, _) => true
+    :between(_, _) | :only_while(_) => true
   }
 }
 
@@ -78,6 +78,7 @@ pub fn positions_of(kinds: Kinds, commands: [Command]) -> List<Size> {
 pub fn of(rule: Rule, plan: Plan, at: Size, named: [Size]) -> List<Duty> {
   proved require are_named_by(rule, plan.commands, named) and named.size <= plan.commands.size
   proved require at < plan.commands.size and rule.subjects.has(plan.commands[at].kind)
+  proved require rule.demand is not :only_while(_)
   claim every duty in result { duty.stands_for(rule, plan, at) }
   claim every duty in result { duty.shows_plain_cases(rule, plan, at) }
   claim every duty in result { concerns(rule, plan.commands, at, duty.other) }
@@ -91,7 +92,7 @@ pub fn of(rule: Rule, plan: Plan, at: Size, named: [Size]) -> List<Duty> {
 
   claim every spans: List<Span> {
     every other: Size? {
-      if breaks(rule, plan, spans, at, other) {
+      if breaks_timing(rule, plan, spans, at, other) {
         any duty in result { duty.other == other }
       }
     }
@@ -102,6 +103,7 @@ pub fn of(rule: Rule, plan: Plan, at: Size, named: [Size]) -> List<Duty> {
     :avoids(_, margin) => others.map(other => avoid(at, other, margin))
     :needs(_, relation) => [rely_on(at, partners.in_order(plan, relation, at, others), relation)]
     :between(opens, closes) => [keep_hours(at, opens, closes)]
+    :only_while(_) => panic("a state's values aren't windows of time")
   }
 }
 

@@ -4,11 +4,27 @@
 import ./draft { Command }
 import ./plan { Plan }
 import ./rules { Delay, Kinds, Relation, Rule }
+import ./setup { Setup }
+import ./state_meaning
 import ./timeline { Span, time }
 
 // Whether the command at `at` breaks the rule in this timeline. `other` is the command that it
 // fails to avoid, and is none for the other forms of rule.
-pub spec fn breaks(rule: Rule, plan: Plan, spans: [Span], at: Size, other: Size?) -> Bool {
+pub spec fn breaks(
+  rule: Rule,
+  setup: Setup,
+  plan: Plan,
+  spans: [Span],
+  at: Size,
+  other: Size?,
+) -> Bool {
+  :only_while(condition) = rule.demand else return breaks_timing(rule, plan, spans, at, other)
+  concerns(rule, plan.commands, at, other)
+    and state_meaning.is_unmet(condition, setup, plan, spans, at)
+}
+
+// The same, for the forms of rule that aren't about a state.
+pub spec fn breaks_timing(rule: Rule, plan: Plan, spans: [Span], at: Size, other: Size?) -> Bool {
   commands = plan.commands
   at < commands.size
     and spans.size == commands.size
@@ -25,6 +41,7 @@ pub spec fn breaks(rule: Rule, plan: Plan, spans: [Span], at: Size, other: Size?
       }
       :between(opens, closes) =>
         other is none and (spans[at].start < opens or spans[at].end > closes)
+      :only_while(_) => false
     }
 }
 
@@ -62,6 +79,7 @@ pub spec fn plainly_keeps(
           and relates(relation, latest[at], earliest[partner])
       }
       :between(opens, closes) => opens <= earliest[at].start and latest[at].end <= closes
+      :only_while(_) => false
     }
 }
 
@@ -132,11 +150,12 @@ spec fn can_go_first(commands: [Command], first: Int, second: Int) -> Bool {
   }
 }
 
-pub proof fn keeping_a_rule_keeps_order(plan: Plan) {
+pub proof fn keeping_a_rule_keeps_order(setup: Setup, plan: Plan) {
   require draft.are_prerequisites(plan.commands, plan.prerequisites)
   claim every rule: Rule {
     every spans: List<Span> {
-      if plan.allows(spans) and (every at: Size { not breaks(rule, plan, spans, at, none) }) {
+      if plan.allows(spans)
+          and (every at: Size { not breaks(rule, setup, plan, spans, at, none) }) {
         is_served_in_order(rule, plan.commands, spans)
       }
     }

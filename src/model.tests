@@ -105,6 +105,7 @@ pub fn offenders(rule: Rule, commands: [Command], spans: [Span]) -> List<(Size, 
       :between(opens, closes) => {
         if not opens <= span.start <= span.end <= closes { found.push((at, none)) }
       }
+      :only_while(_) => panic("state_model.tests has this form of rule")
     }
   }
 

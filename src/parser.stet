@@ -7,13 +7,14 @@
 //          | kinds "followed" "by" kinds delay
 //          | kinds "only" "during" kinds
 //          | kinds "only" "between" time "and" time
+//          | kinds "only" "while" name "is" name { "or" name } [ "for" time ]
 //   names  = name { "," name }
 //   kinds  = name { "or" name }
 //   delay  = [ "wait" time ] [ "within" time ]
 
 import scan { ParseError }
 import ./reader { Reader }
-import ./rules { Delay, Demand, Edge, Kinds, Rule, Rulebook, Setting, State }
+import ./rules { Condition, Delay, Demand, Edge, Kinds, Rule, Rulebook, Setting, State }
 import ./seconds { Seconds, max_seconds }
 import ./wording { Outline, Place, Statement }
 
@@ -179,7 +180,8 @@ fn Parser.value(edit self, state: State) -> Text {
 fn Parser.rule(edit self) -> Rule {
   claim if succeeds { (old self).place().past_rule(result) == @place() }
   claim if succeeds {
-    result.makes_sense(@book.kinds) and every rule in @book.rules { rule.name != result.name }
+    result.makes_sense(@book.kinds, @book.states)
+      and every rule in @book.rules { rule.name != result.name }
   }
 
   at = @reader
@@ -206,7 +208,7 @@ fn Parser.ban(edit self) -> Demand {
 fn Parser.requirement(edit self) -> Demand {
   claim if succeeds { (old self).place().past_demand(result) == @place() }
   claim if succeeds {
-    result is not :avoids(_, _) and result.makes_sense(@book.kinds)
+    result is not :avoids(_, _) and result.makes_sense(@book.kinds, @book.states)
   }
 
   if @eat("followed") {
@@ -218,8 +220,9 @@ fn Parser.requirement(edit self) -> Demand {
   if not @eat("only") { fail @reader.error("expected `only` or `followed by`") }
   if @eat("during") { return :needs(@kinds(), :during) }
   if @eat("between") { return @hours() }
+  if @eat("while") { return :only_while(@condition()) }
   if not @eat("after") {
-    fail @reader.error("expected `after`, `during` or `between`")
+    fail @reader.error("expected `after`, `during`, `between` or `while`")
   }
 
   others = @kinds()
@@ -234,6 +237,27 @@ fn Parser.hours(edit self) -> Demand {
   if closes < opens { fail at.error("the second time is before the first") }
 
   :between(opens, closes)
+}
+
+fn Parser.condition(edit self) -> Condition {
+  claim if succeeds { (old self).place().past_condition(result) == @place() }
+
+  state = @state()
+  @keyword("is")
+  allowed = @values(state)
+  Condition { state: state.name, allowed, lead: if @eat("for") { @time() } else { 0 } }
+}
+
+fn Parser.values(edit self, state: State) -> List<Text> {
+  claim if succeeds { (old self).place().past_list(result, "or") == @place() }
+
+  var values = List<Text>()
+  loop {
+    invariant is_in_list((old self).place(), values, "or", @place())
+
+    values.push(@value(state))
+    if not @eat("or") { return values }
+  }
 }
 
 fn Parser.delay(edit self) -> Delay {

@@ -43,7 +43,7 @@ test error_in {
   "rule r: a only after b within 1h 5m"      => "2:34 expected `rule`, `commands`, `state` or `set`"
   "rule r: a only after b wait 2s within 1s" => "2:39 `within` is shorter than `wait`"
   "rule r: a only between 2s and 1s"         => "2:31 the second time is before the first"
-  "rule r: a only before b"                  => "2:16 expected `after`, `during` or `between`"
+  "rule r: a only before b"                  => "2:16 expected `after`, `during`, `between` or `while`"
   "rule r: a after b"                        => "2:11 expected `only` or `followed by`"
   "rule r: never a only after b"             => "2:17 expected `during`"
   "rule r: never a during"                   => "2:23 expected a kind of command"
@@ -80,17 +80,20 @@ fn state_error_in(line: Str) -> Text {
 }
 
 test state_error_in {
-  "state s: z"                    => "3:7 there's already a state named `s`"
-  "state u: x, y, x"              => "3:16 `x` is already a value of `u`"
-  "state u:"                      => "3:9 expected a value"
-  "state u x"                     => "3:9 expected `:`"
-  "set u to x when a ends"        => "3:5 `u` isn't declared as a `state` above"
-  "set s to z when b ends"        => "3:10 `z` isn't a value of `s`"
-  "set s to x when c ends"        => "3:17 `c` isn't in a `commands` list above"
-  "set s to x when b"             => "3:18 expected `starts` or `ends`"
-  "set s to x when a ends"        => "3:17 `a` already sets `s` when it ends"
-  "set s to y when b or a ends"   => "3:22 `a` already sets `s` when it ends"
-  "set s to y when b or b starts" => "3:22 `b` already sets `s` when it starts"
+  "state s: z"                       => "3:7 there's already a state named `s`"
+  "state u: x, y, x"                 => "3:16 `x` is already a value of `u`"
+  "state u:"                         => "3:9 expected a value"
+  "state u x"                        => "3:9 expected `:`"
+  "set u to x when a ends"           => "3:5 `u` isn't declared as a `state` above"
+  "set s to z when b ends"           => "3:10 `z` isn't a value of `s`"
+  "set s to x when c ends"           => "3:17 `c` isn't in a `commands` list above"
+  "set s to x when b"                => "3:18 expected `starts` or `ends`"
+  "set s to x when a ends"           => "3:17 `a` already sets `s` when it ends"
+  "set s to y when b or a ends"      => "3:22 `a` already sets `s` when it ends"
+  "set s to y when b or b starts"    => "3:22 `b` already sets `s` when it starts"
+  "rule r: a only while u is x"      => "3:22 `u` isn't declared as a `state` above"
+  "rule r: a only while s is x or z" => "3:32 `z` isn't a value of `s`"
+  "rule r: a only while s x"         => "3:24 expected `is`"
 }
 
 test parse_time {

@@ -1,7 +1,7 @@
 // Makes up files of rules, along with what each should compile to. It calls none of the parser.
 
 import random { Rng }
-import ./rules { Delay, Demand, Edge, Kinds, Rule, Rulebook, Setting, State }
+import ./rules { Condition, Delay, Demand, Edge, Kinds, Rule, Rulebook, Setting, State }
 import ./seconds { Seconds, max_seconds }
 
 pub data RuleFile { words: List<Text> = [], book: Rulebook = Rulebook {} }
@@ -91,24 +91,32 @@ fn RuleFile.add_setting(edit self, edit rng: Rng) {
 }
 
 fn RuleFile.add_rule(edit self, edit rng: Rng, name: Str) {
-  form = rng.below(5)
+  form = rng.below(if @book.states.is_empty() { 5 } else { 6 })
   @say("rule {name} :")
   if form == 0 { @say("never") }
   subjects = @add_kinds(edit rng)
-  @say(["during", "only after", "followed by", "only during", "only between"][form])
+  @say(["during", "only after", "followed by", "only during", "only between", "only while"][form])
   demand: Demand = match form {
     0 => :avoids(@add_kinds(edit rng), @add_option(edit rng, "margin", 0) else 0)
     1 => :needs(@add_kinds(edit rng), :after(@add_delay(edit rng)))
     2 => :needs(@add_kinds(edit rng), :followed_by(@add_delay(edit rng)))
     3 => :needs(@add_kinds(edit rng), :during)
-    else => {
+    4 => {
       opens = @add_time(edit rng, 0)
       @say("and")
       :between(opens, @add_time(edit rng, opens))
     }
+    else => :only_while(@add_condition(edit rng))
   }
 
   @book.rules.push(Rule { name, subjects, demand })
+}
+
+fn RuleFile.add_condition(edit self, edit rng: Rng) -> Condition {
+  state = @book.states[rng.below(@book.states.size)]
+  @say("{state.name} is")
+  allowed = @add_list(edit rng, state.values, "or")
+  Condition { state: state.name, allowed, lead: @add_option(edit rng, "for", 0) else 0 }
 }
 
 fn RuleFile.add_kinds(edit self, edit rng: Rng) -> Kinds {

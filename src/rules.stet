@@ -11,10 +11,10 @@ pub data Rulebook {
   rules: List<Rule> = [],
 }
 
-// Whether each rule has a name of its own, is about kinds that are listed, and has its times in
-// order.
+// Whether each rule has a name of its own, is about kinds, states and values that are declared, and
+// has its times in order.
 pub spec fn Rulebook.makes_sense(self) -> Bool {
-  have_unique_names(@rules) and every rule in @rules { rule.makes_sense(@kinds) }
+  have_unique_names(@rules) and every rule in @rules { rule.makes_sense(@kinds, @states) }
 }
 
 pub spec fn have_unique_names(rules: [Rule]) -> Bool {
@@ -41,8 +41,8 @@ pub data Setting { state: Text, value: Text, kinds: Kinds, edge: Edge }
 // Each command whose kind is one of `subjects` has to meet the demand.
 pub data Rule { name: Text, subjects: Kinds, demand: Demand }
 
-pub spec fn Rule.makes_sense(self, listed: Set<Text>) -> Bool {
-  are_listed(@subjects, listed) and @demand.makes_sense(listed)
+pub spec fn Rule.makes_sense(self, listed: Set<Text>, states: [State]) -> Bool {
+  are_listed(@subjects, listed) and @demand.makes_sense(listed, states)
 }
 
 pub type Demand =
@@ -52,13 +52,18 @@ pub type Demand =
   | needs(Kinds, Relation)
   // It runs entirely between these two times of day.
   | between(Seconds, Seconds)
+  // It only runs while a state has certain values.
+  | only_while(Condition)
 
-pub spec fn Demand.makes_sense(self, listed: Set<Text>) -> Bool {
+pub spec fn Demand.makes_sense(self, listed: Set<Text>, states: [State]) -> Bool {
   match self {
     :avoids(kinds, _) | :needs(kinds, :during) => are_listed(kinds, listed)
     :needs(kinds, :after(delay) | :followed_by(delay)) =>
       are_listed(kinds, listed) and delay.wait <= (delay.within else delay.wait)
     :between(opens, closes) => opens <= closes
+    :only_while(condition) => any state in states {
+      state.name == condition.state and every value in condition.allowed { state.values.has(value) }
+    }
   }
 }
 

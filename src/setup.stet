@@ -32,7 +32,24 @@ pub type StartMistake = unknown_state | unknown_value | duplicate_state | no_val
 // Why a day's starting values were refused. `entry` is a position in their list.
 pub data StartError { mistake: StartMistake, entry: Size, message: Text }
 
+// Whether each entry has a state of its own, and gives one or more of that state's values.
+pub spec fn Setup.has_sensible_start(self) -> Bool {
+  every at, entry in @start {
+    entry.is_declared(@states) and every earlier in 0..at { @start[earlier].name != entry.name }
+  }
+}
+
+spec fn RawState.is_declared(self, states: [State]) -> Bool {
+  states.first_where(state => state.name.bytes == @name) is some(state)
+    and @values.size > 0
+    and every given in @values {
+      any value in state.values { value.bytes == given }
+    }
+}
+
 pub fn Setup.check_start(self) fails StartError {
+  claim succeeds == @has_sensible_start()
+
   for at, entry in @start {
     state = @states.first_where(state => state.name.bytes == entry.name)
       else fail refusal(entry, at, :unknown_state, "isn't a state that the rules declare")

@@ -1,5 +1,5 @@
-// The form that every rule takes once it's applied to a command: a list of windows, at least one of
-// which a part of the command has to be in.
+// The form that a rule about timing takes once it's applied to a command: a list of windows, at
+// least one of which a part of the command has to be in.
 
 import ./meaning { relates }
 import ./rules { Relation }

@@ -1,7 +1,7 @@
 // What a file of rules says. The claims about compiling are stated in these terms, and the parser
 // shares none of this code.
 
-import ./rules { Delay, Demand, Kinds, Rule, Rulebook, Setting, State }
+import ./rules { Condition, Delay, Demand, Kinds, Rule, Rulebook, Setting, State }
 
 // ## Files
 
@@ -84,7 +84,13 @@ pub spec fn Place.past_demand(self, demand: Demand) -> Place? {
     :needs(kinds, :during) => @past("only")?.past("during")?.past_list(kinds, "or")
     :between(opens, closes) =>
       @past("only")?.past("between")?.past_time(opens)?.past("and")?.past_time(closes)
+    :only_while(condition) => @past("only")?.past("while")?.past_condition(condition)
   }
+}
+
+pub spec fn Place.past_condition(self, condition: Condition) -> Place? {
+  values = try @past(condition.state)?.past("is")
+  values.past_list(condition.allowed, "or")?.past_option("for", condition.lead)
 }
 
 pub spec fn Place.past_delay(self, delay: Delay) -> Place? {
