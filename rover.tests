@@ -1,5 +1,5 @@
 import random
-import ./src/samples { any_rules, careless_draft, command }
+import ./src/samples { any_rules, any_start, any_state_rules, careless_draft, command }
 
 test "a mistake in the rules is reported with its place" {
   expect Rules.compile("commands drill\nrule quiet: never drill during pass") fails RuleError {
@@ -259,4 +259,104 @@ test "an unstow undoes a stow, and the next day starts with the arm out" {
   expect findings_from(second_day) == []
   expect findings_from(second_day, [RawState { name: "arm", values: ["out"] }, usual_start[1]])
     == [blame("tucked", 0, "out", none, [60, 60, 60])]
+}
+
+test "a drive passes only if every starting value is allowed" {
+  drive = track_of(["drive"], 60)
+  expect findings_from(drive) == []
+  expect findings_from(drive, [RawState { name: "arm", values: ["stowed", "out"] }, usual_start[1]])
+    == [blame("tucked", 0, "out", none, [60])]
+  expect Rules.compile(state_rules).check(Sequence(drive))
+    == [blame("tucked", 0, "moving", none, [60])]
+}
+
+test "a change during a drive is flagged, unless it's in the second that the drive ends" {
+  var commands = [command("a", "drive", 100, 201), command("b", "unstow", 60, 60, not_before: 200)]
+  expect findings_from(commands) == [blame("tucked", 0, "moving", 1, [201, 60])]
+
+  commands[0].longest = 200
+  expect findings_from(commands) == []
+}
+
+const warm_start: [RawState] = [usual_start[0], RawState { name: "heater", values: ["on"] }]
+
+test "a wrong value counts even if it's undone at once" {
+  var commands = [
+    command("a", "photo", 30, 30, not_before: 600),
+    command("b", "heat_off", 0, 0, not_before: 629),
+    command("b", "heat_on", 0, 0),
+  ]
+  expect findings_from(commands, warm_start) == [blame("warm", 0, "off", 1, [30, 0, 0])]
+
+  commands[1].not_before = 630
+  expect findings_from(commands, warm_start) == []
+}
+
+test "a photo that's too early in the day has a value only if that's a cause too" {
+  photo = command("a", "photo", 30, 30, not_before: 599)
+  expect findings_from([photo], warm_start) == [blame("warm", 0, none, none, [30])]
+  expect findings_from([photo]) == [blame("warm", 0, "off", none, [30])]
+  expect findings_from([photo, command("b", "heat_off", 0, 9999)], warm_start)
+    == [blame("warm", 0, "off", 1, [30, 628])]
+}
+
+test "changes in one second could come in either order, unless one waits" {
+  var commands = heater_tie()
+  expect findings_from(commands) == [blame("warm", 2, "off", 1, [0, 0, 30])]
+
+  commands[0].waits_for = ["heat_off"]
+  expect findings_from(commands) == []
+}
+
+test "a race between two changes is flagged only if the wrong one can win" {
+  longest_log = each(1000, 4_000_000_000)
+  expect findings_from(heater_race(longest_log, 6)) == []
+  expect findings_from(heater_race(longest_log, 5))
+    == [blame("warm", 3, "off", 1, [longest_log, 5, 5, 30])]
+}
+
+test "a stow that waits on a drive doesn't count for it, though neither takes any time" {
+  start = [RawState { name: "arm", values: ["out"] }, usual_start[1]]
+  expect findings_from(track_of(["drive", "stow"], 0), start)
+    == [blame("tucked", 0, "out", none, [0, 0])]
+  expect findings_from(track_of(["stow", "drive"], 0), start) == []
+  expect findings_from([command("a", "drive", 0, 0), command("b", "stow", 0, 0)], start) == []
+}
+
+test "a mistake about a state is refused at its line" {
+  line = each(
+    "rule r: drive only while arm is stowd",
+    "rule r: drive only while arm is on",
+    "set mast to up when photo starts",
+    "set arm to out when stow ends",
+    "state arm: up, down",
+  )
+  expect Rules.compile("{state_rules}\n{line}") fails RuleError { line: 11, .. }
+}
+
+test "a check refuses a misspelled starting value, even for an empty draft" {
+  expect findings_from([], [RawState { name: "arm", values: ["stowd"] }]) fails StartError {
+    mistake: :unknown_value,
+    entry: 0,
+    ..,
+  }
+}
+
+test "kinds can still have the names of the words for states" {
+  rulebook = Rules.compile("commands state, while, set rule for: while only after state or set")
+  expect rulebook.check(Sequence(track_of(["state", "while"], 1))) == []
+  expect rulebook.check(Sequence(track_of(["while", "set"], 1))).size == 1
+}
+
+test "no careless draft makes a call about states panic" (seed: u64) {
+  var rng = random.new(seed)
+  for scale in [1, 8, 1_000_000_000] {
+    sequence = Sequence(careless_draft(edit rng)) catch _ { continue }
+    rulebook = Rules.compile(any_state_rules(edit rng, scale))
+    start = any_start(edit rng)
+    expect rulebook.ending_values(sequence, start).all(state => not state.values.is_empty())
+    for finding in rulebook.check_from(sequence, start) {
+      expect finding.example is some(durations) and sequence.timeline(durations) is not none
+    }
+  }
 }

@@ -2,7 +2,11 @@ import random { Rng }
 import ./draft { Command }
 import ./model
 import ./parser
-import ./samples { any_rules, command, instant_draft, small_draft, tangled_draft, vast_draft }
+import ./samples {
+  any_rules, any_start, any_state_rules, command, instant_draft, small_draft, tangled_draft,
+  vast_draft,
+}
+import ./state_model { Reading }
 
 const no_states = Setup { states: [], settings: [], start: [] }
 
@@ -196,6 +200,51 @@ test "with too many timelines to try, each example is real and no sample breaks 
     flagged = Set.of(findings.map(finding => (finding.command, finding.other)))
     for spans in tried {
       expect flagged.has_all(Set.of(model.offenders(rule, commands, spans)))
+    }
+  }
+}
+
+test "findings about states go in their rules' places, and more effort only settles them" (
+  seed: u64,
+) {
+  var rng = random.new(seed)
+  envelope = Envelope(Plan(small_draft(edit rng)))
+  book = parser.parse("{any_state_rules(edit rng)}\n{any_rules(edit rng)}")
+  setup = Setup { states: book.states, settings: book.settings, start: any_start(edit rng) }
+  settled = check_rules(book.rules, setup, envelope, 9)
+  expect settled == book.rules.flat_map(rule => check_rules([rule], setup, envelope, 9))
+
+  for effort in 0..4 {
+    findings = check_rules(book.rules, setup, envelope, effort)
+    expect findings.all(finding => finding.example is none or settled.has(finding))
+    for finding in settled {
+      unproven = Finding { ..finding, example: none, value: none, setter: none }
+      expect findings.has(finding) or findings.has(unproven)
+    }
+  }
+}
+
+test "with too many timelines to try, each wrong value is real and no sample has more" (seed: u64) {
+  var rng = random.new(seed)
+  commands = vast_draft(edit rng)
+  day = Plan(commands)
+  book = parser.parse(any_state_rules(edit rng, scale: 8))
+  setup = Setup { states: book.states, settings: book.settings, start: any_start(edit rng) }
+  for rule in book.rules {
+    :only_while(condition) = rule.demand else panic("these rules are about states")
+    findings = check_rules([rule], setup, Envelope(day), commands.size + 1)
+    for finding in findings {
+      durations = finding.example else panic("a draft of this size was left unproven")
+      expect day.fits(durations)
+      expect state_model.causes(condition, setup, commands, day.run(durations), finding.command)
+        .has(finding.value.map(value => Reading { value, setter: finding.setter }))
+    }
+
+    spans = day.run(commands.map(item => [item.shortest, item.longest][rng.below(2)]))
+    for at, item in commands {
+      if rule.subjects.has(item.kind) and findings.all(finding => finding.command != at) {
+        expect state_model.causes(condition, setup, commands, spans, at) == []
+      }
     }
   }
 }

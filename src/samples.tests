@@ -171,6 +171,15 @@ pub fn any_states(edit rng: Rng) -> Text {
   text
 }
 
+// Those states, and a rule about each. `scale` stretches their times.
+pub fn any_state_rules(edit rng: Rng, scale: Int = 1) -> Text {
+  """
+    {any_states(edit rng)}
+    rule set: {any_kinds(edit rng)} only while s is x or {any_value(edit rng)}
+    rule steady: {any_kinds(edit rng)} only while t is x or y for {rng.below(4 * scale)}s
+    """
+}
+
 const starts: [[RawState]] = [
   [],
   [RawState { name: "t", values: ["z", "x"] }],
