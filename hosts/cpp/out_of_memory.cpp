@@ -115,4 +115,15 @@ int main() {
   starve([&] { return throws<DraftError>([&] { return Sequence(circular); }); });
   starve([&] { return throws<DraftError>([&] { return Sequence(garbled); }); });
   starve([&] { return throws<DraftError>([&] { return other_rules.check(sequence); }); });
+
+  const Rules with_state(R"(
+    commands drive, drill, pass, photo
+    state radio: off, on
+    set radio to on when pass starts
+    rule quiet: drill only while radio is off
+  )");
+  const std::vector<State> start = {{"radio", {"off"}}}, typo = {{"radio", {"of"}}};
+  starve([&] { return with_state.check_from(sequence, start).at(0).setter == 2u; });
+  starve([&] { return with_state.ending_values(sequence, start).at(0).values.at(0) == "on"; });
+  starve([&] { return throws<StartError>([&] { return with_state.check_from(sequence, typo); }); });
 }

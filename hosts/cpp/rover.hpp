@@ -44,6 +44,17 @@ struct Finding {
   std::optional<std::size_t> other;
   // A duration for each command, with which the rule is broken. Without one, the rule is unproven.
   std::optional<std::vector<Seconds>> example;
+  // For an `only while` rule, a wrong value that breaks it in the example. There's none if the
+  // command only starts too early in the day for the rule's `for`.
+  std::optional<std::string> value = {};
+  // The command that set that value. There's none for a starting value.
+  std::optional<std::size_t> setter = {};
+};
+
+// One of the rover's states, and the values that it could have as a day starts or ends.
+struct State {
+  std::string name;
+  std::vector<std::string> values;
 };
 
 using Span = rover_Span;  // start, end
@@ -108,6 +119,17 @@ struct DraftError : Error {
         command(static_cast<std::size_t>(error.command)) {}
 };
 
+// A mistake in a day's starting values. `entry` is a position in their list.
+struct StartError : Error {
+  rover_StartMistake mistake;
+  std::size_t entry;
+
+  explicit StartError(const rover_StartError &error)
+      : Error(std::string(error.message.data, error.message.size)),
+        mistake(error.mistake),
+        entry(static_cast<std::size_t>(error.entry)) {}
+};
+
 // The findings of a draft that's full of clashes can outgrow any machine, and most systems would
 // kill the process sooner than refuse it memory. A quarter of the machine's leaves room for C++'s
 // copy of the findings, and for the rest of the planning tool.
@@ -158,6 +180,29 @@ inline rover_Bytes lend(std::string_view text) {
   return {reinterpret_cast<const std::uint8_t *>(text.data()), text.size()};
 }
 
+// Starting values in the library's form, which points into the caller's strings.
+class LentStates {
+ public:
+  explicit LentStates(const std::vector<State> &states) : values_(states.size()) {
+    for (const State &state : states) {
+      std::vector<rover_Bytes> &values = values_[states_.size()];
+      for (const std::string &value : state.values) values.push_back(lend(value));
+      states_.push_back({.name = lend(state.name), .values = {values.data(), values.size()}});
+    }
+  }
+
+  rover_RawStateSlice slice() const { return {states_.data(), states_.size()}; }
+
+ private:
+  std::vector<std::vector<rover_Bytes>> values_;
+  std::vector<rover_RawState> states_;
+};
+
+[[noreturn]] inline void throw_error(const rover_DraftErrorOrStartError &error) {
+  if (error.kind == rover_DraftErrorOrStartError_DraftError) throw DraftError(error.DraftError);
+  throw StartError(error.StartError);
+}
+
 inline Finding copy_of(const rover_Finding &found) {
   Finding finding;
   finding.rule.assign(found.rule.data, found.rule.size);
@@ -167,7 +212,18 @@ inline Finding copy_of(const rover_Finding &found) {
     const rover_IntList &durations = found.example.value;
     finding.example.emplace(durations.data, durations.data + durations.size);
   }
+  if (found.value.is_some) finding.value.emplace(found.value.value.data, found.value.value.size);
+  if (found.setter.is_some) finding.setter = static_cast<std::size_t>(found.setter.value);
   return finding;
+}
+
+inline State copy_of(const rover_State &found) {
+  State state;
+  state.name.assign(found.name.data, found.name.size);
+  for (std::size_t at = 0; at < found.values.size; ++at) {
+    state.values.emplace_back(found.values.data[at].data, found.values.data[at].size);
+  }
+  return state;
 }
 
 }  // namespace detail
@@ -247,20 +303,52 @@ class Rules {
 
   // The sequence passes if there are no findings. More effort may settle one that's unproven.
   // Throws DraftError for a kind of command that the rules don't list, and OutOfMemory if the
-  // library needs more than `memory_limit` bytes.
+  // library needs more than `memory_limit` bytes. Each state could start with any of its values.
   [[nodiscard]] std::vector<Finding> check(
       const Sequence &sequence, std::uint32_t effort = rover_default_effort,
       std::size_t memory_limit = default_memory_limit()) const {
-    const detail::Call<rover_FindingListOrDraftError> call(
-        memory_limit, rover_try_Rules_check, handle_.get(), sequence.handle_.get(), effort);
+    return check_from(sequence, {}, effort, memory_limit);
+  }
+
+  // The same, given the values that some states could start with. Throws StartError if those make
+  // no sense. It isn't an overload, since in `check(sequence, {})` the braces are an effort of 0.
+  [[nodiscard]] std::vector<Finding> check_from(
+      const Sequence &sequence, const std::vector<State> &start,
+      std::uint32_t effort = rover_default_effort,
+      std::size_t memory_limit = default_memory_limit()) const {
+    const detail::LentStates lent(start);
+    const detail::Call<rover_FindingListOrDraftErrorOrStartError> call(
+        memory_limit, rover_try_Rules_check_from, handle_.get(), sequence.handle_.get(),
+        lent.slice(), effort);
     const auto &result = call.result;
-    if (result.kind == rover_FindingListOrDraftError_failed) throw DraftError(result.failed);
+    if (result.kind == rover_FindingListOrDraftErrorOrStartError_failed) {
+      detail::throw_error(result.failed);
+    }
 
     std::vector<Finding> findings;
     for (std::size_t at = 0; at < result.ok.size; ++at) {
       findings.push_back(detail::copy_of(result.ok.data[at]));
     }
     return findings;
+  }
+
+  // The values that each state could have once every command has ended, whether or not the sequence
+  // passes. They can be the next day's `start`. Throws DraftError or StartError as a check does.
+  [[nodiscard]] std::vector<State> ending_values(const Sequence &sequence,
+                                                 const std::vector<State> &start = {}) const {
+    const detail::LentStates lent(start);
+    const detail::Call<rover_StateListOrDraftErrorOrStartError> call(
+        rover_try_Rules_ending_values, handle_.get(), sequence.handle_.get(), lent.slice());
+    const auto &result = call.result;
+    if (result.kind == rover_StateListOrDraftErrorOrStartError_failed) {
+      detail::throw_error(result.failed);
+    }
+
+    std::vector<State> states;
+    for (std::size_t at = 0; at < result.ok.size; ++at) {
+      states.push_back(detail::copy_of(result.ok.data[at]));
+    }
+    return states;
   }
 
  private:

@@ -220,6 +220,65 @@ void threads_can_share_rules_and_sequences() {
   for (std::thread &thread : threads) thread.join();
 }
 
+const char *const state_rules = R"(
+  commands drive, unstow, photo
+  state arm: stowed, moving, out
+  state heater: off, on
+  set arm to out when unstow ends
+  rule tucked: drive only while arm is stowed
+  rule warm: photo only while heater is on for 10m
+)";
+
+void findings_have_their_values_and_setters() {
+  const Sequence sequence({{"first", "drive", "main", 60, 60},
+                           {"reach", "unstow", "main", 60, 60},
+                           {"second", "drive", "main", 60, 60},
+                           {"view", "photo", "main", 60, 60}});
+  const Rules rules(state_rules);
+  auto findings = rules.check_from(sequence, {{"heater", {"on"}}, {"arm", {"stowed", "moving"}}});
+  EXPECT(findings.size() == 3);
+  EXPECT(findings[0].command == 0 && findings[0].value == "moving" && !findings[0].setter);
+  EXPECT(findings[1].command == 2 && findings[1].value == "out" && findings[1].setter == 1u);
+  EXPECT(findings[2].command == 3 && !findings[2].value && !findings[2].setter);
+  for (const Finding &finding : findings) EXPECT(finding.example && !finding.other);
+
+  EXPECT(rules.check(sequence).at(2).value == "off");
+  const Finding unproven = rules.check_from(sequence, {}, 0).at(1);
+  EXPECT(!unproven.example && !unproven.value && !unproven.setter);
+}
+
+void one_days_ending_values_start_the_next() {
+  const Rules rules(state_rules);
+  const Sequence today(Draft{{"reach", "unstow", "main"}}), tomorrow(Draft{{"go", "drive", "main"}});
+  const auto ending = rules.ending_values(today, {{"arm", {"stowed"}}});
+  EXPECT(ending.size() == 2 && ending[0].name == "arm" && ending[1].name == "heater");
+  EXPECT(ending[0].values == std::vector<std::string>{"out"});
+  EXPECT(ending[1].values == std::vector<std::string>{"off", "on"});
+  EXPECT(rules.check_from(tomorrow, ending).at(0).value == "out");
+  EXPECT(rules.ending_values(tomorrow).at(0).values.size() == 3);
+  EXPECT(Rules(flight_rules).ending_values(tomorrow).empty());
+}
+
+void bad_starting_values_become_exceptions() {
+  const Rules rules(state_rules);
+  const Sequence empty(Draft{});
+  const auto expect_refusal = [&](const State &entry, rover_StartMistake mistake) {
+    const std::vector<State> start = {{"heater", {"on"}}, entry};
+    for (auto error : {thrown_by<StartError>([&] { return rules.check_from(empty, start); }),
+                       thrown_by<StartError>([&] { return rules.ending_values(empty, start); })}) {
+      EXPECT(error.mistake == mistake && error.entry == 1);
+    }
+  };
+  expect_refusal({"arm", {"stowd"}}, rover_StartMistake_unknown_value);
+  expect_refusal({"arm", {"out", "\xff"}}, rover_StartMistake_unknown_value);
+  expect_refusal({"\xff", {"out"}}, rover_StartMistake_unknown_state);
+  expect_refusal({"heater", {"on"}}, rover_StartMistake_duplicate_state);
+  expect_refusal({"arm", {}}, rover_StartMistake_no_values);
+
+  auto unknown = thrown_by<DraftError>([&] { return rules.ending_values(Sequence(risky_draft())); });
+  EXPECT(unknown.mistake == rover_Mistake_unknown_kind && unknown.command == 1);
+}
+
 }  // namespace
 
 int main() {
@@ -236,4 +295,7 @@ int main() {
   the_host_survives_huge_input();
   objects_can_outlive_the_thread_that_made_them();
   threads_can_share_rules_and_sequences();
+  findings_have_their_values_and_setters();
+  one_days_ending_values_start_the_next();
+  bad_starting_values_become_exceptions();
 }
