@@ -21,6 +21,23 @@ const char *const flight_rules = R"(
   rule daylight:   drive only between 10m and 3h
 )";
 
+const std::string kinds[] = {"drive", "warm", "move", "stow", "drill", "pass", "photo", "heat"};
+
+// Ten states, each set by a quarter of the commands and needed by another quarter.
+std::string state_rules() {
+  std::string text = "commands drive, warm, move, stow, drill, pass, photo, heat";
+  for (unsigned at = 0; at < 10; ++at) {
+    const std::string name = std::to_string(at), on = kinds[at % 8], off = kinds[(at + 1) % 8];
+    text += " state " + name + ": off, changing, on";
+    text += " set " + name + " to changing when " + on + " or " + off + " starts";
+    text += " set " + name + " to on when " + on + " ends";
+    text += " set " + name + " to off when " + off + " ends";
+    text += " rule " + name + ": " + kinds[(at + 2) % 8] + " or " + kinds[(at + 3) % 8];
+    text += " only while " + name + " is on for " + std::to_string(at % 3) + "m";
+  }
+  return text;
+}
+
 struct Shape {
   const char *name;
   unsigned tracks, percent_waiting, percent_timed;
@@ -32,7 +49,6 @@ const Shape shapes[] = {
 };
 
 std::vector<Command> make_day(const Shape &shape, unsigned size, unsigned seed) {
-  const char *const kinds[] = {"drive", "warm", "move", "stow", "drill", "pass", "photo", "heat"};
   std::mt19937 random(seed);
   std::vector<Command> day;
   for (unsigned at = 0; at < size; ++at) {
@@ -48,16 +64,12 @@ std::vector<Command> make_day(const Shape &shape, unsigned size, unsigned seed) 
   return day;
 }
 
-}  // namespace
-
-int main(int argc, char **argv) {
-  const unsigned size = argc > 1 ? std::stoul(argv[1]) : 1000;
-  const unsigned seed = argc > 2 ? std::stoul(argv[2]) : 1;
-  const Rules rules(flight_rules);
+void check_days(const Rules &rules, unsigned size, unsigned seed) {
   for (const Shape &shape : shapes) {
     const auto began = std::chrono::steady_clock::now();
     const Sequence sequence(make_day(shape, size, seed));
     const auto findings = rules.check(sequence);
+    for (const State &state : rules.ending_values(sequence)) EXPECT(!state.values.empty());
     const std::chrono::duration<double> took = std::chrono::steady_clock::now() - began;
 
     std::size_t unproven = 0;
@@ -72,4 +84,14 @@ int main(int argc, char **argv) {
                 unproven, took.count());
     EXPECT(unproven == 0);
   }
+}
+
+}  // namespace
+
+int main(int argc, char **argv) {
+  const unsigned size = argc > 1 ? std::stoul(argv[1]) : 1000;
+  const unsigned seed = argc > 2 ? std::stoul(argv[2]) : 1;
+  check_days(Rules(flight_rules), size, seed);
+  std::puts("Under rules about ten states:");
+  check_days(Rules(state_rules()), size, seed);
 }
