@@ -43,11 +43,12 @@ pub fn find_example(envelope: Envelope, watch: Watch, at: Size, max_cases: Size)
   made = subject.already_made(lags)
   replaced = Past(envelope, made.reversed().max_by(event => lags.of(event)) else :day_start)
   deadline = exposure.last_second(envelope.latest[at])
+  var is_cleared = copy is_later
 
   var count: Size = 0
   for faults in watch.faults {
     suspects = faults.filter(fault => {
-      is_heeded(fault.event, at, is_later)
+      is_heeded(fault.event, at, is_cleared)
         and not replaced.has(fault.event)
         and fault.event.time_in(envelope.earliest) <= deadline
     })
@@ -56,14 +57,27 @@ pub fn find_example(envelope: Envelope, watch: Watch, at: Size, max_cases: Size)
     if count == max_cases { return :gave_up }
     count += 1
     if look_at(suspects, envelope, subject, lags) is some(outcome) { return outcome }
+
+    // Delays add up over a day, until the earliest times no longer show what comes too late.
+    if suspects[0].event.command() is some(setter) {
+      clear_if_too_late(edit is_cleared, envelope.plan, at, lags, setter)
+    }
   }
 
   if lags.day_start > -watch.lead { :found(lags.timeline(), none) } else { :impossible }
 }
 
-fn is_heeded(event: Event, at: Size, is_later: [Bool]) -> Bool {
+fn is_heeded(event: Event, at: Size, is_ignored: [Bool]) -> Bool {
   setter = event.command() else return true
-  setter != at and not is_later[setter]
+  setter != at and not is_ignored[setter]
+}
+
+// If a setter always ends too late to matter to a command, clears all that wait on it.
+fn clear_if_too_late(edit is_cleared: [Bool], plan: Plan, at: Size, lags: Lags, setter: Size) {
+  if not exposure.is_always_too_late(plan, at, lags, :end(setter)) { return }
+  for other, is_later in partners.mark_later(plan, setter) {
+    if is_later { is_cleared[other] = true }
+  }
 }
 
 // Returns an example, if one of these changes can be to blame.

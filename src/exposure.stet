@@ -23,6 +23,18 @@ pub fn Subject.already_made(self, lags: Lags) -> List<Event> {
 // The last second in which a change still matters to a command.
 pub fn last_second(span: Span) -> Int { max(span.start, span.end - 1) }
 
+// Whether an event never comes in time to matter to a command, whose start the lags are measured
+// from.
+pub fn is_always_too_late(plan: Plan, at: Size, lags: Lags, event: Event) -> Bool {
+  deadline = last_second(lags.spans[at])
+  if lags.of(event) <= deadline { return false }
+
+  var hurried = copy lags
+  hurried.cap(event, deadline)
+  hurried.tighten(plan)
+  hurried.of(:start(at)) < 0
+}
+
 // `lags` are measured from the subject's start.
 pub fn find(envelope: Envelope, subject: Subject, take lags: Lags, change: Event) -> List<Span>? {
   least = -envelope.latest[subject.command].start

@@ -75,6 +75,32 @@ void instants_in_lockstep_are_checked_promptly() {
   EXPECT(count_findings_promptly("b followed by a", draft) == 5);
 }
 
+// One track keeps switching all ten states off and on. Each use of them is in another, and is over
+// before they next go off, though nothing waits for it.
+void a_safe_day_with_ten_states_passes_promptly() {
+  std::string text = "commands off, on, rest, use";
+  for (const std::string name : {"0", "1", "2", "3", "4", "5", "6", "7", "8", "9"}) {
+    text += " state " + name + ": off, on rule " + name + ": use only while " + name + " is on";
+    text += " set " + name + " to off when off ends set " + name + " to on when on ends";
+  }
+
+  Draft draft;
+  while (draft.size() < 1000) {
+    const std::string round = std::to_string(draft.size());
+    for (const char *kind : {"off", "on", "rest"}) {
+      draft.push_back({kind + round, kind, "main", 40, 300});
+    }
+    draft.push_back({"use" + round, "use", "side", 10, 30, 0, {"on" + round}});
+  }
+
+  // An effort of 1 shows that it doesn't take a case for each later `off`.
+  const std::clock_t began = std::clock();
+  EXPECT(Rules(text).check(Sequence(draft), 1).empty());
+  const double seconds = double(std::clock() - began) / CLOCKS_PER_SEC;
+  std::printf("%-28s %6zu commands in %.2f s\n", "ten states", draft.size(), seconds);
+  EXPECT(seconds < 5);
+}
+
 // All the tracks wait for each other at every step, and the last command is only late if each step
 // takes its longest.
 void one_finding_takes_little_memory(unsigned tracks) {
@@ -95,4 +121,5 @@ int main() {
   a_long_safe_track_passes_promptly();
   a_long_track_of_instants_passes_promptly();
   instants_in_lockstep_are_checked_promptly();
+  a_safe_day_with_ten_states_passes_promptly();
 }
