@@ -2,6 +2,7 @@
 // commands might take.
 
 import ./src/check { Finding }
+import ./src/conditions
 import ./src/draft { Command, DraftError }
 import ./src/endings
 import ./src/gaps { Envelope, Gap, can_be_apart }
@@ -183,7 +184,7 @@ export fn Rules.check_from(
     every rule in @book.rules { check.flags_all(result, rule, rover, day) }
   }
 
-  // **Real commands, and real examples.**
+  // **Real commands, and real examples,** with the values and the setters that they name.
   claim if succeeds {
     every finding in result {
       any rule in @book.rules { finding.is_true_of(rule, rover, day) }
@@ -200,7 +201,7 @@ export fn Rules.check_from(
 
   // **No giving up early.** The search looks at `effort` cases for each finding that's unproven.
   claim if succeeds {
-    search.look_at.calls.size >= check.effort_owed(result, effort)
+    search.look_at.calls.size + conditions.look_at.calls.size >= check.effort_owed(result, effort)
   }
 
   // **Nothing left open.** The effort that it takes to settle a finding only grows with the draft.

@@ -10,6 +10,7 @@ import ./plan { Plan }
 import ./rules { Condition, Rule }
 import ./search
 import ./setup { Setup }
+import ./state_meaning { has_wrong_value, is_to_blame }
 import ./timeline { Span }
 
 // A rule that a command isn't proven to keep. Commands are known by their positions in the draft.
@@ -38,9 +39,32 @@ pub spec fn Finding.is_true_of(self, rule: Rule, setup: Setup, plan: Plan) -> Bo
       plan.fits(durations) and every spans: List<Span> {
         if plan.allows(spans) and timeline.has_durations(spans, durations) {
           breaks(rule, setup, plan, spans, @command, @other)
+            and @has_true_cause(rule, setup, plan, spans)
         }
       }
+    } else {
+      @value is none and @setter is none
     }
+}
+
+// Whether the value and the setter break the rule in this timeline, and are left out only if none
+// do.
+spec fn Finding.has_true_cause(self, rule: Rule, setup: Setup, plan: Plan, spans: [Span]) -> Bool {
+  :only_while(condition) = rule.demand else return @value is none and @setter is none
+  match (@value, @setter) {
+    (some(value), some(setter)) => is_to_blame(
+      condition,
+      setup,
+      plan,
+      spans,
+      @command,
+      :start(setter),
+      value,
+    ) or is_to_blame(condition, setup, plan, spans, @command, :end(setter), value)
+    (some(value), none) => is_to_blame(condition, setup, plan, spans, @command, :day_start, value)
+    (none, some(_)) => false
+    (none, none) => not has_wrong_value(condition, setup, plan, spans, @command)
+  }
 }
 
 // Whether a finding is true of the rule, and isn't about commands that keep it plainly or by order.
@@ -118,7 +142,7 @@ pub fn check_rules(
   effort: Size,
 ) -> List<Finding> {
   claim if rules.have_unique_names(all_rules) { are_in_order(result, all_rules) }
-  claim search.look_at.calls.size >= effort_owed(result, effort)
+  claim search.look_at.calls.size + conditions.look_at.calls.size >= effort_owed(result, effort)
   claim if effort > envelope.plan.commands.size { are_settled(result) }
   claim every rule in all_rules { flags_all(result, rule, setup, envelope.plan) }
   claim every finding in result {
@@ -133,7 +157,7 @@ pub fn check_rules(
 
 fn check_rule(rule: Rule, setup: Setup, envelope: Envelope, effort: Size) -> List<Finding> {
   claim flags_all(result, rule, setup, envelope.plan) and go_by_command(result)
-  claim search.look_at.calls.size >= effort_owed(result, effort)
+  claim search.look_at.calls.size + conditions.look_at.calls.size >= effort_owed(result, effort)
   claim if effort > envelope.plan.commands.size { are_settled(result) }
   claim every finding in result { finding.is_fair(rule, setup, envelope) }
 
@@ -270,11 +294,23 @@ fn check_condition(
   envelope: Envelope,
   effort: Size,
 ) -> List<Finding> {
+  proved require rule.demand == :only_while(condition)
+  claim flags_all(result, rule, setup, envelope.plan) and go_by_command(result)
+  claim conditions.look_at.calls.size >= effort_owed(result, effort)
+  claim if effort > envelope.plan.commands.size { are_settled(result) }
+  claim every finding in result { finding.is_fair(rule, setup, envelope) }
+
   watch = Watch(condition, setup, envelope.plan)
   var findings = List<Finding>()
   for at, command in envelope.plan.commands {
+    invariant conditions.look_at.calls.size >= effort_owed(findings, effort)
+    invariant go_by_command(findings) and every finding in findings { finding.command < at }
+    invariant every done: Size {
+      if done < at { flags_command(findings, rule, setup, envelope.plan, done) }
+    }
+
     if rule.subjects.has(command.kind)
-        and check_state(rule, watch, envelope, at, effort) is some(finding) {
+        and check_state(rule, proof_only(setup), watch, envelope, at, effort) is some(finding) {
       findings.push(finding)
     }
   }
@@ -282,7 +318,32 @@ fn check_condition(
   findings
 }
 
-fn check_state(rule: Rule, watch: Watch, envelope: Envelope, at: Size, effort: Size) -> Finding? {
+fn check_state(
+  rule: Rule,
+  setup: ProofOnly<Setup>,
+  watch: Watch,
+  envelope: Envelope,
+  at: Size,
+  effort: Size,
+) -> Finding? {
+  proved require rule.demand is :only_while(condition)
+    and watch.stands_for(condition, setup, envelope.plan)
+  proved require concerns(rule, envelope.plan.commands, at, none)
+  claim if result is some(finding) and finding.example is none {
+    conditions.look_at.calls.size == effort and effort <= envelope.plan.commands.size
+  }
+
+  claim if result is none { not can_break(rule, setup, envelope.plan, at, none) }
+  claim if result is some(finding) {
+    finding.command == at and finding.other is none and finding.is_fair(rule, setup, envelope)
+  }
+
+  proof {
+    if rule.demand is :only_while(condition) {
+      conditions.blames_rightly(watch, condition, setup, envelope.plan, at)
+    }
+  }
+
   unproven = Finding { rule: rule.name, command: at, other: none, example: none }
   match conditions.find_example(envelope, watch, at, effort) {
     :impossible => none

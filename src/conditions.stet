@@ -1,14 +1,15 @@
 // Searches for a timeline in which a command doesn't have the state that it needs.
 
-import ./changes { Change, Past }
-import ./exposure { Subject }
+import ./changes { Change, Past, is_listed }
+import ./exposure { Subject, are_from_start, is_in_time }
 import ./gaps { Envelope, Lags }
 import ./partners
 import ./plan { Plan }
 import ./rules { Condition }
 import ./seconds { Seconds }
 import ./setup { Setup }
-import ./timeline { Event, Span }
+import ./state_meaning { has_wrong_value, heeds, is_change, is_to_blame, is_unmet, sets }
+import ./timeline { Event, Span, time }
 
 // A condition, as it applies to one draft.
 pub type Watch {
@@ -19,7 +20,22 @@ pub type Watch {
   faults: List<List<Change>>,
 }
 
+pub spec fn Watch.stands_for(self, condition: Condition, setup: Setup, plan: Plan) -> Bool {
+  @lead == condition.lead
+    and @faults.size <= plan.commands.size + 1
+    and (every event: Event {
+      @events.has(event) == is_change(setup, plan.commands, event, condition.state)
+    })
+    and every change: Change {
+      is_listed(@faults, change)
+        == (sets(setup, plan.commands, change.event, condition.state, change.value)
+          and not condition.allowed.has(change.value))
+    }
+}
+
 pub fn Watch.new(condition: Condition, setup: Setup, plan: Plan) -> Watch {
+  claim result.stands_for(condition, setup, plan)
+
   lists = changes.by_setter(setup, plan, condition.state)
   faults = lists.map(list => list.filter(change => not condition.allowed.has(change.value)))
   Watch {
@@ -34,6 +50,22 @@ pub type Outcome = found(List<Span>, Change?) | impossible | gave_up
 
 // Each setter that could be to blame is a case. Gives up after looking at `max_cases` of them.
 pub fn find_example(envelope: Envelope, watch: Watch, at: Size, max_cases: Size) -> Outcome {
+  require at < envelope.plan.commands.size
+  proved require every change: Change {
+    if is_listed(watch.faults, change) { watch.events.has(change.event) }
+  }
+
+  claim match result {
+    :found(spans, some(change)) => watch.blames(envelope.plan, spans, at, change)
+    :found(spans, none) => watch.is_blameless(envelope.plan, at)
+      and envelope.plan.allows(spans)
+      and spans[at].start < watch.lead
+    :impossible => watch.is_blameless(envelope.plan, at) and every spans: List<Span> {
+      if envelope.plan.allows(spans) { spans[at].start >= watch.lead }
+    }
+    :gave_up => look_at.calls.size == max_cases and max_cases < watch.faults.size
+  }
+
   is_later = partners.mark_later(envelope.plan, at)
   heeded = watch.events.filter(event => is_heeded(event, at, is_later))
   subject = Subject { command: at, lead: watch.lead, heeded }
@@ -45,13 +77,52 @@ pub fn find_example(envelope: Envelope, watch: Watch, at: Size, max_cases: Size)
   deadline = exposure.last_second(envelope.latest[at])
   var is_cleared = copy is_later
 
+  prove every event: Event {
+    subject.heeded.has(event) == (watch.events.has(event) and heeds(envelope.plan, at, event))
+  }
+
+  prove every spans: List<Span> {
+    every change: Change {
+      watch.blames(envelope.plan, spans, at, change)
+        == (is_listed(watch.faults, change)
+          and heeds(envelope.plan, at, change.event)
+          and subject.is_exposed(envelope.plan, spans, change.event))
+    }
+  }
+
+  prove every spans: List<Span> {
+    every event: Event {
+      if subject.is_exposed(envelope.plan, spans, event) {
+        not replaced.holds(event) and time(envelope.earliest, event) <= deadline
+      }
+    }
+  }
+
   var count: Size = 0
-  for faults in watch.faults {
+  for number, faults in watch.faults {
+    invariant look_at.calls.size == count and count <= number and count <= max_cases
+    invariant are_cleared(is_cleared, envelope.plan, at)
+    invariant every done in 0..number {
+      every change in watch.faults[done] {
+        every spans: List<Span> { not watch.blames(envelope.plan, spans, at, change) }
+      }
+    }
+
     suspects = faults.filter(fault => {
       is_heeded(fault.event, at, is_cleared)
         and not replaced.has(fault.event)
         and fault.event.time_in(envelope.earliest) <= deadline
     })
+
+    prove every change in suspects {
+      is_listed(watch.faults, change) and heeds(envelope.plan, at, change.event)
+    }
+
+    prove every change in faults {
+      every spans: List<Span> {
+        if watch.blames(envelope.plan, spans, at, change) { suspects.has(change) }
+      }
+    }
 
     if suspects.is_empty() { continue }
     if count == max_cases { return :gave_up }
@@ -74,14 +145,42 @@ fn is_heeded(event: Event, at: Size, is_ignored: [Bool]) -> Bool {
 
 // If a setter always ends too late to matter to a command, clears all that wait on it.
 fn clear_if_too_late(edit is_cleared: [Bool], plan: Plan, at: Size, lags: Lags, setter: Size) {
+  proved require are_from_start(lags, plan, at) and lags.are_sound(plan)
+  proved require are_cleared(is_cleared, plan, at)
+  claim are_cleared(is_cleared, plan, at)
+
   if not exposure.is_always_too_late(plan, at, lags, :end(setter)) { return }
+  prove every other in 0..plan.commands.size {
+    every spans: List<Span> {
+      if plan.allows(spans) and plan.waits_on(other, setter) {
+        not is_in_time(spans, at, :start(other))
+      }
+    }
+  } by {
+    partners.waiting_shows_in_times(plan, spans, other)
+  }
+
   for other, is_later in partners.mark_later(plan, setter) {
+    invariant are_cleared(is_cleared, plan, at)
+
     if is_later { is_cleared[other] = true }
   }
 }
 
 // Returns an example, if one of these changes can be to blame.
 fn look_at(suspects: [Change], envelope: Envelope, subject: Subject, lags: Lags) -> Outcome? {
+  proved require are_from_start(lags, envelope.plan, subject.command)
+    and lags.are_sound(envelope.plan)
+  proved require every suspect in suspects { subject.heeded.has(suspect.event) }
+  claim match result {
+    some(:found(spans, some(change))) =>
+      suspects.has(change) and subject.is_exposed(envelope.plan, spans, change.event)
+    some(_) => false
+    none => every suspect in suspects {
+      every spans: List<Span> { not subject.is_exposed(envelope.plan, spans, suspect.event) }
+    }
+  }
+
   for suspect in suspects {
     if exposure.find(envelope, subject, copy lags, suspect.event) is some(spans) {
       return :found(spans, suspect)
@@ -89,4 +188,70 @@ fn look_at(suspects: [Change], envelope: Envelope, subject: Subject, lags: Lags)
   }
 
   none
+}
+
+// ## Why it works
+
+spec fn Watch.blames(self, plan: Plan, spans: [Span], at: Size, change: Change) -> Bool {
+  plan.allows(spans)
+    and is_listed(@faults, change)
+    and heeds(plan, at, change.event)
+    and is_in_time(spans, at, change.event)
+    and every rival in @events {
+      not (heeds(plan, at, rival)
+        and time(spans, rival) <= time(spans, :start(at)) - @lead
+        and state_meaning.comes_before(plan, spans, change.event, rival))
+    }
+}
+
+spec fn Watch.is_blameless(self, plan: Plan, at: Size) -> Bool {
+  every spans: List<Span> {
+    every change: Change { not @blames(plan, spans, at, change) }
+  }
+}
+
+// Whether the marked commands are all that wait on this one, and others that always start too late.
+spec fn are_cleared(is_cleared: [Bool], plan: Plan, at: Size) -> Bool {
+  is_cleared.size == plan.commands.size and every other in 0..plan.commands.size {
+    if plan.waits_on(other, at) {
+      is_cleared[other]
+    } else {
+      every spans: List<Span> {
+        if is_cleared[other] and plan.allows(spans) { not is_in_time(spans, at, :start(other)) }
+      }
+    }
+  }
+}
+
+pub proof fn blames_rightly(
+  watch: Watch,
+  condition: Condition,
+  setup: Setup,
+  plan: Plan,
+  at: Size,
+) {
+  require watch.stands_for(condition, setup, plan)
+  claim every spans: List<Span> {
+    every change: Change {
+      watch.blames(plan, spans, at, change)
+        == (plan.allows(spans)
+          and is_to_blame(condition, setup, plan, spans, at, change.event, change.value))
+    }
+  }
+
+  claim every spans: List<Span> {
+    if watch.is_blameless(plan, at) and plan.allows(spans) {
+      not has_wrong_value(condition, setup, plan, spans, at)
+    }
+  }
+
+  prove every spans: List<Span> {
+    every event: Event {
+      every value: Text {
+        if plan.allows(spans) and is_to_blame(condition, setup, plan, spans, at, event, value) {
+          watch.blames(plan, spans, at, Change { event, value })
+        }
+      }
+    }
+  }
 }

@@ -10,14 +10,41 @@ import ./changes
 import ./gaps { Envelope, Lags }
 import ./plan { Plan }
 import ./seconds { Seconds }
-import ./timeline { Event, Span }
+import ./state_meaning { comes_before }
+import ./timeline { Event, Span, are_over_by, time }
 
 // A command that needs a state from `lead` seconds before its start, and the changes that it heeds.
 pub data Subject { command: Size, lead: Seconds, heeded: List<Event> }
 
 // Returns the changes that are made by the time it needs the state, in every run within the lags.
 pub fn Subject.already_made(self, lags: Lags) -> List<Event> {
+  claim every event: Event {
+    result.has(event) == (@heeded.has(event) and lags.lag(event) <= -@lead)
+  }
+
+  claim every event in @heeded { event.is_among(lags.spans.size) }
+
   @heeded.filter(event => lags.of(event) <= -@lead)
+}
+
+// Whether the change comes in time to matter, and hasn't been replaced when the state is needed.
+pub spec fn Subject.is_exposed(self, plan: Plan, spans: [Span], change: Event) -> Bool {
+  plan.allows(spans) and is_in_time(spans, @command, change) and every rival in @heeded {
+    time(spans, rival) > time(spans, :start(@command)) - @lead
+      or not comes_before(plan, spans, change, rival)
+  }
+}
+
+pub spec fn is_in_time(spans: [Span], at: Size, event: Event) -> Bool {
+  time(spans, event) <= max(time(spans, :start(at)), time(spans, :end(at)) - 1)
+}
+
+// Whether the lags are measured from a command's start, and are themselves a timeline.
+pub spec fn are_from_start(lags: Lags, plan: Plan, at: Size) -> Bool {
+  at < plan.commands.size
+    and lags.are_tight(plan)
+    and lags.anchor == :start(at)
+    and lags.lag(:start(at)) <= 0
 }
 
 // The last second in which a change still matters to a command.
@@ -26,6 +53,11 @@ pub fn last_second(span: Span) -> Int { max(span.start, span.end - 1) }
 // Whether an event never comes in time to matter to a command, whose start the lags are measured
 // from.
 pub fn is_always_too_late(plan: Plan, at: Size, lags: Lags, event: Event) -> Bool {
+  proved require are_from_start(lags, plan, at) and lags.are_sound(plan)
+  claim every spans: List<Span> {
+    if result and plan.allows(spans) { not is_in_time(spans, at, event) }
+  }
+
   deadline = last_second(lags.spans[at])
   if lags.of(event) <= deadline { return false }
 
@@ -37,8 +69,24 @@ pub fn is_always_too_late(plan: Plan, at: Size, lags: Lags, event: Event) -> Boo
 
 // `lags` are measured from the subject's start.
 pub fn find(envelope: Envelope, subject: Subject, take lags: Lags, change: Event) -> List<Span>? {
+  proved require are_from_start(lags, envelope.plan, subject.command)
+    and lags.are_sound(envelope.plan)
+  proved require subject.heeded.has(change)
+  claim if result is some(found) {
+    subject.is_exposed(envelope.plan, found, change)
+  } else {
+    every spans: List<Span> { not subject.is_exposed(envelope.plan, spans, change) }
+  }
+
   least = -envelope.latest[subject.command].start
   while lags.of(:start(subject.command)) >= 0 {
+    decreases room_to_fall(subject.heeded, lags, least)
+    invariant are_from_start(lags, envelope.plan, subject.command)
+    invariant every spans: List<Span> {
+      if subject.is_exposed(envelope.plan, spans, change) { lags.hold_in(spans) }
+    }
+
+    spec before = lags
     deadline = last_second(lags.spans[subject.command])
     if lags.of(change) > deadline {
       lags.cap(change, deadline)
@@ -46,11 +94,22 @@ pub fn find(envelope: Envelope, subject: Subject, take lags: Lags, change: Event
       rivals = subject.already_made(lags)
       if changes.leads_to_any(envelope.plan, change, rivals) { return none }
       if rivals.all(rival => lags.of(rival) <= lags.of(change)) { return lags.timeline() }
+      prove every spans: List<Span> {
+        if subject.is_exposed(envelope.plan, spans, change) {
+          wins(envelope.plan, lags, change, rivals, least, spans)
+        }
+      }
+
       most = try latest_win(envelope.plan, lags, change, rivals, least)
       lags.cap_all(rivals + [change], most)
     }
 
+    prove any event in subject.heeded {
+      least <= before.lag(event) and lags.lag(event) < before.lag(event)
+    }
+
     lags.tighten(envelope.plan)
+    proof room_shrinks(subject.heeded, before, lags, least)
   }
 
   none
@@ -60,11 +119,20 @@ pub fn find(envelope: Envelope, subject: Subject, take lags: Lags, change: Event
 // Moving a rival back may drag the change back too, so chasing it could take a step for each second
 // of a range. This halves the range instead.
 fn latest_win(plan: Plan, lags: Lags, change: Event, rivals: [Event], least: Int) -> Int? {
+  proved require lags.spans.size == plan.commands.size
+  claim if result is some(most) { least <= most <= lags.lag(change) }
+  claim every spans: List<Span> {
+    not wins(plan, lags, change, rivals, if result is some(most) { most + 1 } else { least }, spans)
+  }
+
   var low = least, high = lags.of(change)
+  if high < low { return none }
   if can_win(plan, lags, change, rivals, high) { return high }
   if not can_win(plan, lags, change, rivals, low) { return none }
 
   while high - low > 1 {
+    invariant every spans: List<Span> { not wins(plan, lags, change, rivals, high, spans) }
+
     middle = low + (high - low) / 2
     if can_win(plan, lags, change, rivals, middle) { low = middle } else { high = middle }
   }
@@ -74,5 +142,47 @@ fn latest_win(plan: Plan, lags: Lags, change: Event, rivals: [Event], least: Int
 
 // It's false only if no run within the lags has the change at least this late, and no rival later.
 fn can_win(plan: Plan, lags: Lags, change: Event, rivals: [Event], lag: Int) -> Bool {
+  proved require lags.spans.size == plan.commands.size
+  claim every spans: List<Span> {
+    if wins(plan, lags, change, rivals, lag, spans) { result }
+  }
+
   changes.can_outlast(lags.seen_from(change, lag), plan, rivals)
+}
+
+// ## Why it works
+
+spec fn wins(
+  plan: Plan,
+  lags: Lags,
+  change: Event,
+  rivals: [Event],
+  lag: Int,
+  spans: [Span],
+) -> Bool {
+  plan.allows(spans)
+    and lags.hold_in(spans)
+    and time(spans, change) - time(spans, lags.anchor) >= lag
+    and are_over_by(spans, rivals, time(spans, change))
+}
+
+spec fn room_to_fall(events: [Event], lags: Lags, least: Int) -> Int {
+  claim result >= 0
+
+  events.sum(event => max(lags.lag(event) - least + 1, 0))
+}
+
+proof fn room_shrinks(events: [Event], before: Lags, after: Lags, least: Int) {
+  require after.are_within(before)
+  decreases events.size
+  claim room_to_fall(events, after, least) <= room_to_fall(events, before, least)
+  claim if (any event in events {
+    least <= before.lag(event) and after.lag(event) < before.lag(event)
+  }) {
+    room_to_fall(events, after, least) < room_to_fall(events, before, least)
+  }
+
+  if events.size > 0 {
+    room_shrinks(events[..events.size - 1], before, after, least)
+  }
 }

@@ -127,11 +127,26 @@ pub fn Lags.cap(edit self, event: Event, most: Int) {
 }
 
 pub fn Lags.cap_all(edit self, events: [Event], most: Int) {
+  claim @are_within(old self) and every event in events { @lag(event) <= most }
+  claim every spans: List<Span> {
+    if (old self).hold_in(spans)
+        and timeline.are_over_by(spans, events, time(spans, @anchor) + most) {
+      @hold_in(spans)
+    }
+  }
+
   for event in events { @cap(event, most) }
 }
 
 // Returns lags from another event, for the runs in which it's at least `lag` after the anchor.
 pub fn Lags.seen_from(self, anchor: Event, lag: Int) -> Lags {
+  claim result.anchor == anchor and result.spans.size == @spans.size
+  claim every spans: List<Span> {
+    if @hold_in(spans) and time(spans, anchor) - time(spans, @anchor) >= lag {
+      result.hold_in(spans)
+    }
+  }
+
   var lags = Lags {
     anchor,
     day_start: @day_start - lag,

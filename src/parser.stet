@@ -163,6 +163,10 @@ fn check_set_once(setting: Setting, earlier: [Setting], first_kind: Reader) {
 }
 
 fn Parser.state(edit self) -> State {
+  claim if succeeds {
+    (old self).place().past(result.name) == @place() and @book.states.has(result)
+  }
+
   at = @reader
   name = @name("a state")
   @book.states.first_where(state => state.name == name)
@@ -241,6 +245,7 @@ fn Parser.hours(edit self) -> Demand {
 
 fn Parser.condition(edit self) -> Condition {
   claim if succeeds { (old self).place().past_condition(result) == @place() }
+  claim if succeeds { result.makes_sense(@book.states) }
 
   state = @state()
   @keyword("is")
@@ -250,6 +255,9 @@ fn Parser.condition(edit self) -> Condition {
 
 fn Parser.values(edit self, state: State) -> List<Text> {
   claim if succeeds { (old self).place().past_list(result, "or") == @place() }
+  claim if succeeds {
+    every value in result { state.values.has(value) }
+  }
 
   var values = List<Text>()
   loop {

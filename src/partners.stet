@@ -128,7 +128,7 @@ proof fn chains_end_in_a_direct_wait(plan: Plan, last: Size) {
   }
 }
 
-proof fn waiting_shows_in_times(plan: Plan, spans: [Span], at: Size) {
+pub proof fn waiting_shows_in_times(plan: Plan, spans: [Span], at: Size) {
   require plan.allows(spans), at < spans.size
   decreases plan.ranks[at]
   claim every other in 0..spans.size {

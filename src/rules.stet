@@ -61,15 +61,19 @@ pub spec fn Demand.makes_sense(self, listed: Set<Text>, states: [State]) -> Bool
     :needs(kinds, :after(delay) | :followed_by(delay)) =>
       are_listed(kinds, listed) and delay.wait <= (delay.within else delay.wait)
     :between(opens, closes) => opens <= closes
-    :only_while(condition) => any state in states {
-      state.name == condition.state and every value in condition.allowed { state.values.has(value) }
-    }
+    :only_while(condition) => condition.makes_sense(states)
   }
 }
 
 // The state has one of the allowed values, from `lead` seconds before a command starts until it
 // ends.
 pub data Condition { state: Text, allowed: List<Text>, lead: Seconds }
+
+pub spec fn Condition.makes_sense(self, states: [State]) -> Bool {
+  any state in states {
+    state.name == @state and every value in @allowed { state.values.has(value) }
+  }
+}
 
 pub type Relation = after(Delay) | followed_by(Delay) | during
 

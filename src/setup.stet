@@ -2,6 +2,7 @@
 // commands that set them.
 
 import ./rules { Edge, Setting, State }
+import ./state_meaning { can_start_with, kind_sets }
 
 // A State as the planning tool hands it over. Its text may be any bytes.
 pub data RawState { name: [u8], values: [[u8]] }
@@ -10,13 +11,22 @@ pub data RawState { name: [u8], values: [[u8]] }
 pub data Setup { states: [State], settings: [Setting], start: [RawState] }
 
 pub fn Setup.starting_values(self, state: Str) -> List<Text> {
+  claim every value: Text { result.has(value) == can_start_with(self, state, value) }
+
   declared = @states.first_where(other => other.name == state) else return []
-  entry = @start.first_where(other => other.name == state.bytes) else return declared.values
-  declared.values.filter(value => entry.values.any(given => given == value.bytes))
+  declared.values.filter(value => {
+    @start.all(
+      entry => entry.name != state.bytes or entry.values.any(given => given == value.bytes)
+    )
+  })
 }
 
 // Returns what a kind of command sets the state to, as it starts or as it ends.
 pub fn Setup.values_set(self, state: Str, kind: Str, edge: Edge) -> List<Text> {
+  claim every value: Text {
+    result.has(value) == kind_sets(self, kind, edge, state, value)
+  }
+
   var values = List<Text>()
   for setting in @settings {
     if setting.edge == edge and setting.state == state and setting.kinds.has(kind) {

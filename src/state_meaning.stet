@@ -19,7 +19,8 @@ pub spec fn sets(setup: Setup, commands: [Command], event: Event, state: Str, va
 }
 
 pub spec fn can_start_with(setup: Setup, state: Str, value: Text) -> Bool {
-  (any declared in setup.states { declared.name == state and declared.values.has(value) })
+  setup.states.first_where(declared => declared.name == state) is some(found)
+    and found.values.has(value)
     and every entry in setup.start {
       if entry.name == state.bytes {
         any given in entry.values { given == value.bytes }
@@ -27,7 +28,7 @@ pub spec fn can_start_with(setup: Setup, state: Str, value: Text) -> Bool {
     }
 }
 
-pub spec fn kind_sets(setup: Setup, kind: Text, edge: Edge, state: Str, value: Text) -> Bool {
+pub spec fn kind_sets(setup: Setup, kind: Str, edge: Edge, state: Str, value: Text) -> Bool {
   any setting in setup.settings {
     setting.state == state
       and setting.value == value

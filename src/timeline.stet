@@ -51,3 +51,7 @@ pub spec fn has_durations(spans: [Span], durations: [Int]) -> Bool {
   spans.size == durations.size
     and every at, span in spans { span.end - span.start == durations[at] }
 }
+
+pub spec fn are_over_by(spans: [Span], events: [Event], second: Int) -> Bool {
+  every event in events { time(spans, event) <= second }
+}
