@@ -13,6 +13,7 @@ import ./src/raw { RawCommand }
 import ./src/rules { Rulebook, State }
 import ./src/search
 import ./src/setup { RawState, Setup, StartError }
+import ./src/state_meaning { can_end_with }
 import ./src/timeline { Event, Span, time }
 import ./src/wording
 
@@ -237,6 +238,20 @@ export fn Rules.check(self, sequence: Sequence, effort: u32 = default_effort) ->
 // sequence passes. A state that `start` leaves out could start with any of its values.
 export fn Rules.ending_values(self, sequence: Sequence, start: [RawState]) -> List<State>
     fails DraftError | StartError {
+  spec day = sequence.envelope.plan
+  spec rover = @setup(start)
+
+  claim succeeds == (@lists_kinds_of(day) and rover.has_sensible_start())
+
+  // **Exact, and in declared order.** It has each value that some run ends with, and no other.
+  claim if succeeds {
+    result.size == @book.states.size and every at, state in @book.states {
+      result[at].name == state.name
+        and result[at].values
+          == state.values.filter(value => can_end_with(rover, day, state.name, value))
+    }
+  }
+
   claim terminates
 
   draft.check_kinds(sequence.envelope.plan.commands, @book.kinds)

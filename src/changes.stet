@@ -58,18 +58,30 @@ pub fn leads_to_any(plan: Plan, first: Event, others: [Event]) -> Bool {
 }
 
 // Whether some run within these lags has none of the others in a later second than the anchor.
-pub fn can_outlast(take lags: Lags, plan: Plan, others: [Event]) -> Bool {
-  proved require lags.spans.size == plan.commands.size
+pub fn can_outlast(take lags: Lags, envelope: Envelope, others: [Event]) -> Bool {
+  proved require lags.spans.size == envelope.plan.commands.size
   claim every spans: List<Span> {
-    if plan.allows(spans)
+    if envelope.plan.allows(spans)
         and (old lags).hold_in(spans)
         and are_over_by(spans, others, time(spans, old lags.anchor)) {
       result
     }
   }
 
+  claim if result and (old lags).lag(old lags.anchor) <= 0 {
+    any spans: List<Span> {
+      envelope.plan.allows(spans) and are_over_by(spans, others, time(spans, old lags.anchor))
+    }
+  }
+
   lags.cap_all(others, 0)
-  lags.tighten(plan)
+  lags.tighten(envelope.plan)
+  proof {
+    if lags.anchor.is_among(lags.spans.size) and lags.lag(lags.anchor) == 0 {
+      gaps.tight_lags_are_reached(envelope, lags)
+    }
+  }
+
   lags.of(lags.anchor) >= 0
 }
 

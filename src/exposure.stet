@@ -100,7 +100,7 @@ pub fn find(envelope: Envelope, subject: Subject, take lags: Lags, change: Event
         }
       }
 
-      most = try latest_win(envelope.plan, lags, change, rivals, least)
+      most = try latest_win(envelope, lags, change, rivals, least)
       lags.cap_all(rivals + [change], most)
     }
 
@@ -118,36 +118,43 @@ pub fn find(envelope: Envelope, subject: Subject, take lags: Lags, change: Event
 // Returns the greatest lag, from `least` up, at which the change can come with no rival after it.
 // Moving a rival back may drag the change back too, so chasing it could take a step for each second
 // of a range. This halves the range instead.
-fn latest_win(plan: Plan, lags: Lags, change: Event, rivals: [Event], least: Int) -> Int? {
-  proved require lags.spans.size == plan.commands.size
+fn latest_win(envelope: Envelope, lags: Lags, change: Event, rivals: [Event], least: Int) -> Int? {
+  proved require lags.spans.size == envelope.plan.commands.size
   claim if result is some(most) { least <= most <= lags.lag(change) }
   claim every spans: List<Span> {
-    not wins(plan, lags, change, rivals, if result is some(most) { most + 1 } else { least }, spans)
+    not wins(
+      envelope.plan,
+      lags,
+      change,
+      rivals,
+      if result is some(most) { most + 1 } else { least },
+      spans,
+    )
   }
 
   var low = least, high = lags.of(change)
   if high < low { return none }
-  if can_win(plan, lags, change, rivals, high) { return high }
-  if not can_win(plan, lags, change, rivals, low) { return none }
+  if can_win(envelope, lags, change, rivals, high) { return high }
+  if not can_win(envelope, lags, change, rivals, low) { return none }
 
   while high - low > 1 {
-    invariant every spans: List<Span> { not wins(plan, lags, change, rivals, high, spans) }
+    invariant every spans: List<Span> { not wins(envelope.plan, lags, change, rivals, high, spans) }
 
     middle = low + (high - low) / 2
-    if can_win(plan, lags, change, rivals, middle) { low = middle } else { high = middle }
+    if can_win(envelope, lags, change, rivals, middle) { low = middle } else { high = middle }
   }
 
   low
 }
 
 // It's false only if no run within the lags has the change at least this late, and no rival later.
-fn can_win(plan: Plan, lags: Lags, change: Event, rivals: [Event], lag: Int) -> Bool {
-  proved require lags.spans.size == plan.commands.size
+fn can_win(envelope: Envelope, lags: Lags, change: Event, rivals: [Event], lag: Int) -> Bool {
+  proved require lags.spans.size == envelope.plan.commands.size
   claim every spans: List<Span> {
-    if wins(plan, lags, change, rivals, lag, spans) { result }
+    if wins(envelope.plan, lags, change, rivals, lag, spans) { result }
   }
 
-  changes.can_outlast(lags.seen_from(change, lag), plan, rivals)
+  changes.can_outlast(lags.seen_from(change, lag), envelope, rivals)
 }
 
 // ## Why it works

@@ -113,6 +113,7 @@ pub fn Envelope.lags(self, anchor: Event) -> Lags {
 
   lags.cap(anchor, 0)
   lags.tighten(@plan)
+  prove lags.hold_in(@earliest)
   proof tight_lags_are_reached(self, lags)
   lags
 }
@@ -218,16 +219,14 @@ spec fn Lags.leave_no_slack(self, plan: Plan, at: Int) -> Bool {
       or any other in plan.prerequisites[at] { @spans[at].start <= @spans[other].end })
 }
 
-// After both passes, the lags are themselves a timeline, in which the anchor is at its earliest.
-proof fn tight_lags_are_reached(envelope: Envelope, lags: Lags) {
-  require lags.are_sound(envelope.plan), lags.spans.size == envelope.latest.size
-  require lags.anchor.is_among(lags.spans.size), time(lags.spans, lags.anchor) <= 0
-  require lags.are_tight(envelope.plan), lags.day_start == -time(envelope.earliest, lags.anchor)
-  require every at, span in lags.spans { span.end - lags.day_start <= envelope.latest[at].end }
+// After both passes, the lags are themselves a timeline.
+pub proof fn tight_lags_are_reached(envelope: Envelope, lags: Lags) {
+  require lags.are_tight(envelope.plan)
+  require lags.anchor.is_among(lags.spans.size), lags.lag(lags.anchor) == 0
 
   claim any spans: List<Span> { envelope.plan.allows(spans) and lags.are_reached_in(spans) }
 
-  prove lags.hold_in(envelope.earliest)
+  tight_lags_end_in_time(envelope, lags, lags.spans.size)
 
   run = lags.spans.map(span => Span {
     start: span.start - lags.day_start,
@@ -236,6 +235,20 @@ proof fn tight_lags_are_reached(envelope: Envelope, lags: Lags) {
 
   prove every at in 0..run.size { envelope.plan.allows_span(run, at) }
   prove envelope.plan.allows(run) and lags.are_reached_in(run)
+}
+
+// Tight lags are one of the plan's timelines, so none of the first `count` ends past its latest
+// time.
+proof fn tight_lags_end_in_time(envelope: Envelope, lags: Lags, count: Int) {
+  require lags.are_tight(envelope.plan), 0 <= count <= lags.spans.size
+  decreases count
+  claim every at in 0..lags.spans.size {
+    if envelope.plan.ranks[at] < count {
+      lags.spans[at].end - lags.day_start <= envelope.latest[at].end
+    }
+  }
+
+  if count > 0 { tight_lags_end_in_time(envelope, lags, count - 1) }
 }
 
 // A command starts at least its shortest time before its end, and all that it waits for is over by

@@ -113,3 +113,26 @@ pub spec fn heeds(plan: Plan, at: Size, event: Event) -> Bool {
     :start(setter) | :end(setter) => setter != at and not plan.waits_on(setter, at)
   }
 }
+
+// ## Ending values
+
+pub spec fn can_end_with(setup: Setup, plan: Plan, state: Str, value: Text) -> Bool {
+  any event: Event {
+    sets(setup, plan.commands, event, state, value) and any spans: List<Span> {
+      plan.allows(spans) and is_last_change(setup, plan, spans, event, state)
+    }
+  }
+}
+
+// Whether no change to the state has to come after this event.
+pub spec fn is_last_change(
+  setup: Setup,
+  plan: Plan,
+  spans: [Span],
+  event: Event,
+  state: Str,
+) -> Bool {
+  every other: Event {
+    not (is_change(setup, plan.commands, other, state) and comes_before(plan, spans, event, other))
+  }
+}
