@@ -15,6 +15,7 @@ import ./src/search
 import ./src/setup { RawState, Setup, StartError }
 import ./src/state_meaning { can_end_with }
 import ./src/timeline { Event, Span, time }
+import ./src/turns { Run }
 import ./src/wording
 
 // A rover's compiled rules. They never change, so one set can check any number of drafts.
@@ -180,6 +181,16 @@ export fn Rules.check_from(
     }
   }
 
+  // **Never in a wrong state.** In whatever order a second's changes come, a command finds an
+  // allowed value in each second in which it needs one.
+  claim if succeeds and result.is_empty() {
+    every rule in @book.rules {
+      every run: Run {
+        if run.is_of(day) { run.gives_what_is_needed(rule, rover, day) }
+      }
+    }
+  }
+
   // **Nothing hidden.** One finding never masks another.
   claim if succeeds {
     every rule in @book.rules { check.flags_all(result, rule, rover, day) }
@@ -216,6 +227,7 @@ export fn Rules.check_from(
   claim terminates
 
   proof meaning.keeping_a_rule_keeps_order(rover, day)
+  proof turns.keeping_a_rule_gives_what_is_needed(rover, day)
   draft.check_kinds(sequence.envelope.plan.commands, @book.kinds)
   @setup(start).check_start()
   check.check_rules(@book.rules, @setup(start), sequence.envelope, effort)
@@ -252,8 +264,23 @@ export fn Rules.ending_values(self, sequence: Sequence, start: [RawState]) -> Li
     }
   }
 
+  // **No surprise tomorrow.** In whatever order a second's changes come, the last one's value is
+  // there.
+  claim if succeeds {
+    every run: Run {
+      every state in result {
+        every value: Text {
+          if run.is_of(day) and run.ends_with(rover, day, state.name, value) {
+            state.values.has(value)
+          }
+        }
+      }
+    }
+  }
+
   claim terminates
 
+  proof turns.no_ending_is_left_out(rover, day)
   draft.check_kinds(sequence.envelope.plan.commands, @book.kinds)
   @setup(start).check_start()
   @book.states.map(state => endings.of(state, @setup(start), sequence.envelope))

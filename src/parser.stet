@@ -97,6 +97,9 @@ spec fn is_in_list(start: Place, names: [Text], separator: [u8], now: Place) -> 
 
 fn Parser.new_state(edit self) -> State {
   claim if succeeds { (old self).place().past_state(result) == @place() }
+  claim if succeeds {
+    every state in @book.states { state.name != result.name }
+  }
 
   at = @reader
   name = @name("the state's name")
@@ -127,6 +130,7 @@ fn Parser.new_values(edit self, state: Str) -> List<Text> {
 
 fn Parser.setting(edit self) -> Setting {
   claim if succeeds { (old self).place().past_setting(result) == @place() }
+  claim if succeeds { result.makes_sense(@book.kinds, @book.states) }
 
   state = @state()
   @keyword("to")

@@ -11,10 +11,13 @@ pub data Rulebook {
   rules: List<Rule> = [],
 }
 
-// Whether each rule has a name of its own, is about kinds, states and values that are declared, and
-// has its times in order.
+// Whether each rule and state has a name of its own, nothing uses a kind, state or value that isn't
+// declared, and each rule has its times in order.
 pub spec fn Rulebook.makes_sense(self) -> Bool {
-  have_unique_names(@rules) and every rule in @rules { rule.makes_sense(@kinds, @states) }
+  have_unique_names(@rules)
+    and (every rule in @rules { rule.makes_sense(@kinds, @states) })
+    and are_distinct(@states)
+    and every setting in @settings { setting.makes_sense(@kinds, @states) }
 }
 
 pub spec fn have_unique_names(rules: [Rule]) -> Bool {
@@ -33,10 +36,21 @@ pub spec fn are_listed(kinds: Kinds, listed: Set<Text>) -> Bool {
 // One of the rover's states, and the values that it could have: at all, or as a day starts or ends.
 pub data State { name: Text, values: List<Text> }
 
+spec fn are_distinct(states: [State]) -> Bool {
+  every at, state in states {
+    every earlier in 0..at { states[earlier].name != state.name }
+  }
+}
+
 pub type Edge = starts | ends
 
 // Each command of these kinds gives the state this value, as it starts or as it ends.
 pub data Setting { state: Text, value: Text, kinds: Kinds, edge: Edge }
+
+pub spec fn Setting.makes_sense(self, listed: Set<Text>, states: [State]) -> Bool {
+  are_listed(@kinds, listed)
+    and any state in states { state.name == @state and state.values.has(@value) }
+}
 
 // Each command whose kind is one of `subjects` has to meet the demand.
 pub data Rule { name: Text, subjects: Kinds, demand: Demand }

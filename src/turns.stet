@@ -1,0 +1,166 @@
+// The harm of a wrong state, told by running a day's starts and ends one at a time. These
+// definitions avoid `comes_before` and `is_to_blame`, to show a slip in either.
+
+import ./draft { Command }
+import ./meaning { breaks }
+import ./plan { Plan }
+import ./rules { Condition, Rule }
+import ./setup { Setup }
+import ./state_meaning { can_end_with, comes_before, heeds, is_change, is_unmet, sets }
+import ./timeline { Event, Span, time }
+
+// A timeline, and the turn that each start and end takes in it. The day's start has turn 0.
+pub spec data Run { spans: List<Span>, turns: List<Span> }
+
+// Whether the turns go by time, and start each command after all that it waits for.
+pub spec fn Run.is_of(self, plan: Plan) -> Bool {
+  plan.allows(@spans) and keep_waits(@turns, plan.commands) and every first: Event {
+    every second: Event {
+      if time(@spans, first) < time(@spans, second) { time(@turns, first) < time(@turns, second) }
+    }
+  }
+}
+
+spec fn keep_waits(turns: [Span], commands: [Command]) -> Bool {
+  turns.size == commands.size and every at, turn in turns {
+    0 < turn.start < turn.end and every other in 0..turns.size {
+      if draft.waits_directly_on(commands, at, other) { turns[other].end < turn.start }
+    }
+  }
+}
+
+// Whether the last change to take its turn gives the state this value.
+pub spec fn Run.ends_with(self, setup: Setup, plan: Plan, state: Str, value: Text) -> Bool {
+  any last: Event {
+    sets(setup, plan.commands, last, state, value) and every other: Event {
+      if is_change(setup, plan.commands, other, state) { time(@turns, other) <= time(@turns, last) }
+    }
+  }
+}
+
+// The same, of the changes that one command heeds, up to and including a second.
+spec fn Run.shows(
+  self,
+  setup: Setup,
+  plan: Plan,
+  at: Size,
+  second: Int,
+  state: Str,
+  value: Text,
+) -> Bool {
+  any last: Event {
+    sets(setup, plan.commands, last, state, value)
+      and heeds(plan, at, last)
+      and time(@spans, last) <= second
+      and every other: Event {
+        if is_change(setup, plan.commands, other, state)
+            and heeds(plan, at, other)
+            and time(@spans, other) <= second {
+          time(@turns, other) <= time(@turns, last)
+        }
+      }
+  }
+}
+
+// Whether no command that needs a state finds a wrong value, in any second in which it needs it.
+pub spec fn Run.gives_what_is_needed(self, rule: Rule, setup: Setup, plan: Plan) -> Bool {
+  every at, command in plan.commands {
+    if rule.demand is :only_while(condition) and rule.subjects.has(command.kind) {
+      @keeps(condition, setup, plan, at)
+    }
+  }
+}
+
+spec fn Run.keeps(self, condition: Condition, setup: Setup, plan: Plan, at: Size) -> Bool {
+  start = time(@spans, :start(at))
+  every second: Int {
+    every value: Text {
+      if (second == start or start - condition.lead <= second < time(@spans, :end(at)))
+          and @shows(setup, plan, at, second, condition.state, value) {
+        condition.allowed.has(value)
+      }
+    }
+  }
+}
+
+// ## Why it never happens
+
+pub proof fn no_ending_is_left_out(setup: Setup, plan: Plan) {
+  require draft.are_prerequisites(plan.commands, plan.prerequisites)
+  claim every run: Run {
+    every state in setup.states {
+      every value: Text {
+        if run.is_of(plan) and run.ends_with(setup, plan, state.name, value) {
+          can_end_with(setup, plan, state.name, value)
+        }
+      }
+    }
+  }
+
+  turns_keep_order(plan)
+}
+
+pub proof fn keeping_a_rule_gives_what_is_needed(setup: Setup, plan: Plan) {
+  require draft.are_prerequisites(plan.commands, plan.prerequisites)
+  claim every rule: Rule {
+    every run: Run {
+      if run.is_of(plan)
+          and (every at: Size { not breaks(rule, setup, plan, run.spans, at, none) }) {
+        run.gives_what_is_needed(rule, setup, plan)
+      }
+    }
+  }
+
+  turns_keep_order(plan)
+  prove every run: Run {
+    every condition: Condition {
+      every at in 0..plan.commands.size {
+        if run.is_of(plan) and not is_unmet(condition, setup, plan, run.spans, at) {
+          run.keeps(condition, setup, plan, at)
+        }
+      }
+    }
+  }
+}
+
+proof fn turns_keep_order(plan: Plan) {
+  require draft.are_prerequisites(plan.commands, plan.prerequisites)
+  claim every run: Run {
+    every first: Event {
+      every second: Event {
+        if run.is_of(plan)
+            and second.is_among(plan.commands.size)
+            and comes_before(plan, run.spans, first, second) {
+          time(run.turns, first) < time(run.turns, second)
+        }
+      }
+    }
+  }
+
+  prove every run: Run {
+    every at in 0..plan.commands.size {
+      if run.is_of(plan) { goes_after_all_awaited(plan, run.turns, at) }
+    }
+  } by {
+    waiting_shows_in_turns(plan, run.turns, at)
+  }
+}
+
+spec fn goes_after_all_awaited(plan: Plan, turns: [Span], at: Size) -> Bool {
+  every other: Size {
+    if plan.waits_on(at, other) { time(turns, :end(other)) < time(turns, :start(at)) }
+  }
+}
+
+proof fn waiting_shows_in_turns(plan: Plan, turns: [Span], at: Size) {
+  require draft.are_prerequisites(plan.commands, plan.prerequisites)
+  require keep_waits(turns, plan.commands), at < turns.size
+  decreases plan.ranks[at]
+  claim goes_after_all_awaited(plan, turns, at)
+
+  prove every awaited in plan.prerequisites[at] {
+    goes_after_all_awaited(plan, turns, awaited)
+  } by {
+    waiting_shows_in_turns(plan, turns, awaited)
+  }
+}
