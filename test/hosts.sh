@@ -19,7 +19,7 @@ compile out_of_memory
 dist/out_of_memory
 
 compile planner
-dist/planner hosts/cpp/flight.rules > dist/planner.out
+dist/planner hosts/cpp/flight.rules hosts/cpp/arm.rules > dist/planner.out
 diff hosts/cpp/planner.expected dist/planner.out
 
 compile large_day -O2

@@ -1,6 +1,6 @@
 // A stand-in for the planning tool. It checks a draft, shows what could go wrong, mends the draft,
-// and checks it again.
-// Usage: planner RULES_FILE
+// and checks it again. Given rules about the arm's state, it also carries that over two days.
+// Usage: planner RULES_FILE [ARM_RULES_FILE]
 
 #include <cstdio>
 #include <fstream>
@@ -12,6 +12,7 @@
 namespace {
 
 using Draft = std::vector<rover::Command>;
+using States = std::vector<rover::State>;
 
 constexpr rover::Seconds minute = 60, hour = 3600;
 
@@ -26,6 +27,10 @@ void show(const rover::Finding &finding, const Draft &draft, const rover::Sequen
   std::printf("%s %s: %s", finding.example ? "VIOLATION" : "UNPROVEN", finding.rule.c_str(),
               draft[finding.command].name.c_str());
   if (finding.other) std::printf(" and %s", draft[*finding.other].name.c_str());
+  if (finding.value) {
+    std::printf(" finds `%s`, left by %s", finding.value->c_str(),
+                finding.setter ? draft[*finding.setter].name.c_str() : "the day before");
+  }
   std::printf("\n");
   if (!finding.example) return;
 
@@ -39,9 +44,9 @@ void show(const rover::Finding &finding, const Draft &draft, const rover::Sequen
 }
 
 // Returns whether the draft passes.
-bool review(const rover::Rules &rules, const Draft &draft) {
+bool review(const rover::Rules &rules, const Draft &draft, const States &start = {}) {
   const rover::Sequence sequence(draft);
-  const auto findings = rules.check(sequence);
+  const auto findings = rules.check_from(sequence, start);
   for (const auto &finding : findings) show(finding, draft, sequence);
   if (findings.empty()) std::puts("PASS: every rule holds for all durations");
   return findings.empty();
@@ -73,22 +78,61 @@ bool plan_day(const rover::Rules &rules) {
   return review(rules, draft);
 }
 
+States end_day(const rover::Rules &rules, const Draft &draft, const States &start) {
+  const States ending = rules.ending_values(rover::Sequence(draft), start);
+  for (const rover::State &state : ending) {
+    std::cout << "The " << state.name << " could end the day:";
+    for (const std::string &value : state.values) std::cout << ' ' << value;
+    std::cout << '\n';
+  }
+  return ending;
+}
+
+bool plan_two_days(const rover::Rules &rules) {
+  const States at_first = {{"arm", {"stowed"}}};
+  const Draft first = {
+      {"approach", "drive", "main", 20 * minute, 35 * minute, 9 * hour},
+      {"reach", "unstow_arm", "main", 3 * minute, 5 * minute},
+      {"core", "drill", "main", 10 * minute, 25 * minute},
+  };
+  std::puts("\nDay 1, with the arm stowed:");
+  const bool first_passes = review(rules, first, at_first);
+  const States overnight = end_day(rules, first, at_first);
+
+  Draft second = {{"depart", "drive", "main", 20 * minute, 35 * minute, 9 * hour}};
+  std::puts("\nDay 2, from there:");
+  review(rules, second, overnight);
+
+  second.insert(second.begin(), {"park", "stow_arm", "main", 3 * minute, 4 * minute, 9 * hour});
+  std::puts("With the arm parked first:");
+  const bool second_passes = review(rules, second, overnight);
+  end_day(rules, second, overnight);
+  return first_passes && second_passes;
+}
+
+rover::Rules read_rules(const std::string &path) {
+  std::ifstream file(path);
+  if (!file) throw std::runtime_error("can't open " + path);
+  try {
+    return rover::Rules(std::string(std::istreambuf_iterator<char>(file), {}));
+  } catch (const rover::RuleError &error) {
+    throw std::runtime_error(path + ':' + std::to_string(error.line) + ':' +
+                             std::to_string(error.column) + ": " + error.what());
+  }
+}
+
 }  // namespace
 
 int main(int argc, char **argv) {
-  if (argc != 2) {
-    std::cerr << "usage: planner RULES_FILE\n";
+  if (argc != 2 && argc != 3) {
+    std::cerr << "usage: planner RULES_FILE [ARM_RULES_FILE]\n";
     return 2;
   }
 
   try {
-    std::ifstream file(argv[1]);
-    if (!file) throw std::runtime_error(std::string("can't open ") + argv[1]);
-    const std::string source(std::istreambuf_iterator<char>(file), {});
-    return plan_day(rover::Rules(source)) ? 0 : 1;
-  } catch (const rover::RuleError &error) {
-    std::cerr << argv[1] << ':' << error.line << ':' << error.column << ": " << error.what()
-              << '\n';
+    const bool day_passes = plan_day(read_rules(argv[1]));
+    const bool two_days_pass = argc == 2 || plan_two_days(read_rules(argv[2]));
+    return day_passes && two_days_pass ? 0 : 1;
   } catch (const std::exception &error) {
     std::cerr << error.what() << '\n';
   }

@@ -17,3 +17,14 @@ VIOLATION quiet_radio: core and relay
 The relay starts -300 to 1620 s after the core ends.
 With the approach 420 s sooner, and the preheat 180 s before that:
 PASS: every rule holds for all durations
+
+Day 1, with the arm stowed:
+PASS: every rule holds for all durations
+The arm could end the day: out
+
+Day 2, from there:
+VIOLATION tucked: depart finds `out`, left by the day before
+  * depart     2100 s  09:00:00 to 09:35:00
+With the arm parked first:
+PASS: every rule holds for all durations
+The arm could end the day: stowed
