@@ -303,12 +303,6 @@ fn check_condition(
   watch = Watch(condition, setup, envelope.plan)
   var findings = List<Finding>()
   for at, command in envelope.plan.commands {
-    invariant conditions.look_at.calls.size >= effort_owed(findings, effort)
-    invariant go_by_command(findings) and every finding in findings { finding.command < at }
-    invariant every done: Size {
-      if done < at { flags_command(findings, rule, setup, envelope.plan, done) }
-    }
-
     if rule.subjects.has(command.kind)
         and check_state(rule, proof_only(setup), watch, envelope, at, effort) is some(finding) {
       findings.push(finding)

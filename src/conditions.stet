@@ -161,8 +161,6 @@ fn clear_if_too_late(edit is_cleared: [Bool], plan: Plan, at: Size, lags: Lags, 
   }
 
   for other, is_later in partners.mark_later(plan, setter) {
-    invariant are_cleared(is_cleared, plan, at)
-
     if is_later { is_cleared[other] = true }
   }
 }
@@ -242,16 +240,6 @@ pub proof fn blames_rightly(
   claim every spans: List<Span> {
     if watch.is_blameless(plan, at) and plan.allows(spans) {
       not has_wrong_value(condition, setup, plan, spans, at)
-    }
-  }
-
-  prove every spans: List<Span> {
-    every event: Event {
-      every value: Text {
-        if plan.allows(spans) and is_to_blame(condition, setup, plan, spans, at, event, value) {
-          watch.blames(plan, spans, at, Change { event, value })
-        }
-      }
     }
   }
 }

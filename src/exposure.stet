@@ -138,6 +138,7 @@ fn latest_win(envelope: Envelope, lags: Lags, change: Event, rivals: [Event], le
   if not can_win(envelope, lags, change, rivals, low) { return none }
 
   while high - low > 1 {
+    // A run that wins at one lag counts for each lower one too, so none wins from `high` up.
     invariant every spans: List<Span> { not wins(envelope.plan, lags, change, rivals, high, spans) }
 
     middle = low + (high - low) / 2

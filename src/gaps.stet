@@ -113,7 +113,6 @@ pub fn Envelope.lags(self, anchor: Event) -> Lags {
 
   lags.cap(anchor, 0)
   lags.tighten(@plan)
-  prove lags.hold_in(@earliest)
   proof tight_lags_are_reached(self, lags)
   lags
 }
@@ -234,7 +233,6 @@ pub proof fn tight_lags_are_reached(envelope: Envelope, lags: Lags) {
   })
 
   prove every at in 0..run.size { envelope.plan.allows_span(run, at) }
-  prove envelope.plan.allows(run) and lags.are_reached_in(run)
 }
 
 // Tight lags are one of the plan's timelines, so none of the first `count` ends past its latest

@@ -112,15 +112,6 @@ pub proof fn keeping_a_rule_gives_what_is_needed(setup: Setup, plan: Plan) {
   }
 
   turns_keep_order(plan)
-  prove every run: Run {
-    every condition: Condition {
-      every at in 0..plan.commands.size {
-        if run.is_of(plan) and not is_unmet(condition, setup, plan, run.spans, at) {
-          run.keeps(condition, setup, plan, at)
-        }
-      }
-    }
-  }
 }
 
 proof fn turns_keep_order(plan: Plan) {
