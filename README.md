@@ -44,10 +44,11 @@ turns an example into starts and ends, and `draft.gap(rover::end_of(1), rover::s
 gives the least and most seconds between two events. Mistakes in the rules or the draft are thrown as
 `RuleError` and `DraftError`.
 
-[planner.cpp](hosts/cpp/planner.cpp) is a small caller that checks a draft, mends it and checks it again:
+[planner.cpp](hosts/cpp/planner.cpp) is a small caller that checks a draft, mends it and checks it again.
+It then carries the arm's state over two days:
 ```sh
 c++ -std=c++17 -Iout hosts/cpp/planner.cpp out/librover.a -pthread -o out/planner
-out/planner hosts/cpp/flight.rules
+out/planner hosts/cpp/flight.rules hosts/cpp/arm.rules
 ```
 
 ## Drafts
@@ -71,8 +72,9 @@ misspelled kind can't slip past a rule. Each rule is `rule NAME:` and then one o
 | `A followed by B wait 1m within 10m` | Some B starts at least `wait` and at most `within` after it ends |
 | `A only during B` | Some B starts no later than it does, and ends no sooner |
 | `A only between 8h and 17h` | It starts and ends between those times, inclusive |
+| `A only while arm is stowed or moving for 10m` | The state has one of those values, from `for` before it starts until it ends ([States](#states)) |
 
-`margin`, `wait` and `within` can each be left out. A and B can be several kinds, as in
+`margin`, `wait`, `within` and `for` can each be left out. A and B can be several kinds, as in
 `drill or move_arm`. A time looks like `90s` or `1h30m`, and `#` starts a comment.
 
 Order counts as well as time, even for commands that take 0 seconds. A command *waits on* each command
@@ -86,11 +88,63 @@ Any other B can still serve that A, and a B that's ruled out for one A can still
 neither of two commands waits on the other, the seconds alone decide, as they always do under `never`
 and `only between`.
 
+## States
+`state arm: stowed, moving, out` lists a state's values. `set arm to out when unstow ends` makes each
+`unstow` change it. `starts` may replace `ends`, and kinds may be joined by `or`. A state, value or kind
+has to be declared above its use. A state or one of its values can't be declared twice, and a kind can
+set a state only once as it starts, and once as it ends.
+
+```cpp
+rover::Rules rules(R"(
+  commands drive, stow, unstow
+  state arm: stowed, moving, out
+  set arm to moving when stow or unstow starts
+  set arm to stowed when stow ends
+  set arm to out when unstow ends
+  rule tucked: drive only while arm is stowed
+)");
+
+std::vector<rover::State> start = {{"arm", {"stowed"}}};
+rover::Sequence today({{"go", "drive", "main", 300, 900}, {"reach", "unstow", "main", 50, 60}});
+auto findings = rules.check_from(today, start);  // There are none.
+
+start = rules.ending_values(today, start);  // The arm is `out`.
+rover::Sequence tomorrow({{"go", "drive", "main", 300, 900}, {"park", "stow", "main", 50, 60}});
+findings = rules.check_from(tomorrow, start);  // `tucked`, with the value `out` and no setter.
+```
+
+**Starting values.** `check_from` is `check` with a list of states, each with one or more values that
+it could have as the day starts. A state that's left out could have any of its values, as all can under
+`check`. An unknown state or value, a state that's given twice, or an empty list of values is thrown as
+a `StartError`, whose `entry` is its position in the list.
+
+**Order.** Changes happen in order of time. Within one second, a command's start comes before its end,
+and after the end of all that it waits on. Changes that this leaves unordered could come in any order.
+
+**`only while`.** Each A ignores its own changes, and those of commands that wait on it. Let T be its
+start minus `for`. Each of these breaks the rule:
+- T is before second 0.
+- The state could have a wrong value once all changes up to and including second T are made.
+- A change sets a wrong value after second T, and either before the second in which the A ends, or in
+  the second in which it starts. That counts even if it's undone at once.
+
+Each rule and A has at most one finding. One with an example also has a wrong `value` that breaks the
+rule in that example, and the command that was its `setter`, or no setter for a starting value. It has
+neither if T before second 0 is the only cause.
+
+**Ending values.** `ending_values` returns exactly the values that each state could have once every
+command has ended, whether or not the draft passes. States and values come in declared order. It takes
+no effort, and refuses what `check_from` does.
+
 ## Unproven findings
 The search for an example looks at no more than 10,000 cases, or the `effort` that's passed to `check`.
 If it has neither an example nor a proof by then, the finding has no example, and the draft doesn't
 pass. An effort above the number of commands is always enough, so by default that can't happen to a
 draft of under 10,000.
+
+An `only while` finding may also stay unproven once the effort is spent, and then has no value or
+setter. There a case is one command, or the day's start, that might have left a wrong value. So the same
+effort is enough, whether one track sets the state or several do.
 
 ## Time and memory
 The made-up days in [large_day.cpp](hosts/cpp/large_day.cpp) take under 0.2 seconds each at 1,000
@@ -100,11 +154,18 @@ commands, as it does for two long tracks that drift apart, under a rule with `wi
 Telling the order of an A and a B that always meet in the same second can take a pass through the draft.
 A track of nothing but such As takes 0.02 seconds at 4,000 commands, and 6 seconds at 50,000.
 
+Under rules about ten states, those days take under 0.2 seconds at 1,000 commands, ending values
+included, and up to 5 seconds at 4,000. Each A of an `only while` rule takes a few passes through the
+draft, so one rule takes 14 seconds on a track of 50,000. Each case takes some more, which adds up if
+hundreds of changes in unrelated tracks race each other, and the wrong ones always lose. The worst such
+draft that was tried takes a second for each rule at 1,000 commands, and a minute at 4,000. A smaller
+effort cuts that short.
+
 Each example has a duration for every command, so a check needs about 16 bytes × commands × findings:
 150 MB for 8,700 findings at 1,000 commands, and 8 GB for 129,000 at 4,000.
 
 ## Running out of memory
-`check` throws `rover::OutOfMemory` if the library needs more than its third argument, `memory_limit`.
+A check throws `rover::OutOfMemory` if the library needs more than its last argument, `memory_limit`.
 C++'s copy of the findings takes about as much again. The default is a quarter of the machine's memory,
 so pass a smaller limit in a container, or if several threads check large drafts at once. A limit of 0
 means none.
@@ -115,15 +176,17 @@ back all that it took, and the rules and the draft can still be used.
 ## What's proved
 These are claims in [rover.stet](rover.stet). They rest on definitions that a reviewer should read,
 above all [src/wording.stet](src/wording.stet) for what a file of rules says,
-[src/meaning.stet](src/meaning.stet) for breaking a rule, and `Plan.allows` and `Plan.waits_on` in
+[src/meaning.stet](src/meaning.stet) for breaking a rule, [src/state_meaning.stet](src/state_meaning.stet)
+for the values that a state has, and `Plan.allows` and `Plan.waits_on` in
 [src/plan.stet](src/plan.stet) with `waits_directly_on` in [src/draft.stet](src/draft.stet) for how a
 draft can run. A claim about an answer doesn't cover a call that panics or runs out of memory, which
 throws in C++.
 
 **Compiling**
-- The compiled rules account for every word of the file outside its comments. No rule, kind, `margin`,
-  `wait`, `within` or time of day is lost, added or changed.
-- Each compiled rule has a name of its own, uses only listed kinds, and has its times in order.
+- The compiled rules account for every word of the file outside its comments. No rule, kind, state, value,
+  `set`, `margin`, `wait`, `within`, `for` or time of day is lost, added or changed.
+- Each compiled rule and state has a name of its own. Each rule and `set` uses only declared kinds,
+  states and values, and each rule has its times in order.
 - No file makes compiling panic.
 
 **Drafts**
@@ -136,12 +199,16 @@ throws in C++.
 - No run of the draft has a gap outside what `gap` returns, and some run reaches each of its ends.
 
 **Checking**
-- A draft that passes breaks none of the rules, for any durations within the ranges.
+- A draft that passes breaks none of the rules, for any durations within the ranges, any of the
+  starting values, and any order within a second.
+- If such a draft's starts and ends are taken one at a time, in any order that's allowed, no A finds a
+  wrong value at the end of a second in which it needs the state, apart from the changes that it ignores.
 - A draft never passes on the strength of a B that's on the wrong side. In every run, each A has a B
   whose times fit, and that the draft's tracks and waits allow to come on the side where it's needed.
 - Each rule that a command can break has a finding, as does each pair that can break a `never` rule.
 - Each example has a whole number of seconds for every command, within its range, and with those the
-  named command breaks the named rule.
+  named command breaks the named rule. Any value and setter break it in that example, and the value is
+  left out only if none does.
 - Every finding, even an unproven one, names one of the rules, and commands of the draft that the rule
   is about. Findings go by rule, then by command, then by the other command, and none comes twice.
 - Whatever the effort, a command isn't flagged if the earliest and latest times alone show that it's
@@ -152,9 +219,17 @@ throws in C++.
 - If the effort is above the number of commands, every finding has an example. So a draft that can't
   break a rule passes.
 - With any effort, the cases that a check looks at come to at least `effort` for each unproven finding.
-- `check` refuses a sequence exactly when it has a kind of command that the rules don't list.
+- A check is refused exactly when the sequence has a kind of command that the rules don't list, or the
+  starting values have one of the mistakes above.
 
-**Every call ends:** compiling, reading a draft, `timeline`, `gap` and `check`. How soon isn't proved.
+**Ending values**
+- No run ends with a value that's left out, in any order within a second.
+- Each value that's given is, in some run, a starting value or a change that no other change has to
+  come after. States and values are in declared order.
+- The call is refused exactly when a check would be.
+
+**Every call ends:** compiling, reading a draft, `timeline`, `gap`, a check and `ending_values`. How
+soon isn't proved.
 
 **Checked on every call:** the order in which the commands are worked through, which is what rules out
 a circle of waits. The proofs rely on that check. Outside compiling, some indexes and sums are checked
@@ -163,10 +238,13 @@ as they run too. A check that failed would throw `rover::Error`.
 **Only tested:**
 - That a valid file of rules compiles, that odd names and times such as `3s1m` are refused, and where a
   mistake is reported. Files are generated along with the rules that they should give, and with typos.
+- That a value that's declared twice is refused, as is a kind that sets a state twice.
+- That a `StartError` names the right mistake and entry, and that ending values are accepted as starting
+  values.
 - That a draft which is refused as a circle has one, and that a refusal names the right mistake and
   command. Careless drafts are compared with a slow model.
 - That the definitions above mean what this page says. Small drafts are compared with trying every
-  combination of durations, by a model that's written separately.
+  combination of durations and every order of changes, by a model that's written separately.
 - How long a check takes, and how much memory.
 - That no draft makes one of the checks above fail.
 - That bad text is reported ahead of any other mistake, and that the message names the right field.
