@@ -133,8 +133,8 @@ rule in that example, and the command that was its `setter`, or no setter for a 
 neither if T before second 0 is the only cause.
 
 **Ending values.** `ending_values` returns exactly the values that each state could have once every
-command has ended, whether or not the draft passes. States and values come in declared order. It takes
-no effort, and refuses what `check_from` does.
+command has ended, whether or not the draft passes. States and values come in declared order. It has
+no `effort` to run out of, and refuses what `check_from` does.
 
 ## Unproven findings
 The search for an example looks at no more than 10,000 cases, or the `effort` that's passed to `check`.

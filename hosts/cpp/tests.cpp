@@ -249,7 +249,8 @@ void findings_have_their_values_and_setters() {
 
 void one_days_ending_values_start_the_next() {
   const Rules rules(state_rules);
-  const Sequence today(Draft{{"reach", "unstow", "main"}}), tomorrow(Draft{{"go", "drive", "main"}});
+  const Sequence today(Draft{{"reach", "unstow", "main"}});
+  const Sequence tomorrow(Draft{{"go", "drive", "main"}});
   const auto ending = rules.ending_values(today, {{"arm", {"stowed"}}});
   EXPECT(ending.size() == 2 && ending[0].name == "arm" && ending[1].name == "heater");
   EXPECT(ending[0].values == std::vector<std::string>{"out"});
@@ -275,7 +276,8 @@ void bad_starting_values_become_exceptions() {
   expect_refusal({"heater", {"on"}}, rover_StartMistake_duplicate_state);
   expect_refusal({"arm", {}}, rover_StartMistake_no_values);
 
-  auto unknown = thrown_by<DraftError>([&] { return rules.ending_values(Sequence(risky_draft())); });
+  const Sequence risky(risky_draft());
+  auto unknown = thrown_by<DraftError>([&] { return rules.ending_values(risky); });
   EXPECT(unknown.mistake == rover_Mistake_unknown_kind && unknown.command == 1);
 }
 
