@@ -1,8 +1,10 @@
 # Notes
 
 ## Open questions
-- If an `only while` rule's `for` reaches back before second 0, and a starting value is wrong too, is
-  that value a cause? It's taken to be one, so the finding gives it, with no setter.
+- A command that a finding doesn't involve should take its usual duration, but some violations need it
+  not to: a move may be too soon only if a warm-up in another track is slow. Rules 1 and 4 come first,
+  so on just those findings such commands depart, and none that could be spared. Should a finding name
+  them, so that they count as involved?
 
 ## Rules that must always hold
 1. A sequence passes only if every rule holds for all durations within the stated ranges, all starting
@@ -22,6 +24,9 @@
    the one that needs it. README.md says which side is wrong for each rule.
 9. No run ends with a value that the ending values leave out, and some run ends with each that they
    give. They can always be passed in as the next day's starting values.
+10. Usual durations never change which rules and commands are flagged, or their order, and never change
+    a gap or an ending value. A draft that has none gets the answers that it did before there were any,
+    as quickly.
 
 ## Other rules
 - A command starts as soon as the one before it in its track has ended. A draft can also hold it until
@@ -40,7 +45,10 @@
 - A state's values carry over from day to day, but not how long it has had them. So under `for 10m`, an
   A in the day's first ten minutes is always flagged.
 - An `only while` finding's example has no value only if no run at all breaks the rule with one. If
-  several values or setters could break it, the finding gives one of them.
+  several values or setters could break it, the finding gives one of them. Usual durations change which
+  only if that lets every command that isn't involved take its usual duration.
+- If `for` reaches back before second 0 and a starting value is wrong too, the finding gives that value,
+  with no setter.
 - A command of an unknown kind is refused ahead of any mistake in the starting values. Of those, the
   first wrong entry is reported. A name in one that isn't UTF-8 is an unknown state or value.
 - A check may take a quarter of the machine's memory, and as much again for C++'s copy, unless the
@@ -54,7 +62,11 @@
 - A command never clashes with itself, and never meets its own need for a B.
 - In a rule such as `never drill during drill`, each of two clashing commands gets a finding.
 - An example may break its rule by just a second, and `gap` gives the worst case. Commands that have
-  no bearing on it take their longest time.
+  no bearing on it take their longest time, unless they have a usual duration and aren't involved.
+- An involved command keeps the duration that it would have if the draft had no usual ones, unless
+  changing it lets another command take its usual duration.
+- Where any of several commands could depart to break a rule, those with the narrowest ranges are
+  spared first. That keeps the departures few, but not always the fewest.
 - Times count from the start of the day, and don't wrap at 24 hours.
 - A draft is refused if two commands share a name, a time is out of range, a wait names no command, or
   commands wait for each other in a circle. An empty draft passes.
