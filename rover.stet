@@ -59,6 +59,7 @@ export fn decode_commands(commands: [RawCommand]) -> List<Command> fails DraftEr
   claim terminates
 
   var decoded = List<Command>()
+  decoded.reserve(commands.size)
   for at, command in commands { decoded.push(command.decode(at)) }
   decoded
 }

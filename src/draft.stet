@@ -17,11 +17,15 @@ pub data Command {
   not_before: Int = 0,
   // The names of commands, in any tracks.
   waits_for: List<Text> = [],
+  // The time that it usually takes. That only shapes examples, and never what's flagged.
+  usual: Int? = none,
 }
 
 // The limit is the README's, and not the code's, so that the claims hold the code to it.
 pub spec fn Command.is_in_range(self) -> Bool {
-  0 <= @shortest <= @longest <= 4_294_967_295 and 0 <= @not_before <= 4_294_967_295
+  0 <= @shortest <= @longest <= 4_294_967_295
+    and 0 <= @not_before <= 4_294_967_295
+    and if @usual is some(usual) { @shortest <= usual <= @longest }
 }
 
 // Whether a draft makes sense, apart from any circle of waits.
@@ -75,6 +79,10 @@ pub fn check_ranges(commands: [Command]) fails DraftError {
   for at, command in commands {
     if not 0 <= command.shortest <= command.longest <= max_seconds {
       fail refusal(commands, at, :bad_duration, "needs 0 <= shortest <= longest <= {max_seconds}")
+    }
+
+    if command.usual is some(usual) and not command.shortest <= usual <= command.longest {
+      fail refusal(commands, at, :bad_duration, "needs shortest <= usual <= longest")
     }
 
     if not 0 <= command.not_before <= max_seconds {

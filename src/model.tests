@@ -56,6 +56,10 @@ pub fn mistakes(commands: [Command]) -> List<(Mistake, Size)> {
   var found = List<(Mistake, Size)>()
   for at, command in commands {
     if not 0 <= command.shortest <= command.longest < 1 << 32 { found.push((:bad_duration, at)) }
+    if command.usual is some(usual) and (usual < command.shortest or usual > command.longest) {
+      found.push((:bad_duration, at))
+    }
+
     if not 0 <= command.not_before < 1 << 32 { found.push((:bad_start_time, at)) }
     if commands[..at].any(other => other.name == command.name) { found.push((:duplicate_name, at)) }
     if command.waits_for.any(name => commands.all(other => other.name != name)) {

@@ -45,6 +45,17 @@ test "a time that's out of range is refused" {
   }
 }
 
+test "a usual duration has to be within its command's range" {
+  first = command("x", "log.0", 5, 5)
+  expect Plan([first, command("x", "log.1", 10, 90, usual: each(9, 91, 0, -1))]) fails DraftError {
+    mistake: :bad_duration,
+    command: 1,
+    message: "`log.1` needs shortest <= usual <= longest",
+  }
+
+  expect Plan([first, command("x", "log.1", 10, 90, usual: each(10, 90))]).commands.size == 2
+}
+
 test "a name has to mean exactly one command" {
   expect Plan([command("x", "a", 1, 1), command("y", "a", 1, 1)]) fails DraftError {
     mistake: :duplicate_name,

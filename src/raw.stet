@@ -11,6 +11,7 @@ pub data RawCommand {
   longest: Int,
   not_before: Int,
   waits_for: [[u8]],
+  usual: Int? = none,
 }
 
 pub spec fn RawCommand.is_text(self) -> Bool {
@@ -27,6 +28,7 @@ pub spec fn RawCommand.matches(self, command: Command) -> Bool {
     and command.shortest == @shortest
     and command.longest == @longest
     and command.not_before == @not_before
+    and command.usual == @usual
     and command.waits_for.size == @waits_for.size
     and every at, name in command.waits_for { name.bytes == @waits_for[at] }
 }
@@ -52,6 +54,7 @@ pub fn RawCommand.decode(self, at: Size) -> Command fails DraftError {
     longest: @longest,
     not_before: @not_before,
     waits_for,
+    usual: @usual,
   }
 }
 

@@ -12,8 +12,9 @@ pub fn command(
   longest: Int,
   not_before: Int = 0,
   take waits_for: List<Text> = [],
+  usual: Int? = none,
 ) -> Command {
-  Command { name, kind: name.cut('.').0, track, shortest, longest, not_before, waits_for }
+  Command { name, kind: name.cut('.').0, track, shortest, longest, not_before, waits_for, usual }
 }
 
 // A draft of the kinds a, b and c, with few enough timelines to try them all.
@@ -84,6 +85,8 @@ pub fn careless_draft(edit rng: Rng) -> List<Command> {
       3 => item.name = names[rng.below(names.size)]
       4 => item.name = ""
       5..=9 => item.waits_for.push(names[rng.below(names.size)])
+      10 => item.usual = edges[rng.below(edges.size)]
+      11..=19 => item.usual = rng.between(item.shortest, item.longest)
       else => {}
     }
   }

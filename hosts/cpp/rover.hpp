@@ -34,6 +34,8 @@ struct Command {
   Seconds shortest = 0, longest = 0;
   Seconds not_before = 0;
   std::vector<std::string> waits_for = {};
+  // The time that it usually takes, from `shortest` to `longest`. Examples stay close to it.
+  std::optional<Seconds> usual = {};
 };
 
 // A rule that a command isn't proven to keep.
@@ -244,7 +246,9 @@ class Sequence {
                       .shortest = command.shortest,
                       .longest = command.longest,
                       .not_before = command.not_before,
-                      .waits_for = {names.data(), names.size()}});
+                      .waits_for = {names.data(), names.size()},
+                      .usual = {.is_some = command.usual.has_value(),
+                                .value = command.usual.value_or(0)}});
     }
 
     const detail::Call<rover_CommandListOrDraftError> decoding(

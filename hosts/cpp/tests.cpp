@@ -97,6 +97,19 @@ void mistakes_become_exceptions() {
   EXPECT(huge.mistake == rover_Mistake_bad_duration && huge.command == 2);
 }
 
+void a_usual_duration_out_of_range_is_refused() {
+  Draft draft = {{"first", "drive", "main", 5, 5}, {"second", "drive", "main", 10, 90}};
+  for (Seconds usual : std::vector<Seconds>{9, 91, 0, -1, INT64_MIN, INT64_MAX}) {
+    draft[1].usual = usual;
+    auto error = thrown_by<DraftError>([&] { return Sequence(draft); });
+    EXPECT(error.mistake == rover_Mistake_bad_duration && error.command == 1);
+  }
+  for (Seconds usual : {10, 90}) {
+    draft[1].usual = usual;
+    EXPECT(Rules(flight_rules).check(Sequence(draft)).empty());
+  }
+}
+
 void the_first_text_that_isnt_utf8_is_reported() {
   const Draft draft = {{"first", "drive", "main", 5, 4},
                        {"second", "drive", "\xff", 0, 0},
@@ -290,6 +303,7 @@ int main() {
   gaps_and_timelines_can_be_read();
   only_the_drafts_own_positions_have_gaps();
   mistakes_become_exceptions();
+  a_usual_duration_out_of_range_is_refused();
   any_bytes_in_any_text_are_accepted_or_traced_to_their_command();
   the_first_text_that_isnt_utf8_is_reported();
   the_host_survives_malformed_values();
