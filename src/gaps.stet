@@ -60,8 +60,22 @@ pub fn Envelope.gap(self, from: Event, to: Event) -> Gap {
   Gap { least: -@lags(to).of(from), most: @lags(from).of(to) }
 }
 
-// For each event, the most seconds by which it can come after the anchor.
-pub data Lags { anchor: Event, day_start: Int, spans: List<Span> }
+// For each command, the one duration that it's held to, if any. An empty list pins none.
+pub type Pins = List<Int?>
+
+pub fn pin_of(pins: [Int?], at: Size) -> Int? { try pins.get(at) }
+
+pub spec fn keeps_pins(spans: [Span], pins: [Int?]) -> Bool {
+  every at, span in spans { keeps_pin(span, pins, at) }
+}
+
+spec fn keeps_pin(span: Span, pins: [Int?], at: Int) -> Bool {
+  if 0 <= at < pins.size and pins[at] is some(duration) { span.end - span.start == duration }
+}
+
+// For each event, the most seconds by which it can come after the anchor, in the runs that keep the
+// pins.
+pub data Lags { anchor: Event, day_start: Int, spans: List<Span>, pins: Pins = [] }
 
 pub spec fn Lags.lag(self, event: Event) -> Int {
   if event is :day_start { @day_start } else { time(@spans, event) }
@@ -75,9 +89,12 @@ pub fn Lags.of(self, event: Event) -> Int {
 
 pub spec fn Lags.hold_in(self, spans: [Span]) -> Bool {
   zero = time(spans, @anchor)
-  spans.size == @spans.size and -zero <= @day_start and every at in 0..spans.size {
-    spans[at].start - zero <= @spans[at].start and spans[at].end - zero <= @spans[at].end
-  }
+  spans.size == @spans.size
+    and keeps_pins(spans, @pins)
+    and -zero <= @day_start
+    and every at in 0..spans.size {
+      spans[at].start - zero <= @spans[at].start and spans[at].end - zero <= @spans[at].end
+    }
 }
 
 pub spec fn Lags.are_sound(self, plan: Plan) -> Bool {
@@ -151,6 +168,7 @@ pub fn Lags.seen_from(self, anchor: Event, lag: Int) -> Lags {
     anchor,
     day_start: @day_start - lag,
     spans: @spans.map(span => Span { start: span.start - lag, end: span.end - lag }),
+    pins: @pins,
   }
 
   lags.cap(anchor, 0)
@@ -164,12 +182,23 @@ pub fn Lags.tighten(edit self, plan: Plan) {
   proved require @spans.size == plan.commands.size
   claim @follow_from(old self, plan) and @are_tight(plan)
 
+  // Each branch is compiled by itself, so lags that have no pins don't pay for looking them up.
+  if @pins.is_empty() {
+    @tighten_twice(plan, has_pins: false)
+  } else {
+    @tighten_twice(plan, has_pins: true)
+  }
+}
+
+inline fn Lags.tighten_twice(edit self, plan: Plan, has_pins: Bool) {
+  proved require @spans.size == plan.commands.size
+
   for rank, at in reverse plan.order {
     invariant every each in 0..@spans.size {
       if plan.ranks[each] >= rank { @leave_room(plan, each) }
     }
 
-    @tighten_back(plan, at)
+    @tighten_back(plan, at, if has_pins { pin_of(@pins, at) } else { none })
   }
 
   for rank, at in plan.order {
@@ -178,7 +207,7 @@ pub fn Lags.tighten(edit self, plan: Plan) {
       if plan.ranks[each] < rank { @leave_no_slack(plan, each) }
     }
 
-    @tighten_forward(plan, at)
+    @tighten_forward(plan, at, if has_pins { pin_of(@pins, at) } else { none })
   }
 }
 
@@ -190,7 +219,10 @@ pub spec fn Lags.follow_from(self, loose: Lags, plan: Plan) -> Bool {
 }
 
 pub spec fn Lags.are_within(self, loose: Lags) -> Bool {
-  @anchor == loose.anchor and @day_start <= loose.day_start and is_no_later(@spans, loose.spans)
+  @anchor == loose.anchor
+    and @pins == loose.pins
+    and @day_start <= loose.day_start
+    and is_no_later(@spans, loose.spans)
 }
 
 // Whether the lags are themselves a timeline, on a clock that reads `day_start` as the day starts.
@@ -204,7 +236,7 @@ pub spec fn Lags.are_tight(self, plan: Plan) -> Bool {
 spec fn Lags.leave_room(self, plan: Plan, at: Int) -> Bool {
   0 <= at < @spans.size
     and @spans.size == plan.commands.size
-    and @spans[at].end - @spans[at].start >= plan.commands[at].shortest
+    and @spans[at].end - @spans[at].start >= (pin_of(@pins, at) else plan.commands[at].shortest)
     and @spans[at].start >= @day_start + plan.commands[at].not_before
     and every other in plan.prerequisites[at] { @spans[at].start >= @spans[other].end }
 }
@@ -213,7 +245,7 @@ spec fn Lags.leave_room(self, plan: Plan, at: Int) -> Bool {
 spec fn Lags.leave_no_slack(self, plan: Plan, at: Int) -> Bool {
   0 <= at < @spans.size
     and @spans.size == plan.commands.size
-    and @spans[at].end - @spans[at].start <= plan.commands[at].longest
+    and @spans[at].end - @spans[at].start <= (pin_of(@pins, at) else plan.commands[at].longest)
     and (@spans[at].start <= @day_start + plan.commands[at].not_before
       or any other in plan.prerequisites[at] { @spans[at].start <= @spans[other].end })
 }
@@ -251,7 +283,7 @@ proof fn tight_lags_end_in_time(envelope: Envelope, lags: Lags, count: Int) {
 
 // A command starts at least its shortest time before its end, and all that it waits for is over by
 // then.
-fn Lags.tighten_back(edit self, plan: Plan, at: Size) {
+fn Lags.tighten_back(edit self, plan: Plan, at: Size, pin: Int?) {
   proved require @spans.size == plan.commands.size
   claim @follow_from(old self, plan)
   claim every each in 0..@spans.size {
@@ -260,14 +292,17 @@ fn Lags.tighten_back(edit self, plan: Plan, at: Size) {
     }
   }
 
-  start = min(@spans[at].start, @spans[at].end - plan.commands[at].shortest)
+  shortest = pin else plan.commands[at].shortest
+  start = min(@spans[at].start, @spans[at].end - shortest)
   @spans[at].start = start
   @day_start = min(@day_start, start - plan.commands[at].not_before)
-  for other in plan.prerequisites[at] { @spans[other].end = min(@spans[other].end, start) }
+  for other in plan.prerequisites[at] {
+    if @spans[other].end > start { @spans[other].end = start }
+  }
 }
 
 // A command starts with the last thing that it waits for, and ends within its longest time.
-fn Lags.tighten_forward(edit self, plan: Plan, at: Size) {
+fn Lags.tighten_forward(edit self, plan: Plan, at: Size, pin: Int?) {
   proved require @spans.size == plan.commands.size
   claim @follow_from(old self, plan)
   claim every each in 0..@spans.size {
@@ -282,5 +317,6 @@ fn Lags.tighten_forward(edit self, plan: Plan, at: Size) {
 
   ready = plan.ready_time(@spans, at, @day_start)
   start = min(@spans[at].start, ready)
-  @spans[at] = Span { start, end: min(@spans[at].end, start + plan.commands[at].longest) }
+  longest = pin else plan.commands[at].longest
+  @spans[at] = Span { start, end: min(@spans[at].end, start + longest) }
 }

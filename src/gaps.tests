@@ -38,6 +38,30 @@ test "after some lags are capped, tightening gives the most over the timelines t
   }
 }
 
+test "after some commands are pinned, tightening gives the most over the timelines that are left" (
+  seed: u64,
+) {
+  var rng = random.new(seed)
+  commands = small_draft(edit rng)
+  var events: List<Event> = [:day_start]
+  for at in 0..commands.size { events += [:start(at), :end(at)] }
+  anchor = events[rng.below(events.size)]
+
+  envelope = Envelope(Plan(commands))
+  var lags = envelope.lags(anchor), left = model.all_timelines(commands)
+  lags.pins = List.filled(commands.size, none)
+  for at, item in commands {
+    if rng.chance(0.3) { continue }
+    duration = rng.between(item.shortest, item.longest)
+    lags.pins[at] = duration
+    lags.tighten(envelope.plan)
+    left.retain(spans => spans[at].end - spans[at].start == duration)
+    for event in events {
+      expect left.map(spans => event.time_in(spans) - anchor.time_in(spans)).max() == lags.of(event)
+    }
+  }
+}
+
 test "a gap is exactly the least and the most over all timelines" (seed: u64) {
   var rng = random.new(seed)
   commands = small_draft(edit rng)
