@@ -360,3 +360,64 @@ test "no careless draft makes a call about states panic" (seed: u64) {
     }
   }
 }
+
+const usual_rules = """
+  commands drive, drill, photo, radio_pass, log, warm_arm, move_arm, unstow
+  state arm: stowed, out
+  set arm to out when unstow ends
+  rule quiet: never drill during radio_pass
+  rule early: photo only between 0s and 100s
+  rule warm_first: move_arm only after warm_arm
+  rule tucked: drive only while arm is stowed
+  """
+
+const arm_stowed: [RawState] = [RawState { name: "arm", values: ["stowed"] }]
+
+fn findings_near_usual(commands: [Command]) -> List<Finding> {
+  Rules.compile(usual_rules).check_from(Sequence(commands), arm_stowed)
+}
+
+fn drill_before_pass() -> List<Command> {
+  [
+    command("a", "drive", 790, 801, usual: 795),
+    command("a", "drill", 390, 400, usual: 395),
+    command("a", "log.1", 10, 30, usual: 20),
+    command("b", "radio_pass", 600, 600, not_before: 1200),
+    command("c", "log.2", 5, 15, usual: 8),
+  ]
+}
+
+test "a command that a finding doesn't involve takes its usual duration, if it has one" {
+  var commands = drill_before_pass()
+  clash = Finding { rule: "quiet", command: 1, other: 3, example: [801, 400, 20, 600, 8] }
+  expect findings_near_usual(commands) == [clash]
+
+  commands[4].usual = none
+  expect findings_near_usual(commands) == [Finding { ..clash, example: [801, 400, 20, 600, 15] }]
+
+  for edit item in commands { item.usual = none }
+  expect findings_near_usual(commands) == [Finding { ..clash, example: [801, 400, 30, 600, 15] }]
+}
+
+test "a draft that has usual durations passes, and has its gaps, by its ranges" {
+  var commands = drill_before_pass()
+  commands[0].longest = 800
+  expect findings_near_usual(commands) == []
+  expect Sequence(commands).gap(:end(1), :start(3)) == Gap { least: 0, most: 20 }
+}
+
+test "a wait across tracks involves a command, and a usual duration may be 0" {
+  commands = [
+    command("a", "log.1", 10, 71, usual: 20),
+    command("b", "photo", 30, 30, waits_for: ["log.1"]),
+    command("a", "log.2", 0, 9, usual: 0),
+  ]
+  expect findings_near_usual(commands)
+    == [Finding { rule: "early", command: 1, other: none, example: [71, 30, 0] }]
+}
+
+test "a warm-up that comes after its move takes its usual duration" {
+  commands = [command("a", "move_arm", 60, 60), command("a", "warm_arm", 100, 200, usual: 120)]
+  expect findings_near_usual(commands)
+    == [Finding { rule: "warm_first", command: 0, other: none, example: [60, 120] }]
+}

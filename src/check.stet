@@ -12,6 +12,7 @@ import ./search
 import ./setup { Setup }
 import ./state_meaning { has_wrong_value, is_to_blame }
 import ./timeline { Span }
+import ./usual
 
 // A rule that a command isn't proven to keep. Commands are known by their positions in the draft.
 pub data Finding {
@@ -280,7 +281,9 @@ fn check_duty(
 
   example: List<Int>? = match search.find_example(envelope, duty.part, duty.windows, effort) {
     :impossible => return none
-    :found(spans) => envelope.plan.durations_in(spans)
+    :found(spans) => envelope.plan.durations_in(
+      usual.closest(envelope, :misses(duty.part, duty.windows), spans, at, duty.other)
+    )
     :gave_up => none
   }
 

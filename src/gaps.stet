@@ -77,6 +77,17 @@ spec fn keeps_pin(span: Span, pins: [Int?], at: Int) -> Bool {
 // pins.
 pub data Lags { anchor: Event, day_start: Int, spans: List<Span>, pins: Pins = [] }
 
+// Returns the lags that one timeline has.
+pub fn Lags.in_run(spans: [Span], anchor: Event, take pins: Pins) -> Lags {
+  zero = anchor.time_in(spans)
+  Lags {
+    anchor,
+    day_start: -zero,
+    spans: spans.map(span => Span { start: span.start - zero, end: span.end - zero }),
+    pins,
+  }
+}
+
 pub spec fn Lags.lag(self, event: Event) -> Int {
   if event is :day_start { @day_start } else { time(@spans, event) }
 }

@@ -87,6 +87,22 @@ pub fn waits_on(commands: [Command], first: Size, sought: Size) -> Bool {
   awaited.has(sought)
 }
 
+// Whether a finding that names these commands involves this one.
+pub fn involves(commands: [Command], named: [Size], at: Size) -> Bool {
+  named.any(one => one == at or waits_on(commands, one, at))
+}
+
+// Returns the commands that such a finding doesn't involve, and that depart from a usual duration.
+pub fn departures(commands: [Command], named: [Size], spans: [Span]) -> Set<Size> {
+  var found = Set<Size>()
+  for at, span in spans {
+    departs = commands[at].usual is some(usual) and span.end - span.start != usual
+    if departs and not involves(commands, named, at) { found.add(at) }
+  }
+
+  found
+}
+
 // Returns each command that breaks the rule in this timeline, with any command that it runs into.
 pub fn offenders(rule: Rule, commands: [Command], spans: [Span]) -> List<(Size, Size?)> {
   var found = List<(Size, Size?)>()

@@ -12,6 +12,8 @@ pub type Plan {
   pub readonly order: List<Size>,
   // For each command, its position in `order`.
   pub readonly ranks: List<Size>,
+  // The commands that have a usual duration, from the narrowest range to the widest.
+  pub readonly with_usual: List<Size>,
 }
   where prerequisites.size == commands.size
       and order.size == commands.size
@@ -38,7 +40,16 @@ pub fn Plan.new(commands: [Command]) -> Plan fails DraftError {
   order = running_order(commands, prerequisites)
   var ranks = List.filled(order.size, Size(0))
   for rank, at in order { ranks[at] = rank }
-  Plan { commands, prerequisites, order, ranks }
+  Plan { commands, prerequisites, order, ranks, with_usual: narrowest_with_usual(commands) }
+}
+
+fn narrowest_with_usual(commands: [Command]) -> List<Size> {
+  var found = List<Size>()
+  for at, command in commands {
+    if command.usual is not none { found.push(at) }
+  }
+
+  found.sorted_by(at => commands[at].longest - commands[at].shortest)
 }
 
 fn running_order(commands: [Command], prerequisites: [List<Size>]) -> List<Size> fails DraftError {

@@ -72,6 +72,15 @@ pub fn racing_draft(edit rng: Rng) -> List<Command> {
   commands
 }
 
+// Gives most of the commands a usual duration.
+pub fn with_usual(take commands: List<Command>, edit rng: Rng) -> List<Command> {
+  for edit item in commands {
+    if rng.chance(0.8) { item.usual = rng.between(item.shortest, item.longest) }
+  }
+
+  commands
+}
+
 // A small draft with a few careless edits, which may or may not leave it making sense.
 pub fn careless_draft(edit rng: Rng) -> List<Command> {
   edges = [Int.min_value(), -1, 0, 2, 4_294_967_295, 4_294_967_296, Int.max_value()]

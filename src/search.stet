@@ -35,12 +35,31 @@ pub fn find_example(envelope: Envelope, part: Part, windows: [Window], max_cases
   if windows.any(window => is_certain(envelope, part, window)) { return :impossible }
 
   proof full_examples_suffice(envelope, part, windows)
-  var lags = envelope.lags(part.first())
-  for count in 0..max_cases {
-    invariant look_at.calls.size == count and is_case(lags, envelope.plan, part, windows)
-    invariant count <= count_closed(windows, lags, longest(envelope.plan, part))
+  search_from(envelope.lags(part.first()), envelope.plan, part, windows, max_cases)
+}
 
-    if look_at(edit lags, envelope.plan, part, windows) is some(outcome) { return outcome }
+// Takes a search up again, from tight lags that have gained some pins. It never gives up.
+pub fn resume(take lags: Lags, plan: Plan, part: Part, windows: [Window]) -> List<Span>? {
+  if not has_room(lags, plan, part) { return none }
+  match search_from(lags, plan, part, windows, windows.size + 1) {
+    :found(spans) => spans
+    :impossible => none
+    :gave_up => panic("each case but the last uses a window up")
+  }
+}
+
+fn search_from(
+  take lags: Lags,
+  plan: Plan,
+  part: Part,
+  windows: [Window],
+  max_cases: Size,
+) -> Outcome {
+  for count in 0..max_cases {
+    invariant look_at.calls.size == count and is_case(lags, plan, part, windows)
+    invariant count <= count_closed(windows, lags, longest(plan, part))
+
+    if look_at(edit lags, plan, part, windows) is some(outcome) { return outcome }
   }
 
   :gave_up
@@ -58,7 +77,7 @@ fn look_at(edit lags: Lags, plan: Plan, part: Part, windows: [Window]) -> Outcom
         > count_closed(windows, old lags, longest(plan, part))
   }
 
-  length = if part is :whole(at) { plan.commands[at].longest } else { 0 }
+  length = length_of(part, plan)
   met = windows.filter(window => has_opened(window, lags) and not has_closed(window, lags, length))
   if met.is_empty() { return :found(lags.timeline()) }
 
@@ -76,7 +95,16 @@ fn look_at(edit lags: Lags, plan: Plan, part: Part, windows: [Window]) -> Outcom
   lags.tighten(plan)
   prove windows.has(met[0]) and is_closed(met[0], lags, length)
   proof more_are_closed(windows, old lags, lags, length, met[0])
-  if lags.of(part.first()) < 0 or lags.of(part.last()) < length { :impossible } else { none }
+  if has_room(lags, plan, part) { none } else { :impossible }
+}
+
+fn length_of(part: Part, plan: Plan) -> Int {
+  if part is :whole(at) { plan.commands[at].longest } else { 0 }
+}
+
+// Whether some run within the lags has the part at its longest.
+fn has_room(lags: Lags, plan: Plan, part: Part) -> Bool {
+  lags.of(part.first()) >= 0 and lags.of(part.last()) >= length_of(part, plan)
 }
 
 fn has_opened(window: Window, lags: Lags) -> Bool {
