@@ -1,5 +1,7 @@
 import random
-import ./src/samples { any_rules, any_start, any_state_rules, careless_draft, command }
+import ./src/samples {
+  any_rules, any_start, any_state_rules, careless_draft, command, small_draft, with_usual,
+}
 
 test "a mistake in the rules is reported with its place" {
   expect Rules.compile("commands drill\nrule quiet: never drill during pass") fails RuleError {
@@ -420,4 +422,31 @@ test "a warm-up that comes after its move takes its usual duration" {
   commands = [command("a", "move_arm", 60, 60), command("a", "warm_arm", 100, 200, usual: 120)]
   expect findings_near_usual(commands)
     == [Finding { rule: "warm_first", command: 0, other: none, example: [60, 120] }]
+}
+
+test "a setter is involved, with all that it waits on" {
+  commands = [
+    command("a", "drive", 190, 201, usual: 195),
+    command("b", "log.1", 190, 210, usual: 200),
+    command("b", "unstow", 10, 20, usual: 15),
+    command("b", "log.2", 1, 9, usual: 4),
+  ]
+  expect findings_near_usual(commands) == [blame("tucked", 0, "out", 2, [201, 190, 10, 4])]
+  expect Rules.compile(usual_rules).ending_values(Sequence(commands), arm_stowed)
+    == [State { name: "arm", values: ["out"] }]
+}
+
+test "usual durations change no gap and no ending value" (seed: u64) {
+  var rng = random.new(seed)
+  commands = small_draft(edit rng)
+  plain = Sequence(commands)
+  sequence = Sequence(with_usual(commands, edit rng))
+  rulebook = Rules.compile(any_state_rules(edit rng))
+  start = any_start(edit rng)
+  expect rulebook.ending_values(sequence, start) == rulebook.ending_values(plain, start)
+  for from in 0..commands.size {
+    for to in 0..commands.size {
+      expect sequence.gap(:start(from), :end(to)) == plain.gap(:start(from), :end(to))
+    }
+  }
 }

@@ -10,6 +10,7 @@ import ./seconds { Seconds }
 import ./setup { Setup }
 import ./state_meaning { has_wrong_value, heeds, is_change, is_to_blame, is_unmet, sets }
 import ./timeline { Event, Span, time }
+import ./usual
 
 // A condition, as it applies to one draft.
 pub type Watch {
@@ -48,7 +49,8 @@ pub fn Watch.new(condition: Condition, setup: Setup, plan: Plan) -> Watch {
 // An example has no change to blame if the command only starts too early in the day.
 pub type Outcome = found(List<Span>, Change?) | impossible | gave_up
 
-// Each setter that could be to blame is a case. Gives up after looking at `max_cases` of them.
+// Each setter that could be to blame is a case. Gives up after looking at `max_cases` of them
+// without an example. Once it has one, it goes on until it has one that's close to usual.
 pub fn find_example(envelope: Envelope, watch: Watch, at: Size, max_cases: Size) -> Outcome {
   require at < envelope.plan.commands.size
   proved require every change: Change {
@@ -98,7 +100,7 @@ pub fn find_example(envelope: Envelope, watch: Watch, at: Size, max_cases: Size)
     }
   }
 
-  var count: Size = 0
+  var count: Size = 0, first: Example? = none
   for number, faults in watch.faults {
     invariant look_at.calls.size == count and count <= number and count <= max_cases
     invariant are_cleared(is_cleared, envelope.plan, at)
@@ -125,17 +127,36 @@ pub fn find_example(envelope: Envelope, watch: Watch, at: Size, max_cases: Size)
     }
 
     if suspects.is_empty() { continue }
-    if count == max_cases { return :gave_up }
-    count += 1
-    if look_at(suspects, envelope, subject, lags) is some(outcome) { return outcome }
+    setter = suspects[0].event.command()
+    if first is none {
+      if count == max_cases { return :gave_up }
+      count += 1
+      first = look_at(suspects, envelope, subject, lags)
+    }
+
+    if first is some(example) {
+      if envelope.plan.with_usual.is_empty() { return :found(example.spans, example.change) }
+
+      // Each setter involves other commands, so one may need departures where another needs none.
+      pinned = usual.pin_all(copy lags, envelope.plan, at, setter)
+      if expose(suspects, envelope, subject, pinned) is some(close) {
+        return :found(close.spans, close.change)
+      }
+    }
 
     // Delays add up over a day, until the earliest times no longer show what comes too late.
-    if suspects[0].event.command() is some(setter) {
-      clear_if_too_late(edit is_cleared, envelope.plan, at, lags, setter)
+    if setter is some(last) {
+      clear_if_too_late(edit is_cleared, envelope.plan, at, lags, last)
     }
   }
 
-  if lags.day_start > -watch.lead { :found(lags.timeline(), none) } else { :impossible }
+  if first is some(Example { spans, change }) {
+    goal = usual.Goal.exposed(subject, change.event)
+    return :found(usual.closest(envelope, goal, spans, at, change.event.command()), change)
+  }
+
+  if lags.day_start <= -watch.lead { return :impossible }
+  :found(usual.pin_all(lags, envelope.plan, at, none).timeline(), none)
 }
 
 fn is_heeded(event: Event, at: Size, is_ignored: [Bool]) -> Bool {
@@ -165,15 +186,21 @@ fn clear_if_too_late(edit is_cleared: [Bool], plan: Plan, at: Size, lags: Lags, 
   }
 }
 
-// Returns an example, if one of these changes can be to blame.
-fn look_at(suspects: [Change], envelope: Envelope, subject: Subject, lags: Lags) -> Outcome? {
+type Example { spans: List<Span>, change: Change }
+
+// One case of the search.
+fn look_at(suspects: [Change], envelope: Envelope, subject: Subject, lags: Lags) -> Example? {
+  expose(suspects, envelope, subject, lags)
+}
+
+// Returns an example within the lags, if one of these changes can be to blame.
+fn expose(suspects: [Change], envelope: Envelope, subject: Subject, lags: Lags) -> Example? {
   proved require are_from_start(lags, envelope.plan, subject.command)
     and lags.are_sound(envelope.plan)
   proved require every suspect in suspects { subject.heeded.has(suspect.event) }
   claim match result {
-    some(:found(spans, some(change))) =>
+    some(Example { spans, change }) =>
       suspects.has(change) and subject.is_exposed(envelope.plan, spans, change.event)
-    some(_) => false
     none => every suspect in suspects {
       every spans: List<Span> { not subject.is_exposed(envelope.plan, spans, suspect.event) }
     }
@@ -181,7 +208,7 @@ fn look_at(suspects: [Change], envelope: Envelope, subject: Subject, lags: Lags)
 
   for suspect in suspects {
     if exposure.find(envelope, subject, copy lags, suspect.event) is some(spans) {
-      return :found(spans, suspect)
+      return Example { spans, change: suspect }
     }
   }
 

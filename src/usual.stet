@@ -5,6 +5,7 @@
 // or may delay one. So bystanders are pinned, and the search is taken up again. Pins only rule runs
 // out, and an example is the latest run that breaks its rule, so the search can go on from there.
 
+import ./exposure { Subject }
 import ./gaps { Envelope, Lags, Pins }
 import ./partners
 import ./plan { Plan }
@@ -13,11 +14,12 @@ import ./timeline { Event, Span }
 import ./windows { Part, Window }
 
 // What an example has to show.
-pub type Goal = misses(Part, [Window])
+pub type Goal = misses(Part, [Window]) | exposed(read Subject, Event)
 
 fn Goal.anchor(self) -> Event {
   match self {
     :misses(part, _) => part.first()
+    :exposed(subject, _) => :start(subject.command)
   }
 }
 
@@ -26,6 +28,7 @@ fn Goal.pursue(self, envelope: Envelope, take lags: Lags) -> List<Span>? {
   lags.tighten(envelope.plan)
   match self {
     :misses(part, windows) => search.resume(lags, envelope.plan, part, windows)
+    :exposed(subject, change) => exposure.find(envelope, subject, lags, change)
   }
 }
 
@@ -61,6 +64,14 @@ pub fn closest(
   }
 
   example
+}
+
+// Returns the lags for the runs in which every bystander takes its usual duration.
+pub fn pin_all(take lags: Lags, plan: Plan, at: Size, other: Size?) -> Lags {
+  if plan.with_usual.is_empty() { return lags }
+  lags.pins = with_pinned(List.filled(plan.commands.size, none), plan, bystanders(plan, at, other))
+  lags.tighten(plan)
+  lags
 }
 
 fn bystanders(plan: Plan, at: Size, other: Size?) -> List<Size> {

@@ -3,12 +3,13 @@ import ./check { Finding, check_rules }
 import ./draft { Command }
 import ./model
 import ./parser
-import ./rules { Rule }
+import ./rules { Rule, Rulebook }
 import ./samples {
-  any_rules, command, instant_draft, racing_draft, small_draft, tangled_draft, vast_draft,
-  with_usual,
+  any_rules, any_start, any_state_rules, command, instant_draft, racing_draft, small_draft,
+  tangled_draft, vast_draft, with_usual,
 }
-import ./setup { Setup }
+import ./setup { RawState, Setup }
+import ./state_model { Reading }
 
 const no_states = Setup { states: [], settings: [], start: [] }
 
@@ -49,26 +50,70 @@ test "one wide range departs in place of several narrow ones" {
   expect examples_for("move only after warm", commands) == [[1, 90, 20, 20]]
 }
 
+// The arm starts out, and a drive needs it stowed.
+fn arm_finding(commands: [Command]) -> Finding {
+  book = parser.parse("""
+    commands drive, stow, unstow, log
+    state arm: stowed, out
+    set arm to stowed when stow ends
+    set arm to out when unstow ends
+    rule r: drive only while arm is stowed
+    """)
+  setup = Setup { states: book.states, settings: book.settings, start: arm_out }
+  check_rules(book.rules, setup, Envelope(Plan(commands)), 1)[0]
+}
+
+const arm_out: [RawState] = [RawState { name: "arm", values: ["out"] }]
+
+test "a stow departs if it has to be late, unless another setter can take the blame" {
+  var commands: List<Command> = [
+    command("arm", "stow", 60, 120, usual: 80),
+    command("side", "log", 1, 9, usual: 5),
+    command("main", "drive", 50, 50, not_before: 100),
+  ]
+  late_stow = Finding { rule: "r", command: 2, other: none, example: [120, 5, 50], value: "out" }
+  expect arm_finding(commands) == late_stow
+
+  commands.push(command("arm", "unstow", 10, 10, not_before: 130))
+  expect arm_finding(commands) == Finding { ..late_stow, example: [120, 5, 50, 10], setter: 3 }
+}
+
 fn named_by(finding: Finding) -> List<Size> {
-  [finding.command, finding.other else finding.command]
+  [finding.command, finding.other else finding.setter else finding.command]
 }
 
 fn example_of(finding: Finding) -> List<Int> {
   finding.example else panic("a small draft was left unproven")
 }
 
-fn is_shown_by(finding: Finding, rule: Rule, commands: [Command], spans: [Span]) -> Bool {
-  model.offenders(rule, commands, spans).has((finding.command, finding.other))
+fn is_shown_by(
+  finding: Finding,
+  rule: Rule,
+  setup: Setup,
+  commands: [Command],
+  spans: [Span],
+) -> Bool {
+  :only_while(condition) = rule.demand
+    else return model.offenders(rule, commands, spans).has((finding.command, finding.other))
+  state_model.causes(condition, setup, commands, spans, finding.command)
+    .has(finding.value.map(value => Reading { value, setter: finding.setter }))
+}
+
+// A rule of each form.
+fn any_book(edit rng: Rng, scale: Int = 1) -> Rulebook {
+  parser.parse("{any_state_rules(edit rng, scale)}\n{any_rules(edit rng, scale)}")
 }
 
 fn compare_with_every_timeline(plain: [Command], edit rng: Rng) {
   commands = with_usual(plain, edit rng)
   timelines = model.all_timelines(commands)
-  for rule in parser.parse(any_rules(edit rng)).rules {
-    before = check_rules([rule], no_states, Envelope(Plan(plain)), 9)
-    for number, finding in check_rules([rule], no_states, Envelope(Plan(commands)), 9) {
+  book = any_book(edit rng)
+  setup = Setup { states: book.states, settings: book.settings, start: any_start(edit rng) }
+  for rule in book.rules {
+    before = check_rules([rule], setup, Envelope(Plan(plain)), 9)
+    for number, finding in check_rules([rule], setup, Envelope(Plan(commands)), 9) {
       spans = model.play(commands, example_of(finding))
-      breaking = timelines.filter(run => is_shown_by(finding, rule, commands, run))
+      breaking = timelines.filter(run => is_shown_by(finding, rule, setup, commands, run))
       expect breaking.has(spans)
 
       // No run that breaks the rule does with just some of the example's departures.
@@ -79,8 +124,33 @@ fn compare_with_every_timeline(plain: [Command], edit rng: Rng) {
         expect others == departed or not departed.has_all(others)
       }
 
+      // The cause only changes to spare every departure, and does if that's possible.
+      old_finding = before[number]
+      expect (finding.value is none) == (old_finding.value is none)
+      if rule.demand is :only_while(condition) and not departed.is_empty() {
+        for run in timelines {
+          for cause in state_model.causes(condition, setup, commands, run, finding.command) {
+            Reading { setter, .. } = cause else continue
+            expect not model.departures(
+              commands,
+              [finding.command, setter else finding.command],
+              run,
+            ).is_empty()
+          }
+        }
+      }
+
+      if (finding.value, finding.setter) != (old_finding.value, old_finding.setter) {
+        expect departed.is_empty()
+        for run in timelines.filter(run => is_shown_by(old_finding, rule, setup, commands, run)) {
+          expect not model.departures(commands, named_by(old_finding), run).is_empty()
+        }
+
+        continue
+      }
+
       // Where it's enough to write the usual durations in, the involved commands don't change.
-      var written = example_of(before[number])
+      var written = example_of(old_finding)
       for at, item in commands {
         if item.usual is some(usual) and not model.involves(commands, named, at) {
           written[at] = usual
@@ -114,12 +184,14 @@ test "with any effort, usual durations change no flag, and each example is real"
   commands = with_usual(plain, edit rng)
   day = Plan(commands)
   effort = [0, 1, 2, 1000][rng.below(4)]
-  for rule in parser.parse(any_rules(edit rng, scale: 8)).rules {
-    findings = check_rules([rule], no_states, Envelope(day), effort)
+  book = any_book(edit rng, scale: 8)
+  setup = Setup { states: book.states, settings: book.settings, start: any_start(edit rng) }
+  for rule in book.rules {
+    findings = check_rules([rule], setup, Envelope(day), effort)
     expect findings.map(flag_of)
-      == check_rules([rule], no_states, Envelope(Plan(plain)), effort).map(flag_of)
+      == check_rules([rule], setup, Envelope(Plan(plain)), effort).map(flag_of)
     if rng.choice(findings) is some(finding) and finding.example is some(durations) {
-      expect day.fits(durations) and is_shown_by(finding, rule, commands, day.run(durations))
+      expect day.fits(durations) and is_shown_by(finding, rule, setup, commands, day.run(durations))
     }
   }
 }
