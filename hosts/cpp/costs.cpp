@@ -44,6 +44,14 @@ void tracks_that_drift_apart_are_checked_promptly() {
   EXPECT(count_findings_promptly("a followed by b within 1m", alternating(1000, 2)) == 334);
 }
 
+// For half of the findings, up to hundreds of bs have to be quicker than usual.
+void examples_that_need_many_departures_are_found_promptly() {
+  Draft draft = alternating(1000, 2);
+  for (Command &command : draft) command.usual = 20;
+  EXPECT(count_findings_promptly("a only after b within 1m", draft) == 334);
+  EXPECT(count_findings_promptly("a followed by b within 1m", draft) == 334);
+}
+
 void a_long_safe_track_passes_promptly() {
   EXPECT(count_findings_promptly("never a during b", alternating(4000, 1)) == 0);
 }
@@ -118,6 +126,7 @@ void one_finding_takes_little_memory(unsigned tracks) {
 int main() {
   for (unsigned tracks : {1, 2, 8, 100, 4000}) one_finding_takes_little_memory(tracks);
   tracks_that_drift_apart_are_checked_promptly();
+  examples_that_need_many_departures_are_found_promptly();
   a_long_safe_track_passes_promptly();
   a_long_track_of_instants_passes_promptly();
   instants_in_lockstep_are_checked_promptly();

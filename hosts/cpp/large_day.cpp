@@ -3,6 +3,7 @@
 
 #include <chrono>
 #include <random>
+#include <tuple>
 
 #include "expect.hpp"
 #include "rover.hpp"
@@ -64,25 +65,41 @@ std::vector<Command> make_day(const Shape &shape, unsigned size, unsigned seed) 
   return day;
 }
 
-void check_days(const Rules &rules, unsigned size, unsigned seed) {
-  for (const Shape &shape : shapes) {
-    const auto began = std::chrono::steady_clock::now();
-    const Sequence sequence(make_day(shape, size, seed));
-    const auto findings = rules.check(sequence);
-    for (const State &state : rules.ending_values(sequence)) EXPECT(!state.values.empty());
-    const std::chrono::duration<double> took = std::chrono::steady_clock::now() - began;
+using Flag = std::tuple<std::string, std::size_t, std::optional<std::size_t>>;
 
-    std::size_t unproven = 0;
-    for (const Finding &finding : findings) {
-      if (finding.example) {
-        EXPECT(sequence.timeline(*finding.example));
-      } else {
-        ++unproven;
-      }
+std::vector<Flag> check_day(const Rules &rules, const char *name, const std::vector<Command> &day) {
+  const auto began = std::chrono::steady_clock::now();
+  const Sequence sequence(day);
+  const auto findings = rules.check(sequence);
+  for (const State &state : rules.ending_values(sequence)) EXPECT(!state.values.empty());
+  const std::chrono::duration<double> took = std::chrono::steady_clock::now() - began;
+
+  std::vector<Flag> flags;
+  std::size_t unproven = 0;
+  for (const Finding &finding : findings) {
+    flags.emplace_back(finding.rule, finding.command, finding.other);
+    if (finding.example) {
+      EXPECT(sequence.timeline(*finding.example));
+    } else {
+      ++unproven;
     }
-    std::printf("%-12s %6zu findings, %4zu unproven, in %.2f s\n", shape.name, findings.size(),
-                unproven, took.count());
-    EXPECT(unproven == 0);
+  }
+  std::printf("%-12s %6zu findings, %4zu unproven, in %.2f s\n", name, findings.size(), unproven,
+              took.count());
+  EXPECT(unproven == 0);
+  return flags;
+}
+
+// Each day is checked again with a usual duration for every command.
+void check_days(const Rules &rules, unsigned size, unsigned seed) {
+  std::mt19937 random(seed);
+  for (const Shape &shape : shapes) {
+    std::vector<Command> day = make_day(shape, size, seed);
+    const std::vector<Flag> flags = check_day(rules, shape.name, day);
+    for (Command &command : day) {
+      command.usual = command.shortest + random() % (command.longest - command.shortest + 1);
+    }
+    EXPECT(check_day(rules, "  with usual", day) == flags);
   }
 }
 
