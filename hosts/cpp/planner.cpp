@@ -36,10 +36,15 @@ void show(const rover::Finding &finding, const Draft &draft, const rover::Sequen
 
   const auto spans = sequence.timeline(*finding.example).value();
   for (std::size_t at = 0; at < draft.size(); ++at) {
-    const bool is_involved = at == finding.command || at == finding.other;
-    std::printf("  %c %-9s %5lld s  %s to %s\n", is_involved ? '*' : ' ', draft[at].name.c_str(),
-                static_cast<long long>((*finding.example)[at]),
-                time_of_day(spans[at].start).c_str(), time_of_day(spans[at].end).c_str());
+    const bool is_flagged = at == finding.command || at == finding.other;
+    const rover::Seconds duration = (*finding.example)[at];
+    std::printf("  %c %-9s %5lld s  %s to %s", is_flagged ? '*' : ' ', draft[at].name.c_str(),
+                static_cast<long long>(duration), time_of_day(spans[at].start).c_str(),
+                time_of_day(spans[at].end).c_str());
+    if (draft[at].usual && duration != *draft[at].usual) {
+      std::printf("  <- usually %lld s", static_cast<long long>(*draft[at].usual));
+    }
+    std::printf("\n");
   }
 }
 
@@ -62,6 +67,11 @@ bool plan_day(const rover::Rules &rules) {
       {"preheat", "warm_arm", "thermal", 15 * minute, 22 * minute, 9 * hour},
       {"relay", "radio_pass", "radio", 8 * minute, 12 * minute, 10 * hour},
   };
+  draft[approach].usual = 25 * minute;
+  draft[reach].usual = 4 * minute;
+  draft[core].usual = 15 * minute;
+  draft[park].usual = 200;
+  draft[preheat].usual = 20 * minute;
   std::puts("The first draft:");
   review(rules, draft);
 

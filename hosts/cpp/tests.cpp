@@ -50,6 +50,16 @@ void findings_have_examples_that_replay() {
   EXPECT(noisy[1].start < noisy[3].end && noisy[3].start < noisy[1].end);
 }
 
+void examples_keep_usual_durations_even_of_0() {
+  Draft draft = risky_draft();
+  draft[2].usual = 320;
+  draft[3].usual = 550;
+  draft.push_back({"spare", "drive", "side", 0, 9, 0, {}, 0});
+  auto findings = Rules(flight_rules).check(Sequence(draft));
+  EXPECT(findings.at(0).example == std::vector<Seconds>{300, 400, 320, 550, 0});
+  EXPECT(findings.at(1).example == std::vector<Seconds>{801, 400, 320, 600, 0});
+}
+
 void safe_drafts_pass() {
   Draft draft = risky_draft();
   draft[1].waits_for = {"preheat", "approach"};
@@ -298,6 +308,7 @@ void bad_starting_values_become_exceptions() {
 
 int main() {
   findings_have_examples_that_replay();
+  examples_keep_usual_durations_even_of_0();
   safe_drafts_pass();
   a_search_that_gives_up_still_flags();
   gaps_and_timelines_can_be_read();
