@@ -204,6 +204,14 @@ export fn Rules.check_from(
     }
   }
 
+  // **Close to usual.** A command that a finding doesn't involve departs from its usual duration
+  // only if the violation needs it to.
+  claim if succeeds {
+    every finding in result {
+      any rule in @book.rules { finding.is_close_to_usual(rule, rover, day) }
+    }
+  }
+
   // **No idle flags.** Whatever the effort, a command that plainly keeps a rule isn't flagged, and
   // nor is a pair that a fixed order keeps apart.
   claim if succeeds {

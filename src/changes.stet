@@ -13,13 +13,14 @@ pub data Change { event: Event, value: Text }
 
 // Returns a list of changes for the day's start, and then one for each command, in running order.
 pub fn by_setter(setup: Setup, plan: Plan, state: Str) -> List<List<Change>> {
-  claim result.size == plan.commands.size + 1
+  claim result.size == plan.commands.size + 1 and every list in result { has_one_setter(list) }
   claim every change: Change {
     is_listed(result, change) == sets(setup, plan.commands, change.event, state, change.value)
   }
 
   var lists: List<List<Change>> = [made_at(:day_start, setup.starting_values(state))]
   for rank, at in plan.order {
+    invariant every list in lists { has_one_setter(list) }
     invariant every change: Change {
       is_listed(lists, change)
         == (sets(setup, plan.commands, change.event, state, change.value)
@@ -37,6 +38,12 @@ pub fn by_setter(setup: Setup, plan: Plan, state: Str) -> List<List<Change>> {
 
 pub spec fn is_listed(lists: [List<Change>], change: Change) -> Bool {
   any list in lists { list.has(change) }
+}
+
+pub spec fn has_one_setter(list: [Change]) -> Bool {
+  every change in list {
+    every other in list { change.event.command() == other.event.command() }
+  }
 }
 
 fn made_at(event: Event, values: [Text]) -> List<Change> {
@@ -68,7 +75,7 @@ pub fn can_outlast(take lags: Lags, envelope: Envelope, others: [Event]) -> Bool
     }
   }
 
-  claim if result and (old lags).lag(old lags.anchor) <= 0 {
+  claim if result and (old lags).lag(old lags.anchor) <= 0 and (old lags).pins.is_empty() {
     any spans: List<Span> {
       envelope.plan.allows(spans) and are_over_by(spans, others, time(spans, old lags.anchor))
     }
@@ -77,7 +84,9 @@ pub fn can_outlast(take lags: Lags, envelope: Envelope, others: [Event]) -> Bool
   lags.cap_all(others, 0)
   lags.tighten(envelope.plan)
   proof {
-    if lags.anchor.is_among(lags.spans.size) and lags.lag(lags.anchor) == 0 {
+    if lags.pins.is_empty()
+        and lags.anchor.is_among(lags.spans.size)
+        and lags.lag(lags.anchor) == 0 {
       gaps.tight_lags_are_reached(envelope, lags)
     }
   }

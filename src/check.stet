@@ -1,9 +1,10 @@
 // Applies each rule to each command that it's about.
 
+import ./changes { Change }
 import ./conditions { Watch }
 import ./duties { Duty }
 import ./gaps { Envelope }
-import ./meaning { breaks, concerns, keeps_by_order, plainly_keeps }
+import ./meaning { breaks, concerns, has_no_departures, is_closer, keeps_by_order, plainly_keeps }
 import ./orders { Pairs }
 import ./partners
 import ./plan { Plan }
@@ -11,7 +12,7 @@ import ./rules { Condition, Rule }
 import ./search
 import ./setup { Setup }
 import ./state_meaning { has_wrong_value, is_to_blame }
-import ./timeline { Span }
+import ./timeline { Event, Span }
 import ./usual
 
 // A rule that a command isn't proven to keep. Commands are known by their positions in the draft.
@@ -68,9 +69,63 @@ spec fn Finding.has_true_cause(self, rule: Rule, setup: Setup, plan: Plan, spans
   }
 }
 
-// Whether a finding is true of the rule, and isn't about commands that keep it plainly or by order.
+// Whether each command that a finding doesn't involve takes its usual duration in the example,
+// except where the rule can't be broken that way.
+pub spec fn Finding.is_close_to_usual(self, rule: Rule, setup: Setup, plan: Plan) -> Bool {
+  @rule == rule.name
+    and if @example is some(durations) {
+      every spans: List<Span> {
+        if plan.allows(spans) and timeline.has_durations(spans, durations) {
+          has_no_departures(plan, @command, @other else @setter, spans)
+            or @needs_departures(rule, setup, plan, spans)
+        }
+      }
+    }
+}
+
+// Only a partner or another change to the state can make departures necessary. Then no run breaks
+// the rule with none, and none does with just some of them and the same change to blame.
+spec fn Finding.needs_departures(
+  self,
+  rule: Rule,
+  setup: Setup,
+  plan: Plan,
+  example: [Span],
+) -> Bool {
+  match (rule.demand, @value) {
+    (:needs(_, _), _) => every run: List<Span> {
+      if plan.allows(run) and breaks(rule, setup, plan, run, @command, none) {
+        not is_closer(plan, @command, none, run, example)
+      }
+    }
+    (:only_while(condition), some(value)) => (any event: Event {
+      event.command() == @setter
+        and is_to_blame(condition, setup, plan, example, @command, event, value)
+        and every run: List<Span> {
+          if plan.allows(run) and is_to_blame(condition, setup, plan, run, @command, event, value) {
+            not is_closer(plan, @command, @setter, run, example)
+          }
+        }
+    })
+      and every run: List<Span> {
+        every event: Event {
+          every wrong: Text {
+            if plan.allows(run)
+                and is_to_blame(condition, setup, plan, run, @command, event, wrong) {
+              not has_no_departures(plan, @command, event.command(), run)
+            }
+          }
+        }
+      }
+    else => false
+  }
+}
+
+// Whether a finding is true of the rule and close to usual, and isn't about commands that keep the
+// rule plainly or by order.
 pub spec fn Finding.is_fair(self, rule: Rule, setup: Setup, envelope: Envelope) -> Bool {
   @is_true_of(rule, setup, envelope.plan)
+    and @is_close_to_usual(rule, setup, envelope.plan)
     and not plainly_keeps(rule, envelope.plan, envelope.earliest, envelope.latest, @command, @other)
     and not keeps_by_order(rule, envelope.plan, @command, @other)
 }
@@ -266,7 +321,7 @@ fn check_duty(
   effort: Size,
 ) -> Finding? {
   proved require rule.demand is not :only_while(_)
-  proved require duty.stands_for(rule, envelope.plan, at)
+  proved require duty.stands_for(rule, envelope.plan, at) and duty.part.command() == at
   proved require concerns(rule, envelope.plan.commands, at, duty.other)
   proved require not keeps_by_order(rule, envelope.plan, at, duty.other)
   proved require duty.shows_plain_cases(rule, envelope.plan, at)
@@ -281,9 +336,19 @@ fn check_duty(
 
   example: List<Int>? = match search.find_example(envelope, duty.part, duty.windows, effort) {
     :impossible => return none
-    :found(spans) => envelope.plan.durations_in(
-      usual.closest(envelope, :misses(duty.part, duty.windows), spans, at, duty.other)
-    )
+    :found(spans) => {
+      closest = usual.closest(envelope, :misses(duty.part, duty.windows), spans, at, duty.other)
+      proof {
+        // These rules only look at the commands that the finding names.
+        if rule.demand is not :needs(_, _) {
+          run = usual.usual_run(envelope, closest, at, duty.other)
+          prove breaks(rule, setup, envelope.plan, run, at, duty.other)
+          prove has_no_departures(envelope.plan, at, duty.other, closest)
+        }
+      }
+
+      envelope.plan.durations_in(closest)
+    }
     :gave_up => none
   }
 
@@ -345,11 +410,33 @@ fn check_state(
   match conditions.find_example(envelope, watch, at, effort) {
     :impossible => none
     :gave_up => unproven
-    :found(spans, blamed) => Finding {
-      ..unproven,
-      example: envelope.plan.durations_in(spans),
-      value: blamed?.value,
-      setter: blamed?.event.command(),
+    :found(spans, blamed) => {
+      finding = Finding {
+        ..unproven,
+        example: envelope.plan.durations_in(spans),
+        value: blamed?.value,
+        setter: blamed?.event.command(),
+      }
+
+      prove finding.is_true_of(rule, setup, envelope.plan)
+      proof {
+        if rule.demand is :only_while(condition) and blamed is some(change) {
+          prove is_to_blame(condition, setup, envelope.plan, spans, at, change.event, change.value)
+          prove every run: List<Span> {
+            every event: Event {
+              every value: Text {
+                watch.blames(envelope.plan, run, at, Change { event, value })
+                  == (envelope.plan.allows(run)
+                    and is_to_blame(condition, setup, envelope.plan, run, at, event, value))
+              }
+            }
+          }
+        }
+      }
+
+      prove has_no_departures(envelope.plan, at, finding.setter, spans)
+        or finding.needs_departures(rule, setup, envelope.plan, spans)
+      finding
     }
   }
 }

@@ -1,8 +1,9 @@
 // Searches for a timeline in which a command doesn't have the state that it needs.
 
-import ./changes { Change, Past, is_listed }
+import ./changes { Change, Past, has_one_setter, is_listed }
 import ./exposure { Subject, are_from_start, is_in_time }
-import ./gaps { Envelope, Lags }
+import ./gaps { Envelope, Lags, keeps_pins }
+import ./meaning { has_no_departures, is_closer }
 import ./partners
 import ./plan { Plan }
 import ./rules { Condition }
@@ -24,6 +25,7 @@ pub type Watch {
 pub spec fn Watch.stands_for(self, condition: Condition, setup: Setup, plan: Plan) -> Bool {
   @lead == condition.lead
     and @faults.size <= plan.commands.size + 1
+    and (every list in @faults { has_one_setter(list) })
     and (every event: Event {
       @events.has(event) == is_change(setup, plan.commands, event, condition.state)
     })
@@ -57,11 +59,14 @@ pub fn find_example(envelope: Envelope, watch: Watch, at: Size, max_cases: Size)
     if is_listed(watch.faults, change) { watch.events.has(change.event) }
   }
 
+  proved require every list in watch.faults { has_one_setter(list) }
   claim match result {
     :found(spans, some(change)) => watch.blames(envelope.plan, spans, at, change)
+      and watch.is_close(envelope.plan, spans, at, change)
     :found(spans, none) => watch.is_blameless(envelope.plan, at)
       and envelope.plan.allows(spans)
       and spans[at].start < watch.lead
+      and has_no_departures(envelope.plan, at, none, spans)
     :impossible => watch.is_blameless(envelope.plan, at) and every spans: List<Span> {
       if envelope.plan.allows(spans) { spans[at].start >= watch.lead }
     }
@@ -106,8 +111,18 @@ pub fn find_example(envelope: Envelope, watch: Watch, at: Size, max_cases: Size)
     invariant are_cleared(is_cleared, envelope.plan, at)
     invariant every done in 0..number {
       every change in watch.faults[done] {
-        every spans: List<Span> { not watch.blames(envelope.plan, spans, at, change) }
+        every spans: List<Span> {
+          if watch.blames(envelope.plan, spans, at, change) {
+            first is not none
+              and not has_no_departures(envelope.plan, at, change.event.command(), spans)
+          }
+        }
       }
+    }
+
+    invariant if first is some(Example { spans, change }) {
+      watch.blames(envelope.plan, spans, at, change)
+        and subject.is_latest(envelope.plan, spans, change.event, [])
     }
 
     suspects = faults.filter(fault => {
@@ -140,6 +155,8 @@ pub fn find_example(envelope: Envelope, watch: Watch, at: Size, max_cases: Size)
       // Each setter involves other commands, so one may need departures where another needs none.
       pinned = usual.pin_all(copy lags, envelope.plan, at, setter)
       if expose(suspects, envelope, subject, pinned) is some(close) {
+        prove close.change.event.command() == setter
+        prove has_no_departures(envelope.plan, at, setter, close.spans)
         return :found(close.spans, close.change)
       }
     }
@@ -156,7 +173,7 @@ pub fn find_example(envelope: Envelope, watch: Watch, at: Size, max_cases: Size)
   }
 
   if lags.day_start <= -watch.lead { return :impossible }
-  :found(usual.pin_all(lags, envelope.plan, at, none).timeline(), none)
+  :found(usual.soonest(envelope, lags, at), none)
 }
 
 fn is_heeded(event: Event, at: Size, is_ignored: [Bool]) -> Bool {
@@ -190,21 +207,16 @@ type Example { spans: List<Span>, change: Change }
 
 // One case of the search.
 fn look_at(suspects: [Change], envelope: Envelope, subject: Subject, lags: Lags) -> Example? {
+  proved require can_expose(suspects, envelope.plan, subject, lags)
+  claim is_answer(result, suspects, envelope.plan, subject, lags.pins)
+
   expose(suspects, envelope, subject, lags)
 }
 
 // Returns an example within the lags, if one of these changes can be to blame.
 fn expose(suspects: [Change], envelope: Envelope, subject: Subject, lags: Lags) -> Example? {
-  proved require are_from_start(lags, envelope.plan, subject.command)
-    and lags.are_sound(envelope.plan)
-  proved require every suspect in suspects { subject.heeded.has(suspect.event) }
-  claim match result {
-    some(Example { spans, change }) =>
-      suspects.has(change) and subject.is_exposed(envelope.plan, spans, change.event)
-    none => every suspect in suspects {
-      every spans: List<Span> { not subject.is_exposed(envelope.plan, spans, suspect.event) }
-    }
-  }
+  proved require can_expose(suspects, envelope.plan, subject, lags)
+  claim is_answer(result, suspects, envelope.plan, subject, lags.pins)
 
   for suspect in suspects {
     if exposure.find(envelope, subject, copy lags, suspect.event) is some(spans) {
@@ -217,7 +229,7 @@ fn expose(suspects: [Change], envelope: Envelope, subject: Subject, lags: Lags) 
 
 // ## Why it works
 
-spec fn Watch.blames(self, plan: Plan, spans: [Span], at: Size, change: Change) -> Bool {
+pub spec fn Watch.blames(self, plan: Plan, spans: [Span], at: Size, change: Change) -> Bool {
   plan.allows(spans)
     and is_listed(@faults, change)
     and heeds(plan, at, change.event)
@@ -227,6 +239,47 @@ spec fn Watch.blames(self, plan: Plan, spans: [Span], at: Size, change: Change) 
         and time(spans, rival) <= time(spans, :start(at)) - @lead
         and state_meaning.comes_before(plan, spans, change.event, rival))
     }
+}
+
+// Whether no run is closer to usual with this change to blame, and the example has departures only
+// if every run that has any change to blame does.
+spec fn Watch.is_close(self, plan: Plan, example: [Span], at: Size, change: Change) -> Bool {
+  setter = change.event.command()
+  (every run: List<Span> {
+    if @blames(plan, run, at, change) { not is_closer(plan, at, setter, run, example) }
+  })
+    and (has_no_departures(plan, at, setter, example) or every run: List<Span> {
+      every other: Change {
+        not (@blames(plan, run, at, other)
+          and has_no_departures(plan, at, other.event.command(), run))
+      }
+    })
+}
+
+spec fn can_expose(suspects: [Change], plan: Plan, subject: Subject, lags: Lags) -> Bool {
+  are_from_start(lags, plan, subject.command)
+    and (every suspect in suspects { subject.heeded.has(suspect.event) })
+    and every spans: List<Span> {
+      if plan.allows(spans) and keeps_pins(spans, lags.pins) { lags.hold_in(spans) }
+    }
+}
+
+spec fn is_answer(
+  example: Example?,
+  suspects: [Change],
+  plan: Plan,
+  subject: Subject,
+  pins: [Int?],
+) -> Bool {
+  match example {
+    some(Example { spans, change }) =>
+      suspects.has(change) and subject.is_latest(plan, spans, change.event, pins)
+    none => every suspect in suspects {
+      every spans: List<Span> {
+        not (subject.is_exposed(plan, spans, suspect.event) and keeps_pins(spans, pins))
+      }
+    }
+  }
 }
 
 spec fn Watch.is_blameless(self, plan: Plan, at: Size) -> Bool {

@@ -7,11 +7,11 @@
 // that has been made even then can't be put off, so it has to come no later than the change.
 
 import ./changes
-import ./gaps { Envelope, Lags }
+import ./gaps { Envelope, Lags, keeps_pins }
 import ./plan { Plan }
 import ./seconds { Seconds }
 import ./state_meaning { comes_before }
-import ./timeline { Event, Span, are_over_by, time }
+import ./timeline { Event, Span, are_over_by, is_no_later_from, time }
 
 // A command that needs a state from `lead` seconds before its start, and the changes that it heeds.
 pub data Subject { command: Size, lead: Seconds, heeded: List<Event> }
@@ -32,6 +32,21 @@ pub spec fn Subject.is_exposed(self, plan: Plan, spans: [Span], change: Event) -
   plan.allows(spans) and is_in_time(spans, @command, change) and every rival in @heeded {
     time(spans, rival) > time(spans, :start(@command)) - @lead
       or not comes_before(plan, spans, change, rival)
+  }
+}
+
+// Whether this is such a run that keeps the pins, and no other has anything later.
+pub spec fn Subject.is_latest(
+  self,
+  plan: Plan,
+  found: [Span],
+  change: Event,
+  pins: [Int?],
+) -> Bool {
+  @is_exposed(plan, found, change) and keeps_pins(found, pins) and every spans: List<Span> {
+    if @is_exposed(plan, spans, change) and keeps_pins(spans, pins) {
+      is_no_later_from(:start(@command), spans, found)
+    }
   }
 }
 
@@ -70,20 +85,29 @@ pub fn is_always_too_late(plan: Plan, at: Size, lags: Lags, event: Event) -> Boo
 // `lags` are measured from the subject's start.
 pub fn find(envelope: Envelope, subject: Subject, take lags: Lags, change: Event) -> List<Span>? {
   proved require are_from_start(lags, envelope.plan, subject.command)
-    and lags.are_sound(envelope.plan)
+  proved require every spans: List<Span> {
+    if subject.is_exposed(envelope.plan, spans, change) and keeps_pins(spans, lags.pins) {
+      lags.hold_in(spans)
+    }
+  }
+
   proved require subject.heeded.has(change)
   claim if result is some(found) {
-    subject.is_exposed(envelope.plan, found, change)
+    subject.is_latest(envelope.plan, found, change, old lags.pins)
   } else {
-    every spans: List<Span> { not subject.is_exposed(envelope.plan, spans, change) }
+    every spans: List<Span> {
+      not (subject.is_exposed(envelope.plan, spans, change) and keeps_pins(spans, old lags.pins))
+    }
   }
 
   least = -envelope.latest[subject.command].start
   while lags.of(:start(subject.command)) >= 0 {
     decreases room_to_fall(subject.heeded, lags, least)
-    invariant are_from_start(lags, envelope.plan, subject.command)
+    invariant are_from_start(lags, envelope.plan, subject.command) and lags.pins == old lags.pins
     invariant every spans: List<Span> {
-      if subject.is_exposed(envelope.plan, spans, change) { lags.hold_in(spans) }
+      if subject.is_exposed(envelope.plan, spans, change) and keeps_pins(spans, lags.pins) {
+        lags.hold_in(spans)
+      }
     }
 
     spec before = lags
@@ -95,7 +119,7 @@ pub fn find(envelope: Envelope, subject: Subject, take lags: Lags, change: Event
       if changes.leads_to_any(envelope.plan, change, rivals) { return none }
       if rivals.all(rival => lags.of(rival) <= lags.of(change)) { return lags.timeline() }
       prove every spans: List<Span> {
-        if subject.is_exposed(envelope.plan, spans, change) {
+        if subject.is_exposed(envelope.plan, spans, change) and keeps_pins(spans, lags.pins) {
           wins(envelope.plan, lags, change, rivals, least, spans)
         }
       }

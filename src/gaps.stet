@@ -4,7 +4,7 @@
 // delays the one may delay the other too. So each bound is measured from one event, the anchor.
 
 import ./plan { Plan, runs_if_slowest_does, shorter_is_no_later }
-import ./timeline { Event, Span, is_no_later, time }
+import ./timeline { Event, Span, is_no_later, is_no_later_from, time }
 
 // A plan, and the two timelines that all of its others lie between.
 pub type Envelope {
@@ -63,14 +63,20 @@ pub fn Envelope.gap(self, from: Event, to: Event) -> Gap {
 // For each command, the one duration that it's held to, if any. An empty list pins none.
 pub type Pins = List<Int?>
 
-pub fn pin_of(pins: [Int?], at: Size) -> Int? { try pins.get(at) }
-
-pub spec fn keeps_pins(spans: [Span], pins: [Int?]) -> Bool {
-  every at, span in spans { keeps_pin(span, pins, at) }
+pub spec fn pin_of(pins: [Int?], at: Int) -> Int? {
+  if 0 <= at < pins.size { pins[at] } else { none }
 }
 
-spec fn keeps_pin(span: Span, pins: [Int?], at: Int) -> Bool {
-  if 0 <= at < pins.size and pins[at] is some(duration) { span.end - span.start == duration }
+pub spec fn keeps_pins(spans: [Span], pins: [Int?]) -> Bool {
+  every at, span in spans {
+    if pin_of(pins, at) is some(duration) { span.end - span.start == duration }
+  }
+}
+
+pub spec fn are_in_range(pins: [Int?], plan: Plan) -> Bool {
+  every at, command in plan.commands {
+    if pin_of(pins, at) is some(duration) { command.shortest <= duration <= command.longest }
+  }
 }
 
 // For each event, the most seconds by which it can come after the anchor, in the runs that keep the
@@ -79,6 +85,12 @@ pub data Lags { anchor: Event, day_start: Int, spans: List<Span>, pins: Pins = [
 
 // Returns the lags that one timeline has.
 pub fn Lags.in_run(spans: [Span], anchor: Event, take pins: Pins) -> Lags {
+  claim result.anchor == anchor and result.pins == pins and result.lag(anchor) == 0
+  claim result.spans.size == spans.size
+  claim every run: List<Span> {
+    if keeps_pins(run, pins) and is_no_later_from(anchor, run, spans) { result.hold_in(run) }
+  }
+
   zero = anchor.time_in(spans)
   Lags {
     anchor,
@@ -130,6 +142,7 @@ pub fn Lags.timeline(self) -> List<Span> {
 // Takes linear time.
 pub fn Envelope.lags(self, anchor: Event) -> Lags {
   claim result.anchor == anchor and result.are_sound(@plan) and result.are_tight(@plan)
+  claim result.pins.is_empty()
   claim any spans: List<Span> { @plan.allows(spans) and result.are_reached_in(spans) }
 
   soonest = anchor.time_in(@earliest)
@@ -191,7 +204,7 @@ pub fn Lags.seen_from(self, anchor: Event, lag: Int) -> Lags {
 // two passes make each bound exact (McMillan and Dill, 1992).
 pub fn Lags.tighten(edit self, plan: Plan) {
   proved require @spans.size == plan.commands.size
-  claim @follow_from(old self, plan) and @are_tight(plan)
+  claim @follow_from(old self, plan) and if are_in_range(@pins, plan) { @are_tight(plan) }
 
   // Each branch is compiled by itself, so lags that have no pins don't pay for looking them up.
   if @pins.is_empty() {
@@ -202,14 +215,15 @@ pub fn Lags.tighten(edit self, plan: Plan) {
 }
 
 inline fn Lags.tighten_twice(edit self, plan: Plan, has_pins: Bool) {
-  proved require @spans.size == plan.commands.size
+  proved require @spans.size == plan.commands.size and has_pins == not @pins.is_empty()
+  claim @follow_from(old self, plan) and if are_in_range(@pins, plan) { @are_tight(plan) }
 
   for rank, at in reverse plan.order {
     invariant every each in 0..@spans.size {
       if plan.ranks[each] >= rank { @leave_room(plan, each) }
     }
 
-    @tighten_back(plan, at, if has_pins { pin_of(@pins, at) } else { none })
+    @tighten_back(plan, at, if has_pins { @pins.get(at) else none } else { none })
   }
 
   for rank, at in plan.order {
@@ -218,7 +232,7 @@ inline fn Lags.tighten_twice(edit self, plan: Plan, has_pins: Bool) {
       if plan.ranks[each] < rank { @leave_no_slack(plan, each) }
     }
 
-    @tighten_forward(plan, at, if has_pins { pin_of(@pins, at) } else { none })
+    @tighten_forward(plan, at, if has_pins { @pins.get(at) else none } else { none })
   }
 }
 
@@ -239,6 +253,7 @@ pub spec fn Lags.are_within(self, loose: Lags) -> Bool {
 // Whether the lags are themselves a timeline, on a clock that reads `day_start` as the day starts.
 pub spec fn Lags.are_tight(self, plan: Plan) -> Bool {
   @spans.size == plan.commands.size
+    and are_in_range(@pins, plan)
     and every at in 0..@spans.size { @leave_room(plan, at) and @leave_no_slack(plan, at) }
 }
 
@@ -295,7 +310,7 @@ proof fn tight_lags_end_in_time(envelope: Envelope, lags: Lags, count: Int) {
 // A command starts at least its shortest time before its end, and all that it waits for is over by
 // then.
 fn Lags.tighten_back(edit self, plan: Plan, at: Size, pin: Int?) {
-  proved require @spans.size == plan.commands.size
+  proved require @spans.size == plan.commands.size and pin == pin_of(@pins, at)
   claim @follow_from(old self, plan)
   claim every each in 0..@spans.size {
     if each == at or (plan.ranks[each] > plan.ranks[at] and (old self).leave_room(plan, each)) {
@@ -314,7 +329,7 @@ fn Lags.tighten_back(edit self, plan: Plan, at: Size, pin: Int?) {
 
 // A command starts with the last thing that it waits for, and ends within its longest time.
 fn Lags.tighten_forward(edit self, plan: Plan, at: Size, pin: Int?) {
-  proved require @spans.size == plan.commands.size
+  proved require @spans.size == plan.commands.size and pin == pin_of(@pins, at)
   claim @follow_from(old self, plan)
   claim every each in 0..@spans.size {
     if (old self).leave_room(plan, each) { @leave_room(plan, each) }

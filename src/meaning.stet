@@ -124,6 +124,38 @@ spec fn accepts(delay: Delay, seconds: Int) -> Bool {
   seconds >= delay.wait and if delay.within is some(most) { seconds <= most }
 }
 
+// ## Staying close to usual
+// `at` and `other` are the commands that a finding names. `other` may be a setter.
+
+pub spec fn is_involved(plan: Plan, at: Size, other: Size?, each: Int) -> Bool {
+  each == at
+    or plan.waits_on(at, each)
+    or other is some(named) and (each == named or plan.waits_on(named, each))
+}
+
+// Whether a command isn't involved, and has a usual duration, and takes some other time.
+pub spec fn departs(plan: Plan, at: Size, other: Size?, spans: [Span], each: Int) -> Bool {
+  0 <= each < spans.size
+    and spans.size == plan.commands.size
+    and not is_involved(plan, at, other, each)
+    and plan.commands[each].usual is some(usual)
+    and spans[each].end - spans[each].start != usual
+}
+
+pub spec fn has_no_departures(plan: Plan, at: Size, other: Size?, spans: [Span]) -> Bool {
+  every each in 0..plan.commands.size { not departs(plan, at, other, spans, each) }
+}
+
+// Whether a run does without some of an example's departures, and adds none.
+pub spec fn is_closer(plan: Plan, at: Size, other: Size?, run: [Span], example: [Span]) -> Bool {
+  (every each in 0..plan.commands.size {
+    if departs(plan, at, other, run, each) { departs(plan, at, other, example, each) }
+  })
+    and any each in 0..plan.commands.size {
+      departs(plan, at, other, example, each) and not departs(plan, at, other, run, each)
+    }
+}
+
 // ## The harm of a wrong order
 // These two definitions avoid `Plan.waits_on` and `is_on_wrong_side`, to show a slip in either.
 

@@ -24,6 +24,9 @@ pub type Plan {
       every other in awaited { other < commands.size and ranks[other] < ranks[at] }
     }
   claim every command in @commands { command.is_in_range() }
+  claim every at: Size {
+    @with_usual.has(at) == (at < @commands.size and @commands[at].usual is not none)
+  }
 
 pub fn Plan.new(commands: [Command]) -> Plan fails DraftError {
   claim if draft.is_well_formed(commands) {
@@ -44,6 +47,10 @@ pub fn Plan.new(commands: [Command]) -> Plan fails DraftError {
 }
 
 fn narrowest_with_usual(commands: [Command]) -> List<Size> {
+  claim every at: Size {
+    result.has(at) == (at < commands.size and commands[at].usual is not none)
+  }
+
   var found = List<Size>()
   for at, command in commands {
     if command.usual is not none { found.push(at) }
@@ -187,6 +194,10 @@ pub spec fn Plan.lengthened(self, slowest: [Span], spans: [Span], at: Size) -> L
   claim result[at].start == spans[at].start
     and result[at].end == spans[at].start + @commands[at].longest
   claim every each, span in result {
+    each == at or span.end - span.start == spans[each].end - spans[each].start
+  }
+
+  claim every each, span in result {
     span.start - spans[each].start <= result[at].end - spans[at].end
       and span.end - spans[each].end <= result[at].end - spans[at].end
   }
@@ -236,7 +247,7 @@ pub proof fn runs_if_slowest_does(plan: Plan, slowest: [Span]) {
 }
 
 // A timeline that has these durations, as far as the first `count` commands in the plan's order.
-spec fn Plan.partial_run(self, slowest: [Span], durations: [Int], count: Int) -> List<Span> {
+pub spec fn Plan.partial_run(self, slowest: [Span], durations: [Int], count: Int) -> List<Span> {
   require @allows(slowest), durations.size == slowest.size, 0 <= count <= slowest.size
   require every at, span in slowest {
     @commands[at].shortest <= durations[at] <= span.end - span.start

@@ -8,9 +8,9 @@
 // has to move with it, and looks again. A window that has closed stays closed, so each case but the
 // last uses one up, and the size of a range costs nothing.
 
-import ./gaps { Envelope, Lags }
+import ./gaps { Envelope, Lags, keeps_pins, pin_of }
 import ./plan { Plan }
-import ./timeline { Span, time }
+import ./timeline { Span, is_no_later_from, time }
 import ./windows { Part, Window, is_plainly_in_any, misses_all }
 
 pub type Outcome = found(List<Span>) | impossible | gave_up
@@ -18,7 +18,7 @@ pub type Outcome = found(List<Span>) | impossible | gave_up
 // Gives up after looking at `max_cases` timelines.
 pub fn find_example(envelope: Envelope, part: Part, windows: [Window], max_cases: Size) -> Outcome {
   require part.command() < envelope.plan.commands.size
-  claim if result is :found(spans) { is_example(envelope.plan, part, windows, spans) }
+  claim if result is :found(spans) { is_latest(envelope.plan, part, windows, [], spans) }
   claim if result is :impossible {
     every spans: List<Span> { not is_example(envelope.plan, part, windows, spans) }
   }
@@ -34,14 +34,26 @@ pub fn find_example(envelope: Envelope, part: Part, windows: [Window], max_cases
   // This settles a command that's well inside a window, without working out a timeline.
   if windows.any(window => is_certain(envelope, part, window)) { return :impossible }
 
-  proof full_examples_suffice(envelope, part, windows)
+  proof full_examples_suffice(envelope, part, windows, [])
   search_from(envelope.lags(part.first()), envelope.plan, part, windows, max_cases)
 }
 
 // Takes a search up again, from tight lags that have gained some pins. It never gives up.
-pub fn resume(take lags: Lags, plan: Plan, part: Part, windows: [Window]) -> List<Span>? {
-  if not has_room(lags, plan, part) { return none }
-  match search_from(lags, plan, part, windows, windows.size + 1) {
+pub fn resume(take lags: Lags, envelope: Envelope, part: Part, windows: [Window]) -> List<Span>? {
+  proved require part.command() < envelope.plan.commands.size
+    and pin_of(lags.pins, part.command()) is none
+  proved require are_bounds(lags, envelope.plan, part, windows)
+  claim if result is some(found) {
+    is_latest(envelope.plan, part, windows, old lags.pins, found)
+  } else {
+    every spans: List<Span> {
+      not (is_example(envelope.plan, part, windows, spans) and keeps_pins(spans, old lags.pins))
+    }
+  }
+
+  proof full_examples_suffice(envelope, part, windows, lags.pins)
+  if not has_room(lags, envelope.plan, part) { return none }
+  match search_from(lags, envelope.plan, part, windows, windows.size + 1) {
     :found(spans) => spans
     :impossible => none
     :gave_up => panic("each case but the last uses a window up")
@@ -55,7 +67,17 @@ fn search_from(
   windows: [Window],
   max_cases: Size,
 ) -> Outcome {
+  proved require part.command() < plan.commands.size and is_case(lags, plan, part, windows)
+  claim match result {
+    :found(spans) => is_latest(plan, part, windows, old lags.pins, spans)
+    :impossible => every spans: List<Span> {
+      not is_full_example(plan, part, windows, old lags.pins, spans)
+    }
+    :gave_up => look_at.calls.size == max_cases and max_cases <= windows.size
+  }
+
   for count in 0..max_cases {
+    invariant lags.pins == old lags.pins
     invariant look_at.calls.size == count and is_case(lags, plan, part, windows)
     invariant count <= count_closed(windows, lags, longest(plan, part))
 
@@ -68,9 +90,12 @@ fn search_from(
 // Returns the outcome if this case settles it, and otherwise lowers the lags to the next case.
 fn look_at(edit lags: Lags, plan: Plan, part: Part, windows: [Window]) -> Outcome? {
   proved require part.command() < plan.commands.size and is_case(lags, plan, part, windows)
+  claim lags.pins == old lags.pins
   claim match result {
-    some(:found(spans)) => is_example(plan, part, windows, spans)
-    some(:impossible) => every spans: List<Span> { not is_full_example(plan, part, windows, spans) }
+    some(:found(spans)) => is_latest(plan, part, windows, lags.pins, spans)
+    some(:impossible) => every spans: List<Span> {
+      not is_full_example(plan, part, windows, lags.pins, spans)
+    }
     some(:gave_up) => false
     none => is_case(lags, plan, part, windows)
       and count_closed(windows, lags, longest(plan, part))
@@ -85,7 +110,7 @@ fn look_at(edit lags: Lags, plan: Plan, part: Part, windows: [Window]) -> Outcom
     invariant lags.are_within(old lags)
     invariant every done in 0..count { is_closed(met[done], lags, length) }
     invariant every spans: List<Span> {
-      if is_full_example(plan, part, windows, spans) { lags.hold_in(spans) }
+      if is_full_example(plan, part, windows, lags.pins, spans) { lags.hold_in(spans) }
     }
 
     closes = window.closes else return :impossible
@@ -131,14 +156,36 @@ pub fn is_certain(envelope: Envelope, part: Part, window: Window) -> Bool {
 
 // ## Why it works
 
-spec fn is_example(plan: Plan, part: Part, windows: [Window], spans: [Span]) -> Bool {
+pub spec fn is_example(plan: Plan, part: Part, windows: [Window], spans: [Span]) -> Bool {
   plan.allows(spans) and misses_all(part, windows, spans)
 }
 
 // The search only considers examples in which the part is as long as it can be.
-spec fn is_full_example(plan: Plan, part: Part, windows: [Window], spans: [Span]) -> Bool {
+pub spec fn is_full_example(
+  plan: Plan,
+  part: Part,
+  windows: [Window],
+  pins: [Int?],
+  spans: [Span],
+) -> Bool {
   is_example(plan, part, windows, spans)
+    and keeps_pins(spans, pins)
     and time(spans, part.last()) - time(spans, part.first()) == longest(plan, part)
+}
+
+// Whether this is an example that keeps the pins, and no full one that does has anything later.
+pub spec fn is_latest(
+  plan: Plan,
+  part: Part,
+  windows: [Window],
+  pins: [Int?],
+  found: [Span],
+) -> Bool {
+  is_example(plan, part, windows, found) and keeps_pins(found, pins) and every spans: List<Span> {
+    if is_full_example(plan, part, windows, pins, spans) {
+      is_no_later_from(part.first(), spans, found)
+    }
+  }
 }
 
 spec fn longest(plan: Plan, part: Part) -> Int {
@@ -147,37 +194,43 @@ spec fn longest(plan: Plan, part: Part) -> Int {
 
 // Lengthening a command leaves its start alone, and delays nothing by more than its own end. So it
 // still misses each window that it missed.
-proof fn full_examples_suffice(envelope: Envelope, part: Part, windows: [Window]) {
-  require part.command() < envelope.plan.commands.size
+proof fn full_examples_suffice(envelope: Envelope, part: Part, windows: [Window], pins: [Int?]) {
+  require part.command() < envelope.plan.commands.size, pin_of(pins, part.command()) is none
   claim every spans: List<Span> {
-    if is_example(envelope.plan, part, windows, spans) {
-      any full: List<Span> { is_full_example(envelope.plan, part, windows, full) }
+    if is_example(envelope.plan, part, windows, spans) and keeps_pins(spans, pins) {
+      any full: List<Span> { is_full_example(envelope.plan, part, windows, pins, full) }
     }
   }
 
   prove every spans: List<Span> {
-    if is_example(envelope.plan, part, windows, spans) {
-      any full: List<Span> { is_full_example(envelope.plan, part, windows, full) }
+    if is_example(envelope.plan, part, windows, spans) and keeps_pins(spans, pins) {
+      any full: List<Span> { is_full_example(envelope.plan, part, windows, pins, full) }
     }
   } by {
     if part is :whole(at) {
       full = envelope.plan.lengthened(envelope.latest, spans, at)
-      prove is_full_example(envelope.plan, part, windows, full)
+      prove is_full_example(envelope.plan, part, windows, pins, full)
     } else {
-      prove is_full_example(envelope.plan, part, windows, spans)
+      prove is_full_example(envelope.plan, part, windows, pins, spans)
     }
   }
 }
 
-// Whether the lags are a timeline that has the part at its longest, and no example is any later.
-spec fn is_case(lags: Lags, plan: Plan, part: Part, windows: [Window]) -> Bool {
+// Whether the lags are a timeline, and no example that keeps their pins is any later.
+spec fn are_bounds(lags: Lags, plan: Plan, part: Part, windows: [Window]) -> Bool {
   lags.are_tight(plan)
     and lags.anchor == part.first()
+    and lags.lag(part.first()) <= 0
+    and every spans: List<Span> {
+      if is_full_example(plan, part, windows, lags.pins, spans) { lags.hold_in(spans) }
+    }
+}
+
+// Whether that timeline also has the part at its longest.
+spec fn is_case(lags: Lags, plan: Plan, part: Part, windows: [Window]) -> Bool {
+  are_bounds(lags, plan, part, windows)
     and lags.lag(part.first()) == 0
     and lags.lag(part.last()) == longest(plan, part)
-    and every spans: List<Span> {
-      if is_full_example(plan, part, windows, spans) { lags.hold_in(spans) }
-    }
 }
 
 spec fn is_closed(window: Window, lags: Lags, length: Int) -> Bool {

@@ -47,6 +47,14 @@ pub spec fn is_no_later(first: [Span], second: [Span]) -> Bool {
   }
 }
 
+// The same, with the times in each measured from one event.
+pub spec fn is_no_later_from(anchor: Event, first: [Span], second: [Span]) -> Bool {
+  shift = time(first, anchor) - time(second, anchor)
+  first.size == second.size and shift >= 0 and every at in 0..first.size {
+    first[at].start - shift <= second[at].start and first[at].end - shift <= second[at].end
+  }
+}
+
 pub spec fn has_durations(spans: [Span], durations: [Int]) -> Bool {
   spans.size == durations.size
     and every at, span in spans { span.end - span.start == durations[at] }
