@@ -25,17 +25,39 @@ pub fn close_pairs(envelope: Envelope, subjects: [Size], others: [Size], margin:
   late_subjects = overruns(envelope, subjects, others, margin)
   late_others = overruns(envelope, others, subjects, margin)
   var close = Pairs()
-  for at in subjects {
-    for other in others {
+  for count, at in subjects {
+    // Without these invariants, the proof is only found now and then.
+    invariant every (one, other) in close { can_meet(envelope, one, other, margin) }
+    invariant every done in subjects[..count] {
+      every other in others {
+        if can_meet(envelope, done, other, margin) { close.has((done, other)) }
+      }
+    }
+
+    for number, other in others {
+      // The same, partway through one subject.
+      invariant every (one, met) in close { can_meet(envelope, one, met, margin) }
+      invariant every done in others[..number] {
+        if can_meet(envelope, at, done, margin) { close.has((at, done)) }
+      }
+
       is_before =
         earliest[at].end + margin <= earliest[other].start and not late_subjects.has((at, other))
       is_after =
         earliest[other].end + margin <= earliest[at].start and not late_others.has((other, at))
+
+      // In the earliest timeline, an order that always holds does too.
+      prove can_meet(envelope, at, other, margin) == (not is_before and not is_after)
       if not is_before and not is_after { close.add((at, other)) }
     }
   }
 
   close
+}
+
+spec fn can_meet(envelope: Envelope, at: Size, other: Size, margin: Int) -> Bool {
+  not (always_precedes(envelope.plan, at, other, margin)
+    or always_precedes(envelope.plan, other, at, margin))
 }
 
 // Whether two commands are in order in the earliest timeline, but not in all the others.
