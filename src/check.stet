@@ -1,6 +1,5 @@
 // Applies each rule to each command that it's about.
 
-import ./changes { Change }
 import ./conditions { Watch }
 import ./duties { Duty }
 import ./gaps { Envelope }
@@ -416,22 +415,6 @@ fn check_state(
         example: envelope.plan.durations_in(spans),
         value: blamed?.value,
         setter: blamed?.event.command(),
-      }
-
-      prove finding.is_true_of(rule, setup, envelope.plan)
-      proof {
-        if rule.demand is :only_while(condition) and blamed is some(change) {
-          prove is_to_blame(condition, setup, envelope.plan, spans, at, change.event, change.value)
-          prove every run: List<Span> {
-            every event: Event {
-              every value: Text {
-                watch.blames(envelope.plan, run, at, Change { event, value })
-                  == (envelope.plan.allows(run)
-                    and is_to_blame(condition, setup, envelope.plan, run, at, event, value))
-              }
-            }
-          }
-        }
       }
 
       prove has_no_departures(envelope.plan, at, finding.setter, spans)

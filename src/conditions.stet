@@ -229,7 +229,7 @@ fn expose(suspects: [Change], envelope: Envelope, subject: Subject, lags: Lags) 
 
 // ## Why it works
 
-pub spec fn Watch.blames(self, plan: Plan, spans: [Span], at: Size, change: Change) -> Bool {
+spec fn Watch.blames(self, plan: Plan, spans: [Span], at: Size, change: Change) -> Bool {
   plan.allows(spans)
     and is_listed(@faults, change)
     and heeds(plan, at, change.event)

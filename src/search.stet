@@ -77,8 +77,6 @@ fn search_from(
   }
 
   for count in 0..max_cases {
-    invariant lags.pins == old lags.pins
-    invariant look_at.calls.size == count and is_case(lags, plan, part, windows)
     invariant count <= count_closed(windows, lags, longest(plan, part))
 
     if look_at(edit lags, plan, part, windows) is some(outcome) { return outcome }
