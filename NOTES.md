@@ -3,7 +3,7 @@
 ## Open questions
 - A command that a finding doesn't involve should take its usual duration, but some violations need it
   not to: a move may be too soon only if a warm-up in another track is slow. Rules 1 and 4 come first,
-  so on just those findings such commands depart, and none that could be spared. Should a finding name
+  so on just those findings, the commands that the violation needs depart too. Should a finding name
   them, so that they count as involved?
 
 ## Rules that must always hold
@@ -64,7 +64,7 @@
 - An example may break its rule by just a second, and `gap` gives the worst case. Commands that have
   no bearing on it take their longest time, unless they have a usual duration and aren't involved.
 - An involved command keeps the duration that it would have if the draft had no usual ones, unless
-  changing it lets another command take its usual duration.
+  changing it, or blaming another change to a state, lets another command take its usual duration.
 - Where any of several commands could depart to break a rule, those with the narrowest ranges are
   spared first. That keeps the departures few, but not always the fewest.
 - Times count from the start of the day, and don't wrap at 24 hours.

@@ -99,6 +99,16 @@ fn is_shown_by(
     .has(finding.value.map(value => Reading { value, setter: finding.setter }))
 }
 
+fn sets_value_twice(finding: Finding, rule: Rule, setup: Setup, commands: [Command]) -> Bool {
+  :only_while(condition) = rule.demand else return false
+  setter = finding.setter else return false
+  setup.settings.count(
+    setting => setting.state == condition.state
+      and finding.value == setting.value
+      and setting.kinds.has(commands[setter].kind)
+  ) == 2
+}
+
 // A rule of each form.
 fn any_book(edit rng: Rng, scale: Int = 1) -> Rulebook {
   parser.parse("{any_state_rules(edit rng, scale)}\n{any_rules(edit rng, scale)}")
@@ -116,12 +126,16 @@ fn compare_with_every_timeline(plain: [Command], edit rng: Rng) {
       breaking = timelines.filter(run => is_shown_by(finding, rule, setup, commands, run))
       expect breaking.has(spans)
 
-      // No run that breaks the rule does with just some of the example's departures.
+      // No run that breaks the rule by the same change does with just some of the example's
+      // departures. The model can't tell a setter's two changes apart if they set the same value.
+      is_one_change = not sets_value_twice(finding, rule, setup, commands)
       named = named_by(finding)
       departed = model.departures(commands, named, spans)
       for run in breaking {
         others = model.departures(commands, named, run)
-        expect others == departed or not departed.has_all(others)
+        if is_one_change or others.is_empty() {
+          expect others == departed or not departed.has_all(others)
+        }
       }
 
       // The cause only changes to spare every departure, and does if that's possible.
@@ -158,7 +172,7 @@ fn compare_with_every_timeline(plain: [Command], edit rng: Rng) {
       }
 
       if rule.demand is :avoids(_, _) | :between(_, _) { expect finding.example == written }
-      if breaking.has(model.play(commands, written)) {
+      if is_one_change and breaking.has(model.play(commands, written)) {
         for at, duration in example_of(finding) {
           expect duration == written[at] or not model.involves(commands, named, at)
         }
