@@ -17,7 +17,7 @@ int main() {
   )");
 
   rover::Sequence draft({
-      // name, kind, track, shortest, longest, and optionally not_before and waits_for
+      // name, kind, track, shortest, longest, and optionally not_before, waits_for and usual
       {"approach", "drive", "main", 300, 900},
       {"core", "drill", "main", 200, 400},
       {"relay", "radio_pass", "radio", 500, 600, 1200},
@@ -45,7 +45,8 @@ gives the least and most seconds between two events. Mistakes in the rules or th
 `RuleError` and `DraftError`.
 
 [planner.cpp](hosts/cpp/planner.cpp) is a small caller that checks a draft, mends it and checks it again.
-It then carries the arm's state over two days:
+It marks each line of an example that departs from a usual duration. It then carries the arm's state
+over two days:
 ```sh
 c++ -std=c++17 -Iout hosts/cpp/planner.cpp out/librover.a -pthread -o out/planner
 out/planner hosts/cpp/flight.rules hosts/cpp/arm.rules
@@ -60,6 +61,36 @@ then takes any whole number of seconds from `shortest` to `longest`. Each of tho
 Names, kinds, tracks and waits have to be UTF-8. The first command with one that isn't is refused ahead
 of any other mistake, by a `DraftError` whose mistake is `rover_Mistake_not_utf8`, and whose message
 says which of the four it is.
+
+## Usual durations
+Any command may have a `usual` duration, from its `shortest` to its `longest`. One outside that range is
+thrown as a `DraftError` whose mistake is `rover_Mistake_bad_duration`. Usual durations keep examples
+close to the day as it usually runs. They never change which rules and commands are flagged, or their
+order, or a gap or an ending value.
+
+```cpp
+std::vector<rover::Command> commands = {
+    {"approach", "drive", "main", 790, 801},
+    {"core", "drill", "main", 390, 400},
+    {"retreat", "drive", "main", 10, 30},
+    {"relay", "radio_pass", "radio", 600, 600, 1200},
+};
+commands[0].usual = 795;
+commands[2].usual = 20;
+auto findings = rules.check(rover::Sequence(commands));  // quiet_radio is broken by 801 400 20 600
+```
+
+A finding *involves* the commands that it names (its `command`, `other` and `setter`), and all that
+those [wait on](#rules). In its example:
+- An involved command takes whatever the violation needs, and so does one that has no usual duration.
+- Any other command takes its usual duration.
+
+**There's one exception, since an example always really breaks its rule.** Say that a move is held until
+second 100, and needs a warm-up in another track that takes 60 to 120 seconds, usually 80. The finding
+doesn't involve the warm-up, but only a slow one breaks the rule, so the example gives it 120. That only
+happens if no run breaks the rule with every uninvolved command at its usual duration, and then only to
+commands that the violation needs. It can happen under `only after`, `followed by`, `only during` and
+`only while`. Under `only while`, the finding names another value or setter if that avoids it.
 
 ## Rules
 `commands a, b, c` lists kinds of command. A rule or a draft that uses any other kind is refused, so a
@@ -146,6 +177,8 @@ An `only while` finding may also stay unproven once the effort is spent, and the
 setter. There a case is one command, or the day's start, that might have left a wrong value. So the same
 effort is enough, whether one track sets the state or several do.
 
+Once there's an example, bringing it close to the usual durations doesn't count against the effort.
+
 ## Time and memory
 The made-up days in [large_day.cpp](hosts/cpp/large_day.cpp) take under 0.2 seconds each at 1,000
 commands, and up to 12 seconds at 4,000. For each rule, the time can grow as the cube of the number of
@@ -160,6 +193,11 @@ draft, so one rule takes 14 seconds on a track of 50,000. Each case takes some m
 hundreds of changes in unrelated tracks race each other, and the wrong ones always lose. The worst such
 draft that was tried takes a second for each rule at 1,000 commands, and a minute at 4,000. A smaller
 effort cuts that short.
+
+With a usual duration for every command, all those made-up days take about twice as long: under half a
+second at 1,000 commands, and up to 25 seconds at 4,000. An example in which uninvolved commands have to
+depart takes a few more passes through the draft for each one that does. So the tracks that drift apart
+take 1.3 seconds at 1,000 commands, and 36 seconds at 3,000.
 
 Each example has a duration for every command, so a check needs about 16 bytes × commands × findings:
 150 MB for 8,700 findings at 1,000 commands, and 8 GB for 129,000 at 4,000.
@@ -176,11 +214,11 @@ back all that it took, and the rules and the draft can still be used.
 ## What's proved
 These are claims in [rover.stet](rover.stet). They rest on definitions that a reviewer should read,
 above all [src/wording.stet](src/wording.stet) for what a file of rules says,
-[src/meaning.stet](src/meaning.stet) for breaking a rule, [src/state_meaning.stet](src/state_meaning.stet)
-for the values that a state has, and `Plan.allows` and `Plan.waits_on` in
-[src/plan.stet](src/plan.stet) with `waits_directly_on` in [src/draft.stet](src/draft.stet) for how a
-draft can run. A claim about an answer doesn't cover a call that panics or runs out of memory, which
-throws in C++.
+[src/meaning.stet](src/meaning.stet) for breaking a rule and departing from a usual duration,
+[src/state_meaning.stet](src/state_meaning.stet) for the values that a state has, and `Plan.allows` and
+`Plan.waits_on` in [src/plan.stet](src/plan.stet) with `waits_directly_on` in
+[src/draft.stet](src/draft.stet) for how a draft can run. A claim about an answer doesn't cover a call
+that panics or runs out of memory, which throws in C++.
 
 **Compiling**
 - The compiled rules account for every word of the file outside its comments. No rule, kind, state, value,
@@ -194,8 +232,9 @@ throws in C++.
   gives the first such command.
 - An accepted draft can run, and has a run for every choice of durations within the ranges. `timeline`
   returns the run that has the given durations.
-- No draft is accepted that has a time out of range, `shortest` above `longest`, a name used twice, a
-  wait for no command, or a circle of waits. Any other draft could only be refused as a circle.
+- No draft is accepted that has a time out of range, `shortest` above `longest`, a usual duration outside
+  them, a name used twice, a wait for no command, or a circle of waits. Any other draft could only be
+  refused as a circle.
 - No run of the draft has a gap outside what `gap` returns, and some run reaches each of its ends.
 
 **Checking**
@@ -209,6 +248,10 @@ throws in C++.
 - Each example has a whole number of seconds for every command, within its range, and with those the
   named command breaks the named rule. Any value and setter break it in that example, and the value is
   left out only if none does.
+- In each example, every uninvolved command that has a usual duration takes it, unless no run breaks the
+  rule that way, whichever wrong value and setter it names. Then no run breaks it with only some of the
+  example's departures (and under `only while`, the same change to blame). There are never any under
+  `never` or `only between`, or in an `only while` finding that has no value.
 - Every finding, even an unproven one, names one of the rules, and commands of the draft that the rule
   is about. Findings go by rule, then by command, then by the other command, and none comes twice.
 - Whatever the effort, a command isn't flagged if the earliest and latest times alone show that it's
@@ -217,7 +260,7 @@ throws in C++.
 - Nor is a pair flagged under a `never` rule, if the same one of them comes first in every run, by at
   least the margin.
 - If the effort is above the number of commands, every finding has an example. So a draft that can't
-  break a rule passes.
+  break a rule passes, and usual durations can't change which rules and commands are flagged.
 - With any effort, the cases that a check looks at come to at least `effort` for each unproven finding.
 - A check is refused exactly when the sequence has a kind of command that the rules don't list, or the
   starting values have one of the mistakes above.
@@ -245,6 +288,8 @@ as they run too. A check that failed would throw `rover::Error`.
   command. Careless drafts are compared with a slow model.
 - That the definitions above mean what this page says. Small drafts are compared with trying every
   combination of durations and every order of changes, by a model that's written separately.
+- That usual durations change no flag with a smaller effort either, and that they only alter the change
+  that's to blame, or an involved command's duration, to spare a departure.
 - How long a check takes, and how much memory.
 - That no draft makes one of the checks above fail.
 - That bad text is reported ahead of any other mistake, and that the message names the right field.
