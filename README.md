@@ -212,13 +212,14 @@ Any call throws `OutOfMemory` or `std::bad_alloc` if the system refuses it memor
 back all that it took, and the rules and the draft can still be used.
 
 ## What's proved
-These are claims in [rover.stet](rover.stet). They rest on definitions that a reviewer should read,
-above all [src/wording.stet](src/wording.stet) for what a file of rules says,
-[src/meaning.stet](src/meaning.stet) for breaking a rule and departing from a usual duration,
-[src/state_meaning.stet](src/state_meaning.stet) for the values that a state has, and `Plan.allows` and
-`Plan.waits_on` in [src/plan.stet](src/plan.stet) with `waits_directly_on` in
-[src/draft.stet](src/draft.stet) for how a draft can run. A claim about an answer doesn't cover a call
-that panics or runs out of memory, which throws in C++.
+These are claims in [rover.stet](rover.stet). A claim about an answer doesn't cover a call that panics
+or runs out of memory, which throws in C++. The claims rest on definitions that a reviewer should read:
+- What a file of rules says: [src/wording.stet](src/wording.stet).
+- How a draft can run: `Plan.allows` and `Plan.waits_on` in [src/plan.stet](src/plan.stet), and
+  `waits_directly_on` in [src/draft.stet](src/draft.stet).
+- Breaking a rule, and departing from a usual duration: [src/meaning.stet](src/meaning.stet).
+- The values that a state has: [src/state_meaning.stet](src/state_meaning.stet), and `Rules.setup` in
+  rover.stet, which hands the `set` lines and starting values to both the checker and the claims.
 
 **Compiling**
 - The compiled rules account for every word of the file outside its comments. No rule, kind, state, value,
@@ -240,18 +241,20 @@ that panics or runs out of memory, which throws in C++.
 **Checking**
 - A draft that passes breaks none of the rules, for any durations within the ranges, any of the
   starting values, and any order within a second.
-- If such a draft's starts and ends are taken one at a time, in any order that's allowed, no A finds a
-  wrong value at the end of a second in which it needs the state, apart from the changes that it ignores.
+- In a draft that passes, no A of an `only while` rule finds a wrong value at the end of a second in
+  which it needs the state. As always, it ignores its own changes, and those of commands that wait on it.
 - A draft never passes on the strength of a B that's on the wrong side. In every run, each A has a B
   whose times fit, and that the draft's tracks and waits allow to come on the side where it's needed.
 - Each rule that a command can break has a finding, as does each pair that can break a `never` rule.
 - Each example has a whole number of seconds for every command, within its range, and with those the
   named command breaks the named rule. Any value and setter break it in that example, and the value is
   left out only if none does.
-- In each example, every uninvolved command that has a usual duration takes it, unless no run breaks the
-  rule that way, whichever wrong value and setter it names. Then no run breaks it with only some of the
-  example's departures (and under `only while`, the same change to blame). There are never any under
-  `never` or `only between`, or in an `only while` finding that has no value.
+- In each example, every uninvolved command that has a usual duration takes it, unless the rule can't be
+  broken that way, even with another value or setter. That exception never applies under `never` or
+  `only between`, or to an `only while` finding that has no value.
+- Where uninvolved commands do depart, the rule can't be broken if just some of them do. Under
+  `only while`, that's only true of the change that the example blames. It doesn't mean that as few
+  commands as possible depart: dozens may, where one would do.
 - Every finding, even an unproven one, names one of the rules, and commands of the draft that the rule
   is about. Findings go by rule, then by command, then by the other command, and none comes twice.
 - Whatever the effort, a command isn't flagged if the earliest and latest times alone show that it's
@@ -261,14 +264,14 @@ that panics or runs out of memory, which throws in C++.
   least the margin.
 - If the effort is above the number of commands, every finding has an example. So a draft that can't
   break a rule passes, and usual durations can't change which rules and commands are flagged.
-- With any effort, the cases that a check looks at come to at least `effort` for each unproven finding.
+- In all, a check looks at no fewer cases than `effort` times the number of its unproven findings.
 - A check is refused exactly when the sequence has a kind of command that the rules don't list, or the
   starting values have one of the mistakes above.
 
 **Ending values**
 - No run ends with a value that's left out, in any order within a second.
-- Each value that's given is, in some run, a starting value or a change that no other change has to
-  come after. States and values are in declared order.
+- Each value that's given is either set by a change that could come last in some run, or is a starting
+  value of a state that no command sets. States and values are in declared order.
 - The call is refused exactly when a check would be.
 
 **Every call ends:** compiling, reading a draft, `timeline`, `gap`, a check and `ending_values`. How
@@ -288,8 +291,10 @@ as they run too. A check that failed would throw `rover::Error`.
   command. Careless drafts are compared with a slow model.
 - That the definitions above mean what this page says. Small drafts are compared with trying every
   combination of durations and every order of changes, by a model that's written separately.
-- That usual durations change no flag with a smaller effort either, and that they only alter the change
-  that's to blame, or an involved command's duration, to spare a departure.
+- That usual durations change no flag when the effort isn't above the number of commands.
+- That usual durations only alter a finding's value or setter, or an involved command's duration, to
+  spare a departure. A duration can change for no need if the setter sets the same wrong value both as
+  it starts and as it ends, and the test leaves that case out.
 - How long a check takes, and how much memory.
 - That no draft makes one of the checks above fail.
 - That bad text is reported ahead of any other mistake, and that the message names the right field.
