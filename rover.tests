@@ -97,8 +97,8 @@ test "order carries through other commands, and across tracks" {
   expect findings_for("fire only after arm", commands) == [broken_by(1, [0, 0, 0])]
 }
 
-test "where neither command waits on the other, the seconds alone decide" {
-  fire = command("main", "fire", 0, 0, not_before: 100)
+test "where neither waits on the other, the seconds alone decide for one that may take time" {
+  fire = command("main", "fire", 0, 1, not_before: 100)
   arm = command("pyro", "arm", 0, 0, not_before: 100)
   expect findings_for("fire only after arm", each([fire, arm], [arm, fire])) == []
 }
@@ -135,6 +135,10 @@ test "a photo just before or just after the heating in its track isn't during it
     == [broken_by(0, [0, 600, 0]), broken_by(2, [0, 600, 0])]
 
   commands[1].track = "thermal"
+  expect findings_for("photo only during heat", commands)
+    == [broken_by(0, [0, 600, 0]), broken_by(2, [0, 600, 0])]
+
+  commands[0].not_before = 1
   expect findings_for("photo only during heat", commands) == []
 }
 
@@ -322,7 +326,8 @@ test "a stow that waits on a drive doesn't count for it, though neither takes an
   expect findings_from(track_of(["drive", "stow"], 0), start)
     == [blame("tucked", 0, "out", none, [0, 0])]
   expect findings_from(track_of(["stow", "drive"], 0), start) == []
-  expect findings_from([command("a", "drive", 0, 0), command("b", "stow", 0, 0)], start) == []
+  expect findings_from([command("a", "drive", 0, 0), command("b", "stow", 0, 0)], start)
+    == [blame("tucked", 0, "moving", 1, [0, 0])]
 }
 
 test "a mistake about a state is refused at its line" {
@@ -449,4 +454,96 @@ test "usual durations change no gap and no ending value" (seed: u64) {
       expect sequence.gap(:start(from), :end(to)) == plain.gap(:start(from), :end(to))
     }
   }
+}
+
+const pyro_lines = """
+  commands fire, arm, disarm, safe, log, move, warm, drive, drill, pass
+  state pyro: off, armed
+  set pyro to armed when arm ends
+  set pyro to off when disarm ends
+  """
+
+const pyro_off: [RawState] = [RawState { name: "pyro", values: ["off"] }]
+const pyro_armed: [RawState] = [RawState { name: "pyro", values: ["armed"] }]
+const while_armed = "fire only while pyro is armed"
+
+fn pyro_findings(
+  rule: Str,
+  commands: [Command],
+  start: [RawState] = pyro_off,
+  lines: Str = pyro_lines,
+) -> List<Finding> {
+  Rules.compile("{lines}\nrule r: {rule}").check_from(Sequence(commands), start)
+}
+
+// Two tracks, each with an instant of each of these kinds.
+fn twin_tracks(kinds: [Str]) -> List<Command> {
+  ["a", "b"].flat_map(track => kinds.map(kind => command(track, "{kind}.{track}", 0, 0)))
+}
+
+test "two tracks that each fire before they arm don't serve each other" {
+  var commands = twin_tracks(["fire", "arm"]), lines: Text = pyro_lines
+  seconds = each(0, 5)
+  if seconds > 0 {
+    for at in [1, 3] {
+      commands[at] = Command { ..commands[at], shortest: 5, longest: 5 }
+    }
+
+    lines = pyro_lines.replace("when arm ends", "when arm starts")
+  }
+
+  example: List<Int> = [0, seconds, 0, seconds]
+  expect pyro_findings(each("fire only after arm", "fire only during arm"), commands, lines: lines)
+    == [broken_by(0, example), broken_by(2, example)]
+  expect pyro_findings(while_armed, commands, lines: lines)
+    == [blame("r", 0, "off", none, example), blame("r", 2, "off", none, example)]
+}
+
+test "two tracks that each make safe before they fire don't serve each other" {
+  expect pyro_findings("fire followed by safe", twin_tracks(["safe", "fire"]))
+    == [broken_by(1, [0, 0, 0, 0]), broken_by(3, [0, 0, 0, 0])]
+}
+
+test "two tracks of instants pass if each is in the right order" {
+  rule = each("fire followed by safe", "fire only after arm", while_armed)
+  expect pyro_findings(rule, twin_tracks(["arm", "fire", "safe"])) == []
+}
+
+test "an instant in the same second only serves one that waits on it" {
+  rule = each("fire only after arm", while_armed)
+  fire = command("a", "fire", 0, 0, not_before: 100)
+  arm = command("b", "arm", 0, 0, not_before: 100)
+  expect pyro_findings(rule, [fire, arm]).map(finding => finding.command) == [0]
+  expect pyro_findings(rule, [Command { ..fire, waits_for: ["arm"] }, arm]) == []
+  expect pyro_findings(rule, [fire, Command { ..arm, not_before: 99 }]) == []
+  expect pyro_findings(rule, [fire, command("b", "arm", 100, 100)]) == []
+  expect pyro_findings(rule, [Command { ..fire, longest: 1 }, arm]) == []
+}
+
+test "an instant is flagged if just one timing puts its partner in the same second" {
+  rule = each("fire only after arm", while_armed)
+  var commands = [
+    command("a", "log", 90, 100),
+    command("a", "arm", 0, 0),
+    command("b", "fire", 0, 0, not_before: 100),
+  ]
+  expect pyro_findings(rule, commands) is [finding]
+    and finding.command == 2
+    and finding.example == [100, 0, 0]
+
+  commands[0].longest = 99
+  expect pyro_findings(rule, commands) == []
+}
+
+test "an instant heeds a wrong value in its own second, but not the instant that mends it" {
+  commands = [command("a", "disarm", 0, 0), command("a", "arm", 0, 0), command("b", "fire", 0, 0)]
+  expect pyro_findings(while_armed, commands, pyro_armed) == [blame("r", 2, "off", 0, [0, 0, 0])]
+  expect pyro_findings(while_armed, commands[1..], pyro_armed) == []
+}
+
+test "an instant is only during a command if it's clear of both its edges" {
+  second = each(0, 1, 599, 600)
+  commands = [command("a", "fire", 0, 0, not_before: second), command("b", "warm", 600, 600)]
+  expect pyro_findings("fire only during warm", commands)
+    == if second is 0 | 600 { [broken_by(0, [0, 600])] } else { [] }
 }

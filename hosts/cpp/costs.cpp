@@ -74,7 +74,7 @@ void instants_in_lockstep_are_checked_promptly() {
   Draft draft = alternating(1000, 5);
   put_in_lockstep(draft, 5);
   for (Command &command : draft) command.shortest = command.longest = 0;
-  EXPECT(count_findings_promptly("a only during b", draft) == 0);
+  EXPECT(count_findings_promptly("a only during b", draft) == 500);
 
   // Now a step's commands are all of one kind, so none has a partner beside it.
   for (unsigned at = 0; at < draft.size(); ++at) draft[at].kind = at / 5 % 2 ? "b" : "a";
