@@ -192,6 +192,16 @@ export fn Rules.check_from(
     }
   }
 
+  // **No luck within a second.** In whatever order a second's commands come, an instant doesn't
+  // rely on another instant that comes on the wrong side of it.
+  claim if succeeds and result.is_empty() {
+    every rule in @book.rules {
+      every run: Run {
+        if run.is_of(day) { run.serves_instants_in_turn(rule, rover, day) }
+      }
+    }
+  }
+
   // **Nothing hidden.** One finding never masks another.
   claim if succeeds {
     every rule in @book.rules { check.flags_all(result, rule, rover, day) }

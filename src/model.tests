@@ -117,7 +117,9 @@ pub fn offenders(rule: Rule, commands: [Command], spans: [Span]) -> List<(Size, 
       }
       :needs(kinds, relation) => {
         is_served = others(commands, kinds, at).any(other => {
-          serves(relation, span, spans[other]) and not is_ruled_out(commands, relation, at, other)
+          serves(relation, span, spans[other])
+            and not is_ruled_out(commands, relation, at, other)
+            and (commands[at].longest > 0 or serves_instant(commands, spans, relation, at, other))
         })
 
         if not is_served { found.push((at, none)) }
@@ -143,6 +145,22 @@ fn is_ruled_out(commands: [Command], relation: Relation, a: Size, b: Size) -> Bo
     :after(_) => waits_on(commands, b, a)
     :followed_by(_) => waits_on(commands, a, b)
     :during => waits_on(commands, a, b) or waits_on(commands, b, a)
+  }
+}
+
+fn serves_instant(
+  commands: [Command],
+  spans: [Span],
+  relation: Relation,
+  a: Size,
+  b: Size,
+) -> Bool {
+  second = spans[a].start
+  is_tied = commands[b].longest == 0 and spans[b].start == second
+  match relation {
+    :after(_) => not is_tied or waits_on(commands, a, b)
+    :followed_by(_) => not is_tied or waits_on(commands, b, a)
+    :during => spans[b].start < second < spans[b].end
   }
 }
 

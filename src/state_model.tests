@@ -30,6 +30,7 @@ pub fn causes(
   from = start - condition.lead
   steps = steps_of(setup, condition.state, commands, spans)
     .filter(step => step.command != at and not model.waits_on(commands, step.command, at))
+    .filter(step => not is_ignored_by_instant(condition, commands, at, start, step))
 
   var readings = play(setup, condition.state, commands, steps.filter(step => step.second <= from))
   for step in steps {
@@ -45,6 +46,20 @@ pub fn causes(
   }
 
   found
+}
+
+fn is_ignored_by_instant(
+  condition: Condition,
+  commands: [Command],
+  at: Size,
+  second: Int,
+  step: Step,
+) -> Bool {
+  commands[at].longest == 0
+    and condition.allowed.has(step.value)
+    and step.second == second
+    and (commands[step.command].longest == 0 or step.edge == :starts)
+    and not model.waits_on(commands, at, step.command)
 }
 
 fn steps_of(setup: Setup, state: Str, commands: [Command], spans: [Span]) -> List<Step> {

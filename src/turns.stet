@@ -1,10 +1,11 @@
-// The harm of a wrong state, told by running a day's starts and ends one at a time. These
-// definitions avoid `comes_before` and `is_to_blame`, to show a slip in either.
+// The harm of a wrong state or a wrong order, told by running a day's starts and ends one at a
+// time. These definitions avoid `breaks`, `comes_before` and `is_to_blame`, to show a slip in any
+// of them.
 
 import ./draft { Command }
-import ./meaning { breaks }
+import ./meaning { breaks, is_other, relates }
 import ./plan { Plan }
-import ./rules { Condition, Rule }
+import ./rules { Condition, Relation, Rule }
 import ./setup { Setup }
 import ./state_meaning { can_end_with, comes_before, heeds, is_change, is_unmet, sets }
 import ./timeline { Event, Span, time }
@@ -81,6 +82,64 @@ spec fn Run.keeps(self, condition: Condition, setup: Setup, plan: Plan, at: Size
       }
     }
   }
+}
+
+// Whether each instant has what it needs when its turn comes. Only a command that can take time may
+// serve one out of turn, and under `only while` only by ending.
+pub spec fn Run.serves_instants_in_turn(self, rule: Rule, setup: Setup, plan: Plan) -> Bool {
+  every at, command in plan.commands {
+    if command.longest == 0 and rule.subjects.has(command.kind) {
+      match rule.demand {
+        :needs(kinds, relation) => any partner in 0..plan.commands.size {
+          is_other(plan.commands, kinds, at, partner)
+            and @serves_in_turn(plan, relation, at, partner)
+        }
+        :only_while(condition) => every value: Text {
+          if @finds(setup, plan, at, condition.state, value) { condition.allowed.has(value) }
+        }
+        :avoids(_, _) | :between(_, _) => true
+      }
+    }
+  }
+}
+
+spec fn Run.serves_in_turn(self, plan: Plan, relation: Relation, at: Size, partner: Size) -> Bool {
+  at < @spans.size
+    and partner < @spans.size
+    and relates(relation, @spans[at], @spans[partner])
+    and match relation {
+      :after(_) => can_take_time(plan, partner) or @is_ahead(:end(partner), :start(at))
+      :followed_by(_) => can_take_time(plan, partner) or @is_ahead(:end(at), :start(partner))
+      :during => @is_ahead(:start(partner), :start(at)) and @is_ahead(:end(at), :end(partner))
+    }
+}
+
+// Whether the state has this value when an instant's turn comes.
+spec fn Run.finds(self, setup: Setup, plan: Plan, at: Size, state: Str, value: Text) -> Bool {
+  any last: Event {
+    sets(setup, plan.commands, last, state, value)
+      and @counts_for(plan, at, last)
+      and every other: Event {
+        if is_change(setup, plan.commands, other, state) and @counts_for(plan, at, other) {
+          not @is_ahead(last, other)
+        }
+      }
+  }
+}
+
+spec fn Run.counts_for(self, plan: Plan, at: Size, event: Event) -> Bool {
+  ends_as_it_starts = event is :end(setter)
+    and can_take_time(plan, setter)
+    and time(@spans, event) == time(@spans, :start(at))
+  heeds(plan, at, event) and (@is_ahead(event, :start(at)) or ends_as_it_starts)
+}
+
+spec fn Run.is_ahead(self, first: Event, second: Event) -> Bool {
+  time(@turns, first) < time(@turns, second)
+}
+
+spec fn can_take_time(plan: Plan, at: Size) -> Bool {
+  at < plan.commands.size and plan.commands[at].longest > 0
 }
 
 // ## Why it never happens
