@@ -1,10 +1,7 @@
 # Notes
 
 ## Open questions
-- A command that a finding doesn't involve should take its usual duration, but some violations need it
-  not to: a move may be too soon only if a warm-up in another track is slow. Rules 1 and 4 come first,
-  so on just those findings, the commands that the violation needs depart too. Should a finding name
-  them, so that they count as involved?
+None.
 
 ## Rules that must always hold
 1. A sequence passes only if every rule holds for all durations within the stated ranges, all starting
@@ -25,8 +22,9 @@
 9. No run ends with a value that the ending values leave out, and some run ends with each that they
    give. They can always be passed in as the next day's starting values.
 10. Usual durations never change which rules and commands are flagged, or their order, and never change
-    a gap or an ending value. A draft that has none gets the answers that it did before there were any,
-    as quickly.
+    a gap or an ending value. A draft that has none doesn't pay for them in time.
+11. An instant never keeps a rule on the strength of another instant in the same second, unless the draft
+    itself puts the two in the order needed.
 
 ## Other rules
 - A command starts as soon as the one before it in its track has ended. A draft can also hold it until
@@ -37,7 +35,10 @@
 - A radio pass is a command, in a track of its own, held until its time. A draft that leaves a pass out
   isn't checked against it.
 - Commands that touch don't overlap. Drilling may end in the second that a pass starts, and a command
-  that takes no time may fall on either edge of one. A rule's `margin` forbids that.
+  that takes no time may fall on either edge of one, or between two that touch. A rule's `margin`
+  forbids that.
+- An instant still heeds a wrong value that's set in its own second. So if it ignores the end of an
+  instant `stow`, its finding may give the value `moving`, from that `stow`'s start.
 - Under `only during`, which heater serves a command may depend on the timing, but in each timing a
   single one has to cover the whole command.
 - Under `only after`, only time undoes a warm-up, by the rule's `within`. One warm-up can serve many

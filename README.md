@@ -115,9 +115,19 @@ turn. Whatever the seconds are:
 - Under `A followed by B`, a B that the A waits on doesn't serve it.
 - Under `A only during B`, a B doesn't serve the A if either waits on the other.
 
-Any other B can still serve that A, and a B that's ruled out for one A can still serve another. Where
-neither of two commands waits on the other, the seconds alone decide, as they always do under `never`
-and `only between`.
+Any other B can still serve that A, and a B that's ruled out for one A can still serve another.
+
+**Instants.** A command whose longest duration is 0 is an *instant*. Nothing says which of two unordered
+commands comes first within a second, so an A that's an instant needs more:
+- Under `only after`, an instant B in the same second serves it only if the A waits on the B.
+- Under `followed by`, an instant B in the same second serves it only if the B waits on the A.
+- Under `only during`, a B serves it only by starting in an earlier second and ending in a later one.
+- Under `only while`, it ignores an allowed value that's set in its own second by an instant, or by any
+  command's start, unless it waits on that command.
+
+So if two tracks each list an instant `fire` and then an instant `arm`, both `fire`s break
+`fire only after arm`. **For any other A, the seconds alone still decide between unordered commands,**
+even if it takes 0 to 1 seconds. They always do under `never` and `only between`.
 
 ## States
 `state arm: stowed, moving, out` lists a state's values. `set arm to out when unstow ends` makes each
@@ -152,8 +162,9 @@ a `StartError`, whose `entry` is its position in the list.
 **Order.** Changes happen in order of time. Within one second, a command's start comes before its end,
 and after the end of all that it waits on. Changes that this leaves unordered could come in any order.
 
-**`only while`.** Each A ignores its own changes, and those of commands that wait on it. Let T be its
-start minus `for`. Each of these breaks the rule:
+**`only while`.** Each A ignores its own changes, and those of commands that wait on it. An
+[instant](#rules) also ignores some in its own second. Let T be its start minus `for`. Each of these
+breaks the rule:
 - T is before second 0.
 - The state could have a wrong value once all changes up to and including second T are made.
 - A change sets a wrong value after second T, and either before the second in which the A ends, or in
@@ -218,6 +229,7 @@ or runs out of memory, which throws in C++. The claims rest on definitions that 
 - How a draft can run: `Plan.allows` and `Plan.waits_on` in [src/plan.stet](src/plan.stet), and
   `waits_directly_on` in [src/draft.stet](src/draft.stet).
 - Breaking a rule, and departing from a usual duration: [src/meaning.stet](src/meaning.stet).
+- The orders that one second's commands could take: [src/turns.stet](src/turns.stet).
 - The values that a state has: [src/state_meaning.stet](src/state_meaning.stet), and `Rules.setup` in
   rover.stet, which hands the `set` lines and starting values to both the checker and the claims.
 
@@ -245,6 +257,11 @@ or runs out of memory, which throws in C++. The claims rest on definitions that 
   which it needs the state. As always, it ignores its own changes, and those of commands that wait on it.
 - A draft never passes on the strength of a B that's on the wrong side. In every run, each A has a B
   whose times fit, and that the draft's tracks and waits allow to come on the side where it's needed.
+- In a draft that passes, each A that's an instant is served in every order that a second's commands
+  could take. Under `only after` and `followed by`, it has a B that comes on the right side in that
+  order, or that isn't an instant. Under `only during`, it has one that starts before it and ends after
+  it. Under `only while`, the last change before it sets an allowed value, where the end of a command
+  that isn't an instant counts as before it if they share a second.
 - Each rule that a command can break has a finding, as does each pair that can break a `never` rule.
 - Each example has a whole number of seconds for every command, within its range, and with those the
   named command breaks the named rule. Any value and setter break it in that example, and the value is

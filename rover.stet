@@ -247,6 +247,7 @@ export fn Rules.check_from(
 
   proof meaning.keeping_a_rule_keeps_order(rover, day)
   proof turns.keeping_a_rule_gives_what_is_needed(rover, day)
+  proof turns.keeping_a_rule_serves_instants_in_turn(rover, day)
   draft.check_kinds(sequence.envelope.plan.commands, @book.kinds)
   @setup(start).check_start()
   check.check_rules(@book.rules, @setup(start), sequence.envelope, effort)

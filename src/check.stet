@@ -3,6 +3,7 @@
 import ./conditions { Watch }
 import ./duties { Duty }
 import ./gaps { Envelope }
+import ./instants
 import ./meaning { breaks, concerns, has_no_departures, is_closer, keeps_by_order, plainly_keeps }
 import ./orders { Pairs }
 import ./partners
@@ -222,6 +223,7 @@ fn check_rule(rule: Rule, setup: Setup, envelope: Envelope, effort: Size) -> Lis
 
   others = duties.others_named_by(rule, envelope.plan.commands)
   close = close_pairs(rule, envelope, others)
+  is_served = instants.mark_served(rule, envelope)
   var findings = List<Finding>()
   for at, command in envelope.plan.commands {
     invariant search.look_at.calls.size >= effort_owed(findings, effort)
@@ -230,7 +232,7 @@ fn check_rule(rule: Rule, setup: Setup, envelope: Envelope, effort: Size) -> Lis
       if done < at { flags_command(findings, rule, setup, envelope.plan, done) }
     }
 
-    if rule.subjects.has(command.kind) {
+    if rule.subjects.has(command.kind) and not is_served[at] {
       findings.append(check_command(rule, setup, envelope, at, others, close, effort))
     }
   }

@@ -1,7 +1,7 @@
 // Searches for a timeline in which a command doesn't have the state that it needs.
 
 import ./changes { Change, Past, has_one_setter, is_listed }
-import ./exposure { Subject, are_from_start, is_in_time }
+import ./exposure { Rival, Subject, are_from_start, is_in_time }
 import ./gaps { Envelope, Lags, keeps_pins }
 import ./meaning { has_no_departures, is_closer }
 import ./partners
@@ -9,7 +9,7 @@ import ./plan { Plan }
 import ./rules { Condition }
 import ./seconds { Seconds }
 import ./setup { Setup }
-import ./state_meaning { has_wrong_value, heeds, is_change, is_to_blame, is_unmet, sets }
+import ./state_meaning { has_wrong_value, heeds, is_to_blame, is_unmet, races, sets }
 import ./timeline { Event, Span, time }
 import ./usual
 
@@ -17,17 +17,23 @@ import ./usual
 pub type Watch {
   lead: Seconds,
   // All that change the state, in running order.
-  events: List<Event>,
+  steps: List<Step>,
   // The changes to a wrong value, in a list for each setter that has any.
   faults: List<List<Change>>,
 }
+
+// A change, and whether the condition allows the value that it sets.
+data Step { event: Event, is_allowed: Bool }
 
 pub spec fn Watch.stands_for(self, condition: Condition, setup: Setup, plan: Plan) -> Bool {
   @lead == condition.lead
     and @faults.size <= plan.commands.size + 1
     and (every list in @faults { has_one_setter(list) })
-    and (every event: Event {
-      @events.has(event) == is_change(setup, plan.commands, event, condition.state)
+    and (every step: Step {
+      @steps.has(step) == any value: Text {
+        sets(setup, plan.commands, step.event, condition.state, value)
+          and condition.allowed.has(value) == step.is_allowed
+      }
     })
     and every change: Change {
       is_listed(@faults, change)
@@ -41,11 +47,48 @@ pub fn Watch.new(condition: Condition, setup: Setup, plan: Plan) -> Watch {
 
   lists = changes.by_setter(setup, plan, condition.state)
   faults = lists.map(list => list.filter(change => not condition.allowed.has(change.value)))
-  Watch {
-    lead: condition.lead,
-    events: lists.flat_map(list => list).map(change => change.event),
-    faults: faults.filter(list => not list.is_empty()),
+  steps = lists
+    .flat_map(list => list)
+    .map(change => Step { event: change.event, is_allowed: condition.allowed.has(change.value) })
+
+  Watch { lead: condition.lead, steps, faults: faults.filter(list => not list.is_empty()) }
+}
+
+// Returns the condition as it applies to one command. `is_later` marks those that wait on it.
+fn Watch.subject(self, plan: Plan, at: Size, is_later: [Bool]) -> Subject {
+  proved require at < plan.commands.size and is_later.size == plan.commands.size
+  proved require every other, is_marked in is_later { is_marked == plan.waits_on(other, at) }
+  claim result.command == at and @applies_to(plan, result)
+  claim every step in @steps {
+    if heeds(plan, at, step.event) { result.heeds(step.event) }
   }
+
+  // A `for` already keeps any change in the command's own second from helping it.
+  can_race = plan.commands[at].is_instant() and @lead == 0
+  is_earlier: List<Bool> = if can_race { partners.mark_earlier(plan, at) } else { [] }
+  var rivals = List<Rival>()
+  rivals.reserve(@steps.size)
+  for step in @steps {
+    if not is_heeded(step.event, at, is_later) { continue }
+    needs_gap = can_race and step.is_allowed and could_come_after(plan, step.event, is_earlier)
+    rivals.push(Rival { event: step.event, lead: if needs_gap { 1 } else { @lead } })
+  }
+
+  prove every rival in rivals {
+    heeds(plan, at, rival.event) and any step in @steps { rival == @rival(plan, at, step) }
+  }
+
+  prove every step in @steps {
+    if heeds(plan, at, step.event) { rivals.has(@rival(plan, at, step)) }
+  }
+
+  Subject { command: at, rivals }
+}
+
+// Whether an instant can't count on an event in its own second to come first.
+fn could_come_after(plan: Plan, event: Event, is_earlier: [Bool]) -> Bool {
+  setter = event.command() else return false
+  not is_earlier[setter] and (event is :start(_) or plan.commands[setter].is_instant())
 }
 
 // An example has no change to blame if the command only starts too early in the day.
@@ -56,7 +99,9 @@ pub type Outcome = found(List<Span>, Change?) | impossible | gave_up
 pub fn find_example(envelope: Envelope, watch: Watch, at: Size, max_cases: Size) -> Outcome {
   require at < envelope.plan.commands.size
   proved require every change: Change {
-    if is_listed(watch.faults, change) { watch.events.has(change.event) }
+    if is_listed(watch.faults, change) {
+      watch.steps.has(Step { event: change.event, is_allowed: false })
+    }
   }
 
   proved require every list in watch.faults { has_one_setter(list) }
@@ -74,8 +119,7 @@ pub fn find_example(envelope: Envelope, watch: Watch, at: Size, max_cases: Size)
   }
 
   is_later = partners.mark_later(envelope.plan, at)
-  heeded = watch.events.filter(event => is_heeded(event, at, is_later))
-  subject = Subject { command: at, lead: watch.lead, heeded }
+  subject = watch.subject(envelope.plan, at, is_later)
   lags = envelope.lags(:start(at))
 
   // Most changes need no search, since they're always replaced in time, or always come too late.
@@ -84,16 +128,9 @@ pub fn find_example(envelope: Envelope, watch: Watch, at: Size, max_cases: Size)
   deadline = exposure.last_second(envelope.latest[at])
   var is_cleared = copy is_later
 
-  prove every event: Event {
-    subject.heeded.has(event) == (watch.events.has(event) and heeds(envelope.plan, at, event))
-  }
-
-  prove every spans: List<Span> {
-    every change: Change {
-      watch.blames(envelope.plan, spans, at, change)
-        == (is_listed(watch.faults, change)
-          and heeds(envelope.plan, at, change.event)
-          and subject.is_exposed(envelope.plan, spans, change.event))
+  prove every change: Change {
+    if is_listed(watch.faults, change) and heeds(envelope.plan, at, change.event) {
+      subject.heeds(change.event)
     }
   }
 
@@ -169,7 +206,19 @@ pub fn find_example(envelope: Envelope, watch: Watch, at: Size, max_cases: Size)
 
   if first is some(Example { spans, change }) {
     goal = usual.Goal.exposed(subject, change.event)
-    return :found(usual.closest(envelope, goal, spans, at, change.event.command()), change)
+    closest = usual.closest(envelope, goal, spans, at, change.event.command())
+    prove every run: List<Span> {
+      watch.blames(envelope.plan, run, at, change) == goal.is_met(envelope.plan, run)
+    }
+
+    prove every run: List<Span> {
+      every other: Change {
+        not (watch.blames(envelope.plan, run, at, other)
+          and has_no_departures(envelope.plan, at, other.event.command(), run))
+      }
+    }
+
+    return :found(closest, change)
   }
 
   if lags.day_start <= -watch.lead { return :impossible }
@@ -234,11 +283,34 @@ spec fn Watch.blames(self, plan: Plan, spans: [Span], at: Size, change: Change) 
     and is_listed(@faults, change)
     and heeds(plan, at, change.event)
     and is_in_time(spans, at, change.event)
-    and every rival in @events {
-      not (heeds(plan, at, rival)
-        and time(spans, rival) <= time(spans, :start(at)) - @lead
-        and state_meaning.comes_before(plan, spans, change.event, rival))
+    and every other: Event {
+      not (@has_made(plan, spans, at, other)
+        and state_meaning.comes_before(plan, spans, change.event, other))
     }
+}
+
+spec fn Watch.has_made(self, plan: Plan, spans: [Span], at: Size, event: Event) -> Bool {
+  heeds(plan, at, event) and any step in @steps {
+    step.event == event
+      and time(spans, event) <= time(spans, :start(at)) - @rival(plan, at, step).lead
+  }
+}
+
+// Whether a fault is to blame exactly when the subject heeds it and is exposed to it.
+spec fn Watch.applies_to(self, plan: Plan, subject: Subject) -> Bool {
+  every spans: List<Span> {
+    every change: Change {
+      @blames(plan, spans, subject.command, change)
+        == (is_listed(@faults, change)
+          and heeds(plan, subject.command, change.event)
+          and subject.is_exposed(plan, spans, change.event))
+    }
+  }
+}
+
+spec fn Watch.rival(self, plan: Plan, at: Size, step: Step) -> Rival {
+  needs_gap = @lead == 0 and step.is_allowed and races(plan, at, step.event)
+  Rival { event: step.event, lead: if needs_gap { 1 } else { @lead } }
 }
 
 // Whether no run is closer to usual with this change to blame, and the example has departures only
@@ -258,7 +330,7 @@ spec fn Watch.is_close(self, plan: Plan, example: [Span], at: Size, change: Chan
 
 spec fn can_expose(suspects: [Change], plan: Plan, subject: Subject, lags: Lags) -> Bool {
   are_from_start(lags, plan, subject.command)
-    and (every suspect in suspects { subject.heeded.has(suspect.event) })
+    and (every suspect in suspects { subject.heeds(suspect.event) })
     and every spans: List<Span> {
       if plan.allows(spans) and keeps_pins(spans, lags.pins) { lags.hold_in(spans) }
     }
@@ -320,6 +392,21 @@ pub proof fn blames_rightly(
   claim every spans: List<Span> {
     if watch.is_blameless(plan, at) and plan.allows(spans) {
       not has_wrong_value(condition, setup, plan, spans, at)
+    }
+  }
+
+  prove every event: Event {
+    every value: Text {
+      if sets(setup, plan.commands, event, condition.state, value) {
+        watch.steps.has(Step { event, is_allowed: condition.allowed.has(value) })
+      }
+    }
+  }
+
+  prove every spans: List<Span> {
+    every event: Event {
+      watch.has_made(plan, spans, at, event)
+        == state_meaning.is_made(condition, setup, plan, spans, at, event)
     }
   }
 }

@@ -21,6 +21,8 @@ pub data Command {
   usual: Int? = none,
 }
 
+pub fn Command.is_instant(self) -> Bool { @longest == 0 }
+
 // The limit is the README's, and not the code's, so that the claims hold the code to it.
 pub spec fn Command.is_in_range(self) -> Bool {
   0 <= @shortest <= @longest <= 4_294_967_295

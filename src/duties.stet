@@ -1,7 +1,7 @@
 // Turns what a rule asks of one command into windows.
 
 import ./draft { Command }
-import ./meaning { breaks_timing, concerns, plainly_keeps, relates }
+import ./meaning { breaks_timing, concerns, is_timely, plainly_keeps }
 import ./partners
 import ./plan { Plan }
 import ./rules { Kinds, Relation, Rule }
@@ -101,7 +101,10 @@ pub fn of(rule: Rule, plan: Plan, at: Size, named: [Size]) -> List<Duty> {
   others = named.filter(other => other != at)
   match rule.demand {
     :avoids(_, margin) => others.map(other => avoid(at, other, margin))
-    :needs(_, relation) => [rely_on(at, partners.in_order(plan, relation, at, others), relation)]
+    :needs(_, relation) => {
+      allowed = partners.in_order(plan, relation, at, others)
+      [rely_on(at, allowed, relation, partners.mark_strict(plan, relation, at))]
+    }
     :between(opens, closes) => [keep_hours(at, opens, closes)]
     :only_while(_) => panic("a state's values aren't windows of time")
   }
@@ -113,11 +116,13 @@ fn avoid(at: Size, other: Size, margin: Seconds) -> Duty {
   Duty { other, part: :whole(at), windows: [before, after] }
 }
 
-fn rely_on(at: Size, allowed: [Size], relation: Relation) -> Duty {
+fn rely_on(at: Size, allowed: [Size], relation: Relation, is_strict: [Bool]) -> Duty {
+  proved require every partner in allowed { partner < is_strict.size }
   claim every spans: List<Span> {
     if at < spans.size and (every partner in allowed { partner < spans.size }) {
-      misses_all(result.part, result.windows, spans)
-        == every partner in allowed { not relates(relation, spans[at], spans[partner]) }
+      misses_all(result.part, result.windows, spans) == every partner in allowed {
+        not is_timely(relation, is_strict[partner], spans[at], spans[partner])
+      }
     }
   }
 
@@ -125,8 +130,8 @@ fn rely_on(at: Size, allowed: [Size], relation: Relation) -> Duty {
     every latest: List<Span> {
       every partner in allowed {
         if max(at, partner) < min(earliest.size, latest.size)
-            and relates(relation, earliest[at], latest[partner])
-            and relates(relation, latest[at], earliest[partner]) {
+            and is_timely(relation, is_strict[partner], earliest[at], latest[partner])
+            and is_timely(relation, is_strict[partner], latest[at], earliest[partner]) {
           windows.is_plainly_in_any(result.part, result.windows, earliest, latest)
         }
       }
@@ -135,7 +140,7 @@ fn rely_on(at: Size, allowed: [Size], relation: Relation) -> Duty {
 
   Duty {
     part: windows.related_part(relation, at),
-    windows: allowed.map(partner => windows.related(relation, partner)),
+    windows: allowed.map(partner => windows.related(relation, partner, is_strict[partner])),
   }
 }
 

@@ -13,25 +13,39 @@ import ./seconds { Seconds }
 import ./state_meaning { comes_before }
 import ./timeline { Event, Span, are_over_by, is_no_later_from, time }
 
-// A command that needs a state from `lead` seconds before its start, and the changes that it heeds.
-pub data Subject { command: Size, lead: Seconds, heeded: List<Event> }
+// A change that replaces those before it, if it's made at least `lead` seconds before a command
+// starts.
+pub data Rival { event: Event, lead: Seconds }
+
+// A command that needs a state, and the changes that it heeds.
+pub data Subject { command: Size, rivals: List<Rival> }
+
+pub spec fn Subject.heeds(self, event: Event) -> Bool {
+  any rival in @rivals { rival.event == event }
+}
 
 // Returns the changes that are made by the time it needs the state, in every run within the lags.
 pub fn Subject.already_made(self, lags: Lags) -> List<Event> {
   claim every event: Event {
-    result.has(event) == (@heeded.has(event) and lags.lag(event) <= -@lead)
+    result.has(event)
+      == any rival in @rivals { rival.event == event and lags.lag(event) <= -rival.lead }
   }
 
-  claim every event in @heeded { event.is_among(lags.spans.size) }
+  claim every rival in @rivals { rival.event.is_among(lags.spans.size) }
 
-  @heeded.filter(event => lags.of(event) <= -@lead)
+  var made = List<Event>()
+  for rival in @rivals {
+    if lags.of(rival.event) <= -rival.lead { made.push(rival.event) }
+  }
+
+  made
 }
 
 // Whether the change comes in time to matter, and hasn't been replaced when the state is needed.
 pub spec fn Subject.is_exposed(self, plan: Plan, spans: [Span], change: Event) -> Bool {
-  plan.allows(spans) and is_in_time(spans, @command, change) and every rival in @heeded {
-    time(spans, rival) > time(spans, :start(@command)) - @lead
-      or not comes_before(plan, spans, change, rival)
+  plan.allows(spans) and is_in_time(spans, @command, change) and every rival in @rivals {
+    time(spans, rival.event) > time(spans, :start(@command)) - rival.lead
+      or not comes_before(plan, spans, change, rival.event)
   }
 }
 
@@ -91,7 +105,7 @@ pub fn find(envelope: Envelope, subject: Subject, take lags: Lags, change: Event
     }
   }
 
-  proved require subject.heeded.has(change)
+  proved require subject.heeds(change)
   claim if result is some(found) {
     subject.is_latest(envelope.plan, found, change, old lags.pins)
   } else {
@@ -102,7 +116,7 @@ pub fn find(envelope: Envelope, subject: Subject, take lags: Lags, change: Event
 
   least = -envelope.latest[subject.command].start
   while lags.of(:start(subject.command)) >= 0 {
-    decreases room_to_fall(subject.heeded, lags, least)
+    decreases room_to_fall(subject.rivals, lags, least)
     invariant are_from_start(lags, envelope.plan, subject.command) and lags.pins == old lags.pins
     invariant every spans: List<Span> {
       if subject.is_exposed(envelope.plan, spans, change) and keeps_pins(spans, lags.pins) {
@@ -128,12 +142,12 @@ pub fn find(envelope: Envelope, subject: Subject, take lags: Lags, change: Event
       lags.cap_all(rivals + [change], most)
     }
 
-    prove any event in subject.heeded {
-      least <= before.lag(event) and lags.lag(event) < before.lag(event)
+    prove any rival in subject.rivals {
+      least <= before.lag(rival.event) and lags.lag(rival.event) < before.lag(rival.event)
     }
 
     lags.tighten(envelope.plan)
-    proof room_shrinks(subject.heeded, before, lags, least)
+    proof room_shrinks(subject.rivals, before, lags, least)
   }
 
   none
@@ -198,23 +212,23 @@ spec fn wins(
     and are_over_by(spans, rivals, time(spans, change))
 }
 
-spec fn room_to_fall(events: [Event], lags: Lags, least: Int) -> Int {
+spec fn room_to_fall(rivals: [Rival], lags: Lags, least: Int) -> Int {
   claim result >= 0
 
-  events.sum(event => max(lags.lag(event) - least + 1, 0))
+  rivals.sum(rival => max(lags.lag(rival.event) - least + 1, 0))
 }
 
-proof fn room_shrinks(events: [Event], before: Lags, after: Lags, least: Int) {
+proof fn room_shrinks(rivals: [Rival], before: Lags, after: Lags, least: Int) {
   require after.are_within(before)
-  decreases events.size
-  claim room_to_fall(events, after, least) <= room_to_fall(events, before, least)
-  claim if (any event in events {
-    least <= before.lag(event) and after.lag(event) < before.lag(event)
+  decreases rivals.size
+  claim room_to_fall(rivals, after, least) <= room_to_fall(rivals, before, least)
+  claim if (any rival in rivals {
+    least <= before.lag(rival.event) and after.lag(rival.event) < before.lag(rival.event)
   }) {
-    room_to_fall(events, after, least) < room_to_fall(events, before, least)
+    room_to_fall(rivals, after, least) < room_to_fall(rivals, before, least)
   }
 
-  if events.size > 0 {
-    room_shrinks(events[..events.size - 1], before, after, least)
+  if rivals.size > 0 {
+    room_shrinks(rivals[..rivals.size - 1], before, after, least)
   }
 }

@@ -5,7 +5,7 @@ import ./draft { Command }
 import ./plan { Plan }
 import ./rules { Delay, Kinds, Relation, Rule }
 import ./setup { Setup }
-import ./state_meaning
+import ./state_meaning { is_instant }
 import ./timeline { Span, time }
 
 // Whether the command at `at` breaks the rule in this timeline. `other` is the command that it
@@ -37,7 +37,12 @@ pub spec fn breaks_timing(rule: Rule, plan: Plan, spans: [Span], at: Size, other
       :needs(kinds, relation) => other is none and every partner in 0..commands.size {
         not (is_other(commands, kinds, at, partner)
           and not is_on_wrong_side(plan, relation, at, partner)
-          and relates(relation, spans[at], spans[partner]))
+          and is_timely(
+            relation,
+            needs_gap(plan, relation, at, partner),
+            spans[at],
+            spans[partner],
+          ))
       }
       :between(opens, closes) =>
         other is none and (spans[at].start < opens or spans[at].end > closes)
@@ -73,10 +78,11 @@ pub spec fn plainly_keeps(
         and (latest[at].end + margin <= earliest[met].start
           or latest[met].end + margin <= earliest[at].start)
       :needs(kinds, relation) => any partner in 0..commands.size {
+        is_strict = needs_gap(plan, relation, at, partner)
         is_other(commands, kinds, at, partner)
           and not is_on_wrong_side(plan, relation, at, partner)
-          and relates(relation, earliest[at], latest[partner])
-          and relates(relation, latest[at], earliest[partner])
+          and is_timely(relation, is_strict, earliest[at], latest[partner])
+          and is_timely(relation, is_strict, latest[at], earliest[partner])
       }
       :between(opens, closes) => opens <= earliest[at].start and latest[at].end <= closes
       :only_while(_) => false
@@ -110,6 +116,27 @@ pub spec fn is_on_wrong_side(plan: Plan, relation: Relation, at: Int, partner: I
     :followed_by(_) => plan.waits_on(at, partner)
     :during => plan.waits_on(partner, at) or plan.waits_on(at, partner)
   }
+}
+
+// Whether the command is an instant that this partner can't serve by meeting it in the same second.
+pub spec fn needs_gap(plan: Plan, relation: Relation, at: Int, partner: Int) -> Bool {
+  is_instant(plan, at) and match relation {
+    :after(_) => is_instant(plan, partner) and not plan.waits_on(at, partner)
+    :followed_by(_) => is_instant(plan, partner) and not plan.waits_on(partner, at)
+    :during => true
+  }
+}
+
+// Whether a partner's times fit. If `is_strict`, it isn't enough for the two to touch.
+pub spec fn is_timely(relation: Relation, is_strict: Bool, subject: Span, partner: Span) -> Bool {
+  relates(relation, subject, partner)
+    and if is_strict {
+      match relation {
+        :after(_) => partner.end < subject.start
+        :followed_by(_) => subject.end < partner.start
+        :during => partner.start < subject.start and subject.end < partner.end
+      }
+    }
 }
 
 pub spec fn relates(relation: Relation, subject: Span, partner: Span) -> Bool {

@@ -4,7 +4,7 @@
 // wait on, and with those that wait on them.
 
 import ./gaps { Envelope }
-import ./meaning { is_on_wrong_side, relates }
+import ./meaning { is_on_wrong_side, is_timely, needs_gap }
 import ./plan { Plan }
 import ./rules { Relation }
 import ./search
@@ -28,6 +28,25 @@ pub fn in_order(plan: Plan, relation: Relation, at: Size, candidates: [Size]) ->
 
 fn without(candidates: [Size], is_marked: [Bool]) -> List<Size> {
   candidates.filter(at => not is_marked[at])
+}
+
+// For each command, returns whether it could only serve this one from another second.
+pub fn mark_strict(plan: Plan, relation: Relation, at: Size) -> List<Bool> {
+  require at < plan.commands.size
+  claim result.size == plan.commands.size
+  claim every partner, is_marked in result { is_marked == needs_gap(plan, relation, at, partner) }
+
+  if not plan.commands[at].is_instant() { return List.filled(plan.commands.size, false) }
+  is_in_order = match relation {
+    :after(_) => mark_earlier(plan, at)
+    :followed_by(_) => mark_later(plan, at)
+    :during => return List.filled(plan.commands.size, true)
+  }
+
+  List.filled_by(
+    plan.commands.size,
+    other => plan.commands[other].is_instant() and not is_in_order[other],
+  )
 }
 
 // For each command, returns whether it waits on this one.
@@ -81,11 +100,21 @@ pub fn plainly_serves(envelope: Envelope, relation: Relation, at: Size, partner:
   require at < envelope.plan.commands.size, partner < envelope.plan.commands.size
   claim if result { not is_on_wrong_side(envelope.plan, relation, at, partner) }
   claim every spans: List<Span> {
-    if result and envelope.plan.allows(spans) { relates(relation, spans[at], spans[partner]) }
+    if result and envelope.plan.allows(spans) {
+      is_timely(
+        relation,
+        needs_gap(envelope.plan, relation, at, partner),
+        spans[at],
+        spans[partner],
+      )
+    }
   }
 
-  part = windows.related_part(relation, at)
-  search.is_certain(envelope, part, windows.related(relation, partner)) and not match relation {
+  // Two instants are taken to be unordered. instants.stet deals with those that aren't.
+  commands = envelope.plan.commands
+  is_strict = commands[at].is_instant() and (relation is :during or commands[partner].is_instant())
+  window = windows.related(relation, partner, is_strict)
+  search.is_certain(envelope, windows.related_part(relation, at), window) and not match relation {
     :after(_) => may_wait_on(envelope, partner, at)
     :followed_by(_) => may_wait_on(envelope, at, partner)
     :during => may_wait_on(envelope, partner, at) or may_wait_on(envelope, at, partner)
@@ -104,7 +133,7 @@ fn may_wait_on(envelope: Envelope, at: Size, other: Size) -> Bool {
 // ## Why it works
 
 // Whether `last` waits on a command by a chain whose final wait is made from this rank or above.
-spec fn waits_through(plan: Plan, last: Int, at: Int, rank: Int) -> Bool {
+pub spec fn waits_through(plan: Plan, last: Int, at: Int, rank: Int) -> Bool {
   any link in 0..plan.commands.size {
     plan.ranks[link] >= rank
       and (link == last or plan.waits_on(last, link))
@@ -112,7 +141,7 @@ spec fn waits_through(plan: Plan, last: Int, at: Int, rank: Int) -> Bool {
   }
 }
 
-proof fn chains_end_in_a_direct_wait(plan: Plan, last: Size) {
+pub proof fn chains_end_in_a_direct_wait(plan: Plan, last: Size) {
   require last < plan.commands.size
   decreases plan.ranks[last]
   claim every at in 0..plan.commands.size {

@@ -99,11 +99,28 @@ pub spec fn is_to_blame(
     and heeds(plan, at, event)
     and (time(spans, event) <= start or time(spans, event) < time(spans, :end(at)))
     and every other: Event {
-      not (is_change(setup, plan.commands, other, condition.state)
-        and heeds(plan, at, other)
-        and time(spans, other) <= start - condition.lead
+      not (is_made(condition, setup, plan, spans, at, other)
         and comes_before(plan, spans, event, other))
     }
+}
+
+// Whether the event makes a change that the command doesn't ignore, by the time that it needs the
+// state.
+pub spec fn is_made(
+  condition: Condition,
+  setup: Setup,
+  plan: Plan,
+  spans: [Span],
+  at: Size,
+  event: Event,
+) -> Bool {
+  start = time(spans, :start(at))
+  heeds(plan, at, event) and time(spans, event) <= start - condition.lead and any value: Text {
+    sets(setup, plan.commands, event, condition.state, value)
+      and not (condition.allowed.has(value)
+        and time(spans, event) == start
+        and races(plan, at, event))
+  }
 }
 
 // A command ignores its own changes, and those of commands that wait on it.
@@ -112,6 +129,20 @@ pub spec fn heeds(plan: Plan, at: Size, event: Event) -> Bool {
     :day_start => true
     :start(setter) | :end(setter) => setter != at and not plan.waits_on(setter, at)
   }
+}
+
+// Whether the command is an instant that ignores an allowed value which this event sets in its
+// second.
+pub spec fn races(plan: Plan, at: Size, event: Event) -> Bool {
+  is_instant(plan, at) and match event {
+    :day_start => false
+    :start(setter) => not plan.waits_on(at, setter)
+    :end(setter) => is_instant(plan, setter) and not plan.waits_on(at, setter)
+  }
+}
+
+pub spec fn is_instant(plan: Plan, at: Int) -> Bool {
+  0 <= at < plan.commands.size and plan.commands[at].longest == 0
 }
 
 // ## Ending values

@@ -3,11 +3,11 @@
 // of them.
 
 import ./draft { Command }
-import ./meaning { breaks, is_other, relates }
+import ./meaning { breaks, is_other, is_timely, needs_gap, relates }
 import ./plan { Plan }
 import ./rules { Condition, Relation, Rule }
 import ./setup { Setup }
-import ./state_meaning { can_end_with, comes_before, heeds, is_change, is_unmet, sets }
+import ./state_meaning { can_end_with, comes_before, heeds, is_change, is_instant, is_unmet, sets }
 import ./timeline { Event, Span, time }
 
 // A timeline, and the turn that each start and end takes in it. The day's start has turn 0.
@@ -119,11 +119,15 @@ spec fn Run.finds(self, setup: Setup, plan: Plan, at: Size, state: Str, value: T
   any last: Event {
     sets(setup, plan.commands, last, state, value)
       and @counts_for(plan, at, last)
-      and every other: Event {
-        if is_change(setup, plan.commands, other, state) and @counts_for(plan, at, other) {
-          not @is_ahead(last, other)
-        }
-      }
+      and not @replaces(setup, plan, at, state, last)
+  }
+}
+
+spec fn Run.replaces(self, setup: Setup, plan: Plan, at: Size, state: Str, event: Event) -> Bool {
+  any other: Event {
+    is_change(setup, plan.commands, other, state)
+      and @counts_for(plan, at, other)
+      and @is_ahead(event, other)
   }
 }
 
@@ -171,6 +175,103 @@ pub proof fn keeping_a_rule_gives_what_is_needed(setup: Setup, plan: Plan) {
   }
 
   turns_keep_order(plan)
+}
+
+pub proof fn keeping_a_rule_serves_instants_in_turn(setup: Setup, plan: Plan) {
+  require draft.are_prerequisites(plan.commands, plan.prerequisites)
+  claim every rule: Rule {
+    every run: Run {
+      if run.is_of(plan)
+          and (every at: Size { not breaks(rule, setup, plan, run.spans, at, none) }) {
+        run.serves_instants_in_turn(rule, setup, plan)
+      }
+    }
+  }
+
+  prove every run: Run {
+    every relation: Relation {
+      every at in 0..plan.commands.size {
+        every partner in 0..plan.commands.size {
+          if run.is_of(plan)
+              and is_instant(plan, at)
+              and is_timely(
+                relation,
+                needs_gap(plan, relation, at, partner),
+                run.spans[at],
+                run.spans[partner],
+              ) {
+            run.serves_in_turn(plan, relation, at, partner)
+          }
+        }
+      }
+    }
+  } by {
+    turns_keep_order(plan)
+  }
+
+  prove every run: Run {
+    every condition: Condition {
+      every at: Size {
+        every event: Event {
+          every value: Text {
+            if run.is_of(plan) and is_mended(condition, setup, plan, run.spans, at, event, value) {
+              run.replaces(setup, plan, at, condition.state, event)
+            }
+          }
+        }
+      }
+    }
+  } by {
+    is_mended_in_turn(condition, setup, plan, run, at, event, value)
+  }
+}
+
+// Whether an instant keeps its condition, though this event sets a wrong value by its second.
+spec fn is_mended(
+  condition: Condition,
+  setup: Setup,
+  plan: Plan,
+  spans: [Span],
+  at: Size,
+  event: Event,
+  value: Text,
+) -> Bool {
+  is_instant(plan, at)
+    and not is_unmet(condition, setup, plan, spans, at)
+    and sets(setup, plan.commands, event, condition.state, value)
+    and not condition.allowed.has(value)
+    and heeds(plan, at, event)
+    and time(spans, event) <= time(spans, :start(at))
+}
+
+// One wrong value may replace another, but such a chain ends in a change that the instant can count
+// on.
+proof fn is_mended_in_turn(
+  condition: Condition,
+  setup: Setup,
+  plan: Plan,
+  run: Run,
+  at: Size,
+  event: Event,
+  value: Text,
+) {
+  require draft.are_prerequisites(plan.commands, plan.prerequisites), run.is_of(plan)
+  require is_mended(condition, setup, plan, run.spans, at, event, value)
+  decreases (run.turns.map(turn => turn.end).max() else 0) - time(run.turns, event)
+  claim run.replaces(setup, plan, at, condition.state, event)
+
+  turns_keep_order(plan)
+  prove not state_meaning.is_to_blame(condition, setup, plan, run.spans, at, event, value)
+  prove every other: Event {
+    every next: Text {
+      if is_mended(condition, setup, plan, run.spans, at, other, next)
+          and run.is_ahead(event, other) {
+        run.replaces(setup, plan, at, condition.state, event)
+      }
+    }
+  } by {
+    is_mended_in_turn(condition, setup, plan, run, at, other, next)
+  }
 }
 
 proof fn turns_keep_order(plan: Plan) {

@@ -167,8 +167,7 @@ pub spec fn Goal.command(self) -> Size {
 }
 
 pub spec fn Goal.suits(self, plan: Plan) -> Bool {
-  @command() < plan.commands.size
-    and if self is :exposed(subject, change) { subject.heeded.has(change) }
+  @command() < plan.commands.size and if self is :exposed(subject, change) { subject.heeds(change) }
 }
 
 pub spec fn Goal.is_met(self, plan: Plan, spans: [Span]) -> Bool {

@@ -1,7 +1,7 @@
 // The form that a rule about timing takes once it's applied to a command: a list of windows, at
 // least one of which a part of the command has to be in.
 
-import ./meaning { relates }
+import ./meaning { is_timely }
 import ./rules { Relation }
 import ./timeline { Event, Span, time }
 
@@ -68,13 +68,14 @@ pub fn related_part(relation: Relation, subject: Size) -> Part {
   }
 }
 
-// The window in which that part has the relation to a partner.
-pub fn related(relation: Relation, partner: Size) -> Window {
+// The window in which that part has the relation to a partner. A strict one leaves out the seconds
+// in which the two would only touch.
+pub fn related(relation: Relation, partner: Size, is_strict: Bool) -> Window {
   claim every subject: Size {
     every spans: List<Span> {
       if subject < spans.size and partner < spans.size {
         result.holds(related_part(relation, subject), spans)
-          == relates(relation, spans[subject], spans[partner])
+          == is_timely(relation, is_strict, spans[subject], spans[partner])
       }
     }
   }
@@ -83,26 +84,27 @@ pub fn related(relation: Relation, partner: Size) -> Window {
     every earliest: List<Span> {
       every latest: List<Span> {
         if max(subject, partner) < min(earliest.size, latest.size)
-            and relates(relation, earliest[subject], latest[partner])
-            and relates(relation, latest[subject], earliest[partner]) {
+            and is_timely(relation, is_strict, earliest[subject], latest[partner])
+            and is_timely(relation, is_strict, latest[subject], earliest[partner]) {
           result.plainly_holds(related_part(relation, subject), earliest, latest)
         }
       }
     }
   }
 
+  gap = if is_strict { 1 } else { 0 }
   match relation {
     :after(delay) => Window {
-      opens: Mark { event: :end(partner), offset: delay.wait },
+      opens: Mark { event: :end(partner), offset: max(delay.wait, gap) },
       closes: delay.within.map(most => Mark { event: :end(partner), offset: most }),
     }
     :followed_by(delay) => Window {
       opens: delay.within.map(most => Mark { event: :start(partner), offset: -most }),
-      closes: Mark { event: :start(partner), offset: -delay.wait },
+      closes: Mark { event: :start(partner), offset: -max(delay.wait, gap) },
     }
     :during => Window {
-      opens: Mark { event: :start(partner) },
-      closes: Mark { event: :end(partner) },
+      opens: Mark { event: :start(partner), offset: gap },
+      closes: Mark { event: :end(partner), offset: -gap },
     }
   }
 }

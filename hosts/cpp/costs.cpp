@@ -64,6 +64,15 @@ void a_long_track_of_instants_passes_promptly() {
   EXPECT(count_findings_promptly("a only after b", draft) == 0);
   EXPECT(count_findings_promptly("a followed by b", draft) == 0);
 
+  // It's as quick if they're in other tracks, and only waits put them in order.
+  Draft apart = draft;
+  apart.front().track = "before";
+  apart[1].waits_for = {apart.front().name};
+  apart.back().track = "after";
+  apart.back().waits_for = {apart[apart.size() - 2].name};
+  EXPECT(count_findings_promptly("a only after b within 0s", apart) == 0);
+  EXPECT(count_findings_promptly("a followed by b within 0s", apart) == 0);
+
   draft.back() = {"cover", "b", "side", 2, 2};
   draft.front().not_before = 1;
   EXPECT(count_findings_promptly("a only during b", draft) == 0);
