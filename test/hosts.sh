@@ -27,3 +27,6 @@ dist/large_day
 
 compile costs -O2
 dist/costs
+
+compile usual_costs -O2
+dist/usual_costs
