@@ -3,6 +3,7 @@
 // Usage: usual_costs [COMMANDS]
 
 #include <ctime>
+#include <random>
 
 #include "expect.hpp"
 #include "rover.hpp"
@@ -91,10 +92,40 @@ std::vector<std::size_t> count_findings_around_a_hold(unsigned size) {
   return counts;
 }
 
+// One to three tracks of partners with uneven ranges, and a hold somewhere in the last.
+Draft draw_draft(const Form &form, unsigned size, std::mt19937 &random) {
+  Draft draft;
+  add_track(draft, size * 3 / 10, form.steps);
+  const unsigned tracks = 1 + random() % 3, length = size * 7 / 10 / tracks;
+  for (unsigned track = 0; track < tracks; ++track) {
+    std::vector<Step> steps(1 + random() % 20, {form.partner});
+    for (Step &step : steps) {
+      step.shortest = 8 + random() % 5;
+      step.longest = 27 + random() % 4;
+      step.usual = 16 + random() % 9;
+    }
+    add_track(draft, length, steps);
+  }
+
+  const unsigned held = random() % (length / 2);
+  draft[draft.size() - length + held].not_before = 3 * size + random() % (2 * size);
+  return draft;
+}
+
+void drawn_drafts_are_checked_promptly(unsigned size) {
+  std::mt19937 random(1);
+  for (unsigned round = 0; round < 8; ++round) {
+    for (const Form &form : {only_after, followed_by, only_during, only_while}) {
+      count_findings_promptly(form, draw_draft(form, size, random));
+    }
+  }
+}
+
 }  // namespace
 
 int main(int argc, char **argv) {
   const unsigned size = argc > 1 ? std::stoul(argv[1]) : 1000;
+  drawn_drafts_are_checked_promptly(size / 2);
   const auto counts = count_findings_around_a_hold(size);
   if (size == 1000) EXPECT(counts == std::vector<std::size_t>{200, 201, 101, 106});
 }
