@@ -96,21 +96,17 @@ pub fn is_always_too_late(plan: Plan, at: Size, lags: Lags, event: Event) -> Boo
   hurried.of(:start(at)) < 0
 }
 
-// `lags` are measured from the subject's start.
+// Returns the latest such timeline within the lags, which are measured from the subject's start.
 pub fn find(envelope: Envelope, subject: Subject, take lags: Lags, change: Event) -> List<Span>? {
   proved require are_from_start(lags, envelope.plan, subject.command)
-  proved require every spans: List<Span> {
-    if subject.is_exposed(envelope.plan, spans, change) and keeps_pins(spans, lags.pins) {
-      lags.hold_in(spans)
-    }
-  }
-
   proved require subject.heeds(change)
   claim if result is some(found) {
-    subject.is_latest(envelope.plan, found, change, old lags.pins)
-  } else {
-    every spans: List<Span> {
-      not (subject.is_exposed(envelope.plan, spans, change) and keeps_pins(spans, old lags.pins))
+    subject.is_exposed(envelope.plan, found, change) and keeps_pins(found, old lags.pins)
+  }
+
+  claim every spans: List<Span> {
+    if subject.is_exposed(envelope.plan, spans, change) and (old lags).hold_in(spans) {
+      result is some(found) and is_no_later_from(:start(subject.command), spans, found)
     }
   }
 
@@ -119,7 +115,7 @@ pub fn find(envelope: Envelope, subject: Subject, take lags: Lags, change: Event
     decreases room_to_fall(subject.rivals, lags, least)
     invariant are_from_start(lags, envelope.plan, subject.command) and lags.pins == old lags.pins
     invariant every spans: List<Span> {
-      if subject.is_exposed(envelope.plan, spans, change) and keeps_pins(spans, lags.pins) {
+      if subject.is_exposed(envelope.plan, spans, change) and (old lags).hold_in(spans) {
         lags.hold_in(spans)
       }
     }
@@ -133,7 +129,7 @@ pub fn find(envelope: Envelope, subject: Subject, take lags: Lags, change: Event
       if changes.leads_to_any(envelope.plan, change, rivals) { return none }
       if rivals.all(rival => lags.of(rival) <= lags.of(change)) { return lags.timeline() }
       prove every spans: List<Span> {
-        if subject.is_exposed(envelope.plan, spans, change) and keeps_pins(spans, lags.pins) {
+        if subject.is_exposed(envelope.plan, spans, change) and (old lags).hold_in(spans) {
           wins(envelope.plan, lags, change, rivals, least, spans)
         }
       }

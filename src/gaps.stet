@@ -110,6 +110,8 @@ pub fn Lags.of(self, event: Event) -> Int {
   if event is :day_start { @day_start } else { event.time_in(@spans) }
 }
 
+pub fn Lags.pin(self, at: Size) -> Int? { @pins.get(at) else none }
+
 pub spec fn Lags.hold_in(self, spans: [Span]) -> Bool {
   zero = time(spans, @anchor)
   spans.size == @spans.size
@@ -223,7 +225,7 @@ inline fn Lags.tighten_twice(edit self, plan: Plan, has_pins: Bool) {
       if plan.ranks[each] >= rank { @leave_room(plan, each) }
     }
 
-    @tighten_back(plan, at, if has_pins { @pins.get(at) else none } else { none })
+    @tighten_back(plan, at, if has_pins { @pin(at) } else { none })
   }
 
   for rank, at in plan.order {
@@ -232,7 +234,7 @@ inline fn Lags.tighten_twice(edit self, plan: Plan, has_pins: Bool) {
       if plan.ranks[each] < rank { @leave_no_slack(plan, each) }
     }
 
-    @tighten_forward(plan, at, if has_pins { @pins.get(at) else none } else { none })
+    @tighten_forward(plan, at, if has_pins { @pin(at) } else { none })
   }
 }
 

@@ -8,7 +8,7 @@
 // has to move with it, and looks again. A window that has closed stays closed, so each case but the
 // last uses one up, and the size of a range costs nothing.
 
-import ./gaps { Envelope, Lags, keeps_pins, pin_of }
+import ./gaps { Envelope, Lags, keeps_pins }
 import ./plan { Plan }
 import ./timeline { Span, is_no_later_from, time }
 import ./windows { Part, Window, is_plainly_in_any, misses_all }
@@ -34,24 +34,20 @@ pub fn find_example(envelope: Envelope, part: Part, windows: [Window], max_cases
   // This settles a command that's well inside a window, without working out a timeline.
   if windows.any(window => is_certain(envelope, part, window)) { return :impossible }
 
-  proof full_examples_suffice(envelope, part, windows, [])
+  proof full_examples_suffice(envelope, part, windows)
   search_from(envelope.lags(part.first()), envelope.plan, part, windows, max_cases)
 }
 
-// Takes a search up again, from tight lags that have gained some pins. It never gives up.
+// Takes a search up again, from tight lags that have gained some pins or caps. It never gives up.
 pub fn resume(take lags: Lags, envelope: Envelope, part: Part, windows: [Window]) -> List<Span>? {
   proved require part.command() < envelope.plan.commands.size
-    and pin_of(lags.pins, part.command()) is none
-  proved require are_bounds(lags, envelope.plan, part, windows)
+    and are_from(lags, envelope.plan, part)
   claim if result is some(found) {
-    is_latest(envelope.plan, part, windows, old lags.pins, found)
+    is_latest_within(old lags, envelope.plan, part, windows, found)
   } else {
-    every spans: List<Span> {
-      not (is_example(envelope.plan, part, windows, spans) and keeps_pins(spans, old lags.pins))
-    }
+    every spans: List<Span> { not is_left(old lags, envelope.plan, part, windows, spans) }
   }
 
-  proof full_examples_suffice(envelope, part, windows, lags.pins)
   if not has_room(lags, envelope.plan, part) { return none }
   match search_from(lags, envelope.plan, part, windows, windows.size + 1) {
     :found(spans) => spans
@@ -67,17 +63,18 @@ fn search_from(
   windows: [Window],
   max_cases: Size,
 ) -> Outcome {
-  proved require part.command() < plan.commands.size and is_case(lags, plan, part, windows)
+  proved require part.command() < plan.commands.size and is_case(lags, plan, part)
   claim match result {
-    :found(spans) => is_latest(plan, part, windows, old lags.pins, spans)
-    :impossible => every spans: List<Span> {
-      not is_full_example(plan, part, windows, old lags.pins, spans)
-    }
+    :found(spans) => is_latest_within(old lags, plan, part, windows, spans)
+    :impossible => every spans: List<Span> { not is_left(old lags, plan, part, windows, spans) }
     :gave_up => look_at.calls.size == max_cases and max_cases <= windows.size
   }
 
   for count in 0..max_cases {
     invariant count <= count_closed(windows, lags, longest(plan, part))
+    invariant every spans: List<Span> {
+      if is_left(old lags, plan, part, windows, spans) { lags.hold_in(spans) }
+    }
 
     if look_at(edit lags, plan, part, windows) is some(outcome) { return outcome }
   }
@@ -87,17 +84,20 @@ fn search_from(
 
 // Returns the outcome if this case settles it, and otherwise lowers the lags to the next case.
 fn look_at(edit lags: Lags, plan: Plan, part: Part, windows: [Window]) -> Outcome? {
-  proved require part.command() < plan.commands.size and is_case(lags, plan, part, windows)
+  proved require part.command() < plan.commands.size and is_case(lags, plan, part)
   claim lags.pins == old lags.pins
   claim match result {
-    some(:found(spans)) => is_latest(plan, part, windows, lags.pins, spans)
+    some(:found(spans)) => is_latest_within(old lags, plan, part, windows, spans)
     some(:impossible) => every spans: List<Span> {
-      not is_full_example(plan, part, windows, lags.pins, spans)
+      not is_left(old lags, plan, part, windows, spans)
     }
     some(:gave_up) => false
-    none => is_case(lags, plan, part, windows)
+    none => is_case(lags, plan, part)
       and count_closed(windows, lags, longest(plan, part))
         > count_closed(windows, old lags, longest(plan, part))
+      and every spans: List<Span> {
+        if is_left(old lags, plan, part, windows, spans) { lags.hold_in(spans) }
+      }
   }
 
   length = length_of(part, plan)
@@ -108,7 +108,7 @@ fn look_at(edit lags: Lags, plan: Plan, part: Part, windows: [Window]) -> Outcom
     invariant lags.are_within(old lags)
     invariant every done in 0..count { is_closed(met[done], lags, length) }
     invariant every spans: List<Span> {
-      if is_full_example(plan, part, windows, lags.pins, spans) { lags.hold_in(spans) }
+      if is_left(old lags, plan, part, windows, spans) { lags.hold_in(spans) }
     }
 
     closes = window.closes else return :impossible
@@ -186,47 +186,61 @@ pub spec fn is_latest(
   }
 }
 
+// Whether this is a full example that's within the lags.
+pub spec fn is_left(lags: Lags, plan: Plan, part: Part, windows: [Window], spans: [Span]) -> Bool {
+  is_full_example(plan, part, windows, lags.pins, spans) and lags.hold_in(spans)
+}
+
+pub spec fn is_latest_within(
+  lags: Lags,
+  plan: Plan,
+  part: Part,
+  windows: [Window],
+  found: [Span],
+) -> Bool {
+  is_example(plan, part, windows, found)
+    and keeps_pins(found, lags.pins)
+    and every spans: List<Span> {
+      if is_left(lags, plan, part, windows, spans) { is_no_later_from(part.first(), spans, found) }
+    }
+}
+
 spec fn longest(plan: Plan, part: Part) -> Int {
   if part is :whole(at) and at < plan.commands.size { plan.commands[at].longest } else { 0 }
 }
 
 // Lengthening a command leaves its start alone, and delays nothing by more than its own end. So it
 // still misses each window that it missed.
-proof fn full_examples_suffice(envelope: Envelope, part: Part, windows: [Window], pins: [Int?]) {
-  require part.command() < envelope.plan.commands.size, pin_of(pins, part.command()) is none
+proof fn full_examples_suffice(envelope: Envelope, part: Part, windows: [Window]) {
+  require part.command() < envelope.plan.commands.size
   claim every spans: List<Span> {
-    if is_example(envelope.plan, part, windows, spans) and keeps_pins(spans, pins) {
-      any full: List<Span> { is_full_example(envelope.plan, part, windows, pins, full) }
+    if is_example(envelope.plan, part, windows, spans) {
+      any full: List<Span> { is_full_example(envelope.plan, part, windows, [], full) }
     }
   }
 
   prove every spans: List<Span> {
-    if is_example(envelope.plan, part, windows, spans) and keeps_pins(spans, pins) {
-      any full: List<Span> { is_full_example(envelope.plan, part, windows, pins, full) }
+    if is_example(envelope.plan, part, windows, spans) {
+      any full: List<Span> { is_full_example(envelope.plan, part, windows, [], full) }
     }
   } by {
     if part is :whole(at) {
       full = envelope.plan.lengthened(envelope.latest, spans, at)
-      prove is_full_example(envelope.plan, part, windows, pins, full)
+      prove is_full_example(envelope.plan, part, windows, [], full)
     } else {
-      prove is_full_example(envelope.plan, part, windows, pins, spans)
+      prove is_full_example(envelope.plan, part, windows, [], spans)
     }
   }
 }
 
-// Whether the lags are a timeline, and no example that keeps their pins is any later.
-spec fn are_bounds(lags: Lags, plan: Plan, part: Part, windows: [Window]) -> Bool {
-  lags.are_tight(plan)
-    and lags.anchor == part.first()
-    and lags.lag(part.first()) <= 0
-    and every spans: List<Span> {
-      if is_full_example(plan, part, windows, lags.pins, spans) { lags.hold_in(spans) }
-    }
+// Whether the lags are measured from the part's first moment, and are themselves a timeline.
+spec fn are_from(lags: Lags, plan: Plan, part: Part) -> Bool {
+  lags.are_tight(plan) and lags.anchor == part.first() and lags.lag(part.first()) <= 0
 }
 
 // Whether that timeline also has the part at its longest.
-spec fn is_case(lags: Lags, plan: Plan, part: Part, windows: [Window]) -> Bool {
-  are_bounds(lags, plan, part, windows)
+spec fn is_case(lags: Lags, plan: Plan, part: Part) -> Bool {
+  are_from(lags, plan, part)
     and lags.lag(part.first()) == 0
     and lags.lag(part.last()) == longest(plan, part)
 }

@@ -4,15 +4,20 @@
 // writing that duration into the example could mend the rule, since a bystander may be a partner,
 // or may delay one. So bystanders are pinned, and the search is taken up again. Pins only rule runs
 // out, and an example is the latest run that breaks its rule, so the search can go on from there.
+//
+// A search that fails can be long, and hundreds of bystanders may fail for one reason, such as that
+// each would push a command into the same stretch of windows. Floors keep that reason, and rule the
+// rest of them out with no search.
 
 import ./exposure { Subject }
+import ./floors { Floors }
 import ./gaps { Envelope, Lags, Pins, keeps_pins, pin_of }
 import ./meaning { departs, has_no_departures, is_closer, is_involved }
 import ./partners
 import ./plan { Plan }
 import ./search
 import ./timeline { Event, Span }
-import ./windows { Part, Window }
+import ./windows { Mark, Part, Window }
 
 // What an example has to show.
 pub type Goal = misses(Part, [Window]) | exposed(read Subject, Event)
@@ -24,25 +29,26 @@ fn Goal.anchor(self) -> Event {
   }
 }
 
+// The moments that the search has to get around, once they come no later than the anchor.
+fn Goal.obstacles(self) -> List<Mark> {
+  match self {
+    :misses(_, windows) => windows.filter_map(window => window.opens)
+    :exposed(subject, _) =>
+      subject.rivals.map(rival => Mark { event: rival.event, offset: rival.lead })
+  }
+}
+
 // Returns the latest run within the lags that meets the goal.
 fn Goal.pursue(self, envelope: Envelope, take lags: Lags) -> List<Span>? {
-  proved require @suits(envelope.plan) and lags.anchor == @anchor() and lags.lag(lags.anchor) <= 0
-  proved require lags.spans.size == envelope.plan.commands.size
-  proved require gaps.are_in_range(lags.pins, envelope.plan)
-    and pin_of(lags.pins, @command()) is none
-  proved require every spans: List<Span> {
-    if @is_sought(envelope.plan, lags.pins, spans) { lags.hold_in(spans) }
-  }
-
+  proved require @can_start_from(envelope.plan, lags) and lags.are_tight(envelope.plan)
   claim if result is some(found) {
-    @is_latest(envelope.plan, old lags.pins, found)
+    if @is_within(envelope.plan, old lags) { @is_latest(envelope.plan, old lags.pins, found) }
   } else {
     every spans: List<Span> {
-      not (@is_met(envelope.plan, spans) and keeps_pins(spans, old lags.pins))
+      not (@is_sought(envelope.plan, old lags.pins, spans) and (old lags).hold_in(spans))
     }
   }
 
-  lags.tighten(envelope.plan)
   match self {
     :misses(part, windows) => search.resume(lags, envelope, part, windows)
     :exposed(subject, change) => exposure.find(envelope, subject, lags, change)
@@ -70,30 +76,94 @@ pub fn closest(
 
   // Nearly always they can all be pinned at once. If not, smaller batches single out those that
   // can't. The widest ranges come last, so it's left to a few of them to make up the time.
-  waiting = bystanders(plan, at, other)
-  var pins: Pins = List.filled(plan.commands.size, none), done = 0, batch = waiting.size
-  while done < waiting.size {
-    decreases 2 * (waiting.size - done) + batch
-    invariant batch >= min(1, waiting.size)
-    invariant 0 <= done <= waiting.size and are_usual(pins, plan, at, other)
-    invariant goal.is_latest(plan, pins, example)
-    invariant every count in 0..done { is_settled(goal, plan, pins, waiting[count]) }
+  var waiting = bystanders(plan, at, other), batch = waiting.size
+  var pins: Pins = List.filled(plan.commands.size, none), floors = Floors(envelope, goal.anchor())
+  spec all = waiting
+  while not waiting.is_empty() {
+    decreases 2 * waiting.size + batch
+    invariant batch >= min(1, waiting.size) and are_usual(pins, plan, at, other)
+    invariant goal.is_latest(plan, pins, example) and goal.is_above(plan, pins, floors)
+    invariant every each in waiting { all.has(each) }
+    invariant every each in all { waiting.has(each) or is_settled(goal, plan, pins, each) }
 
-    batch = min(batch, waiting.size - done)
-    more = with_pinned(pins, plan, waiting[done..done + batch])
-    if goal.pursue(envelope, Lags.in_run(example, goal.anchor(), more)) is some(found) {
+    batch = min(batch, waiting.size)
+    var trial = Lags.in_run(example, goal.anchor(), with_pinned(pins, plan, waiting[..batch]))
+    prove every spans: List<Span> {
+      if goal.is_sought(plan, trial.pins, spans) { goal.is_sought(plan, pins, spans) }
+    }
+
+    trial.tighten(plan)
+    prove goal.is_within(plan, trial)
+    needs_search = floors.are_under(trial)
+    if needs_search and goal.pursue(envelope, trial) is some(found) {
       example = found
-      pins = more
-      done += batch
+      pins = trial.pins
+      waiting.remove_range(0, batch)
       batch *= 2
-    } else if batch > 1 {
+      continue
+    }
+
+    prove every spans: List<Span> { not goal.is_sought(plan, trial.pins, spans) }
+    if batch > 1 {
       batch /= 2
     } else {
-      done += 1
+      prove is_settled(goal, plan, pins, waiting[0])
+      waiting.remove_range(0, 1)
     }
+
+    lags = Lags.in_run(example, goal.anchor(), copy pins)
+    if needs_search { learn_from(trial, goal, envelope, lags, edit floors) }
+    floors.spread(plan, lags)
+    waiting = not_ruled_out(waiting, proof_only(goal), plan, lags, floors)
+  }
+
+  prove every run: List<Span> {
+    every each in all {
+      if goal.is_met(plan, run) and keeps_pins(run, pins) and pin_of(pins, each) is none {
+        departs(plan, at, other, run, each)
+      }
+    }
+  } by {
+    sought_runs_suffice(goal, envelope, pins, run, each)
   }
 
   example
+}
+
+// After a trial has failed, asks whether any run gets past the first obstacle that it met, even
+// without its new pins. If none does, that gives a floor, which spares each later trial the same
+// search.
+fn learn_from(trial: Lags, goal: Goal, envelope: Envelope, lags: Lags, edit floors: Floors) {
+  proved require goal.can_start_from(envelope.plan, lags) and goal.is_within(envelope.plan, lags)
+  proved require goal.is_above(envelope.plan, lags.pins, floors)
+  claim goal.is_above(envelope.plan, lags.pins, floors)
+
+  met = goal.obstacles().filter(mark => trial.of(mark.event) <= -mark.offset < lags.of(mark.event))
+  first = met.min_by(mark => lags.of(mark.event) + mark.offset) else return
+  var beyond = copy lags
+  beyond.cap(first.event, -first.offset)
+  beyond.tighten(envelope.plan)
+  if goal.pursue(envelope, beyond) is none { floors.raise(first.event, 1 - first.offset) }
+}
+
+// Leaves out the bystanders that have no room for their usual durations.
+fn not_ruled_out(
+  waiting: [Size],
+  goal: ProofOnly<Goal>,
+  plan: Plan,
+  lags: Lags,
+  floors: Floors,
+) -> List<Size> {
+  proved require lags.anchor == goal.anchor()
+    and goal.is_within(plan, lags)
+    and goal.is_above(plan, lags.pins, floors)
+  claim result.size <= waiting.size and every at in result { waiting.has(at) }
+  claim every at in waiting { result.has(at) or is_settled(goal, plan, lags.pins, at) }
+
+  waiting.filter(at => {
+    usual = plan.commands[at].usual else panic("a bystander has a usual duration")
+    floors.leave_room_for(lags, at, usual)
+  })
 }
 
 // Returns the lags for the runs in which every bystander takes its usual duration.
@@ -191,6 +261,31 @@ pub spec fn Goal.is_latest(self, plan: Plan, pins: [Int?], found: [Span]) -> Boo
   }
 }
 
+spec fn Goal.can_start_from(self, plan: Plan, lags: Lags) -> Bool {
+  @suits(plan)
+    and lags.anchor == @anchor()
+    and lags.lag(lags.anchor) <= 0
+    and lags.spans.size == plan.commands.size
+    and gaps.are_in_range(lags.pins, plan)
+    and pin_of(lags.pins, @command()) is none
+}
+
+// Whether the lags hold in every run that's sought with their pins.
+spec fn Goal.is_within(self, plan: Plan, lags: Lags) -> Bool {
+  every spans: List<Span> {
+    if @is_sought(plan, lags.pins, spans) { lags.hold_in(spans) }
+  }
+}
+
+// The same, of floors.
+spec fn Goal.is_above(self, plan: Plan, pins: [Int?], floors: Floors) -> Bool {
+  floors.anchor == @anchor()
+    and floors.spans.size == plan.commands.size
+    and every spans: List<Span> {
+      if @is_sought(plan, pins, spans) { floors.hold_in(spans) }
+    }
+}
+
 // Whether only bystanders are pinned, each to its usual duration.
 spec fn are_usual(pins: [Int?], plan: Plan, at: Size, other: Size?) -> Bool {
   pins.size == plan.commands.size and every each, pin in pins {
@@ -198,14 +293,40 @@ spec fn are_usual(pins: [Int?], plan: Plan, at: Size, other: Size?) -> Bool {
   }
 }
 
-// Whether a command is pinned, or else the goal can't be met with it pinned too.
+// Whether a command is pinned, or else no run that's sought would be left with it pinned too.
 spec fn is_settled(goal: Goal, plan: Plan, pins: [Int?], at: Size) -> Bool {
   at < plan.commands.size
     and (pin_of(pins, at) is not none or every spans: List<Span> {
-      if goal.is_met(plan, spans) and keeps_pins(spans, pins) {
+      if goal.is_sought(plan, pins, spans) {
         plan.commands[at].usual is some(usual) and spans[at].end - spans[at].start != usual
       }
     })
+}
+
+// If a run meets the goal, then one that's sought gives a bystander the same duration.
+proof fn sought_runs_suffice(
+  goal: Goal,
+  envelope: Envelope,
+  pins: [Int?],
+  run: List<Span>,
+  at: Size,
+) {
+  require goal.suits(envelope.plan), goal.is_met(envelope.plan, run), keeps_pins(run, pins)
+  require pins.size == run.size,
+    pin_of(pins, goal.command()) is none,
+    at < run.size,
+    at != goal.command()
+  claim any spans: List<Span> {
+    goal.is_sought(envelope.plan, pins, spans)
+      and spans[at].end - spans[at].start == run[at].end - run[at].start
+  }
+
+  if goal is :misses(:whole(command), _) {
+    full = envelope.plan.lengthened(envelope.latest, run, command)
+    prove goal.is_sought(envelope.plan, pins, full)
+  } else {
+    prove goal.is_sought(envelope.plan, pins, run)
+  }
 }
 
 // Any run has a counterpart with no departures, in which the named commands keep their times.
