@@ -547,3 +547,39 @@ test "an instant is only during a command if it's clear of both its edges" {
   expect pyro_findings("fire only during warm", commands)
     == if second is 0 | 600 { [broken_by(0, [0, 600])] } else { [] }
 }
+
+test "if the usual day breaks the rule, no command departs from it" {
+  commands = List.filled_by(
+    100,
+    at => command("main", if at < 99 { "log.{at}" } else { "move" }, 10, 30, usual: 20),
+  )
+  expect pyro_findings("move only after warm", commands) == [broken_by(99, List.filled(100, 20))]
+}
+
+test "a clash is only shown on the usual day if there is one, and it has the clash" {
+  var commands = [
+    command("main", "drive", 700, 900, usual: 850),
+    command("main", "drill", 300, 400, usual: 380),
+    command("radio", "pass", 600, 600, not_before: 1200),
+  ]
+  clash = Finding { rule: "r", command: 1, other: 2, example: [850, 380, 600] }
+  expect pyro_findings("never drill during pass", commands) == [clash]
+
+  if each(true, false) { commands[0].usual = 800 } else { commands[1].usual = none }
+  expect pyro_findings("never drill during pass", commands)
+    == [Finding { ..clash, example: [801, 400, 600] }]
+}
+
+test "on the usual day, the value and the setter are those of that day" {
+  commands = [
+    command("a", "arm", 10, 200, usual: 20),
+    command("b", "disarm", 30, 60, usual: 50),
+    command("c", "fire", 5, 5, not_before: 100),
+  ]
+  expect pyro_findings(while_armed, commands) == [blame("r", 2, "off", 1, [20, 50, 5])]
+}
+
+test "a usual day that's only too early has no value, though another day would" {
+  commands = [command("a", "fire", 5, 5), command("b", "disarm", 1, 60, usual: 50)]
+  expect pyro_findings("{while_armed} for 1s", commands, pyro_armed) == [broken_by(0, [5, 50])]
+}
