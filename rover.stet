@@ -222,6 +222,13 @@ export fn Rules.check_from(
     }
   }
 
+  // **No everyday failure hidden.** If the usual day breaks a finding's rule, it's the example.
+  claim if succeeds {
+    every finding in result {
+      any rule in @book.rules { finding.shows_usual_day(rule, rover, day) }
+    }
+  }
+
   // **No idle flags.** Whatever the effort, a command that plainly keeps a rule isn't flagged, and
   // nor is a pair that a fixed order keeps apart.
   claim if succeeds {

@@ -4,7 +4,9 @@ import ./conditions { Watch }
 import ./duties { Duty }
 import ./gaps { Envelope }
 import ./instants
-import ./meaning { breaks, concerns, has_no_departures, is_closer, keeps_by_order, plainly_keeps }
+import ./meaning {
+  breaks, concerns, has_no_departures, is_closer, is_usual_day, keeps_by_order, plainly_keeps,
+}
 import ./orders { Pairs }
 import ./partners
 import ./plan { Plan }
@@ -81,6 +83,17 @@ pub spec fn Finding.is_close_to_usual(self, rule: Rule, setup: Setup, plan: Plan
         }
       }
     }
+}
+
+// Whether any example is the usual day, if that day breaks the rule for the finding's commands.
+pub spec fn Finding.shows_usual_day(self, rule: Rule, setup: Setup, plan: Plan) -> Bool {
+  @rule == rule.name and every spans: List<Span> {
+    if @example is some(durations)
+        and is_usual_day(plan, spans)
+        and breaks(rule, setup, plan, spans, @command, @other) {
+      timeline.has_durations(spans, durations)
+    }
+  }
 }
 
 // Only a partner or another change to the state can make departures necessary. Then no run breaks

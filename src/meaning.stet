@@ -183,6 +183,14 @@ pub spec fn is_closer(plan: Plan, at: Size, other: Size?, run: [Span], example: 
     }
 }
 
+// Whether each command takes its usual duration in this run, or else the only one that it can.
+pub spec fn is_usual_day(plan: Plan, spans: [Span]) -> Bool {
+  plan.allows(spans) and every at, command in plan.commands {
+    command.shortest == command.longest
+      or command.usual is some(usual) and spans[at].end - spans[at].start == usual
+  }
+}
+
 // ## The harm of a wrong order
 // These two definitions avoid `Plan.waits_on` and `is_on_wrong_side`, to show a slip in either.
 

@@ -19,6 +19,14 @@ pub fn all_timelines(commands: [Command]) -> List<List<Span>> {
   choices.map(durations => play(commands, durations))
 }
 
+pub fn usual_day(commands: [Command]) -> List<Span>? {
+  if commands.any(command => command.usual is none and command.shortest != command.longest) {
+    return none
+  }
+
+  play(commands, commands.map(command => command.usual else command.longest))
+}
+
 // Runs the day a second at a time.
 pub fn play(commands: [Command], durations: [Int]) -> List<Span> {
   var started: List<Span?> = List.filled(commands.size, none), now = 0

@@ -99,6 +99,19 @@ fn is_shown_by(
     .has(finding.value.map(value => Reading { value, setter: finding.setter }))
 }
 
+// The same, with any value and setter.
+fn is_broken_on(
+  spans: [Span],
+  finding: Finding,
+  rule: Rule,
+  setup: Setup,
+  commands: [Command],
+) -> Bool {
+  :only_while(condition) =
+    rule.demand else return is_shown_by(finding, rule, setup, commands, spans)
+  not state_model.causes(condition, setup, commands, spans, finding.command).is_empty()
+}
+
 fn sets_value_twice(finding: Finding, rule: Rule, setup: Setup, commands: [Command]) -> Bool {
   :only_while(condition) = rule.demand else return false
   setter = finding.setter else return false
@@ -125,6 +138,12 @@ fn compare_with_every_timeline(plain: [Command], edit rng: Rng) {
       spans = model.play(commands, example_of(finding))
       breaking = timelines.filter(run => is_shown_by(finding, rule, setup, commands, run))
       expect breaking.has(spans)
+
+      if model.usual_day(commands) is some(day)
+          and is_broken_on(day, finding, rule, setup, commands) {
+        expect spans == day
+        continue
+      }
 
       // No run that breaks the rule by the same change does with just some of the example's
       // departures. The model can't tell a setter's two changes apart if they set the same value.
