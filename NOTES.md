@@ -45,9 +45,10 @@ None.
   moves, and none carries over from the day before.
 - A state's values carry over from day to day, but not how long it has had them. So under `for 10m`, an
   A in the day's first ten minutes is always flagged.
-- An `only while` finding's example has no value only if no run at all breaks the rule with one. If
-  several values or setters could break it, the finding gives one of them. Usual durations change which
-  only if that lets every command that isn't involved take its usual duration.
+- An `only while` finding's example has no value only if no run at all breaks the rule with one, or if
+  it's the usual day. If several values or setters could break it, the finding gives one of them. Usual
+  durations change which only if that lets every command that isn't involved take its usual duration.
+- A finding that the effort leaves unproven has no example, even if the usual day breaks its rule.
 - If `for` reaches back before second 0 and a starting value is wrong too, the finding gives that value,
   with no setter.
 - A command of an unknown kind is refused ahead of any mistake in the starting values. Of those, the
@@ -65,7 +66,8 @@ None.
 - An example may break its rule by just a second, and `gap` gives the worst case. Commands that have
   no bearing on it take their longest time, unless they have a usual duration and aren't involved.
 - An involved command keeps the duration that it would have if the draft had no usual ones, unless
-  changing it, or blaming another change to a state, lets another command take its usual duration.
+  the example is the usual day, or changing it, or blaming another change to a state, lets another
+  command take its usual duration.
 - Where any of several commands could depart to break a rule, those with the narrowest ranges are
   spared first. That keeps the departures few, but not always the fewest.
 - Times count from the start of the day, and don't wrap at 24 hours.

@@ -80,8 +80,13 @@ commands[2].usual = 20;
 auto findings = rules.check(rover::Sequence(commands));  // quiet_radio is broken by 801 400 20 600
 ```
 
-A finding *involves* the commands that it names (its `command`, `other` and `setter`), and all that
-those [wait on](#rules). In its example:
+A draft has a *usual day* if each command has a usual duration, or the same `shortest` and `longest`.
+**If that day breaks a finding's rule** for its command (and its other command, under `never`), then any
+example that the finding has is that day. Under `only while`, the value and setter are then ones that
+break the rule on that day, or neither if no value does.
+
+Otherwise it depends on which commands a finding *involves*: those that it names (its `command`, `other`
+and `setter`), and all that those [wait on](#rules). In its example:
 - An involved command takes whatever the violation needs, and so does one that has no usual duration.
 - Any other command takes its usual duration.
 
@@ -228,7 +233,7 @@ or runs out of memory, which throws in C++. The claims rest on definitions that 
 - What a file of rules says: [src/wording.stet](src/wording.stet).
 - How a draft can run: `Plan.allows` and `Plan.waits_on` in [src/plan.stet](src/plan.stet), and
   `waits_directly_on` in [src/draft.stet](src/draft.stet).
-- Breaking a rule, and departing from a usual duration: [src/meaning.stet](src/meaning.stet).
+- Breaking a rule, the usual day, and departing from it: [src/meaning.stet](src/meaning.stet).
 - The orders that one second's commands could take: [src/turns.stet](src/turns.stet).
 - The values that a state has: [src/state_meaning.stet](src/state_meaning.stet), and `Rules.setup` in
   rover.stet, which hands the `set` lines and starting values to both the checker and the claims.
@@ -266,6 +271,8 @@ or runs out of memory, which throws in C++. The claims rest on definitions that 
 - Each example has a whole number of seconds for every command, within its range, and with those the
   named command breaks the named rule. Any value and setter break it in that example, and the value is
   left out only if none does.
+- If the draft has a usual day, and it breaks a finding's rule for that finding's commands, then any
+  example that the finding has is that day.
 - In each example, every uninvolved command that has a usual duration takes it, unless the rule can't be
   broken that way, even with another value or setter. That exception never applies under `never` or
   `only between`, or to an `only while` finding that has no value.
@@ -310,8 +317,8 @@ as they run too. A check that failed would throw `rover::Error`.
   combination of durations and every order of changes, by a model that's written separately.
 - That usual durations change no flag when the effort isn't above the number of commands.
 - That usual durations only alter a finding's value or setter, or an involved command's duration, to
-  spare a departure. A duration can change for no need if the setter sets the same wrong value both as
-  it starts and as it ends, and the test leaves that case out.
+  spare a departure or to show the usual day. A duration can change for no need if the setter sets the
+  same wrong value both as it starts and as it ends, and the test leaves that case out.
 - How long a check takes, and how much memory.
 - That no draft makes one of the checks above fail.
 - That bad text is reported ahead of any other mistake, and that the message names the right field.

@@ -139,6 +139,7 @@ spec fn Finding.needs_departures(
 pub spec fn Finding.is_fair(self, rule: Rule, setup: Setup, envelope: Envelope) -> Bool {
   @is_true_of(rule, setup, envelope.plan)
     and @is_close_to_usual(rule, setup, envelope.plan)
+    and @shows_usual_day(rule, setup, envelope.plan)
     and not plainly_keeps(rule, envelope.plan, envelope.earliest, envelope.latest, @command, @other)
     and not keeps_by_order(rule, envelope.plan, @command, @other)
 }
@@ -350,6 +351,9 @@ fn check_duty(
 
   example: List<Int>? = match search.find_example(envelope, duty.part, duty.windows, effort) {
     :impossible => return none
+    :found(_)
+      if envelope.usual_day is some(day) and search.misses_all_in(day, duty.part, duty.windows) =>
+        envelope.plan.durations_in(day)
     :found(spans) => {
       closest = usual.closest(envelope, :misses(duty.part, duty.windows), spans, at, duty.other)
       proof {

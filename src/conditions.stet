@@ -108,7 +108,8 @@ pub fn find_example(envelope: Envelope, watch: Watch, at: Size, max_cases: Size)
   claim match result {
     :found(spans, some(change)) => watch.blames(envelope.plan, spans, at, change)
       and watch.is_close(envelope.plan, spans, at, change)
-    :found(spans, none) => watch.is_blameless(envelope.plan, at)
+    :found(spans, none) => (watch.is_blameless(envelope.plan, at) or envelope.usual_day == spans)
+      and (every change: Change { not watch.blames(envelope.plan, spans, at, change) })
       and envelope.plan.allows(spans)
       and spans[at].start < watch.lead
       and has_no_departures(envelope.plan, at, none, spans)
@@ -116,6 +117,10 @@ pub fn find_example(envelope: Envelope, watch: Watch, at: Size, max_cases: Size)
       if envelope.plan.allows(spans) { spans[at].start >= watch.lead }
     }
     :gave_up => look_at.calls.size == max_cases and max_cases < watch.faults.size
+  }
+
+  claim if result is :found(spans, _) and watch.is_usually_broken(envelope, at) {
+    envelope.usual_day == spans
   }
 
   is_later = partners.mark_later(envelope.plan, at)
@@ -184,11 +189,21 @@ pub fn find_example(envelope: Envelope, watch: Watch, at: Size, max_cases: Size)
       if count == max_cases { return :gave_up }
       count += 1
       first = look_at(suspects, envelope, subject, lags)
+      if first is some(example) {
+        if envelope.plan.with_usual.is_empty() {
+          prove if envelope.usual_day is some(day) {
+            meaning.is_usual_day(envelope.plan, day)
+              and meaning.is_usual_day(envelope.plan, example.spans)
+          }
+
+          return :found(example.spans, example.change)
+        }
+
+        if on_usual_day(envelope, watch, subject, is_later) is some(outcome) { return outcome }
+      }
     }
 
-    if first is some(example) {
-      if envelope.plan.with_usual.is_empty() { return :found(example.spans, example.change) }
-
+    if first is not none {
       // Each setter involves other commands, so one may need departures where another needs none.
       pinned = usual.pin_all(copy lags, envelope.plan, at, setter)
       if expose(suspects, envelope, subject, pinned) is some(close) {
@@ -222,7 +237,44 @@ pub fn find_example(envelope: Envelope, watch: Watch, at: Size, max_cases: Size)
   }
 
   if lags.day_start <= -watch.lead { return :impossible }
-  :found(usual.soonest(envelope, lags, at), none)
+  on_usual_day(envelope, watch, subject, is_later)
+    else :found(usual.soonest(envelope, lags, at), none)
+}
+
+// Returns the usual day as an example, if it is one.
+fn on_usual_day(envelope: Envelope, watch: Watch, subject: Subject, is_later: [Bool]) -> Outcome? {
+  spec plan = envelope.plan
+  proved require subject.command < plan.commands.size and watch.applies_to(plan, subject)
+  proved require every other, is_marked in is_later {
+    is_marked == plan.waits_on(other, subject.command)
+  }
+
+  claim match result {
+    some(:found(spans, blamed)) => envelope.usual_day == spans
+      and plan.allows(spans)
+      and has_no_departures(plan, subject.command, blamed?.event.command(), spans)
+      and if blamed is some(change) {
+        watch.blames(plan, spans, subject.command, change)
+      } else {
+        spans[subject.command].start < watch.lead
+          and every change: Change { not watch.blames(plan, spans, subject.command, change) }
+      }
+    some(_) => false
+    none => not watch.is_usually_broken(envelope, subject.command)
+  }
+
+  day = try envelope.usual_day
+  suspects = watch.faults.flat_map(
+    list => list.filter(fault => is_heeded(fault.event, subject.command, is_later))
+  )
+  prove every change: Change {
+    suspects.has(change)
+      == (is_listed(watch.faults, change) and heeds(plan, subject.command, change.event))
+  }
+
+  blamed = subject.first_exposed(envelope, day, suspects)
+  if blamed is none and day[subject.command].start >= watch.lead { return none }
+  :found(day, blamed)
 }
 
 fn is_heeded(event: Event, at: Size, is_ignored: [Bool]) -> Bool {
@@ -358,6 +410,12 @@ spec fn Watch.is_blameless(self, plan: Plan, at: Size) -> Bool {
   every spans: List<Span> {
     every change: Change { not @blames(plan, spans, at, change) }
   }
+}
+
+spec fn Watch.is_usually_broken(self, envelope: Envelope, at: Size) -> Bool {
+  envelope.usual_day is some(day)
+    and (time(day, :start(at)) < @lead
+      or any change: Change { @blames(envelope.plan, day, at, change) })
 }
 
 // Whether the marked commands are all that wait on this one, and others that always start too late.

@@ -6,7 +6,7 @@
 // can be, and there's never a choice to make. A change that's too late has to move back. A rival
 // that has been made even then can't be put off, so it has to come no later than the change.
 
-import ./changes
+import ./changes { Change, Past }
 import ./gaps { Envelope, Lags, keeps_pins }
 import ./plan { Plan }
 import ./seconds { Seconds }
@@ -39,6 +39,39 @@ pub fn Subject.already_made(self, lags: Lags) -> List<Event> {
   }
 
   made
+}
+
+// Returns the first of these changes that the subject is exposed to in one timeline.
+pub fn Subject.first_exposed(
+  self,
+  envelope: Envelope,
+  spans: [Span],
+  suspects: [Change],
+) -> Change? {
+  proved require envelope.plan.allows(spans) and @command < spans.size
+  claim if result is some(change) {
+    suspects.has(change) and @is_exposed(envelope.plan, spans, change.event)
+  } else {
+    every change in suspects { not @is_exposed(envelope.plan, spans, change.event) }
+  }
+
+  start = spans[@command].start
+  made = @rivals
+    .filter(rival => rival.event.time_in(spans) <= start - rival.lead)
+    .map(rival => rival.event)
+  last = made.reversed().max_by(event => event.time_in(spans)) else :day_start
+
+  // This spares a pass through the draft for most changes that share the last one's second.
+  replaced = Past(envelope, last)
+  for suspect in suspects {
+    is_exposed = last.time_in(spans) <= suspect.event.time_in(spans) <= last_second(spans[@command])
+      and not replaced.has(suspect.event)
+      and not changes.leads_to_any(envelope.plan, suspect.event, made)
+    prove is_exposed == @is_exposed(envelope.plan, spans, suspect.event)
+    if is_exposed { return suspect }
+  }
+
+  none
 }
 
 // Whether the change comes in time to matter, and hasn't been replaced when the state is needed.
@@ -127,7 +160,14 @@ pub fn find(envelope: Envelope, subject: Subject, take lags: Lags, change: Event
     } else {
       rivals = subject.already_made(lags)
       if changes.leads_to_any(envelope.plan, change, rivals) { return none }
-      if rivals.all(rival => lags.of(rival) <= lags.of(change)) { return lags.timeline() }
+      if rivals.all(rival => lags.of(rival) <= lags.of(change)) {
+        found = lags.timeline()
+
+        // Without this step, the proof takes a long search.
+        prove every at in 0..found.size { envelope.plan.allows_span(found, at) }
+        return found
+      }
+
       prove every spans: List<Span> {
         if subject.is_exposed(envelope.plan, spans, change) and (old lags).hold_in(spans) {
           wins(envelope.plan, lags, change, rivals, least, spans)

@@ -143,12 +143,23 @@ fn has_closed(window: Window, lags: Lags, length: Int) -> Bool {
 
 // Whether the earliest and latest times alone show that the part is in the window.
 pub fn is_certain(envelope: Envelope, part: Part, window: Window) -> Bool {
-  claim result == window.plainly_holds(part, envelope.earliest, envelope.latest)
+  is_inside(part, window, envelope.earliest, envelope.latest)
+}
+
+// Whether the part misses every window in one timeline.
+pub fn misses_all_in(spans: [Span], part: Part, windows: [Window]) -> Bool {
+  claim result == misses_all(part, windows, spans)
+
+  not windows.any(window => is_inside(part, window, spans, spans))
+}
+
+fn is_inside(part: Part, window: Window, earliest: [Span], latest: [Span]) -> Bool {
+  claim result == window.plainly_holds(part, earliest, latest)
 
   may_be_early = window.opens is some(mark)
-    and part.first().time_in(envelope.earliest) < mark.event.time_in(envelope.latest) + mark.offset
+    and part.first().time_in(earliest) < mark.event.time_in(latest) + mark.offset
   may_be_late = window.closes is some(mark)
-    and part.last().time_in(envelope.latest) > mark.event.time_in(envelope.earliest) + mark.offset
+    and part.last().time_in(latest) > mark.event.time_in(earliest) + mark.offset
   not may_be_early and not may_be_late
 }
 

@@ -75,7 +75,11 @@ test "a stow departs if it has to be late, unless another setter can take the bl
   expect arm_finding(commands) == late_stow
 
   commands.push(command("arm", "unstow", 10, 10, not_before: 130))
-  expect arm_finding(commands) == Finding { ..late_stow, example: [120, 5, 50, 10], setter: 3 }
+  expect arm_finding(commands) == Finding { ..late_stow, example: [80, 5, 50, 10], setter: 3 }
+
+  // The blame moves even if the draft has no usual day.
+  commands[1].usual = none
+  expect arm_finding(commands) == Finding { ..late_stow, example: [120, 9, 50, 10], setter: 3 }
 }
 
 fn named_by(finding: Finding) -> List<Size> {
