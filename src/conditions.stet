@@ -460,11 +460,4 @@ pub proof fn blames_rightly(
       }
     }
   }
-
-  prove every spans: List<Span> {
-    every event: Event {
-      watch.has_made(plan, spans, at, event)
-        == state_meaning.is_made(condition, setup, plan, spans, at, event)
-    }
-  }
 }

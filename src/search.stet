@@ -238,8 +238,6 @@ proof fn full_examples_suffice(envelope: Envelope, part: Part, windows: [Window]
     if part is :whole(at) {
       full = envelope.plan.lengthened(envelope.latest, spans, at)
       prove is_full_example(envelope.plan, part, windows, [], full)
-    } else {
-      prove is_full_example(envelope.plan, part, windows, [], spans)
     }
   }
 }

@@ -261,7 +261,6 @@ proof fn is_mended_in_turn(
   claim run.replaces(setup, plan, at, condition.state, event)
 
   turns_keep_order(plan)
-  prove not state_meaning.is_to_blame(condition, setup, plan, run.spans, at, event, value)
   prove every other: Event {
     every next: Text {
       if is_mended(condition, setup, plan, run.spans, at, other, next)
