@@ -95,7 +95,8 @@ fn could_come_after(plan: Plan, event: Event, is_earlier: [Bool]) -> Bool {
 pub type Outcome = found(List<Span>, Change?) | impossible | gave_up
 
 // Each setter that could be to blame is a case. Gives up after looking at `max_cases` of them
-// without an example. Once it has one, it goes on until it has one that's close to usual.
+// without an example. Once it has one, it tries the usual day, and then goes on until it has one
+// that's close to usual.
 pub fn find_example(envelope: Envelope, watch: Watch, at: Size, max_cases: Size) -> Outcome {
   require at < envelope.plan.commands.size
   proved require every change: Change {

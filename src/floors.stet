@@ -1,8 +1,7 @@
 // Lower bounds on the times in some runs, where lags are upper bounds.
 //
 // A search only lowers its lags, so once one is below its floor, none of those runs is left to
-// find.
-// Floors needn't be exact: one that's too low only leaves more to the search.
+// find. Floors needn't be exact: one that's too low only leaves more to the search.
 
 import ./gaps { Envelope, Lags }
 import ./plan { Plan }

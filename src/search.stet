@@ -143,6 +143,8 @@ fn has_closed(window: Window, lags: Lags, length: Int) -> Bool {
 
 // Whether the earliest and latest times alone show that the part is in the window.
 pub fn is_certain(envelope: Envelope, part: Part, window: Window) -> Bool {
+  claim result == window.plainly_holds(part, envelope.earliest, envelope.latest)
+
   is_inside(part, window, envelope.earliest, envelope.latest)
 }
 

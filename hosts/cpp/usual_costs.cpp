@@ -34,8 +34,10 @@ struct Form {
 
 const Form only_after = {"move only after warm within 1m", {{"move"}}, "warm"};
 const Form followed_by = {"move followed by warm within 1m", {{"move"}}, "warm"};
-const Form only_during = {"move only during warm", {{"log", 20, 60, 40}, {"move", 0, 1, 0}}, "warm"};
-const Form only_while = {"fire only while pyro is armed", {{"disarm", 30, 50, 40}, {"fire"}}, "arm"};
+const Form only_during = {
+    "move only during warm", {{"log", 20, 60, 40}, {"move", 0, 1, 0}}, "warm"};
+const Form only_while = {
+    "fire only while pyro is armed", {{"disarm", 30, 50, 40}, {"fire"}}, "arm"};
 
 void add_track(Draft &draft, unsigned count, const std::vector<Step> &steps) {
   const std::string track = std::to_string(draft.size());
