@@ -210,10 +210,17 @@ hundreds of changes in unrelated tracks race each other, and the wrong ones alwa
 draft that was tried takes a second for each rule at 1,000 commands, and a minute at 4,000. A smaller
 effort cuts that short.
 
-With a usual duration for every command, all those made-up days take about twice as long: under half a
-second at 1,000 commands, and up to 25 seconds at 4,000. An example in which uninvolved commands have to
-depart takes a few more passes through the draft for each one that does. So the tracks that drift apart
-take 1.3 seconds at 1,000 commands, and 36 seconds at 3,000.
+With a usual duration for every command, all those made-up days take up to twice as long. Drafts in
+which hundreds of uninvolved commands have to depart, to reach a gap before a hold, take three to five
+times as long as without usual durations ([usual_costs.cpp](hosts/cpp/usual_costs.cpp)). That's 1 to 6
+seconds at 1,000 commands, and 3 to 19 at 1,500. No example keeps a needless departure to save time.
+
+A draft that takes only milliseconds without usual durations can still take seconds with them, if they
+rule out the example that's easy to find. The worst two that were tried have 1,000 commands, under one
+`only while` rule, and go from 0.02 seconds to:
+- 2 to 4 seconds, if any one of 700 setters in a track can leave a gap by being slow, and none usually
+  does.
+- 6 to 11 seconds, if 300 setters in separate tracks could each be to blame, and each needs departures.
 
 Each example has a duration for every command, so a check needs about 16 bytes × commands × findings:
 150 MB for 8,700 findings at 1,000 commands, and 8 GB for 129,000 at 4,000.
