@@ -33,8 +33,13 @@ const pyro_off = RawState { name: "pyro", values: ["off"] }
 const pyro_armed = RawState { name: "pyro", values: ["armed"] }
 const parked: [RawState] = [arm_stowed, heater_off, pyro_off]
 
-fn findings_for(rule: Str, commands: [Command], start: [RawState] = parked) -> List<Finding> {
-  Rules.compile("{declarations}\nrule r: {rule}").check_from(Sequence(commands), start)
+fn findings_for(
+  rule: Str,
+  commands: [Command],
+  start: [RawState] = parked,
+  effort: u32 = default_effort,
+) -> List<Finding> {
+  Rules.compile("{declarations}\nrule r: {rule}").check_from(Sequence(commands), start, effort)
 }
 
 fn broken_by(at: Size, take example: List<Int>) -> Finding {
@@ -117,6 +122,27 @@ test "there are no ending values for a misspelled kind or starting value" {
   }
 }
 
+test "an unknown kind is refused first, and then the first wrong starting value" {
+  start = [RawState { name: "arm", values: ["stowd"] }, RawState { name: "mast", values: ["up"] }]
+  typo = track_of(["dril"], 1)
+  expect findings_for(quiet, typo, start) fails DraftError {
+    mistake: :unknown_kind,
+    command: 0,
+    ..,
+  }
+
+  expect ending_of(typo, start) fails DraftError { mistake: :unknown_kind, command: 0, .. }
+
+  drill = track_of(["drill"], 1)
+  expect findings_for(quiet, drill, start) fails StartError {
+    mistake: :unknown_value,
+    entry: 0,
+    ..,
+  }
+
+  expect ending_of(drill, start) fails StartError { mistake: :unknown_value, entry: 0, .. }
+}
+
 // ## Timelines and gaps
 
 test "a timeline needs a duration for each command, within its range" {
@@ -157,6 +183,36 @@ test "a draft is flagged until it's mended" {
   commands[1].waits_for = ["warm"]
   commands[3].not_before = 1300
   expect rulebook.check(Sequence(commands)) == []
+}
+
+test "each of two clashing drills is flagged, even if their tracks only differ in case" {
+  var commands = [command("main", "drill.1", 10, 10), command("Main", "drill.2", 10, 10)]
+  expect findings_for("never drill during drill", commands)
+    == [clash(0, 1, [10, 10]), clash(1, 0, [10, 10])]
+
+  commands[1].track = "main"
+  expect findings_for("never drill during drill", commands) == []
+}
+
+test "an instant may fall between two passes that touch, unless the rule has a margin" {
+  commands = track_of(["pass.1", "pass.2"], 600) + [command("side", "drill", 0, 0, not_before: 600)]
+  expect findings_for(quiet, commands) == []
+  expect findings_for("{quiet} margin 1s", commands)
+    == [clash(2, 0, [600, 600, 0]), clash(2, 1, [600, 600, 0])]
+}
+
+test "one heating has to cover the whole photo, even if two of them touch" {
+  second = each(540, 541, 599, 600)
+  commands =
+    track_of(["heat.1", "heat.2"], 600) + [command("mast", "photo", 60, 60, not_before: second)]
+  expect findings_for("photo only during heat", commands)
+    == if second is 541 | 599 { [broken_by(2, [600, 600, 60])] } else { [] }
+}
+
+test "times of day don't wrap at 24 hours" {
+  photo = command("main", "photo", 60, 60, not_before: 118_800)
+  expect findings_for("photo only between 8h and 17h", [photo]) == [broken_by(0, [60])]
+  expect findings_for("photo only between 32h and 41h", [photo]) == []
 }
 
 test "the largest times work to the second" {
@@ -540,6 +596,16 @@ test "a clash is only shown on the usual day if there is one, and it has the cla
 
   if each(true, false) { commands[0].usual = 800 } else { commands[1].usual = none }
   expect findings_for(quiet, commands) == [clash(1, 2, [801, 400, 600])]
+}
+
+test "a finding that the effort leaves unproven has no example, though the usual day breaks it" {
+  commands = [
+    command("main", "drill", 100, 300, usual: 250),
+    command("radio", "pass", 600, 600, not_before: 200),
+  ]
+  finding = clash(0, 1, [250, 600])
+  expect findings_for(quiet, commands, effort: 3) == [finding]
+  expect findings_for(quiet, commands, effort: 0) == [Finding { ..finding, example: none }]
 }
 
 test "on the usual day, the value and the setter are those of that day" {
