@@ -2,13 +2,12 @@ import random { Rng }
 import ./draft { Command }
 import ./model
 import ./parser
+import ./replay { example_of, is_shown_by }
 import ./samples {
-  any_rules, any_start, any_state_rules, command, instant_draft, small_draft, tangled_draft,
-  vast_draft,
+  any_rules, any_start, any_state_rules, command, instant_draft, no_states, setup_of, small_draft,
+  tangled_draft, vast_draft,
 }
-import ./state_model { Reading }
-
-const no_states = Setup { states: [], settings: [], start: [] }
+import ./state_model
 
 fn findings_for(rule: Str, commands: [Command], effort: Size = 1000) -> List<Finding> {
   book = parser.parse("commands drive, drill, pass, warm, move, stow rule r: {rule}")
@@ -68,9 +67,9 @@ fn compare_with_every_timeline(commands: [Command], edit rng: Rng) {
     expect Set.of(findings.map(finding => (finding.command, finding.other))) == expected
 
     for finding in findings {
-      spans = model.play(commands, finding.example else panic("a small draft was left unproven"))
+      spans = model.play(commands, example_of(finding))
       expect timelines.has(spans)
-      expect model.offenders(rule, commands, spans).has((finding.command, finding.other))
+      expect is_shown_by(finding, rule, no_states, commands, spans)
     }
   }
 }
@@ -191,10 +190,9 @@ test "with too many timelines to try, each example is real and no sample breaks 
   for rule in parser.parse(any_rules(edit rng, scale: 8)).rules {
     findings = check_rules([rule], no_states, Envelope(day), commands.size + 1)
     for finding in findings {
-      durations = finding.example else panic("a draft of this size was left unproven")
+      durations = example_of(finding)
       expect day.fits(durations)
-      expect model.offenders(rule, commands, day.run(durations))
-        .has((finding.command, finding.other))
+      expect is_shown_by(finding, rule, no_states, commands, day.run(durations))
     }
 
     flagged = Set.of(findings.map(finding => (finding.command, finding.other)))
@@ -210,7 +208,7 @@ test "findings about states go in their rules' places, and more effort only sett
   var rng = random.new(seed)
   envelope = Envelope(Plan(small_draft(edit rng)))
   book = parser.parse("{any_state_rules(edit rng)}\n{any_rules(edit rng)}")
-  setup = Setup { states: book.states, settings: book.settings, start: any_start(edit rng) }
+  setup = setup_of(book, any_start(edit rng))
   settled = check_rules(book.rules, setup, envelope, 9)
   expect settled == book.rules.flat_map(rule => check_rules([rule], setup, envelope, 9))
 
@@ -229,15 +227,14 @@ test "with too many timelines to try, each wrong value is real and no sample has
   commands = vast_draft(edit rng)
   day = Plan(commands)
   book = parser.parse(any_state_rules(edit rng, scale: 8))
-  setup = Setup { states: book.states, settings: book.settings, start: any_start(edit rng) }
+  setup = setup_of(book, any_start(edit rng))
   for rule in book.rules {
     :only_while(condition) = rule.demand else panic("these rules are about states")
     findings = check_rules([rule], setup, Envelope(day), commands.size + 1)
     for finding in findings {
-      durations = finding.example else panic("a draft of this size was left unproven")
+      durations = example_of(finding)
       expect day.fits(durations)
-      expect state_model.causes(condition, setup, commands, day.run(durations), finding.command)
-        .has(finding.value.map(value => Reading { value, setter: finding.setter }))
+      expect is_shown_by(finding, rule, setup, commands, day.run(durations))
     }
 
     spans = day.run(commands.map(item => [item.shortest, item.longest][rng.below(2)]))

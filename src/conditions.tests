@@ -2,12 +2,14 @@ import random { Rng }
 import ./draft { Command }
 import ./model
 import ./parser
-import ./samples { any_start, any_states, command, instant_draft, racing_draft, small_draft }
+import ./samples {
+  any_start, any_states, command, instant_draft, racing_draft, setup_of, small_draft,
+}
 import ./state_model { Reading }
 
 fn compare_with_every_timeline(commands: [Command], edit rng: Rng) {
   book = parser.parse(any_states(edit rng))
-  setup = Setup { states: book.states, settings: book.settings, start: any_start(edit rng) }
+  setup = setup_of(book, any_start(edit rng))
   allowed: List<Text> = if rng.chance(0.5) { ["x"] } else { ["y", "x"] }
   condition = Condition { state: "t", allowed, lead: rng.below(2) * rng.below(5) }
   envelope = Envelope(Plan(commands))
@@ -45,7 +47,7 @@ fn search_in(commands: [Command], max_cases: Size) -> Outcome {
     set heater to on when on ends
     set heater to off when off ends
     """)
-  setup = Setup { states: book.states, settings: book.settings, start: [] }
+  setup = setup_of(book, [])
   envelope = Envelope(Plan(commands))
   watch = Watch(Condition { state: "heater", allowed: ["on"], lead: 0 }, setup, envelope.plan)
   find_example(envelope, watch, commands.size - 1, max_cases)

@@ -1,8 +1,9 @@
-// Drafts for the tests.
+// Drafts, rules and starting values for the tests.
 
 import random { Rng }
 import ./draft { Command }
-import ./setup { RawState }
+import ./rules { Rulebook }
+import ./setup { RawState, Setup }
 
 // A name such as "drill.2" also gives the command's kind.
 pub fn command(
@@ -201,3 +202,9 @@ const starts: [[RawState]] = [
 
 // Starting values for those states.
 pub fn any_start(edit rng: Rng) -> [RawState] { starts[rng.below(starts.size)] }
+
+pub const no_states = Setup { states: [], settings: [], start: [] }
+
+pub fn setup_of(book: Rulebook, start: [RawState]) -> Setup {
+  Setup { states: book.states, settings: book.settings, start }
+}

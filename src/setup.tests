@@ -1,10 +1,11 @@
 import ./parser
+import ./samples { setup_of }
 
 // The entry comes second, after a good one for the heater.
 fn check_entry(name: [u8], values: [[u8]]) {
   book = parser.parse("state arm: stowed, out state heater: off, on")
   start = [RawState { name: "heater", values: ["on"] }, RawState { name, values }]
-  Setup { states: book.states, settings: book.settings, start }.check_start()
+  setup_of(book, start).check_start()
 }
 
 test "a state's starting values may come in any order, and more than once" {

@@ -3,15 +3,14 @@ import ./check { Finding, check_rules }
 import ./draft { Command }
 import ./model
 import ./parser
+import ./replay { example_of, is_broken_on, is_shown_by }
 import ./rules { Rule, Rulebook }
 import ./samples {
-  any_rules, any_start, any_state_rules, command, instant_draft, racing_draft, small_draft,
-  tangled_draft, vast_draft, with_usual,
+  any_rules, any_start, any_state_rules, command, instant_draft, no_states, racing_draft, setup_of,
+  small_draft, tangled_draft, vast_draft, with_usual,
 }
 import ./setup { RawState, Setup }
 import ./state_model { Reading }
-
-const no_states = Setup { states: [], settings: [], start: [] }
 
 fn examples_for(rule: Str, commands: [Command]) -> List<List<Int>?> {
   book = parser.parse("commands drive, warm, move, log rule r: {rule}")
@@ -59,7 +58,7 @@ fn arm_finding(commands: [Command]) -> Finding {
     set arm to out when unstow ends
     rule r: drive only while arm is stowed
     """)
-  setup = Setup { states: book.states, settings: book.settings, start: arm_out }
+  setup = setup_of(book, arm_out)
   check_rules(book.rules, setup, Envelope(Plan(commands)), 1)[0]
 }
 
@@ -86,36 +85,6 @@ fn named_by(finding: Finding) -> List<Size> {
   [finding.command, finding.other else finding.setter else finding.command]
 }
 
-fn example_of(finding: Finding) -> List<Int> {
-  finding.example else panic("a small draft was left unproven")
-}
-
-fn is_shown_by(
-  finding: Finding,
-  rule: Rule,
-  setup: Setup,
-  commands: [Command],
-  spans: [Span],
-) -> Bool {
-  :only_while(condition) = rule.demand
-    else return model.offenders(rule, commands, spans).has((finding.command, finding.other))
-  state_model.causes(condition, setup, commands, spans, finding.command)
-    .has(finding.value.map(value => Reading { value, setter: finding.setter }))
-}
-
-// The same, with any value and setter.
-fn is_broken_on(
-  spans: [Span],
-  finding: Finding,
-  rule: Rule,
-  setup: Setup,
-  commands: [Command],
-) -> Bool {
-  :only_while(condition) =
-    rule.demand else return is_shown_by(finding, rule, setup, commands, spans)
-  not state_model.causes(condition, setup, commands, spans, finding.command).is_empty()
-}
-
 fn sets_value_twice(finding: Finding, rule: Rule, setup: Setup, commands: [Command]) -> Bool {
   :only_while(condition) = rule.demand else return false
   setter = finding.setter else return false
@@ -135,7 +104,7 @@ fn compare_with_every_timeline(plain: [Command], edit rng: Rng) {
   commands = with_usual(plain, edit rng)
   timelines = model.all_timelines(commands)
   book = any_book(edit rng)
-  setup = Setup { states: book.states, settings: book.settings, start: any_start(edit rng) }
+  setup = setup_of(book, any_start(edit rng))
   for rule in book.rules {
     before = check_rules([rule], setup, Envelope(Plan(plain)), 9)
     for number, finding in check_rules([rule], setup, Envelope(Plan(commands)), 9) {
@@ -144,7 +113,7 @@ fn compare_with_every_timeline(plain: [Command], edit rng: Rng) {
       expect breaking.has(spans)
 
       if model.usual_day(commands) is some(day)
-          and is_broken_on(day, finding, rule, setup, commands) {
+          and is_broken_on(finding, rule, setup, commands, day) {
         expect spans == day
         continue
       }
@@ -222,7 +191,7 @@ test "with any effort, usual durations change no flag, and each example is real"
   day = Plan(commands)
   effort = [0, 1, 2, 1000][rng.below(4)]
   book = any_book(edit rng, scale: 8)
-  setup = Setup { states: book.states, settings: book.settings, start: any_start(edit rng) }
+  setup = setup_of(book, any_start(edit rng))
   for rule in book.rules {
     findings = check_rules([rule], setup, Envelope(day), effort)
     expect findings.map(flag_of)
