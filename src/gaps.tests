@@ -1,4 +1,4 @@
-import random
+import random { Rng }
 import ./model
 import ./samples { command, small_draft }
 
@@ -13,28 +13,41 @@ test "a delay that two tracks share doesn't widen the gap between them" {
   expect envelope.gap(:day_start, :end(2)) == Gap { least: 115, most: 940 }
 }
 
+// Some lags of a small draft, beside the timelines that they should hold in.
+type Trial { plan: Plan, events: List<Event>, lags: Lags, left: List<List<Span>> }
+
+fn Trial.new(edit rng: Rng) -> Trial {
+  commands = small_draft(edit rng)
+  var events: List<Event> = [:day_start]
+  for at in 0..commands.size { events += [:start(at), :end(at)] }
+
+  plan = Plan(commands)
+  lags = Envelope(plan).lags(events[rng.below(events.size)])
+  Trial { plan, events, lags, left: model.all_timelines(commands) }
+}
+
+fn Trial.expect_exact_lags(self) {
+  for event in @events {
+    seen = @left.map(spans => event.time_in(spans) - @lags.anchor.time_in(spans))
+    expect seen.max() == @lags.of(event)
+  }
+}
+
 test "after some lags are capped, tightening gives the most over the timelines that are left" (
   seed: u64,
 ) {
   var rng = random.new(seed)
-  commands = small_draft(edit rng)
-  var events: List<Event> = [:day_start]
-  for at in 0..commands.size { events += [:start(at), :end(at)] }
-  anchor = events[rng.below(events.size)]
+  var trial = Trial(edit rng)
+  anchor = trial.lags.anchor
+  while not trial.left.is_empty() {
+    trial.expect_exact_lags()
 
-  envelope = Envelope(Plan(commands))
-  var lags = envelope.lags(anchor), left = model.all_timelines(commands)
-  while not left.is_empty() {
-    for event in events {
-      expect left.map(spans => event.time_in(spans) - anchor.time_in(spans)).max() == lags.of(event)
-    }
-
-    capped = events[rng.below(events.size)]
-    most = lags.of(capped) - 1 - rng.below(2)
-    lags.cap(capped, most)
-    lags.tighten(envelope.plan)
-    left.retain(spans => capped.time_in(spans) - anchor.time_in(spans) <= most)
-    expect left.is_empty() == (lags.of(anchor) < 0)
+    capped = trial.events[rng.below(trial.events.size)]
+    most = trial.lags.of(capped) - 1 - rng.below(2)
+    trial.lags.cap(capped, most)
+    trial.lags.tighten(trial.plan)
+    trial.left.retain(spans => capped.time_in(spans) - anchor.time_in(spans) <= most)
+    expect trial.left.is_empty() == (trial.lags.of(anchor) < 0)
   }
 }
 
@@ -42,23 +55,15 @@ test "after some commands are pinned, tightening gives the most over the timelin
   seed: u64,
 ) {
   var rng = random.new(seed)
-  commands = small_draft(edit rng)
-  var events: List<Event> = [:day_start]
-  for at in 0..commands.size { events += [:start(at), :end(at)] }
-  anchor = events[rng.below(events.size)]
-
-  envelope = Envelope(Plan(commands))
-  var lags = envelope.lags(anchor), left = model.all_timelines(commands)
-  lags.pins = List.filled(commands.size, none)
-  for at, item in commands {
+  var trial = Trial(edit rng)
+  trial.lags.pins = List.filled(trial.plan.commands.size, none)
+  for at, item in trial.plan.commands {
     if rng.chance(0.3) { continue }
     duration = rng.between(item.shortest, item.longest)
-    lags.pins[at] = duration
-    lags.tighten(envelope.plan)
-    left.retain(spans => spans[at].end - spans[at].start == duration)
-    for event in events {
-      expect left.map(spans => event.time_in(spans) - anchor.time_in(spans)).max() == lags.of(event)
-    }
+    trial.lags.pins[at] = duration
+    trial.lags.tighten(trial.plan)
+    trial.left.retain(spans => spans[at].end - spans[at].start == duration)
+    trial.expect_exact_lags()
   }
 }
 

@@ -85,99 +85,130 @@ fn named_by(finding: Finding) -> List<Size> {
   [finding.command, finding.other else finding.setter else finding.command]
 }
 
-fn sets_value_twice(finding: Finding, rule: Rule, setup: Setup, commands: [Command]) -> Bool {
-  :only_while(condition) = rule.demand else return false
-  setter = finding.setter else return false
-  setup.settings.count(
-    setting => setting.state == condition.state
-      and finding.value == setting.value
-      and setting.kinds.has(commands[setter].kind)
-  ) == 2
-}
-
 // A rule of each form.
 fn any_book(edit rng: Rng, scale: Int = 1) -> Rulebook {
   parser.parse("{any_state_rules(edit rng, scale)}\n{any_rules(edit rng, scale)}")
 }
 
-fn compare_with_every_timeline(plain: [Command], edit rng: Rng) {
-  commands = with_usual(plain, edit rng)
-  timelines = model.all_timelines(commands)
-  book = any_book(edit rng)
-  setup = setup_of(book, any_start(edit rng))
-  for rule in book.rules {
-    before = check_rules([rule], setup, Envelope(Plan(plain)), 9)
-    for number, finding in check_rules([rule], setup, Envelope(Plan(commands)), 9) {
-      spans = model.play(commands, example_of(finding))
-      breaking = timelines.filter(run => is_shown_by(finding, rule, setup, commands, run))
-      expect breaking.has(spans)
+// A finding in a small draft, and all that it takes to judge its example by the slow models.
+data Case {
+  finding: read Finding,
+  // The same finding, from the draft without its usual durations.
+  plain: read Finding,
+  rule: read Rule,
+  setup: Setup,
+  commands: [Command],
+  timelines: [List<Span>],
+}
 
-      if model.usual_day(commands) is some(day)
-          and is_broken_on(finding, rule, setup, commands, day) {
-        expect spans == day
-        continue
-      }
-
-      // No run that breaks the rule by the same change does with just some of the example's
-      // departures. The model can't tell a setter's two changes apart if they set the same value.
-      is_one_change = not sets_value_twice(finding, rule, setup, commands)
-      named = named_by(finding)
-      departed = model.departures(commands, named, spans)
-      for run in breaking {
-        others = model.departures(commands, named, run)
-        if is_one_change or others.is_empty() {
-          expect others == departed or not departed.has_all(others)
-        }
-      }
-
-      // The cause only changes to spare every departure, and does if that's possible.
-      old_finding = before[number]
-      expect (finding.value is none) == (old_finding.value is none)
-      if rule.demand is :only_while(condition) and not departed.is_empty() {
-        for run in timelines {
-          for cause in state_model.causes(condition, setup, commands, run, finding.command) {
-            Reading { setter, .. } = cause else continue
-            expect not model.departures(
-              commands,
-              [finding.command, setter else finding.command],
-              run,
-            ).is_empty()
-          }
-        }
-      }
-
-      if (finding.value, finding.setter) != (old_finding.value, old_finding.setter) {
-        expect departed.is_empty()
-        for run in timelines.filter(run => is_shown_by(old_finding, rule, setup, commands, run)) {
-          expect not model.departures(commands, named_by(old_finding), run).is_empty()
-        }
-
-        continue
-      }
-
-      // Where it's enough to write the usual durations in, the involved commands don't change.
-      var written = example_of(old_finding)
-      for at, item in commands {
-        if item.usual is some(usual) and not model.involves(commands, named, at) {
-          written[at] = usual
-        }
-      }
-
-      if rule.demand is :avoids(_, _) | :between(_, _) { expect finding.example == written }
-      if is_one_change and breaking.has(model.play(commands, written)) {
-        for at, duration in example_of(finding) {
-          expect duration == written[at] or not model.involves(commands, named, at)
-        }
+fn for_each_case(seed: u64, judge: fn(Case)) {
+  var rng = random.new(seed)
+  for plain in [small_draft(edit rng), instant_draft(edit rng), racing_draft(edit rng)] {
+    commands = with_usual(plain, edit rng)
+    timelines = model.all_timelines(commands)
+    book = any_book(edit rng)
+    setup = setup_of(book, any_start(edit rng))
+    for rule in book.rules {
+      before = check_rules([rule], setup, Envelope(Plan(plain)), 9)
+      for number, finding in check_rules([rule], setup, Envelope(Plan(commands)), 9) {
+        judge(Case { finding, plain: before[number], rule, setup, commands, timelines })
       }
     }
   }
 }
 
-test "an example is as close to usual as trying every timeline allows" (seed: u64) {
-  var rng = random.new(seed)
-  compare_with_every_timeline(small_draft(edit rng), edit rng)
-  compare_with_every_timeline(instant_draft(edit rng), edit rng)
-  compare_with_every_timeline(racing_draft(edit rng), edit rng)
+fn Case.example(self) -> List<Span> { model.play(@commands, example_of(@finding)) }
+
+fn Case.runs_showing(self, finding: Finding) -> List<List<Span>> {
+  @timelines.filter(run => is_shown_by(finding, @rule, @setup, @commands, run))
+}
+
+fn Case.departures(self, finding: Finding, run: [Span]) -> Set<Size> {
+  model.departures(@commands, named_by(finding), run)
+}
+
+fn Case.is_usually_broken(self) -> Bool {
+  model.usual_day(@commands) is some(day) and is_broken_on(@finding, @rule, @setup, @commands, day)
+}
+
+fn Case.has_new_cause(self) -> Bool {
+  (@finding.value, @finding.setter) != (@plain.value, @plain.setter)
+}
+
+// The model can't tell a setter's two changes apart if they set the same value.
+fn Case.sets_value_twice(self) -> Bool {
+  :only_while(condition) = @rule.demand else return false
+  setter = @finding.setter else return false
+  @setup.settings.count(
+    setting => setting.state == condition.state
+      and @finding.value == setting.value
+      and setting.kinds.has(@commands[setter].kind)
+  ) == 2
+}
+
+test "an example is real, and is the usual day if that breaks the rule" (seed: u64) {
+  for_each_case(seed, case => {
+    expect case.runs_showing(case.finding).has(case.example())
+    if case.is_usually_broken() { expect model.usual_day(case.commands) == case.example() }
+  })
+}
+
+test "no run breaks the rule by the same change with just some of the departures" (seed: u64) {
+  for_each_case(seed, case => {
+    departed = case.departures(case.finding, case.example())
+    for run in case.runs_showing(case.finding) {
+      others = case.departures(case.finding, run)
+      if others.is_empty() or not case.sets_value_twice() {
+        expect others == departed or not departed.has_all(others)
+      }
+    }
+  })
+}
+
+test "an example has departures only if every setter that could be blamed needs some" (seed: u64) {
+  for_each_case(seed, case => {
+    :only_while(condition) = case.rule.demand else return
+    if case.departures(case.finding, case.example()).is_empty() { return }
+    at = case.finding.command
+    for run in case.timelines {
+      for cause in state_model.causes(condition, case.setup, case.commands, run, at) {
+        Reading { setter, .. } = cause else continue
+        expect not model.departures(case.commands, [at, setter else at], run).is_empty()
+      }
+    }
+  })
+}
+
+test "a cause only changes to show the usual day, or to spare every departure" (seed: u64) {
+  for_each_case(seed, case => {
+    if case.is_usually_broken() or not case.has_new_cause() { return }
+    expect (case.finding.value is none) == (case.plain.value is none)
+    expect case.departures(case.finding, case.example()).is_empty()
+    for run in case.runs_showing(case.plain) {
+      expect not case.departures(case.plain, run).is_empty()
+    }
+  })
+}
+
+test "where it's enough to write the usual durations in, no involved command changes" (seed: u64) {
+  for_each_case(seed, case => {
+    if case.is_usually_broken() or case.has_new_cause() { return }
+    named = named_by(case.finding)
+    var written = example_of(case.plain)
+    for at, item in case.commands {
+      if item.usual is some(usual) and not model.involves(case.commands, named, at) {
+        written[at] = usual
+      }
+    }
+
+    if case.rule.demand is :avoids(_, _) | :between(_, _) { expect case.finding.example == written }
+    is_enough = case.runs_showing(case.finding).has(model.play(case.commands, written))
+    if is_enough and not case.sets_value_twice() {
+      for at, duration in example_of(case.finding) {
+        expect duration == written[at] or not model.involves(case.commands, named, at)
+      }
+    }
+  })
 }
 
 fn flag_of(finding: Finding) -> (Text, Size, Size?, Bool) {
