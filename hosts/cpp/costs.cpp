@@ -1,33 +1,19 @@
 // Checks plain, regular drafts whose time or memory could grow much faster than their size. The
 // limits are many times what the checks need, so that a slow machine still passes.
 
-#include <ctime>
-
 #include "expect.hpp"
 #include "rover.hpp"
+#include "timing.hpp"
 
 namespace {
 
 using namespace rover;
-using Draft = std::vector<Command>;
 
 std::size_t count_findings_promptly(const std::string &rule, const Draft &draft) {
-  const std::clock_t began = std::clock();
-  const auto findings = Rules("commands a, b rule r: " + rule).check(Sequence(draft));
-  const double seconds = double(std::clock() - began) / CLOCKS_PER_SEC;
-  std::printf("%-28s %6zu commands in %.2f s\n", rule.c_str(), draft.size(), seconds);
-  EXPECT(seconds < 20);
-  for (const Finding &finding : findings) EXPECT(finding.example);
-  return findings.size();
-}
-
-// The commands are a, b, a, b and so on, dealt out to the tracks in turn.
-Draft alternating(unsigned size, unsigned tracks) {
-  Draft draft;
-  for (unsigned at = 0; at < size; ++at) {
-    draft.push_back({std::to_string(at), at % 2 ? "b" : "a", std::to_string(at % tracks), 10, 30});
-  }
-  return draft;
+  const TimedCheck check = time_check("commands a, b rule r: " + rule, draft);
+  std::printf("%-28s %6zu commands in %.2f s\n", rule.c_str(), draft.size(), check.seconds);
+  EXPECT(check.seconds < 20);
+  return check.findings.size();
 }
 
 // Makes each command wait for every track's command of the step before.
@@ -42,14 +28,6 @@ void put_in_lockstep(Draft &draft, unsigned tracks) {
 void tracks_that_drift_apart_are_checked_promptly() {
   EXPECT(count_findings_promptly("a only after b within 1m", alternating(1000, 2)) == 334);
   EXPECT(count_findings_promptly("a followed by b within 1m", alternating(1000, 2)) == 334);
-}
-
-// For half of the findings, up to hundreds of bs have to be quicker than usual.
-void examples_that_need_many_departures_are_found_promptly() {
-  Draft draft = alternating(1000, 2);
-  for (Command &command : draft) command.usual = 20;
-  EXPECT(count_findings_promptly("a only after b within 1m", draft) == 334);
-  EXPECT(count_findings_promptly("a followed by b within 1m", draft) == 334);
 }
 
 void a_long_safe_track_passes_promptly() {
@@ -111,11 +89,10 @@ void a_safe_day_with_ten_states_passes_promptly() {
   }
 
   // An effort of 1 shows that it doesn't take a case for each later `off`.
-  const std::clock_t began = std::clock();
-  EXPECT(Rules(text).check(Sequence(draft), 1).empty());
-  const double seconds = double(std::clock() - began) / CLOCKS_PER_SEC;
-  std::printf("%-28s %6zu commands in %.2f s\n", "ten states", draft.size(), seconds);
-  EXPECT(seconds < 5);
+  const TimedCheck check = time_check(text, draft, {}, 1);
+  std::printf("%-28s %6zu commands in %.2f s\n", "ten states", draft.size(), check.seconds);
+  EXPECT(check.findings.empty());
+  EXPECT(check.seconds < 5);
 }
 
 // All the tracks wait for each other at every step, and the last command is only late if each step
@@ -135,7 +112,6 @@ void one_finding_takes_little_memory(unsigned tracks) {
 int main() {
   for (unsigned tracks : {1, 2, 8, 100, 4000}) one_finding_takes_little_memory(tracks);
   tracks_that_drift_apart_are_checked_promptly();
-  examples_that_need_many_departures_are_found_promptly();
   a_long_safe_track_passes_promptly();
   a_long_track_of_instants_passes_promptly();
   instants_in_lockstep_are_checked_promptly();

@@ -1,17 +1,16 @@
-// Checks drafts whose examples need hundreds of departures, and compares the time with that of the
-// same drafts without their usual durations.
+// Checks drafts whose examples need hundreds of departures. For most, it compares the time with
+// that of the same draft without its usual durations.
 // Usage: usual_costs [COMMANDS]
 
-#include <ctime>
 #include <random>
 
 #include "expect.hpp"
 #include "rover.hpp"
+#include "timing.hpp"
 
 namespace {
 
 using namespace rover;
-using Draft = std::vector<Command>;
 
 const std::string declarations = R"(
   commands fire, arm, disarm, log, move, warm
@@ -47,31 +46,21 @@ void add_track(Draft &draft, unsigned count, const std::vector<Step> &steps) {
   }
 }
 
-struct Cost {
-  std::size_t findings;
-  double seconds;
-};
-
-Cost cost_of(const Form &form, const Draft &draft) {
-  const Rules rules(declarations + "rule r: " + form.rule);
-  const std::clock_t began = std::clock();
-  const auto findings = rules.check_from(Sequence(draft), {{"pyro", {"off"}}});
-  for (const Finding &finding : findings) EXPECT(finding.example);
-  return {findings.size(), double(std::clock() - began) / CLOCKS_PER_SEC};
-}
-
-std::size_t count_findings_promptly(const Form &form, Draft draft) {
-  const Cost with = cost_of(form, draft);
+// Returns the number of findings, which is the same either way.
+std::size_t check_with_and_without_usual(const Form &form, Draft draft) {
+  const std::string rules = declarations + "rule r: " + form.rule;
+  const std::vector<State> start = {{"pyro", {"off"}}};
+  const TimedCheck with = time_check(rules, draft, start);
   for (Command &command : draft) command.usual.reset();
-  const Cost without = cost_of(form, draft);
+  const TimedCheck without = time_check(rules, draft, start);
   std::printf("%-32s %5zu commands in %.2f s, and %.2f s with usual durations\n", form.rule,
               draft.size(), without.seconds, with.seconds);
   std::fflush(stdout);
 
   // A ratio says little about a check that takes a few milliseconds.
   EXPECT(with.seconds < 10 * without.seconds || with.seconds < 0.25);
-  EXPECT(with.findings == without.findings);
-  return with.findings;
+  EXPECT(with.findings.size() == without.findings.size());
+  return with.findings.size();
 }
 
 // The partners leave one gap, before a hold, and only if most of them are quicker than usual.
@@ -83,14 +72,14 @@ std::vector<std::size_t> count_findings_around_a_hold(unsigned size) {
     add_track(draft, size * 3 / 10, {{form.partner}});
     add_track(draft, size * 4 / 10, {{form.partner}});
     draft[size * 6 / 10].not_before = size * 35 / 10;
-    counts.push_back(count_findings_promptly(form, draft));
+    counts.push_back(check_with_and_without_usual(form, draft));
   }
 
   Draft draft;
   add_track(draft, size * 3 / 10, only_while.steps);
   add_track(draft, size * 7 / 10, {{only_while.partner}});
   draft[size * 65 / 100].not_before = size * 37 / 10;
-  counts.push_back(count_findings_promptly(only_while, draft));
+  counts.push_back(check_with_and_without_usual(only_while, draft));
   return counts;
 }
 
@@ -118,8 +107,21 @@ void drawn_drafts_are_checked_promptly(unsigned size) {
   std::mt19937 random(1);
   for (unsigned round = 0; round < 8; ++round) {
     for (const Form &form : {only_after, followed_by, only_during, only_while}) {
-      count_findings_promptly(form, draw_draft(form, size, random));
+      check_with_and_without_usual(form, draw_draft(form, size, random));
     }
+  }
+}
+
+// For half of the findings, up to hundreds of bs have to be quicker than usual.
+void tracks_that_drift_apart_are_checked_promptly_with_usual() {
+  Draft draft = alternating(1000, 2);
+  for (Command &command : draft) command.usual = 20;
+  for (const std::string rule : {"a only after b within 1m", "a followed by b within 1m"}) {
+    const TimedCheck check = time_check("commands a, b rule r: " + rule, draft);
+    std::printf("%-32s %5zu commands in %.2f s with usual durations\n", rule.c_str(), draft.size(),
+                check.seconds);
+    EXPECT(check.findings.size() == 334);
+    EXPECT(check.seconds < 20);
   }
 }
 
@@ -127,6 +129,7 @@ void drawn_drafts_are_checked_promptly(unsigned size) {
 
 int main(int argc, char **argv) {
   const unsigned size = argc > 1 ? std::stoul(argv[1]) : 1000;
+  tracks_that_drift_apart_are_checked_promptly_with_usual();
   drawn_drafts_are_checked_promptly(size / 2);
   const auto counts = count_findings_around_a_hold(size);
   if (size == 1000) EXPECT(counts == std::vector<std::size_t>{200, 201, 101, 106});
