@@ -2,21 +2,22 @@
 // commands might take.
 
 import ./src/check { Finding }
-import ./src/conditions
 import ./src/draft { Command, DraftError }
 import ./src/endings
-import ./src/gaps { Envelope, Gap, can_be_apart }
+import ./src/envelope { Envelope }
+import ./src/gaps { Gap, can_be_apart }
 import ./src/meaning { breaks }
 import ./src/parser
 import ./src/plan { Plan }
 import ./src/raw { RawCommand }
 import ./src/rules { Rulebook, State }
-import ./src/search
 import ./src/setup { RawState, Setup, StartError }
 import ./src/state_meaning { can_end_with }
 import ./src/timeline { Event, Span, time }
 import ./src/turns { Run }
 import ./src/wording
+import ./src/search
+import ./src/conditions
 
 // A rover's compiled rules. They never change, so one set can check any number of drafts.
 pub type Rules { book: Rulebook }
@@ -138,7 +139,7 @@ export fn Sequence.gap(self, from: Event, to: Event) -> Gap? {
   claim terminates
 
   count = @envelope.plan.commands.size
-  if from.is_among(count) and to.is_among(count) { @envelope.gap(from, to) } else { none }
+  if from.is_among(count) and to.is_among(count) { gaps.between(@envelope, from, to) } else { none }
 }
 
 // The number of cases that the search for one example may look at, unless the caller chooses

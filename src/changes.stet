@@ -2,7 +2,8 @@
 //
 // A starting value counts as a change too, which the day's start makes ahead of all the others.
 
-import ./gaps { Envelope, Lags }
+import ./envelope { Envelope }
+import ./lags { Lags, tight_lags_are_reached }
 import ./partners
 import ./plan { Plan }
 import ./setup { Setup }
@@ -87,7 +88,7 @@ pub fn can_outlast(take lags: Lags, envelope: Envelope, others: [Event]) -> Bool
     if lags.pins.is_empty()
         and lags.anchor.is_among(lags.spans.size)
         and lags.lag(lags.anchor) == 0 {
-      gaps.tight_lags_are_reached(envelope, lags)
+      tight_lags_are_reached(envelope, lags)
     }
   }
 
@@ -113,7 +114,7 @@ pub fn Past.new(envelope: Envelope, last: Event) -> Past {
     List.filled(envelope.plan.commands.size, false)
   }
 
-  Past { lags: envelope.lags(last), is_earlier }
+  Past { lags: Lags(envelope, last), is_earlier }
 }
 
 pub spec fn Past.holds(self, event: Event) -> Bool {

@@ -2,7 +2,7 @@
 
 import ./conditions { Watch }
 import ./duties { Duty }
-import ./gaps { Envelope }
+import ./envelope { Envelope }
 import ./instants
 import ./meaning {
   breaks, concerns, has_no_departures, is_closer, is_usual_day, keeps_by_order, plainly_keeps,

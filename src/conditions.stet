@@ -1,15 +1,17 @@
 // Searches for a timeline in which a command doesn't have the state that it needs.
 
 import ./changes { Change, Past, has_one_setter, is_listed }
+import ./envelope { Envelope }
 import ./exposure { Rival, Subject, are_from_start, is_in_time }
-import ./gaps { Envelope, Lags, keeps_pins }
+import ./lags { Lags }
 import ./meaning { has_no_departures, is_closer }
 import ./partners
+import ./pins { keeps_pins }
 import ./plan { Plan }
 import ./rules { Condition }
 import ./seconds { Seconds }
 import ./setup { Setup }
-import ./state_meaning { has_wrong_value, heeds, is_to_blame, is_unmet, races, sets }
+import ./state_meaning { has_wrong_value, heeds, is_to_blame, races, sets }
 import ./timeline { Event, Span, time }
 import ./usual
 
@@ -126,7 +128,7 @@ pub fn find_example(envelope: Envelope, watch: Watch, at: Size, max_cases: Size)
 
   is_later = partners.mark_later(envelope.plan, at)
   subject = watch.subject(envelope.plan, at, is_later)
-  lags = envelope.lags(:start(at))
+  lags = Lags(envelope, :start(at))
 
   // Most changes need no search, since they're always replaced in time, or always come too late.
   made = subject.already_made(lags)

@@ -1,12 +1,13 @@
 // Works out which values a state could have once every command has ended.
 
 import ./changes { Change, Past }
-import ./gaps { Envelope }
+import ./envelope { Envelope }
 import ./plan { Plan }
 import ./rules { State }
 import ./setup { Setup }
 import ./state_meaning { can_end_with, comes_before, is_change, is_last_change, sets }
 import ./timeline { Event, Span }
+import ./lags
 
 // Returns the state with just those values.
 pub fn of(state: State, setup: Setup, envelope: Envelope) -> State {
@@ -66,7 +67,7 @@ fn can_be_last(envelope: Envelope, event: Event, events: [Event]) -> Bool {
   }
 
   not changes.leads_to_any(envelope.plan, event, events)
-    and changes.can_outlast(envelope.lags(event), envelope, events)
+    and changes.can_outlast(lags.Lags(envelope, event), envelope, events)
 }
 
 spec fn is_last(plan: Plan, spans: [Span], event: Event, events: [Event]) -> Bool {

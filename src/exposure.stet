@@ -7,7 +7,9 @@
 // that has been made even then can't be put off, so it has to come no later than the change.
 
 import ./changes { Change, Past }
-import ./gaps { Envelope, Lags, keeps_pins }
+import ./envelope { Envelope }
+import ./lags { Lags }
+import ./pins { keeps_pins }
 import ./plan { Plan }
 import ./seconds { Seconds }
 import ./state_meaning { comes_before }

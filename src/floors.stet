@@ -3,7 +3,8 @@
 // A search only lowers its lags, so once one is below its floor, none of those runs is left to
 // find. Floors needn't be exact: one that's too low only leaves more to the search.
 
-import ./gaps { Envelope, Lags }
+import ./envelope { Envelope }
+import ./lags { Lags }
 import ./plan { Plan }
 import ./timeline { Event, Span, time }
 

@@ -3,7 +3,7 @@
 // Times can't show that two commands in one second are in order, and following the waits from each
 // instant would take a pass through the draft. Here one pass does for them all.
 
-import ./gaps { Envelope }
+import ./envelope { Envelope }
 import ./meaning { breaks_timing }
 import ./partners
 import ./plan { Plan }

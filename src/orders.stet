@@ -3,10 +3,11 @@
 // Most pairs run in the same order whatever the durations. Showing that takes a pass over the whole
 // draft, but one pass settles all that come before a command, so it isn't left to the search.
 
-import ./gaps { Envelope }
+import ./envelope { Envelope }
 import ./meaning { always_precedes }
 import ./seconds { Seconds }
-import ./timeline { Span, time }
+import ./timeline { time }
+import ./lags
 
 pub type Pairs = Set<(Size, Size)>
 
@@ -97,6 +98,6 @@ fn overruns_into(envelope: Envelope, firsts: [Size], second: Size, margin: Secon
   unsure = firsts.filter(at => envelope.earliest[at].end <= deadline < envelope.latest[at].end)
   if unsure.is_empty() { return [] }
 
-  lags = envelope.lags(:start(second))
+  lags = lags.Lags(envelope, :start(second))
   unsure.filter(at => lags.of(:end(at)) > -margin)
 }

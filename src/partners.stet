@@ -3,7 +3,7 @@
 // Times can't always tell, since commands that take no time share a second with those that they
 // wait on, and with those that wait on them.
 
-import ./gaps { Envelope }
+import ./envelope { Envelope }
 import ./meaning { is_on_wrong_side, is_timely, needs_gap }
 import ./plan { Plan }
 import ./rules { Relation }

@@ -8,7 +8,9 @@
 // has to move with it, and looks again. A window that has closed stays closed, so each case but the
 // last uses one up, and the size of a range costs nothing.
 
-import ./gaps { Envelope, Lags, keeps_pins }
+import ./envelope { Envelope }
+import ./lags { Lags }
+import ./pins { keeps_pins }
 import ./plan { Plan }
 import ./timeline { Span, is_no_later_from, time }
 import ./windows { Part, Window, is_plainly_in_any, misses_all }
@@ -35,7 +37,7 @@ pub fn find_example(envelope: Envelope, part: Part, windows: [Window], max_cases
   if windows.any(window => is_certain(envelope, part, window)) { return :impossible }
 
   proof full_examples_suffice(envelope, part, windows)
-  search_from(envelope.lags(part.first()), envelope.plan, part, windows, max_cases)
+  search_from(Lags(envelope, part.first()), envelope.plan, part, windows, max_cases)
 }
 
 // Takes a search up again, from tight lags that have gained some pins or caps. It never gives up.

@@ -9,11 +9,13 @@
 // each would push a command into the same stretch of windows. Floors keep that reason, and rule the
 // rest of them out with no search.
 
+import ./envelope { Envelope }
 import ./exposure { Subject }
 import ./floors { Floors }
-import ./gaps { Envelope, Lags, Pins, keeps_pins, pin_of }
+import ./lags { Lags }
 import ./meaning { departs, has_no_departures, is_closer, is_involved }
 import ./partners
+import ./pins { Pins, are_in_range, keeps_pins, pin_of }
 import ./plan { Plan }
 import ./search
 import ./timeline { Event, Span }
@@ -266,7 +268,7 @@ spec fn Goal.can_start_from(self, plan: Plan, lags: Lags) -> Bool {
     and lags.anchor == @anchor()
     and lags.lag(lags.anchor) <= 0
     and lags.spans.size == plan.commands.size
-    and gaps.are_in_range(lags.pins, plan)
+    and are_in_range(lags.pins, plan)
     and pin_of(lags.pins, @command()) is none
 }
 
