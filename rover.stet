@@ -2,6 +2,7 @@
 // commands might take.
 
 import ./src/check { Finding }
+import ./src/conditions
 import ./src/draft { Command, DraftError }
 import ./src/endings
 import ./src/envelope { Envelope }
@@ -11,13 +12,12 @@ import ./src/parser
 import ./src/plan { Plan }
 import ./src/raw { RawCommand }
 import ./src/rules { Rulebook, State }
+import ./src/search
 import ./src/setup { RawState, Setup, StartError }
 import ./src/state_meaning { can_end_with }
 import ./src/timeline { Event, Span, time }
 import ./src/turns { Run }
 import ./src/wording
-import ./src/search
-import ./src/conditions
 
 // A rover's compiled rules. They never change, so one set can check any number of drafts.
 pub type Rules { book: Rulebook }

@@ -2,12 +2,12 @@
 
 import ./changes { Change, Past }
 import ./envelope { Envelope }
+import ./lags { Lags }
 import ./plan { Plan }
 import ./rules { State }
 import ./setup { Setup }
 import ./state_meaning { can_end_with, comes_before, is_change, is_last_change, sets }
 import ./timeline { Event, Span }
-import ./lags
 
 // Returns the state with just those values.
 pub fn of(state: State, setup: Setup, envelope: Envelope) -> State {
@@ -67,7 +67,7 @@ fn can_be_last(envelope: Envelope, event: Event, events: [Event]) -> Bool {
   }
 
   not changes.leads_to_any(envelope.plan, event, events)
-    and changes.can_outlast(lags.Lags(envelope, event), envelope, events)
+    and changes.can_outlast(Lags(envelope, event), envelope, events)
 }
 
 spec fn is_last(plan: Plan, spans: [Span], event: Event, events: [Event]) -> Bool {

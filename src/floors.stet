@@ -6,7 +6,7 @@
 import ./envelope { Envelope }
 import ./lags { Lags }
 import ./plan { Plan }
-import ./timeline { Event, Span, time }
+import ./timeline { Event, Span, measured_from, time }
 
 // For each event, a number of seconds by which it comes after the anchor, at least.
 pub data Floors { anchor: Event, day_start: Int, spans: List<Span> }
@@ -26,11 +26,7 @@ pub fn Floors.new(envelope: Envelope, anchor: Event) -> Floors {
   }
 
   last = anchor.time_in(envelope.latest)
-  var floors = Floors {
-    anchor,
-    day_start: -last,
-    spans: envelope.earliest.map(span => Span { start: span.start - last, end: span.end - last }),
-  }
+  var floors = Floors { anchor, day_start: -last, spans: measured_from(envelope.earliest, last) }
 
   floors.raise(anchor, 0)
   floors

@@ -6,7 +6,7 @@
 import ./envelope { Envelope }
 import ./pins { Pins, are_in_range, keeps_pins, pin_of }
 import ./plan { Plan }
-import ./timeline { Event, Span, is_no_later, is_no_later_from, time }
+import ./timeline { Event, Span, is_no_later, is_no_later_from, measured_from, time }
 
 // For each event, the most seconds by which it can come after the anchor, in the runs that keep the
 // pins.
@@ -45,12 +45,7 @@ pub fn Lags.in_run(spans: [Span], anchor: Event, take pins: Pins) -> Lags {
   }
 
   zero = anchor.time_in(spans)
-  Lags {
-    anchor,
-    day_start: -zero,
-    spans: spans.map(span => Span { start: span.start - zero, end: span.end - zero }),
-    pins,
-  }
+  Lags { anchor, day_start: -zero, spans: measured_from(spans, zero), pins }
 }
 
 pub spec fn Lags.lag(self, event: Event) -> Int {
@@ -90,9 +85,7 @@ pub spec fn Lags.are_reached_in(self, spans: [Span]) -> Bool {
 }
 
 // Returns the timeline in which each event is at its full lag.
-pub fn Lags.timeline(self) -> List<Span> {
-  @spans.map(span => Span { start: span.start - @day_start, end: span.end - @day_start })
-}
+pub fn Lags.timeline(self) -> List<Span> { measured_from(@spans, @day_start) }
 
 // Lowers one event's lag, unless it's that low already.
 pub fn Lags.cap(edit self, event: Event, most: Int) {
@@ -127,7 +120,7 @@ pub fn Lags.seen_from(self, anchor: Event, lag: Int) -> Lags {
   var lags = Lags {
     anchor,
     day_start: @day_start - lag,
-    spans: @spans.map(span => Span { start: span.start - lag, end: span.end - lag }),
+    spans: measured_from(@spans, lag),
     pins: @pins,
   }
 
@@ -144,13 +137,13 @@ pub fn Lags.tighten(edit self, plan: Plan) {
 
   // Each branch is compiled by itself, so lags that have no pins don't pay for looking them up.
   if @pins.is_empty() {
-    @tighten_twice(plan, has_pins: false)
+    @tighten_back_and_forward(plan, has_pins: false)
   } else {
-    @tighten_twice(plan, has_pins: true)
+    @tighten_back_and_forward(plan, has_pins: true)
   }
 }
 
-inline fn Lags.tighten_twice(edit self, plan: Plan, has_pins: Bool) {
+inline fn Lags.tighten_back_and_forward(edit self, plan: Plan, has_pins: Bool) {
   proved require @spans.size == plan.commands.size and has_pins == not @pins.is_empty()
   claim @follow_from(old self, plan) and if are_in_range(@pins, plan) { @are_tight(plan) }
 

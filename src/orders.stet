@@ -4,10 +4,10 @@
 // draft, but one pass settles all that come before a command, so it isn't left to the search.
 
 import ./envelope { Envelope }
+import ./lags { Lags }
 import ./meaning { always_precedes }
 import ./seconds { Seconds }
 import ./timeline { time }
-import ./lags
 
 pub type Pairs = Set<(Size, Size)>
 
@@ -98,6 +98,6 @@ fn overruns_into(envelope: Envelope, firsts: [Size], second: Size, margin: Secon
   unsure = firsts.filter(at => envelope.earliest[at].end <= deadline < envelope.latest[at].end)
   if unsure.is_empty() { return [] }
 
-  lags = lags.Lags(envelope, :start(second))
+  lags = Lags(envelope, :start(second))
   unsure.filter(at => lags.of(:end(at)) > -margin)
 }

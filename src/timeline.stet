@@ -40,6 +40,11 @@ pub fn Event.time_in(self, spans: [Span]) -> Int {
   }
 }
 
+// Returns the same times, on a clock that reads 0 at the second `zero`.
+pub fn measured_from(spans: [Span], zero: Int) -> List<Span> {
+  spans.map(span => Span { start: span.start - zero, end: span.end - zero })
+}
+
 // Whether nothing happens later in the first list of times than in the second.
 pub spec fn is_no_later(first: [Span], second: [Span]) -> Bool {
   first.size == second.size and every at in 0..first.size {
