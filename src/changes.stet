@@ -4,11 +4,11 @@
 
 import ./envelope { Envelope }
 import ./lags { Lags, tight_lags_are_reached }
-import ./partners
 import ./plan { Plan }
 import ./setup { Setup }
 import ./state_meaning { comes_before, leads_to, sets }
 import ./timeline { Event, Span, are_over_by, time }
+import ./waits
 
 pub data Change { event: Event, value: Text }
 
@@ -60,7 +60,7 @@ pub fn leads_to_any(plan: Plan, first: Event, others: [Event]) -> Bool {
   claim result == any other in others { leads_to(plan, first, other) }
 
   at = first.command() else return others.any(other => other is not :day_start)
-  is_later = partners.mark_later(plan, at)
+  is_later = waits.mark_later(plan, at)
   (first is :start(_) and others.has(:end(at)))
     or others.any(other => other.command() is some(later) and is_later[later])
 }
@@ -109,7 +109,7 @@ pub fn Past.new(envelope: Envelope, last: Event) -> Past {
   }
 
   is_earlier = if last.command() is some(at) {
-    partners.mark_earlier(envelope.plan, at)
+    waits.mark_earlier(envelope.plan, at)
   } else {
     List.filled(envelope.plan.commands.size, false)
   }

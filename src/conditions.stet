@@ -5,7 +5,6 @@ import ./envelope { Envelope }
 import ./exposure { Rival, Subject, are_from_start, is_in_time }
 import ./lags { Lags }
 import ./meaning { has_no_departures, is_closer }
-import ./partners
 import ./pins { keeps_pins }
 import ./plan { Plan }
 import ./rules { Condition }
@@ -14,6 +13,7 @@ import ./setup { Setup }
 import ./state_meaning { has_wrong_value, heeds, is_to_blame, races, sets }
 import ./timeline { Event, Span, time }
 import ./usual
+import ./waits
 
 // A condition, as it applies to one draft.
 pub type Watch {
@@ -67,7 +67,7 @@ fn Watch.subject(self, plan: Plan, at: Size, is_later: [Bool]) -> Subject {
 
   // A `for` already keeps any change in the command's own second from helping it.
   can_race = plan.commands[at].is_instant() and @lead == 0
-  is_earlier: List<Bool> = if can_race { partners.mark_earlier(plan, at) } else { [] }
+  is_earlier: List<Bool> = if can_race { waits.mark_earlier(plan, at) } else { [] }
   var rivals = List<Rival>()
   rivals.reserve(@steps.size)
   for step in @steps {
@@ -126,7 +126,7 @@ pub fn find_example(envelope: Envelope, watch: Watch, at: Size, max_cases: Size)
     envelope.usual_day == spans
   }
 
-  is_later = partners.mark_later(envelope.plan, at)
+  is_later = waits.mark_later(envelope.plan, at)
   subject = watch.subject(envelope.plan, at, is_later)
   lags = Lags(envelope, :start(at))
 
@@ -299,10 +299,10 @@ fn clear_if_too_late(edit is_cleared: [Bool], plan: Plan, at: Size, lags: Lags, 
       }
     }
   } by {
-    partners.waiting_shows_in_times(plan, spans, other)
+    waits.waiting_shows_in_times(plan, spans, other)
   }
 
-  for other, is_later in partners.mark_later(plan, setter) {
+  for other, is_later in waits.mark_later(plan, setter) {
     if is_later { is_cleared[other] = true }
   }
 }

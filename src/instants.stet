@@ -5,10 +5,10 @@
 
 import ./envelope { Envelope }
 import ./meaning { breaks_timing }
-import ./partners
 import ./plan { Plan }
 import ./rules { Delay, Kinds, Rule }
 import ./timeline { Span }
+import ./waits
 
 // Marks instants that always keep the rule. One that isn't marked may keep it too.
 pub fn mark_served(rule: Rule, envelope: Envelope) -> List<Bool> {
@@ -58,7 +58,7 @@ fn always_follows(envelope: Envelope, first: Size, second: Size, delay: Delay) -
   prove every spans: List<Span> {
     if envelope.plan.allows(spans) { spans[first].end <= spans[second].start }
   } by {
-    partners.waiting_shows_in_times(envelope.plan, spans, second)
+    waits.waiting_shows_in_times(envelope.plan, spans, second)
   }
 
   most = envelope.latest[second].start - envelope.earliest[first].end
@@ -109,7 +109,7 @@ fn first_waiting(envelope: Envelope, kinds: Kinds) -> List<Size?> {
   for at in reverse plan.order {
     offered: Size? = if kinds.has(plan.commands[at].kind) { at } else { nearest[at] }
     partner = offered else continue
-    proof partners.chains_end_in_a_direct_wait(plan, partner)
+    proof waits.chains_end_in_a_direct_wait(plan, partner)
     for awaited in plan.prerequisites[at] {
       if envelope.latest[partner].start <= envelope.latest[nearest[awaited] else partner].start {
         nearest[awaited] = partner

@@ -14,11 +14,11 @@ import ./exposure { Subject }
 import ./floors { Floors }
 import ./lags { Lags }
 import ./meaning { departs, has_no_departures, is_closer, is_involved }
-import ./partners
 import ./pins { Pins, are_in_range, keeps_pins, pin_of }
 import ./plan { Plan }
 import ./search
 import ./timeline { Event, Span }
+import ./waits
 import ./windows { Mark, Part, Window }
 
 // What an example has to show.
@@ -213,7 +213,7 @@ fn bystanders(plan: Plan, at: Size, other: Size?) -> List<Size> {
 
 // Leaves out a command, and all that it waits on.
 fn apart_from(plan: Plan, named: Size, candidates: [Size]) -> List<Size> {
-  is_earlier = partners.mark_earlier(plan, named)
+  is_earlier = waits.mark_earlier(plan, named)
   candidates.filter(at => at != named and not is_earlier[at])
 }
 
