@@ -1,17 +1,16 @@
 // Applies each rule to each command that it's about.
 
+import ./close_pairs { Pairs }
 import ./conditions { Watch }
 import ./duties { Duty }
 import ./envelope { Envelope }
-import ./instants
 import ./meaning {
   breaks, concerns, has_no_departures, is_closer, is_usual_day, keeps_by_order, plainly_keeps,
 }
-import ./orders { Pairs }
-import ./partners
 import ./plan { Plan }
 import ./rules { Condition, Rule }
 import ./search
+import ./served
 import ./setup { Setup }
 import ./state_meaning { has_wrong_value, is_to_blame }
 import ./timeline { Event, Span }
@@ -236,8 +235,8 @@ fn check_rule(rule: Rule, setup: Setup, envelope: Envelope, effort: Size) -> Lis
   }
 
   others = duties.others_named_by(rule, envelope.plan.commands)
-  close = close_pairs(rule, envelope, others)
-  is_served = instants.mark_served(rule, envelope)
+  close = pairs_to_search(rule, envelope, others)
+  is_served = served.mark_served(rule, envelope)
   var findings = List<Finding>()
   for at, command in envelope.plan.commands {
     invariant search.look_at.calls.size >= effort_owed(findings, effort)
@@ -255,13 +254,13 @@ fn check_rule(rule: Rule, setup: Setup, envelope: Envelope, effort: Size) -> Lis
 }
 
 // For a `never` rule, returns the pairs that need a search.
-fn close_pairs(rule: Rule, envelope: Envelope, others: [Size]) -> Pairs {
+fn pairs_to_search(rule: Rule, envelope: Envelope, others: [Size]) -> Pairs {
   proved require duties.are_named_by(rule, envelope.plan.commands, others)
   claim are_close_pairs(rule, envelope.plan, result)
 
   :avoids(_, margin) = rule.demand else return Pairs()
   subjects = duties.positions_of(rule.subjects, envelope.plan.commands)
-  orders.close_pairs(envelope, subjects, others, margin)
+  close_pairs.among(envelope, subjects, others, margin)
 }
 
 spec fn are_close_pairs(rule: Rule, plan: Plan, pairs: Pairs) -> Bool {
@@ -298,7 +297,7 @@ fn check_command(
   // This spares most commands the pass through the draft that finding their partners takes.
   if rule.demand is :needs(_, relation)
       and others.any(
-        other => other != at and partners.plainly_serves(envelope, relation, at, other)
+        other => other != at and served.plainly_serves(envelope, relation, at, other)
       ) {
     return []
   }

@@ -3,6 +3,7 @@
 import ./changes { Change, Past, has_one_setter, is_listed }
 import ./envelope { Envelope }
 import ./exposure { Rival, Subject, are_from_start, is_in_time }
+import ./instants
 import ./lags { Lags }
 import ./meaning { has_no_departures, is_closer }
 import ./pins { keeps_pins }
@@ -10,7 +11,7 @@ import ./plan { Plan }
 import ./rules { Condition }
 import ./seconds { Seconds }
 import ./setup { Setup }
-import ./state_meaning { has_wrong_value, heeds, is_to_blame, races, sets }
+import ./state_meaning { has_wrong_value, heeds, is_to_blame, sets }
 import ./timeline { Event, Span, time }
 import ./usual
 import ./waits
@@ -66,14 +67,15 @@ fn Watch.subject(self, plan: Plan, at: Size, is_later: [Bool]) -> Subject {
   }
 
   // A `for` already keeps any change in the command's own second from helping it.
-  can_race = plan.commands[at].is_instant() and @lead == 0
-  is_earlier: List<Bool> = if can_race { waits.mark_earlier(plan, at) } else { [] }
+  can_tie = plan.commands[at].is_instant() and @lead == 0
+  is_earlier: List<Bool> = if can_tie { waits.mark_earlier(plan, at) } else { [] }
   var rivals = List<Rival>()
   rivals.reserve(@steps.size)
   for step in @steps {
     if not is_heeded(step.event, at, is_later) { continue }
-    needs_gap = can_race and step.is_allowed and could_come_after(plan, step.event, is_earlier)
-    rivals.push(Rival { event: step.event, lead: if needs_gap { 1 } else { @lead } })
+    loses_tie =
+      can_tie and step.is_allowed and instants.change_loses_tie(plan, step.event, is_earlier)
+    rivals.push(Rival { event: step.event, lead: if loses_tie { 1 } else { @lead } })
   }
 
   prove every rival in rivals {
@@ -85,12 +87,6 @@ fn Watch.subject(self, plan: Plan, at: Size, is_later: [Bool]) -> Subject {
   }
 
   Subject { command: at, rivals }
-}
-
-// Whether an instant can't count on an event in its own second to come first.
-fn could_come_after(plan: Plan, event: Event, is_earlier: [Bool]) -> Bool {
-  setter = event.command() else return false
-  not is_earlier[setter] and (event is :start(_) or plan.commands[setter].is_instant())
 }
 
 // An example has no change to blame if the command only starts too early in the day.
@@ -364,8 +360,8 @@ spec fn Watch.applies_to(self, plan: Plan, subject: Subject) -> Bool {
 }
 
 spec fn Watch.rival(self, plan: Plan, at: Size, step: Step) -> Rival {
-  needs_gap = @lead == 0 and step.is_allowed and races(plan, at, step.event)
-  Rival { event: step.event, lead: if needs_gap { 1 } else { @lead } }
+  loses_tie = @lead == 0 and step.is_allowed and state_meaning.loses_tie(plan, at, step.event)
+  Rival { event: step.event, lead: if loses_tie { 1 } else { @lead } }
 }
 
 // Whether no run is closer to usual with this change to blame, and the example has departures only

@@ -1,6 +1,7 @@
 // Turns what a rule asks of one command into windows.
 
 import ./draft { Command }
+import ./instants
 import ./meaning { breaks_timing, concerns, is_timely, plainly_keeps }
 import ./partners
 import ./plan { Plan }
@@ -103,7 +104,7 @@ pub fn of(rule: Rule, plan: Plan, at: Size, named: [Size]) -> List<Duty> {
     :avoids(_, margin) => others.map(other => avoid(at, other, margin))
     :needs(_, relation) => {
       allowed = partners.in_order(plan, relation, at, others)
-      [rely_on(at, allowed, relation, partners.mark_strict(plan, relation, at))]
+      [rely_on(at, allowed, relation, instants.mark_tie_losers(plan, relation, at))]
     }
     :between(opens, closes) => [keep_hours(at, opens, closes)]
     :only_while(_) => panic("a state's values aren't windows of time")
@@ -116,12 +117,12 @@ fn avoid(at: Size, other: Size, margin: Seconds) -> Duty {
   Duty { other, part: :whole(at), windows: [before, after] }
 }
 
-fn rely_on(at: Size, allowed: [Size], relation: Relation, is_strict: [Bool]) -> Duty {
-  proved require every partner in allowed { partner < is_strict.size }
+fn rely_on(at: Size, allowed: [Size], relation: Relation, loses_tie: [Bool]) -> Duty {
+  proved require every partner in allowed { partner < loses_tie.size }
   claim every spans: List<Span> {
     if at < spans.size and (every partner in allowed { partner < spans.size }) {
       misses_all(result.part, result.windows, spans) == every partner in allowed {
-        not is_timely(relation, is_strict[partner], spans[at], spans[partner])
+        not is_timely(relation, loses_tie[partner], spans[at], spans[partner])
       }
     }
   }
@@ -130,8 +131,8 @@ fn rely_on(at: Size, allowed: [Size], relation: Relation, is_strict: [Bool]) -> 
     every latest: List<Span> {
       every partner in allowed {
         if max(at, partner) < min(earliest.size, latest.size)
-            and is_timely(relation, is_strict[partner], earliest[at], latest[partner])
-            and is_timely(relation, is_strict[partner], latest[at], earliest[partner]) {
+            and is_timely(relation, loses_tie[partner], earliest[at], latest[partner])
+            and is_timely(relation, loses_tie[partner], latest[at], earliest[partner]) {
           windows.is_plainly_in_any(result.part, result.windows, earliest, latest)
         }
       }
@@ -140,7 +141,7 @@ fn rely_on(at: Size, allowed: [Size], relation: Relation, is_strict: [Bool]) -> 
 
   Duty {
     part: windows.related_part(relation, at),
-    windows: allowed.map(partner => windows.related(relation, partner, is_strict[partner])),
+    windows: allowed.map(partner => windows.related(relation, partner, loses_tie[partner])),
   }
 }
 

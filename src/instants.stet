@@ -1,121 +1,52 @@
-// Clears the instants that are served by a partner which the draft puts on the right side of them.
+// What an instant can't count on within its own second.
 //
-// Times can't show that two commands in one second are in order, and following the waits from each
-// instant would take a pass through the draft. Here one pass does for them all.
+// A partner or a change that comes in that second ties with the instant. Unless the draft puts the
+// two in the order that's needed, it may lose the tie, and then it only counts from another second.
 
-import ./envelope { Envelope }
-import ./meaning { breaks_timing }
+import ./meaning
 import ./plan { Plan }
-import ./rules { Delay, Kinds, Rule }
-import ./timeline { Span }
+import ./rules { Relation }
+import ./timeline { Event }
 import ./waits
 
-// Marks instants that always keep the rule. One that isn't marked may keep it too.
-pub fn mark_served(rule: Rule, envelope: Envelope) -> List<Bool> {
-  claim result.size == envelope.plan.commands.size
-  claim every at, is_marked in result {
-    if is_marked { always_keeps(rule, envelope.plan, at) }
-  }
-
-  commands = envelope.plan.commands
-  var is_served = List.filled(commands.size, false)
-  if not commands.any(command => command.is_instant()) { return is_served }
-
-  if rule.demand is :needs(kinds, :after(delay)) {
-    for at, nearest in last_awaited(envelope, kinds) {
-      if commands[at].is_instant() and nearest is some(partner) {
-        is_served[at] = always_follows(envelope, partner, at, delay)
-      }
-    }
-  } else if rule.demand is :needs(kinds, :followed_by(delay)) {
-    for at, nearest in first_waiting(envelope, kinds) {
-      if commands[at].is_instant() and nearest is some(partner) {
-        is_served[at] = always_follows(envelope, at, partner, delay)
-      }
-    }
-  }
-
-  is_served
+// Whether a partner can only serve the command from another second. `is_ordered` says whether the
+// draft puts it on the side where it's needed.
+pub fn partner_loses_tie(
+  plan: Plan,
+  relation: Relation,
+  at: Size,
+  partner: Size,
+  is_ordered: Bool,
+) -> Bool {
+  plan.commands[at].is_instant()
+    and (relation is :during or plan.commands[partner].is_instant() and not is_ordered)
 }
 
-spec fn always_keeps(rule: Rule, plan: Plan, at: Size) -> Bool {
-  every spans: List<Span> {
-    every other: Size? {
-      not (plan.allows(spans) and breaks_timing(rule, plan, spans, at, other))
-    }
+// Asks that of every command. Takes linear time.
+pub fn mark_tie_losers(plan: Plan, relation: Relation, at: Size) -> List<Bool> {
+  require at < plan.commands.size
+  claim result.size == plan.commands.size
+  claim every partner, is_marked in result {
+    is_marked == meaning.loses_tie(plan, relation, at, partner)
   }
+
+  size = plan.commands.size
+  if not plan.commands[at].is_instant() { return List.filled(size, false) }
+  is_ordered = match relation {
+    :after(_) => waits.mark_earlier(plan, at)
+    :followed_by(_) => waits.mark_later(plan, at)
+    :during => List.filled(size, false)
+  }
+
+  List.filled_by(
+    size,
+    partner => partner_loses_tie(plan, relation, at, partner, is_ordered[partner]),
+  )
 }
 
-// Whether a command that waits on another plainly starts within the delay of that one's end.
-fn always_follows(envelope: Envelope, first: Size, second: Size, delay: Delay) -> Bool {
-  proved require envelope.plan.waits_on(second, first)
-  claim every spans: List<Span> {
-    if result and envelope.plan.allows(spans) {
-      meaning.relates(:after(delay), spans[second], spans[first])
-    }
-  }
-
-  prove every spans: List<Span> {
-    if envelope.plan.allows(spans) { spans[first].end <= spans[second].start }
-  } by {
-    waits.waiting_shows_in_times(envelope.plan, spans, second)
-  }
-
-  most = envelope.latest[second].start - envelope.earliest[first].end
-  delay.wait == 0 and most <= (delay.within else most)
-}
-
-// For each command, returns the one of these kinds that it waits on whose earliest end is the last.
-fn last_awaited(envelope: Envelope, kinds: Kinds) -> List<Size?> {
-  claim result.size == envelope.plan.commands.size
-  claim every at, found in result {
-    if found is some(partner) {
-      envelope.plan.waits_on(at, partner) and kinds.has(envelope.plan.commands[partner].kind)
-    }
-  }
-
-  plan = envelope.plan
-  var nearest: List<Size?> = List.filled(plan.commands.size, none)
-  for at in plan.order {
-    for awaited in plan.prerequisites[at] {
-      offered: Size? = if kinds.has(plan.commands[awaited].kind) {
-        awaited
-      } else {
-        nearest[awaited]
-      }
-
-      partner = offered else continue
-      if envelope.earliest[partner].end >= envelope.earliest[nearest[at] else partner].end {
-        nearest[at] = partner
-      }
-    }
-  }
-
-  nearest
-}
-
-// For each command, returns the one of these kinds that waits on it whose latest start is the
-// first.
-fn first_waiting(envelope: Envelope, kinds: Kinds) -> List<Size?> {
-  claim result.size == envelope.plan.commands.size
-  claim every at, found in result {
-    if found is some(partner) {
-      envelope.plan.waits_on(partner, at) and kinds.has(envelope.plan.commands[partner].kind)
-    }
-  }
-
-  plan = envelope.plan
-  var nearest: List<Size?> = List.filled(plan.commands.size, none)
-  for at in reverse plan.order {
-    offered: Size? = if kinds.has(plan.commands[at].kind) { at } else { nearest[at] }
-    partner = offered else continue
-    proof waits.chains_end_in_a_direct_wait(plan, partner)
-    for awaited in plan.prerequisites[at] {
-      if envelope.latest[partner].start <= envelope.latest[nearest[awaited] else partner].start {
-        nearest[awaited] = partner
-      }
-    }
-  }
-
-  nearest
+// Whether an instant ignores an allowed value that this event sets in its second. `is_earlier`
+// marks the commands that the instant waits on.
+pub fn change_loses_tie(plan: Plan, event: Event, is_earlier: [Bool]) -> Bool {
+  setter = event.command() else return false
+  not is_earlier[setter] and (event is :start(_) or plan.commands[setter].is_instant())
 }

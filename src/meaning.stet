@@ -39,7 +39,7 @@ pub spec fn breaks_timing(rule: Rule, plan: Plan, spans: [Span], at: Size, other
           and not is_on_wrong_side(plan, relation, at, partner)
           and is_timely(
             relation,
-            needs_gap(plan, relation, at, partner),
+            loses_tie(plan, relation, at, partner),
             spans[at],
             spans[partner],
           ))
@@ -78,11 +78,11 @@ pub spec fn plainly_keeps(
         and (latest[at].end + margin <= earliest[met].start
           or latest[met].end + margin <= earliest[at].start)
       :needs(kinds, relation) => any partner in 0..commands.size {
-        is_strict = needs_gap(plan, relation, at, partner)
+        loses = loses_tie(plan, relation, at, partner)
         is_other(commands, kinds, at, partner)
           and not is_on_wrong_side(plan, relation, at, partner)
-          and is_timely(relation, is_strict, earliest[at], latest[partner])
-          and is_timely(relation, is_strict, latest[at], earliest[partner])
+          and is_timely(relation, loses, earliest[at], latest[partner])
+          and is_timely(relation, loses, latest[at], earliest[partner])
       }
       :between(opens, closes) => opens <= earliest[at].start and latest[at].end <= closes
       :only_while(_) => false
@@ -119,7 +119,7 @@ pub spec fn is_on_wrong_side(plan: Plan, relation: Relation, at: Int, partner: I
 }
 
 // Whether the command is an instant that this partner can't serve by meeting it in the same second.
-pub spec fn needs_gap(plan: Plan, relation: Relation, at: Int, partner: Int) -> Bool {
+pub spec fn loses_tie(plan: Plan, relation: Relation, at: Int, partner: Int) -> Bool {
   is_instant(plan, at) and match relation {
     :after(_) => is_instant(plan, partner) and not plan.waits_on(at, partner)
     :followed_by(_) => is_instant(plan, partner) and not plan.waits_on(partner, at)
@@ -127,10 +127,10 @@ pub spec fn needs_gap(plan: Plan, relation: Relation, at: Int, partner: Int) -> 
   }
 }
 
-// Whether a partner's times fit. If `is_strict`, it isn't enough for the two to touch.
-pub spec fn is_timely(relation: Relation, is_strict: Bool, subject: Span, partner: Span) -> Bool {
+// Whether a partner's times fit. If it loses a tie, it isn't enough for the two to touch.
+pub spec fn is_timely(relation: Relation, loses_tie: Bool, subject: Span, partner: Span) -> Bool {
   relates(relation, subject, partner)
-    and if is_strict {
+    and if loses_tie {
       match relation {
         :after(_) => partner.end < subject.start
         :followed_by(_) => subject.end < partner.start

@@ -119,7 +119,7 @@ pub spec fn is_made(
     sets(setup, plan.commands, event, condition.state, value)
       and not (condition.allowed.has(value)
         and time(spans, event) == start
-        and races(plan, at, event))
+        and loses_tie(plan, at, event))
   }
 }
 
@@ -133,7 +133,7 @@ pub spec fn heeds(plan: Plan, at: Size, event: Event) -> Bool {
 
 // Whether the command is an instant that ignores an allowed value which this event sets in its
 // second.
-pub spec fn races(plan: Plan, at: Size, event: Event) -> Bool {
+pub spec fn loses_tie(plan: Plan, at: Size, event: Event) -> Bool {
   is_instant(plan, at) and match event {
     :day_start => false
     :start(setter) => not plan.waits_on(at, setter)

@@ -3,7 +3,7 @@
 // of them.
 
 import ./draft { Command }
-import ./meaning { breaks, is_other, is_timely, needs_gap, relates }
+import ./meaning { breaks, is_other, is_timely, loses_tie, relates }
 import ./plan { Plan }
 import ./rules { Condition, Relation, Rule }
 import ./setup { Setup }
@@ -196,7 +196,7 @@ pub proof fn keeping_a_rule_serves_instants_in_turn(setup: Setup, plan: Plan) {
               and is_instant(plan, at)
               and is_timely(
                 relation,
-                needs_gap(plan, relation, at, partner),
+                loses_tie(plan, relation, at, partner),
                 run.spans[at],
                 run.spans[partner],
               ) {

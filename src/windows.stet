@@ -68,14 +68,14 @@ pub fn related_part(relation: Relation, subject: Size) -> Part {
   }
 }
 
-// The window in which that part has the relation to a partner. A strict one leaves out the seconds
-// in which the two would only touch.
-pub fn related(relation: Relation, partner: Size, is_strict: Bool) -> Window {
+// The window in which that part has the relation to a partner. If the partner loses a tie, it
+// leaves out the seconds in which the two would only touch.
+pub fn related(relation: Relation, partner: Size, loses_tie: Bool) -> Window {
   claim every subject: Size {
     every spans: List<Span> {
       if subject < spans.size and partner < spans.size {
         result.holds(related_part(relation, subject), spans)
-          == is_timely(relation, is_strict, spans[subject], spans[partner])
+          == is_timely(relation, loses_tie, spans[subject], spans[partner])
       }
     }
   }
@@ -84,27 +84,27 @@ pub fn related(relation: Relation, partner: Size, is_strict: Bool) -> Window {
     every earliest: List<Span> {
       every latest: List<Span> {
         if max(subject, partner) < min(earliest.size, latest.size)
-            and is_timely(relation, is_strict, earliest[subject], latest[partner])
-            and is_timely(relation, is_strict, latest[subject], earliest[partner]) {
+            and is_timely(relation, loses_tie, earliest[subject], latest[partner])
+            and is_timely(relation, loses_tie, latest[subject], earliest[partner]) {
           result.plainly_holds(related_part(relation, subject), earliest, latest)
         }
       }
     }
   }
 
-  gap = if is_strict { 1 } else { 0 }
+  inset = if loses_tie { 1 } else { 0 }
   match relation {
     :after(delay) => Window {
-      opens: Mark { event: :end(partner), offset: max(delay.wait, gap) },
+      opens: Mark { event: :end(partner), offset: max(delay.wait, inset) },
       closes: delay.within.map(most => Mark { event: :end(partner), offset: most }),
     }
     :followed_by(delay) => Window {
       opens: delay.within.map(most => Mark { event: :start(partner), offset: -most }),
-      closes: Mark { event: :start(partner), offset: -max(delay.wait, gap) },
+      closes: Mark { event: :start(partner), offset: -max(delay.wait, inset) },
     }
     :during => Window {
-      opens: Mark { event: :start(partner), offset: gap },
-      closes: Mark { event: :end(partner), offset: -gap },
+      opens: Mark { event: :start(partner), offset: inset },
+      closes: Mark { event: :end(partner), offset: -inset },
     }
   }
 }

@@ -13,7 +13,7 @@ pub type Pairs = Set<(Size, Size)>
 
 // Returns each pair of a subject and another command, unless the same one of them always ends at
 // least `margin` seconds before the other starts.
-pub fn close_pairs(envelope: Envelope, subjects: [Size], others: [Size], margin: Seconds) -> Pairs {
+pub fn among(envelope: Envelope, subjects: [Size], others: [Size], margin: Seconds) -> Pairs {
   claim every at in subjects {
     every other in others {
       result.has((at, other))
