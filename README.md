@@ -241,6 +241,7 @@ or runs out of memory, which throws in C++. The claims rest on definitions that 
 - How a draft can run: `Plan.allows` and `Plan.waits_on` in [src/plan.stet](src/plan.stet), and
   `waits_directly_on` in [src/draft.stet](src/draft.stet).
 - Breaking a rule, the usual day, and departing from it: [src/meaning.stet](src/meaning.stet).
+- What makes a finding true, close to usual and in order: [src/finding.stet](src/finding.stet).
 - The orders that one second's commands could take: [src/turns.stet](src/turns.stet).
 - The values that a state has: [src/state_meaning.stet](src/state_meaning.stet), and `Rules.setup` in
   rover.stet, which hands the `set` lines and starting values to both the checker and the claims.

@@ -1,11 +1,12 @@
 // Checks a rover's command sequences against its operating rules, for every duration that the
 // commands might take.
 
-import ./src/check { Finding }
+import ./src/check
 import ./src/conditions
 import ./src/draft { Command, DraftError }
 import ./src/endings
 import ./src/envelope { Envelope }
+import ./src/finding { Finding, are_in_order, effort_owed, flags_all }
 import ./src/gaps { Gap, can_be_apart }
 import ./src/meaning { breaks }
 import ./src/parser
@@ -205,7 +206,7 @@ export fn Rules.check_from(
 
   // **Nothing hidden.** One finding never masks another.
   claim if succeeds {
-    every rule in @book.rules { check.flags_all(result, rule, rover, day) }
+    every rule in @book.rules { flags_all(result, rule, rover, day) }
   }
 
   // **Real commands, and real examples,** with the values and the setters that they name.
@@ -234,13 +235,13 @@ export fn Rules.check_from(
   // nor is a pair that a fixed order keeps apart.
   claim if succeeds {
     every finding in result {
-      any rule in @book.rules { finding.is_fair(rule, rover, sequence.envelope) }
+      any rule in @book.rules { finding.is_fair(rule, sequence.envelope) }
     }
   }
 
   // **No giving up early.** The search looks at `effort` cases for each finding that's unproven.
   claim if succeeds {
-    search.look_at.calls.size + conditions.look_at.calls.size >= check.effort_owed(result, effort)
+    search.look_at.calls.size + conditions.look_at.calls.size >= effort_owed(result, effort)
   }
 
   // **Nothing left open.** The effort that it takes to settle a finding only grows with the draft.
@@ -249,7 +250,7 @@ export fn Rules.check_from(
   }
 
   // **In order, and none twice.**
-  claim if succeeds { check.are_in_order(result, @book.rules) }
+  claim if succeeds { are_in_order(result, @book.rules) }
 
   claim terminates
 

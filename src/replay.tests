@@ -1,7 +1,7 @@
 // Asks the slow models whether a timeline bears a finding out.
 
-import ./check { Finding }
 import ./draft { Command }
+import ./finding { Finding }
 import ./model
 import ./rules { Rule }
 import ./setup { Setup }

@@ -1,6 +1,7 @@
 import random { Rng }
-import ./check { Finding, check_rules }
+import ./check { check_rules }
 import ./draft { Command }
+import ./finding { Finding }
 import ./model
 import ./parser
 import ./replay { example_of, is_broken_on, is_shown_by }
