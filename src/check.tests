@@ -8,7 +8,8 @@ import ./samples {
   tangled_draft, vast_draft,
 }
 import ./state_model
-import ./timeline
+import ./timeline { Span }
+import ./plan { Plan }
 
 fn findings_for(rule: Str, commands: [Command], effort: Size = 1000) -> List<Finding> {
   book = parser.parse("commands drive, drill, pass, warm, move, stow rule r: {rule}")
@@ -179,7 +180,7 @@ test "with too many timelines to try, each example is real and no sample breaks 
   var rng = random.new(seed)
   commands = vast_draft(edit rng)
   day = Plan(commands)
-  var tried = List<List<timeline.Span>>()
+  var tried = List<List<Span>>()
   for _ in 0..20 {
     tried.push(day.run(commands.map(item => if rng.chance(0.5) {
       item.shortest

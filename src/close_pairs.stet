@@ -3,32 +3,45 @@
 // Most pairs run in the same order whatever the durations. Showing that takes a pass over the whole
 // draft, but one pass settles all that come before a command, so it isn't left to the search.
 
+import ./duties { is_rising }
 import ./envelope { Envelope }
 import ./lags { Lags }
 import ./meaning { always_precedes }
 import ./seconds { Seconds }
 import ./timeline { time }
 
-pub type Pairs = Set<(Size, Size)>
+type Pairs = Set<(Size, Size)>
 
 // Returns each pair of a subject and another command, unless the same one of them always ends at
-// least `margin` seconds before the other starts.
-pub fn among(envelope: Envelope, subjects: [Size], others: [Size], margin: Seconds) -> Pairs {
-  claim every at in subjects {
-    every other in others {
+// least `margin` seconds before the other starts. They go by subject, and then by the other.
+pub fn among(
+  envelope: Envelope,
+  subjects: [Size],
+  others: [Size],
+  margin: Seconds,
+) -> List<(Size, Size)> {
+  proved require is_rising(subjects) and is_rising(others)
+  claim every at: Size {
+    every other: Size {
       result.has((at, other))
-        == not (always_precedes(envelope.plan, at, other, margin)
-          or always_precedes(envelope.plan, other, at, margin))
+        == (subjects.has(at) and others.has(other) and can_meet(envelope, at, other, margin))
     }
+  }
+
+  claim every count, pair in result {
+    every earlier in 0..count { result[earlier] < pair }
   }
 
   earliest = envelope.earliest
   late_subjects = overruns(envelope, subjects, others, margin)
   late_others = overruns(envelope, others, subjects, margin)
-  var close = Pairs()
+  var close = List<(Size, Size)>()
   for count, at in subjects {
     // Without these invariants, the proof is only found now and then.
-    invariant every (one, other) in close { can_meet(envelope, one, other, margin) }
+    invariant every (one, other) in close {
+      subjects[..count].has(one) and others.has(other) and can_meet(envelope, one, other, margin)
+    }
+
     invariant every done in subjects[..count] {
       every other in others {
         if can_meet(envelope, done, other, margin) { close.has((done, other)) }
@@ -37,7 +50,11 @@ pub fn among(envelope: Envelope, subjects: [Size], others: [Size], margin: Secon
 
     for number, other in others {
       // The same, partway through one subject.
-      invariant every (one, met) in close { can_meet(envelope, one, met, margin) }
+      invariant every (one, met) in close {
+        (subjects[..count].has(one) and others.has(met) or one == at and others[..number].has(met))
+          and can_meet(envelope, one, met, margin)
+      }
+
       invariant every done in others[..number] {
         if can_meet(envelope, at, done, margin) { close.has((at, done)) }
       }
@@ -46,10 +63,11 @@ pub fn among(envelope: Envelope, subjects: [Size], others: [Size], margin: Secon
         earliest[at].end + margin <= earliest[other].start and not late_subjects.has((at, other))
       is_after =
         earliest[other].end + margin <= earliest[at].start and not late_others.has((other, at))
+      is_close = not is_before and not is_after and other != at
 
       // In the earliest timeline, an order that always holds does too.
-      prove can_meet(envelope, at, other, margin) == (not is_before and not is_after)
-      if not is_before and not is_after { close.add((at, other)) }
+      prove can_meet(envelope, at, other, margin) == is_close
+      if is_close { close.push((at, other)) }
     }
   }
 
@@ -57,8 +75,9 @@ pub fn among(envelope: Envelope, subjects: [Size], others: [Size], margin: Secon
 }
 
 spec fn can_meet(envelope: Envelope, at: Size, other: Size, margin: Int) -> Bool {
-  not (always_precedes(envelope.plan, at, other, margin)
-    or always_precedes(envelope.plan, other, at, margin))
+  at != other
+    and not (always_precedes(envelope.plan, at, other, margin)
+      or always_precedes(envelope.plan, other, at, margin))
 }
 
 // Whether two commands are in order in the earliest timeline, but not in all the others.

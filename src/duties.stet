@@ -12,22 +12,22 @@ import ./windows { Mark, Part, Window, misses_all }
 
 // Something that a rule asks of a command, which is met if the part is in any of the windows. A
 // `never` rule gives a duty for each other command to avoid, and the rest give just one.
-pub data Duty { other: Size? = none, part: Part, windows: List<Window> }
+pub data Duty { part: Part, windows: List<Window> }
 
 // Whether missing these windows is exactly what it takes for the command to break the rule.
-pub spec fn Duty.stands_for(self, rule: Rule, plan: Plan, at: Size) -> Bool {
+pub spec fn Duty.stands_for(self, rule: Rule, plan: Plan, at: Size, other: Size?) -> Bool {
   every spans: List<Span> {
     if spans.size == plan.commands.size {
-      misses_all(@part, @windows, spans) == breaks_timing(rule, plan, spans, at, @other)
+      misses_all(@part, @windows, spans) == breaks_timing(rule, plan, spans, at, other)
     }
   }
 }
 
 // Whether a command that plainly keeps the rule is plainly in one of these windows.
-pub spec fn Duty.shows_plain_cases(self, rule: Rule, plan: Plan, at: Size) -> Bool {
+pub spec fn Duty.shows_plain_cases(self, rule: Rule, plan: Plan, at: Size, other: Size?) -> Bool {
   every earliest: List<Span> {
     every latest: List<Span> {
-      if plainly_keeps(rule, plan, earliest, latest, at, @other) {
+      if plainly_keeps(rule, plan, earliest, latest, at, other) {
         windows.is_plainly_in_any(@part, @windows, earliest, latest)
       }
     }
@@ -43,7 +43,7 @@ pub spec fn are_named_by(rule: Rule, commands: [Command], others: [Size]) -> Boo
   }
 }
 
-spec fn is_rising(positions: [Size]) -> Bool {
+pub spec fn is_rising(positions: [Size]) -> Bool {
   every at, position in positions {
     every earlier in 0..at { positions[earlier] < position }
   }
@@ -75,38 +75,22 @@ pub fn positions_of(kinds: Kinds, commands: [Command]) -> List<Size> {
   positions
 }
 
-// Returns the duties of one of the rule's subjects.
-pub fn of(rule: Rule, plan: Plan, at: Size, named: [Size]) -> List<Duty> {
+// Returns what a rule asks of one of its subjects. `other` is the command to avoid, under `never`.
+pub fn of(rule: Rule, plan: Plan, at: Size, other: Size?, named: [Size]) -> Duty {
   proved require are_named_by(rule, plan.commands, named) and named.size <= plan.commands.size
-  proved require at < plan.commands.size and rule.subjects.has(plan.commands[at].kind)
+  proved require concerns(rule, plan.commands, at, other)
   proved require rule.demand is not :only_while(_)
-  claim every duty in result { duty.stands_for(rule, plan, at) }
-  claim every duty in result { duty.shows_plain_cases(rule, plan, at) }
-  claim every duty in result { concerns(rule, plan.commands, at, duty.other) }
-  claim every duty in result {
-    duty.part.command() == at and duty.windows.size <= plan.commands.size
-  }
+  claim result.stands_for(rule, plan, at, other)
+  claim result.shows_plain_cases(rule, plan, at, other)
+  claim result.part.command() == at and result.windows.size <= plan.commands.size
 
-  claim every count, duty in result {
-    every earlier in 0..count { (result[earlier].other else -1) < (duty.other else -1) }
-  }
-
-  claim every spans: List<Span> {
-    every other: Size? {
-      if breaks_timing(rule, plan, spans, at, other) {
-        any duty in result { duty.other == other }
-      }
-    }
-  }
-
-  others = named.filter(other => other != at)
   match rule.demand {
-    :avoids(_, margin) => others.map(other => avoid(at, other, margin))
+    :avoids(_, margin) => avoid(at, other else panic("a `never` rule is about a pair"), margin)
     :needs(_, relation) => {
-      allowed = partners.in_order(plan, relation, at, others)
-      [rely_on(at, allowed, relation, instants.mark_tie_losers(plan, relation, at))]
+      allowed = partners.in_order(plan, relation, at, named.filter(partner => partner != at))
+      rely_on(at, allowed, relation, instants.mark_tie_losers(plan, relation, at))
     }
-    :between(opens, closes) => [keep_hours(at, opens, closes)]
+    :between(opens, closes) => keep_hours(at, opens, closes)
     :only_while(_) => panic("a state's values aren't windows of time")
   }
 }
@@ -114,7 +98,7 @@ pub fn of(rule: Rule, plan: Plan, at: Size, named: [Size]) -> List<Duty> {
 fn avoid(at: Size, other: Size, margin: Seconds) -> Duty {
   before = Window { closes: Mark { event: :start(other), offset: -margin } }
   after = Window { opens: Mark { event: :end(other), offset: margin } }
-  Duty { other, part: :whole(at), windows: [before, after] }
+  Duty { part: :whole(at), windows: [before, after] }
 }
 
 fn rely_on(at: Size, allowed: [Size], relation: Relation, loses_tie: [Bool]) -> Duty {

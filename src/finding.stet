@@ -161,13 +161,7 @@ pub spec fn flags_all(findings: [Finding], rule: Rule, setup: Setup, plan: Plan)
   every at: Size { flags_command(findings, rule, setup, plan, at) }
 }
 
-pub spec fn flags_command(
-  findings: [Finding],
-  rule: Rule,
-  setup: Setup,
-  plan: Plan,
-  at: Size,
-) -> Bool {
+spec fn flags_command(findings: [Finding], rule: Rule, setup: Setup, plan: Plan, at: Size) -> Bool {
   every other: Size? {
     if can_break(rule, setup, plan, at, other) { flags(findings, rule, at, other) }
   }

@@ -1,34 +1,69 @@
-// Clears the instants that are served by a partner which the draft puts on the right side of them.
-//
-// Times can't show that two commands in one second are in order, and following the waits from each
-// instant would take a pass through the draft. Here one pass does for them all.
+// Clears the commands that one particular partner plainly serves, in every run.
 
+import ./duties { is_rising }
 import ./envelope { Envelope }
 import ./instants
-import ./meaning { breaks_timing, is_on_wrong_side, is_timely, loses_tie }
+import ./meaning { is_on_wrong_side, is_other, is_timely }
 import ./plan { Plan }
-import ./rules { Delay, Kinds, Relation, Rule }
+import ./rules { Delay, Kinds, Relation }
 import ./search
 import ./timeline { Span }
 import ./waits
 import ./windows
 
+// Returns the rest of the subjects. `others` are the commands that have one of the kinds.
+pub fn left_in_doubt(
+  envelope: Envelope,
+  subjects: [Size],
+  others: [Size],
+  kinds: Kinds,
+  relation: Relation,
+) -> List<Size> {
+  spec plan = envelope.plan
+  proved require is_rising(subjects)
+  proved require every other in others {
+    other < plan.commands.size and kinds.has(plan.commands[other].kind)
+  }
+
+  claim is_rising(result) and every at in result { subjects.has(at) }
+  claim every at in subjects {
+    result.has(at) or is_always_served(plan, kinds, relation, at)
+  }
+
+  is_served = mark_served_instants(envelope, kinds, relation)
+  subjects.filter(at => {
+    not is_served[at]
+      and not others.any(other => other != at and plainly_serves(envelope, relation, at, other))
+  })
+}
+
+pub spec fn is_always_served(plan: Plan, kinds: Kinds, relation: Relation, at: Size) -> Bool {
+  any partner: Size {
+    is_other(plan.commands, kinds, at, partner) and always_serves(plan, relation, at, partner)
+  }
+}
+
+spec fn always_serves(plan: Plan, relation: Relation, at: Size, partner: Size) -> Bool {
+  max(at, partner) < plan.commands.size
+    and not is_on_wrong_side(plan, relation, at, partner)
+    and every spans: List<Span> {
+      if plan.allows(spans) {
+        is_timely(
+          relation,
+          meaning.loses_tie(plan, relation, at, partner),
+          spans[at],
+          spans[partner],
+        )
+      }
+    }
+}
+
 // Whether it takes no pass through the draft to see that a partner serves a command in every run.
 pub fn plainly_serves(envelope: Envelope, relation: Relation, at: Size, partner: Size) -> Bool {
   require at < envelope.plan.commands.size, partner < envelope.plan.commands.size
-  claim if result { not is_on_wrong_side(envelope.plan, relation, at, partner) }
-  claim every spans: List<Span> {
-    if result and envelope.plan.allows(spans) {
-      is_timely(
-        relation,
-        loses_tie(envelope.plan, relation, at, partner),
-        spans[at],
-        spans[partner],
-      )
-    }
-  }
+  claim if result { always_serves(envelope.plan, relation, at, partner) }
 
-  // Two instants are taken to be unordered. `mark_served` deals with those that aren't.
+  // Two instants are taken to be unordered. `mark_served_instants` deals with those that aren't.
   loses_tie = instants.partner_loses_tie(envelope.plan, relation, at, partner, is_ordered: false)
   window = windows.related(relation, partner, loses_tie)
   search.is_certain(envelope, windows.related_part(relation, at), window) and not match relation {
@@ -47,24 +82,26 @@ fn may_wait_on(envelope: Envelope, at: Size, other: Size) -> Bool {
     and envelope.latest[other].end <= envelope.latest[at].start
 }
 
-// Marks instants that always keep the rule. One that isn't marked may keep it too.
-pub fn mark_served(rule: Rule, envelope: Envelope) -> List<Bool> {
+// Marks instants that are served by a partner which the draft puts on the right side of them. Times
+// can't show that two commands in one second are in order, and following the waits from each
+// instant would take a pass through the draft. Here one pass does for them all.
+fn mark_served_instants(envelope: Envelope, kinds: Kinds, relation: Relation) -> List<Bool> {
   claim result.size == envelope.plan.commands.size
   claim every at, is_marked in result {
-    if is_marked { always_keeps(rule, envelope.plan, at) }
+    if is_marked { is_always_served(envelope.plan, kinds, relation, at) }
   }
 
   commands = envelope.plan.commands
   var is_served = List.filled(commands.size, false)
   if not commands.any(command => command.is_instant()) { return is_served }
 
-  if rule.demand is :needs(kinds, :after(delay)) {
+  if relation is :after(delay) {
     for at, nearest in last_awaited(envelope, kinds) {
       if commands[at].is_instant() and nearest is some(partner) {
         is_served[at] = always_follows(envelope, partner, at, delay)
       }
     }
-  } else if rule.demand is :needs(kinds, :followed_by(delay)) {
+  } else if relation is :followed_by(delay) {
     for at, nearest in first_waiting(envelope, kinds) {
       if commands[at].is_instant() and nearest is some(partner) {
         is_served[at] = always_follows(envelope, at, partner, delay)
@@ -73,14 +110,6 @@ pub fn mark_served(rule: Rule, envelope: Envelope) -> List<Bool> {
   }
 
   is_served
-}
-
-spec fn always_keeps(rule: Rule, plan: Plan, at: Size) -> Bool {
-  every spans: List<Span> {
-    every other: Size? {
-      not (plan.allows(spans) and breaks_timing(rule, plan, spans, at, other))
-    }
-  }
 }
 
 // Whether a command that waits on another plainly starts within the delay of that one's end.
