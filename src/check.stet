@@ -1,6 +1,6 @@
 // Applies each rule to each command that it's about.
 
-import ./conditions { Watch }
+import ./conditions
 import ./duties { Duty }
 import ./envelope { Envelope }
 import ./finding { Finding, are_in_order, are_settled, can_break, effort_owed, flags, flags_all }
@@ -10,6 +10,7 @@ import ./search
 import ./setup { Setup }
 import ./shortcuts { Candidate }
 import ./usual
+import ./watch { Watch, blames_rightly }
 
 pub fn check_rules(
   all_rules: [Rule],
@@ -180,7 +181,7 @@ fn state_finding_for(
 
   proof {
     if rule.demand is :only_while(condition) {
-      conditions.blames_rightly(watch, condition, setup, envelope.plan, at)
+      blames_rightly(watch, condition, setup, envelope.plan, at)
     }
   }
 

@@ -2,6 +2,7 @@ import random { Rng }
 import ./draft { Command }
 import ./model
 import ./parser
+import ./plan { Plan }
 import ./replay { example_of, is_shown_by }
 import ./samples {
   any_rules, any_start, any_state_rules, command, instant_draft, no_states, setup_of, small_draft,
@@ -9,7 +10,6 @@ import ./samples {
 }
 import ./state_model
 import ./timeline { Span }
-import ./plan { Plan }
 
 fn findings_for(rule: Str, commands: [Command], effort: Size = 1000) -> List<Finding> {
   book = parser.parse("commands drive, drill, pass, warm, move, stow rule r: {rule}")

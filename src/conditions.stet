@@ -1,93 +1,17 @@
 // Searches for a timeline in which a command doesn't have the state that it needs.
 
-import ./changes { Change, Past, has_one_setter, is_listed }
+import ./changes { Change, Past, is_listed }
 import ./envelope { Envelope }
-import ./exposure { Rival, Subject, are_from_start, is_in_time }
-import ./instants
+import ./exposure { Subject, are_from_start, is_in_time }
 import ./lags { Lags }
 import ./meaning { has_no_departures, is_closer }
 import ./pins { keeps_pins }
 import ./plan { Plan }
-import ./rules { Condition }
-import ./seconds { Seconds }
-import ./setup { Setup }
-import ./state_meaning { has_wrong_value, heeds, is_to_blame, sets }
+import ./state_meaning { heeds }
 import ./timeline { Event, Span, time }
 import ./usual
 import ./waits
-
-// A condition, as it applies to one draft.
-pub type Watch {
-  lead: Seconds,
-  // All that change the state, in running order.
-  steps: List<Step>,
-  // The changes to a wrong value, in a list for each setter that has any.
-  faults: List<List<Change>>,
-}
-
-// A change, and whether the condition allows the value that it sets.
-data Step { event: Event, is_allowed: Bool }
-
-pub spec fn Watch.stands_for(self, condition: Condition, setup: Setup, plan: Plan) -> Bool {
-  @lead == condition.lead
-    and @faults.size <= plan.commands.size + 1
-    and (every list in @faults { has_one_setter(list) })
-    and (every step: Step {
-      @steps.has(step) == any value: Text {
-        sets(setup, plan.commands, step.event, condition.state, value)
-          and condition.allowed.has(value) == step.is_allowed
-      }
-    })
-    and every change: Change {
-      is_listed(@faults, change)
-        == (sets(setup, plan.commands, change.event, condition.state, change.value)
-          and not condition.allowed.has(change.value))
-    }
-}
-
-pub fn Watch.new(condition: Condition, setup: Setup, plan: Plan) -> Watch {
-  claim result.stands_for(condition, setup, plan)
-
-  lists = changes.by_setter(setup, plan, condition.state)
-  faults = lists.map(list => list.filter(change => not condition.allowed.has(change.value)))
-  steps = lists
-    .flat_map(list => list)
-    .map(change => Step { event: change.event, is_allowed: condition.allowed.has(change.value) })
-
-  Watch { lead: condition.lead, steps, faults: faults.filter(list => not list.is_empty()) }
-}
-
-// Returns the condition as it applies to one command. `is_later` marks those that wait on it.
-fn Watch.subject(self, plan: Plan, at: Size, is_later: [Bool]) -> Subject {
-  proved require at < plan.commands.size and is_later.size == plan.commands.size
-  proved require every other, is_marked in is_later { is_marked == plan.waits_on(other, at) }
-  claim result.command == at and @applies_to(plan, result)
-  claim every step in @steps {
-    if heeds(plan, at, step.event) { result.heeds(step.event) }
-  }
-
-  // A `for` already keeps any change in the command's own second from helping it.
-  can_tie = plan.commands[at].is_instant() and @lead == 0
-  is_earlier: List<Bool> = if can_tie { waits.mark_earlier(plan, at) } else { [] }
-  var rivals = List<Rival>()
-  rivals.reserve(@steps.size)
-  for step in @steps {
-    if not is_heeded(step.event, at, is_later) { continue }
-    loses_tie =
-      can_tie and step.is_allowed and instants.change_loses_tie(plan, step.event, is_earlier)
-    rivals.push(Rival { event: step.event, lead: if loses_tie { 1 } else { @lead } })
-  }
-
-  prove every rival in rivals {
-    heeds(plan, at, rival.event) and any step in @steps { rival == @rival(plan, at, step) }
-  }
-
-  prove every step in @steps {
-    if heeds(plan, at, step.event) { rivals.has(@rival(plan, at, step)) }
-  }
-
-  Subject { command: at, rivals }
-}
+import ./watch { Watch, is_heeded }
 
 // An example has no change to blame if the command only starts too early in the day.
 pub type Outcome = found(List<Span>, Change?) | impossible | gave_up
@@ -97,16 +21,10 @@ pub type Outcome = found(List<Span>, Change?) | impossible | gave_up
 // that's close to usual.
 pub fn find_example(envelope: Envelope, watch: Watch, at: Size, max_cases: Size) -> Outcome {
   require at < envelope.plan.commands.size
-  proved require every change: Change {
-    if is_listed(watch.faults, change) {
-      watch.steps.has(Step { event: change.event, is_allowed: false })
-    }
-  }
-
-  proved require every list in watch.faults { has_one_setter(list) }
+  proved require watch.is_consistent()
   claim match result {
     :found(spans, some(change)) => watch.blames(envelope.plan, spans, at, change)
-      and watch.is_close(envelope.plan, spans, at, change)
+      and is_close(watch, envelope.plan, spans, at, change)
     :found(spans, none) => (watch.is_blameless(envelope.plan, at) or envelope.usual_day == spans)
       and (every change: Change { not watch.blames(envelope.plan, spans, at, change) })
       and envelope.plan.allows(spans)
@@ -118,7 +36,7 @@ pub fn find_example(envelope: Envelope, watch: Watch, at: Size, max_cases: Size)
     :gave_up => look_at.calls.size == max_cases and max_cases < watch.faults.size
   }
 
-  claim if result is :found(spans, _) and watch.is_usually_broken(envelope, at) {
+  claim if result is :found(spans, _) and is_usually_broken(watch, envelope, at) {
     envelope.usual_day == spans
   }
 
@@ -259,7 +177,7 @@ fn on_usual_day(envelope: Envelope, watch: Watch, subject: Subject, is_later: [B
           and every change: Change { not watch.blames(plan, spans, subject.command, change) }
       }
     some(_) => false
-    none => not watch.is_usually_broken(envelope, subject.command)
+    none => not is_usually_broken(watch, envelope, subject.command)
   }
 
   day = try envelope.usual_day
@@ -274,11 +192,6 @@ fn on_usual_day(envelope: Envelope, watch: Watch, subject: Subject, is_later: [B
   blamed = subject.first_exposed(envelope, day, suspects)
   if blamed is none and day[subject.command].start >= watch.lead { return none }
   :found(day, blamed)
-}
-
-fn is_heeded(event: Event, at: Size, is_ignored: [Bool]) -> Bool {
-  setter = event.command() else return true
-  setter != at and not is_ignored[setter]
 }
 
 // If a setter always ends too late to matter to a command, clears all that wait on it.
@@ -329,51 +242,16 @@ fn expose(suspects: [Change], envelope: Envelope, subject: Subject, lags: Lags) 
 
 // ## Why it works
 
-spec fn Watch.blames(self, plan: Plan, spans: [Span], at: Size, change: Change) -> Bool {
-  plan.allows(spans)
-    and is_listed(@faults, change)
-    and heeds(plan, at, change.event)
-    and is_in_time(spans, at, change.event)
-    and every other: Event {
-      not (@has_made(plan, spans, at, other)
-        and state_meaning.comes_before(plan, spans, change.event, other))
-    }
-}
-
-spec fn Watch.has_made(self, plan: Plan, spans: [Span], at: Size, event: Event) -> Bool {
-  heeds(plan, at, event) and any step in @steps {
-    step.event == event
-      and time(spans, event) <= time(spans, :start(at)) - @rival(plan, at, step).lead
-  }
-}
-
-// Whether a fault is to blame exactly when the subject heeds it and is exposed to it.
-spec fn Watch.applies_to(self, plan: Plan, subject: Subject) -> Bool {
-  every spans: List<Span> {
-    every change: Change {
-      @blames(plan, spans, subject.command, change)
-        == (is_listed(@faults, change)
-          and heeds(plan, subject.command, change.event)
-          and subject.is_exposed(plan, spans, change.event))
-    }
-  }
-}
-
-spec fn Watch.rival(self, plan: Plan, at: Size, step: Step) -> Rival {
-  loses_tie = @lead == 0 and step.is_allowed and state_meaning.loses_tie(plan, at, step.event)
-  Rival { event: step.event, lead: if loses_tie { 1 } else { @lead } }
-}
-
 // Whether no run is closer to usual with this change to blame, and the example has departures only
 // if every run that has any change to blame does.
-spec fn Watch.is_close(self, plan: Plan, example: [Span], at: Size, change: Change) -> Bool {
+spec fn is_close(watch: Watch, plan: Plan, example: [Span], at: Size, change: Change) -> Bool {
   setter = change.event.command()
   (every run: List<Span> {
-    if @blames(plan, run, at, change) { not is_closer(plan, at, setter, run, example) }
+    if watch.blames(plan, run, at, change) { not is_closer(plan, at, setter, run, example) }
   })
     and (has_no_departures(plan, at, setter, example) or every run: List<Span> {
       every other: Change {
-        not (@blames(plan, run, at, other)
+        not (watch.blames(plan, run, at, other)
           and has_no_departures(plan, at, other.event.command(), run))
       }
     })
@@ -405,16 +283,10 @@ spec fn is_answer(
   }
 }
 
-spec fn Watch.is_blameless(self, plan: Plan, at: Size) -> Bool {
-  every spans: List<Span> {
-    every change: Change { not @blames(plan, spans, at, change) }
-  }
-}
-
-spec fn Watch.is_usually_broken(self, envelope: Envelope, at: Size) -> Bool {
+spec fn is_usually_broken(watch: Watch, envelope: Envelope, at: Size) -> Bool {
   envelope.usual_day is some(day)
-    and (time(day, :start(at)) < @lead
-      or any change: Change { @blames(envelope.plan, day, at, change) })
+    and (time(day, :start(at)) < watch.lead
+      or any change: Change { watch.blames(envelope.plan, day, at, change) })
 }
 
 // Whether the marked commands are all that wait on this one, and others that always start too late.
@@ -425,37 +297,6 @@ spec fn are_cleared(is_cleared: [Bool], plan: Plan, at: Size) -> Bool {
     } else {
       every spans: List<Span> {
         if is_cleared[other] and plan.allows(spans) { not is_in_time(spans, at, :start(other)) }
-      }
-    }
-  }
-}
-
-pub proof fn blames_rightly(
-  watch: Watch,
-  condition: Condition,
-  setup: Setup,
-  plan: Plan,
-  at: Size,
-) {
-  require watch.stands_for(condition, setup, plan)
-  claim every spans: List<Span> {
-    every change: Change {
-      watch.blames(plan, spans, at, change)
-        == (plan.allows(spans)
-          and is_to_blame(condition, setup, plan, spans, at, change.event, change.value))
-    }
-  }
-
-  claim every spans: List<Span> {
-    if watch.is_blameless(plan, at) and plan.allows(spans) {
-      not has_wrong_value(condition, setup, plan, spans, at)
-    }
-  }
-
-  prove every event: Event {
-    every value: Text {
-      if sets(setup, plan.commands, event, condition.state, value) {
-        watch.steps.has(Step { event, is_allowed: condition.allowed.has(value) })
       }
     }
   }

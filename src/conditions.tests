@@ -2,6 +2,7 @@ import random { Rng }
 import ./draft { Command }
 import ./model
 import ./parser
+import ./rules { Condition }
 import ./samples {
   any_start, any_states, command, instant_draft, racing_draft, setup_of, small_draft,
 }

@@ -1,13 +1,13 @@
 // Clears what keeps a rule about timing so plainly that it needs no search. Every shortcut that's
 // taken before a rule is turned into windows starts here.
 
+import ./close_pairs
 import ./duties
 import ./envelope { Envelope }
 import ./meaning { breaks_timing, concerns, keeps_by_order }
 import ./rules { Rule }
-import ./timeline { Span }
-import ./close_pairs
 import ./served
+import ./timeline { Span }
 
 // A command that may break a rule, and under `never`, the one that it may run into.
 pub data Candidate { command: Size, other: Size? = none }
