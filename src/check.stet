@@ -1,15 +1,17 @@
 // Applies each rule to each command that it's about.
 
-import ./conditions
+import ./conditions { Example }
 import ./duties { Duty }
 import ./envelope { Envelope }
 import ./finding { Finding, are_in_order, are_settled, can_break, effort_owed, flags, flags_all }
+import ./inquiry { Inquiry }
 import ./meaning { breaks, concerns, has_no_departures, keeps_by_order }
 import ./rules { Condition, Rule }
 import ./search
 import ./setup { Setup }
 import ./shortcuts { Candidate }
 import ./usual
+import ./usual_blame
 import ./watch { Watch, blames_rightly }
 
 pub fn check_rules(
@@ -186,10 +188,13 @@ fn state_finding_for(
   }
 
   unproven = Finding { rule: rule.name, command: at, other: none, example: none }
-  match conditions.find_example(envelope, watch, at, effort) {
+  var inquiry = Inquiry(envelope, watch, at)
+  match conditions.find_example(edit inquiry, envelope, watch, effort) {
     :impossible => none
     :gave_up => unproven
-    :found(spans, blamed) => {
+    :found(first, blameless) => {
+      Example { spans, blamed } =
+        usual_blame.closest(edit inquiry, envelope, watch, first, blameless)
       finding = Finding {
         ..unproven,
         example: envelope.plan.durations_in(spans),

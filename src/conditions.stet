@@ -1,222 +1,67 @@
 // Searches for a timeline in which a command doesn't have the state that it needs.
+//
+// This decides whether the command is flagged, so it never reads a usual duration.
 
-import ./changes { Change, Past, is_listed }
+import ./changes { Change }
 import ./envelope { Envelope }
-import ./exposure { Subject, are_from_start, is_in_time }
+import ./exposure { Subject, are_from_start }
+import ./inquiry { Inquiry }
 import ./lags { Lags }
-import ./meaning { has_no_departures, is_closer }
 import ./pins { keeps_pins }
 import ./plan { Plan }
-import ./state_meaning { heeds }
-import ./timeline { Event, Span, time }
-import ./usual
-import ./waits
-import ./watch { Watch, is_heeded }
+import ./timeline { Span, time }
+import ./watch { Watch }
 
 // An example has no change to blame if the command only starts too early in the day.
-pub type Outcome = found(List<Span>, Change?) | impossible | gave_up
+pub data Example { spans: List<Span>, blamed: Change? }
 
-// Each setter that could be to blame is a case. Gives up after looking at `max_cases` of them
-// without an example. Once it has one, it tries the usual day, and then goes on until it has one
-// that's close to usual.
-pub fn find_example(envelope: Envelope, watch: Watch, at: Size, max_cases: Size) -> Outcome {
-  require at < envelope.plan.commands.size
-  proved require watch.is_consistent()
+pub type Outcome =
+  // An example, and how many of the watch's setters were shown to be blameless before it.
+  | found(Example, Size)
+  | impossible
+  | gave_up
+
+// Each setter that could be to blame is a case. Gives up after looking at `max_cases` of them.
+pub fn find_example(
+  edit inquiry: Inquiry,
+  envelope: Envelope,
+  watch: Watch,
+  max_cases: Size,
+) -> Outcome {
+  spec plan = envelope.plan
+  spec at = (old inquiry).subject.command
+  proved require inquiry.is_about(envelope, watch)
+  claim inquiry.is_about(envelope, watch)
   claim match result {
-    :found(spans, some(change)) => watch.blames(envelope.plan, spans, at, change)
-      and is_close(watch, envelope.plan, spans, at, change)
-    :found(spans, none) => (watch.is_blameless(envelope.plan, at) or envelope.usual_day == spans)
-      and (every change: Change { not watch.blames(envelope.plan, spans, at, change) })
-      and envelope.plan.allows(spans)
-      and spans[at].start < watch.lead
-      and has_no_departures(envelope.plan, at, none, spans)
-    :impossible => watch.is_blameless(envelope.plan, at) and every spans: List<Span> {
-      if envelope.plan.allows(spans) { spans[at].start >= watch.lead }
+    :found(example, blameless) => example.is_first(plan, watch, inquiry.subject, blameless)
+    :impossible => watch.is_blameless(plan, at) and every spans: List<Span> {
+      if plan.allows(spans) { spans[at].start >= watch.lead }
     }
     :gave_up => look_at.calls.size == max_cases and max_cases < watch.faults.size
   }
 
-  claim if result is :found(spans, _) and is_usually_broken(watch, envelope, at) {
-    envelope.usual_day == spans
-  }
-
-  is_later = waits.mark_later(envelope.plan, at)
-  subject = watch.subject(envelope.plan, at, is_later)
-  lags = Lags(envelope, :start(at))
-
-  // Most changes need no search, since they're always replaced in time, or always come too late.
-  made = subject.already_made(lags)
-  replaced = Past(envelope, made.reversed().max_by(event => lags.of(event)) else :day_start)
-  deadline = exposure.last_second(envelope.latest[at])
-  var is_cleared = copy is_later
-
-  prove every change: Change {
-    if is_listed(watch.faults, change) and heeds(envelope.plan, at, change.event) {
-      subject.heeds(change.event)
-    }
-  }
-
-  prove every spans: List<Span> {
-    every event: Event {
-      if subject.is_exposed(envelope.plan, spans, event) {
-        not replaced.holds(event) and time(envelope.earliest, event) <= deadline
-      }
-    }
-  }
-
-  var count: Size = 0, first: Example? = none
-  for number, faults in watch.faults {
+  var count: Size = 0
+  for number in 0..watch.faults.size {
     invariant look_at.calls.size == count and count <= number and count <= max_cases
-    invariant are_cleared(is_cleared, envelope.plan, at)
-    invariant every done in 0..number {
-      every change in watch.faults[done] {
-        every spans: List<Span> {
-          if watch.blames(envelope.plan, spans, at, change) {
-            first is not none
-              and not has_no_departures(envelope.plan, at, change.event.command(), spans)
-          }
-        }
-      }
-    }
+    invariant inquiry.is_about(envelope, watch) and are_blameless(plan, watch, at, number)
 
-    invariant if first is some(Example { spans, change }) {
-      watch.blames(envelope.plan, spans, at, change)
-        and subject.is_latest(envelope.plan, spans, change.event, [])
-    }
-
-    suspects = faults.filter(fault => {
-      is_heeded(fault.event, at, is_cleared)
-        and not replaced.has(fault.event)
-        and fault.event.time_in(envelope.earliest) <= deadline
-    })
-
-    prove every change in suspects {
-      is_listed(watch.faults, change) and heeds(envelope.plan, at, change.event)
-    }
-
-    prove every change in faults {
-      every spans: List<Span> {
-        if watch.blames(envelope.plan, spans, at, change) { suspects.has(change) }
-      }
-    }
-
+    suspects = inquiry.suspects(envelope, watch, number)
     if suspects.is_empty() { continue }
-    setter = suspects[0].event.command()
-    if first is none {
-      if count == max_cases { return :gave_up }
-      count += 1
-      first = look_at(suspects, envelope, subject, lags)
-      if first is some(example) {
-        if envelope.plan.with_usual.is_empty() {
-          prove if envelope.usual_day is some(day) {
-            meaning.is_usual_day(envelope.plan, day)
-              and meaning.is_usual_day(envelope.plan, example.spans)
-          }
-
-          return :found(example.spans, example.change)
-        }
-
-        if on_usual_day(envelope, watch, subject, is_later) is some(outcome) { return outcome }
-      }
+    if count == max_cases { return :gave_up }
+    count += 1
+    if look_at(suspects, envelope, inquiry.subject, inquiry.lags) is some(example) {
+      return :found(example, number)
     }
 
-    if first is not none {
-      // Each setter involves other commands, so one may need departures where another needs none.
-      pinned = usual.pin_all(copy lags, envelope.plan, at, setter)
-      if expose(suspects, envelope, subject, pinned) is some(close) {
-        prove close.change.event.command() == setter
-        prove has_no_departures(envelope.plan, at, setter, close.spans)
-        return :found(close.spans, close.change)
-      }
-    }
-
-    // Delays add up over a day, until the earliest times no longer show what comes too late.
-    if setter is some(last) {
-      clear_if_too_late(edit is_cleared, envelope.plan, at, lags, last)
-    }
+    inquiry.clear_if_too_late(envelope, proof_only(watch), suspects[0])
   }
 
-  if first is some(Example { spans, change }) {
-    goal = usual.Goal.exposed(subject, change.event)
-    closest = usual.closest(envelope, goal, spans, at, change.event.command())
-    prove every run: List<Span> {
-      watch.blames(envelope.plan, run, at, change) == goal.is_met(envelope.plan, run)
-    }
-
-    prove every run: List<Span> {
-      every other: Change {
-        not (watch.blames(envelope.plan, run, at, other)
-          and has_no_departures(envelope.plan, at, other.event.command(), run))
-      }
-    }
-
-    return :found(closest, change)
-  }
-
-  if lags.day_start <= -watch.lead { return :impossible }
-  on_usual_day(envelope, watch, subject, is_later)
-    else :found(usual.soonest(envelope, lags, at), none)
+  // No value is ever wrong, but a `for` may still reach back before second 0.
+  if inquiry.lags.day_start <= -watch.lead { return :impossible }
+  soonest = inquiry.lags.timeline()
+  prove every each in 0..soonest.size { plan.allows_span(soonest, each) }
+  :found(Example { spans: soonest, blamed: none }, watch.faults.size)
 }
-
-// Returns the usual day as an example, if it is one.
-fn on_usual_day(envelope: Envelope, watch: Watch, subject: Subject, is_later: [Bool]) -> Outcome? {
-  spec plan = envelope.plan
-  proved require subject.command < plan.commands.size and watch.applies_to(plan, subject)
-  proved require every other, is_marked in is_later {
-    is_marked == plan.waits_on(other, subject.command)
-  }
-
-  claim match result {
-    some(:found(spans, blamed)) => envelope.usual_day == spans
-      and plan.allows(spans)
-      and has_no_departures(plan, subject.command, blamed?.event.command(), spans)
-      and if blamed is some(change) {
-        watch.blames(plan, spans, subject.command, change)
-      } else {
-        spans[subject.command].start < watch.lead
-          and every change: Change { not watch.blames(plan, spans, subject.command, change) }
-      }
-    some(_) => false
-    none => not is_usually_broken(watch, envelope, subject.command)
-  }
-
-  day = try envelope.usual_day
-  suspects = watch.faults.flat_map(
-    list => list.filter(fault => is_heeded(fault.event, subject.command, is_later))
-  )
-  prove every change: Change {
-    suspects.has(change)
-      == (is_listed(watch.faults, change) and heeds(plan, subject.command, change.event))
-  }
-
-  blamed = subject.first_exposed(envelope, day, suspects)
-  if blamed is none and day[subject.command].start >= watch.lead { return none }
-  :found(day, blamed)
-}
-
-// If a setter always ends too late to matter to a command, clears all that wait on it.
-fn clear_if_too_late(edit is_cleared: [Bool], plan: Plan, at: Size, lags: Lags, setter: Size) {
-  proved require are_from_start(lags, plan, at) and lags.are_sound(plan)
-  proved require are_cleared(is_cleared, plan, at)
-  claim are_cleared(is_cleared, plan, at)
-
-  if not exposure.is_always_too_late(plan, at, lags, :end(setter)) { return }
-  prove every other in 0..plan.commands.size {
-    every spans: List<Span> {
-      if plan.allows(spans) and plan.waits_on(other, setter) {
-        not is_in_time(spans, at, :start(other))
-      }
-    }
-  } by {
-    waits.waiting_shows_in_times(plan, spans, other)
-  }
-
-  for other, is_later in waits.mark_later(plan, setter) {
-    if is_later { is_cleared[other] = true }
-  }
-}
-
-type Example { spans: List<Span>, change: Change }
 
 // One case of the search.
 fn look_at(suspects: [Change], envelope: Envelope, subject: Subject, lags: Lags) -> Example? {
@@ -227,13 +72,13 @@ fn look_at(suspects: [Change], envelope: Envelope, subject: Subject, lags: Lags)
 }
 
 // Returns an example within the lags, if one of these changes can be to blame.
-fn expose(suspects: [Change], envelope: Envelope, subject: Subject, lags: Lags) -> Example? {
+pub fn expose(suspects: [Change], envelope: Envelope, subject: Subject, lags: Lags) -> Example? {
   proved require can_expose(suspects, envelope.plan, subject, lags)
   claim is_answer(result, suspects, envelope.plan, subject, lags.pins)
 
   for suspect in suspects {
     if exposure.find(envelope, subject, copy lags, suspect.event) is some(spans) {
-      return Example { spans, change: suspect }
+      return Example { spans, blamed: suspect }
     }
   }
 
@@ -242,19 +87,42 @@ fn expose(suspects: [Change], envelope: Envelope, subject: Subject, lags: Lags) 
 
 // ## Why it works
 
-// Whether no run is closer to usual with this change to blame, and the example has departures only
-// if every run that has any change to blame does.
-spec fn is_close(watch: Watch, plan: Plan, example: [Span], at: Size, change: Change) -> Bool {
-  setter = change.event.command()
-  (every run: List<Span> {
-    if watch.blames(plan, run, at, change) { not is_closer(plan, at, setter, run, example) }
-  })
-    and (has_no_departures(plan, at, setter, example) or every run: List<Span> {
-      every other: Change {
-        not (watch.blames(plan, run, at, other)
-          and has_no_departures(plan, at, other.event.command(), run))
+// Whether it's the latest run with its change to blame, or else no run has any to blame.
+pub spec fn Example.is_first(
+  self,
+  plan: Plan,
+  watch: Watch,
+  subject: Subject,
+  blameless: Size,
+) -> Bool {
+  at = subject.command
+  @is_real(plan, watch, at)
+    and blameless <= watch.faults.size
+    and are_blameless(plan, watch, at, blameless)
+    and if @blamed is some(change) {
+      subject.is_latest(plan, @spans, change.event, [])
+    } else {
+      watch.is_blameless(plan, at)
+    }
+}
+
+// Whether it breaks the condition, and names a change to blame if it has any.
+pub spec fn Example.is_real(self, plan: Plan, watch: Watch, at: Size) -> Bool {
+  if @blamed is some(change) { return watch.blames(plan, @spans, at, change) }
+  plan.allows(@spans)
+    and time(@spans, :start(at)) < watch.lead
+    and every change: Change { not watch.blames(plan, @spans, at, change) }
+}
+
+// Whether none of the first `count` setters is to blame in any run.
+pub spec fn are_blameless(plan: Plan, watch: Watch, at: Size, count: Int) -> Bool {
+  every number, faults in watch.faults {
+    every change in faults {
+      every spans: List<Span> {
+        if number < count { not watch.blames(plan, spans, at, change) }
       }
-    })
+    }
+  }
 }
 
 spec fn can_expose(suspects: [Change], plan: Plan, subject: Subject, lags: Lags) -> Bool {
@@ -273,30 +141,12 @@ spec fn is_answer(
   pins: [Int?],
 ) -> Bool {
   match example {
-    some(Example { spans, change }) =>
-      suspects.has(change) and subject.is_latest(plan, spans, change.event, pins)
+    some(Example { spans, blamed }) => blamed is some(change)
+      and suspects.has(change)
+      and subject.is_latest(plan, spans, change.event, pins)
     none => every suspect in suspects {
       every spans: List<Span> {
         not (subject.is_exposed(plan, spans, suspect.event) and keeps_pins(spans, pins))
-      }
-    }
-  }
-}
-
-spec fn is_usually_broken(watch: Watch, envelope: Envelope, at: Size) -> Bool {
-  envelope.usual_day is some(day)
-    and (time(day, :start(at)) < watch.lead
-      or any change: Change { watch.blames(envelope.plan, day, at, change) })
-}
-
-// Whether the marked commands are all that wait on this one, and others that always start too late.
-spec fn are_cleared(is_cleared: [Bool], plan: Plan, at: Size) -> Bool {
-  is_cleared.size == plan.commands.size and every other in 0..plan.commands.size {
-    if plan.waits_on(other, at) {
-      is_cleared[other]
-    } else {
-      every spans: List<Span> {
-        if is_cleared[other] and plan.allows(spans) { not is_in_time(spans, at, :start(other)) }
       }
     }
   }

@@ -18,13 +18,14 @@ fn compare_with_every_timeline(commands: [Command], edit rng: Rng) {
   timelines = model.all_timelines(commands)
   for at in 0..commands.size {
     causes = timelines.map(spans => state_model.causes(condition, setup, commands, spans, at))
-    outcome = find_example(envelope, watch, at, commands.size + 1)
+    var inquiry = Inquiry(envelope, watch, at)
+    outcome = find_example(edit inquiry, envelope, watch, commands.size + 1)
     if causes.all(list => list.is_empty()) {
       expect outcome == :impossible
       continue
     }
 
-    :found(spans, blamed) = outcome else panic("an example was missed")
+    :found(Example { spans, blamed }, _) = outcome else panic("an example was missed")
     cause = blamed.map(change => Reading { value: change.value, setter: change.event.command() })
     expect timelines.find(spans) is some(run) and causes[run].has(cause)
     expect cause is not none or causes.all(list => list.all(other => other is none))
@@ -51,7 +52,8 @@ fn search_in(commands: [Command], max_cases: Size) -> Outcome {
   setup = setup_of(book, [])
   envelope = Envelope(Plan(commands))
   watch = Watch(Condition { state: "heater", allowed: ["on"], lead: 0 }, setup, envelope.plan)
-  find_example(envelope, watch, commands.size - 1, max_cases)
+  var inquiry = Inquiry(envelope, watch, commands.size - 1)
+  find_example(edit inquiry, envelope, watch, max_cases)
 }
 
 // The `on` ends a second after the `off`, unless the log is over while the `off` is still held.
@@ -70,7 +72,7 @@ test "a race that's a second apart takes one case, however long the range before
   expect search_in(close_race(0), 1) == :impossible
 
   held_until = each(1, 2, 123_456_789, 4_000_000_000)
-  expect search_in(close_race(held_until), 1) is :found(spans, blamed)
+  expect search_in(close_race(held_until), 1) is :found(Example { spans, blamed }, _)
     and spans[0].end == held_until - 1
     and blamed == Change { event: :end(1), value: "off" }
 }
