@@ -1,6 +1,6 @@
 // Applies each rule to each command that it's about.
 
-import ./conditions { Example }
+import ./conditions
 import ./duties { Duty }
 import ./envelope { Envelope }
 import ./finding { Finding, are_in_order, are_settled, can_break, effort_owed, flags, flags_all }
@@ -11,7 +11,7 @@ import ./search
 import ./setup { Setup }
 import ./shortcuts { Candidate }
 import ./usual
-import ./usual_blame
+import ./usual_blame { Example }
 import ./watch { Watch, blames_rightly }
 
 pub fn check_rules(
@@ -189,24 +189,30 @@ fn state_finding_for(
 
   unproven = Finding { rule: rule.name, command: at, other: none, example: none }
   var inquiry = Inquiry(envelope, watch, at)
-  match conditions.find_example(edit inquiry, envelope, watch, effort) {
-    :impossible => none
-    :gave_up => unproven
-    :found(first, blameless) => {
-      Example { spans, blamed } =
-        usual_blame.closest(edit inquiry, envelope, watch, first, blameless)
-      finding = Finding {
-        ..unproven,
-        example: envelope.plan.durations_in(spans),
-        value: blamed?.value,
-        setter: blamed?.event.command(),
-      }
 
-      prove has_no_departures(envelope.plan, at, finding.setter, spans)
-        or finding.needs_departures(rule, setup, envelope.plan, spans)
-      finding
-    }
+  // The search decides the flag. Usual durations are only read after it, to choose the example.
+  Example { spans, blamed } = match conditions.find_example(edit inquiry, envelope, watch, effort) {
+    :impossible => return none
+    :gave_up => return unproven
+    :too_early => usual_blame.too_early(inquiry, envelope, watch)
+    :found(first, blameless) => usual_blame.closest(edit inquiry, envelope, watch, first, blameless)
   }
+
+  finding = Finding {
+    ..unproven,
+    example: envelope.plan.durations_in(spans),
+    value: blamed?.value,
+    setter: blamed?.event.command(),
+  }
+
+  prove has_no_departures(envelope.plan, at, finding.setter, spans)
+    or finding.needs_departures(rule, setup, envelope.plan, spans)
+
+  // Taken all at once, these need a long search.
+  prove finding.is_true_of(rule, setup, envelope.plan)
+  prove finding.is_close_to_usual(rule, setup, envelope.plan)
+  prove finding.shows_usual_day(rule, setup, envelope.plan)
+  finding
 }
 
 // ## Why it works

@@ -6,18 +6,20 @@ import ./changes { Change }
 import ./envelope { Envelope }
 import ./exposure { Subject, are_from_start }
 import ./inquiry { Inquiry }
-import ./lags { Lags }
+import ./lags { Lags, tight_lags_are_reached }
 import ./pins { keeps_pins }
 import ./plan { Plan }
-import ./timeline { Span, time }
+import ./timeline { Span }
 import ./watch { Watch }
 
-// An example has no change to blame if the command only starts too early in the day.
-pub data Example { spans: List<Span>, blamed: Change? }
+// A run, and a change that's to blame in it.
+pub data Breach { spans: List<Span>, change: Change }
 
 pub type Outcome =
-  // An example, and how many of the watch's setters were shown to be blameless before it.
-  | found(Example, Size)
+  // A breach, and how many of the watch's setters were shown to be blameless before it.
+  | found(Breach, Size)
+  // No value is ever wrong, but the rule's `for` can reach back before second 0.
+  | too_early
   | impossible
   | gave_up
 
@@ -33,7 +35,8 @@ pub fn find_example(
   proved require inquiry.is_about(envelope, watch)
   claim inquiry.is_about(envelope, watch)
   claim match result {
-    :found(example, blameless) => example.is_first(plan, watch, inquiry.subject, blameless)
+    :found(breach, blameless) => breach.is_first(plan, watch, inquiry.subject, blameless)
+    :too_early => watch.is_blameless(plan, at) and envelope.earliest[at].start < watch.lead
     :impossible => watch.is_blameless(plan, at) and every spans: List<Span> {
       if plan.allows(spans) { spans[at].start >= watch.lead }
     }
@@ -49,36 +52,33 @@ pub fn find_example(
     if suspects.is_empty() { continue }
     if count == max_cases { return :gave_up }
     count += 1
-    if look_at(suspects, envelope, inquiry.subject, inquiry.lags) is some(example) {
-      return :found(example, number)
+    if look_at(suspects, envelope, inquiry.subject, inquiry.lags) is some(breach) {
+      return :found(breach, number)
     }
 
     inquiry.clear_if_too_late(envelope, proof_only(watch), suspects[0])
   }
 
-  // No value is ever wrong, but a `for` may still reach back before second 0.
-  if inquiry.lags.day_start <= -watch.lead { return :impossible }
-  soonest = inquiry.lags.timeline()
-  prove every each in 0..soonest.size { plan.allows_span(soonest, each) }
-  :found(Example { spans: soonest, blamed: none }, watch.faults.size)
+  proof tight_lags_are_reached(envelope, inquiry.lags)
+  if inquiry.lags.day_start > -watch.lead { :too_early } else { :impossible }
 }
 
 // One case of the search.
-fn look_at(suspects: [Change], envelope: Envelope, subject: Subject, lags: Lags) -> Example? {
+fn look_at(suspects: [Change], envelope: Envelope, subject: Subject, lags: Lags) -> Breach? {
   proved require can_expose(suspects, envelope.plan, subject, lags)
   claim is_answer(result, suspects, envelope.plan, subject, lags.pins)
 
   expose(suspects, envelope, subject, lags)
 }
 
-// Returns an example within the lags, if one of these changes can be to blame.
-pub fn expose(suspects: [Change], envelope: Envelope, subject: Subject, lags: Lags) -> Example? {
+// Returns a breach within the lags, if one of these changes can be to blame.
+pub fn expose(suspects: [Change], envelope: Envelope, subject: Subject, lags: Lags) -> Breach? {
   proved require can_expose(suspects, envelope.plan, subject, lags)
   claim is_answer(result, suspects, envelope.plan, subject, lags.pins)
 
   for suspect in suspects {
     if exposure.find(envelope, subject, copy lags, suspect.event) is some(spans) {
-      return Example { spans, blamed: suspect }
+      return Breach { spans, change: suspect }
     }
   }
 
@@ -87,36 +87,22 @@ pub fn expose(suspects: [Change], envelope: Envelope, subject: Subject, lags: La
 
 // ## Why it works
 
-// Whether it's the latest run with its change to blame, or else no run has any to blame.
-pub spec fn Example.is_first(
+// Whether it's the latest run with its change to blame, and the setters before it have none.
+pub spec fn Breach.is_first(
   self,
   plan: Plan,
   watch: Watch,
   subject: Subject,
   blameless: Size,
 ) -> Bool {
-  at = subject.command
-  @is_real(plan, watch, at)
-    and blameless <= watch.faults.size
-    and are_blameless(plan, watch, at, blameless)
-    and if @blamed is some(change) {
-      subject.is_latest(plan, @spans, change.event, [])
-    } else {
-      watch.is_blameless(plan, at)
-    }
-}
-
-// Whether it breaks the condition, and names a change to blame if it has any.
-pub spec fn Example.is_real(self, plan: Plan, watch: Watch, at: Size) -> Bool {
-  if @blamed is some(change) { return watch.blames(plan, @spans, at, change) }
-  plan.allows(@spans)
-    and time(@spans, :start(at)) < watch.lead
-    and every change: Change { not watch.blames(plan, @spans, at, change) }
+  watch.blames(plan, @spans, subject.command, @change)
+    and subject.is_latest(plan, @spans, @change.event, [])
+    and are_blameless(plan, watch, subject.command, blameless)
 }
 
 // Whether none of the first `count` setters is to blame in any run.
 pub spec fn are_blameless(plan: Plan, watch: Watch, at: Size, count: Int) -> Bool {
-  every number, faults in watch.faults {
+  count <= watch.faults.size and every number, faults in watch.faults {
     every change in faults {
       every spans: List<Span> {
         if number < count { not watch.blames(plan, spans, at, change) }
@@ -134,16 +120,15 @@ spec fn can_expose(suspects: [Change], plan: Plan, subject: Subject, lags: Lags)
 }
 
 spec fn is_answer(
-  example: Example?,
+  breach: Breach?,
   suspects: [Change],
   plan: Plan,
   subject: Subject,
   pins: [Int?],
 ) -> Bool {
-  match example {
-    some(Example { spans, blamed }) => blamed is some(change)
-      and suspects.has(change)
-      and subject.is_latest(plan, spans, change.event, pins)
+  match breach {
+    some(Breach { spans, change }) =>
+      suspects.has(change) and subject.is_latest(plan, spans, change.event, pins)
     none => every suspect in suspects {
       every spans: List<Span> {
         not (subject.is_exposed(plan, spans, suspect.event) and keeps_pins(spans, pins))

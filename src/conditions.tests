@@ -7,6 +7,7 @@ import ./samples {
   any_start, any_states, command, instant_draft, racing_draft, setup_of, small_draft,
 }
 import ./state_model { Reading }
+import ./usual_blame { Example }
 
 fn compare_with_every_timeline(commands: [Command], edit rng: Rng) {
   book = parser.parse(any_states(edit rng))
@@ -25,7 +26,13 @@ fn compare_with_every_timeline(commands: [Command], edit rng: Rng) {
       continue
     }
 
-    :found(Example { spans, blamed }, _) = outcome else panic("an example was missed")
+    Example { spans, blamed } = match outcome {
+      :found(first, blameless) =>
+        usual_blame.closest(edit inquiry, envelope, watch, first, blameless)
+      :too_early => usual_blame.too_early(inquiry, envelope, watch)
+      :impossible | :gave_up => panic("an example was missed")
+    }
+
     cause = blamed.map(change => Reading { value: change.value, setter: change.event.command() })
     expect timelines.find(spans) is some(run) and causes[run].has(cause)
     expect cause is not none or causes.all(list => list.all(other => other is none))
@@ -72,9 +79,9 @@ test "a race that's a second apart takes one case, however long the range before
   expect search_in(close_race(0), 1) == :impossible
 
   held_until = each(1, 2, 123_456_789, 4_000_000_000)
-  expect search_in(close_race(held_until), 1) is :found(Example { spans, blamed }, _)
+  expect search_in(close_race(held_until), 1) is :found(Breach { spans, change }, _)
     and spans[0].end == held_until - 1
-    and blamed == Change { event: :end(1), value: "off" }
+    and change == Change { event: :end(1), value: "off" }
 }
 
 test "a search that runs out of cases says so, whatever the answer would have been" {

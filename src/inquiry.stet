@@ -103,6 +103,8 @@ pub fn Inquiry.clear_if_too_late(
   }
 }
 
+pub fn Inquiry.into_lags(take self) -> Lags { @lags }
+
 // ## Why it works
 
 // Whether the comments on its fields are true, of this draft and this watch.

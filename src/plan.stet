@@ -153,7 +153,7 @@ pub fn Plan.ready_time(self, spans: [Span], at: Size, day_start: Int = 0) -> Int
 // Returns the durations in one of the plan's timelines, which no other timeline has.
 pub fn Plan.durations_in(self, spans: List<Span>) -> List<Int> {
   proved require @allows(spans)
-  claim @fits(result)
+  claim @fits(result) and has_durations(spans, result)
   claim every rerun: List<Span> {
     if @allows(rerun) and has_durations(rerun, result) { rerun == spans }
   }

@@ -4,7 +4,7 @@
 // another needs none. The example may then blame another change than the one that was found first.
 
 import ./changes { Change, is_listed }
-import ./conditions { Example }
+import ./conditions { Breach }
 import ./envelope { Envelope }
 import ./inquiry { Inquiry }
 import ./meaning { has_no_departures, is_closer }
@@ -14,12 +14,15 @@ import ./timeline { Span, time }
 import ./usual
 import ./watch { Watch }
 
+// An example has no change to blame if the command only starts too early in the day.
+pub data Example { spans: List<Span>, blamed: Change? }
+
 // Returns the example that's closest to usual. `first` and `blameless` are what the search found.
 pub fn closest(
   edit inquiry: Inquiry,
   envelope: Envelope,
   watch: Watch,
-  take first: Example,
+  take first: Breach,
   blameless: Size,
 ) -> Example {
   spec plan = envelope.plan
@@ -38,27 +41,40 @@ pub fn closest(
       meaning.is_usual_day(plan, day) and meaning.is_usual_day(plan, first.spans)
     }
 
-    return first
+    return Example { spans: first.spans, blamed: first.change }
   }
 
   if on_usual_day(inquiry, envelope, watch) is some(example) { return example }
-
-  at = inquiry.subject.command
-  change = first.blamed
-    else return Example { spans: usual.soonest(envelope, inquiry.lags, at), blamed: none }
-
   if without_departures(edit inquiry, envelope, watch, blameless) is some(example) {
     return example
   }
 
   // Every change needs some departures, so the first keeps the blame.
+  at = inquiry.subject.command
+  Breach { spans, change } = take first
   goal = usual.Goal.exposed(inquiry.subject, change.event)
   prove every run: List<Span> {
     watch.blames(plan, run, at, change) == goal.is_met(plan, run)
   }
 
-  spans = usual.closest(envelope, goal, take first.spans, at, change.event.command())
-  Example { spans, blamed: change }
+  Example {
+    spans: usual.closest(envelope, goal, spans, at, change.event.command()),
+    blamed: change,
+  }
+}
+
+// Returns the example for a command that never finds a wrong value, and only starts too early.
+pub fn too_early(take inquiry: Inquiry, envelope: Envelope, watch: Watch) -> Example {
+  spec plan = envelope.plan
+  spec at = (old inquiry).subject.command
+  proved require inquiry.is_about(envelope, watch)
+  proved require watch.is_blameless(plan, at) and envelope.earliest[at].start < watch.lead
+  claim result.is_real(plan, watch, at) and is_as_usual(result, plan, at)
+  claim if is_usually_broken(envelope, watch, at) { envelope.usual_day == result.spans }
+
+  if on_usual_day(inquiry, envelope, watch) is some(example) { return example }
+  command = inquiry.subject.command
+  Example { spans: usual.soonest(envelope, inquiry.into_lags(), command), blamed: none }
 }
 
 // Returns the usual day as an example, if it is one.
@@ -105,8 +121,7 @@ fn without_departures(
   spec plan = envelope.plan
   spec at = (old inquiry).subject.command
   proved require inquiry.is_about(envelope, watch)
-  proved require blameless <= watch.faults.size
-    and conditions.are_blameless(plan, watch, at, blameless)
+  proved require conditions.are_blameless(plan, watch, at, blameless)
   claim inquiry.is_about(envelope, watch)
   claim if result is some(example) {
     example.is_real(plan, watch, at) and is_as_usual(example, plan, at)
@@ -124,10 +139,10 @@ fn without_departures(
     if suspects.is_empty() { continue }
     setter = suspects[0].event.command()
     pinned = usual.pin_all(copy inquiry.lags, envelope.plan, inquiry.subject.command, setter)
-    if conditions.expose(suspects, envelope, inquiry.subject, pinned) is some(example) {
-      prove example.blamed?.event.command() == setter
-      prove has_no_departures(plan, at, setter, example.spans)
-      return example
+    if conditions.expose(suspects, envelope, inquiry.subject, pinned) is some(found) {
+      prove found.change.event.command() == setter
+      prove has_no_departures(plan, at, setter, found.spans)
+      return Example { spans: found.spans, blamed: found.change }
     }
 
     inquiry.clear_if_too_late(envelope, proof_only(watch), suspects[0])
@@ -137,6 +152,14 @@ fn without_departures(
 }
 
 // ## Why it works
+
+// Whether it breaks the condition, and names a change to blame if it has any.
+spec fn Example.is_real(self, plan: Plan, watch: Watch, at: Size) -> Bool {
+  if @blamed is some(change) { return watch.blames(plan, @spans, at, change) }
+  plan.allows(@spans)
+    and time(@spans, :start(at)) < watch.lead
+    and every change: Change { not watch.blames(plan, @spans, at, change) }
+}
 
 spec fn is_usually_broken(envelope: Envelope, watch: Watch, at: Size) -> Bool {
   envelope.usual_day is some(day)
