@@ -21,14 +21,7 @@ pub fn Lags.new(envelope: Envelope, anchor: Event) -> Lags {
   claim any spans: List<Span> { envelope.plan.allows(spans) and result.are_reached_in(spans) }
 
   soonest = anchor.time_in(envelope.earliest)
-  var lags = Lags {
-    anchor,
-    day_start: -soonest,
-    spans: envelope.latest.map(span => Span {
-      start: span.start - soonest,
-      end: span.end - soonest,
-    }),
-  }
+  var lags = Lags { anchor, day_start: -soonest, spans: measured_from(envelope.latest, soonest) }
 
   lags.cap(anchor, 0)
   lags.tighten(envelope.plan)

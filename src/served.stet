@@ -11,7 +11,7 @@ import ./timeline { Span }
 import ./waits
 import ./windows
 
-// Returns the rest of the subjects. `others` are the commands that have one of the kinds.
+// Returns the subjects that aren't cleared. `others` are the commands that have one of the kinds.
 pub fn left_in_doubt(
   envelope: Envelope,
   subjects: [Size],
@@ -37,29 +37,8 @@ pub fn left_in_doubt(
   })
 }
 
-pub spec fn is_always_served(plan: Plan, kinds: Kinds, relation: Relation, at: Size) -> Bool {
-  any partner: Size {
-    is_other(plan.commands, kinds, at, partner) and always_serves(plan, relation, at, partner)
-  }
-}
-
-spec fn always_serves(plan: Plan, relation: Relation, at: Size, partner: Size) -> Bool {
-  max(at, partner) < plan.commands.size
-    and not is_on_wrong_side(plan, relation, at, partner)
-    and every spans: List<Span> {
-      if plan.allows(spans) {
-        is_timely(
-          relation,
-          meaning.loses_tie(plan, relation, at, partner),
-          spans[at],
-          spans[partner],
-        )
-      }
-    }
-}
-
 // Whether it takes no pass through the draft to see that a partner serves a command in every run.
-pub fn plainly_serves(envelope: Envelope, relation: Relation, at: Size, partner: Size) -> Bool {
+fn plainly_serves(envelope: Envelope, relation: Relation, at: Size, partner: Size) -> Bool {
   require at < envelope.plan.commands.size, partner < envelope.plan.commands.size
   claim if result { always_serves(envelope.plan, relation, at, partner) }
 
@@ -184,4 +163,27 @@ fn first_waiting(envelope: Envelope, kinds: Kinds) -> List<Size?> {
   }
 
   nearest
+}
+
+// ## Why it works
+
+pub spec fn is_always_served(plan: Plan, kinds: Kinds, relation: Relation, at: Size) -> Bool {
+  any partner: Size {
+    is_other(plan.commands, kinds, at, partner) and always_serves(plan, relation, at, partner)
+  }
+}
+
+spec fn always_serves(plan: Plan, relation: Relation, at: Size, partner: Size) -> Bool {
+  max(at, partner) < plan.commands.size
+    and not is_on_wrong_side(plan, relation, at, partner)
+    and every spans: List<Span> {
+      if plan.allows(spans) {
+        is_timely(
+          relation,
+          meaning.loses_tie(plan, relation, at, partner),
+          spans[at],
+          spans[partner],
+        )
+      }
+    }
 }
