@@ -1,11 +1,15 @@
 # Rover Sequence Rule Checker
 
-A library for a planning tool in C++. It compiles a rover's operating rules, and checks a day's draft
-of commands, whose durations are only known as ranges. For each rule that a command could break, it
-returns a duration for every command with which that happens. A draft passes only if it's proven to
-keep the rules for all durations.
+This library tells a rover team whether a day's commands could break the rover's operating rules, such
+as "never drill during a radio pass". A planning tool in C++ calls it.
+
+The team writes a *draft* of the day, in tracks that run side by side, and knows only the shortest and
+longest time that each command might take. For each rule that a command could break, the library
+returns a *finding*. The finding's *example* gives a duration for every command with which that really
+happens. A draft passes only if it's proven to keep the rules for all durations.
 
 ## Using it
+This program checks a drive and a drill against a radio pass that begins at second 1,200.
 ```cpp
 #include <iostream>
 #include "rover.hpp"
@@ -28,17 +32,21 @@ int main() {
     if (finding.example) {
       for (rover::Seconds duration : *finding.example) std::cout << ' ' << duration;
     }
-    std::cout << '\n';  // quiet_radio is broken by 801 400 600
+    std::cout << '\n';
   }
 }
 ```
-Save that as example.cpp, and build it:
+Save it as example.cpp in this folder, and then build and run it. The first build takes some minutes,
+since it checks the proofs.
 ```sh
 stet release rover.stet --lib c -o out
 (cd out && cc -O2 -c rover_rt.c rover_try.c && ar rs librover.a rover_rt.o rover_try.o)
 c++ -std=c++17 -Iout -Ihosts/cpp example.cpp out/librover.a -pthread -o out/example
 out/example
 ```
+It prints `quiet_radio is broken by 801 400 600`. That is, if the drive takes 801 seconds and the drill
+takes 400, the rover is still drilling a second into the pass.
+
 [rover.hpp](hosts/cpp/rover.hpp) is the whole interface. It also has `draft.timeline(durations)`, which
 turns an example into starts and ends, and `draft.gap(rover::end_of(1), rover::start_of(2))`, which
 gives the least and most seconds between two events. Mistakes in the rules or the draft are thrown as
@@ -52,52 +60,29 @@ c++ -std=c++17 -Iout hosts/cpp/planner.cpp out/librover.a -pthread -o out/planne
 out/planner hosts/cpp/flight.rules hosts/cpp/arm.rules
 ```
 
+To run the library's own checks, use `stet prove --thorough` and `stet test --thorough --scripts`.
+
 ## Drafts
+Each command has a name of its own, a *kind* such as `drill`, which is what rules refer to, and a track.
+Findings and errors refer to a command by its position in the draft, counting from 0.
+
 Tracks run side by side from second 0. A command starts as soon as its `not_before` time has come, the
 command listed before it in its track has ended, and so has each command that its `waits_for` names. It
 then takes any whole number of seconds from `shortest` to `longest`. Each of those numbers can be from
 0 to 4,294,967,295.
 
+A command *waits on* each command listed before it in its track, on each that its `waits_for` names, and
+on all that those wait on in turn.
+
+A draft is refused if two commands share a name, a time is out of range, a wait names no command, or
+commands wait for each other in a circle. An empty draft passes.
+
 Names, kinds, tracks and waits have to be UTF-8. The first command with one that isn't is refused ahead
 of any other mistake, by a `DraftError` whose mistake is `rover_Mistake_not_utf8`, and whose message
 says which of the four it is.
 
-## Usual durations
-Any command may have a `usual` duration, from its `shortest` to its `longest`. One outside that range is
-thrown as a `DraftError` whose mistake is `rover_Mistake_bad_duration`. Usual durations keep examples
-close to the day as it usually runs. They never change which rules and commands are flagged, or their
-order, or a gap or an ending value.
-
-```cpp
-std::vector<rover::Command> commands = {
-    {"approach", "drive", "main", 790, 801},
-    {"core", "drill", "main", 390, 400},
-    {"retreat", "drive", "main", 10, 30},
-    {"relay", "radio_pass", "radio", 600, 600, 1200},
-};
-commands[0].usual = 795;
-commands[2].usual = 20;
-auto findings = rules.check(rover::Sequence(commands));  // quiet_radio is broken by 801 400 20 600
-```
-
-A draft has a *usual day* if each command has a usual duration, or the same `shortest` and `longest`.
-**If that day breaks a finding's rule** for its command (and its other command, under `never`), then any
-example that the finding has is that day. Under `only while`, the value and setter are then ones that
-break the rule on that day, or neither if no value does.
-
-Otherwise it depends on which commands a finding *involves*: those that it names (its `command`, `other`
-and `setter`), and all that those [wait on](#rules). In its example:
-- An involved command takes whatever the violation needs, and so does one that has no usual duration.
-- Any other command takes its usual duration.
-
-**There's one exception, since an example always really breaks its rule.** Say that a move is held until
-second 100, and needs a warm-up in another track that takes 60 to 120 seconds, usually 80. The finding
-doesn't involve the warm-up, but only a slow one breaks the rule, so the example gives it 120. That only
-happens if no run breaks the rule with every uninvolved command at its usual duration, and then only to
-commands that the violation needs. It can happen under `only after`, `followed by`, `only during` and
-`only while`. Under `only while`, the finding names another value or setter if that avoids it.
-
 ## Rules
+A rule says what every command of some kind has to do. The rules are written as text, in which
 `commands a, b, c` lists kinds of command. A rule or a draft that uses any other kind is refused, so a
 misspelled kind can't slip past a rule. Each rule is `rule NAME:` and then one of these:
 
@@ -111,11 +96,11 @@ misspelled kind can't slip past a rule. Each rule is `rule NAME:` and then one o
 | `A only while arm is stowed or moving for 10m` | The state has one of those values, from `for` before it starts until it ends ([States](#states)) |
 
 `margin`, `wait`, `within` and `for` can each be left out. A and B can be several kinds, as in
-`drill or move_arm`. A time looks like `90s` or `1h30m`, and `#` starts a comment.
+`drill or move_arm`. A time looks like `90s` or `1h30m`, and `#` starts a comment. A rule is refused
+if its name is taken, its `within` is less than its `wait`, or its times of day are reversed.
 
-Order counts as well as time, even for commands that take 0 seconds. A command *waits on* each command
-listed before it in its track, on each that its `waits_for` names, and on all that those wait on in
-turn. Whatever the seconds are:
+A B that gives an A what its rule asks for *serves* that A. Order counts as well as time, even for
+commands that take 0 seconds. Whatever the seconds are:
 - Under `A only after B`, a B that waits on the A doesn't serve it.
 - Under `A followed by B`, a B that the A waits on doesn't serve it.
 - Under `A only during B`, a B doesn't serve the A if either waits on the other.
@@ -135,6 +120,9 @@ So if two tracks each list an instant `fire` and then an instant `arm`, both `fi
 even if it takes 0 to 1 seconds. They always do under `never` and `only between`.
 
 ## States
+A *state* is something about the rover that lasts from one command to the next, such as where its arm
+is. A command that changes a state's value is that value's *setter*.
+
 `state arm: stowed, moving, out` lists a state's values. `set arm to out when unstow ends` makes each
 `unstow` change it. `starts` may replace `ends`, and kinds may be joined by `or`. A state, value or kind
 has to be declared above its use. A state or one of its values can't be declared twice, and a kind can
@@ -183,53 +171,84 @@ neither if T before second 0 is the only cause.
 command has ended, whether or not the draft passes. States and values come in declared order. It has
 no `effort` to run out of, and refuses what `check_from` does.
 
-## Unproven findings
+## Findings
+A finding names its `rule` and its `command`. Under `never`, it also names the `other` command that this
+one could run into. Findings come in the order of the rules, then of the commands, and then of the other
+commands, and none comes twice.
+
 The search for an example looks at no more than 10,000 cases, or the `effort` that's passed to `check`.
-If it has neither an example nor a proof by then, the finding has no example, and the draft doesn't
-pass. An effort above the number of commands is always enough, so by default that can't happen to a
-draft of under 10,000.
+If it has neither an example nor a proof by then, the finding is *unproven*. It has no example, and
+the draft doesn't pass. An effort above the number of commands is always enough, so by default that
+can't happen to a draft of under 10,000.
 
 An `only while` finding may also stay unproven once the effort is spent, and then has no value or
 setter. There a case is one command, or the day's start, that might have left a wrong value. So the same
 effort is enough, whether one track sets the state or several do.
 
-Once there's an example, bringing it close to the usual durations doesn't count against the effort.
+## Usual durations
+Any command may have a `usual` duration, from its `shortest` to its `longest`. One outside that range is
+thrown as a `DraftError` whose mistake is `rover_Mistake_bad_duration`. Usual durations keep examples
+close to the day as it usually runs. They never change which rules and commands are flagged, or their
+order, or a gap or an ending value. This draft is checked under the rules of the first program:
+
+```cpp
+std::vector<rover::Command> commands = {
+    {"approach", "drive", "main", 790, 801},
+    {"core", "drill", "main", 390, 400},
+    {"retreat", "drive", "main", 10, 30},
+    {"relay", "radio_pass", "radio", 600, 600, 1200},
+};
+commands[0].usual = 795;
+commands[2].usual = 20;
+auto findings = rules.check(rover::Sequence(commands));  // quiet_radio is broken by 801 400 20 600
+```
+
+A draft has a *usual day* if each command has a usual duration, or the same `shortest` and `longest`.
+**If that day breaks a finding's rule** for its command (and its other command, under `never`), then any
+example that the finding has is that day. Under `only while`, the value and setter are then ones that
+break the rule on that day, or neither if no value does.
+
+Otherwise it depends on which commands a finding *involves*: those that it names (its `command`, `other`
+and `setter`), and all that those [wait on](#drafts). In its example:
+- An involved command takes whatever the violation needs, and so does one that has no usual duration.
+- Any other command takes its usual duration.
+
+**There's one exception, since an example always really breaks its rule.** Say that a move is held until
+second 100, and needs a warm-up in another track that takes 60 to 120 seconds, usually 80. The finding
+doesn't involve the warm-up, but only a slow one breaks the rule, so the example gives it 120. Such a
+*departure* only happens if no run breaks the rule with every uninvolved command at its usual duration,
+and then only to commands that the violation needs. It can happen under `only after`, `followed by`,
+`only during` and `only while`. Under `only while`, the finding names another value or setter if that
+avoids it.
+
+Bringing an example close to the usual durations doesn't count against the effort. But a finding that the
+effort leaves unproven has no example, even if the usual day breaks its rule.
 
 ## Time and memory
-The made-up days in [large_day.cpp](hosts/cpp/large_day.cpp) take under 0.2 seconds each at 1,000
-commands, and up to 12 seconds at 4,000. For each rule, the time can grow as the cube of the number of
-commands, as it does for two long tracks that drift apart, under a rule with `within`
-([costs.cpp](hosts/cpp/costs.cpp)). Those take half a second at 1,000 commands, and 30 seconds at 4,000.
-Telling the order of an A and a B that always meet in the same second can take a pass through the draft.
-A track of nothing but such As takes 0.02 seconds at 4,000 commands, and 6 seconds at 50,000.
+An ordinary day of 1,000 commands takes about half a second or less to check, even if it has thousands
+of findings ([large_day.cpp](hosts/cpp/large_day.cpp)). One of 4,000 takes up to 12 seconds, or up to
+twice that with usual durations. Each example has a duration for every command, so a check needs about
+16 bytes × commands × findings. That's 150 MB for 8,700 findings at 1,000 commands, and 8 GB for 129,000
+at 4,000.
 
-Under rules about ten states, those days take under 0.2 seconds at 1,000 commands, ending values
-included, and up to 5 seconds at 4,000. Each A of an `only while` rule takes a few passes through the
-draft, so one rule takes 14 seconds on a track of 50,000. Each case takes some more, which adds up if
-hundreds of changes in unrelated tracks race each other, and the wrong ones always lose. The worst such
-draft that was tried takes a second for each rule at 1,000 commands, and a minute at 4,000. A smaller
-effort cuts that short.
-
-With a usual duration for every command, all those made-up days take up to twice as long. Drafts in
-which hundreds of uninvolved commands have to depart, to reach a gap before a hold, take three to five
-times as long as without usual durations ([usual_costs.cpp](hosts/cpp/usual_costs.cpp)). That's 1 to 6
-seconds at 1,000 commands, and 3 to 19 at 1,500. No example keeps a needless departure to save time.
-
-A draft that takes only milliseconds without usual durations can still take seconds with them, if they
-rule out the example that's easy to find. The worst two that were tried have 1,000 commands, under one
-`only while` rule, and go from 0.02 seconds to:
-- 2 to 4 seconds, if any one of 700 setters in a track can leave a gap by being slow, and none usually
-  does.
-- 6 to 11 seconds, if 300 setters in separate tracks could each be to blame, and each needs departures.
-
-Each example has a duration for every command, so a check needs about 16 bytes × commands × findings:
-150 MB for 8,700 findings at 1,000 commands, and 8 GB for 129,000 at 4,000.
+For each rule, the time can grow as the cube of the number of commands. These drafts are known to be
+slow:
+- Two long tracks that drift apart, under a rule with `within`, take 30 seconds at 4,000 commands.
+- Hundreds of setters that race each other in unrelated tracks, where the wrong values always lose, take
+  a minute for each `only while` rule at 4,000 commands. A smaller effort cuts that short.
+- A track of 50,000 commands takes 14 seconds under an `only while` rule. It can take 6 seconds if each
+  A always meets its B in the same second.
+- A draft whose examples need hundreds of departures takes three to five times as long as it would
+  without usual durations. That's up to about 7 seconds at 1,000 commands, and 20 at 1,500.
+- If usual durations leave hundreds of setters to try under `only while`, a draft of 1,000 commands can
+  take up to 11 seconds, though it takes milliseconds without them.
 
 ## Running out of memory
 A check throws `rover::OutOfMemory` if the library needs more than its last argument, `memory_limit`.
-C++'s copy of the findings takes about as much again. The default is a quarter of the machine's memory,
-so pass a smaller limit in a container, or if several threads check large drafts at once. A limit of 0
-means none.
+It then returns none of its findings. C++'s copy of the findings takes about as much memory again. A
+limit of 0 means none. The default is a quarter of the whole machine's memory, for each call. So pass a
+smaller limit in a container, or if several threads check large drafts at once, or else the system could
+end the planning tool first.
 
 Any call throws `OutOfMemory` or `std::bad_alloc` if the system refuses it memory. Either way it gives
 back all that it took, and the rules and the draft can still be used.
@@ -313,7 +332,8 @@ soon isn't proved.
 a circle of waits. The proofs rely on that check. Outside compiling, some indexes and sums are checked
 as they run too. A check that failed would throw `rover::Error`.
 
-**Only tested:**
+## What's only tested
+No claim covers these, so they rest on tests:
 - That a valid file of rules compiles, that odd names and times such as `3s1m` are refused, and where a
   mistake is reported. Files are generated along with the rules that they should give, and with typos.
 - That a value that's declared twice is refused, as is a kind that sets a state twice.
