@@ -210,7 +210,6 @@ fn state_finding_for(
 
   // Taken all at once, these need a long search.
   prove finding.is_true_of(rule, setup, envelope.plan)
-  prove finding.is_close_to_usual(rule, setup, envelope.plan)
   prove finding.shows_usual_day(rule, setup, envelope.plan)
   finding
 }

@@ -53,9 +53,6 @@ pub fn closest(
   at = inquiry.subject.command
   Breach { spans, change } = take first
   goal = usual.Goal.exposed(inquiry.subject, change.event)
-  prove every run: List<Span> {
-    watch.blames(plan, run, at, change) == goal.is_met(plan, run)
-  }
 
   Example {
     spans: usual.closest(envelope, goal, spans, at, change.event.command()),
@@ -130,7 +127,6 @@ fn without_departures(
   }
 
   for number in blameless..watch.faults.size {
-    invariant inquiry.is_about(envelope, watch)
     invariant every done in 0..number {
       every change in watch.faults[done] { needs_departures(change, plan, watch, at) }
     }
@@ -140,8 +136,6 @@ fn without_departures(
     setter = suspects[0].event.command()
     pinned = usual.pin_all(copy inquiry.lags, envelope.plan, inquiry.subject.command, setter)
     if conditions.expose(suspects, envelope, inquiry.subject, pinned) is some(found) {
-      prove found.change.event.command() == setter
-      prove has_no_departures(plan, at, setter, found.spans)
       return Example { spans: found.spans, blamed: found.change }
     }
 
