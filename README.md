@@ -226,7 +226,7 @@ effort leaves unproven has no example, even if the usual day breaks its rule.
 
 ## Time and memory
 An ordinary day of 1,000 commands takes about half a second or less to check, even if it has thousands
-of findings ([large_day.cpp](hosts/cpp/large_day.cpp)). One of 4,000 takes up to 12 seconds, or up to
+of findings ([large_day.cpp](hosts/cpp/large_day.cpp)). One of 4,000 takes up to 15 seconds, or about
 twice that with usual durations. Each example has a duration for every command, so a check needs about
 16 bytes × commands × findings. That's 150 MB for 8,700 findings at 1,000 commands, and 8 GB for 129,000
 at 4,000.
